@@ -1,0 +1,1 @@
+// Stages a scene so that every signed line stays visible.
