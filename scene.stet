@@ -1,0 +1,109 @@
+// A scene as the director describes it, and the check that it makes sense.
+
+// A position in Scene.actors.
+pub type Actor = Size
+
+// A position in Scene.marks.
+pub type Mark = Size
+
+// A position in Scene.seats.
+pub type Seat = Size
+pub type Milliseconds = u32
+
+// The way that an actor faces, in eighths of a turn. Left and right are the actor's own, as they
+// face the house.
+pub type Facing = downstage | down_left | left | up_left | upstage | up_right | right | down_right
+
+// Where an actor stands, and which way they face.
+pub data Placement { actor: Actor, mark: Mark, facing: Facing }
+
+// An actor who's on stage in a moment, and where the director would like them.
+pub data Role { sketch: Placement, is_mark_pinned: Bool = false, is_facing_pinned: Bool = false }
+
+// A signed line. `cued` lists the actors who have to see it.
+pub data Line { signer: Actor, cued: List<Actor> = [] }
+
+pub data SceneMoment {
+  cast: List<Role>,
+  lines: List<Line> = [],
+  // The time that actors have to get here from the moment before.
+  walk_ms: Milliseconds = 0,
+}
+
+pub data Scene {
+  // The caller's own number, which comes back with each question. It has room for a pointer.
+  context: u64 = 0,
+  actors: List<Text>,
+  marks: List<Text>,
+  // The seats from which every line has to be visible.
+  seats: List<Text>,
+  moments: List<SceneMoment>,
+  // An eighth of a turn away from the sketch counts as much as this much walking.
+  turn_cost_ms: Milliseconds = 250,
+}
+
+pub type Mistake =
+  | unknown_actor
+  | unknown_mark
+  | cast_twice
+  | signer_off_stage
+  | cued_off_stage
+  | cued_by_self
+
+// The scene makes no sense, because of what one of its moments says about an actor.
+pub data BadScene { moment: Size, actor: Actor, mistake: Mistake }
+
+BadScene is Shown {
+  fn text(self) -> Text {
+    what = match @mistake {
+      :unknown_actor => "isn't one of the scene's actors"
+      :unknown_mark => "is sketched on a mark that the scene doesn't have"
+      :cast_twice => "is in the cast twice"
+      :signer_off_stage => "signs a line but isn't on stage"
+      :cued_off_stage => "awaits a cue but isn't on stage"
+      :cued_by_self => "awaits their own line"
+    }
+
+    "moments[{@moment}]: actor {@actor} {what}"
+  }
+}
+
+pub fn SceneMoment.has_on_stage(self, actor: Actor) -> Bool {
+  @cast.any(role => role.sketch.actor == actor)
+}
+
+// Fails at the scene's first mistake. A sketch that can't be played as it stands isn't one, since
+// mending that is the search's job.
+pub fn Scene.validate(self) fails BadScene {
+  for index, moment in @moments {
+    if @first_mistake(moment) is some((actor, mistake)) {
+      fail BadScene { moment: index, actor, mistake }
+    }
+  }
+}
+
+fn Scene.first_mistake(self, moment: SceneMoment) -> (Actor, Mistake)? {
+  for at, role in moment.cast {
+    actor = role.sketch.actor
+    if actor >= @actors.size { return (actor, :unknown_actor) }
+    if role.sketch.mark >= @marks.size { return (actor, :unknown_mark) }
+    if moment.cast[..at].any(earlier => earlier.sketch.actor == actor) {
+      return (actor, :cast_twice)
+    }
+  }
+
+  for line in moment.lines {
+    if not moment.has_on_stage(line.signer) { return (line.signer, :signer_off_stage) }
+    for actor in line.cued {
+      if actor == line.signer { return (actor, :cued_by_self) }
+      if not moment.has_on_stage(actor) { return (actor, :cued_off_stage) }
+    }
+  }
+
+  none
+}
+
+// Returns the sketch as a staging: a list for each moment, in the order of its cast.
+pub fn Scene.sketch(self) -> List<List<Placement>> {
+  @moments.map(moment => moment.cast.map(role => role.sketch))
+}
