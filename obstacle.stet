@@ -1,0 +1,80 @@
+// The reasons why an arrangement fails, and how to say them to a director.
+
+import ./model { Bystander, Sight, Viewer }
+import ./scene { Actor, Mark, Milliseconds, Placement, Scene }
+
+pub data SharedMark { moment: Size, mark: Mark, first: Actor, second: Actor }
+
+// A viewer can't see a signer. The view would be clear if any one of `blockers` left a stage that
+// held only them. There are none if the line is lost even on an empty stage.
+pub data LostLine {
+  moment: Size,
+  viewer: Viewer,
+  signer: Placement,
+  sight: Sight,
+  blockers: List<Bystander>,
+}
+
+// An actor can't get to their mark in time for `moment`. `needed_ms` is none if there's no way
+// there.
+pub data LongWalk { moment: Size, actor: Actor, from: Mark, to: Mark, needed_ms: Milliseconds? }
+
+pub type Obstacle = shared_mark(SharedMark) | lost_line(LostLine) | long_walk(LongWalk)
+
+pub fn Obstacle.moment(self) -> Size {
+  match self {
+    :shared_mark(shared) => shared.moment
+    :lost_line(lost) => lost.moment
+    :long_walk(walk) => walk.moment
+  }
+}
+
+// Returns one sentence, which counts moments from 1. The obstacle has to be one of this scene's.
+export fn describe(scene: Scene, obstacle: Obstacle) -> Text {
+  what = match obstacle {
+    :shared_mark(shared) => describe_shared_mark(scene, shared)
+    :lost_line(lost) => describe_lost_line(scene, lost)
+    :long_walk(walk) => describe_long_walk(scene, walk)
+  }
+
+  "Moment {obstacle.moment() + 1}: {what}."
+}
+
+fn describe_shared_mark(scene: Scene, shared: SharedMark) -> Text {
+  (first, second) = (scene.actors[shared.first], scene.actors[shared.second])
+  "{first} and {second} are both on {scene.marks[shared.mark]}"
+}
+
+fn describe_lost_line(scene: Scene, lost: LostLine) -> Text {
+  signer = actor_on(scene, lost.signer.actor, lost.signer.mark)
+  viewer: Text = match lost.viewer {
+    :seat(seat) => scene.seats[seat]
+    :actor(watcher) => actor_on(scene, watcher.actor, watcher.mark)
+  }
+
+  what = match lost.sight {
+    :hands_hidden => "{viewer} can't see the hands of {signer}"
+    :face_hidden => "{viewer} can't see the face of {signer}"
+    :signer_turned_away => "{signer} is turned away from {viewer}"
+    :viewer_turned_away => "{viewer} is turned away from {signer}"
+    :too_far => "{viewer} is too far from {signer}"
+    :clear => panic("a line that's seen isn't lost")
+  }
+
+  blockers = lost.blockers.map(blocker => actor_on(scene, blocker.actor, blocker.mark))
+  if blockers.is_empty() { what } else { "{what}, because of {blockers.join(" and ")}" }
+}
+
+fn describe_long_walk(scene: Scene, walk: LongWalk) -> Text {
+  actor = scene.actors[walk.actor]
+  route = "from {scene.marks[walk.from]} to {scene.marks[walk.to]}"
+  needed = walk.needed_ms else return "{actor} has no way to get {route}"
+  allowed = scene.moments[walk.moment].walk_ms
+  "{actor} needs {seconds(needed)} to get {route}, and has {seconds(allowed)}"
+}
+
+fn actor_on(scene: Scene, actor: Actor, mark: Mark) -> Text {
+  "{scene.actors[actor]} (on {scene.marks[mark]})"
+}
+
+fn seconds(ms: Milliseconds) -> Text { "{F64(ms) / 1000.0} s" }
