@@ -64,6 +64,13 @@ fn Plot.part_of(self, moment: Size, actor: Actor) -> PartId {
   @find_part(moment, actor) else panic("the actor is on stage")
 }
 
+// Says whether a part has to be seen by someone, or to see someone.
+pub fn Plot.has_sightline(self, part: PartId) -> Bool {
+  @moments[@parts[part].moment].sightlines.any(
+    line => line.signer == part or line.watcher == :part(part)
+  )
+}
+
 pub fn Plot.sketched_board(self) -> Board { @parts.map(part => some(part.role.sketch)) }
 
 // Returns every obstacle on the board, moment by moment.
