@@ -31,7 +31,7 @@ fn list_choices(plot: Plot, part: PartId) -> List<Choice> {
   sketch = role.sketch
 
   // Turning can only help someone who signs or awaits a cue.
-  can_turn = not role.is_facing_pinned and plot.has_sightline(part)
+  can_turn = not role.is_facing_pinned and (plot.parts[part].is_signing or plot.parts[part].is_cued)
 
   var choices = List<Choice>()
   for mark in 0..plot.scene.marks.size {

@@ -19,14 +19,39 @@ pub data LostLine {
 // there.
 pub data LongWalk { moment: Size, actor: Actor, from: Mark, to: Mark, needed_ms: Milliseconds? }
 
-pub type Obstacle = shared_mark(SharedMark) | lost_line(LostLine) | long_walk(LongWalk)
+// A pin that kept the search from trying something else.
+pub data Pin { moment: Size, sketch: Placement }
+
+pub type Obstacle =
+  | shared_mark(SharedMark)
+  | lost_line(LostLine)
+  | long_walk(LongWalk)
+  | pinned_mark(Pin)
+  | pinned_facing(Pin)
 
 pub fn Obstacle.moment(self) -> Size {
   match self {
     :shared_mark(shared) => shared.moment
     :lost_line(lost) => lost.moment
     :long_walk(walk) => walk.moment
+    :pinned_mark(pin) | :pinned_facing(pin) => pin.moment
   }
+}
+
+// Says whether two obstacles come from one demand of the scene, such as that this seat sees that
+// signer in that moment, wherever the actors stood each time.
+pub fn Obstacle.has_same_demand(self, other: Obstacle) -> Bool {
+  @moment() == other.moment() and match (self, other) {
+    (:shared_mark(a), :shared_mark(b)) => a.first == b.first and a.second == b.second
+    (:lost_line(a), :lost_line(b)) =>
+      a.signer.actor == b.signer.actor and is_same_viewer(a.viewer, b.viewer)
+    (:long_walk(a), :long_walk(b)) => a.actor == b.actor
+    else => self == other
+  }
+}
+
+fn is_same_viewer(a: Viewer, b: Viewer) -> Bool {
+  if a is :actor(first) and b is :actor(second) { first.actor == second.actor } else { a == b }
 }
 
 // Returns one sentence, which counts moments from 1. The obstacle has to be one of this scene's.
@@ -35,6 +60,10 @@ export fn describe(scene: Scene, obstacle: Obstacle) -> Text {
     :shared_mark(shared) => describe_shared_mark(scene, shared)
     :lost_line(lost) => describe_lost_line(scene, lost)
     :long_walk(walk) => describe_long_walk(scene, walk)
+    :pinned_mark(pin) =>
+      "{scene.actors[pin.sketch.actor]} is pinned to {scene.marks[pin.sketch.mark]}"
+    :pinned_facing(pin) =>
+      "{scene.actors[pin.sketch.actor]} is pinned facing {pin.sketch.facing.name.replace("_", " ")}"
   }
 
   "Moment {obstacle.moment() + 1}: {what}."

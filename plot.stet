@@ -9,7 +9,14 @@ pub type PartId = Size
 
 // One actor in one moment. `earlier` and `later` are the same actor's parts in the moments on
 // either side, if they're on stage then.
-pub data Part { moment: Size, role: Role, earlier: PartId? = none, later: PartId? = none }
+pub data Part {
+  moment: Size,
+  role: Role,
+  is_signing: Bool,
+  is_cued: Bool,
+  earlier: PartId?,
+  later: PartId? = none,
+}
 
 // Where each part stands, or none if it hasn't been placed.
 pub type Board = List<Placement?>
@@ -52,7 +59,11 @@ pub fn Plot.new(scene: Scene) -> Plot {
 fn Plot.add_part(edit self, moment: Size, role: Role) {
   earlier = if moment > 0 { @find_part(moment - 1, role.sketch.actor) } else { none }
   if earlier is some(part) { @parts[part].later = @parts.size }
-  @parts.push(Part { moment, role, earlier })
+
+  lines = @scene.moments[moment].lines
+  is_signing = lines.any(line => line.signer == role.sketch.actor)
+  is_cued = lines.any(line => line.cued.has(role.sketch.actor))
+  @parts.push(Part { moment, role, is_signing, is_cued, earlier })
 }
 
 fn Plot.find_part(self, moment: Size, actor: Actor) -> PartId? {
@@ -60,16 +71,18 @@ fn Plot.find_part(self, moment: Size, actor: Actor) -> PartId? {
     + try @scene.moments[moment].cast.find_where(role => role.sketch.actor == actor)
 }
 
-fn Plot.part_of(self, moment: Size, actor: Actor) -> PartId {
+pub fn Plot.part_of(self, moment: Size, actor: Actor) -> PartId {
   @find_part(moment, actor) else panic("the actor is on stage")
 }
 
-// Says whether a part has to be seen by someone, or to see someone.
-pub fn Plot.has_sightline(self, part: PartId) -> Bool {
-  @moments[@parts[part].moment].sightlines.any(
-    line => line.signer == part or line.watcher == :part(part)
-  )
+pub fn Plot.parts_in(self, moment: Size) -> List<PartId> {
+  (start, end) = (@moments[moment].start, @moments[moment].end)
+  List.filled_by(end - start, at => start + at)
 }
+
+pub fn Plot.all_parts(self) -> List<PartId> { List.filled_by(@parts.size, part => part) }
+
+pub fn Plot.empty_board(self) -> Board { @parts.map(_ => none) }
 
 pub fn Plot.sketched_board(self) -> Board { @parts.map(part => some(part.role.sketch)) }
 
@@ -90,6 +103,35 @@ pub fn Plot.obstacles(self, board: Board) -> List<Obstacle> {
   }
 
   found
+}
+
+// Returns an obstacle that a part has just brought to a board that had none.
+pub fn Plot.obstacle_at(self, board: Board, part: PartId) -> Obstacle? {
+  index = @parts[part].moment
+  moment = @moments[index]
+  for other in moment.start..moment.end {
+    if other != part and @shared_mark(board, min(part, other), max(part, other)) is some(shared) {
+      return shared
+    }
+  }
+
+  if @long_walk(board, part) is some(walk) { return walk }
+  if @parts[part].later is some(later) and @long_walk(board, later) is some(walk) { return walk }
+
+  for sightline in moment.sightlines {
+    if @lost_line(board, index, sightline) is some(lost) { return lost }
+  }
+
+  none
+}
+
+// Returns the parts that placing this one can rule out a choice for.
+pub fn Plot.neighbors(self, id: PartId) -> List<PartId> {
+  part = @parts[id]
+  var neighbors = @parts_in(part.moment).filter(other => other != id)
+  if part.earlier is some(earlier) { neighbors.push(earlier) }
+  if part.later is some(later) { neighbors.push(later) }
+  neighbors
 }
 
 fn Plot.shared_mark(self, board: Board, first: PartId, second: PartId) -> Obstacle? {

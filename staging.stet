@@ -2,7 +2,53 @@
 
 import ./obstacle { Obstacle }
 import ./plot { Plot }
-import ./scene { BadScene, Scene }
+import ./choices { Choice, Choices }
+import ./rules { is_sound, keeps_every_rule }
+import ./scene { BadScene, Placement, Scene }
+import ./search { Search }
+
+pub data Staging {
+  // A list for each moment, in the order of its cast.
+  moments: List<List<Placement>>,
+  // How far it is from the sketch: the time to walk from each sketched mark to the staged one, plus
+  // the scene's turn_cost_ms for each eighth of a turn.
+  cost: Int,
+}
+
+pub type Outcome =
+  | staged(Staging)
+  // No staging exists. The obstacles name demands that can't all be met, with an example of each.
+  | impossible(List<Obstacle>)
+
+// Looks for a staging that's close to the scene's sketch.
+export fn stage(scene: Scene) -> Outcome fails BadScene {
+  claim if succeeds and result is :staged(staging) { keeps_every_rule(scene, staging.moments) }
+
+  outcome = propose(Plot(scene))
+  if outcome is :staged(staging) and not is_sound(scene, staging.moments) {
+    panic(
+      "the staging failed its last check, so the stage model changed an answer or the search is at fault"
+    )
+  }
+
+  outcome
+}
+
+fn propose(plot: Plot) -> Outcome {
+  var choices = Choices(plot), search = Search(plot, plot.all_parts())
+  match search.run(plot, edit choices) {
+    :found => :staged(staging_of(plot, search.solution(plot, edit choices)))
+    :exhausted(obstacles) => :impossible(obstacles.sorted_by(obstacle => obstacle.moment()))
+  }
+}
+
+fn staging_of(plot: Plot, solution: Map<Size, Choice>) -> Staging {
+  moments = List.filled_by(
+    plot.scene.moments.size,
+    moment => plot.parts_in(moment).map(part => solution[part].placement),
+  )
+  Staging { moments, cost: solution.values().sum(choice => choice.cost) }
+}
 
 // Returns all that's wrong with the sketch as it stands, which is nothing if it can be played.
 export fn explain(scene: Scene) -> List<Obstacle> fails BadScene {

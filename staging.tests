@@ -1,6 +1,6 @@
 import ./obstacle { describe }
-import ./scene { Line, SceneMoment }
-import ./studio { Studio, ana, ben, cy, free, studio_scene }
+import ./scene { Line, Role, SceneMoment }
+import ./studio { Studio, ana, at, ben, cy, free, pinned, studio_scene }
 import ./model { StageModel }
 
 with StageModel = Studio {}
@@ -55,4 +55,70 @@ test "a scene that makes no sense isn't explained" {
     mistake: :unknown_mark,
     ..,
   }
+}
+
+fn staged(moments: List<SceneMoment>) -> Staging {
+  :staged(staging) = stage(studio_scene(moments)) else panic("it wasn't staged")
+  staging
+}
+
+fn refused(moments: List<SceneMoment>) -> List<Text> {
+  scene = studio_scene(moments)
+  :impossible(obstacles) = stage(scene) else panic("it wasn't found impossible")
+  sentences(scene, obstacles)
+}
+
+test "a scene with nobody in it is staged" {
+  expect staged([]).moments == []
+  expect staged([SceneMoment { cast: [] }]).moments == [[]]
+}
+
+test "a bystander steps out of the way" {
+  staging =
+    staged([SceneMoment { cast: [free(cy, 1), pinned(ana, 7)], lines: [Line { signer: ana }] }])
+  expect staging.moments == [[at(cy, 0), at(ana, 7)]] and staging.cost == 1000
+}
+
+test "an actor turns to see a cue" {
+  lines: List<Line> = [Line { signer: ana, cued: [ben] }]
+  expect staged([SceneMoment { cast: [pinned(ana, 4), free(ben, 2)], lines }]).moments
+    == [[at(ana, 4, :downstage), at(ben, 2, :down_right)]]
+}
+
+test "an actor sets off early for a pin in a later moment" {
+  staging = staged([
+    SceneMoment { cast: [free(ana, 0)] },
+    SceneMoment { cast: [free(ana, 0)], walk_ms: 1000 },
+    SceneMoment { cast: [pinned(ana, 2)], walk_ms: 0 },
+  ])
+
+  expect staging.moments == [[at(ana, 1)], [at(ana, 2)], [at(ana, 2)]]
+}
+
+test "an impossible scene is explained by just the demands that clash" {
+  cast = [free(ben, 0), pinned(ana, 7), pinned(cy, 4)]
+  expect refused([
+    SceneMoment { cast: [free(ana, 0), free(ben, 0)] },
+    SceneMoment { cast, lines: [Line { signer: ana }], walk_ms: 9000 },
+  ])
+    == [
+      "Moment 2: seat B can't see the hands of Ana (on B3), because of Cy (on B2).",
+      "Moment 2: Cy is pinned to B2.",
+      "Moment 2: Ana is pinned to B3.",
+      "Moment 2: Ana is pinned facing downstage.",
+    ]
+}
+
+test "pins that are too far apart are explained by the walks between them" {
+  expect refused([
+    SceneMoment { cast: [pinned(ana, 0)] },
+    SceneMoment { cast: [free(ana, 1)], walk_ms: 1000 },
+    SceneMoment { cast: [pinned(ana, 8)], walk_ms: 2000 },
+  ])
+    == [
+      "Moment 1: Ana is pinned to A1.",
+      "Moment 2: Ana needs 2 s to get from A1 to C1, and has 1 s.",
+      "Moment 3: Ana needs 3 s to get from B1 to C3, and has 2 s.",
+      "Moment 3: Ana is pinned to C3.",
+    ]
 }

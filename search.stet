@@ -1,0 +1,201 @@
+// Places parts one at a time, by forward checking with conflict-directed backjumping.
+//
+// Each part that's waiting has a *candidate*: its nearest choice that hasn't been struck out. After
+// every placement the candidates near it are checked again, and one that clashes is struck, with
+// the reason. Choices beyond the candidate aren't looked at, which saves most questions to the
+// model.
+//
+// A part whose choices are all struck is a dead end. The search backs up to the latest placement
+// that their reasons blame, and strikes that in turn. A strike lasts until one of its culprits is
+// taken back, so one that has none is for good. A dead end with no culprits shows that there's no
+// staging.
+
+import ./choices { Choice, Choices }
+import ./obstacle { Obstacle, Pin }
+import ./plot { Board, PartId, Plot }
+import ./reason { Reason }
+import ./scene { Facing, Mark, Placement }
+
+// What a strike covers. With no facing, it's every facing on the mark.
+data Spot { mark: Mark, facing: Facing? }
+
+// The search's knowledge of one part.
+data Slot {
+  strikes: Map<Spot, Reason> = Map(),
+  // Every choice below this rank is struck.
+  rank: Size = 0,
+  // Its position in Search.frames, once it's placed.
+  depth: Size? = none,
+  is_unchecked: Bool = true,
+}
+
+// A placement, and the strikes that end when it's taken back.
+data Frame { part: PartId, strikes: List<(PartId, Spot)> = [] }
+
+pub type Search {
+  board: Board,
+  slots: Map<PartId, Slot>,
+  frames: List<Frame> = [],
+  // The waiting parts whose candidates have to be checked before anything more is placed.
+  unchecked: List<PartId>,
+}
+
+pub type Ending = found | exhausted(List<Obstacle>)
+
+// Begins a search for these parts, as if the scene had no others.
+pub fn Search.new(plot: Plot, parts: [PartId]) -> Search {
+  Search {
+    board: plot.empty_board(),
+    slots: Map.of(parts, part => (part, Slot {})),
+    unchecked: parts.reversed(),
+  }
+}
+
+pub fn Search.run(edit self, plot: Plot, edit choices: Choices) -> Ending {
+  loop {
+    if @unchecked.last() is some(part) {
+      dead_end = @check_candidate(plot, edit choices, part) else continue
+      if dead_end.culprits.is_empty() { return :exhausted(dead_end.obstacles) }
+      @back_up(dead_end)
+    } else {
+      part = @next_part(plot) else return :found
+      @place(plot, part, @candidate(plot, edit choices, part).placement)
+    }
+  }
+}
+
+// Returns where each part was placed, once the search has ended with `found`.
+pub fn Search.solution(self, plot: Plot, edit choices: Choices) -> Map<PartId, Choice> {
+  var solution = Map<PartId, Choice>()
+  for part, _ in @slots { solution[part] = @candidate(plot, edit choices, part) }
+  solution
+}
+
+fn Search.candidate(self, plot: Plot, edit choices: Choices, part: PartId) -> Choice {
+  choices.get(plot, part, @slots[part].rank) else panic("a part that was checked has a candidate")
+}
+
+// Signers go first in each moment, and then those who await a cue, since a bystander can stand
+// nearly anywhere.
+fn Search.next_part(self, plot: Plot) -> PartId? {
+  var best: (Size, Bool, Bool, PartId)? = none
+  for id, slot in @slots {
+    if slot.depth is not none { continue }
+    part = plot.parts[id]
+    key = (part.moment, not part.is_signing, not part.is_cued, id)
+    if best is not some(known) or key < known { best = key }
+  }
+
+  (try best).3
+}
+
+fn Search.place(edit self, plot: Plot, part: PartId, placement: Placement) {
+  @board[part] = placement
+  @slots[part].depth = @frames.size
+  @frames.push(Frame { part })
+  for neighbor in plot.neighbors(part) { @check_again(neighbor) }
+}
+
+fn Search.check_again(edit self, part: PartId) {
+  edit slot = @slots.get(part) else return
+  if slot.depth is not none or slot.is_unchecked { return }
+  slot.is_unchecked = true
+  @unchecked.push(part)
+}
+
+// Accepts or strikes the candidate of the last unchecked part. If it has none left, returns why.
+fn Search.check_candidate(edit self, plot: Plot, edit choices: Choices, part: PartId) -> Reason? {
+  choice = @skip_struck(plot, edit choices, part) else return @why_stuck(plot, part)
+
+  @board[part] = choice.placement
+  obstacle = plot.obstacle_at(@board, part)
+  @board[part] = none
+
+  if obstacle is some(found) {
+    @strike(part, choice.placement, Reason.of(plot, found))
+  } else {
+    @slots[part].is_unchecked = false
+    _ = @unchecked.pop()
+  }
+
+  none
+}
+
+fn Search.skip_struck(edit self, plot: Plot, edit choices: Choices, part: PartId) -> Choice? {
+  edit slot = @slots[part]
+  loop {
+    choice = try choices.get(plot, part, slot.rank)
+    if not slot.is_struck(choice.placement) { return choice }
+    slot.rank += 1
+  }
+}
+
+fn Slot.is_struck(self, placement: Placement) -> Bool {
+  @strikes.has(Spot { mark: placement.mark, facing: none })
+    or @strikes.has(Spot { mark: placement.mark, facing: placement.facing })
+}
+
+// Explains why all of a part's choices are struck, and why it has no others.
+fn Search.why_stuck(self, plot: Plot, id: PartId) -> Reason {
+  slot = @slots[id]
+  var reason = Reason {}, could_turning_help = false
+  for spot, strike in slot.strikes {
+    if spot.facing is not none {
+      // A strike on the whole mark makes this one needless, and its culprits with it.
+      if slot.strikes.has(Spot { ..spot, facing: none }) { continue }
+      could_turning_help = true
+    }
+
+    reason.merge(strike)
+  }
+
+  part = plot.parts[id]
+  pin = Pin { moment: part.moment, sketch: part.role.sketch }
+  if part.role.is_mark_pinned { reason.merge(Reason.of(plot, :pinned_mark(pin))) }
+  if part.role.is_facing_pinned and could_turning_help {
+    reason.merge(Reason.of(plot, :pinned_facing(pin)))
+  }
+
+  reason
+}
+
+// Rules out a placement, for as long as the reason's other culprits stay where they are.
+fn Search.strike(edit self, part: PartId, placement: Placement, take reason: Reason) {
+  own = reason.take_culprit(part)
+    else panic("the stage model cleared a view when a bystander was added")
+  spot = Spot {
+    mark: placement.mark,
+    facing: if own.is_facing_to_blame { placement.facing } else { none },
+  }
+
+  if @latest_culprit(reason) is some(depth) { @frames[depth].strikes.push((part, spot)) }
+  @slots[part].strikes[spot] = reason
+}
+
+fn Search.latest_culprit(self, reason: Reason) -> Size? {
+  reason.culprits.map(culprit => @slots[culprit.part].depth else panic("a culprit is placed")).max()
+}
+
+// Jumps back over the placements that aren't to blame, and strikes the latest one that is.
+fn Search.back_up(edit self, take dead_end: Reason) {
+  depth = @latest_culprit(dead_end) else panic("the dead end has a culprit")
+  part = @frames[depth].part
+  placement = @board[part] else panic("a frame's part is placed")
+
+  while @frames.size > depth { @take_back() }
+  @strike(part, placement, dead_end)
+}
+
+fn Search.take_back(edit self) {
+  frame = @frames.pop() else panic("something is placed")
+  @board[frame.part] = none
+  @slots[frame.part].depth = none
+  @check_again(frame.part)
+
+  for (part, spot) in frame.strikes {
+    edit slot = @slots[part]
+    _ = slot.strikes.swap_remove(spot)
+    slot.rank = 0
+    @check_again(part)
+  }
+}
