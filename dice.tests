@@ -1,0 +1,102 @@
+// Small random scenes, and a stage model that has no geometry, so that no shortcut can rely on one.
+// Both come from a seed, which is the scene's context.
+
+import random
+import ./model { Bystander, Sight, StageModel, Viewer }
+import ./scene { Actor, Facing, Line, Mark, Milliseconds, Placement, Role, Scene, SceneMoment }
+
+pub data Dice {}
+
+pub Dice is StageModel {
+  fn look(
+    self,
+    context: u64,
+    moment: Size,
+    viewer: Viewer,
+    signer: Placement,
+    bystanders: [Bystander],
+  ) -> Sight {
+    eye = match viewer {
+      :seat(seat) => 100 + seat
+      :actor(watcher) => watcher.mark
+    }
+
+    if viewer is :actor(watcher)
+        and roll(context, [1, eye, Int(watcher.facing), signer.mark], 2) == 0 {
+      return :viewer_turned_away
+    }
+
+    if roll(context, [2, eye, signer.mark, Int(signer.facing)], 5) < 2 {
+      return :signer_turned_away
+    }
+
+    if roll(context, [3, moment, eye, signer.mark], 10) == 0 { return :face_hidden }
+
+    // Some bystanders hide half of a signer, so that it takes two of them to lose the line.
+    halves = bystanders.sum(
+      other => [0, 0, 0, 0, 1, 1, 2][
+        roll(context, [4, eye, signer.mark, other.actor, other.mark], 7)
+      ]
+    )
+    if halves >= 2 { :hands_hidden } else { :clear }
+  }
+
+  // The way back may take another time, a detour may be quicker, and some walks take none.
+  fn walk_time(
+    self,
+    context: u64,
+    moment: Size,
+    actor: Actor,
+    from: Mark,
+    to: Mark,
+  ) -> Milliseconds? {
+    steps = roll(context, [5, moment, actor, from, to], 9)
+    if steps == 8 { none } else { u32(steps * 300) }
+  }
+}
+
+fn roll(seed: u64, facts: [Int], sides: Int) -> Int {
+  var hash = seed
+  for fact in facts {
+    hash = (hash +% u64(fact) +% 1) *% 0x9e3779b97f4a7c15
+    hash ^= hash >> 29
+  }
+
+  Int(hash >> 32) % sides
+}
+
+pub fn random_scene(seed: u64) -> Scene {
+  var rng = random.new(seed)
+  actors = ["Ana", "Ben", "Cy", "Di"][..2 + rng.below(3)].map(name => "{name}")
+  marks = List.filled_by(3 + rng.below(3), mark => "mark {mark}")
+  seats = List.filled_by(rng.below(3), seat => "seat {seat}")
+  moments = List.filled_by(1 + rng.below(4), _ => random_moment(edit rng, actors.size, marks.size))
+  Scene { context: seed, actors, marks, seats, moments, turn_cost_ms: u32(rng.below(4) * 150) }
+}
+
+fn random_moment(edit rng: random.Rng, actor_count: Size, mark_count: Size) -> SceneMoment {
+  var cast = List<Role>()
+  for actor in 0..actor_count {
+    if rng.below(6) == 0 { continue }
+    sketch = Placement { actor, mark: rng.below(mark_count), facing: Facing.all[rng.below(8)] }
+    cast.push(Role {
+      sketch,
+      is_mark_pinned: rng.below(6) == 0,
+      is_facing_pinned: rng.below(4) == 0,
+    })
+  }
+
+  rng.shuffle(edit cast)
+
+  var lines = List<Line>()
+  on_stage = cast.map(role => role.sketch.actor)
+  for signer in on_stage {
+    if rng.below(3) != 0 { continue }
+    lines.push(Line {
+      signer,
+      cued: on_stage.filter(actor => actor != signer and rng.below(3) == 0),
+    })
+  }
+
+  SceneMoment { cast, lines, walk_ms: u32(rng.below(9) * 300) }
+}

@@ -1,0 +1,87 @@
+// Compares the library with the plain solver, on random scenes.
+
+import ./dice { Dice, random_scene }
+import ./model { StageModel }
+import ./plain
+import ./rules { is_sound }
+import ./scene { Scene }
+import ./staging { explain, stage }
+
+with StageModel = Dice {}
+
+test "a scene is impossible just if the plain solver finds no staging" (seed: u64) {
+  set_time_limit(120s)
+  scene = random_scene(seed)
+  least = plain.least_cost(scene, :all)
+  match stage(scene) {
+    :staged(staging) => {
+      expect least is not none
+      costs =
+        List.filled_by(scene.moments.size, at => plain.distance(scene, at, staging.moments[at]))
+      expect staging.cost == costs.sum()
+    }
+    :impossible(_) => expect least is none
+  }
+}
+
+test "the obstacles of an impossible scene are real, and enough to rule it out" (seed: u64) {
+  set_time_limit(120s)
+  scene = random_scene(seed)
+  :impossible(obstacles) = stage(scene) else return
+  for obstacle in obstacles { expect_real(scene, obstacle) }
+  expect plain.least_cost(scene, :only(obstacles)) is none
+}
+
+test "a sketch is explained by real obstacles, and by none just if it's sound" (seed: u64) {
+  scene = random_scene(seed)
+  obstacles = explain(scene)
+  for obstacle in obstacles { expect_real(scene, obstacle) }
+  expect obstacles.is_empty() == is_sound(scene, scene.sketch())
+}
+
+test "a staging that's given back as the sketch isn't changed" (seed: u64) {
+  var scene = random_scene(seed)
+  :staged(first) = stage(scene) else return
+  for at, placed in first.moments {
+    for i, placement in placed { scene.moments[at].cast[i].sketch = placement }
+  }
+
+  expect explain(scene) == []
+  expect stage(scene) is :staged(second) and second.moments == first.moments and second.cost == 0
+}
+
+test "the random scenes are a fair mix of possible and impossible" {
+  staged = List
+    .filled_by(200, seed => stage(random_scene(u64(seed))))
+    .count(outcome => outcome is :staged(_))
+  expect 60 <= staged <= 140
+}
+
+fn expect_real(scene: Scene, obstacle: Obstacle) {
+  at = obstacle.moment()
+  moment = scene.moments[at]
+  match obstacle {
+    :shared_mark(shared) => {
+      expect shared.first != shared.second
+      expect moment.has_on_stage(shared.first) and moment.has_on_stage(shared.second)
+    }
+    :long_walk(walk) => {
+      expect walk.needed_ms
+        == StageModel.walk_time(scene.context, at, walk.actor, walk.from, walk.to)
+      expect walk.needed_ms is not some(ms) or ms > moment.walk_ms
+    }
+    :lost_line(lost) => {
+      expect lost.sight != :clear
+      expect StageModel.look(scene.context, at, lost.viewer, lost.signer, lost.blockers)
+        == lost.sight
+      for blocker in lost.blockers {
+        rest = lost.blockers.filter(other => other != blocker)
+        expect StageModel.look(scene.context, at, lost.viewer, lost.signer, rest) == :clear
+      }
+    }
+    :pinned_mark(pin) =>
+      expect moment.cast.any(role => role.sketch == pin.sketch and role.is_mark_pinned)
+    :pinned_facing(pin) =>
+      expect moment.cast.any(role => role.sketch == pin.sketch and role.is_facing_pinned)
+  }
+}
