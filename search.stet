@@ -16,6 +16,12 @@ import ./plot { Board, PartId, Plot }
 import ./reason { Reason }
 import ./scene { Facing, Mark, Placement }
 
+pub port SearchTime {
+  // This is asked before each step of a search, which ends as soon as the answer is false. A step
+  // checks at most one placement, and times the walks from at most one mark.
+  has_time_left(context: u64) -> Bool
+}
+
 // What a strike covers. With no facing, it's every facing on the mark.
 data Spot { mark: Mark, facing: Facing? }
 
@@ -38,9 +44,11 @@ pub type Search {
   frames: List<Frame> = [],
   // The waiting parts whose candidates have to be checked before anything more is placed.
   unchecked: List<PartId>,
+  // What the search ran into at its latest dead end.
+  latest_obstacles: List<Obstacle> = [],
 }
 
-pub type Ending = found | exhausted(List<Obstacle>)
+pub type Ending = found | exhausted(List<Obstacle>) | out_of_time(List<Obstacle>)
 
 // Begins a search for these parts, as if the scene had no others.
 pub fn Search.new(plot: Plot, parts: [PartId]) -> Search {
@@ -52,10 +60,15 @@ pub fn Search.new(plot: Plot, parts: [PartId]) -> Search {
 }
 
 pub fn Search.run(edit self, plot: Plot, edit choices: Choices) -> Ending {
+  claim (result is :out_of_time(_)) == (SearchTime.has_time_left returned false)
+
   loop {
+    if not SearchTime.has_time_left(plot.scene.context) { return :out_of_time(@latest_obstacles) }
+
     if @unchecked.last() is some(part) {
       dead_end = @check_candidate(plot, edit choices, part) else continue
       if dead_end.culprits.is_empty() { return :exhausted(dead_end.obstacles) }
+      @latest_obstacles = dead_end.obstacles
       @back_up(dead_end)
     } else {
       part = @next_part(plot) else return :found

@@ -6,8 +6,9 @@ import ./plain
 import ./rules { is_sound }
 import ./scene { Scene }
 import ./staging { explain, stage }
+import ./studio { StepLimit }
 
-with StageModel = Dice {}
+with StageModel = Dice {}, SearchTime = StepLimit {}
 
 test "a scene is impossible just if the plain solver finds no staging" (seed: u64) {
   set_time_limit(120s)
@@ -21,6 +22,7 @@ test "a scene is impossible just if the plain solver finds no staging" (seed: u6
       expect staging.cost == costs.sum()
     }
     :impossible(_) => expect least is none
+    :out_of_time(_) => panic("there was no time limit")
   }
 }
 
@@ -48,6 +50,32 @@ test "a staging that's given back as the sketch isn't changed" (seed: u64) {
 
   expect explain(scene) == []
   expect stage(scene) is :staged(second) and second.moments == first.moments and second.cost == 0
+}
+
+test "wherever the time runs out, what's reported is true" (seed: u64) {
+  set_time_limit(120s)
+  scene = random_scene(seed)
+  is_possible = stage(scene) is :staged(_)
+
+  var steps = 0
+  loop {
+    SearchTime.steps_left = steps
+    outcome = stage(scene)
+    has_run_out = SearchTime.steps_left < 0
+    match outcome {
+      :staged(staging) => expect is_sound(scene, staging.moments)
+      :impossible(_) => expect not is_possible and not has_run_out
+      :out_of_time(obstacles) => {
+        expect has_run_out
+        for obstacle in obstacles { expect_real(scene, obstacle) }
+      }
+    }
+
+    // It stops at the first refusal, without asking again.
+    expect SearchTime.steps_left >= -1
+    if not has_run_out { return }
+    steps += 1 + steps / 4
+  }
 }
 
 test "the random scenes are a fair mix of possible and impossible" {

@@ -5,7 +5,7 @@ import ./plot { Plot }
 import ./choices { Choice, Choices }
 import ./rules { is_sound, keeps_every_rule }
 import ./scene { BadScene, Placement, Scene }
-import ./search { Search }
+import ./search { Search, SearchTime }
 
 pub data Staging {
   // A list for each moment, in the order of its cast.
@@ -19,10 +19,17 @@ pub type Outcome =
   | staged(Staging)
   // No staging exists. The obstacles name demands that can't all be met, with an example of each.
   | impossible(List<Obstacle>)
+  // The time ran out before a staging was found, and one may well exist. The obstacles are those of
+  // the latest dead end, if there was one.
+  | out_of_time(List<Obstacle>)
 
 // Looks for a staging that's close to the scene's sketch.
 export fn stage(scene: Scene) -> Outcome fails BadScene {
   claim if succeeds and result is :staged(staging) { keeps_every_rule(scene, staging.moments) }
+
+  // Running out of time is never reported as impossibility, and only reported if it happened.
+  claim if succeeds and result is :impossible(_) { (SearchTime.has_time_left never returned false) }
+  claim if succeeds and result is :out_of_time(_) { SearchTime.has_time_left returned false }
 
   outcome = propose(Plot(scene))
   if outcome is :staged(staging) and not is_sound(scene, staging.moments) {
@@ -38,8 +45,13 @@ fn propose(plot: Plot) -> Outcome {
   var choices = Choices(plot), search = Search(plot, plot.all_parts())
   match search.run(plot, edit choices) {
     :found => :staged(staging_of(plot, search.solution(plot, edit choices)))
-    :exhausted(obstacles) => :impossible(obstacles.sorted_by(obstacle => obstacle.moment()))
+    :exhausted(obstacles) => :impossible(in_scene_order(obstacles))
+    :out_of_time(obstacles) => :out_of_time(in_scene_order(obstacles))
   }
+}
+
+fn in_scene_order(obstacles: [Obstacle]) -> List<Obstacle> {
+  obstacles.sorted_by(obstacle => obstacle.moment())
 }
 
 fn staging_of(plot: Plot, solution: Map<Size, Choice>) -> Staging {

@@ -1,9 +1,9 @@
 import ./obstacle { describe }
 import ./scene { Line, Role, SceneMoment }
-import ./studio { Studio, ana, at, ben, cy, free, pinned, studio_scene }
+import ./studio { StepLimit, Studio, ana, at, ben, cy, free, pinned, studio_scene }
 import ./model { StageModel }
 
-with StageModel = Studio {}
+with StageModel = Studio {}, SearchTime = StepLimit {}
 
 fn sentences(scene: Scene, obstacles: [Obstacle]) -> List<Text> {
   obstacles.map(obstacle => describe(scene, obstacle))
@@ -121,4 +121,10 @@ test "pins that are too far apart are explained by the walks between them" {
       "Moment 3: Ana needs 3 s to get from B1 to C3, and has 2 s.",
       "Moment 3: Ana is pinned to C3.",
     ]
+}
+
+test "with no time, even an impossible scene isn't called impossible" {
+  SearchTime.steps_left = 0
+  scene = studio_scene([SceneMoment { cast: [pinned(ana, 0), pinned(ben, 0)] }])
+  expect stage(scene) == :out_of_time([])
 }

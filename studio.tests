@@ -10,6 +10,7 @@
 
 import ./model { Bystander, Sight, StageModel, Viewer }
 import ./scene { Actor, Facing, Mark, Milliseconds, Placement, Role, Scene, SceneMoment }
+import ./search { SearchTime }
 
 pub const ana = 0
 pub const ben = 1
@@ -48,6 +49,17 @@ pub Studio is StageModel {
   ) -> Milliseconds? {
     (a, b) = (point(from), point(to))
     u32(((a.x - b.x).abs() + (a.y - b.y).abs()) * 1000)
+  }
+}
+
+// A time limit that's counted in steps of the search, so that a test ends at the same one each
+// time.
+pub data StepLimit { steps_left: Int = Int.max_value() }
+
+pub StepLimit is SearchTime {
+  fn has_time_left(edit self, _context: u64) -> Bool {
+    @steps_left -= 1
+    @steps_left >= 0
   }
 }
 
