@@ -68,6 +68,9 @@ BadScene is Shown {
   }
 }
 
+// C gets a failure as a plain struct, with no message.
+export fn describe_mistake(bad: BadScene) -> Text { bad.text() }
+
 pub fn SceneMoment.has_on_stage(self, actor: Actor) -> Bool {
   @cast.any(role => role.sketch.actor == actor)
 }

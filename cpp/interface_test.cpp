@@ -1,0 +1,127 @@
+// Tests that each kind of value, and each way of failing, crosses between C++ and the library.
+#include <stdexcept>
+
+#include "check.hpp"
+#include "staging.hpp"
+
+using namespace staging;
+using namespace std::chrono_literals;
+
+namespace {
+
+// The marks run straight upstage from the only seat, a second apart. Mark 3 is a balcony.
+struct Aisle : StageModel {
+  Sight look(std::int64_t, const Viewer &viewer, const Placement &signer,
+             std::span<const Bystander> bystanders) const override {
+    if (auto *watcher = std::get_if<Placement>(&viewer)) {
+      return watcher->facing == Facing::left ? Sight::clear : Sight::viewer_turned_away;
+    }
+    for (const Bystander &other : bystanders) {
+      if (other.mark < signer.mark) return Sight::face_hidden;
+    }
+    return Sight::clear;
+  }
+
+  std::optional<Milliseconds> walk_time(std::int64_t, Actor, Mark from, Mark to) const override {
+    if (from == 3 || to == 3) return std::nullopt;
+    return Milliseconds(std::abs(from - to) * 1000);
+  }
+};
+
+Scene scene_of(std::vector<Moment> moments) {
+  return {.actors = {"Zoë", "Ben"}, .marks = {"front", "middle", "back", "balcony"}, .seats = {"the seat"},
+          .moments = moments};
+}
+
+Role pinned(Actor actor, Mark mark) { return {{actor, mark}, true, true}; }
+
+template <class Error> std::string message_of(const Scene &scene, const StageModel &model) {
+  try {
+    stage(scene, model, 60s);
+  } catch (const Error &error) {
+    return error.what();
+  }
+  return "nothing was thrown";
+}
+
+void a_staging_comes_back() {
+  Scene scene = scene_of({{.cast = {pinned(0, 1), {{1, 0}}}, .lines = {{0, {1}}}}});
+  auto staged = std::get<Staging>(stage(scene, Aisle(), std::chrono::milliseconds::max()));
+  CHECK(staged.moments == std::vector<std::vector<Placement>>{{{0, 1}, {1, 2, Facing::left}}});
+  CHECK(staged.cost == 2000 + 2 * 250);
+  CHECK(std::get<Staging>(stage(Scene{}, Aisle(), 60s)).moments.empty());
+}
+
+void a_sketch_is_explained() {
+  auto obstacles = explain(scene_of({{.cast = {{{0, 3}}, {{1, 3}}}},
+                                     {.cast = {{{0, 2}}, {{1, 3}}}, .lines = {{1}}, .walk_ms = 500},
+                                     {.cast = {{{0, 0}}}, .walk_ms = 1999}}),
+                           Aisle());
+  CHECK(obstacles.size() == 4);
+  CHECK(obstacles[0].text == "Moment 1: Zoë and Ben are both on balcony.");
+  auto shared = std::get<SharedMark>(obstacles[0].cause);
+  CHECK(shared.mark == 3 && shared.first == 0 && shared.second == 1);
+
+  CHECK(obstacles[1].text == "Moment 2: Zoë has no way to get from balcony to back.");
+  CHECK(!std::get<LongWalk>(obstacles[1].cause).needed_ms);
+
+  CHECK(obstacles[2].text == "Moment 2: the seat can't see the face of Ben (on balcony), because of Zoë (on back).");
+  auto lost = std::get<LostLine>(obstacles[2].cause);
+  CHECK(std::get<Seat>(lost.viewer).index == 0 && lost.signer == Placement{1, 3} && lost.sight == Sight::face_hidden);
+  CHECK(lost.blockers.size() == 1 && lost.blockers[0].actor == 0 && lost.blockers[0].mark == 2);
+
+  auto walk = std::get<LongWalk>(obstacles[3].cause);
+  CHECK(obstacles[3].moment == 2 && walk.actor == 0 && walk.from == 2 && walk.to == 0 && walk.needed_ms == 2000);
+}
+
+void impossible_differs_from_out_of_time() {
+  Scene scene = scene_of({{.cast = {{{0, 0}, true}, pinned(1, 1)}, .lines = {{0, {1}}}}});
+  auto obstacles = std::get<Impossible>(stage(scene, Aisle(), 60s)).obstacles;
+  CHECK(obstacles.size() == 4);
+  CHECK(std::get<Placement>(std::get<LostLine>(obstacles[0].cause).viewer) == Placement{1, 1});
+  CHECK(std::get<PinnedMark>(obstacles[1].cause).sketch == Placement{1, 1});
+  CHECK(std::get<PinnedFacing>(obstacles[2].cause).sketch == Placement{1, 1});
+  CHECK(std::holds_alternative<OutOfTime>(stage(scene, Aisle(), 0s)));
+}
+
+void a_bad_scene_throws() {
+  CHECK(message_of<std::invalid_argument>(scene_of({{.cast = {{{1, 4}}}}}), Aisle()) ==
+        "moments[0]: actor 1 is sketched on a mark that the scene doesn't have");
+  CHECK(message_of<std::runtime_error>(scene_of({{.cast = {{{1, -1}}}}}), Aisle()) != "nothing was thrown");
+}
+
+void a_model_may_throw() {
+  struct Unloaded : Aisle {
+    Sight look(std::int64_t, const Viewer &, const Placement &, std::span<const Bystander>) const override {
+      throw std::domain_error("no set is loaded");
+    }
+  };
+  CHECK(message_of<std::domain_error>(scene_of({{.cast = {{{0, 0}}}, .lines = {{0}}}}), Unloaded()) == "no set is loaded");
+  a_staging_comes_back();
+}
+
+// The search is told that the line is clear, and the last check that it isn't.
+void a_model_that_changes_its_answer_gets_no_staging() {
+  struct Fickle : Aisle {
+    mutable int questions = 0, honest_questions = 1 << 30;
+    Sight look(std::int64_t, const Viewer &, const Placement &, std::span<const Bystander>) const override {
+      return ++questions <= honest_questions ? Sight::clear : Sight::too_far;
+    }
+  } model;
+  Scene scene = scene_of({{.cast = {{{0, 0}}}, .lines = {{0}}}});
+  stage(scene, model, 60s);
+  model.honest_questions = 2 * model.questions - 1;
+  CHECK(message_of<std::runtime_error>(scene, model).find("failed its last check") != std::string::npos);
+}
+
+}  // namespace
+
+int main() {
+  a_staging_comes_back();
+  a_sketch_is_explained();
+  impossible_differs_from_out_of_time();
+  a_bad_scene_throws();
+  a_model_may_throw();
+  a_model_that_changes_its_answer_gets_no_staging();
+  std::puts("The interface tests passed.");
+}

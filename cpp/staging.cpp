@@ -1,0 +1,188 @@
+// Carries values between staging.hpp and the C interface that's generated from the library.
+#include "staging.hpp"
+
+#include <stdexcept>
+
+#include "staging.h"
+
+namespace staging {
+namespace {
+
+using Clock = std::chrono::steady_clock;
+
+#define SAME_CASE(Type, name) static_assert(int(Type::name) == staging_##Type##_##name)
+SAME_CASE(Facing, downstage); SAME_CASE(Facing, down_left); SAME_CASE(Facing, left);
+SAME_CASE(Facing, up_left); SAME_CASE(Facing, upstage); SAME_CASE(Facing, up_right);
+SAME_CASE(Facing, right); SAME_CASE(Facing, down_right);
+SAME_CASE(Sight, clear); SAME_CASE(Sight, hands_hidden); SAME_CASE(Sight, face_hidden);
+SAME_CASE(Sight, signer_turned_away); SAME_CASE(Sight, viewer_turned_away); SAME_CASE(Sight, too_far);
+
+Placement from_c(const staging_Placement &p) { return {p.actor, p.mark, Facing(p.facing)}; }
+
+Viewer from_c(const staging_Viewer &viewer) {
+  if (viewer.kind == staging_Viewer_seat) return Seat{viewer.seat};
+  return from_c(viewer.actor);
+}
+
+std::vector<Bystander> from_c(const staging_Bystander *data, size_t size) {
+  std::vector<Bystander> bystanders;
+  bystanders.reserve(size);
+  for (const auto &each : std::span(data, size)) bystanders.push_back({each.actor, each.mark});
+  return bystanders;
+}
+
+// One use of the library. The scene's context points here, and all that the library returns lives
+// in `heap`, which is freed at once however the use ends.
+class Call {
+public:
+  const StageModel &model;
+  const Clock::time_point start = Clock::now();
+  const std::chrono::milliseconds time_limit;
+  staging_Scene scene = {};
+  staging_Heap heap = {};
+
+  Call(const Scene &from, const StageModel &model, std::chrono::milliseconds time_limit)
+      : model(model), time_limit(time_limit) {
+    for (const Moment &moment : from.moments) {
+      auto &cast = casts.emplace_back();
+      for (const Role &role : moment.cast) {
+        staging_Placement sketch = {role.sketch.actor, role.sketch.mark, staging_Facing(role.sketch.facing)};
+        cast.push_back({sketch, role.is_mark_pinned, role.is_facing_pinned});
+      }
+
+      auto &signed_lines = lines.emplace_back();
+      for (const Line &line : moment.lines) {
+        signed_lines.push_back({line.signer, {const_cast<Actor *>(line.cued.data()), line.cued.size(), 0}});
+      }
+
+      moments.push_back({.cast = {cast.data(), cast.size(), 0},
+                         .lines = {signed_lines.data(), signed_lines.size(), 0},
+                         .walk_ms = moment.walk_ms});
+    }
+
+    scene = {.context = reinterpret_cast<std::uintptr_t>(this),
+             .actors = lend(from.actors),
+             .marks = lend(from.marks),
+             .seats = lend(from.seats),
+             .moments = {moments.data(), moments.size(), 0},
+             .turn_cost_ms = from.turn_cost_ms};
+  }
+
+  Call(const Call &) = delete;
+  ~Call() { staging_free_heap(&heap); }
+
+  static const Call &of(std::uint64_t context) { return *reinterpret_cast<const Call *>(context); }
+
+  static void check(staging_TryStatus status) {
+    if (status != staging_RETURNED) throw std::runtime_error(staging_stopped());
+  }
+
+  [[noreturn]] void refuse(const staging_BadScene &bad) {
+    staging_Text text;
+    check(staging_try_describe_mistake(&heap, &bad, &text));
+    throw std::invalid_argument(std::string(text.data, text.size));
+  }
+
+  std::vector<Obstacle> obstacles(const staging_ObstacleList &list) {
+    std::vector<Obstacle> all;
+    for (const staging_Obstacle &each : std::span(list.data, list.size)) {
+      staging_Text text;
+      check(staging_try_describe(&heap, &scene, &each, &text));
+      all.push_back(obstacle(each, std::string(text.data, text.size)));
+    }
+    return all;
+  }
+
+private:
+  // The arrays that `scene` points into. An inner vector's items stay put as the outer one grows.
+  std::vector<std::vector<staging_Text>> names;
+  std::vector<std::vector<staging_Role>> casts;
+  std::vector<std::vector<staging_Line>> lines;
+  std::vector<staging_SceneMoment> moments;
+
+  staging_TextList lend(const std::vector<std::string> &from) {
+    auto &texts = names.emplace_back();
+    for (const std::string &name : from) texts.push_back({name.data(), name.size(), 0});
+    return {texts.data(), texts.size(), 0};
+  }
+
+  static Obstacle obstacle(const staging_Obstacle &from, std::string text) {
+    switch (from.kind) {
+    case staging_Obstacle_shared_mark: {
+      const auto &shared = from.shared_mark;
+      return {shared.moment, SharedMark{shared.mark, shared.first, shared.second}, text};
+    }
+    case staging_Obstacle_lost_line: {
+      const auto &lost = from.lost_line;
+      auto blockers = from_c(lost.blockers.data, lost.blockers.size);
+      return {lost.moment, LostLine{from_c(lost.viewer), from_c(lost.signer), Sight(lost.sight), blockers}, text};
+    }
+    case staging_Obstacle_long_walk: {
+      const auto &walk = from.long_walk;
+      auto needed = walk.needed_ms.is_some ? std::optional(walk.needed_ms.value) : std::nullopt;
+      return {walk.moment, LongWalk{walk.actor, walk.from, walk.to, needed}, text};
+    }
+    case staging_Obstacle_pinned_mark:
+      return {from.pinned_mark.moment, PinnedMark{from_c(from.pinned_mark.sketch)}, text};
+    case staging_Obstacle_pinned_facing:
+      return {from.pinned_facing.moment, PinnedFacing{from_c(from.pinned_facing.sketch)}, text};
+    }
+    throw std::logic_error("unknown kind of obstacle");
+  }
+};
+
+Staging from_c(const staging_Staging &from) {
+  Staging staged = {.moments = {}, .cost = from.cost};
+  for (const staging_PlacementList &moment : std::span(from.moments.data, from.moments.size)) {
+    auto &placed = staged.moments.emplace_back();
+    for (const auto &placement : std::span(moment.data, moment.size)) placed.push_back(from_c(placement));
+  }
+  return staged;
+}
+
+}  // namespace
+
+Outcome stage(const Scene &scene, const StageModel &model, std::chrono::milliseconds time_limit) {
+  Call call(scene, model, time_limit);
+  staging_OutcomeOrBadScene result;
+  Call::check(staging_try_stage(&call.heap, &call.scene, &result));
+  if (result.kind == staging_OutcomeOrBadScene_failed) call.refuse(result.failed);
+
+  switch (result.ok.kind) {
+  case staging_Outcome_staged: return from_c(result.ok.staged);
+  case staging_Outcome_impossible: return Impossible{call.obstacles(result.ok.impossible)};
+  case staging_Outcome_out_of_time: return OutOfTime{call.obstacles(result.ok.out_of_time)};
+  }
+  throw std::logic_error("unknown kind of outcome");
+}
+
+std::vector<Obstacle> explain(const Scene &scene, const StageModel &model) {
+  Call call(scene, model, {});
+  staging_ObstacleListOrBadScene result;
+  Call::check(staging_try_explain(&call.heap, &call.scene, &result));
+  if (result.kind == staging_ObstacleListOrBadScene_failed) call.refuse(result.failed);
+  return call.obstacles(result.ok);
+}
+
+}  // namespace staging
+
+// The operations that the library calls.
+
+staging_Sight staging_StageModel_look(uint64_t context, int64_t moment, const staging_Viewer *viewer,
+                                      const staging_Placement *signer, staging_BystanderSlice bystanders) {
+  using namespace staging;
+  auto others = from_c(bystanders.data, bystanders.size);
+  return staging_Sight(Call::of(context).model.look(moment, from_c(*viewer), from_c(*signer), others));
+}
+
+staging_U32OrNone staging_StageModel_walk_time(uint64_t context, int64_t moment, int64_t actor, int64_t from,
+                                               int64_t to) {
+  auto ms = staging::Call::of(context).model.walk_time(moment, actor, from, to);
+  return {.is_some = ms.has_value(), .value = ms.value_or(0)};
+}
+
+bool staging_SearchTime_has_time_left(uint64_t context) {
+  // This compares milliseconds, since the largest limit would overflow in the clock's own unit.
+  const auto &call = staging::Call::of(context);
+  return std::chrono::duration_cast<std::chrono::milliseconds>(staging::Clock::now() - call.start) < call.time_limit;
+}

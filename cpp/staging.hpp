@@ -1,0 +1,115 @@
+// The staging library's C++ interface. Actors, marks and seats are positions in a Scene's lists.
+#pragma once
+
+#include <chrono>
+#include <cstdint>
+#include <optional>
+#include <span>
+#include <string>
+#include <variant>
+#include <vector>
+
+namespace staging {
+
+using Actor = std::int64_t;
+using Mark = std::int64_t;
+using Milliseconds = std::uint32_t;
+
+// Left and right are the actor's own, as they face the house.
+enum class Facing { downstage, down_left, left, up_left, upstage, up_right, right, down_right };
+
+struct Placement {
+  Actor actor;
+  Mark mark;
+  Facing facing = Facing::downstage;
+  bool operator==(const Placement &) const = default;
+};
+
+// An actor who's on stage in a moment, and where the director would like them.
+struct Role {
+  Placement sketch;
+  bool is_mark_pinned = false;
+  bool is_facing_pinned = false;
+};
+
+struct Line {
+  Actor signer;
+  std::vector<Actor> cued = {};  // The actors who have to see it.
+};
+
+struct Moment {
+  std::vector<Role> cast;
+  std::vector<Line> lines = {};
+  Milliseconds walk_ms = 0;  // The time that actors have to get here from the moment before.
+};
+
+struct Scene {
+  std::vector<std::string> actors, marks;  // Names are UTF-8.
+  std::vector<std::string> seats;          // Every line has to be visible from these.
+  std::vector<Moment> moments;
+  Milliseconds turn_cost_ms = 250;  // An eighth of a turn counts as this much walking.
+};
+
+struct Seat { std::int64_t index; };
+using Viewer = std::variant<Seat, Placement>;
+struct Bystander { Actor actor; Mark mark; };
+
+enum class Sight { clear, hands_hidden, face_hidden, signer_turned_away, viewer_turned_away, too_far };
+
+// What the rehearsal tool knows about its stage. During a call of the library, the same question
+// has to get the same answer. On Linux a method may throw, which passes through to the caller.
+class StageModel {
+public:
+  virtual ~StageModel() = default;
+
+  // Says what `viewer` sees of `signer`, if the only others on stage are `bystanders`. The search
+  // asks about stages that are partly filled, so adding a bystander must never clear a view.
+  virtual Sight look(std::int64_t moment, const Viewer &viewer, const Placement &signer,
+                     std::span<const Bystander> bystanders) const = 0;
+
+  // Says how long an actor takes between two different marks, on the way into `moment`, if they can
+  // get there at all.
+  virtual std::optional<Milliseconds> walk_time(std::int64_t moment, Actor actor, Mark from, Mark to) const = 0;
+};
+
+struct SharedMark { Mark mark; Actor first, second; };
+struct LostLine {
+  Viewer viewer;
+  Placement signer;
+  Sight sight;
+  std::vector<Bystander> blockers;  // It's empty if the line is lost even on an empty stage.
+};
+struct LongWalk { Actor actor; Mark from, to; std::optional<Milliseconds> needed_ms; };
+struct PinnedMark { Placement sketch; };
+struct PinnedFacing { Placement sketch; };
+
+struct Obstacle {
+  std::int64_t moment;
+  std::variant<SharedMark, LostLine, LongWalk, PinnedMark, PinnedFacing> cause;
+  std::string text;  // One sentence for the director, which counts moments from 1.
+};
+
+struct Staging {
+  std::vector<std::vector<Placement>> moments;  // Each is in the order of its cast.
+  std::int64_t cost;                            // The distance from the sketch, in milliseconds.
+};
+
+// No staging exists. The obstacles name demands that can't all be met, with an example of each.
+struct Impossible { std::vector<Obstacle> obstacles; };
+
+// No staging was found in time, and one may well exist. The obstacles are the latest dead end's.
+struct OutOfTime { std::vector<Obstacle> obstacles; };
+
+using Outcome = std::variant<Staging, Impossible, OutOfTime>;
+
+// Both functions throw std::invalid_argument if the scene makes no sense, and std::runtime_error if
+// the library had to stop, as it does at a negative position, a name that isn't UTF-8 or a model
+// that contradicts itself. They keep no state, so several threads may call them at once.
+
+// Looks for a staging that's close to the scene's sketch.
+Outcome stage(const Scene &scene, const StageModel &model, std::chrono::milliseconds time_limit);
+
+// Returns all that's wrong with the sketch as it stands.
+std::vector<Obstacle> explain(const Scene &scene, const StageModel &model);
+
+}  // namespace staging
