@@ -5,3 +5,7 @@ set -e
 stet build --lib c staging.stet -o dist/c
 make -s -j4
 dist/interface_test
+
+dist/rehearse > dist/rehearse.txt
+grep -q '^Staged' dist/rehearse.txt
+grep -q '^No staging exists' dist/rehearse.txt
