@@ -4,7 +4,7 @@ CFLAGS = -O2 -fexceptions
 CXXFLAGS = -O2 -std=c++20 -Wall -Wextra -Werror -iquote dist/c
 LIBRARY = dist/staging.o dist/staging_rt.o dist/staging_try.o dist/c/libstaging.a
 
-all: dist/rehearse dist/interface_test
+all: dist/rehearse dist/interface_test dist/size_test
 
 dist/%: cpp/%.cpp $(wildcard cpp/*.hpp) $(LIBRARY)
 	$(CXX) $(CXXFLAGS) $< $(LIBRARY) -pthread -o $@

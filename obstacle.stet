@@ -1,7 +1,7 @@
 // The reasons why an arrangement fails, and how to say them to a director.
 
 import ./model { Bystander, Sight, Viewer }
-import ./scene { Actor, Mark, Milliseconds, Placement, Scene }
+import ./scene { Actor, Mark, Milliseconds, Placement, Scene, Seat }
 
 pub data SharedMark { moment: Size, mark: Mark, first: Actor, second: Actor }
 
@@ -38,20 +38,27 @@ pub fn Obstacle.moment(self) -> Size {
   }
 }
 
-// Says whether two obstacles come from one demand of the scene, such as that this seat sees that
-// signer in that moment, wherever the actors stood each time.
-pub fn Obstacle.has_same_demand(self, other: Obstacle) -> Bool {
-  @moment() == other.moment() and match (self, other) {
-    (:shared_mark(a), :shared_mark(b)) => a.first == b.first and a.second == b.second
-    (:lost_line(a), :lost_line(b)) =>
-      a.signer.actor == b.signer.actor and is_same_viewer(a.viewer, b.viewer)
-    (:long_walk(a), :long_walk(b)) => a.actor == b.actor
-    else => self == other
-  }
-}
+// What the scene asks for that an obstacle stands in the way of, wherever the actors stood. Each
+// case begins with its moment.
+pub type Demand =
+  | apart(Size, Actor, Actor)
+  | seen_from_seat(Size, Actor, Seat)
+  | seen_by_actor(Size, Actor, Actor)
+  | in_time(Size, Actor)
+  | on_mark(Size, Actor)
+  | facing(Size, Actor)
 
-fn is_same_viewer(a: Viewer, b: Viewer) -> Bool {
-  if a is :actor(first) and b is :actor(second) { first.actor == second.actor } else { a == b }
+pub fn Obstacle.demand(self) -> Demand {
+  match self {
+    :shared_mark(shared) => :apart(shared.moment, shared.first, shared.second)
+    :lost_line(lost) => match lost.viewer {
+      :seat(seat) => :seen_from_seat(lost.moment, lost.signer.actor, seat)
+      :actor(watcher) => :seen_by_actor(lost.moment, lost.signer.actor, watcher.actor)
+    }
+    :long_walk(walk) => :in_time(walk.moment, walk.actor)
+    :pinned_mark(pin) => :on_mark(pin.moment, pin.sketch.actor)
+    :pinned_facing(pin) => :facing(pin.moment, pin.sketch.actor)
+  }
 }
 
 // Returns one sentence, which counts moments from 1. The obstacle has to be one of this scene's.

@@ -13,7 +13,7 @@
 import ./choices { Choice, Choices }
 import ./obstacle { Obstacle, Pin }
 import ./plot { Board, PartId, Plot }
-import ./reason { Reason }
+import ./reason { Reason, ReasonBuilder }
 import ./scene { Facing, Mark, Placement }
 
 pub port SearchTime {
@@ -33,6 +33,8 @@ data Slot {
   // Its position in Search.frames, once it's placed.
   depth: Size? = none,
   is_unchecked: Bool = true,
+  // How often it has run out of choices.
+  dead_ends: Int = 0,
 }
 
 // A placement, and the strikes that end when it's taken back.
@@ -45,7 +47,7 @@ pub type Search {
   // The waiting parts whose candidates have to be checked before anything more is placed.
   unchecked: List<PartId>,
   // What the search ran into at its latest dead end.
-  latest_obstacles: List<Obstacle> = [],
+  latest_obstacles: List<Frozen<Obstacle>> = [],
 }
 
 pub type Ending = found | exhausted(List<Obstacle>) | out_of_time(List<Obstacle>)
@@ -63,18 +65,25 @@ pub fn Search.run(edit self, plot: Plot, edit choices: Choices) -> Ending {
   claim (result is :out_of_time(_)) == (SearchTime.has_time_left returned false)
 
   loop {
-    if not SearchTime.has_time_left(plot.scene.context) { return :out_of_time(@latest_obstacles) }
+    if not SearchTime.has_time_left(plot.scene.context) {
+      return :out_of_time(in_scene_order(@latest_obstacles))
+    }
 
     if @unchecked.last() is some(part) {
       dead_end = @check_candidate(plot, edit choices, part) else continue
-      if dead_end.culprits.is_empty() { return :exhausted(dead_end.obstacles) }
+      if dead_end.culprits.is_empty() { return :exhausted(in_scene_order(dead_end.obstacles)) }
       @latest_obstacles = dead_end.obstacles
+      @slots[part].dead_ends += 1
       @back_up(dead_end)
     } else {
       part = @next_part(plot) else return :found
       @place(plot, part, @candidate(plot, edit choices, part).placement)
     }
   }
+}
+
+fn in_scene_order(obstacles: [Frozen<Obstacle>]) -> List<Obstacle> {
+  obstacles.map(obstacle => obstacle.value).sorted_by(obstacle => obstacle.moment())
 }
 
 // Returns where each part was placed, once the search has ended with `found`.
@@ -88,18 +97,18 @@ fn Search.candidate(self, plot: Plot, edit choices: Choices, part: PartId) -> Ch
   choices.get(plot, part, @slots[part].rank) else panic("a part that was checked has a candidate")
 }
 
-// Signers go first in each moment, and then those who await a cue, since a bystander can stand
-// nearly anywhere.
+// The parts that have been stuck most often go first, so that the others make room for them. The
+// rest go moment by moment, and bystanders last, since they can stand nearly anywhere.
 fn Search.next_part(self, plot: Plot) -> PartId? {
-  var best: (Size, Bool, Bool, PartId)? = none
+  var best: (Int, Size, Bool, Bool, PartId)? = none
   for id, slot in @slots {
     if slot.depth is not none { continue }
     part = plot.parts[id]
-    key = (part.moment, not part.is_signing, not part.is_cued, id)
+    key = (-slot.dead_ends, part.moment, not part.is_signing, not part.is_cued, id)
     if best is not some(known) or key < known { best = key }
   }
 
-  (try best).3
+  (try best).4
 }
 
 fn Search.place(edit self, plot: Plot, part: PartId, placement: Placement) {
@@ -151,7 +160,7 @@ fn Slot.is_struck(self, placement: Placement) -> Bool {
 // Explains why all of a part's choices are struck, and why it has no others.
 fn Search.why_stuck(self, plot: Plot, id: PartId) -> Reason {
   slot = @slots[id]
-  var reason = Reason {}, could_turning_help = false
+  var reason = ReasonBuilder(), could_turning_help = false
   for spot, strike in slot.strikes {
     if spot.facing is not none {
       // A strike on the whole mark makes this one needless, and its culprits with it.
@@ -159,17 +168,17 @@ fn Search.why_stuck(self, plot: Plot, id: PartId) -> Reason {
       could_turning_help = true
     }
 
-    reason.merge(strike)
+    reason.add(strike)
   }
 
   part = plot.parts[id]
   pin = Pin { moment: part.moment, sketch: part.role.sketch }
-  if part.role.is_mark_pinned { reason.merge(Reason.of(plot, :pinned_mark(pin))) }
+  if part.role.is_mark_pinned { reason.add(Reason.of(plot, :pinned_mark(pin))) }
   if part.role.is_facing_pinned and could_turning_help {
-    reason.merge(Reason.of(plot, :pinned_facing(pin)))
+    reason.add(Reason.of(plot, :pinned_facing(pin)))
   }
 
-  reason
+  reason.finish()
 }
 
 // Rules out a placement, for as long as the reason's other culprits stay where they are.

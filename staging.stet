@@ -28,7 +28,7 @@ export fn stage(scene: Scene) -> Outcome fails BadScene {
   claim if succeeds and result is :staged(staging) { keeps_every_rule(scene, staging.moments) }
 
   // Running out of time is never reported as impossibility, and only reported if it happened.
-  claim if succeeds and result is :impossible(_) { (SearchTime.has_time_left never returned false) }
+  claim if succeeds and result is :impossible(_) { SearchTime.has_time_left never returned false }
   claim if succeeds and result is :out_of_time(_) { SearchTime.has_time_left returned false }
 
   outcome = propose(Plot(scene))
@@ -45,13 +45,9 @@ fn propose(plot: Plot) -> Outcome {
   var choices = Choices(plot), search = Search(plot, plot.all_parts())
   match search.run(plot, edit choices) {
     :found => :staged(staging_of(plot, search.solution(plot, edit choices)))
-    :exhausted(obstacles) => :impossible(in_scene_order(obstacles))
-    :out_of_time(obstacles) => :out_of_time(in_scene_order(obstacles))
+    :exhausted(obstacles) => :impossible(obstacles)
+    :out_of_time(obstacles) => :out_of_time(obstacles)
   }
-}
-
-fn in_scene_order(obstacles: [Obstacle]) -> List<Obstacle> {
-  obstacles.sorted_by(obstacle => obstacle.moment())
 }
 
 fn staging_of(plot: Plot, solution: Map<Size, Choice>) -> Staging {

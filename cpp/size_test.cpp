@@ -1,0 +1,113 @@
+// Stages long random scenes in the sample theater, and checks each answer without the library.
+#include <future>
+#include <random>
+#include <set>
+
+#include "check.hpp"
+#include "theater.hpp"
+
+using namespace staging;
+using namespace std::chrono_literals;
+
+namespace {
+
+struct Size { int actors, columns, rows, seats, moments; Milliseconds walk_ms; };
+struct Show { Theater theater; Scene scene; };
+
+// The sketch is careless: actors wander, face anywhere, and pay no heed to sightlines.
+Show random_show(Size size, unsigned seed) {
+  std::mt19937 random(seed);
+  auto below = [&](int n) { return int(random() % n); };
+
+  Show show;
+  auto &[theater, scene] = show;
+  scene.marks = theater.tape_grid(size.columns, size.rows, 1.2);
+  for (int seat = 0; seat < size.seats; seat++) {
+    theater.seats.push_back({-4 + 8.0 * seat / (size.seats - 1), seat % 2 ? -7.0 : -4.5, seat % 2 ? 1.8 : 1.0});
+    scene.seats.push_back("seat " + std::to_string(seat));
+  }
+
+  std::vector<int> column, row;
+  for (int actor = 0; actor < size.actors; actor++) {
+    theater.actors.push_back({1.3 + below(60) / 100.0, 0.9 + below(5) / 10.0});
+    scene.actors.push_back("actor " + std::to_string(actor));
+    column.push_back(below(size.columns));
+    row.push_back(below(size.rows));
+  }
+
+  for (int at = 0; at < size.moments; at++) {
+    Moment moment = {.cast = {}, .walk_ms = size.walk_ms};
+    Actor first = below(size.actors), second = below(4) == 0 ? below(size.actors) : first;
+    for (Actor actor = 0; actor < size.actors; actor++) {
+      column[actor] = std::clamp(column[actor] + below(3) - 1, 0, size.columns - 1);
+      row[actor] = std::clamp(row[actor] + below(3) - 1, 0, size.rows - 1);
+      bool is_signing = actor == first || actor == second;
+      Placement sketch = {actor, row[actor] * size.columns + column[actor], is_signing ? Facing::downstage : Facing(below(8))};
+      moment.cast.push_back({sketch, actor == at % size.actors && at % 3 == 0});
+      if (!is_signing) continue;
+
+      Line &line = moment.lines.emplace_back(Line{actor});
+      for (int cues = 1 + below(3); cues > 0; cues--) {
+        if (Actor cued = below(size.actors); cued != actor) line.cued.push_back(cued);
+      }
+    }
+    scene.moments.push_back(moment);
+  }
+  return show;
+}
+
+void check_line(const Show &show, int at, const std::vector<Placement> &placed, const Line &line) {
+  auto is_seen = [&](const Viewer &viewer, Actor watcher) {
+    std::vector<Bystander> others;
+    for (const Placement &other : placed) {
+      if (other.actor != line.signer && other.actor != watcher) others.push_back({other.actor, other.mark});
+    }
+    return show.theater.look(at, viewer, placed[line.signer], others) == Sight::clear;
+  };
+
+  for (size_t seat = 0; seat < show.scene.seats.size(); seat++) CHECK(is_seen(Seat{int(seat)}, line.signer));
+  for (Actor cued : line.cued) CHECK(is_seen(placed[cued], cued));
+}
+
+// In these scenes everyone is always on stage, so an actor is also a position in each cast.
+void check_staging(const Show &show, const Staging &staged) {
+  CHECK(staged.moments.size() == show.scene.moments.size());
+  for (size_t at = 0; at < staged.moments.size(); at++) {
+    const Moment &moment = show.scene.moments[at];
+    const auto &placed = staged.moments[at];
+    CHECK(placed.size() == moment.cast.size());
+
+    std::set<Mark> used;
+    for (const Role &role : moment.cast) {
+      auto [actor, mark, facing] = placed[role.sketch.actor];
+      CHECK(actor == role.sketch.actor && used.insert(mark).second);
+      CHECK(!role.is_mark_pinned || mark == role.sketch.mark);
+      CHECK(at == 0 || show.theater.walk_time(at, actor, staged.moments[at - 1][actor].mark, mark) <= moment.walk_ms);
+    }
+    for (const Line &line : moment.lines) check_line(show, at, placed, line);
+  }
+}
+
+void is_staged(const char *name, Size size, unsigned seed) {
+  Show show = random_show(size, seed);
+  auto start = std::chrono::steady_clock::now();
+  Outcome outcome = stage(show.scene, show.theater, 10s);
+  std::chrono::duration<double> time = std::chrono::steady_clock::now() - start;
+
+  CHECK(std::holds_alternative<Staging>(outcome));
+  check_staging(show, std::get<Staging>(outcome));
+  std::printf("%s: staged at a cost of %.1f s, in %.2f s\n", name, std::get<Staging>(outcome).cost / 1000.0, time.count());
+}
+
+}  // namespace
+
+// The scenes are staged side by side, which also shows that calls don't disturb each other.
+int main() {
+  std::future<void> calls[] = {
+      std::async(std::launch::async, is_staged, "6 actors, short walks", Size{6, 7, 4, 5, 20, 1500}, 1),
+      std::async(std::launch::async, is_staged, "12 actors on 20 marks", Size{12, 5, 4, 5, 20, 3000}, 3),
+      std::async(std::launch::async, is_staged, "12 actors, 100 moments", Size{12, 10, 6, 7, 100, 3000}, 7),
+      std::async(std::launch::async, is_staged, "20 actors, 300 moments", Size{20, 14, 8, 9, 300, 4000}, 2),
+  };
+  for (auto &call : calls) call.get();
+}
