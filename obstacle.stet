@@ -28,6 +28,8 @@ pub type Obstacle =
   | long_walk(LongWalk)
   | pinned_mark(Pin)
   | pinned_facing(Pin)
+  // This moment has more actors than the scene has marks.
+  | too_few_marks(Size)
 
 pub fn Obstacle.moment(self) -> Size {
   match self {
@@ -35,6 +37,7 @@ pub fn Obstacle.moment(self) -> Size {
     :lost_line(lost) => lost.moment
     :long_walk(walk) => walk.moment
     :pinned_mark(pin) | :pinned_facing(pin) => pin.moment
+    :too_few_marks(moment) => moment
   }
 }
 
@@ -47,6 +50,7 @@ pub type Demand =
   | in_time(Size, Actor)
   | on_mark(Size, Actor)
   | facing(Size, Actor)
+  | all_apart(Size)
 
 pub fn Obstacle.demand(self) -> Demand {
   match self {
@@ -58,6 +62,7 @@ pub fn Obstacle.demand(self) -> Demand {
     :long_walk(walk) => :in_time(walk.moment, walk.actor)
     :pinned_mark(pin) => :on_mark(pin.moment, pin.sketch.actor)
     :pinned_facing(pin) => :facing(pin.moment, pin.sketch.actor)
+    :too_few_marks(moment) => :all_apart(moment)
   }
 }
 
@@ -71,6 +76,7 @@ export fn describe(scene: Scene, obstacle: Obstacle) -> Text {
       "{scene.actors[pin.sketch.actor]} is pinned to {scene.marks[pin.sketch.mark]}"
     :pinned_facing(pin) =>
       "{scene.actors[pin.sketch.actor]} is pinned facing {pin.sketch.facing.name.replace("_", " ")}"
+    :too_few_marks(moment) => "{scene.moments[moment].cast.size} actors are on stage, which has {scene.marks.size.with_noun("mark", "marks")}"
   }
 
   "Moment {obstacle.moment() + 1}: {what}."

@@ -81,7 +81,10 @@ fn breaks_pin(demands: Demands, moment: Size, role: Role, placement: Placement) 
 fn takes_used_mark(demands: Demands, moment: Size, placed: [Placement], next: Placement) -> Bool {
   placed.any(
     other => other.mark == next.mark and demands.has(moment, it => {
-      it is :shared_mark(shared) and shared.first == other.actor and shared.second == next.actor
+      it is :too_few_marks(_)
+        or (it is :shared_mark(shared)
+          and shared.first == other.actor
+          and shared.second == next.actor)
     })
   )
 }

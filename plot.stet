@@ -75,8 +75,11 @@ pub fn Plot.part_of(self, moment: Size, actor: Actor) -> PartId {
   @find_part(moment, actor) else panic("the actor is on stage")
 }
 
-pub fn Plot.parts_in(self, moment: Size) -> List<PartId> {
-  (start, end) = (@moments[moment].start, @moments[moment].end)
+pub fn Plot.parts_in(self, moment: Size) -> List<PartId> { @parts_between(moment, moment) }
+
+// Returns the parts of the moments from `first` to `last`, including both.
+pub fn Plot.parts_between(self, first: Size, last: Size) -> List<PartId> {
+  (start, end) = (@moments[first].start, @moments[last].end)
   List.filled_by(end - start, at => start + at)
 }
 

@@ -29,7 +29,7 @@ fn culprits_of(plot: Plot, obstacle: Obstacle) -> List<Culprit> {
       if lost.viewer is :actor(watcher) { culprits.push(placement_of(plot, moment, watcher.actor)) }
       culprits
     }
-    :pinned_mark(_) | :pinned_facing(_) => []
+    :pinned_mark(_) | :pinned_facing(_) | :too_few_marks(_) => []
   }
 }
 

@@ -50,7 +50,7 @@ pub type Search {
   latest_obstacles: List<Frozen<Obstacle>> = [],
 }
 
-pub type Ending = found | exhausted(List<Obstacle>) | out_of_time(List<Obstacle>)
+pub type Ending = found | exhausted(List<Obstacle>) | paused | out_of_time
 
 // Begins a search for these parts, as if the scene had no others.
 pub fn Search.new(plot: Plot, parts: [PartId]) -> Search {
@@ -61,13 +61,12 @@ pub fn Search.new(plot: Plot, parts: [PartId]) -> Search {
   }
 }
 
-pub fn Search.run(edit self, plot: Plot, edit choices: Choices) -> Ending {
-  claim (result is :out_of_time(_)) == (SearchTime.has_time_left returned false)
+// Takes at most `steps` steps. If that ends with `paused`, another call carries on from there.
+pub fn Search.run(edit self, plot: Plot, edit choices: Choices, steps: Int) -> Ending {
+  claim (result is :out_of_time) == (SearchTime.has_time_left returned false)
 
-  loop {
-    if not SearchTime.has_time_left(plot.scene.context) {
-      return :out_of_time(in_scene_order(@latest_obstacles))
-    }
+  for _ in 0..steps {
+    if not SearchTime.has_time_left(plot.scene.context) { return :out_of_time }
 
     if @unchecked.last() is some(part) {
       dead_end = @check_candidate(plot, edit choices, part) else continue
@@ -80,7 +79,11 @@ pub fn Search.run(edit self, plot: Plot, edit choices: Choices) -> Ending {
       @place(plot, part, @candidate(plot, edit choices, part).placement)
     }
   }
+
+  :paused
 }
+
+pub fn Search.obstacles_met(self) -> List<Obstacle> { in_scene_order(@latest_obstacles) }
 
 fn in_scene_order(obstacles: [Frozen<Obstacle>]) -> List<Obstacle> {
   obstacles.map(obstacle => obstacle.value).sorted_by(obstacle => obstacle.moment())

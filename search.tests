@@ -1,5 +1,6 @@
 // Compares the library with the plain solver, on random scenes.
 
+import ./first_draft
 import ./dice { Dice, random_scene }
 import ./model { StageModel }
 import ./plain
@@ -78,6 +79,24 @@ test "wherever the time runs out, what's reported is true" (seed: u64) {
   }
 }
 
+test "a search that keeps being paused comes to the same verdict" (seed: u64) {
+  set_time_limit(120s)
+  scene = random_scene(seed)
+  plot = Plot(scene)
+  var choices = Choices(plot)
+  match first_draft.find(plot, edit choices, first_steps: 1) {
+    :found(solution) => {
+      staging = List.filled_by(
+        scene.moments.size,
+        at => plot.parts_in(at).map(part => solution[part].placement),
+      )
+      expect is_sound(scene, staging)
+    }
+    :impossible(obstacles) => expect plain.least_cost(scene, :only(obstacles)) is none
+    :out_of_time(_) => panic("there was no time limit")
+  }
+}
+
 test "the random scenes are a fair mix of possible and impossible" {
   staged = List
     .filled_by(200, seed => stage(random_scene(u64(seed))))
@@ -107,6 +126,7 @@ fn expect_real(scene: Scene, obstacle: Obstacle) {
         expect StageModel.look(scene.context, at, lost.viewer, lost.signer, rest) == :clear
       }
     }
+    :too_few_marks(_) => expect moment.cast.size > scene.marks.size
     :pinned_mark(pin) =>
       expect moment.cast.any(role => role.sketch == pin.sketch and role.is_mark_pinned)
     :pinned_facing(pin) =>

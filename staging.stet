@@ -1,11 +1,12 @@
 // Stages a scene so that every signed line stays visible.
 
+import ./choices { Choice, Choices }
+import ./first_draft
 import ./obstacle { Obstacle }
 import ./plot { Plot }
-import ./choices { Choice, Choices }
 import ./rules { is_sound, keeps_every_rule }
 import ./scene { BadScene, Placement, Scene }
-import ./search { Search, SearchTime }
+import ./search { SearchTime }
 
 pub data Staging {
   // A list for each moment, in the order of its cast.
@@ -42,10 +43,10 @@ export fn stage(scene: Scene) -> Outcome fails BadScene {
 }
 
 fn propose(plot: Plot) -> Outcome {
-  var choices = Choices(plot), search = Search(plot, plot.all_parts())
-  match search.run(plot, edit choices) {
-    :found => :staged(staging_of(plot, search.solution(plot, edit choices)))
-    :exhausted(obstacles) => :impossible(obstacles)
+  var choices = Choices(plot)
+  match first_draft.find(plot, edit choices) {
+    :found(solution) => :staged(staging_of(plot, solution))
+    :impossible(obstacles) => :impossible(obstacles)
     :out_of_time(obstacles) => :out_of_time(obstacles)
   }
 }

@@ -128,3 +128,29 @@ test "with no time, even an impossible scene isn't called impossible" {
   scene = studio_scene([SceneMoment { cast: [pinned(ana, 0), pinned(ben, 0)] }])
   expect stage(scene) == :out_of_time([])
 }
+
+test "a moment that's impossible by itself is explained without the walks that lead to it" {
+  crowd = [pinned(ana, 7, :upstage), free(ben, 0), free(cy, 2)]
+  expect refused([
+    SceneMoment { cast: [pinned(ana, 0)] },
+    SceneMoment { cast: crowd, lines: [Line { signer: ana }] },
+  ])
+    == [
+      "Moment 2: Ana (on B3) is turned away from seat A.",
+      "Moment 2: Ana is pinned to B3.",
+      "Moment 2: Ana is pinned facing upstage.",
+    ]
+}
+
+test "too many actors for the marks is seen at once" {
+  SearchTime.steps_left = 10
+  scene = Scene {
+    actors: List.filled_by(20, actor => "actor {actor}"),
+    marks: List.filled_by(19, mark => "mark {mark}"),
+    seats: [],
+    moments: [SceneMoment { cast: List.filled_by(20, actor => free(actor, 0)) }],
+  }
+
+  :impossible(obstacles) = stage(scene) else panic("it wasn't found impossible")
+  expect sentences(scene, obstacles) == ["Moment 1: 20 actors are on stage, which has 19 marks."]
+}

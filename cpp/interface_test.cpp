@@ -84,6 +84,13 @@ void impossible_differs_from_out_of_time() {
   CHECK(std::holds_alternative<OutOfTime>(stage(scene, Aisle(), 0s)));
 }
 
+void a_crowded_moment_is_named() {
+  Scene scene = scene_of({{.cast = {}}, {.cast = {{{0, 0}}, {{1, 0}}}}});
+  scene.marks = {"front"};
+  auto obstacles = std::get<Impossible>(stage(scene, Aisle(), 60s)).obstacles;
+  CHECK(obstacles.size() == 1 && obstacles[0].moment == 1 && std::holds_alternative<TooFewMarks>(obstacles[0].cause));
+}
+
 void a_bad_scene_throws() {
   CHECK(message_of<std::invalid_argument>(scene_of({{.cast = {{{1, 4}}}}}), Aisle()) ==
         "moments[0]: actor 1 is sketched on a mark that the scene doesn't have");
@@ -120,6 +127,7 @@ int main() {
   a_staging_comes_back();
   a_sketch_is_explained();
   impossible_differs_from_out_of_time();
+  a_crowded_moment_is_named();
   a_bad_scene_throws();
   a_model_may_throw();
   a_model_that_changes_its_answer_gets_no_staging();

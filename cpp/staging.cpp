@@ -126,6 +126,8 @@ private:
       return {from.pinned_mark.moment, PinnedMark{from_c(from.pinned_mark.sketch)}, text};
     case staging_Obstacle_pinned_facing:
       return {from.pinned_facing.moment, PinnedFacing{from_c(from.pinned_facing.sketch)}, text};
+    case staging_Obstacle_too_few_marks:
+      return {from.too_few_marks, TooFewMarks{}, text};
     }
     throw std::logic_error("unknown kind of obstacle");
   }

@@ -82,10 +82,11 @@ struct LostLine {
 struct LongWalk { Actor actor; Mark from, to; std::optional<Milliseconds> needed_ms; };
 struct PinnedMark { Placement sketch; };
 struct PinnedFacing { Placement sketch; };
+struct TooFewMarks {};
 
 struct Obstacle {
   std::int64_t moment;
-  std::variant<SharedMark, LostLine, LongWalk, PinnedMark, PinnedFacing> cause;
+  std::variant<SharedMark, LostLine, LongWalk, PinnedMark, PinnedFacing, TooFewMarks> cause;
   std::string text;  // One sentence for the director, which counts moments from 1.
 };
 

@@ -1,0 +1,57 @@
+// Finds some staging, however far from the sketch, or shows that there's none.
+//
+// What makes a scene impossible is usually within a moment or two, but a search of the whole scene
+// can spend long on the rest before it sees that. So it takes turns with searches of short
+// passages. A passage that's impossible by itself rules out the scene, and gives a shorter
+// explanation too.
+
+import ./choices { Choice, Choices }
+import ./obstacle { Obstacle }
+import ./plot { PartId, Plot }
+import ./search { Search, SearchTime }
+
+pub type Finding =
+  | found(Map<PartId, Choice>)
+  | impossible(List<Obstacle>)
+  | out_of_time(List<Obstacle>)
+
+// `first_steps` is the effort for each moment in the first round, and doubles after each.
+pub fn find(plot: Plot, edit choices: Choices, first_steps: Int = 2_000) -> Finding {
+  claim (result is :out_of_time(_)) == (SearchTime.has_time_left returned false)
+
+  // A search would have to try every order of the actors to find this out.
+  scene = plot.scene
+  if scene.moments.find_where(moment => moment.cast.size > scene.marks.size) is some(crowded) {
+    return :impossible([:too_few_marks(crowded)])
+  }
+
+  moment_count = scene.moments.size
+  var whole = Search(plot, plot.all_parts()), steps = first_steps, longest = 1
+
+  // For each moment, the length of the longest passage from there that has been staged by itself.
+  var staged_lengths = List.filled(moment_count, 0)
+
+  loop {
+    for first in 0..moment_count {
+      while staged_lengths[first] < min(longest, moment_count - first) {
+        var passage = Search(plot, plot.parts_between(first, first + staged_lengths[first]))
+        match passage.run(plot, edit choices, steps) {
+          :found => staged_lengths[first] += 1
+          :exhausted(obstacles) => return :impossible(obstacles)
+          :paused => break
+          :out_of_time => {
+            met = whole.obstacles_met()
+            return :out_of_time(if met.is_empty() { passage.obstacles_met() } else { met })
+          }
+        }
+      }
+    }
+
+    match whole.run(plot, edit choices, steps * max(moment_count, 1)) {
+      :found => return :found(whole.solution(plot, edit choices))
+      :exhausted(obstacles) => return :impossible(obstacles)
+      :paused => (steps, longest) = (steps * 2, longest + 2)
+      :out_of_time => return :out_of_time(whole.obstacles_met())
+    }
+  }
+}
