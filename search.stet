@@ -9,6 +9,9 @@
 // that their reasons blame, and strikes that in turn. A strike lasts until one of its culprits is
 // taken back, so one that has none is for good. A dead end with no culprits shows that there's no
 // staging.
+//
+// A search can also have a limit on cost. No part can cost less than its candidate, so it's a dead
+// end if the candidates reach the limit, and the strikes that drove them there are to blame.
 
 import ./choices { Choice, Choices }
 import ./obstacle { Obstacle, Pin }
@@ -30,6 +33,8 @@ data Slot {
   strikes: Map<Spot, Reason> = Map(),
   // Every choice below this rank is struck.
   rank: Size = 0,
+  // No choice that's left costs less.
+  least_cost: Int = 0,
   // Its position in Search.frames, once it's placed.
   depth: Size? = none,
   is_unchecked: Bool = true,
@@ -46,6 +51,10 @@ pub type Search {
   frames: List<Frame> = [],
   // The waiting parts whose candidates have to be checked before anything more is placed.
   unchecked: List<PartId>,
+  // The sum of the slots' least costs.
+  least_cost: Int = 0,
+  // If there's a limit, only a solution that costs less will do.
+  cost_limit: Int? = none,
   // What the search ran into at its latest dead end.
   latest_obstacles: List<Frozen<Obstacle>> = [],
 }
@@ -54,11 +63,22 @@ pub type Ending = found | exhausted(List<Obstacle>) | paused | out_of_time
 
 // Begins a search for these parts, as if the scene had no others.
 pub fn Search.new(plot: Plot, parts: [PartId]) -> Search {
-  Search {
-    board: plot.empty_board(),
-    slots: Map.of(parts, part => (part, Slot {})),
-    unchecked: parts.reversed(),
-  }
+  Search.around(plot.empty_board(), parts)
+}
+
+// Begins a search for these parts, among others that stay where the board has them. Those mustn't
+// clash with each other.
+pub fn Search.around(take board: Board, parts: [PartId]) -> Search {
+  for part in parts { board[part] = none }
+  Search { board, slots: Map.of(parts, part => (part, Slot {})), unchecked: parts.reversed() }
+}
+
+// Has the search go on to a solution that costs less than `limit`. It then names no obstacles.
+pub fn Search.require_cheaper(edit self, limit: Int) {
+  // What was struck under one limit might do under a higher one.
+  require @cost_limit is not some(earlier) or limit <= earlier
+
+  @cost_limit = limit
 }
 
 // Takes at most `steps` steps. If that ends with `paused`, another call carries on from there.
@@ -68,16 +88,19 @@ pub fn Search.run(edit self, plot: Plot, edit choices: Choices, steps: Int) -> E
   for _ in 0..steps {
     if not SearchTime.has_time_left(plot.scene.context) { return :out_of_time }
 
-    if @unchecked.last() is some(part) {
-      dead_end = @check_candidate(plot, edit choices, part) else continue
-      if dead_end.culprits.is_empty() { return :exhausted(in_scene_order(dead_end.obstacles)) }
-      @latest_obstacles = dead_end.obstacles
-      @slots[part].dead_ends += 1
-      @back_up(dead_end)
+    dead_end = if @cost_limit is some(limit) and @least_cost >= limit {
+      @why_costly()
+    } else if @unchecked.last() is some(part) {
+      @check_candidate(plot, edit choices, part) else continue
     } else {
       part = @next_part(plot) else return :found
       @place(plot, part, @candidate(plot, edit choices, part).placement)
+      continue
     }
+
+    if dead_end.culprits.is_empty() { return :exhausted(in_scene_order(dead_end.obstacles)) }
+    @latest_obstacles = dead_end.obstacles
+    @back_up(dead_end)
   }
 
   :paused
@@ -130,7 +153,10 @@ fn Search.check_again(edit self, part: PartId) {
 
 // Accepts or strikes the candidate of the last unchecked part. If it has none left, returns why.
 fn Search.check_candidate(edit self, plot: Plot, edit choices: Choices, part: PartId) -> Reason? {
-  choice = @skip_struck(plot, edit choices, part) else return @why_stuck(plot, part)
+  choice = @skip_struck(plot, edit choices, part) else {
+    @slots[part].dead_ends += 1
+    return @why_stuck(plot, part)
+  }
 
   @board[part] = choice.placement
   obstacle = plot.obstacle_at(@board, part)
@@ -150,8 +176,13 @@ fn Search.skip_struck(edit self, plot: Plot, edit choices: Choices, part: PartId
   edit slot = @slots[part]
   loop {
     choice = try choices.get(plot, part, slot.rank)
-    if not slot.is_struck(choice.placement) { return choice }
-    slot.rank += 1
+    if slot.is_struck(choice.placement) {
+      slot.rank += 1
+    } else {
+      @least_cost += choice.cost - slot.least_cost
+      slot.least_cost = choice.cost
+      return choice
+    }
   }
 }
 
@@ -160,18 +191,19 @@ fn Slot.is_struck(self, placement: Placement) -> Bool {
     or @strikes.has(Spot { mark: placement.mark, facing: placement.facing })
 }
 
+// A strike on a whole mark makes those on its facings needless, and their culprits with them.
+fn Slot.needs_strike(self, spot: Spot) -> Bool {
+  spot.facing is none or not @strikes.has(Spot { ..spot, facing: none })
+}
+
 // Explains why all of a part's choices are struck, and why it has no others.
 fn Search.why_stuck(self, plot: Plot, id: PartId) -> Reason {
   slot = @slots[id]
   var reason = ReasonBuilder(), could_turning_help = false
   for spot, strike in slot.strikes {
-    if spot.facing is not none {
-      // A strike on the whole mark makes this one needless, and its culprits with it.
-      if slot.strikes.has(Spot { ..spot, facing: none }) { continue }
-      could_turning_help = true
-    }
-
+    if not slot.needs_strike(spot) { continue }
     reason.add(strike)
+    if spot.facing is not none { could_turning_help = true }
   }
 
   part = plot.parts[id]
@@ -179,6 +211,19 @@ fn Search.why_stuck(self, plot: Plot, id: PartId) -> Reason {
   if part.role.is_mark_pinned { reason.add(Reason.of(plot, :pinned_mark(pin))) }
   if part.role.is_facing_pinned and could_turning_help {
     reason.add(Reason.of(plot, :pinned_facing(pin)))
+  }
+
+  reason.finish()
+}
+
+// Explains why the parts can't be any closer to the sketch than their candidates are.
+fn Search.why_costly(self) -> Reason {
+  var reason = ReasonBuilder()
+  for _, slot in @slots {
+    if slot.least_cost == 0 { continue }
+    for spot, strike in slot.strikes {
+      if slot.needs_strike(spot) { reason.add(strike) }
+    }
   }
 
   reason.finish()
@@ -192,6 +237,10 @@ fn Search.strike(edit self, part: PartId, placement: Placement, take reason: Rea
     mark: placement.mark,
     facing: if own.is_facing_to_blame { placement.facing } else { none },
   }
+
+  // A part that this search can't move is as fixed as the set.
+  reason.culprits.retain(culprit => @slots.has(culprit.part))
+  if @cost_limit is not none { reason.obstacles.clear() }
 
   if @latest_culprit(reason) is some(depth) { @frames[depth].strikes.push((part, spot)) }
   @slots[part].strikes[spot] = reason
@@ -220,7 +269,8 @@ fn Search.take_back(edit self) {
   for (part, spot) in frame.strikes {
     edit slot = @slots[part]
     _ = slot.strikes.swap_remove(spot)
-    slot.rank = 0
+    @least_cost -= slot.least_cost
+    (slot.rank, slot.least_cost) = (0, 0)
     @check_again(part)
   }
 }

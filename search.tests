@@ -27,6 +27,13 @@ test "a scene is impossible just if the plain solver finds no staging" (seed: u6
   }
 }
 
+test "a scene of one moment gets its closest staging" (seed: u64) {
+  set_time_limit(120s)
+  var scene = random_scene(seed)
+  scene.moments.truncate(1)
+  if stage(scene) is :staged(staging) { expect staging.cost == plain.least_cost(scene, :all) }
+}
+
 test "the obstacles of an impossible scene are real, and enough to rule it out" (seed: u64) {
   set_time_limit(120s)
   scene = random_scene(seed)

@@ -1,6 +1,7 @@
 // Stages a scene so that every signed line stays visible.
 
-import ./choices { Choice, Choices }
+import ./choices { Choices }
+import ./draft { Draft }
 import ./first_draft
 import ./obstacle { Obstacle }
 import ./plot { Plot }
@@ -45,18 +46,14 @@ export fn stage(scene: Scene) -> Outcome fails BadScene {
 fn propose(plot: Plot) -> Outcome {
   var choices = Choices(plot)
   match first_draft.find(plot, edit choices) {
-    :found(solution) => :staged(staging_of(plot, solution))
+    :found(solution) => {
+      var draft = Draft(plot, solution)
+      _ = draft.polish(plot, edit choices, 2_000)
+      :staged(Staging { moments: draft.staging(plot), cost: draft.cost_of(plot.all_parts()) })
+    }
     :impossible(obstacles) => :impossible(obstacles)
     :out_of_time(obstacles) => :out_of_time(obstacles)
   }
-}
-
-fn staging_of(plot: Plot, solution: Map<Size, Choice>) -> Staging {
-  moments = List.filled_by(
-    plot.scene.moments.size,
-    moment => plot.parts_in(moment).map(part => solution[part].placement),
-  )
-  Staging { moments, cost: solution.values().sum(choice => choice.cost) }
 }
 
 // Returns all that's wrong with the sketch as it stands, which is nothing if it can be played.

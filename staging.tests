@@ -85,6 +85,12 @@ test "an actor turns to see a cue" {
     == [[at(ana, 4, :downstage), at(ben, 2, :down_right)]]
 }
 
+test "one actor moves, and not two, though the signer was placed first" {
+  cast = [free(ana, 7), free(ben, 4), free(cy, 1)]
+  staging = staged([SceneMoment { cast, lines: [Line { signer: ana }] }])
+  expect staging.cost == 1000 and staging.moments[0][1..] == [at(ben, 4), at(cy, 1)]
+}
+
 test "an actor sets off early for a pin in a later moment" {
   staging = staged([
     SceneMoment { cast: [free(ana, 0)] },
