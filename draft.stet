@@ -14,6 +14,10 @@ pub fn Draft.new(plot: Plot, solution: Map<PartId, Choice>) -> Draft {
 
 pub fn Draft.cost_of(self, parts: [PartId]) -> Int { parts.sum(part => @chosen[part].cost) }
 
+pub fn Draft.choices_of(self, parts: [PartId]) -> Map<PartId, Choice> {
+  Map.of(parts, part => (part, @chosen[part]))
+}
+
 pub fn Draft.staging(self, plot: Plot) -> List<List<Placement>> {
   List.filled_by(
     plot.scene.moments.size,

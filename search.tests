@@ -1,6 +1,8 @@
 // Compares the library with the plain solver, on random scenes.
 
 import ./first_draft
+import ./closest { Closest }
+import ./draft { Draft }
 import ./dice { Dice, random_scene }
 import ./model { StageModel }
 import ./plain
@@ -11,13 +13,13 @@ import ./studio { StepLimit }
 
 with StageModel = Dice {}, SearchTime = StepLimit {}
 
-test "a scene is impossible just if the plain solver finds no staging" (seed: u64) {
+test "the staging is as close as the plain solver's, or neither finds one" (seed: u64) {
   set_time_limit(120s)
   scene = random_scene(seed)
   least = plain.least_cost(scene, :all)
   match stage(scene) {
     :staged(staging) => {
-      expect least is not none
+      expect staging.is_closest and staging.cost == least
       costs =
         List.filled_by(scene.moments.size, at => plain.distance(scene, at, staging.moments[at]))
       expect staging.cost == costs.sum()
@@ -25,13 +27,6 @@ test "a scene is impossible just if the plain solver finds no staging" (seed: u6
     :impossible(_) => expect least is none
     :out_of_time(_) => panic("there was no time limit")
   }
-}
-
-test "a scene of one moment gets its closest staging" (seed: u64) {
-  set_time_limit(120s)
-  var scene = random_scene(seed)
-  scene.moments.truncate(1)
-  if stage(scene) is :staged(staging) { expect staging.cost == plain.least_cost(scene, :all) }
 }
 
 test "the obstacles of an impossible scene are real, and enough to rule it out" (seed: u64) {
@@ -63,7 +58,7 @@ test "a staging that's given back as the sketch isn't changed" (seed: u64) {
 test "wherever the time runs out, what's reported is true" (seed: u64) {
   set_time_limit(120s)
   scene = random_scene(seed)
-  is_possible = stage(scene) is :staged(_)
+  least = if stage(scene) is :staged(closest) { closest.cost } else { none }
 
   var steps = 0
   loop {
@@ -71,8 +66,12 @@ test "wherever the time runs out, what's reported is true" (seed: u64) {
     outcome = stage(scene)
     has_run_out = SearchTime.steps_left < 0
     match outcome {
-      :staged(staging) => expect is_sound(scene, staging.moments)
-      :impossible(_) => expect not is_possible and not has_run_out
+      :staged(staging) => {
+        expect is_sound(scene, staging.moments)
+        expect staging.is_closest == not has_run_out
+        if staging.is_closest { expect staging.cost == least }
+      }
+      :impossible(_) => expect least is none and not has_run_out
       :out_of_time(obstacles) => {
         expect has_run_out
         for obstacle in obstacles { expect_real(scene, obstacle) }
@@ -102,6 +101,19 @@ test "a search that keeps being paused comes to the same verdict" (seed: u64) {
     :impossible(obstacles) => expect plain.least_cost(scene, :only(obstacles)) is none
     :out_of_time(_) => panic("there was no time limit")
   }
+}
+
+test "the closest staging is reached from an unpolished draft, a few steps at a time" (seed: u64) {
+  set_time_limit(120s)
+  scene = random_scene(seed)
+  plot = Plot(scene)
+  var choices = Choices(plot)
+  :found(solution) = first_draft.find(plot, edit choices) else return
+
+  var draft = Draft(plot, solution), closest = Closest(plot)
+  while closest.run(plot, edit choices, edit draft, 3) is :paused {}
+  expect is_sound(scene, draft.staging(plot))
+  expect draft.cost_of(plot.all_parts()) == plain.least_cost(scene, :all)
 }
 
 test "the random scenes are a fair mix of possible and impossible" {

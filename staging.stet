@@ -1,7 +1,8 @@
 // Stages a scene so that every signed line stays visible.
 
 import ./choices { Choices }
-import ./draft { Draft }
+import ./closest { Closest }
+import ./draft { Draft, Progress }
 import ./first_draft
 import ./obstacle { Obstacle }
 import ./plot { Plot }
@@ -15,6 +16,8 @@ pub data Staging {
   // How far it is from the sketch: the time to walk from each sketched mark to the staged one, plus
   // the scene's turn_cost_ms for each eighth of a turn.
   cost: Int,
+  // No staging is closer. If this is false, the time ran out before the search could be sure.
+  is_closest: Bool,
 }
 
 pub type Outcome =
@@ -46,13 +49,27 @@ export fn stage(scene: Scene) -> Outcome fails BadScene {
 fn propose(plot: Plot) -> Outcome {
   var choices = Choices(plot)
   match first_draft.find(plot, edit choices) {
-    :found(solution) => {
-      var draft = Draft(plot, solution)
-      _ = draft.polish(plot, edit choices, 2_000)
-      :staged(Staging { moments: draft.staging(plot), cost: draft.cost_of(plot.all_parts()) })
-    }
+    :found(solution) => :staged(refine(plot, edit choices, Draft(plot, solution)))
     :impossible(obstacles) => :impossible(obstacles)
     :out_of_time(obstacles) => :out_of_time(obstacles)
+  }
+}
+
+// Polishing gives a good staging soon, and Closest gives the best one if it has time to finish.
+// They take turns, each twice as long as the last.
+fn refine(plot: Plot, edit choices: Choices, take draft: Draft) -> Staging {
+  var closest = Closest(plot), steps = 500, progress = Progress.paused
+  while progress is :paused {
+    progress = draft.polish(plot, edit choices, steps)
+    if progress is :out_of_time { break }
+    progress = closest.run(plot, edit choices, edit draft, steps * plot.scene.moments.size)
+    steps *= 2
+  }
+
+  Staging {
+    moments: draft.staging(plot),
+    cost: draft.cost_of(plot.all_parts()),
+    is_closest: progress is :finished,
   }
 }
 

@@ -101,6 +101,14 @@ test "an actor sets off early for a pin in a later moment" {
   expect staging.moments == [[at(ana, 1)], [at(ana, 2)], [at(ana, 2)]]
 }
 
+test "troubles in different moments don't multiply the work" {
+  SearchTime.steps_left = 20_000
+  cast = [free(ana, 7), free(ben, 4), free(cy, 1)]
+  staging =
+    staged(List.filled(40, SceneMoment { cast, lines: [Line { signer: ana }], walk_ms: 4000 }))
+  expect staging.is_closest and staging.cost == 40 * 1000
+}
+
 test "an impossible scene is explained by just the demands that clash" {
   cast = [free(ben, 0), pinned(ana, 7), pinned(cy, 4)]
   expect refused([

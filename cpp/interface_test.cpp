@@ -48,7 +48,7 @@ void a_staging_comes_back() {
   Scene scene = scene_of({{.cast = {pinned(0, 1), {{1, 0}}}, .lines = {{0, {1}}}}});
   auto staged = std::get<Staging>(stage(scene, Aisle(), std::chrono::milliseconds::max()));
   CHECK(staged.moments == std::vector<std::vector<Placement>>{{{0, 1}, {1, 2, Facing::left}}});
-  CHECK(staged.cost == 2000 + 2 * 250);
+  CHECK(staged.cost == 2000 + 2 * 250 && staged.is_closest);
   CHECK(std::get<Staging>(stage(Scene{}, Aisle(), 60s)).moments.empty());
 }
 

@@ -31,7 +31,7 @@ std::string draw_row(const Scene &scene, const std::vector<Placement> &placed, i
 }
 
 void print_staging(const Scene &scene, const Staging &staged) {
-  std::printf("Staged, %.1f s from the sketch:\n", staged.cost / 1000.0);
+  std::printf("Staged, %.1f s from the sketch%s:\n", staged.cost / 1000.0, staged.is_closest ? ", and nothing is closer" : "");
   for (size_t at = 0; at < scene.moments.size(); at++) {
     std::vector<Placement> sketch;
     for (const Role &role : scene.moments[at].cast) sketch.push_back(role.sketch);

@@ -97,6 +97,7 @@ void is_staged(const char *name, Size size, unsigned seed) {
   CHECK(std::holds_alternative<Staging>(outcome));
   check_staging(show, std::get<Staging>(outcome));
   std::printf("%s: staged at a cost of %.1f s, in %.2f s\n", name, std::get<Staging>(outcome).cost / 1000.0, time.count());
+  CHECK(time < 15s);
 }
 
 }  // namespace

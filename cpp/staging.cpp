@@ -134,7 +134,7 @@ private:
 };
 
 Staging from_c(const staging_Staging &from) {
-  Staging staged = {.moments = {}, .cost = from.cost};
+  Staging staged = {.moments = {}, .cost = from.cost, .is_closest = from.is_closest};
   for (const staging_PlacementList &moment : std::span(from.moments.data, from.moments.size)) {
     auto &placed = staged.moments.emplace_back();
     for (const auto &placement : std::span(moment.data, moment.size)) placed.push_back(from_c(placement));

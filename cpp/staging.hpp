@@ -93,6 +93,7 @@ struct Obstacle {
 struct Staging {
   std::vector<std::vector<Placement>> moments;  // Each is in the order of its cast.
   std::int64_t cost;                            // The distance from the sketch, in milliseconds.
+  bool is_closest;                              // It's false if the time ran out before that was sure.
 };
 
 // No staging exists. The obstacles name demands that can't all be met, with an example of each.
