@@ -33,7 +33,7 @@ pub fn Closest.new(plot: Plot) -> Closest {
   }
 }
 
-// Carries on until one search has taken `steps` steps. If it finishes, `draft` is the closest
+// Carries on for about `steps` steps. If it finishes, `draft` is the closest
 // staging.
 pub fn Closest.run(
   edit self,
@@ -42,9 +42,10 @@ pub fn Closest.run(
   edit draft: Draft,
   steps: Int,
 ) -> Progress {
+  var allowed = steps
   loop {
     if @merger is not none {
-      progress = @place_merger(plot, edit choices, steps)
+      progress = @place_merger(plot, edit choices, edit allowed)
       if progress is not :finished { return progress }
     }
 
@@ -77,14 +78,14 @@ fn Closest.merge(edit self, plot: Plot, draft: Draft, culprits: [PartId]) {
   }
 }
 
-fn Closest.place_merger(edit self, plot: Plot, edit choices: Choices, steps: Int) -> Progress {
+fn Closest.place_merger(edit self, plot: Plot, edit choices: Choices, edit steps: Int) -> Progress {
   edit merger = @merger else return :finished
   loop {
     cost = merger.best.values().sum(choice => choice.cost)
     if cost == merger.least_cost { break }
 
     merger.search.require_cheaper(cost)
-    match merger.search.run(plot, edit choices, steps) {
+    match merger.search.run(plot, edit choices, edit steps) {
       :found => merger.best = merger.search.solution(plot, edit choices)
       :exhausted(_) => break
       :paused => return :paused

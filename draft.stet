@@ -1,12 +1,23 @@
 // A staging that keeps every rule, and the ways to bring it closer to the sketch.
 
+import random
 import ./choices { Choice, Choices }
 import ./plot { Board, PartId, Plot }
 import ./scene { Placement }
 import ./search { Search }
 
-// Each part's choice, by its id.
-pub type Draft { chosen: List<Choice> }
+// These were tuned on random scenes of 6 to 12 actors. They change how soon a draft improves, and
+// not what counts as closest.
+pub const steps_per_patch = 2_000
+const parts_per_patch = 14
+const longest_patch = 7
+
+pub type Draft {
+  // Each part's choice, by its id.
+  chosen: List<Choice>,
+  // The seed is fixed, so that a scene which is given enough time always gets the same staging.
+  rng: random.Rng = random.new(1),
+}
 
 pub fn Draft.new(plot: Plot, solution: Map<PartId, Choice>) -> Draft {
   Draft { chosen: plot.all_parts().map(part => solution[part]) }
@@ -33,29 +44,46 @@ pub fn Draft.adopt(edit self, solution: Map<PartId, Choice>) {
 
 pub type Progress = finished | paused | out_of_time
 
-// Restages each moment in turn, spending about `steps` on each.
-pub fn Draft.polish(edit self, plot: Plot, edit choices: Choices, steps: Int) -> Progress {
+// Restages each moment in turn.
+pub fn Draft.polish_moments(edit self, plot: Plot, edit choices: Choices) -> Progress {
   for moment in 0..plot.scene.moments.size {
-    if @restage(plot, edit choices, plot.parts_in(moment), steps) is :out_of_time {
-      return :out_of_time
+    if @restage(plot, edit choices, plot.parts_in(moment)) is :out_of_time { return :out_of_time }
+  }
+
+  :finished
+}
+
+// Restages `count` random patches from each moment. A patch is a few actors over a few moments.
+// When walks are short, that frees an actor whom the moments on either side would hold in place.
+pub fn Draft.polish_patches(edit self, plot: Plot, edit choices: Choices, count: Int) -> Progress {
+  for _ in 0..count {
+    for first in 0..plot.scene.moments.size {
+      patch = @random_patch(plot, first)
+      if @restage(plot, edit choices, patch) is :out_of_time { return :out_of_time }
     }
   }
 
   :finished
 }
 
-// Searches for closer places for some parts, while the others stay as they are.
-fn Draft.restage(
-  edit self,
-  plot: Plot,
-  edit choices: Choices,
-  parts: [PartId],
-  steps: Int,
-) -> Progress {
+fn Draft.random_patch(edit self, plot: Plot, first: Size) -> List<PartId> {
+  length = 1 + @rng.below(min(longest_patch, plot.scene.moments.size - first))
+  var actors = plot.scene.moments[first].cast.map(role => role.sketch.actor)
+  @rng.shuffle(edit actors)
+  actors.truncate(parts_per_patch / length)
+
+  plot.parts_between(first, first + length - 1)
+    .filter(part => actors.has(plot.parts[part].role.sketch.actor))
+}
+
+// Searches for closer places for some parts, while the others stay as they are. It gives up after
+// `steps_per_patch` steps without a gain.
+fn Draft.restage(edit self, plot: Plot, edit choices: Choices, parts: [PartId]) -> Progress {
   var search = Search.around(@board(), parts)
   loop {
     search.require_cheaper(@cost_of(parts))
-    match search.run(plot, edit choices, steps) {
+    var steps = steps_per_patch
+    match search.run(plot, edit choices, edit steps) {
       :found => @adopt(search.solution(plot, edit choices))
       :exhausted(_) => return :finished
       :paused => return :paused

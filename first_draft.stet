@@ -35,7 +35,8 @@ pub fn find(plot: Plot, edit choices: Choices, first_steps: Int = 2_000) -> Find
     for first in 0..moment_count {
       while staged_lengths[first] < min(longest, moment_count - first) {
         var passage = Search(plot, plot.parts_between(first, first + staged_lengths[first]))
-        match passage.run(plot, edit choices, steps) {
+        var allowed = steps
+        match passage.run(plot, edit choices, edit allowed) {
           :found => staged_lengths[first] += 1
           :exhausted(obstacles) => return :impossible(obstacles)
           :paused => break
@@ -47,7 +48,8 @@ pub fn find(plot: Plot, edit choices: Choices, first_steps: Int = 2_000) -> Find
       }
     }
 
-    match whole.run(plot, edit choices, steps * max(moment_count, 1)) {
+    var allowed = steps * max(moment_count, 1)
+    match whole.run(plot, edit choices, edit allowed) {
       :found => return :found(whole.solution(plot, edit choices))
       :exhausted(obstacles) => return :impossible(obstacles)
       :paused => (steps, longest) = (steps * 2, longest + 2)

@@ -52,6 +52,10 @@ fn arrange(
 
   actor = role.sketch.actor
   has_line = scene.moments[moment].lines.any(line => line.signer == actor or line.cued.has(actor))
+    and demands.has(
+      moment,
+      it => it is :lost_line(lost) and (lost.signer.actor == actor or who(lost.viewer) == actor),
+    )
   for mark in 0..scene.marks.size {
     for facing in Facing.all {
       // The model is never told a bystander's facing, so the others would all fare the same.

@@ -81,11 +81,12 @@ pub fn Search.require_cheaper(edit self, limit: Int) {
   @cost_limit = limit
 }
 
-// Takes at most `steps` steps. If that ends with `paused`, another call carries on from there.
-pub fn Search.run(edit self, plot: Plot, edit choices: Choices, steps: Int) -> Ending {
+// Counts `steps` down, and pauses if they run out. Another call then carries on from there.
+pub fn Search.run(edit self, plot: Plot, edit choices: Choices, edit steps: Int) -> Ending {
   claim (result is :out_of_time) == (SearchTime.has_time_left returned false)
 
-  for _ in 0..steps {
+  while steps > 0 {
+    steps -= 1
     if not SearchTime.has_time_left(plot.scene.context) { return :out_of_time }
 
     dead_end = if @cost_limit is some(limit) and @least_cost >= limit {

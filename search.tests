@@ -116,6 +116,21 @@ test "the closest staging is reached from an unpolished draft, a few steps at a 
   expect draft.cost_of(plot.all_parts()) == plain.least_cost(scene, :all)
 }
 
+test "polishing keeps a draft sound, and never takes it further from the sketch" (seed: u64) {
+  set_time_limit(120s)
+  scene = random_scene(seed)
+  plot = Plot(scene)
+  var choices = Choices(plot)
+  :found(solution) = first_draft.find(plot, edit choices) else return
+
+  var draft = Draft(plot, solution)
+  for _ in 0..3 {
+    before = draft.cost_of(plot.all_parts())
+    _ = draft.polish_patches(plot, edit choices, 1)
+    expect is_sound(scene, draft.staging(plot)) and draft.cost_of(plot.all_parts()) <= before
+  }
+}
+
 test "the random scenes are a fair mix of possible and impossible" {
   staged = List
     .filled_by(200, seed => stage(random_scene(u64(seed))))

@@ -2,7 +2,7 @@
 
 import ./choices { Choices }
 import ./closest { Closest }
-import ./draft { Draft, Progress }
+import ./draft { Draft, steps_per_patch }
 import ./first_draft
 import ./obstacle { Obstacle }
 import ./plot { Plot }
@@ -58,19 +58,19 @@ fn propose(plot: Plot) -> Outcome {
 // Polishing gives a good staging soon, and Closest gives the best one if it has time to finish.
 // They take turns, each twice as long as the last.
 fn refine(plot: Plot, edit choices: Choices, take draft: Draft) -> Staging {
-  var closest = Closest(plot), steps = 500, progress = Progress.paused
-  while progress is :paused {
-    progress = draft.polish(plot, edit choices, steps)
-    if progress is :out_of_time { break }
-    progress = closest.run(plot, edit choices, edit draft, steps * plot.scene.moments.size)
-    steps *= 2
+  var closest = Closest(plot), effort = 1, is_closest = false
+  var progress = draft.polish_moments(plot, edit choices)
+  while progress is not :out_of_time {
+    steps = effort * steps_per_patch * plot.scene.moments.size
+    progress = closest.run(plot, edit choices, edit draft, steps)
+    is_closest = progress is :finished
+    if progress is not :paused { break }
+
+    progress = draft.polish_patches(plot, edit choices, effort)
+    effort *= 2
   }
 
-  Staging {
-    moments: draft.staging(plot),
-    cost: draft.cost_of(plot.all_parts()),
-    is_closest: progress is :finished,
-  }
+  Staging { moments: draft.staging(plot), cost: draft.cost_of(plot.all_parts()), is_closest }
 }
 
 // Returns all that's wrong with the sketch as it stands, which is nothing if it can be played.
