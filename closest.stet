@@ -33,8 +33,7 @@ pub fn Closest.new(plot: Plot) -> Closest {
   }
 }
 
-// Carries on for about `steps` steps. If it finishes, `draft` is the closest
-// staging.
+// Carries on for about `steps` steps. If it finishes, `draft` is the closest staging.
 pub fn Closest.run(
   edit self,
   plot: Plot,
@@ -42,6 +41,8 @@ pub fn Closest.run(
   edit draft: Draft,
   steps: Int,
 ) -> Progress {
+  claim (result is :out_of_time) == (SearchTime.has_time_left returned false)
+
   var allowed = steps
   loop {
     if @merger is not none {
@@ -79,6 +80,8 @@ fn Closest.merge(edit self, plot: Plot, draft: Draft, culprits: [PartId]) {
 }
 
 fn Closest.place_merger(edit self, plot: Plot, edit choices: Choices, edit steps: Int) -> Progress {
+  claim (result is :out_of_time) == (SearchTime.has_time_left returned false)
+
   edit merger = @merger else return :finished
   loop {
     cost = merger.best.values().sum(choice => choice.cost)

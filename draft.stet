@@ -4,7 +4,7 @@ import random
 import ./choices { Choice, Choices }
 import ./plot { Board, PartId, Plot }
 import ./scene { Placement }
-import ./search { Search }
+import ./search { Search, SearchTime }
 
 // These were tuned on random scenes of 6 to 12 actors. They change how soon a draft improves, and
 // not what counts as closest.
@@ -46,6 +46,8 @@ pub type Progress = finished | paused | out_of_time
 
 // Restages each moment in turn.
 pub fn Draft.polish_moments(edit self, plot: Plot, edit choices: Choices) -> Progress {
+  claim (result is :out_of_time) == (SearchTime.has_time_left returned false)
+
   for moment in 0..plot.scene.moments.size {
     if @restage(plot, edit choices, plot.parts_in(moment)) is :out_of_time { return :out_of_time }
   }
@@ -56,6 +58,8 @@ pub fn Draft.polish_moments(edit self, plot: Plot, edit choices: Choices) -> Pro
 // Restages `count` random patches from each moment. A patch is a few actors over a few moments.
 // When walks are short, that frees an actor whom the moments on either side would hold in place.
 pub fn Draft.polish_patches(edit self, plot: Plot, edit choices: Choices, count: Int) -> Progress {
+  claim (result is :out_of_time) == (SearchTime.has_time_left returned false)
+
   for _ in 0..count {
     for first in 0..plot.scene.moments.size {
       patch = @random_patch(plot, first)
@@ -79,6 +83,8 @@ fn Draft.random_patch(edit self, plot: Plot, first: Size) -> List<PartId> {
 // Searches for closer places for some parts, while the others stay as they are. It gives up after
 // `steps_per_patch` steps without a gain.
 fn Draft.restage(edit self, plot: Plot, edit choices: Choices, parts: [PartId]) -> Progress {
+  claim (result is :out_of_time) == (SearchTime.has_time_left returned false)
+
   var search = Search.around(@board(), parts)
   loop {
     search.require_cheaper(@cost_of(parts))

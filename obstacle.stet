@@ -5,8 +5,8 @@ import ./scene { Actor, Mark, Milliseconds, Placement, Scene, Seat }
 
 pub data SharedMark { moment: Size, mark: Mark, first: Actor, second: Actor }
 
-// A viewer can't see a signer. The view would be clear if any one of `blockers` left a stage that
-// held only them. There are none if the line is lost even on an empty stage.
+// A viewer can't see a signer. `blockers` are enough to lose the line, and it takes all of them.
+// There are none if it's lost even on an empty stage.
 pub data LostLine {
   moment: Size,
   viewer: Viewer,

@@ -105,8 +105,3 @@ fn Scene.first_mistake(self, moment: SceneMoment) -> (Actor, Mistake)? {
 
   none
 }
-
-// Returns the sketch as a staging: a list for each moment, in the order of its cast.
-pub fn Scene.sketch(self) -> List<List<Placement>> {
-  @moments.map(moment => moment.cast.map(role => role.sketch))
-}

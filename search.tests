@@ -7,7 +7,7 @@ import ./dice { Dice, random_scene }
 import ./model { StageModel }
 import ./plain
 import ./rules { is_sound }
-import ./scene { Scene }
+import ./scene { BadScene, Scene }
 import ./staging { explain, stage }
 import ./studio { StepLimit }
 
@@ -41,7 +41,8 @@ test "a sketch is explained by real obstacles, and by none just if it's sound" (
   scene = random_scene(seed)
   obstacles = explain(scene)
   for obstacle in obstacles { expect_real(scene, obstacle) }
-  expect obstacles.is_empty() == is_sound(scene, scene.sketch())
+  sketch = scene.moments.map(moment => moment.cast.map(role => role.sketch))
+  expect obstacles.is_empty() == is_sound(scene, sketch)
 }
 
 test "a staging that's given back as the sketch isn't changed" (seed: u64) {
@@ -129,6 +130,17 @@ test "polishing keeps a draft sound, and never takes it further from the sketch"
     _ = draft.polish_patches(plot, edit choices, 1)
     expect is_sound(scene, draft.staging(plot)) and draft.cost_of(plot.all_parts()) <= before
   }
+}
+
+test "any scene at all is either refused or answered" (scene: Scene) {
+  SearchTime.steps_left = 5_000
+  outcome = stage(scene) catch bad {
+    expect bad.moment < scene.moments.size
+    expect explain(scene) fails BadScene { .. }
+    return
+  }
+
+  if outcome is :staged(staging) { expect is_sound(scene, staging.moments) }
 }
 
 test "the random scenes are a fair mix of possible and impossible" {

@@ -36,6 +36,11 @@ export fn stage(scene: Scene) -> Outcome fails BadScene {
   claim if succeeds and result is :impossible(_) { SearchTime.has_time_left never returned false }
   claim if succeeds and result is :out_of_time(_) { SearchTime.has_time_left returned false }
 
+  // A search that was cut short never says that its staging is the closest.
+  claim if succeeds and result is :staged(staging) {
+    staging.is_closest == (SearchTime.has_time_left never returned false)
+  }
+
   outcome = propose(Plot(scene))
   if outcome is :staged(staging) and not is_sound(scene, staging.moments) {
     panic(
@@ -58,15 +63,20 @@ fn propose(plot: Plot) -> Outcome {
 // Polishing gives a good staging soon, and Closest gives the best one if it has time to finish.
 // They take turns, each twice as long as the last.
 fn refine(plot: Plot, edit choices: Choices, take draft: Draft) -> Staging {
-  var closest = Closest(plot), effort = 1, is_closest = false
-  var progress = draft.polish_moments(plot, edit choices)
-  while progress is not :out_of_time {
-    steps = effort * steps_per_patch * plot.scene.moments.size
-    progress = closest.run(plot, edit choices, edit draft, steps)
-    is_closest = progress is :finished
-    if progress is not :paused { break }
+  claim result.is_closest == (SearchTime.has_time_left never returned false)
 
-    progress = draft.polish_patches(plot, edit choices, effort)
+  var closest = Closest(plot), effort = 1
+  var is_closest = false, is_late = draft.polish_moments(plot, edit choices) is :out_of_time
+  while not is_closest and not is_late {
+    invariant is_late == (SearchTime.has_time_left returned false) and not (is_closest and is_late)
+
+    steps = effort * steps_per_patch * plot.scene.moments.size
+    match closest.run(plot, edit choices, edit draft, steps) {
+      :finished => is_closest = true
+      :paused => is_late = draft.polish_patches(plot, edit choices, effort) is :out_of_time
+      :out_of_time => is_late = true
+    }
+
     effort *= 2
   }
 

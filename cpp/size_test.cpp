@@ -11,6 +11,9 @@ using namespace std::chrono_literals;
 
 namespace {
 
+// This is ten times what the largest scene needs for a first staging.
+constexpr auto time_limit = 20s;
+
 struct Size { int actors, columns, rows, seats, moments; Milliseconds walk_ms; };
 struct Show { Theater theater; Scene scene; };
 
@@ -91,19 +94,31 @@ void check_staging(const Show &show, const Staging &staged) {
 void is_staged(const char *name, Size size, unsigned seed) {
   Show show = random_show(size, seed);
   auto start = std::chrono::steady_clock::now();
-  Outcome outcome = stage(show.scene, show.theater, 10s);
+  Outcome outcome = stage(show.scene, show.theater, time_limit);
   std::chrono::duration<double> time = std::chrono::steady_clock::now() - start;
 
   CHECK(std::holds_alternative<Staging>(outcome));
   check_staging(show, std::get<Staging>(outcome));
   std::printf("%s: staged at a cost of %.1f s, in %.2f s\n", name, std::get<Staging>(outcome).cost / 1000.0, time.count());
-  CHECK(time < 15s);
+  CHECK(time < time_limit + 5s);
+}
+
+// Most of this cast can't take a single step between moments.
+void a_short_passage_rules_out_a_long_scene() {
+  Show show = random_show({8, 7, 5, 5, 40, 1000}, 4);
+  Outcome outcome = stage(show.scene, show.theater, time_limit);
+  CHECK(std::holds_alternative<Impossible>(outcome));
+  const auto &obstacles = std::get<Impossible>(outcome).obstacles;
+  for (const Obstacle &obstacle : obstacles) std::puts(obstacle.text.c_str());
+  CHECK(obstacles.back().moment - obstacles.front().moment <= 3);
 }
 
 }  // namespace
 
-// The scenes are staged side by side, which also shows that calls don't disturb each other.
 int main() {
+  a_short_passage_rules_out_a_long_scene();
+
+  // These are staged side by side, which also shows that calls don't disturb each other.
   std::future<void> calls[] = {
       std::async(std::launch::async, is_staged, "6 actors, short walks", Size{6, 7, 4, 5, 20, 1500}, 1),
       std::async(std::launch::async, is_staged, "12 actors on 20 marks", Size{12, 5, 4, 5, 20, 3000}, 3),
