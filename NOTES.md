@@ -23,3 +23,20 @@ SPEC.md is a brief, so these were decided without the owner.
    are real, and enough to rule it out.
 7. If I'm told that a staging is the closest to my sketch, none is closer. A sketch that works comes
    back as it is.
+
+## Other rules
+- Walks are only timed between two moments in a row that both have the actor. Someone who has been
+  off stage may come back on any mark, so pin them to make an entrance.
+- Staying on a mark takes no time, and nor does turning. A walk may take all of its `walk_ms`.
+- A signer and those who await the cue have to be in the moment's cast. For a cue that's taken in the
+  wings, give the wings a mark and pin the actor there.
+- An actor who neither signs nor awaits a cue keeps the sketched facing.
+- A mark with no route from the sketched one may still be used. It adds 2^32 ms to the cost, which is
+  more than any walk.
+- `Impossible` gives one reason. Mending it may uncover another, and its obstacles aren't always the
+  fewest that would do.
+- Sentences count moments from 1. Every number in the data, and in the message for a bad scene,
+  counts from 0.
+- A search that finishes always gives the same answer. One that's cut short depends on how far it got.
+- The time limit is looked at between steps of the search. Reading the scene and the last check of a
+  staging come on top of it, and with no time at all even a sketch that works gets `OutOfTime`.
