@@ -1,5 +1,6 @@
 // Tests that each kind of value, and each way of failing, crosses between C++ and the library.
 #include <stdexcept>
+#include <thread>
 
 #include "check.hpp"
 #include "staging.hpp"
@@ -84,6 +85,22 @@ void impossible_differs_from_out_of_time() {
   CHECK(std::holds_alternative<OutOfTime>(stage(scene, Aisle(), 0s)));
 }
 
+// This is the one test of the real clock. A slow machine only makes the time run out more surely.
+void the_time_runs_out_while_the_model_thinks() {
+  struct Slow : Aisle {
+    mutable int questions = 0;
+    Sight look(std::int64_t, const Viewer &, const Placement &, std::span<const Bystander>) const override {
+      questions++;
+      std::this_thread::sleep_for(60ms);
+      return Sight::too_far;
+    }
+  } model;
+  Scene scene = scene_of({{.cast = {{{0, 0}}}, .lines = {{0}}}});
+  auto start = std::chrono::steady_clock::now();
+  CHECK(std::holds_alternative<OutOfTime>(stage(scene, model, 100ms)));
+  CHECK(std::chrono::steady_clock::now() - start >= 100ms && model.questions <= 2);
+}
+
 void a_crowded_moment_is_named() {
   Scene scene = scene_of({{.cast = {}}, {.cast = {{{0, 0}}, {{1, 0}}}}});
   scene.marks = {"front"};
@@ -127,6 +144,7 @@ int main() {
   a_staging_comes_back();
   a_sketch_is_explained();
   impossible_differs_from_out_of_time();
+  the_time_runs_out_while_the_model_thinks();
   a_crowded_moment_is_named();
   a_bad_scene_throws();
   a_model_may_throw();

@@ -1,9 +1,11 @@
 // Stages long random scenes in the sample theater, and checks each answer without the library.
+// Time is counted by StepClock, so every run takes the same steps and gets the same answers.
 #include <future>
 #include <random>
 #include <set>
 
 #include "check.hpp"
+#include "step_clock.hpp"
 #include "theater.hpp"
 
 using namespace staging;
@@ -11,11 +13,24 @@ using namespace std::chrono_literals;
 
 namespace {
 
-// This is ten times what the largest scene needs for a first staging.
-constexpr auto time_limit = 20s;
+// The largest scene needs under a million steps for a first staging.
+constexpr auto time_limit = 5'000'000ms;
+
+struct CountingTheater : Theater {
+  Sight look(std::int64_t moment, const Viewer &viewer, const Placement &signer,
+             std::span<const Bystander> bystanders) const override {
+    StepClock::questions++;
+    return Theater::look(moment, viewer, signer, bystanders);
+  }
+
+  std::optional<Milliseconds> walk_time(std::int64_t moment, Actor actor, Mark from, Mark to) const override {
+    StepClock::questions++;
+    return Theater::walk_time(moment, actor, from, to);
+  }
+};
 
 struct Size { int actors, columns, rows, seats, moments; Milliseconds walk_ms; };
-struct Show { Theater theater; Scene scene; };
+struct Show { CountingTheater theater; Scene scene; };
 
 // The sketch is careless: actors wander, face anywhere, and pay no heed to sightlines.
 Show random_show(Size size, unsigned seed) {
@@ -46,7 +61,9 @@ Show random_show(Size size, unsigned seed) {
       row[actor] = std::clamp(row[actor] + below(3) - 1, 0, size.rows - 1);
       bool is_signing = actor == first || actor == second;
       Placement sketch = {actor, row[actor] * size.columns + column[actor], is_signing ? Facing::downstage : Facing(below(8))};
-      moment.cast.push_back({sketch, actor == at % size.actors && at % 3 == 0});
+      moment.cast.push_back({.sketch = sketch,
+                             .is_mark_pinned = actor == at % size.actors && at % 3 == 0,
+                             .is_facing_pinned = actor == at % size.actors && at % 3 == 1});
       if (!is_signing) continue;
 
       Line &line = moment.lines.emplace_back(Line{actor});
@@ -75,6 +92,7 @@ void check_line(const Show &show, int at, const std::vector<Placement> &placed, 
 // In these scenes everyone is always on stage, so an actor is also a position in each cast.
 void check_staging(const Show &show, const Staging &staged) {
   CHECK(staged.moments.size() == show.scene.moments.size());
+  std::int64_t cost = 0;
   for (size_t at = 0; at < staged.moments.size(); at++) {
     const Moment &moment = show.scene.moments[at];
     const auto &placed = staged.moments[at];
@@ -85,22 +103,32 @@ void check_staging(const Show &show, const Staging &staged) {
       auto [actor, mark, facing] = placed[role.sketch.actor];
       CHECK(actor == role.sketch.actor && used.insert(mark).second);
       CHECK(!role.is_mark_pinned || mark == role.sketch.mark);
-      CHECK(at == 0 || show.theater.walk_time(at, actor, staged.moments[at - 1][actor].mark, mark) <= moment.walk_ms);
+      CHECK(!role.is_facing_pinned || facing == role.sketch.facing);
+
+      auto walk_from = [&](Mark from) { return show.theater.walk_time(at, actor, from, mark).value(); };
+      CHECK(at == 0 || walk_from(staged.moments[at - 1][actor].mark) <= moment.walk_ms);
+      int eighths = std::abs(int(facing) - int(role.sketch.facing));
+      cost += walk_from(role.sketch.mark) + std::min(eighths, 8 - eighths) * show.scene.turn_cost_ms;
     }
     for (const Line &line : moment.lines) check_line(show, at, placed, line);
   }
+  CHECK(staged.cost == cost);
 }
 
 void is_staged(const char *name, Size size, unsigned seed) {
   Show show = random_show(size, seed);
-  auto start = std::chrono::steady_clock::now();
+  StepClock::readings = StepClock::questions = StepClock::most_questions = 0;
   Outcome outcome = stage(show.scene, show.theater, time_limit);
-  std::chrono::duration<double> time = std::chrono::steady_clock::now() - start;
+
+  // It stops at the first reading that's too late, and never asks the model much between two
+  // readings. After the last one, it only goes over its answer.
+  CHECK(StepClock::readings <= time_limit.count() + 1);
+  CHECK(StepClock::most_questions <= size.columns * size.rows + 2 * (size.seats + 3) + size.actors + 2);
+  CHECK(StepClock::questions <= size.moments * (2 * (size.seats + 3) + 2 * size.actors));
 
   CHECK(std::holds_alternative<Staging>(outcome));
   check_staging(show, std::get<Staging>(outcome));
-  std::printf("%s: staged at a cost of %.1f s, in %.2f s\n", name, std::get<Staging>(outcome).cost / 1000.0, time.count());
-  CHECK(time < time_limit + 5s);
+  std::printf("%s: staged at a cost of %.1f s\n", name, std::get<Staging>(outcome).cost / 1000.0);
 }
 
 // Most of this cast can't take a single step between moments.

@@ -5,10 +5,15 @@
 
 #include "staging.h"
 
+// A test may build this file with a clock of its own.
+#ifndef STAGING_CLOCK
+#define STAGING_CLOCK std::chrono::steady_clock
+#endif
+
 namespace staging {
 namespace {
 
-using Clock = std::chrono::steady_clock;
+using Clock = STAGING_CLOCK;
 
 #define SAME_CASE(Type, name) static_assert(int(Type::name) == staging_##Type##_##name)
 SAME_CASE(Facing, downstage); SAME_CASE(Facing, down_left); SAME_CASE(Facing, left);
