@@ -16,28 +16,28 @@ pub Dice is StageModel {
     signer: Placement,
     bystanders: [Bystander],
   ) -> Sight {
+    // Every fact of the question counts, so that asking about the wrong actor, moment or facing can
+    // get another answer.
     eye = match viewer {
-      :seat(seat) => 100 + seat
-      :actor(watcher) => watcher.mark
+      :seat(seat) => 1000 + seat
+      :actor(watcher) => watcher.actor * 10 + watcher.mark
     }
 
-    if viewer is :actor(watcher)
-        and roll(context, [1, eye, Int(watcher.facing), signer.mark], 2) == 0 {
+    target = signer.actor * 10 + signer.mark
+    if viewer is :actor(watcher) and roll(context, [1, eye, Int(watcher.facing), target], 2) == 0 {
       return :viewer_turned_away
     }
 
-    if roll(context, [2, eye, signer.mark, Int(signer.facing)], 5) < 2 {
-      return :signer_turned_away
-    }
+    if roll(context, [2, eye, target, Int(signer.facing)], 5) < 2 { return :signer_turned_away }
+    if roll(context, [3, moment, eye, target], 10) == 0 { return :face_hidden }
 
-    if roll(context, [3, moment, eye, signer.mark], 10) == 0 { return :face_hidden }
+    // Some bystanders hide half of a signer, so that it takes two of them to lose the line. A
+    // signer who turns far enough may be hidden by others.
+    halves = bystanders.sum(other => {
+      facts = [4, eye, target, Int(signer.facing) / 4, other.actor, other.mark]
+      [0, 0, 0, 0, 1, 1, 2][roll(context, facts, 7)]
+    })
 
-    // Some bystanders hide half of a signer, so that it takes two of them to lose the line.
-    halves = bystanders.sum(
-      other => [0, 0, 0, 0, 1, 1, 2][
-        roll(context, [4, eye, signer.mark, other.actor, other.mark], 7)
-      ]
-    )
     if halves >= 2 { :hands_hidden } else { :clear }
   }
 
@@ -92,11 +92,12 @@ fn random_moment(edit rng: random.Rng, actor_count: Size, mark_count: Size) -> S
   on_stage = cast.map(role => role.sketch.actor)
   for signer in on_stage {
     if rng.below(3) != 0 { continue }
-    lines.push(Line {
-      signer,
-      cued: on_stage.filter(actor => actor != signer and rng.below(3) == 0),
-    })
+    for _ in 0..1 + rng.below(2) {
+      cued = on_stage.filter(actor => actor != signer and rng.below(4) == 0)
+      lines.push(Line { signer, cued })
+    }
   }
 
+  rng.shuffle(edit lines)
   SceneMoment { cast, lines, walk_ms: u32(rng.below(9) * 300) }
 }

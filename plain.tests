@@ -2,7 +2,7 @@
 // and calls nothing of the library's.
 
 import ./model { Bystander, StageModel, Viewer }
-import ./obstacle { Obstacle }
+import ./obstacle { Demand, Obstacle }
 import ./scene { Actor, Facing, Placement, Role, Scene }
 
 // The demands that a staging has to meet: all of the scene's, or just those that some obstacles
@@ -108,17 +108,57 @@ fn all_seen(scene: Scene, demands: Demands, moment: Size, placed: [Placement]) -
           and lost.signer.actor == signer.actor
           and who(lost.viewer) == who(viewer),
       )
-      if not is_demanded { continue }
-
-      others = placed.filter(each => each != signer and viewer != :actor(each))
-      bystanders = others.map(each => Bystander { actor: each.actor, mark: each.mark })
-      if StageModel.look(scene.context, moment, viewer, signer, bystanders) != :clear {
-        return false
-      }
+      if is_demanded and not sees(scene, moment, placed, viewer, signer) { return false }
     }
   }
 
   true
+}
+
+fn sees(
+  scene: Scene,
+  moment: Size,
+  placed: [Placement],
+  viewer: Viewer,
+  signer: Placement,
+) -> Bool {
+  others = placed.filter(each => each != signer and viewer != :actor(each))
+  bystanders = others.map(each => Bystander { actor: each.actor, mark: each.mark })
+  StageModel.look(scene.context, moment, viewer, signer, bystanders) == :clear
+}
+
+// Returns each demand that the sketch doesn't meet.
+pub fn unmet_demands(scene: Scene) -> Set<Demand> {
+  var unmet = Set<Demand>(), earlier = List<Placement>()
+  for at, moment in scene.moments {
+    placed = moment.cast.map(role => role.sketch)
+    for i, one in placed {
+      for other in placed[..i] {
+        if other.mark == one.mark { unmet.add(:apart(at, other.actor, one.actor)) }
+      }
+
+      if not can_walk(scene, :all, at, earlier, [one]) { unmet.add(:in_time(at, one.actor)) }
+    }
+
+    for line in moment.lines {
+      signer = placed.first_where(each => each.actor == line.signer) else panic("on stage")
+      for seat in 0..scene.seats.size {
+        if not sees(scene, at, placed, :seat(seat), signer) {
+          unmet.add(:seen_from_seat(at, signer.actor, seat))
+        }
+      }
+
+      for watcher in placed {
+        if line.cued.has(watcher.actor) and not sees(scene, at, placed, :actor(watcher), signer) {
+          unmet.add(:seen_by_actor(at, signer.actor, watcher.actor))
+        }
+      }
+    }
+
+    earlier = placed
+  }
+
+  unmet
 }
 
 // Seats get the negative numbers.

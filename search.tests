@@ -45,6 +45,14 @@ test "a sketch is explained by real obstacles, and by none just if it's sound" (
   expect obstacles.is_empty() == is_sound(scene, sketch)
 }
 
+test "each demand that a sketch doesn't meet is explained once, in the scene's order" (seed: u64) {
+  scene = random_scene(seed)
+  obstacles = explain(scene)
+  unmet = plain.unmet_demands(scene)
+  expect Set.of(obstacles.map(obstacle => obstacle.demand())) == unmet
+  expect obstacles.size == unmet.size and obstacles.map(obstacle => obstacle.moment()).is_sorted()
+}
+
 test "a staging that's given back as the sketch isn't changed" (seed: u64) {
   var scene = random_scene(seed)
   :staged(first) = stage(scene) else return

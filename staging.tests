@@ -31,6 +31,14 @@ test "a cue that's missed on an empty stage blames no bystander" {
     == ["Moment 1: Ben (on C1) is turned away from Ana (on B3)."]
 }
 
+test "each of a signer's lines has to reach its own cued actors" {
+  cast = [free(ana, 7), free(ben, 8), free(cy, 2)]
+  lines: List<Line> = [Line { signer: ana, cued: [ben] }, Line { signer: ana, cued: [cy] }]
+  moment = SceneMoment { cast, lines: each(lines, lines.reversed()) }
+  expect explained([moment]) == ["Moment 1: Cy (on C1) is turned away from Ana (on B3)."]
+  expect staged([moment]).moments == [[at(ana, 7), at(ben, 8), at(cy, 2, :right)]]
+}
+
 test "every obstacle is listed, moment by moment" {
   expect explained([
     SceneMoment { cast: [free(ana, 0), free(ben, 0)] },
