@@ -82,6 +82,11 @@ fn Closest.merge(edit self, plot: Plot, draft: Draft, culprits: [PartId]) {
 fn Closest.place_merger(edit self, plot: Plot, edit choices: Choices, edit steps: Int) -> Progress {
   claim (result is :out_of_time) == (SearchTime.has_time_left returned false)
 
+  // A part that has moved or turned will be checked against the other groups again.
+  claim @chosen.size == old @chosen.size and every part, choice in @chosen {
+    choice.placement == (old @chosen)[part].placement or @unchecked.has(part)
+  }
+
   edit merger = @merger else return :finished
   loop {
     cost = merger.best.values().sum(choice => choice.cost)
