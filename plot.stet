@@ -2,7 +2,7 @@
 
 import ./model { Bystander, StageModel, Viewer }
 import ./obstacle { LongWalk, LostLine, Obstacle, SharedMark }
-import ./scene { Actor, Placement, Role, Scene }
+import ./scene { Actor, Placement, Role, Scene, makes_sense }
 
 // A position in Plot.parts.
 pub type PartId = Size
@@ -35,6 +35,8 @@ pub type Plot {
 
 // Fails if the scene makes no sense.
 pub fn Plot.new(scene: Scene) -> Plot {
+  claim fails == not makes_sense(scene)
+
   scene.validate()
 
   var plot = Plot { scene, parts: [], moments: [] }

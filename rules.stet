@@ -26,32 +26,39 @@ pub spec fn shares_no_mark(placed: [Placement]) -> Bool {
   }
 }
 
-// With everyone else in place, the model says that each seat and each cued actor sees the signer.
+pub spec fn is_placed(placed: [Placement], actor: Actor) -> Bool {
+  any placement in placed { placement.actor == actor }
+}
+
+// The signer and each cued actor are there. With everyone else in place, the model says that each
+// seat and each cued actor sees the signer.
 pub spec fn is_seen(scene: Scene, moment: Size, placed: [Placement], line: Line) -> Bool {
-  every signer in placed {
-    if signer.actor == line.signer {
-      (every seat in 0..scene.seats.size {
-        StageModel.look(
-          scene.context,
-          moment,
-          :seat(seat),
-          signer,
-          everyone_but(placed, signer.actor, signer.actor),
-        ) == :clear
-      })
-        and every watcher in placed {
-          if line.cued.has(watcher.actor) {
-            StageModel.look(
-              scene.context,
-              moment,
-              :actor(watcher),
-              signer,
-              everyone_but(placed, signer.actor, watcher.actor),
-            ) == :clear
+  is_placed(placed, line.signer)
+    and (every actor in line.cued { is_placed(placed, actor) })
+    and every signer in placed {
+      if signer.actor == line.signer {
+        (every seat in 0..scene.seats.size {
+          StageModel.look(
+            scene.context,
+            moment,
+            :seat(seat),
+            signer,
+            everyone_but(placed, signer.actor, signer.actor),
+          ) == :clear
+        })
+          and every watcher in placed {
+            if line.cued.has(watcher.actor) {
+              StageModel.look(
+                scene.context,
+                moment,
+                :actor(watcher),
+                signer,
+                everyone_but(placed, signer.actor, watcher.actor),
+              ) == :clear
+            }
           }
-        }
+      }
     }
-  }
 }
 
 // Each actor who was on another mark in the moment before can get here in time.
@@ -136,6 +143,9 @@ fn has_shared_mark(placed: [Placement]) -> Bool {
 
 fn check_line(scene: Scene, moment: Size, placed: [Placement], line: Line) -> Bool {
   claim result == is_seen(scene, moment, placed, line)
+
+  if not placed.any(each => each.actor == line.signer) { return false }
+  if not line.cued.all(actor => placed.any(each => each.actor == actor)) { return false }
 
   for signer in placed {
     if signer.actor != line.signer { continue }

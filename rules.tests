@@ -32,6 +32,12 @@ test "a cued actor has to see the signer" {
   expect not is_sound(cue_scene(), [[at(ana, 6), at(ben, 8), at(cy, 7)]])
 }
 
+test "a line isn't seen if its signer or a cued actor is missing" {
+  line = each(Line { signer: cy }, Line { signer: ana, cued: [cy] })
+  scene = studio_scene([SceneMoment { cast: [free(ana, 7)], lines: [line] }])
+  expect not is_sound(scene, [[at(ana, 7)]])
+}
+
 test "a pin holds just what it names" {
   role = Role {
     sketch: at(ana, 4),

@@ -75,9 +75,59 @@ pub fn SceneMoment.has_on_stage(self, actor: Actor) -> Bool {
   @cast.any(role => role.sketch.actor == actor)
 }
 
+// Each cast has the scene's own actors, once each, on the scene's own marks. Each line is signed by
+// one of its cast, for others of its cast.
+pub spec fn makes_sense(scene: Scene) -> Bool {
+  every moment in scene.moments { moment_makes_sense(scene, moment) }
+}
+
+pub spec fn moment_makes_sense(scene: Scene, moment: SceneMoment) -> Bool {
+  (every i, role in moment.cast {
+    role.sketch.actor < scene.actors.size
+      and role.sketch.mark < scene.marks.size
+      and every j in 0..i { moment.cast[j].sketch.actor != role.sketch.actor }
+  })
+    and every line in moment.lines {
+      is_cast(moment, line.signer)
+        and every actor in line.cued { actor != line.signer and is_cast(moment, actor) }
+    }
+}
+
+pub spec fn is_cast(moment: SceneMoment, actor: Actor) -> Bool {
+  any role in moment.cast { role.sketch.actor == actor }
+}
+
+// The moment really does make this mistake about this actor.
+pub spec fn makes_mistake(
+  scene: Scene,
+  moment: SceneMoment,
+  actor: Actor,
+  mistake: Mistake,
+) -> Bool {
+  match mistake {
+    :unknown_actor => is_cast(moment, actor) and actor >= scene.actors.size
+    :unknown_mark => any role in moment.cast {
+      role.sketch.actor == actor and role.sketch.mark >= scene.marks.size
+    }
+    :cast_twice => any i, role in moment.cast {
+      role.sketch.actor == actor and any j in 0..i { moment.cast[j].sketch.actor == actor }
+    }
+    :signer_off_stage => not is_cast(moment, actor)
+      and any line in moment.lines { line.signer == actor }
+    :cued_off_stage => not is_cast(moment, actor)
+      and any line in moment.lines { line.cued.has(actor) }
+    :cued_by_self => any line in moment.lines { line.signer == actor and line.cued.has(actor) }
+  }
+}
+
 // Fails at the scene's first mistake. A sketch that can't be played as it stands isn't one, since
 // mending that is the search's job.
 pub fn Scene.validate(self) fails BadScene {
+  claim fails == not makes_sense(self)
+  claim if fails bad {
+    bad.moment < @moments.size and makes_mistake(self, @moments[bad.moment], bad.actor, bad.mistake)
+  }
+
   for index, moment in @moments {
     if @first_mistake(moment) is some((actor, mistake)) {
       fail BadScene { moment: index, actor, mistake }
@@ -86,6 +136,9 @@ pub fn Scene.validate(self) fails BadScene {
 }
 
 fn Scene.first_mistake(self, moment: SceneMoment) -> (Actor, Mistake)? {
+  claim (result is none) == moment_makes_sense(self, moment)
+  claim if result is some((actor, mistake)) { makes_mistake(self, moment, actor, mistake) }
+
   for at, role in moment.cast {
     actor = role.sketch.actor
     if actor >= @actors.size { return (actor, :unknown_actor) }

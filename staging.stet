@@ -7,7 +7,7 @@ import ./first_draft
 import ./obstacle { Obstacle }
 import ./plot { Plot }
 import ./rules { is_sound, keeps_every_rule }
-import ./scene { BadScene, Placement, Scene }
+import ./scene { BadScene, Placement, Scene, makes_sense }
 import ./search { SearchTime }
 
 pub data Staging {
@@ -30,6 +30,7 @@ pub type Outcome =
 
 // Looks for a staging that's close to the scene's sketch.
 export fn stage(scene: Scene) -> Outcome fails BadScene {
+  claim fails == not makes_sense(scene)
   claim if succeeds and result is :staged(staging) { keeps_every_rule(scene, staging.moments) }
 
   // Running out of time is never reported as impossibility, and only reported if it happened.
@@ -85,6 +86,8 @@ fn refine(plot: Plot, edit choices: Choices, take draft: Draft) -> Staging {
 
 // Returns all that's wrong with the sketch as it stands, which is nothing if it can be played.
 export fn explain(scene: Scene) -> List<Obstacle> fails BadScene {
+  claim fails == not makes_sense(scene)
+
   plot = Plot(scene)
   plot.obstacles(plot.sketched_board())
 }
