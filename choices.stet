@@ -1,15 +1,11 @@
 // The placements that each part could take, in order of their distance from the sketch.
 
-import ./model { StageModel }
+import ./distance { eighths_between, move_cost, turn_cost }
 import ./plot { PartId, Plot }
-import ./scene { Facing, Mark, Placement }
+import ./scene { Facing, Placement }
 
 // `cost` is the distance from the sketch, in milliseconds of walking.
 pub data Choice { placement: Placement, cost: Int }
-
-// A mark that can't be reached from the sketched one is still a choice, since the actor needn't
-// ever stand on both. It counts as further than any walk.
-export const no_route_cost = 1 << 32
 
 // Most parts keep their sketch, so a part's list is only worked out once that has been ruled out.
 pub type Choices { lists: List<List<Choice>?> }
@@ -37,10 +33,10 @@ fn list_choices(plot: Plot, part: PartId) -> List<Choice> {
   for mark in 0..plot.scene.marks.size {
     if role.is_mark_pinned and mark != sketch.mark { continue }
 
-    move_cost = move_cost_to(plot, part, mark)
+    walk_cost = move_cost(plot.scene, plot.parts[part].moment, sketch, mark)
     for facing in Facing.all {
       if not can_turn and facing != sketch.facing { continue }
-      cost = move_cost + eighths_between(facing, sketch.facing) * plot.scene.turn_cost_ms
+      cost = walk_cost + turn_cost(plot.scene, sketch, facing)
       choices.push(Choice { placement: Placement { ..sketch, mark, facing }, cost })
     }
   }
@@ -52,18 +48,4 @@ fn list_choices(plot: Plot, part: PartId) -> List<Choice> {
   })
 
   choices
-}
-
-fn move_cost_to(plot: Plot, part: PartId, mark: Mark) -> Int {
-  (moment, sketch) = (plot.parts[part].moment, plot.parts[part].role.sketch)
-  if mark == sketch.mark { return 0 }
-
-  ms = StageModel.walk_time(plot.scene.context, moment, sketch.actor, sketch.mark, mark)
-    else return no_route_cost
-  ms
-}
-
-fn eighths_between(a: Facing, b: Facing) -> Int {
-  apart = (Int(a) - Int(b)).abs()
-  min(apart, 8 - apart)
 }

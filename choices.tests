@@ -1,3 +1,4 @@
+import ./model { StageModel }
 import ./scene { Line, Role, SceneMoment }
 import ./studio { Studio, ana, at, free, pinned, studio_scene }
 

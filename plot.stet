@@ -36,6 +36,7 @@ pub type Plot {
 // Fails if the scene makes no sense.
 pub fn Plot.new(scene: Scene) -> Plot {
   claim fails == not makes_sense(scene)
+  claim if succeeds { result.scene == scene }
 
   scene.validate()
 

@@ -7,7 +7,7 @@ import ./dice { Dice, random_scene }
 import ./model { StageModel }
 import ./plain
 import ./rules { is_sound }
-import ./scene { BadScene, Scene }
+import ./scene { BadScene, Placement, Scene }
 import ./staging { explain, stage }
 import ./studio { StepLimit }
 
@@ -20,9 +20,7 @@ test "the staging is as close as the plain solver's, or neither finds one" (seed
   match stage(scene) {
     :staged(staging) => {
       expect staging.is_closest and staging.cost == least
-      costs =
-        List.filled_by(scene.moments.size, at => plain.distance(scene, at, staging.moments[at]))
-      expect staging.cost == costs.sum()
+      expect staging.cost == total_distance(scene, staging.moments)
     }
     :impossible(_) => expect least is none
     :out_of_time(_) => panic("there was no time limit")
@@ -77,6 +75,7 @@ test "wherever the time runs out, what's reported is true" (seed: u64) {
     match outcome {
       :staged(staging) => {
         expect is_sound(scene, staging.moments)
+        expect staging.cost == total_distance(scene, staging.moments)
         expect staging.is_closest == not has_run_out
         if staging.is_closest { expect staging.cost == least }
       }
@@ -156,6 +155,10 @@ test "the random scenes are a fair mix of possible and impossible" {
     .filled_by(200, seed => stage(random_scene(u64(seed))))
     .count(outcome => outcome is :staged(_))
   expect 60 <= staged <= 140
+}
+
+fn total_distance(scene: Scene, staging: [List<Placement>]) -> Int {
+  List.filled_by(scene.moments.size, at => plain.distance(scene, at, staging[at])).sum()
 }
 
 fn expect_real(scene: Scene, obstacle: Obstacle) {

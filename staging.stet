@@ -2,6 +2,7 @@
 
 import ./choices { Choices }
 import ./closest { Closest }
+import ./distance { distance_from_sketch, has_shape_of, staging_cost }
 import ./draft { Draft, steps_per_patch }
 import ./first_draft
 import ./obstacle { Obstacle }
@@ -32,6 +33,10 @@ pub type Outcome =
 export fn stage(scene: Scene) -> Outcome fails BadScene {
   claim fails == not makes_sense(scene)
   claim if succeeds and result is :staged(staging) { keeps_every_rule(scene, staging.moments) }
+  claim if succeeds and result is :staged(staging) {
+    has_shape_of(scene, staging.moments)
+      and staging.cost == distance_from_sketch(scene, staging.moments)
+  }
 
   // Running out of time is never reported as impossibility, and only reported if it happened.
   claim if succeeds and result is :impossible(_) { SearchTime.has_time_left never returned false }
@@ -65,6 +70,9 @@ fn propose(plot: Plot) -> Outcome {
 // They take turns, each twice as long as the last.
 fn refine(plot: Plot, edit choices: Choices, take draft: Draft) -> Staging {
   claim result.is_closest == (SearchTime.has_time_left never returned false)
+  claim if has_shape_of(plot.scene, result.moments) {
+    result.cost == distance_from_sketch(plot.scene, result.moments)
+  }
 
   var closest = Closest(plot), effort = 1
   var is_closest = false, is_late = draft.polish_moments(plot, edit choices) is :out_of_time
@@ -81,7 +89,9 @@ fn refine(plot: Plot, edit choices: Choices, take draft: Draft) -> Staging {
     effort *= 2
   }
 
-  Staging { moments: draft.staging(plot), cost: draft.cost_of(plot.all_parts()), is_closest }
+  // The cost is measured afresh, so that it's right whatever the search believed.
+  moments = draft.staging(plot)
+  Staging { moments, cost: staging_cost(plot.scene, moments), is_closest }
 }
 
 // Returns all that's wrong with the sketch as it stands, which is nothing if it can be played.
