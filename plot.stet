@@ -1,8 +1,12 @@
 // A scene laid out as one list of parts, and the obstacles on a stage that may be partly filled.
 
+part layout
+
 import ./model { Bystander, StageModel, Viewer }
 import ./obstacle { LongWalk, LostLine, Obstacle, SharedMark }
-import ./scene { Actor, Placement, Role, Scene, makes_sense }
+import ./scene {
+  Actor, Line, Placement, Role, Scene, SceneMoment, is_cast, makes_sense, moment_makes_sense,
+}
 
 // A position in Plot.parts.
 pub type PartId = Size
@@ -15,7 +19,7 @@ pub data Part {
   is_signing: Bool,
   is_cued: Bool,
   earlier: PartId?,
-  later: PartId? = none,
+  later: PartId?,
 }
 
 // Where each part stands, or none if it hasn't been placed.
@@ -32,50 +36,15 @@ pub type Plot {
   pub readonly parts: List<Part>,
   moments: List<MomentPlot>,
 }
-
-// Fails if the scene makes no sense.
-pub fn Plot.new(scene: Scene) -> Plot {
-  claim fails == not makes_sense(scene)
-  claim if succeeds { result.scene == scene }
-
-  scene.validate()
-
-  var plot = Plot { scene, parts: [], moments: [] }
-  for index, moment in scene.moments {
-    start = plot.parts.size
-    for role in moment.cast { plot.add_part(index, role) }
-    plot.moments.push(MomentPlot { start, end: plot.parts.size, sightlines: [] })
-
-    for line in moment.lines {
-      signer = plot.part_of(index, line.signer)
-      var watchers = List.filled_by(scene.seats.size, seat => Watcher.seat(seat))
-      for actor in line.cued { watchers.push(:part(plot.part_of(index, actor))) }
-      for watcher in watchers {
-        plot.moments[index].sightlines.push_unique(Sightline { signer, watcher })
-      }
-    }
-  }
-
-  plot
-}
-
-fn Plot.add_part(edit self, moment: Size, role: Role) {
-  earlier = if moment > 0 { @find_part(moment - 1, role.sketch.actor) } else { none }
-  if earlier is some(part) { @parts[part].later = @parts.size }
-
-  lines = @scene.moments[moment].lines
-  is_signing = lines.any(line => line.signer == role.sketch.actor)
-  is_cued = lines.any(line => line.cued.has(role.sketch.actor))
-  @parts.push(Part { moment, role, is_signing, is_cued, earlier })
-}
-
-fn Plot.find_part(self, moment: Size, actor: Actor) -> PartId? {
-  @moments[moment].start
-    + try @scene.moments[moment].cast.find_where(role => role.sketch.actor == actor)
-}
+  claim makes_sense(@scene) and @moments.size == @scene.moments.size
+  claim is_laid_out(@scene, @parts, @moments)
 
 pub fn Plot.part_of(self, moment: Size, actor: Actor) -> PartId {
-  @find_part(moment, actor) else panic("the actor is on stage")
+  claim result < @parts.size
+    and @parts[result].moment == moment
+    and @parts[result].role.sketch.actor == actor
+
+  part_in(@scene.moments[moment], @moments[moment].start, actor)
 }
 
 pub fn Plot.parts_in(self, moment: Size) -> List<PartId> { @parts_between(moment, moment) }
