@@ -26,6 +26,13 @@ pub spec fn shares_no_mark(placed: [Placement]) -> Bool {
   }
 }
 
+// Those who might be in the way of a line.
+pub spec fn others(placed: [Placement], signer: Actor, watcher: Actor) -> [Bystander] {
+  placed
+    .filter(other => other.actor != signer and other.actor != watcher)
+    .map(other => Bystander { actor: other.actor, mark: other.mark })
+}
+
 pub spec fn is_placed(placed: [Placement], actor: Actor) -> Bool {
   any placement in placed { placement.actor == actor }
 }
@@ -43,7 +50,7 @@ pub spec fn is_seen(scene: Scene, moment: Size, placed: [Placement], line: Line)
             moment,
             :seat(seat),
             signer,
-            everyone_but(placed, signer.actor, signer.actor),
+            others(placed, signer.actor, signer.actor),
           ) == :clear
         })
           and every watcher in placed {
@@ -53,7 +60,7 @@ pub spec fn is_seen(scene: Scene, moment: Size, placed: [Placement], line: Line)
                 moment,
                 :actor(watcher),
                 signer,
-                everyone_but(placed, signer.actor, watcher.actor),
+                others(placed, signer.actor, watcher.actor),
               ) == :clear
             }
           }
@@ -88,6 +95,8 @@ pub spec fn keeps_every_rule(scene: Scene, staging: [List<Placement>]) -> Bool {
 }
 
 pub fn everyone_but(placed: [Placement], signer: Actor, watcher: Actor) -> List<Bystander> {
+  claim result == others(placed, signer, watcher)
+
   // Nobody who could be in the way is kept from the model, and nobody is made up.
   claim every other in placed {
     other.actor == signer
@@ -150,9 +159,9 @@ fn check_line(scene: Scene, moment: Size, placed: [Placement], line: Line) -> Bo
   for signer in placed {
     if signer.actor != line.signer { continue }
 
-    others = everyone_but(placed, signer.actor, signer.actor)
+    bystanders = everyone_but(placed, signer.actor, signer.actor)
     for seat in 0..scene.seats.size {
-      if StageModel.look(scene.context, moment, :seat(seat), signer, others) != :clear {
+      if StageModel.look(scene.context, moment, :seat(seat), signer, bystanders) != :clear {
         return false
       }
     }

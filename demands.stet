@@ -1,0 +1,148 @@
+// What it means for an obstacle to be true, and for a staging to meet the demand that it names.
+// These are only for claims, and share no code with the search.
+
+part proofs/demands
+
+import ./model { Bystander, StageModel, Viewer }
+import ./obstacle { Demand, LostLine, Obstacle }
+import ./rules {
+  is_placed, is_seen, keeps_every_rule, keeps_pins, others, places_everyone, shares_no_mark,
+  walks_fit,
+}
+import ./scene {
+  Actor, Line, Mark, Placement, Scene, Seat, is_cast, makes_sense, moment_makes_sense,
+}
+
+pub spec fn sketch_of(scene: Scene) -> [List<Placement>] {
+  scene.moments.map(moment => moment.cast.map(role => role.sketch))
+}
+
+// The arrangement of one moment. It's empty if there's no such moment.
+pub spec fn arrangement(staging: [List<Placement>], at: Int) -> [Placement] {
+  if 0 <= at < staging.size { staging[at] } else { [] }
+}
+
+// Where an actor stands. This is only asked about those who are on stage.
+pub spec fn place_of(staging: [List<Placement>], at: Int, actor: Actor) -> Placement {
+  opaque
+
+  arrangement(staging, at).first_where(placed => placed.actor == actor)
+    else Placement { actor, mark: 0, facing: :downstage }
+}
+
+// The scene makes this demand.
+pub spec fn is_asked(scene: Scene, demand: Demand) -> Bool {
+  moments = scene.moments
+  match demand {
+    :apart(at, first, second) => at < moments.size and any i, role in moments[at].cast {
+      role.sketch.actor == second and any j in 0..i { moments[at].cast[j].sketch.actor == first }
+    }
+    :seen_from_seat(at, signer, seat) => at < moments.size
+      and seat < scene.seats.size
+      and any line in moments[at].lines { line.signer == signer }
+    :seen_by_actor(at, signer, watcher) => at < moments.size
+      and any line in moments[at].lines { line.signer == signer and line.cued.has(watcher) }
+    :in_time(at, actor) =>
+      0 < at < moments.size and is_cast(moments[at - 1], actor) and is_cast(moments[at], actor)
+    :on_mark(at, actor) => at < moments.size
+      and any role in moments[at].cast { role.sketch.actor == actor and role.is_mark_pinned }
+    :facing(at, actor) => at < moments.size
+      and any role in moments[at].cast { role.sketch.actor == actor and role.is_facing_pinned }
+    :all_apart(at) => at < moments.size
+  }
+}
+
+pub spec fn meets(scene: Scene, staging: [List<Placement>], demand: Demand) -> Bool {
+  match demand {
+    :apart(at, first, second) =>
+      place_of(staging, at, first).mark != place_of(staging, at, second).mark
+    :seen_from_seat(at, signer, seat) => StageModel.look(
+      scene.context,
+      at,
+      :seat(seat),
+      place_of(staging, at, signer),
+      others(arrangement(staging, at), signer, signer),
+    ) == :clear
+    :seen_by_actor(at, signer, watcher) => StageModel.look(
+      scene.context,
+      at,
+      :actor(place_of(staging, at, watcher)),
+      place_of(staging, at, signer),
+      others(arrangement(staging, at), signer, watcher),
+    ) == :clear
+    :in_time(at, actor) => {
+      (from, to) = (place_of(staging, at - 1, actor).mark, place_of(staging, at, actor).mark)
+      from == to or can_walk(scene, at, actor, from, to)
+    }
+    :on_mark(at, actor) =>
+      place_of(staging, at, actor).mark == place_of(sketch_of(scene), at, actor).mark
+    :facing(at, actor) =>
+      place_of(staging, at, actor).facing == place_of(sketch_of(scene), at, actor).facing
+    :all_apart(at) => shares_no_mark(arrangement(staging, at))
+  }
+}
+
+pub spec fn can_walk(scene: Scene, at: Size, actor: Actor, from: Mark, to: Mark) -> Bool {
+  at < scene.moments.size
+    and StageModel.walk_time(scene.context, at, actor, from, to) is some(needed)
+    and needed <= scene.moments[at].walk_ms
+}
+
+// The scene makes the demand that this obstacle names, and the model says just what it reports.
+pub spec fn is_real(scene: Scene, obstacle: Obstacle) -> Bool {
+  is_asked(scene, obstacle.demand()) and match obstacle {
+    :shared_mark(_) => true
+    :lost_line(lost) => is_lost(scene, lost) and are_bystanders(scene, lost)
+    :long_walk(walk) => walk.from != walk.to
+      and walk.needed_ms
+        == StageModel.walk_time(scene.context, walk.moment, walk.actor, walk.from, walk.to)
+      and not can_walk(scene, walk.moment, walk.actor, walk.from, walk.to)
+    :pinned_mark(pin) | :pinned_facing(pin) =>
+      pin.sketch == place_of(sketch_of(scene), pin.moment, pin.sketch.actor)
+    :too_few_marks(at) => at < scene.moments.size and scene.moments[at].cast.size > scene.marks.size
+  }
+}
+
+pub spec fn is_lost(scene: Scene, lost: LostLine) -> Bool {
+  lost.sight != :clear
+    and lost.sight
+      == StageModel.look(scene.context, lost.moment, lost.viewer, lost.signer, lost.blockers)
+}
+
+// The blockers are different actors of the cast, who neither sign the line nor look at it.
+pub spec fn are_bystanders(scene: Scene, lost: LostLine) -> Bool {
+  lost.moment < scene.moments.size
+    and has_nobody_twice(lost.blockers)
+    and every blocker in lost.blockers {
+      is_cast(scene.moments[lost.moment], blocker.actor)
+        and blocker.actor != lost.signer.actor
+        and (lost.viewer is not :actor(watcher) or blocker.actor != watcher.actor)
+    }
+}
+
+pub spec fn has_nobody_twice(bystanders: [Bystander]) -> Bool {
+  every i in 0..bystanders.size {
+    every j in 0..i { bystanders[i].actor != bystanders[j].actor }
+  }
+}
+
+// The staging has everyone where the obstacle says that they are.
+pub spec fn arises_in(staging: [List<Placement>], obstacle: Obstacle) -> Bool {
+  match obstacle {
+    :shared_mark(shared) => place_of(staging, shared.moment, shared.first).mark == shared.mark
+      and place_of(staging, shared.moment, shared.second).mark == shared.mark
+    :lost_line(lost) => place_of(staging, lost.moment, lost.signer.actor) == lost.signer
+      and (lost.viewer is not :actor(watcher)
+        or place_of(staging, lost.moment, watcher.actor) == watcher)
+      and every blocker in lost.blockers {
+        place_of(staging, lost.moment, blocker.actor).mark == blocker.mark
+      }
+    :long_walk(walk) => place_of(staging, walk.moment - 1, walk.actor).mark == walk.from
+      and place_of(staging, walk.moment, walk.actor).mark == walk.to
+    :pinned_mark(_) | :pinned_facing(_) | :too_few_marks(_) => false
+  }
+}
+
+pub spec fn names(obstacles: [Obstacle], demand: Demand) -> Bool {
+  any obstacle in obstacles { obstacle.demand() == demand }
+}

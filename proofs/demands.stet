@@ -1,0 +1,255 @@
+// The demands are the rules, taken one at a time.
+
+part of demands
+
+pub proof fn place_is_in_cast_order(scene: Scene, staging: [List<Placement>], at: Size, i: Size) {
+  require makes_sense(scene), places_everyone(scene, staging)
+  require at < scene.moments.size and i < scene.moments[at].cast.size
+  claim place_of(staging, at, scene.moments[at].cast[i].sketch.actor) == staging[at][i]
+
+  prove moment_makes_sense(scene, scene.moments[at])
+
+  unfold place_of(staging, at, scene.moments[at].cast[i].sketch.actor)
+}
+
+pub proof fn sketch_places_everyone(scene: Scene) {
+  require makes_sense(scene)
+  claim places_everyone(scene, sketch_of(scene))
+  claim every at, moment in scene.moments {
+    every i, role in moment.cast { sketch_of(scene)[at][i] == role.sketch }
+  }
+}
+
+pub proof fn places_are_in_cast_order(scene: Scene, staging: [List<Placement>], at: Size) {
+  require makes_sense(scene), places_everyone(scene, staging), at < scene.moments.size
+  claim every i, role in scene.moments[at].cast {
+    place_of(staging, at, role.sketch.actor) == staging[at][i]
+  } by {
+    place_is_in_cast_order(scene, staging, at, i)
+  }
+
+  claim every i, placed in staging[at] { place_of(staging, at, placed.actor) == placed } by {
+    place_is_in_cast_order(scene, staging, at, i)
+  }
+}
+
+pub proof fn place_is_on_stage(scene: Scene, staging: [List<Placement>], at: Size, actor: Actor) {
+  require makes_sense(scene), places_everyone(scene, staging)
+  require at < scene.moments.size and is_cast(scene.moments[at], actor)
+  claim staging[at].has(place_of(staging, at, actor))
+  claim place_of(staging, at, actor).actor == actor
+    and place_of(staging, at, actor).mark < scene.marks.size
+
+  places_are_in_cast_order(scene, staging, at)
+}
+
+pub proof fn sound_staging_meets(scene: Scene, staging: [List<Placement>], demand: Demand) {
+  require makes_sense(scene), keeps_every_rule(scene, staging), is_asked(scene, demand)
+  claim meets(scene, staging, demand)
+
+  sketch_places_everyone(scene)
+  if demand is :apart(at, first, second) {
+    places_are_in_cast_order(scene, staging, at)
+    prove shares_no_mark(staging[at])
+    prove meets(scene, staging, demand)
+  }
+
+  if demand is :seen_from_seat(at, signer, seat) {
+    sound_staging_is_seen_from(scene, staging, at, signer, seat)
+  }
+
+  if demand is :seen_by_actor(at, signer, watcher) {
+    sound_staging_is_seen_by(scene, staging, at, signer, watcher)
+  }
+
+  if demand is :in_time(at, actor) {
+    place_is_on_stage(scene, staging, at - 1, actor)
+    place_is_on_stage(scene, staging, at, actor)
+    prove walks_fit(scene, at, staging[at - 1], staging[at])
+    prove meets(scene, staging, demand)
+  }
+
+  if demand is :on_mark(at, _) | :facing(at, _) {
+    places_are_in_cast_order(scene, staging, at)
+    places_are_in_cast_order(scene, sketch_of(scene), at)
+    prove keeps_pins(scene.moments[at].cast, staging[at])
+    prove meets(scene, staging, demand)
+  }
+}
+
+proof fn sound_staging_is_seen_from(
+  scene: Scene,
+  staging: [List<Placement>],
+  at: Size,
+  signer: Actor,
+  seat: Seat,
+) {
+  require makes_sense(scene),
+    keeps_every_rule(scene, staging),
+    is_asked(scene, :seen_from_seat(at, signer, seat))
+  claim meets(scene, staging, :seen_from_seat(at, signer, seat))
+
+  if scene.moments[at].lines.first_where(line => line.signer == signer) is some(line) {
+    seen_line_meets(scene, staging, at, line)
+  }
+}
+
+proof fn sound_staging_is_seen_by(
+  scene: Scene,
+  staging: [List<Placement>],
+  at: Size,
+  signer: Actor,
+  watcher: Actor,
+) {
+  require makes_sense(scene),
+    keeps_every_rule(scene, staging),
+    is_asked(scene, :seen_by_actor(at, signer, watcher))
+  claim meets(scene, staging, :seen_by_actor(at, signer, watcher))
+
+  if scene.moments[at].lines.first_where(line => line.signer == signer and line.cued.has(watcher))
+      is some(line) {
+    seen_line_meets(scene, staging, at, line)
+  }
+}
+
+proof fn seen_line_meets(scene: Scene, staging: [List<Placement>], at: Size, line: Line) {
+  require makes_sense(scene), places_everyone(scene, staging)
+  require at < scene.moments.size and scene.moments[at].lines.has(line)
+  require is_seen(scene, at, staging[at], line)
+  claim every seat in 0..scene.seats.size {
+    meets(scene, staging, :seen_from_seat(at, line.signer, seat))
+  }
+
+  claim every watcher in line.cued {
+    meets(scene, staging, :seen_by_actor(at, line.signer, watcher))
+  } by {
+    place_is_on_stage(scene, staging, at, watcher)
+  }
+
+  prove moment_makes_sense(scene, scene.moments[at])
+
+  place_is_on_stage(scene, staging, at, line.signer)
+}
+
+// The staging meets every demand but `all_apart`, which the others imply.
+pub spec fn meets_each_demand(scene: Scene, staging: [List<Placement>]) -> Bool {
+  every demand: Demand {
+    if is_asked(scene, demand) and demand is not :all_apart(_) { meets(scene, staging, demand) }
+  }
+}
+
+pub proof fn met_demands_keep_the_rules(scene: Scene, staging: [List<Placement>]) {
+  require makes_sense(scene), places_everyone(scene, staging), meets_each_demand(scene, staging)
+  claim keeps_every_rule(scene, staging)
+
+  prove every at, moment in scene.moments { keeps_pins(moment.cast, staging[at]) } by {
+    met_demands_keep_pins(scene, staging, at)
+  }
+
+  prove every at in 0..scene.moments.size { shares_no_mark(staging[at]) } by {
+    met_demands_share_no_mark(scene, staging, at)
+  }
+
+  prove every at, moment in scene.moments {
+    every line in moment.lines { is_seen(scene, at, staging[at], line) }
+  } by {
+    met_demands_lose_no_line(scene, staging, at, line)
+  }
+
+  prove every at in 1..scene.moments.size {
+    walks_fit(scene, at, staging[at - 1], staging[at])
+  } by {
+    met_demands_leave_time(scene, staging, at)
+  }
+}
+
+proof fn met_demands_keep_pins(scene: Scene, staging: [List<Placement>], at: Size) {
+  require makes_sense(scene), places_everyone(scene, staging), meets_each_demand(scene, staging)
+  require at < scene.moments.size
+  claim keeps_pins(scene.moments[at].cast, staging[at])
+
+  sketch_places_everyone(scene)
+  places_are_in_cast_order(scene, staging, at)
+  places_are_in_cast_order(scene, sketch_of(scene), at)
+  prove every role in scene.moments[at].cast {
+    if role.is_mark_pinned {
+      is_asked(scene, :on_mark(at, role.sketch.actor))
+        and meets(scene, staging, :on_mark(at, role.sketch.actor))
+    }
+  }
+
+  prove every role in scene.moments[at].cast {
+    if role.is_facing_pinned {
+      is_asked(scene, :facing(at, role.sketch.actor))
+        and meets(scene, staging, :facing(at, role.sketch.actor))
+    }
+  }
+}
+
+proof fn met_demands_share_no_mark(scene: Scene, staging: [List<Placement>], at: Size) {
+  require makes_sense(scene), places_everyone(scene, staging), meets_each_demand(scene, staging)
+  require at < scene.moments.size
+  claim shares_no_mark(staging[at])
+
+  places_are_in_cast_order(scene, staging, at)
+  placed = staging[at]
+  prove every i in 0..placed.size {
+    every j in 0..i { placed[i].mark != placed[j].mark }
+  } by {
+    prove is_asked(scene, :apart(at, placed[j].actor, placed[i].actor))
+    prove meets(scene, staging, :apart(at, placed[j].actor, placed[i].actor))
+  }
+}
+
+proof fn met_demands_lose_no_line(scene: Scene, staging: [List<Placement>], at: Size, line: Line) {
+  require makes_sense(scene), places_everyone(scene, staging), meets_each_demand(scene, staging)
+  require at < scene.moments.size and scene.moments[at].lines.has(line)
+  claim is_seen(scene, at, staging[at], line)
+
+  prove moment_makes_sense(scene, scene.moments[at])
+
+  places_are_in_cast_order(scene, staging, at)
+  prove is_placed(staging[at], line.signer)
+  prove every actor in line.cued { is_placed(staging[at], actor) }
+  prove every seat in 0..scene.seats.size {
+    StageModel.look(
+      scene.context,
+      at,
+      :seat(seat),
+      place_of(staging, at, line.signer),
+      others(staging[at], line.signer, line.signer),
+    ) == :clear
+  } by {
+    prove is_asked(scene, :seen_from_seat(at, line.signer, seat))
+    prove meets(scene, staging, :seen_from_seat(at, line.signer, seat))
+  }
+
+  prove every watcher in staging[at] {
+    if line.cued.has(watcher.actor) {
+      StageModel.look(
+        scene.context,
+        at,
+        :actor(watcher),
+        place_of(staging, at, line.signer),
+        others(staging[at], line.signer, watcher.actor),
+      ) == :clear
+    }
+  } by {
+    prove is_asked(scene, :seen_by_actor(at, line.signer, watcher.actor))
+    prove meets(scene, staging, :seen_by_actor(at, line.signer, watcher.actor))
+  }
+}
+
+proof fn met_demands_leave_time(scene: Scene, staging: [List<Placement>], at: Size) {
+  require makes_sense(scene), places_everyone(scene, staging), meets_each_demand(scene, staging)
+  require 0 < at < scene.moments.size
+  claim walks_fit(scene, at, staging[at - 1], staging[at])
+
+  places_are_in_cast_order(scene, staging, at - 1)
+  places_are_in_cast_order(scene, staging, at)
+  prove every to in staging[at] {
+    if is_placed(staging[at - 1], to.actor) { meets(scene, staging, :in_time(at, to.actor)) }
+  } by {
+    prove is_asked(scene, :in_time(at, to.actor))
+  }
+}
