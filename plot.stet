@@ -1,9 +1,14 @@
 // A scene laid out as one list of parts, and the obstacles on a stage that may be partly filled.
 
-part layout
+part layout, proofs/plot
 
+import ./demands {
+  are_bystanders, arises_in, has_nobody_twice, is_asked, is_lost, is_real, meets, names, place_of,
+  places_are_in_cast_order, sketch_of, sketch_places_everyone,
+}
 import ./model { Bystander, StageModel, Viewer }
-import ./obstacle { LongWalk, LostLine, Obstacle, SharedMark }
+import ./obstacle { Demand, LongWalk, LostLine, Obstacle, SharedMark }
+import ./rules { others }
 import ./scene {
   Actor, Line, Placement, Role, Scene, SceneMoment, is_cast, makes_sense, moment_makes_sense,
 }
@@ -57,6 +62,13 @@ pub fn Plot.parts_between(self, first: Size, last: Size) -> List<PartId> {
 
 pub fn Plot.all_parts(self) -> List<PartId> { List.filled_by(@parts.size, part => part) }
 
+// Each part that has been placed has its own actor.
+pub spec fn Plot.fits(self, board: Board) -> Bool {
+  board.size == @parts.size and every id, part in @parts {
+    board[id] is not some(placed) or placed.actor == part.role.sketch.actor
+  }
+}
+
 pub fn Plot.empty_board(self) -> Board { @parts.map(_ => none) }
 
 pub fn Plot.sketched_board(self) -> Board { @parts.map(part => some(part.role.sketch)) }
@@ -82,6 +94,8 @@ pub fn Plot.obstacles(self, board: Board) -> List<Obstacle> {
 
 // Returns an obstacle that a part has just brought to a board that had none.
 pub fn Plot.obstacle_at(self, board: Board, part: PartId) -> Obstacle? {
+  claim if @fits(board) and result is some(obstacle) { is_real(@scene, obstacle) }
+
   index = @parts[part].moment
   moment = @moments[index]
   for other in moment.start..moment.end {
@@ -110,6 +124,10 @@ pub fn Plot.neighbors(self, id: PartId) -> List<PartId> {
 }
 
 fn Plot.shared_mark(self, board: Board, first: PartId, second: PartId) -> Obstacle? {
+  claim if @fits(board) and @are_together(first, second) and result is some(obstacle) {
+    is_real(@scene, obstacle)
+  }
+
   (a, b) = (try board[first], try board[second])
   if a.mark != b.mark { return none }
   :shared_mark(SharedMark {
@@ -122,6 +140,8 @@ fn Plot.shared_mark(self, board: Board, first: PartId, second: PartId) -> Obstac
 
 // Looks at the walk that leads to a part.
 fn Plot.long_walk(self, board: Board, part: PartId) -> Obstacle? {
+  claim if @fits(board) and result is some(obstacle) { is_real(@scene, obstacle) }
+
   (from, to) = (try board[try @parts[part].earlier], try board[part])
   if from.mark == to.mark { return none }
 
@@ -132,28 +152,58 @@ fn Plot.long_walk(self, board: Board, part: PartId) -> Obstacle? {
 }
 
 fn Plot.lost_line(self, board: Board, moment: Size, sightline: Sightline) -> Obstacle? {
+  claim if @fits(board) and @has_sightline(moment, sightline) and result is some(obstacle) {
+    is_real(@scene, obstacle)
+  }
+
   signer = try board[sightline.signer]
   viewer: Viewer = match sightline.watcher {
     :seat(seat) => :seat(seat)
     :part(watcher) => :actor(try board[watcher])
   }
 
+  bystanders = @bystanders(board, moment, sightline)
+  sight = StageModel.look(@scene.context, moment, viewer, signer, bystanders)
+  if sight is :clear { return none }
+
+  proof if @has_sightline(moment, sightline) { sightline_is_asked(self, moment, sightline) }
+  :lost_line(@narrow_blockers(LostLine { moment, viewer, signer, sight, blockers: bystanders }))
+}
+
+fn Plot.bystanders(self, board: Board, moment: Size, sightline: Sightline) -> List<Bystander> {
+  claim if @fits(board) {
+    has_nobody_twice(result) and every other in result {
+      @stands_by(moment, sightline, other.actor, @moments[moment].end)
+    }
+  }
+
   var bystanders = List<Bystander>()
   for part in @moments[moment].start..@moments[moment].end {
+    invariant if @fits(board) {
+      has_nobody_twice(bystanders)
+        and every other in bystanders { @stands_by(moment, sightline, other.actor, part) }
+    }
+
     if part == sightline.signer or sightline.watcher == :part(part) { continue }
     if board[part] is some(other) {
+      proof actors_differ(self, moment)
       bystanders.push(Bystander { actor: other.actor, mark: other.mark })
     }
   }
 
-  sight = StageModel.look(@scene.context, moment, viewer, signer, bystanders)
-  if sight is :clear { return none }
-  :lost_line(@narrow_blockers(LostLine { moment, viewer, signer, sight, blockers: bystanders }))
+  bystanders
 }
 
 // Sends off each bystander without whom the line is still lost. Several may remain, if each hides
 // only a part of the signer.
 fn Plot.narrow_blockers(self, take lost: LostLine) -> LostLine {
+  claim result.moment == old lost.moment
+    and result.viewer == old lost.viewer
+    and result.signer == old lost.signer
+  claim if is_lost(@scene, old lost) { is_lost(@scene, result) }
+  claim if has_nobody_twice(old lost.blockers) { has_nobody_twice(result.blockers) }
+  claim every blocker in result.blockers { (old lost.blockers).has(blocker) }
+
   if lost.blockers.is_empty() { return lost }
 
   // Many lines are lost to a facing or to the set, which one question settles.
@@ -161,9 +211,16 @@ fn Plot.narrow_blockers(self, take lost: LostLine) -> LostLine {
   if alone is not :clear { return LostLine { ..lost, sight: alone, blockers: [] } }
 
   for at in reverse 0..lost.blockers.size {
+    invariant at <= lost.blockers.size
+    invariant if is_lost(@scene, old lost) { is_lost(@scene, lost) }
+    invariant if has_nobody_twice(old lost.blockers) { has_nobody_twice(lost.blockers) }
+    invariant every kept in lost.blockers { (old lost.blockers).has(kept) }
+
+    spec before = lost.blockers
     blocker = lost.blockers.remove(at)
     sight = StageModel.look(@scene.context, lost.moment, lost.viewer, lost.signer, lost.blockers)
     if sight is :clear { lost.blockers.insert(at, blocker) } else { lost.sight = sight }
+    prove if sight is :clear { lost.blockers == before }
   }
 
   lost
