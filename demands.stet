@@ -146,3 +146,43 @@ pub spec fn arises_in(staging: [List<Placement>], obstacle: Obstacle) -> Bool {
 pub spec fn names(obstacles: [Obstacle], demand: Demand) -> Bool {
   any obstacle in obstacles { obstacle.demand() == demand }
 }
+
+// The obstacle is real, it's in the sketch, and the sketch doesn't meet the demand that it names.
+pub spec fn is_fault(scene: Scene, obstacle: Obstacle) -> Bool {
+  opaque
+
+  is_real(scene, obstacle)
+    and arises_in(sketch_of(scene), obstacle)
+    and not meets(scene, sketch_of(scene), obstacle.demand())
+}
+
+pub spec fn are_faults(scene: Scene, obstacles: [Obstacle]) -> Bool {
+  every obstacle in obstacles { is_fault(scene, obstacle) }
+}
+
+pub spec fn covers(scene: Scene, obstacles: [Obstacle], demand: Demand) -> Bool {
+  meets(scene, sketch_of(scene), demand) or names(obstacles, demand)
+}
+
+// Each demand of this moment that the sketch doesn't meet is named. `all_apart` is left to the
+// demands on each pair.
+pub spec fn covers_moment(scene: Scene, obstacles: [Obstacle], at: Size) -> Bool {
+  every demand: Demand {
+    if moment_of(demand) == at and is_asked(scene, demand) and demand is not :all_apart(_) {
+      covers(scene, obstacles, demand)
+    }
+  }
+}
+
+pub spec fn moment_of(demand: Demand) -> Size {
+  match demand {
+    :apart(at, _, _) | :seen_from_seat(at, _, _) | :seen_by_actor(at, _, _) => at
+    :in_time(at, _) | :on_mark(at, _) | :facing(at, _) | :all_apart(at) => at
+  }
+}
+
+// These are all that's wrong with the sketch, and nothing else.
+pub spec fn explains_sketch(scene: Scene, obstacles: [Obstacle]) -> Bool {
+  are_faults(scene, obstacles)
+    and every at in 0..scene.moments.size { covers_moment(scene, obstacles, at) }
+}

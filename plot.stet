@@ -3,7 +3,8 @@
 part layout, proofs/plot
 
 import ./demands {
-  are_bystanders, arises_in, has_nobody_twice, is_asked, is_lost, is_real, meets, names, place_of,
+  are_bystanders, are_faults, arrangement, covers, covers_moment, explains_sketch, is_fault,
+  arises_in, has_nobody_twice, is_asked, is_lost, is_real, meets, moment_of, names, place_of,
   places_are_in_cast_order, sketch_of, sketch_places_everyone,
 }
 import ./model { Bystander, StageModel, Viewer }
@@ -69,26 +70,69 @@ pub spec fn Plot.fits(self, board: Board) -> Bool {
   }
 }
 
+pub spec fn Plot.is_sketch(self, board: Board) -> Bool {
+  board.size == @parts.size and every id, part in @parts { board[id] == part.role.sketch }
+}
+
 pub fn Plot.empty_board(self) -> Board { @parts.map(_ => none) }
 
 pub fn Plot.sketched_board(self) -> Board { @parts.map(part => some(part.role.sketch)) }
 
 // Returns every obstacle on the board, moment by moment.
 pub fn Plot.obstacles(self, board: Board) -> List<Obstacle> {
+  claim if @is_sketch(board) { explains_sketch(@scene, result) }
+
   var found = List<Obstacle>()
-  for index, moment in @moments {
-    for part in moment.start..moment.end {
-      if @long_walk(board, part) is some(walk) { found.push(walk) }
-      for other in moment.start..part {
-        if @shared_mark(board, other, part) is some(shared) { found.push(shared) }
-      }
+  for index in 0..@moments.size {
+    invariant if @is_sketch(board) {
+      are_faults(@scene, found) and every at in 0..index { covers_moment(@scene, found, at) }
     }
 
-    for sightline in moment.sightlines {
-      if @lost_line(board, index, sightline) is some(lost) { found.push(lost) }
+    found.append(@obstacles_in(board, index))
+  }
+
+  found
+}
+
+fn Plot.obstacles_in(self, board: Board, index: Size) -> List<Obstacle> {
+  require index < @moments.size
+  claim if @is_sketch(board) {
+    are_faults(@scene, result) and covers_moment(@scene, result, index)
+  }
+
+  moment = @moments[index]
+  var found = List<Obstacle>()
+  for part in moment.start..moment.end {
+    invariant if @is_sketch(board) {
+      are_faults(@scene, found)
+        and every done in moment.start..part { @covers_part(found, done, done) }
+    }
+
+    if @long_walk(board, part) is some(walk) { found.push(walk) }
+    for other in moment.start..part {
+      invariant if @is_sketch(board) {
+        are_faults(@scene, found)
+          and @covers_part(found, part, other)
+          and every done in moment.start..part { @covers_part(found, done, done) }
+      }
+
+      if @shared_mark(board, other, part) is some(shared) { found.push(shared) }
     }
   }
 
+  for at, sightline in moment.sightlines {
+    invariant if @is_sketch(board) {
+      are_faults(@scene, found)
+        and (every done in moment.start..moment.end { @covers_part(found, done, done) })
+        and every i in 0..at {
+          covers(@scene, found, @demand_of(index, moment.sightlines[i]))
+        }
+    }
+
+    if @lost_line(board, index, sightline) is some(lost) { found.push(lost) }
+  }
+
+  proof if @is_sketch(board) { moment_is_covered(self, found, index) }
   found
 }
 
@@ -128,6 +172,13 @@ fn Plot.shared_mark(self, board: Board, first: PartId, second: PartId) -> Obstac
     is_real(@scene, obstacle)
   }
 
+  claim if @is_sketch(board) and @are_together(first, second) {
+    is_verdict(@scene, :apart(@parts[first].moment, @actor_of(first), @actor_of(second)), result)
+  } by {
+    part_is_sketched(self, first)
+    part_is_sketched(self, second)
+  }
+
   (a, b) = (try board[first], try board[second])
   if a.mark != b.mark { return none }
   :shared_mark(SharedMark {
@@ -141,6 +192,17 @@ fn Plot.shared_mark(self, board: Board, first: PartId, second: PartId) -> Obstac
 // Looks at the walk that leads to a part.
 fn Plot.long_walk(self, board: Board, part: PartId) -> Obstacle? {
   claim if @fits(board) and result is some(obstacle) { is_real(@scene, obstacle) }
+
+  claim if @is_sketch(board) and part < @parts.size {
+    if @parts[part].earlier is none {
+      result is none
+    } else {
+      is_verdict(@scene, :in_time(@parts[part].moment, @actor_of(part)), result)
+    }
+  } by {
+    part_is_sketched(self, part)
+    if @parts[part].earlier is some(earlier) { part_is_sketched(self, earlier) }
+  }
 
   (from, to) = (try board[try @parts[part].earlier], try board[part])
   if from.mark == to.mark { return none }
@@ -156,6 +218,15 @@ fn Plot.lost_line(self, board: Board, moment: Size, sightline: Sightline) -> Obs
     is_real(@scene, obstacle)
   }
 
+  claim if @is_sketch(board) and @has_sightline(moment, sightline) {
+    is_verdict(@scene, @demand_of(moment, sightline), result)
+  }
+
+  proof if @has_sightline(moment, sightline) {
+    sightline_is_asked(self, moment, sightline)
+    moment_is_sketched(self, moment)
+  }
+
   signer = try board[sightline.signer]
   viewer: Viewer = match sightline.watcher {
     :seat(seat) => :seat(seat)
@@ -166,7 +237,6 @@ fn Plot.lost_line(self, board: Board, moment: Size, sightline: Sightline) -> Obs
   sight = StageModel.look(@scene.context, moment, viewer, signer, bystanders)
   if sight is :clear { return none }
 
-  proof if @has_sightline(moment, sightline) { sightline_is_asked(self, moment, sightline) }
   :lost_line(@narrow_blockers(LostLine { moment, viewer, signer, sight, blockers: bystanders }))
 }
 
@@ -177,6 +247,10 @@ fn Plot.bystanders(self, board: Board, moment: Size, sightline: Sightline) -> Li
     }
   }
 
+  claim if @is_sketch(board) and @has_sightline(moment, sightline) {
+    result == @sketched_bystanders(moment, sightline, @moments[moment].end)
+  }
+
   var bystanders = List<Bystander>()
   for part in @moments[moment].start..@moments[moment].end {
     invariant if @fits(board) {
@@ -184,6 +258,11 @@ fn Plot.bystanders(self, board: Board, moment: Size, sightline: Sightline) -> Li
         and every other in bystanders { @stands_by(moment, sightline, other.actor, part) }
     }
 
+    invariant if @is_sketch(board) and @has_sightline(moment, sightline) {
+      bystanders == @sketched_bystanders(moment, sightline, part)
+    }
+
+    proof if @has_sightline(moment, sightline) { one_more_bystander(self, moment, sightline, part) }
     if part == sightline.signer or sightline.watcher == :part(part) { continue }
     if board[part] is some(other) {
       proof actors_differ(self, moment)

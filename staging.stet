@@ -2,6 +2,7 @@
 
 import ./choices { Choices }
 import ./closest { Closest }
+import ./demands { explains_sketch, only_a_sound_sketch_has_no_faults, sketch_of }
 import ./distance { distance_from_sketch, has_shape_of, staging_cost }
 import ./draft { Draft, steps_per_patch }
 import ./first_draft
@@ -97,6 +98,14 @@ fn refine(plot: Plot, edit choices: Choices, take draft: Draft) -> Staging {
 // Returns all that's wrong with the sketch as it stands, which is nothing if it can be played.
 export fn explain(scene: Scene) -> List<Obstacle> fails BadScene {
   claim fails == not makes_sense(scene)
+  claim if succeeds { explains_sketch(scene, result) }
+
+  // Nobody is told that a sketch can be played if it breaks a rule, or to mend one that doesn't.
+  claim if succeeds {
+    result.is_empty() == keeps_every_rule(scene, sketch_of(scene))
+  } by {
+    only_a_sound_sketch_has_no_faults(scene, result)
+  }
 
   plot = Plot(scene)
   plot.obstacles(plot.sketched_board())

@@ -253,3 +253,26 @@ proof fn met_demands_leave_time(scene: Scene, staging: [List<Placement>], at: Si
     prove is_asked(scene, :in_time(at, to.actor))
   }
 }
+
+pub proof fn only_a_sound_sketch_has_no_faults(scene: Scene, obstacles: [Obstacle]) {
+  require makes_sense(scene), explains_sketch(scene, obstacles)
+  claim obstacles.is_empty() == keeps_every_rule(scene, sketch_of(scene))
+
+  sketch_places_everyone(scene)
+  if obstacles.first() is some(obstacle) {
+    unfold is_fault(scene, obstacle)
+    if keeps_every_rule(scene, sketch_of(scene)) {
+      sound_staging_meets(scene, sketch_of(scene), obstacle.demand())
+    }
+  } else {
+    prove every demand: Demand {
+      if is_asked(scene, demand) and demand is not :all_apart(_) {
+        meets(scene, sketch_of(scene), demand)
+      }
+    } by {
+      prove covers_moment(scene, obstacles, moment_of(demand))
+    }
+
+    met_demands_keep_the_rules(scene, sketch_of(scene))
+  }
+}

@@ -64,3 +64,186 @@ proof fn sightline_is_asked(plot: Plot, moment: Size, sightline: Sightline) {
     plot.moments[moment].sightlines,
   )
 }
+
+// What looking at one demand of the sketch has to find.
+spec fn is_verdict(scene: Scene, demand: Demand, found: Obstacle?) -> Bool {
+  match found {
+    some(obstacle) => obstacle.demand() == demand and is_fault(scene, obstacle)
+    none => meets(scene, sketch_of(scene), demand)
+  }
+}
+
+// The obstacles cover a part's walk, and its keeping apart from those before `end`.
+spec fn Plot.covers_part(self, found: [Obstacle], part: PartId, end: PartId) -> Bool {
+  part < @parts.size
+    and (@parts[part].earlier is none
+      or covers(@scene, found, :in_time(@parts[part].moment, @actor_of(part))))
+    and every other in @moments[@parts[part].moment].start..end {
+      covers(@scene, found, :apart(@parts[part].moment, @actor_of(other), @actor_of(part)))
+    }
+}
+
+spec fn Plot.watcher_of(self, sightline: Sightline) -> Actor {
+  @actor_of(if sightline.watcher is :part(part) { part } else { sightline.signer })
+}
+
+// Those before `end` whom the rules count as bystanders of a sightline, where the sketch has them.
+spec fn Plot.sketched_bystanders(
+  self,
+  moment: Size,
+  sightline: Sightline,
+  end: Int,
+) -> [Bystander] {
+  if moment >= @moments.size { return [] }
+
+  placed = arrangement(sketch_of(@scene), moment)
+  count = min(max(end - @moments[moment].start, 0), placed.size)
+  others(placed[..count], @actor_of(sightline.signer), @watcher_of(sightline))
+}
+
+proof fn part_is_sketched(plot: Plot, part: PartId) {
+  require part < plot.parts.size
+  claim place_of(sketch_of(plot.scene), plot.parts[part].moment, plot.actor_of(part))
+    == plot.parts[part].role.sketch
+
+  sketch_places_everyone(plot.scene)
+  places_are_in_cast_order(plot.scene, sketch_of(plot.scene), plot.parts[part].moment)
+}
+
+proof fn moment_is_sketched(plot: Plot, moment: Size) {
+  require moment < plot.moments.size
+  claim arrangement(sketch_of(plot.scene), moment).size
+    == plot.moments[moment].end - plot.moments[moment].start
+  claim every part in plot.moments[moment].start..plot.moments[moment].end {
+    place_of(sketch_of(plot.scene), moment, plot.actor_of(part)) == plot.parts[part].role.sketch
+  } by {
+    part_is_sketched(plot, part)
+  }
+
+  claim every placed in arrangement(sketch_of(plot.scene), moment) {
+    place_of(sketch_of(plot.scene), moment, placed.actor) == placed
+  }
+
+  sketch_places_everyone(plot.scene)
+  places_are_in_cast_order(plot.scene, sketch_of(plot.scene), moment)
+}
+
+proof fn one_more_bystander(plot: Plot, moment: Size, sightline: Sightline, part: PartId) {
+  require plot.has_sightline(moment, sightline), plot.is_in(moment, part)
+  claim plot.sketched_bystanders(moment, sightline, part + 1)
+    == plot.sketched_bystanders(moment, sightline, part)
+      + if part == sightline.signer or sightline.watcher == :part(part) {
+        []
+      } else {
+        [Bystander { actor: plot.actor_of(part), mark: plot.parts[part].role.sketch.mark }]
+      }
+
+  sketch_places_everyone(plot.scene)
+  sightline_is_asked(plot, moment, sightline)
+  actors_differ(plot, moment)
+  placed = arrangement(sketch_of(plot.scene), moment)
+  count = part - plot.moments[moment].start
+  prove placed[..count + 1] == placed[..count] + [plot.parts[part].role.sketch]
+}
+
+proof fn moment_is_covered(plot: Plot, found: [Obstacle], at: Size) {
+  require at < plot.moments.size
+  require every part in plot.moments[at].start..plot.moments[at].end {
+    plot.covers_part(found, part, part)
+  }
+
+  require every sightline in plot.moments[at].sightlines {
+    covers(plot.scene, found, plot.demand_of(at, sightline))
+  }
+
+  claim covers_moment(plot.scene, found, at)
+
+  prove every demand: Demand {
+    if moment_of(demand) == at and is_asked(plot.scene, demand) and demand is not :all_apart(_) {
+      covers(plot.scene, found, demand)
+    }
+  } by {
+    if demand is :apart(_, first, second) {
+      has_part(plot, at, first)
+      has_part(plot, at, second)
+      prove plot.covers_part(found, plot.part_for(at, second), plot.part_for(at, second))
+      prove plot.part_for(at, first) < plot.part_for(at, second) by {
+        prove moment_makes_sense(plot.scene, plot.scene.moments[at])
+      }
+
+      prove covers(plot.scene, found, demand)
+    }
+
+    if demand is :in_time(_, actor) {
+      has_part(plot, at, actor)
+      prove plot.covers_part(found, plot.part_for(at, actor), plot.part_for(at, actor))
+      prove covers(plot.scene, found, demand)
+    }
+
+    if demand is :seen_from_seat(_, signer, seat) {
+      seat_has_sightline(plot, at, signer, seat)
+      prove covers(plot.scene, found, demand)
+    }
+
+    if demand is :seen_by_actor(_, signer, watcher) {
+      cue_has_sightline(plot, at, signer, watcher)
+      prove covers(plot.scene, found, demand)
+    }
+  }
+}
+
+spec fn Plot.part_for(self, at: Size, actor: Actor) -> PartId {
+  if at >= @moments.size { return 0 }
+  @moments[at].start
+    + (@scene.moments[at].cast.find_where(role => role.sketch.actor == actor) else 0)
+}
+
+proof fn has_part(plot: Plot, at: Size, actor: Actor) {
+  require at < plot.moments.size and is_cast(plot.scene.moments[at], actor)
+  claim plot.is_in(at, plot.part_for(at, actor))
+    and plot.actor_of(plot.part_for(at, actor)) == actor
+  claim actor_at(plot.scene.moments[at], plot.moments[at].start, plot.part_for(at, actor)) == actor
+}
+
+proof fn seat_has_sightline(plot: Plot, at: Size, signer: Actor, seat: Size) {
+  require is_asked(plot.scene, :seen_from_seat(at, signer, seat))
+  claim any sightline in plot.moments[at].sightlines {
+    plot.demand_of(at, sightline) == :seen_from_seat(at, signer, seat)
+  }
+
+  prove moment_makes_sense(plot.scene, plot.scene.moments[at])
+
+  has_part(plot, at, signer)
+  unfold has_sightlines(
+    plot.scene,
+    plot.scene.moments[at],
+    plot.moments[at].start,
+    plot.moments[at].sightlines,
+  )
+  prove plot.moments[at].sightlines.has(Sightline {
+    signer: plot.part_for(at, signer),
+    watcher: :seat(seat),
+  })
+}
+
+proof fn cue_has_sightline(plot: Plot, at: Size, signer: Actor, watcher: Actor) {
+  require is_asked(plot.scene, :seen_by_actor(at, signer, watcher))
+  claim any sightline in plot.moments[at].sightlines {
+    plot.demand_of(at, sightline) == :seen_by_actor(at, signer, watcher)
+  }
+
+  prove moment_makes_sense(plot.scene, plot.scene.moments[at])
+
+  has_part(plot, at, signer)
+  has_part(plot, at, watcher)
+  unfold has_sightlines(
+    plot.scene,
+    plot.scene.moments[at],
+    plot.moments[at].start,
+    plot.moments[at].sightlines,
+  )
+  prove plot.moments[at].sightlines.has(Sightline {
+    signer: plot.part_for(at, signer),
+    watcher: :part(plot.part_for(at, watcher)),
+  })
+}
