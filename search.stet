@@ -16,17 +16,14 @@
 import ./choices { Choice, Choices }
 import ./obstacle { Obstacle, Pin }
 import ./plot { Board, PartId, Plot }
-import ./reason { Reason, ReasonBuilder }
-import ./scene { Facing, Mark, Placement }
+import ./reason { Reason, ReasonBuilder, Spot }
+import ./scene { Placement }
 
 pub port SearchTime {
   // This is asked before each step of a search, which ends as soon as the answer is false. A step
   // checks at most one placement, and times the walks from at most one mark.
   has_time_left(context: u64) -> Bool
 }
-
-// What a strike covers. With no facing, it's every facing on the mark.
-data Spot { mark: Mark, facing: Facing? }
 
 // The search's knowledge of one part.
 data Slot {
@@ -47,6 +44,8 @@ data Frame { part: PartId, strikes: List<(PartId, Spot)> = [] }
 
 pub type Search {
   board: Board,
+  // Whether the board may have parts that aren't this search's to move.
+  has_fixed_parts: Bool,
   slots: Map<PartId, Slot>,
   frames: List<Frame> = [],
   // The waiting parts whose candidates have to be checked before anything more is placed.
@@ -63,14 +62,19 @@ pub type Ending = found | exhausted(List<Obstacle>) | paused | out_of_time
 
 // Begins a search for these parts, as if the scene had no others.
 pub fn Search.new(plot: Plot, parts: [PartId]) -> Search {
-  Search.around(plot.empty_board(), parts)
+  Search { ..Search.around(plot.empty_board(), parts), has_fixed_parts: false }
 }
 
 // Begins a search for these parts, among others that stay where the board has them. Those mustn't
 // clash with each other.
 pub fn Search.around(take board: Board, parts: [PartId]) -> Search {
   for part in parts { board[part] = none }
-  Search { board, slots: Map.of(parts, part => (part, Slot {})), unchecked: parts.reversed() }
+  Search {
+    board,
+    has_fixed_parts: true,
+    slots: Map.of(parts, part => (part, Slot {})),
+    unchecked: parts.reversed(),
+  }
 }
 
 // Has the search go on to a solution that costs less than `limit`. It then names no obstacles.
@@ -164,7 +168,7 @@ fn Search.check_candidate(edit self, plot: Plot, edit choices: Choices, part: Pa
   @board[part] = none
 
   if obstacle is some(found) {
-    @strike(part, choice.placement, Reason.of(plot, found))
+    @strike(part, Reason.of(plot, found))
   } else {
     @slots[part].is_unchecked = false
     _ = @unchecked.pop()
@@ -230,21 +234,17 @@ fn Search.why_costly(self) -> Reason {
   reason.finish()
 }
 
-// Rules out a placement, for as long as the reason's other culprits stay where they are.
-fn Search.strike(edit self, part: PartId, placement: Placement, take reason: Reason) {
+// Rules out a part's spot, for as long as the reason's other culprits stay where they are.
+fn Search.strike(edit self, part: PartId, take reason: Reason) {
   own = reason.take_culprit(part)
     else panic("the stage model cleared a view when a bystander was added")
-  spot = Spot {
-    mark: placement.mark,
-    facing: if own.is_facing_to_blame { placement.facing } else { none },
-  }
 
   // A part that this search can't move is as fixed as the set.
-  reason.culprits.retain(culprit => @slots.has(culprit.part))
+  if @has_fixed_parts { reason.culprits.retain(culprit => @slots.has(culprit.part)) }
   if @cost_limit is not none { reason.obstacles.clear() }
 
-  if @latest_culprit(reason) is some(depth) { @frames[depth].strikes.push((part, spot)) }
-  @slots[part].strikes[spot] = reason
+  if @latest_culprit(reason) is some(depth) { @frames[depth].strikes.push((part, own.spot)) }
+  @slots[part].strikes[own.spot] = reason
 }
 
 fn Search.latest_culprit(self, reason: Reason) -> Size? {
@@ -255,10 +255,9 @@ fn Search.latest_culprit(self, reason: Reason) -> Size? {
 fn Search.back_up(edit self, take dead_end: Reason) {
   depth = @latest_culprit(dead_end) else panic("the dead end has a culprit")
   part = @frames[depth].part
-  placement = @board[part] else panic("a frame's part is placed")
 
   while @frames.size > depth { @take_back() }
-  @strike(part, placement, dead_end)
+  @strike(part, dead_end)
 }
 
 fn Search.take_back(edit self) {
