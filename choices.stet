@@ -1,6 +1,8 @@
 // The placements that each part could take, in order of their distance from the sketch.
 
-import ./distance { eighths_between, move_cost, turn_cost }
+part proofs/choices
+
+import ./distance { distance_between, eighths_between, move_cost, turn_cost }
 import ./plot { PartId, Plot }
 import ./scene { Facing, Placement }
 
@@ -10,19 +12,111 @@ pub data Choice { placement: Placement, cost: Int }
 // Most parts keep their sketch, so a part's list is only worked out once that has been ruled out.
 pub type Choices { lists: List<List<Choice>?> }
 
-pub fn Choices.new(plot: Plot) -> Choices { Choices { lists: plot.parts.map(_ => none) } }
+// Each list that has been worked out is this plot's.
+pub spec fn Choices.are_for(self, plot: Plot) -> Bool {
+  opaque
+
+  @lists.size == plot.parts.size
+    and every part, list in @lists { list is none or list == known_choices(plot, part) }
+}
+
+// How far a placement is from a part's sketch.
+pub spec fn distance_of(plot: Plot, id: PartId, placed: Placement) -> Int {
+  opaque
+
+  claim result >= 0
+
+  part = plot.parts.get(id) else return 0
+  distance_between(plot.scene, part.moment, part.role.sketch, placed)
+}
+
+pub spec fn is_choice(plot: Plot, part: PartId, choice: Choice) -> Bool {
+  is_open(plot, part, choice.placement) and choice.cost == distance_of(plot, part, choice.placement)
+}
+
+// The placement keeps the part's pins, and only turns someone who signs or awaits a cue.
+pub spec fn is_open(plot: Plot, id: PartId, placed: Placement) -> Bool {
+  plot.parts.get(id) is some(part)
+    and placed.actor == part.role.sketch.actor
+    and placed.mark < plot.scene.marks.size
+    and (placed.mark == part.role.sketch.mark or not part.role.is_mark_pinned)
+    and (placed.facing == part.role.sketch.facing
+      or (not part.role.is_facing_pinned and (part.is_signing or part.is_cued)))
+}
+
+// The placement that a part's choice of this rank has.
+pub spec fn placement_at(plot: Plot, part: PartId, rank: Int) -> Placement? {
+  opaque
+
+  if rank == 0 { return (try plot.parts.get(part)).role.sketch }
+  (try (try known_choices(plot, part)).get(rank)).placement
+}
+
+// Every open placement that's closer than `choice` has a lower rank. With no choice, they all have.
+pub spec fn are_ranked_before(plot: Plot, part: PartId, rank: Size, choice: Choice?) -> Bool {
+  every placed: Placement {
+    if is_open(plot, part, placed)
+        and (choice is not some(next) or distance_of(plot, part, placed) < next.cost) {
+      any earlier in 0..rank { placement_at(plot, part, earlier) == placed }
+    }
+  }
+}
+
+// To a proof, this is none if the list can't be made, as when it wouldn't fit in memory.
+fn known_choices(plot: Plot, part: PartId) -> List<Choice>? { list_choices(plot, part) }
+
+pub fn Choices.new(plot: Plot) -> Choices {
+  claim result.are_for(plot)
+
+  Choices { lists: plot.parts.map(_ => none) }
+}
 
 // Returns a part's choice of this rank, where 0 is the sketch, or none if it hasn't that many.
 pub fn Choices.get(edit self, plot: Plot, part: PartId, rank: Size) -> Choice? {
+  spec is_ready = (old self).are_for(plot)
+  claim if is_ready { @are_for(plot) }
+  claim if is_ready and result is some(choice) {
+    is_choice(plot, part, choice) and choice.placement == placement_at(plot, part, rank)
+  }
+
+  // No placement that's open is left out, or comes after one that's further from the sketch.
+  claim if is_ready { are_ranked_before(plot, part, rank, result) }
+
   if rank == 0 {
+    proof if part < plot.parts.size { sketch_is_open(plot, part) }
     return Choice { placement: plot.parts[part].role.sketch, cost: 0 }
   }
 
-  if @lists[part] is none { @lists[part] = list_choices(plot, part) }
+  if @lists[part] is none { @lists[part] = known_choices(plot, part) }
+  proof if is_ready and @lists[part] is some(list) { ranks_follow_list(plot, part, list, rank) }
   (try @lists[part]).get(rank)
 }
 
 fn list_choices(plot: Plot, part: PartId) -> List<Choice> {
+  claim lists_all(plot, part, result)
+  claim result.first() is some(first) and first.placement == plot.parts[part].role.sketch
+  claim every i in 0..result.size {
+    every j in 0..i { result[j].cost <= result[i].cost }
+  }
+
+  sketch = plot.parts[part].role.sketch
+  var choices = open_choices(plot, part)
+
+  // The sketch comes first even if other choices cost nothing too.
+  choices.sort_by(choice => {
+    placed = choice.placement
+    (choice.cost, placed.mark != sketch.mark, eighths_between(placed.facing, sketch.facing))
+  })
+
+  proof sketch_is_open(plot, part)
+  prove any choice in choices { choice.placement == sketch and choice.cost == 0 }
+  prove choices[0].cost == 0 and choices[0].placement.mark == sketch.mark
+  choices
+}
+
+fn open_choices(plot: Plot, part: PartId) -> List<Choice> {
+  claim lists_all(plot, part, result)
+
   role = plot.parts[part].role
   sketch = role.sketch
 
@@ -31,21 +125,19 @@ fn list_choices(plot: Plot, part: PartId) -> List<Choice> {
 
   var choices = List<Choice>()
   for mark in 0..plot.scene.marks.size {
+    invariant lists_up_to(plot, part, choices, mark, 0)
+
     if role.is_mark_pinned and mark != sketch.mark { continue }
 
     walk_cost = move_cost(plot.scene, plot.parts[part].moment, sketch, mark)
-    for facing in Facing.all {
+    for turn, facing in Facing.all {
+      invariant lists_up_to(plot, part, choices, mark, turn)
+
       if not can_turn and facing != sketch.facing { continue }
       cost = walk_cost + turn_cost(plot.scene, sketch, facing)
       choices.push(Choice { placement: Placement { ..sketch, mark, facing }, cost })
     }
   }
-
-  // The sketch comes first even if other choices cost nothing too.
-  choices.sort_by(choice => {
-    placed = choice.placement
-    (choice.cost, placed.mark != sketch.mark, eighths_between(placed.facing, sketch.facing))
-  })
 
   choices
 }
