@@ -143,6 +143,11 @@ pub spec fn arises_in(staging: [List<Placement>], obstacle: Obstacle) -> Bool {
   }
 }
 
+// Placements cause this obstacle, and not the scene alone.
+pub spec fn is_clash(obstacle: Obstacle) -> Bool {
+  obstacle is :shared_mark(_) | :lost_line(_) | :long_walk(_)
+}
+
 pub spec fn names(obstacles: [Obstacle], demand: Demand) -> Bool {
   any obstacle in obstacles { obstacle.demand() == demand }
 }
@@ -185,4 +190,33 @@ pub spec fn moment_of(demand: Demand) -> Size {
 pub spec fn explains_sketch(scene: Scene, obstacles: [Obstacle]) -> Bool {
   are_faults(scene, obstacles)
     and every at in 0..scene.moments.size { covers_moment(scene, obstacles, at) }
+}
+
+// The model's duty: a view that's clear is still clear with only some of the same bystanders, in
+// any order. Claims that the search has missed nothing suppose this.
+pub spec fn never_clears_a_view(context: u64) -> Bool {
+  opaque
+
+  every moment: Size {
+    every viewer: Viewer {
+      every signer: Placement { fewer_hide_no_more(context, moment, viewer, signer) }
+    }
+  }
+}
+
+pub spec fn fewer_hide_no_more(
+  context: u64,
+  moment: Size,
+  viewer: Viewer,
+  signer: Placement,
+) -> Bool {
+  every all: List<Bystander> {
+    every fewer: List<Bystander> {
+      if StageModel.look(context, moment, viewer, signer, all) == :clear
+          and has_nobody_twice(fewer)
+          and (every one in fewer { all.has(one) }) {
+        StageModel.look(context, moment, viewer, signer, fewer) == :clear
+      }
+    }
+  }
 }

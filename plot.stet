@@ -4,8 +4,8 @@ part layout, proofs/plot
 
 import ./demands {
   are_bystanders, are_faults, arrangement, covers, covers_moment, explains_sketch, is_fault,
-  arises_in, has_nobody_twice, is_asked, is_lost, is_real, meets, moment_of, names, place_of,
-  places_are_in_cast_order, sketch_of, sketch_places_everyone,
+  arises_in, has_nobody_twice, is_asked, is_clash, is_lost, is_real, meets, moment_of, names,
+  place_of, places_are_in_cast_order, sketch_of, sketch_places_everyone,
 }
 import ./model { Bystander, StageModel, Viewer }
 import ./obstacle { Demand, LongWalk, LostLine, Obstacle, SharedMark }
@@ -138,7 +138,9 @@ fn Plot.obstacles_in(self, board: Board, index: Size) -> List<Obstacle> {
 
 // Returns an obstacle that a part has just brought to a board that had none.
 pub fn Plot.obstacle_at(self, board: Board, part: PartId) -> Obstacle? {
-  claim if @fits(board) and result is some(obstacle) { is_real(@scene, obstacle) }
+  claim if @fits(board) and result is some(obstacle) {
+    is_real(@scene, obstacle) and is_clash(obstacle)
+  }
 
   index = @parts[part].moment
   moment = @moments[index]

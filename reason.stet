@@ -1,8 +1,16 @@
 // Why the search ruled something out: which placements caused the clash, and what it ran into.
 
-import ./obstacle { Demand, Obstacle }
+part proofs/reason
+
+import ./demands {
+  arises_in, is_clash, obstacle_spoils, is_real, meets, never_clears_a_view, place_is_on_stage,
+  place_of, sketch_of,
+}
+import ./model { Bystander }
+import ./obstacle { Demand, LostLine, Obstacle }
 import ./plot { PartId, Plot }
-import ./scene { Actor, Facing, Mark, Placement }
+import ./rules { others, places_everyone }
+import ./scene { Actor, Facing, Mark, Placement, Scene, is_cast, makes_sense, moment_makes_sense }
 
 // A place to stand. With no facing, it's every facing on the mark.
 pub data Spot { mark: Mark, facing: Facing? }
@@ -14,11 +22,53 @@ pub data Culprit { part: PartId, spot: Spot }
 // first that was met for each demand that it took to show that.
 pub data Reason { culprits: List<Culprit> = [], obstacles: List<Frozen<Obstacle>> = [] }
 
+// The staging has the culprit on its spot. The model is never told a bystander's facing, so that
+// doesn't count.
+pub spec fn Culprit.is_in(self, plot: Plot, staging: [List<Placement>]) -> Bool {
+  part = plot.parts.get(@part) else return false
+  placed = place_of(staging, part.moment, part.role.sketch.actor)
+  placed.mark == @spot.mark
+    and (@spot.facing is not some(facing)
+      or placed.facing == facing
+      or not (part.is_signing or part.is_cued))
+}
+
+// The staging has each culprit on its spot, and still meets each demand that's named. A reason is
+// right if that can't be.
+pub spec fn Reason.is_defied_by(self, plot: Plot, staging: [List<Placement>]) -> Bool {
+  (every culprit in @culprits { culprit.is_in(plot, staging) })
+    and every obstacle in @obstacles { meets(plot.scene, staging, obstacle.demand()) }
+}
+
+pub spec fn Reason.is_real(self, scene: Scene) -> Bool {
+  opaque
+
+  every obstacle in @obstacles { is_real(scene, obstacle.value) }
+}
+
+// This reason has each of the other's culprits, on no wider a spot, and names each of its demands.
+pub spec fn Reason.includes(self, other: Reason) -> Bool {
+  opaque
+
+  (every culprit in other.culprits { has_culprit(@culprits, culprit) })
+    and every obstacle in other.obstacles { @names(obstacle.demand()) }
+}
+
 pub fn Reason.of(plot: Plot, take obstacle: Obstacle) -> Reason {
+  claim result.obstacles.size == 1 and result.obstacles[0].value == old obstacle
+  claim if is_real(plot.scene, old obstacle) { result.is_real(plot.scene) }
+  claim if is_clash(old obstacle) {
+    places_all_of(plot, result.culprits, old obstacle)
+  } else {
+    result.culprits.is_empty()
+  }
+
   Reason { culprits: culprits_of(plot, obstacle), obstacles: [Frozen.of(obstacle)] }
 }
 
 fn culprits_of(plot: Plot, obstacle: Obstacle) -> List<Culprit> {
+  claim if is_clash(obstacle) { places_all_of(plot, result, obstacle) } else { result.is_empty() }
+
   moment = obstacle.moment()
   match obstacle {
     :shared_mark(shared) => [
@@ -53,20 +103,47 @@ fn as_placed(plot: Plot, moment: Size, placed: Placement) -> Culprit {
 
 // Joins reasons into one. A long search's reasons can name hundreds of demands, hence the set.
 pub type ReasonBuilder { reason: Reason = Reason {}, demands: Set<Demand> = Set() }
+  claim every demand in @demands { @reason.names(demand) }
+
+pub spec fn ReasonBuilder.so_far(self) -> Reason { @reason }
 
 pub fn ReasonBuilder.new() -> ReasonBuilder { ReasonBuilder {} }
 
 pub fn ReasonBuilder.add(edit self, other: Reason) {
-  edit culprits = @reason.culprits
-  for culprit in other.culprits {
-    match culprits.find_where(known => known.part == culprit.part) {
-      some(at) => culprits[at].spot = narrower(culprits[at].spot, culprit.spot)
-      none => culprits.push(culprit)
-    }
+  claim @reason.includes(other) and @reason.includes(old @reason)
+  claim every obstacle in @reason.obstacles {
+    (old @reason).obstacles.has(obstacle) or other.obstacles.has(obstacle)
   }
 
-  for obstacle in other.obstacles {
+  for done, culprit in other.culprits {
+    invariant every known in old @reason.culprits + other.culprits[..done] {
+      has_culprit(@reason.culprits, known)
+    }
+
+    add_culprit(edit @reason.culprits, culprit)
+  }
+
+  for done, obstacle in other.obstacles {
+    invariant every demand in @demands { @reason.names(demand) }
+    invariant (old @reason.obstacles).is_prefix_of(@reason.obstacles)
+    invariant every met in other.obstacles[..done] { @demands.has(met.demand()) }
+    invariant every met in @reason.obstacles {
+      (old @reason).obstacles.has(met) or other.obstacles.has(met)
+    }
+
     if @demands.add(obstacle.demand()) { @reason.obstacles.push(obstacle) }
+  }
+}
+
+fn add_culprit(edit culprits: List<Culprit>, culprit: Culprit) {
+  claim has_culprit(culprits, culprit)
+  claim every known: Culprit {
+    if has_culprit(old culprits, known) { has_culprit(culprits, known) }
+  }
+
+  match culprits.find_where(known => known.part == culprit.part) {
+    some(at) => culprits[at].spot = narrower(culprits[at].spot, culprit.spot)
+    none => culprits.push(culprit)
   }
 }
 
@@ -82,5 +159,10 @@ pub fn ReasonBuilder.finish(take self) -> Reason { @reason }
 
 // Removes a part from the culprits, and returns how it was to blame.
 pub fn Reason.take_culprit(edit self, part: PartId) -> Culprit? {
+  claim @obstacles == old @obstacles
+  claim if result is some(own) {
+    own.part == part and every culprit in old @culprits { culprit == own or @culprits.has(culprit) }
+  }
+
   @culprits.swap_remove(try @culprits.find_where(culprit => culprit.part == part))
 }

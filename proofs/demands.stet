@@ -276,3 +276,30 @@ pub proof fn only_a_sound_sketch_has_no_faults(scene: Scene, obstacles: [Obstacl
     met_demands_keep_the_rules(scene, sketch_of(scene))
   }
 }
+
+// Whoever else is on stage, a staging in which an obstacle arises doesn't meet its demand.
+pub proof fn obstacle_spoils(scene: Scene, staging: List<List<Placement>>, obstacle: Obstacle) {
+  require makes_sense(scene), places_everyone(scene, staging), never_clears_a_view(scene.context)
+  require is_real(scene, obstacle), arises_in(staging, obstacle)
+  claim not meets(scene, staging, obstacle.demand())
+
+  if obstacle is :lost_line(lost) {
+    watcher = if lost.viewer is :actor(placed) { placed.actor } else { lost.signer.actor }
+    all = others(staging[lost.moment], lost.signer.actor, watcher)
+    prove every blocker in lost.blockers { all.has(blocker) } by {
+      place_is_on_stage(scene, staging, lost.moment, blocker.actor)
+    }
+
+    view_stays_lost(scene.context, lost, all)
+  }
+}
+
+proof fn view_stays_lost(context: u64, lost: LostLine, all: List<Bystander>) {
+  require never_clears_a_view(context), has_nobody_twice(lost.blockers)
+  require every blocker in lost.blockers { all.has(blocker) }
+  require StageModel.look(context, lost.moment, lost.viewer, lost.signer, lost.blockers) != :clear
+  claim StageModel.look(context, lost.moment, lost.viewer, lost.signer, all) != :clear
+
+  unfold never_clears_a_view(context)
+  prove fewer_hide_no_more(context, lost.moment, lost.viewer, lost.signer)
+}
