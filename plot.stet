@@ -74,6 +74,11 @@ pub spec fn Plot.is_sketch(self, board: Board) -> Bool {
   board.size == @parts.size and every id, part in @parts { board[id] == part.role.sketch }
 }
 
+// Where a staging has a part.
+pub spec fn Plot.place_in(self, staging: [List<Placement>], part: PartId) -> Placement {
+  place_of(staging, if part < @parts.size { @parts[part].moment } else { 0 }, @actor_of(part))
+}
+
 pub fn Plot.empty_board(self) -> Board { @parts.map(_ => none) }
 
 pub fn Plot.sketched_board(self) -> Board { @parts.map(part => some(part.role.sketch)) }

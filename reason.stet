@@ -107,10 +107,18 @@ pub type ReasonBuilder { reason: Reason = Reason {}, demands: Set<Demand> = Set(
 
 pub spec fn ReasonBuilder.so_far(self) -> Reason { @reason }
 
-pub fn ReasonBuilder.new() -> ReasonBuilder { ReasonBuilder {} }
+pub fn ReasonBuilder.new() -> ReasonBuilder {
+  claim every scene: Scene { result.reason.is_real(scene) }
+
+  ReasonBuilder {}
+}
 
 pub fn ReasonBuilder.add(edit self, other: Reason) {
   claim @reason.includes(other) and @reason.includes(old @reason)
+  claim every scene: Scene {
+    if (old @reason).is_real(scene) and other.is_real(scene) { @reason.is_real(scene) }
+  }
+
   claim every obstacle in @reason.obstacles {
     (old @reason).obstacles.has(obstacle) or other.obstacles.has(obstacle)
   }

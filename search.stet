@@ -13,11 +13,21 @@
 // A search can also have a limit on cost. No part can cost less than its candidate, so it's a dead
 // end if the candidates reach the limit, and the strikes that drove them there are to blame.
 
-import ./choices { Choice, Choices }
+part proofs/search
+
+import ./choices { Choice, Choices, distance_of, is_choice, is_open, placement_at }
+import ./demands {
+  is_real, meets, never_clears_a_view, place_is_on_stage, place_of, places_are_in_cast_order,
+  sketch_of, sketch_places_everyone, sound_staging_meets,
+}
 import ./obstacle { Obstacle, Pin }
 import ./plot { Board, PartId, Plot }
-import ./reason { Reason, ReasonBuilder, Spot }
-import ./scene { Placement }
+import ./reason {
+  Culprit, Reason, ReasonBuilder, Spot, clash_is_never_defied, defying_all_defies_a_piece,
+  including_carries_on,
+}
+import ./rules { keeps_every_rule, places_everyone }
+import ./scene { Placement, Scene }
 
 pub port SearchTime {
   // This is asked before each step of a search, which ends as soon as the answer is false. A step
@@ -57,17 +67,64 @@ pub type Search {
   // What the search ran into at its latest dead end.
   latest_obstacles: List<Frozen<Obstacle>> = [],
 }
+  claim @least_cost == @slots.values().sum(slot => slot.least_cost)
+
+// What a search is after. If it's free, no part is fixed.
+pub spec data Goal { is_free: Bool, parts: List<PartId>, limit: Int? }
+
+pub spec fn Search.goal(self) -> Goal {
+  Goal { is_free: not @has_fixed_parts, parts: @slots.keys(), limit: @cost_limit }
+}
+
+// A staging that a search for this goal mustn't rule out, if it meets the demands that are named.
+// Under a limit none are named, so it has to keep every rule.
+pub spec fn is_wanted(plot: Plot, goal: Goal, staging: List<List<Placement>>) -> Bool {
+  goal.is_free
+    and never_clears_a_view(plot.scene.context)
+    and places_everyone(plot.scene, staging)
+    and (goal.limit is not some(limit)
+      or (keeps_every_rule(plot.scene, staging)
+        and distance_over(plot, staging, goal.parts) < limit))
+}
+
+// How far some of a staging's parts are from the sketch.
+pub spec fn distance_over(plot: Plot, staging: [List<Placement>], parts: [PartId]) -> Int {
+  parts.sum(part => distance_of(plot, part, plot.place_in(staging, part)))
+}
+
+// All that the search believes is true.
+pub spec fn Search.is_right(self, plot: Plot) -> Bool {
+  plot.fits(@board)
+    and (every obstacle in @latest_obstacles { is_real(plot.scene, obstacle.value) })
+    and every part, slot in @slots { slot.is_right(plot, @goal(), part) }
+}
 
 pub type Ending = found | exhausted(List<Obstacle>) | paused | out_of_time
 
 // Begins a search for these parts, as if the scene had no others.
 pub fn Search.new(plot: Plot, parts: [PartId]) -> Search {
+  claim result.is_right(plot) and result.goal().is_free and result.goal().limit is none
+  claim if has_no_repeats(parts) { result.goal().parts == parts }
+
   Search { ..Search.around(plot.empty_board(), parts), has_fixed_parts: false }
 }
 
 // Begins a search for these parts, among others that stay where the board has them. Those mustn't
 // clash with each other.
 pub fn Search.around(take board: Board, parts: [PartId]) -> Search {
+  claim every plot: Plot {
+    if plot.fits(old board) { result.is_right(plot) }
+  }
+
+  claim result.cost_limit is none
+    and result.latest_obstacles.is_empty()
+    and every _, slot in result.slots { slot.is_fresh() }
+  claim every plot: Plot {
+    if plot.fits(old board) { plot.fits(result.board) }
+  }
+
+  claim if has_no_repeats(parts) { result.goal().parts == parts }
+
   for part in parts { board[part] = none }
   Search {
     board,
@@ -81,15 +138,28 @@ pub fn Search.around(take board: Board, parts: [PartId]) -> Search {
 pub fn Search.require_cheaper(edit self, limit: Int) {
   // What was struck under one limit might do under a higher one.
   require @cost_limit is not some(earlier) or limit <= earlier
+  claim @goal() == Goal { ..(old self).goal(), limit }
+  claim every plot: Plot {
+    if (old self).is_right(plot) { @is_right(plot) }
+  } by {
+    lower_limit_keeps_strikes(plot, old self, self)
+  }
 
   @cost_limit = limit
 }
 
 // Counts `steps` down, and pauses if they run out. Another call then carries on from there.
 pub fn Search.run(edit self, plot: Plot, edit choices: Choices, edit steps: Int) -> Ending {
+  spec was_right = (old self).is_right(plot) and (old choices).are_for(plot)
   claim (result is :out_of_time) == (SearchTime.has_time_left returned false)
+  claim @goal() == (old self).goal()
+  claim if was_right { @is_right(plot) and choices.are_for(plot) }
+  claim if was_right and result is :exhausted(obstacles) { leave_nothing(plot, @goal(), obstacles) }
 
   while steps > 0 {
+    invariant @goal() == (old self).goal()
+    invariant if was_right { @is_right(plot) and choices.are_for(plot) }
+
     steps -= 1
     if not SearchTime.has_time_left(plot.scene.context) { return :out_of_time }
 
@@ -103,7 +173,19 @@ pub fn Search.run(edit self, plot: Plot, edit choices: Choices, edit steps: Int)
       continue
     }
 
-    if dead_end.culprits.is_empty() { return :exhausted(in_scene_order(dead_end.obstacles)) }
+    prove if was_right {
+      refutes(plot, @goal(), dead_end) and dead_end.is_real(plot.scene)
+    }
+
+    if dead_end.culprits.is_empty() {
+      obstacles = in_scene_order(dead_end.obstacles)
+      proof if was_right {
+        no_culprit_leaves_nothing(plot, @goal(), dead_end, obstacles)
+      }
+
+      return :exhausted(obstacles)
+    }
+
     @latest_obstacles = dead_end.obstacles
     @back_up(dead_end)
   }
@@ -111,20 +193,50 @@ pub fn Search.run(edit self, plot: Plot, edit choices: Choices, edit steps: Int)
   :paused
 }
 
-pub fn Search.obstacles_met(self) -> List<Obstacle> { in_scene_order(@latest_obstacles) }
+// The obstacles are real, and no staging that's wanted meets all the demands that they name.
+pub spec fn leave_nothing(plot: Plot, goal: Goal, obstacles: [Obstacle]) -> Bool {
+  (every obstacle in obstacles { is_real(plot.scene, obstacle) })
+    and every staging: List<List<Placement>> {
+      if is_wanted(plot, goal, staging) {
+        any obstacle in obstacles { not meets(plot.scene, staging, obstacle.demand()) }
+      }
+    }
+}
+
+pub fn Search.obstacles_met(self) -> List<Obstacle> {
+  claim every plot: Plot {
+    if @is_right(plot) {
+      every obstacle in result { is_real(plot.scene, obstacle) }
+    }
+  }
+
+  in_scene_order(@latest_obstacles)
+}
 
 fn in_scene_order(obstacles: [Frozen<Obstacle>]) -> List<Obstacle> {
+  claim every obstacle in obstacles { result.has(obstacle.value) }
+  claim every obstacle in result {
+    any given in obstacles { given.value == obstacle }
+  }
+
   obstacles.map(obstacle => obstacle.value).sorted_by(obstacle => obstacle.moment())
 }
 
 // Returns where each part was placed, once the search has ended with `found`.
 pub fn Search.solution(self, plot: Plot, edit choices: Choices) -> Map<PartId, Choice> {
+  claim result.keys() == @goal().parts
+  claim if (old choices).are_for(plot) {
+    choices.are_for(plot) and every part, choice in result { is_choice(plot, part, choice) }
+  }
+
   var solution = Map<PartId, Choice>()
   for part, _ in @slots { solution[part] = @candidate(plot, edit choices, part) }
   solution
 }
 
 fn Search.candidate(self, plot: Plot, edit choices: Choices, part: PartId) -> Choice {
+  claim if (old choices).are_for(plot) { choices.are_for(plot) and is_choice(plot, part, result) }
+
   choices.get(plot, part, @slots[part].rank) else panic("a part that was checked has a candidate")
 }
 
@@ -143,13 +255,22 @@ fn Search.next_part(self, plot: Plot) -> PartId? {
 }
 
 fn Search.place(edit self, plot: Plot, part: PartId, placement: Placement) {
+  claim @believes_as(old self)
+  claim if plot.fits(old @board) and is_open(plot, part, placement) { plot.fits(@board) }
+
   @board[part] = placement
   @slots[part].depth = @frames.size
   @frames.push(Frame { part })
-  for neighbor in plot.neighbors(part) { @check_again(neighbor) }
+  for neighbor in plot.neighbors(part) {
+    invariant @believes_as(old self)
+
+    @check_again(neighbor)
+  }
 }
 
 fn Search.check_again(edit self, part: PartId) {
+  claim @believes_as(old self)
+
   edit slot = @slots.get(part) else return
   if slot.depth is not none or slot.is_unchecked { return }
   slot.is_unchecked = true
@@ -158,6 +279,11 @@ fn Search.check_again(edit self, part: PartId) {
 
 // Accepts or strikes the candidate of the last unchecked part. If it has none left, returns why.
 fn Search.check_candidate(edit self, plot: Plot, edit choices: Choices, part: PartId) -> Reason? {
+  spec was_right = (old self).is_right(plot) and (old choices).are_for(plot)
+  claim @goal() == (old self).goal()
+  claim if was_right { @is_right(plot) and choices.are_for(plot) }
+  claim if was_right and result is some(reason) { refutes(plot, @goal(), reason) }
+
   choice = @skip_struck(plot, edit choices, part) else {
     @slots[part].dead_ends += 1
     return @why_stuck(plot, part)
@@ -168,7 +294,20 @@ fn Search.check_candidate(edit self, plot: Plot, edit choices: Choices, part: Pa
   @board[part] = none
 
   if obstacle is some(found) {
-    @strike(part, Reason.of(plot, found))
+    reason = Reason.of(plot, found)
+    prove if was_right { refutes(plot, @goal(), reason) } by {
+      prove every staging: List<List<Placement>> {
+        if is_wanted(plot, @goal(), staging) { not reason.is_defied_by(plot, staging) }
+      } by {
+        clash_is_never_defied(plot, reason, found, staging)
+      }
+
+      unfold refutes(plot, @goal(), reason)
+    }
+
+    prove if was_right { @is_right(plot) }
+
+    @strike(part, reason)
   } else {
     @slots[part].is_unchecked = false
     _ = @unchecked.pop()
@@ -178,14 +317,39 @@ fn Search.check_candidate(edit self, plot: Plot, edit choices: Choices, part: Pa
 }
 
 fn Search.skip_struck(edit self, plot: Plot, edit choices: Choices, part: PartId) -> Choice? {
-  edit slot = @slots[part]
-  loop {
-    choice = try choices.get(plot, part, slot.rank)
-    if slot.is_struck(choice.placement) {
-      slot.rank += 1
+  spec was_right = (old self).is_right(plot) and (old choices).are_for(plot)
+  claim @goal() == (old self).goal()
+  claim if was_right { @is_right(plot) and choices.are_for(plot) }
+  claim if was_right {
+    if result is some(choice) {
+      is_choice(plot, part, choice)
     } else {
-      @least_cost += choice.cost - slot.least_cost
-      slot.least_cost = choice.cost
+      @slots.get(part) is some(slot) and slot.is_stuck(plot, part)
+    }
+  }
+
+  edit slot = @slots[part]
+  @least_cost -= slot.least_cost
+  choice = slot.skip_struck(plot, edit choices, part)
+  @least_cost += slot.least_cost
+  choice
+}
+
+fn Slot.skip_struck(edit self, plot: Plot, edit choices: Choices, part: PartId) -> Choice? {
+  spec was_right = (old self).has_ranks_right(plot, part) and (old choices).are_for(plot)
+  claim if was_right { @has_ranks_right(plot, part) and choices.are_for(plot) }
+  claim if was_right {
+    if result is some(choice) { is_choice(plot, part, choice) } else { @is_stuck(plot, part) }
+  }
+
+  loop {
+    invariant if was_right { @has_ranks_right(plot, part) and choices.are_for(plot) }
+
+    choice = try choices.get(plot, part, @rank)
+    if @is_struck(choice.placement) {
+      @rank += 1
+    } else {
+      @least_cost = choice.cost
       return choice
     }
   }
@@ -201,21 +365,59 @@ fn Slot.needs_strike(self, spot: Spot) -> Bool {
   spot.facing is none or not @strikes.has(Spot { ..spot, facing: none })
 }
 
-// Explains why all of a part's choices are struck, and why it has no others.
-fn Search.why_stuck(self, plot: Plot, id: PartId) -> Reason {
-  slot = @slots[id]
-  var reason = ReasonBuilder(), could_turning_help = false
-  for spot, strike in slot.strikes {
-    if not slot.needs_strike(spot) { continue }
-    reason.add(strike)
-    if spot.facing is not none { could_turning_help = true }
+fn Slot.add_strikes_to(self, edit reason: ReasonBuilder) {
+  claim reason.so_far().includes((old reason).so_far()) and @is_within(reason.so_far())
+  claim every scene: Scene {
+    if (old reason).so_far().is_real(scene) and @is_real(scene) { reason.so_far().is_real(scene) }
   }
 
-  part = plot.parts[id]
+  for spot, strike in @strikes {
+    invariant reason.so_far().includes((old reason).so_far())
+    invariant every done, known in @strikes {
+      _rest.has(done) or not @needs_strike(done) or reason.so_far().includes(known)
+    }
+
+    invariant every scene: Scene {
+      if (old reason).so_far().is_real(scene) and @is_real(scene) { reason.so_far().is_real(scene) }
+    }
+
+    if @needs_strike(spot) { reason.add(strike) }
+  }
+}
+
+fn Slot.could_turning_help(self) -> Bool {
+  @strikes.any((spot, _) => spot.facing is not none and @needs_strike(spot))
+}
+
+// Explains why all of a part's choices are struck, and why it has no others.
+fn Search.why_stuck(self, plot: Plot, id: PartId) -> Reason {
+  claim if @slots.get(id) is some(slot)
+      and slot.is_right(plot, @goal(), id)
+      and slot.is_stuck(plot, id) {
+    refutes(plot, @goal(), result)
+  }
+
+  (slot, part) = (@slots[id], plot.parts[id])
+  var reason = ReasonBuilder()
+  slot.add_strikes_to(edit reason)
+
   pin = Pin { moment: part.moment, sketch: part.role.sketch }
+  proof pins_are_real(plot, id)
+  proof if slot.is_right(plot, @goal(), id) { strikes_are_real(plot, @goal(), id, slot) }
+  prove if slot.is_right(plot, @goal(), id) { reason.so_far().is_real(plot.scene) }
   if part.role.is_mark_pinned { reason.add(Reason.of(plot, :pinned_mark(pin))) }
-  if part.role.is_facing_pinned and could_turning_help {
+  prove slot.is_within(reason.so_far())
+  prove if slot.is_right(plot, @goal(), id) { reason.so_far().is_real(plot.scene) }
+  prove if part.role.is_mark_pinned {
+    reason.so_far().names(:on_mark(part.moment, pin.sketch.actor))
+  }
+
+  if part.role.is_facing_pinned and slot.could_turning_help() {
     reason.add(Reason.of(plot, :pinned_facing(pin)))
+  }
+
+  proof if slot.is_right(plot, @goal(), id) and slot.is_stuck(plot, id) {
+    being_stuck_refutes(plot, @goal(), id, slot, reason.so_far())
   }
 
   reason.finish()
@@ -223,12 +425,25 @@ fn Search.why_stuck(self, plot: Plot, id: PartId) -> Reason {
 
 // Explains why the parts can't be any closer to the sketch than their candidates are.
 fn Search.why_costly(self) -> Reason {
+  claim every plot: Plot {
+    if @is_right(plot) and @cost_limit is some(limit) and @least_cost >= limit {
+      refutes(plot, @goal(), result)
+    }
+  } by {
+    costing_too_much_refutes(plot, self, result)
+  }
+
   var reason = ReasonBuilder()
   for _, slot in @slots {
-    if slot.least_cost == 0 { continue }
-    for spot, strike in slot.strikes {
-      if slot.needs_strike(spot) { reason.add(strike) }
+    invariant every part, done in @slots {
+      _rest.has(part) or done.least_cost == 0 or done.is_within(reason.so_far())
     }
+
+    invariant every scene: Scene {
+      if every _, each in @slots { each.is_real(scene) } { reason.so_far().is_real(scene) }
+    }
+
+    if slot.least_cost != 0 { slot.add_strikes_to(edit reason) }
   }
 
   reason.finish()
@@ -236,15 +451,39 @@ fn Search.why_costly(self) -> Reason {
 
 // Rules out a part's spot, for as long as the reason's other culprits stay where they are.
 fn Search.strike(edit self, part: PartId, take reason: Reason) {
+  claim @goal() == (old self).goal()
+  claim every plot: Plot {
+    if (old self).is_right(plot) and refutes(plot, @goal(), old reason) { @is_right(plot) }
+  }
+
   own = reason.take_culprit(part)
     else panic("the stage model cleared a view when a bystander was added")
 
   // A part that this search can't move is as fixed as the set.
   if @has_fixed_parts { reason.culprits.retain(culprit => @slots.has(culprit.part)) }
   if @cost_limit is not none { reason.obstacles.clear() }
+  prove every plot: Plot {
+    if refutes(plot, @goal(), old reason) { rules_out(plot, @goal(), own, reason) }
+  } by {
+    the_rest_rules_out(plot, @goal(), old reason, own, reason)
+  }
 
   if @latest_culprit(reason) is some(depth) { @frames[depth].strikes.push((part, own.spot)) }
-  @slots[part].strikes[own.spot] = reason
+  @slots[part].add_strike(own.spot, reason)
+}
+
+fn Slot.add_strike(edit self, spot: Spot, take reason: Reason) {
+  claim every plot: Plot {
+    every part: PartId {
+      if (old self).has_ranks_right(plot, part) { @has_ranks_right(plot, part) }
+    }
+  }
+
+  claim every struck, why in @strikes {
+    if struck == spot { why == old reason } else { (old @strikes).get(struck) == why }
+  }
+
+  @strikes[spot] = reason
 }
 
 fn Search.latest_culprit(self, reason: Reason) -> Size? {
@@ -253,24 +492,44 @@ fn Search.latest_culprit(self, reason: Reason) -> Size? {
 
 // Jumps back over the placements that aren't to blame, and strikes the latest one that is.
 fn Search.back_up(edit self, take dead_end: Reason) {
+  claim @goal() == (old self).goal()
+  claim every plot: Plot {
+    if (old self).is_right(plot) and refutes(plot, @goal(), old dead_end) { @is_right(plot) }
+  }
+
   depth = @latest_culprit(dead_end) else panic("the dead end has a culprit")
   part = @frames[depth].part
 
-  while @frames.size > depth { @take_back() }
+  while @frames.size > depth {
+    invariant @follows_from(old self)
+
+    @take_back()
+  }
+
   @strike(part, dead_end)
 }
 
 fn Search.take_back(edit self) {
+  claim @follows_from(old self)
+
   frame = @frames.pop() else panic("something is placed")
   @board[frame.part] = none
   @slots[frame.part].depth = none
   @check_again(frame.part)
 
   for (part, spot) in frame.strikes {
-    edit slot = @slots[part]
-    _ = slot.strikes.swap_remove(spot)
-    @least_cost -= slot.least_cost
-    (slot.rank, slot.least_cost) = (0, 0)
+    invariant @follows_from(old self)
+
+    @lift_strike(part, spot)
     @check_again(part)
   }
+}
+
+fn Search.lift_strike(edit self, part: PartId, spot: Spot) {
+  claim @follows_from(old self)
+
+  edit slot = @slots[part]
+  _ = slot.strikes.swap_remove(spot)
+  @least_cost -= slot.least_cost
+  (slot.rank, slot.least_cost) = (0, 0)
 }

@@ -10,7 +10,7 @@ spec fn has_culprit(culprits: [Culprit], culprit: Culprit) -> Bool {
   }
 }
 
-spec fn Reason.names(self, demand: Demand) -> Bool {
+pub spec fn Reason.names(self, demand: Demand) -> Bool {
   any obstacle in @obstacles { obstacle.demand() == demand }
 }
 
