@@ -192,6 +192,20 @@ pub spec fn explains_sketch(scene: Scene, obstacles: [Obstacle]) -> Bool {
     and every at in 0..scene.moments.size { covers_moment(scene, obstacles, at) }
 }
 
+pub spec fn are_real(scene: Scene, obstacles: [Obstacle]) -> Bool {
+  every obstacle in obstacles { is_real(scene, obstacle) }
+}
+
+// However the cast is placed, one of the demands that these obstacles name isn't met. That's so
+// even if every other demand of the scene is dropped.
+pub spec fn rule_out(scene: Scene, obstacles: [Obstacle]) -> Bool {
+  every staging: List<List<Placement>> {
+    if places_everyone(scene, staging) {
+      any obstacle in obstacles { not meets(scene, staging, obstacle.demand()) }
+    }
+  }
+}
+
 // The model's duty: a view that's clear is still clear with only some of the same bystanders, in
 // any order. Claims that the search has missed nothing suppose this.
 pub spec fn never_clears_a_view(context: u64) -> Bool {

@@ -6,6 +6,7 @@
 // explanation too.
 
 import ./choices { Choice, Choices }
+import ./demands { a_crowd_rules_out, are_real, never_clears_a_view, rule_out }
 import ./obstacle { Obstacle }
 import ./plot { PartId, Plot }
 import ./search { Search, SearchTime }
@@ -19,9 +20,21 @@ pub type Finding =
 pub fn find(plot: Plot, edit choices: Choices, first_steps: Int = 2_000) -> Finding {
   claim (result is :out_of_time(_)) == (SearchTime.has_time_left returned false)
 
+  spec is_ready = (old choices).are_for(plot)
+  claim if is_ready and result is :impossible(obstacles) | :out_of_time(obstacles) {
+    are_real(plot.scene, obstacles)
+  }
+
+  claim if is_ready
+      and never_clears_a_view(plot.scene.context)
+      and result is :impossible(obstacles) {
+    rule_out(plot.scene, obstacles)
+  }
+
   // A search would have to try every order of the actors to find this out.
   scene = plot.scene
   if scene.moments.find_where(moment => moment.cast.size > scene.marks.size) is some(crowded) {
+    proof a_crowd_rules_out(scene, crowded)
     return :impossible([:too_few_marks(crowded)])
   }
 
@@ -32,8 +45,15 @@ pub fn find(plot: Plot, edit choices: Choices, first_steps: Int = 2_000) -> Find
   var staged_lengths = List.filled(moment_count, 0)
 
   loop {
+    invariant whole.goal().is_free and whole.goal().limit is none
+    invariant if is_ready { choices.are_for(plot) and whole.is_right(plot) }
+
     for first in 0..moment_count {
+      invariant if is_ready { choices.are_for(plot) }
+
       while staged_lengths[first] < min(longest, moment_count - first) {
+        invariant if is_ready { choices.are_for(plot) }
+
         var passage = Search(plot, plot.parts_between(first, first + staged_lengths[first]))
         var allowed = steps
         match passage.run(plot, edit choices, edit allowed) {

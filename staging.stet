@@ -2,7 +2,10 @@
 
 import ./choices { Choices }
 import ./closest { Closest }
-import ./demands { explains_sketch, only_a_sound_sketch_has_no_faults, sketch_of }
+import ./demands {
+  are_real, explains_sketch, never_clears_a_view, nothing_ruled_out_is_sound, rule_out,
+  only_a_sound_sketch_has_no_faults, sketch_of,
+}
 import ./distance { distance_from_sketch, has_shape_of, staging_cost }
 import ./draft { Draft, steps_per_patch }
 import ./first_draft
@@ -37,6 +40,24 @@ export fn stage(scene: Scene) -> Outcome fails BadScene {
   claim if succeeds and result is :staged(staging) {
     has_shape_of(scene, staging.moments)
       and staging.cost == distance_from_sketch(scene, staging.moments)
+  }
+
+  // A scene is only called impossible if it is, and its obstacles are real and enough to show that.
+  spec is_model_fair = never_clears_a_view(scene.context)
+  claim if succeeds and result is :impossible(obstacles) | :out_of_time(obstacles) {
+    are_real(scene, obstacles)
+  }
+
+  claim if succeeds and is_model_fair and result is :impossible(obstacles) {
+    rule_out(scene, obstacles)
+  }
+
+  claim every other: List<List<Placement>> {
+    if succeeds and is_model_fair and result is :impossible(_) {
+      not keeps_every_rule(scene, other)
+    }
+  } by {
+    if result is :impossible(obstacles) { nothing_ruled_out_is_sound(scene, obstacles, other) }
   }
 
   // Running out of time is never reported as impossibility, and only reported if it happened.

@@ -303,3 +303,31 @@ proof fn view_stays_lost(context: u64, lost: LostLine, all: List<Bystander>) {
   unfold never_clears_a_view(context)
   prove fewer_hide_no_more(context, lost.moment, lost.viewer, lost.signer)
 }
+
+pub proof fn a_crowd_rules_out(scene: Scene, at: Size) {
+  require at < scene.moments.size and scene.moments[at].cast.size > scene.marks.size
+  claim rule_out(scene, [:too_few_marks(at)])
+
+  prove every staging: List<List<Placement>> {
+    if places_everyone(scene, staging) { not meets(scene, staging, :all_apart(at)) }
+  } by {
+    if shares_no_mark(staging[at]) {
+      pigeonhole_in_range(staging[at], placed => placed.mark, 0, scene.marks.size)
+    }
+  }
+}
+
+pub proof fn nothing_ruled_out_is_sound(
+  scene: Scene,
+  obstacles: [Obstacle],
+  staging: List<List<Placement>>,
+) {
+  require makes_sense(scene), are_real(scene, obstacles), rule_out(scene, obstacles)
+  claim not keeps_every_rule(scene, staging)
+
+  if keeps_every_rule(scene, staging) {
+    prove every obstacle in obstacles { meets(scene, staging, obstacle.demand()) } by {
+      sound_staging_meets(scene, staging, obstacle.demand())
+    }
+  }
+}
