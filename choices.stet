@@ -2,8 +2,8 @@
 
 part proofs/choices
 
-import ./distance { distance_between, eighths_between, move_cost, turn_cost }
-import ./plot { PartId, Plot }
+import ./distance { eighths_between, move_cost, turn_cost }
+import ./plot { PartId, Plot, distance_of }
 import ./scene { Facing, Placement }
 
 // `cost` is the distance from the sketch, in milliseconds of walking.
@@ -20,18 +20,12 @@ pub spec fn Choices.are_for(self, plot: Plot) -> Bool {
     and every part, list in @lists { list is none or list == known_choices(plot, part) }
 }
 
-// How far a placement is from a part's sketch.
-pub spec fn distance_of(plot: Plot, id: PartId, placed: Placement) -> Int {
-  opaque
-
-  claim result >= 0
-
-  part = plot.parts.get(id) else return 0
-  distance_between(plot.scene, part.moment, part.role.sketch, placed)
-}
-
 pub spec fn is_choice(plot: Plot, part: PartId, choice: Choice) -> Bool {
   is_open(plot, part, choice.placement) and choice.cost == distance_of(plot, part, choice.placement)
+}
+
+pub spec fn are_choices(plot: Plot, solution: Map<PartId, Choice>) -> Bool {
+  every part, choice in solution { is_choice(plot, part, choice) }
 }
 
 // The placement keeps the part's pins, and only turns someone who signs or awaits a cue.

@@ -1,10 +1,15 @@
 // A staging that keeps every rule, and the ways to bring it closer to the sketch.
 
+part proofs/draft
+
 import random
-import ./choices { Choice, Choices }
-import ./plot { Board, PartId, Plot }
+import ./choices { Choice, Choices, are_choices, is_choice }
+import ./demands { places_are_in_cast_order }
+import ./distance { distance_from_sketch, has_shape_of }
+import ./plot { Board, PartId, Plot, distance_of, distance_over, parts_add_up }
+import ./rules { places_everyone }
 import ./scene { Placement }
-import ./search { Search, SearchTime }
+import ./search { Search, SearchTime, has_no_repeats }
 
 // These were tuned on random scenes of 6 to 12 actors. They change how soon a draft improves, and
 // not what counts as closest.
@@ -14,41 +19,86 @@ const longest_patch = 7
 
 pub type Draft {
   // Each part's choice, by its id.
-  chosen: List<Choice>,
+  pub readonly chosen: List<Choice>,
   // The seed is fixed, so that a scene which is given enough time always gets the same staging.
   rng: random.Rng = random.new(1),
 }
 
+// Each part has one of its own choices, at its true cost.
+pub spec fn Draft.is_for(self, plot: Plot) -> Bool {
+  @chosen.size == plot.parts.size
+    and every part, choice in @chosen { is_choice(plot, part, choice) }
+}
+
 pub fn Draft.new(plot: Plot, solution: Map<PartId, Choice>) -> Draft {
+  claim if are_choices(plot, solution) { result.is_for(plot) }
+
   Draft { chosen: plot.all_parts().map(part => solution[part]) }
 }
 
 pub fn Draft.cost_of(self, parts: [PartId]) -> Int { parts.sum(part => @chosen[part].cost) }
 
 pub fn Draft.choices_of(self, parts: [PartId]) -> Map<PartId, Choice> {
+  claim if has_no_repeats(parts) { result.keys() == parts }
+  claim every plot: Plot {
+    if @is_for(plot) { are_choices(plot, result) }
+  }
+
   Map.of(parts, part => (part, @chosen[part]))
 }
 
 pub fn Draft.staging(self, plot: Plot) -> List<List<Placement>> {
-  List.filled_by(
-    plot.scene.moments.size,
-    moment => plot.parts_in(moment).map(part => @chosen[part].placement),
-  )
+  claim if @is_for(plot) {
+    has_shape_of(plot.scene, result)
+      and distance_from_sketch(plot.scene, result) == @chosen.sum(choice => choice.cost)
+  }
+
+  var staging = List<List<Placement>>()
+  for moment in 0..plot.scene.moments.size {
+    invariant staging.size == moment
+    invariant if @is_for(plot) {
+      every at, placed in staging { @has_moment(plot, at, placed) }
+    }
+
+    staging.push(@placements_in(plot, moment))
+  }
+
+  proof if @is_for(plot) { costs_add_up(plot, self, staging, plot.all_parts()) }
+  staging
+}
+
+fn Draft.placements_in(self, plot: Plot, moment: Size) -> List<Placement> {
+  claim if @is_for(plot) { @has_moment(plot, moment, result) }
+
+  plot.parts_in(moment).map(part => @chosen[part].placement)
 }
 
 fn Draft.board(self) -> Board { @chosen.map(choice => some(choice.placement)) }
 
 pub fn Draft.adopt(edit self, solution: Map<PartId, Choice>) {
-  for part, choice in solution { @chosen[part] = choice }
+  claim @chosen.size == old @chosen.size
+    and every part, choice in @chosen { choice == (solution.get(part) else (old @chosen)[part]) }
+
+  for part, choice in solution {
+    invariant @chosen.size == old @chosen.size and every id, now in @chosen {
+      now == if solution.has(id) and not _rest.has(id) { solution[id] } else { (old @chosen)[id] }
+    }
+
+    @chosen[part] = choice
+  }
 }
 
 pub type Progress = finished | paused | out_of_time
 
 // Restages each moment in turn.
 pub fn Draft.polish_moments(edit self, plot: Plot, edit choices: Choices) -> Progress {
+  spec was_right = (old self).is_for(plot) and (old choices).are_for(plot)
   claim (result is :out_of_time) == (SearchTime.has_time_left returned false)
+  claim if was_right { @is_for(plot) and choices.are_for(plot) }
 
   for moment in 0..plot.scene.moments.size {
+    invariant if was_right { @is_for(plot) and choices.are_for(plot) }
+
     if @restage(plot, edit choices, plot.parts_in(moment)) is :out_of_time { return :out_of_time }
   }
 
@@ -58,10 +108,16 @@ pub fn Draft.polish_moments(edit self, plot: Plot, edit choices: Choices) -> Pro
 // Restages `count` random patches from each moment. A patch is a few actors over a few moments.
 // When walks are short, that frees an actor whom the moments on either side would hold in place.
 pub fn Draft.polish_patches(edit self, plot: Plot, edit choices: Choices, count: Int) -> Progress {
+  spec was_right = (old self).is_for(plot) and (old choices).are_for(plot)
   claim (result is :out_of_time) == (SearchTime.has_time_left returned false)
+  claim if was_right { @is_for(plot) and choices.are_for(plot) }
 
   for _ in 0..count {
+    invariant if was_right { @is_for(plot) and choices.are_for(plot) }
+
     for first in 0..plot.scene.moments.size {
+      invariant if was_right { @is_for(plot) and choices.are_for(plot) }
+
       patch = @random_patch(plot, first)
       if @restage(plot, edit choices, patch) is :out_of_time { return :out_of_time }
     }
@@ -83,10 +139,16 @@ fn Draft.random_patch(edit self, plot: Plot, first: Size) -> List<PartId> {
 // Searches for closer places for some parts, while the others stay as they are. It gives up after
 // `steps_per_patch` steps without a gain.
 fn Draft.restage(edit self, plot: Plot, edit choices: Choices, parts: [PartId]) -> Progress {
+  spec was_right = (old self).is_for(plot) and (old choices).are_for(plot)
   claim (result is :out_of_time) == (SearchTime.has_time_left returned false)
+  claim if was_right { @is_for(plot) and choices.are_for(plot) }
 
   var search = Search.around(@board(), parts)
   loop {
+    invariant if was_right {
+      @is_for(plot) and choices.are_for(plot) and search.is_right(plot)
+    }
+
     search.require_cheaper(@cost_of(parts))
     var steps = steps_per_patch
     match search.run(plot, edit choices, edit steps) {

@@ -5,7 +5,7 @@
 // passages. A passage that's impossible by itself rules out the scene, and gives a shorter
 // explanation too.
 
-import ./choices { Choice, Choices }
+import ./choices { Choice, Choices, are_choices }
 import ./demands { a_crowd_rules_out, are_real, never_clears_a_view, rule_out }
 import ./obstacle { Obstacle }
 import ./plot { PartId, Plot }
@@ -21,6 +21,10 @@ pub fn find(plot: Plot, edit choices: Choices, first_steps: Int = 2_000) -> Find
   claim (result is :out_of_time(_)) == (SearchTime.has_time_left returned false)
 
   spec is_ready = (old choices).are_for(plot)
+  claim if is_ready and result is :found(solution) {
+    choices.are_for(plot) and are_choices(plot, solution)
+  }
+
   claim if is_ready and result is :impossible(obstacles) | :out_of_time(obstacles) {
     are_real(plot.scene, obstacles)
   }

@@ -7,9 +7,10 @@ import ./demands {
   arises_in, has_nobody_twice, is_asked, is_clash, is_lost, is_real, meets, moment_of, names,
   place_of, places_are_in_cast_order, sketch_of, sketch_places_everyone,
 }
+import ./distance { distance_between, distance_from_sketch, distance_in_moment, has_shape_of }
 import ./model { Bystander, StageModel, Viewer }
 import ./obstacle { Demand, LongWalk, LostLine, Obstacle, SharedMark }
-import ./rules { others }
+import ./rules { others, places_everyone }
 import ./scene {
   Actor, Line, Placement, Role, Scene, SceneMoment, is_cast, makes_sense, moment_makes_sense,
 }
@@ -44,6 +45,7 @@ pub type Plot {
 }
   claim makes_sense(@scene) and @moments.size == @scene.moments.size
   claim is_laid_out(@scene, @parts, @moments)
+  claim @parts.size == (@moments.last()?.end else 0)
 
 pub fn Plot.part_of(self, moment: Size, actor: Actor) -> PartId {
   claim result < @parts.size
@@ -53,7 +55,20 @@ pub fn Plot.part_of(self, moment: Size, actor: Actor) -> PartId {
   part_in(@scene.moments[moment], @moments[moment].start, actor)
 }
 
-pub fn Plot.parts_in(self, moment: Size) -> List<PartId> { @parts_between(moment, moment) }
+pub fn Plot.parts_in(self, moment: Size) -> List<PartId> {
+  claim result.size == @scene.moments[moment].cast.size
+  claim every i, id in result {
+    id < @parts.size
+      and @parts[id].moment == moment
+      and @parts[id].role == @scene.moments[moment].cast[i]
+  }
+
+  claim every id, part in @parts { part.moment != moment or result.has(id) } by {
+    prove part.moment != moment or result[id - @moments[moment].start] == id
+  }
+
+  @parts_between(moment, moment)
+}
 
 // Returns the parts of the moments from `first` to `last`, including both.
 pub fn Plot.parts_between(self, first: Size, last: Size) -> List<PartId> {
@@ -77,6 +92,21 @@ pub spec fn Plot.is_sketch(self, board: Board) -> Bool {
 // Where a staging has a part.
 pub spec fn Plot.place_in(self, staging: [List<Placement>], part: PartId) -> Placement {
   place_of(staging, if part < @parts.size { @parts[part].moment } else { 0 }, @actor_of(part))
+}
+
+// How far a placement is from a part's sketch.
+pub spec fn distance_of(plot: Plot, id: PartId, placed: Placement) -> Int {
+  opaque
+
+  claim result >= 0
+
+  part = plot.parts.get(id) else return 0
+  distance_between(plot.scene, part.moment, part.role.sketch, placed)
+}
+
+// How far some of a staging's parts are from the sketch.
+pub spec fn distance_over(plot: Plot, staging: [List<Placement>], parts: [PartId]) -> Int {
+  parts.sum(part => distance_of(plot, part, plot.place_in(staging, part)))
 }
 
 pub fn Plot.empty_board(self) -> Board { @parts.map(_ => none) }

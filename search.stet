@@ -15,13 +15,13 @@
 
 part proofs/search
 
-import ./choices { Choice, Choices, distance_of, is_choice, is_open, placement_at }
+import ./choices { Choice, Choices, are_choices, is_choice, is_open, placement_at }
 import ./demands {
   is_real, meets, never_clears_a_view, place_is_on_stage, place_of, places_are_in_cast_order,
   sketch_of, sketch_places_everyone, sound_staging_meets,
 }
 import ./obstacle { Obstacle, Pin }
-import ./plot { Board, PartId, Plot }
+import ./plot { Board, PartId, Plot, distance_of, distance_over }
 import ./reason {
   Culprit, Reason, ReasonBuilder, Spot, clash_is_never_defied, defying_all_defies_a_piece,
   including_carries_on,
@@ -85,11 +85,6 @@ pub spec fn is_wanted(plot: Plot, goal: Goal, staging: List<List<Placement>>) ->
     and (goal.limit is not some(limit)
       or (keeps_every_rule(plot.scene, staging)
         and distance_over(plot, staging, goal.parts) < limit))
-}
-
-// How far some of a staging's parts are from the sketch.
-pub spec fn distance_over(plot: Plot, staging: [List<Placement>], parts: [PartId]) -> Int {
-  parts.sum(part => distance_of(plot, part, plot.place_in(staging, part)))
 }
 
 // All that the search believes is true.
@@ -225,9 +220,7 @@ fn in_scene_order(obstacles: [Frozen<Obstacle>]) -> List<Obstacle> {
 // Returns where each part was placed, once the search has ended with `found`.
 pub fn Search.solution(self, plot: Plot, edit choices: Choices) -> Map<PartId, Choice> {
   claim result.keys() == @goal().parts
-  claim if (old choices).are_for(plot) {
-    choices.are_for(plot) and every part, choice in result { is_choice(plot, part, choice) }
-  }
+  claim if (old choices).are_for(plot) { choices.are_for(plot) and are_choices(plot, result) }
 
   var solution = Map<PartId, Choice>()
   for part, _ in @slots { solution[part] = @candidate(plot, edit choices, part) }

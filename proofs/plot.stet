@@ -247,3 +247,46 @@ proof fn cue_has_sightline(plot: Plot, at: Size, signer: Actor, watcher: Actor) 
     watcher: :part(plot.part_for(at, watcher)),
   })
 }
+
+// Adding up by parts gives the same distance as adding up by moments.
+pub proof fn parts_add_up(plot: Plot, staging: [List<Placement>], all: [PartId]) {
+  require places_everyone(plot.scene, staging)
+  require all.size == plot.parts.size and every i, part in all { part == i }
+  claim has_shape_of(plot.scene, staging)
+    and distance_over(plot, staging, all) == distance_from_sketch(plot.scene, staging)
+
+  first_parts_add_up(plot, staging, all, plot.moments.size)
+}
+
+proof fn first_parts_add_up(plot: Plot, staging: [List<Placement>], all: [PartId], count: Size) {
+  require places_everyone(plot.scene, staging), count <= plot.moments.size
+  require all.size == plot.parts.size and every i, part in all { part == i }
+  decreases count
+  claim distance_over(
+    plot,
+    staging,
+    all[..if count == 0 { 0 } else { plot.moments[count - 1].end }],
+  ) == range_list(0, count).sum(at => distance_in_moment(plot.scene, at, staging[at]))
+
+  if count > 0 {
+    first_parts_add_up(plot, staging, all, count - 1)
+    moment = plot.moments[count - 1]
+    moment_adds_up(plot, staging, all[moment.start..moment.end], count - 1)
+    prove all[..moment.end] == all[..moment.start] + all[moment.start..moment.end]
+  }
+}
+
+proof fn moment_adds_up(plot: Plot, staging: [List<Placement>], parts: [PartId], at: Size) {
+  require places_everyone(plot.scene, staging), at < plot.moments.size
+  require parts.size == staging[at].size
+    and every i, part in parts { part == plot.moments[at].start + i }
+  claim distance_over(plot, staging, parts) == distance_in_moment(plot.scene, at, staging[at])
+
+  places_are_in_cast_order(plot.scene, staging, at)
+  prove every i, part in parts {
+    distance_of(plot, part, plot.place_in(staging, part))
+      == distance_between(plot.scene, at, plot.scene.moments[at].cast[i].sketch, staging[at][i])
+  } by {
+    unfold distance_of(plot, part, plot.place_in(staging, part))
+  }
+}
