@@ -5,26 +5,53 @@
 // than these placements, so once nothing clashes, they're the closest. Troubles that have nothing
 // to do with each other are never searched together, which would multiply their work.
 
-import ./choices { Choice, Choices }
+part proofs/closest
+
+import ./choices { Choice, Choices, are_choices, is_choice, sketch_is_open }
+import ./demands { meets, never_clears_a_view, sound_staging_meets }
+import ./distance { distance_from_sketch, has_shape_of }
+import ./obstacle { Obstacle }
+import ./rules { keeps_every_rule }
+import ./scene { Placement, Scene }
 import ./draft { Draft, Progress }
-import ./plot { Board, PartId, Plot }
+import ./plot { Board, PartId, Plot, distance_of, distance_over, parts_add_up }
 import ./reason { Reason }
-import ./search { Search, SearchTime }
+import ./search { Goal, Search, SearchTime, has_no_repeats, is_wanted, leave_nothing }
 
 // A merged group that's still being placed, with the closest placing that has been found so far.
 data Merger { parts: List<PartId>, search: Search, best: Map<PartId, Choice>, least_cost: Int }
 
+// For each part, all the parts of its group.
+type Groups = List<Frozen<List<PartId>>>
+
 pub type Closest {
   chosen: List<Choice>,
   board: Board,
-  // For each part, all the parts of its group.
-  groups: List<Frozen<List<PartId>>>,
+  groups: Groups,
   // The parts that may clash with another group.
   unchecked: List<PartId>,
   merger: Merger? = none,
 }
 
+// No staging that keeps every rule is closer to the sketch than this.
+pub spec fn none_is_closer(scene: Scene, cost: Int) -> Bool {
+  every staging: List<List<Placement>> {
+    if keeps_every_rule(scene, staging) {
+      has_shape_of(scene, staging) and distance_from_sketch(scene, staging) >= cost
+    }
+  }
+}
+
+// The groups divide the parts among them, and none could be placed closer than it is.
+pub spec fn Closest.is_right(self, plot: Plot) -> Bool {
+  are_groups(plot, @groups)
+    and are_least(plot, @groups, @chosen)
+    and (@merger is not some(merger) or (is_group(@groups, merger.parts) and merger.is_right(plot)))
+}
+
 pub fn Closest.new(plot: Plot) -> Closest {
+  claim result.is_right(plot) by { sketch_is_least(plot, result.groups, result.chosen) }
+
   Closest {
     chosen: plot.parts.map(part => Choice { placement: part.role.sketch, cost: 0 }),
     board: plot.sketched_board(),
@@ -43,8 +70,20 @@ pub fn Closest.run(
 ) -> Progress {
   claim (result is :out_of_time) == (SearchTime.has_time_left returned false)
 
+  spec was_right =
+    (old self).is_right(plot) and (old choices).are_for(plot) and (old draft).is_for(plot)
+  claim if was_right {
+    @is_right(plot) and choices.are_for(plot) and draft.is_for(plot)
+  }
+
+  claim if was_right and never_clears_a_view(plot.scene.context) and result is :finished {
+    none_is_closer(plot.scene, draft.chosen.sum(choice => choice.cost))
+  }
+
   var allowed = steps
   loop {
+    invariant if was_right { @is_right(plot) and choices.are_for(plot) }
+
     if @merger is not none {
       progress = @place_merger(plot, edit choices, edit allowed)
       if progress is not :finished { return progress }
@@ -61,16 +100,31 @@ pub fn Closest.run(
   }
 
   draft.adopt(Map.of(plot.all_parts(), part => (part, @chosen[part])))
+  prove if was_right { draft.chosen == @chosen }
+  proof if was_right and never_clears_a_view(plot.scene.context) {
+    groups_are_closest(plot, @groups, @chosen, plot.all_parts())
+  }
+
   :finished
 }
 
 fn Closest.merge(edit self, plot: Plot, draft: Draft, culprits: [PartId]) {
-  parts = Set.of(culprits.flat_map(culprit => @groups[culprit].value)).keys()
+  claim if (old self).is_right(plot) and draft.is_for(plot) { @is_right(plot) }
+
+  parts = @members_with(culprits)
   group = Frozen.of(parts)
-  for part in parts { @groups[part] = group }
+  for done, part in parts {
+    invariant are_regrouped(old @groups, @groups, parts, parts[..done])
+
+    @groups[part] = group
+  }
 
   // The draft's placing of the group is the one to beat, and it can't be placed closer than its
   // pieces were.
+  proof if (old self).is_right(plot) {
+    merging_keeps_groups(plot, old @groups, @groups, @chosen, parts)
+  }
+
   @merger = Merger {
     parts,
     search: Search(plot, parts),
@@ -79,8 +133,26 @@ fn Closest.merge(edit self, plot: Plot, draft: Draft, culprits: [PartId]) {
   }
 }
 
+// Returns the parts of each culprit's group.
+fn Closest.members_with(self, culprits: [PartId]) -> List<PartId> {
+  claim has_no_repeats(result)
+  claim every plot: Plot {
+    if are_groups(plot, @groups) { are_whole_groups(@groups, result) }
+  }
+
+  members = culprits.flat_map(culprit => @groups[culprit].value)
+  prove every part: PartId {
+    members.has(part)
+      == any culprit in culprits { culprit < @groups.size and @groups[culprit].value.has(part) }
+  }
+
+  Set.of(members).keys()
+}
+
 fn Closest.place_merger(edit self, plot: Plot, edit choices: Choices, edit steps: Int) -> Progress {
+  spec was_right = (old self).is_right(plot) and (old choices).are_for(plot)
   claim (result is :out_of_time) == (SearchTime.has_time_left returned false)
+  claim if was_right { @is_right(plot) and choices.are_for(plot) }
 
   // A part that has moved or turned will be checked against the other groups again.
   claim @chosen.size == old @chosen.size and every part, choice in @chosen {
@@ -88,26 +160,56 @@ fn Closest.place_merger(edit self, plot: Plot, edit choices: Choices, edit steps
   }
 
   edit merger = @merger else return :finished
-  loop {
-    cost = merger.best.values().sum(choice => choice.cost)
-    if cost == merger.least_cost { break }
+  progress = merger.place(plot, edit choices, edit steps)
+  if progress is not :finished { return progress }
 
-    merger.search.require_cheaper(cost)
-    match merger.search.run(plot, edit choices, edit steps) {
-      :found => merger.best = merger.search.solution(plot, edit choices)
-      :exhausted(_) => break
-      :paused => return :paused
-      :out_of_time => return :out_of_time
-    }
-  }
-
+  spec parts = merger.parts
   best = copy merger.best
   @merger = none
   for part, choice in best {
+    invariant @chosen.size == old @chosen.size and every id, now in @chosen {
+      now == if best.has(id) and not _rest.has(id) { best[id] } else { (old @chosen)[id] }
+    }
+
     if choice.placement != @chosen[part].placement { @unchecked.push(part) }
     @chosen[part] = choice
     @board[part] = choice.placement
   }
 
+  proof if was_right {
+    placing_keeps_the_least(plot, @groups, old @chosen, @chosen, parts, best)
+  }
+
   :finished
+}
+
+// Searches for closer placings of the group, until there's none.
+fn Merger.place(edit self, plot: Plot, edit choices: Choices, edit steps: Int) -> Progress {
+  spec was_right = (old self).is_right(plot) and (old choices).are_for(plot)
+  claim (result is :out_of_time) == (SearchTime.has_time_left returned false)
+  claim if was_right { @is_right(plot) and choices.are_for(plot) }
+  claim if was_right and result is :finished {
+    is_least(plot, @parts, @best.values().sum(choice => choice.cost))
+  }
+
+  loop {
+    invariant if was_right { @is_right(plot) and choices.are_for(plot) }
+
+    cost = @best.values().sum(choice => choice.cost)
+    if cost == @least_cost { return :finished }
+
+    @search.require_cheaper(cost)
+    match @search.run(plot, edit choices, edit steps) {
+      :found => @best = @search.solution(plot, edit choices)
+      :exhausted(_obstacles) => {
+        proof if was_right {
+          nothing_cheaper_is_least(plot, @search.goal(), _obstacles, cost)
+        }
+
+        return :finished
+      }
+      :paused => return :paused
+      :out_of_time => return :out_of_time
+    }
+  }
 }

@@ -1,7 +1,7 @@
 // Stages a scene so that every signed line stays visible.
 
 import ./choices { Choices }
-import ./closest { Closest }
+import ./closest { Closest, none_is_closer }
 import ./demands {
   are_real, explains_sketch, never_clears_a_view, nothing_ruled_out_is_sound, rule_out,
   only_a_sound_sketch_has_no_faults, sketch_of,
@@ -60,6 +60,10 @@ export fn stage(scene: Scene) -> Outcome fails BadScene {
     if result is :impossible(obstacles) { nothing_ruled_out_is_sound(scene, obstacles, other) }
   }
 
+  claim if succeeds and is_model_fair and result is :staged(staging) and staging.is_closest {
+    none_is_closer(scene, staging.cost)
+  }
+
   // Running out of time is never reported as impossibility, and only reported if it happened.
   claim if succeeds and result is :impossible(_) { SearchTime.has_time_left never returned false }
   claim if succeeds and result is :out_of_time(_) { SearchTime.has_time_left returned false }
@@ -96,10 +100,23 @@ fn refine(plot: Plot, edit choices: Choices, take draft: Draft) -> Staging {
     result.cost == distance_from_sketch(plot.scene, result.moments)
   }
 
+  spec was_right = (old choices).are_for(plot) and (old draft).is_for(plot)
+  spec is_model_fair = never_clears_a_view(plot.scene.context)
+  claim if was_right and is_model_fair and result.is_closest {
+    none_is_closer(plot.scene, result.cost)
+  }
+
   var closest = Closest(plot), effort = 1
   var is_closest = false, is_late = draft.polish_moments(plot, edit choices) is :out_of_time
   while not is_closest and not is_late {
     invariant is_late == (SearchTime.has_time_left returned false) and not (is_closest and is_late)
+    invariant if was_right {
+      closest.is_right(plot) and choices.are_for(plot) and draft.is_for(plot)
+    }
+
+    invariant if was_right and is_model_fair and is_closest {
+      none_is_closer(plot.scene, draft.chosen.sum(choice => choice.cost))
+    }
 
     steps = effort * steps_per_patch * plot.scene.moments.size
     match closest.run(plot, edit choices, edit draft, steps) {

@@ -17,7 +17,7 @@ spec fn lists_up_to(plot: Plot, id: PartId, choices: [Choice], mark: Int, turn: 
   }
 }
 
-proof fn sketch_is_open(plot: Plot, part: PartId) {
+pub proof fn sketch_is_open(plot: Plot, part: PartId) {
   require part < plot.parts.size
   claim is_choice(plot, part, Choice { placement: plot.parts[part].role.sketch, cost: 0 })
 }
