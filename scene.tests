@@ -57,5 +57,13 @@ test "a line is between different actors who are on stage" {
   }
 }
 
-expect BadScene { moment: 1, actor: 2, mistake: :cast_twice }.text()
-  == "moments[1]: actor 2 is in the cast twice"
+fn message(mistake: Mistake) -> Text { describe_mistake(BadScene { moment: 1, actor: 2, mistake }) }
+
+test message {
+  :unknown_actor    => "moments[1]: actor 2 isn't one of the scene's actors"
+  :unknown_mark     => "moments[1]: actor 2 is sketched on a mark that the scene doesn't have"
+  :cast_twice       => "moments[1]: actor 2 is in the cast twice"
+  :signer_off_stage => "moments[1]: actor 2 signs a line but isn't on stage"
+  :cued_off_stage   => "moments[1]: actor 2 awaits a cue but isn't on stage"
+  :cued_by_self     => "moments[1]: actor 2 awaits their own line"
+}
