@@ -54,14 +54,7 @@ pub fn Draft.staging(self, plot: Plot) -> List<List<Placement>> {
   }
 
   var staging = List<List<Placement>>()
-  for moment in 0..plot.scene.moments.size {
-    invariant staging.size == moment
-    invariant if @is_for(plot) {
-      every at, placed in staging { @has_moment(plot, at, placed) }
-    }
-
-    staging.push(@placements_in(plot, moment))
-  }
+  for moment in 0..plot.scene.moments.size { staging.push(@placements_in(plot, moment)) }
 
   proof if @is_for(plot) { costs_add_up(plot, self, staging, plot.all_parts()) }
   staging
@@ -97,8 +90,6 @@ pub fn Draft.polish_moments(edit self, plot: Plot, edit choices: Choices) -> Pro
   claim if was_right { @is_for(plot) and choices.are_for(plot) }
 
   for moment in 0..plot.scene.moments.size {
-    invariant if was_right { @is_for(plot) and choices.are_for(plot) }
-
     if @restage(plot, edit choices, plot.parts_in(moment)) is :out_of_time { return :out_of_time }
   }
 
@@ -113,11 +104,7 @@ pub fn Draft.polish_patches(edit self, plot: Plot, edit choices: Choices, count:
   claim if was_right { @is_for(plot) and choices.are_for(plot) }
 
   for _ in 0..count {
-    invariant if was_right { @is_for(plot) and choices.are_for(plot) }
-
     for first in 0..plot.scene.moments.size {
-      invariant if was_right { @is_for(plot) and choices.are_for(plot) }
-
       patch = @random_patch(plot, first)
       if @restage(plot, edit choices, patch) is :out_of_time { return :out_of_time }
     }

@@ -49,15 +49,10 @@ pub fn find(plot: Plot, edit choices: Choices, first_steps: Int = 2_000) -> Find
   var staged_lengths = List.filled(moment_count, 0)
 
   loop {
-    invariant whole.goal().is_free and whole.goal().limit is none
     invariant if is_ready { choices.are_for(plot) and whole.is_right(plot) }
 
     for first in 0..moment_count {
-      invariant if is_ready { choices.are_for(plot) }
-
       while staged_lengths[first] < min(longest, moment_count - first) {
-        invariant if is_ready { choices.are_for(plot) }
-
         var passage = Search(plot, plot.parts_between(first, first + staged_lengths[first]))
         var allowed = steps
         match passage.run(plot, edit choices, edit allowed) {

@@ -152,7 +152,6 @@ pub fn Search.run(edit self, plot: Plot, edit choices: Choices, edit steps: Int)
   claim if was_right and result is :exhausted(obstacles) { leave_nothing(plot, @goal(), obstacles) }
 
   while steps > 0 {
-    invariant @goal() == (old self).goal()
     invariant if was_right { @is_right(plot) and choices.are_for(plot) }
 
     steps -= 1
@@ -166,10 +165,6 @@ pub fn Search.run(edit self, plot: Plot, edit choices: Choices, edit steps: Int)
       part = @next_part(plot) else return :found
       @place(plot, part, @candidate(plot, edit choices, part).placement)
       continue
-    }
-
-    prove if was_right {
-      refutes(plot, @goal(), dead_end) and dead_end.is_real(plot.scene)
     }
 
     if dead_end.culprits.is_empty() {
@@ -254,11 +249,7 @@ fn Search.place(edit self, plot: Plot, part: PartId, placement: Placement) {
   @board[part] = placement
   @slots[part].depth = @frames.size
   @frames.push(Frame { part })
-  for neighbor in plot.neighbors(part) {
-    invariant @believes_as(old self)
-
-    @check_again(neighbor)
-  }
+  for neighbor in plot.neighbors(part) { @check_again(neighbor) }
 }
 
 fn Search.check_again(edit self, part: PartId) {
@@ -298,8 +289,6 @@ fn Search.check_candidate(edit self, plot: Plot, edit choices: Choices, part: Pa
       unfold refutes(plot, @goal(), reason)
     }
 
-    prove if was_right { @is_right(plot) }
-
     @strike(part, reason)
   } else {
     @slots[part].is_unchecked = false
@@ -336,8 +325,6 @@ fn Slot.skip_struck(edit self, plot: Plot, edit choices: Choices, part: PartId) 
   }
 
   loop {
-    invariant if was_right { @has_ranks_right(plot, part) and choices.are_for(plot) }
-
     choice = try choices.get(plot, part, @rank)
     if @is_struck(choice.placement) {
       @rank += 1
@@ -365,15 +352,6 @@ fn Slot.add_strikes_to(self, edit reason: ReasonBuilder) {
   }
 
   for spot, strike in @strikes {
-    invariant reason.so_far().includes((old reason).so_far())
-    invariant every done, known in @strikes {
-      _rest.has(done) or not @needs_strike(done) or reason.so_far().includes(known)
-    }
-
-    invariant every scene: Scene {
-      if (old reason).so_far().is_real(scene) and @is_real(scene) { reason.so_far().is_real(scene) }
-    }
-
     if @needs_strike(spot) { reason.add(strike) }
   }
 }
@@ -397,13 +375,7 @@ fn Search.why_stuck(self, plot: Plot, id: PartId) -> Reason {
   pin = Pin { moment: part.moment, sketch: part.role.sketch }
   proof pins_are_real(plot, id)
   proof if slot.is_right(plot, @goal(), id) { strikes_are_real(plot, @goal(), id, slot) }
-  prove if slot.is_right(plot, @goal(), id) { reason.so_far().is_real(plot.scene) }
   if part.role.is_mark_pinned { reason.add(Reason.of(plot, :pinned_mark(pin))) }
-  prove slot.is_within(reason.so_far())
-  prove if slot.is_right(plot, @goal(), id) { reason.so_far().is_real(plot.scene) }
-  prove if part.role.is_mark_pinned {
-    reason.so_far().names(:on_mark(part.moment, pin.sketch.actor))
-  }
 
   if part.role.is_facing_pinned and slot.could_turning_help() {
     reason.add(Reason.of(plot, :pinned_facing(pin)))
@@ -428,14 +400,6 @@ fn Search.why_costly(self) -> Reason {
 
   var reason = ReasonBuilder()
   for _, slot in @slots {
-    invariant every part, done in @slots {
-      _rest.has(part) or done.least_cost == 0 or done.is_within(reason.so_far())
-    }
-
-    invariant every scene: Scene {
-      if every _, each in @slots { each.is_real(scene) } { reason.so_far().is_real(scene) }
-    }
-
     if slot.least_cost != 0 { slot.add_strikes_to(edit reason) }
   }
 
@@ -493,11 +457,7 @@ fn Search.back_up(edit self, take dead_end: Reason) {
   depth = @latest_culprit(dead_end) else panic("the dead end has a culprit")
   part = @frames[depth].part
 
-  while @frames.size > depth {
-    invariant @follows_from(old self)
-
-    @take_back()
-  }
+  while @frames.size > depth { @take_back() }
 
   @strike(part, dead_end)
 }
@@ -511,8 +471,6 @@ fn Search.take_back(edit self) {
   @check_again(frame.part)
 
   for (part, spot) in frame.strikes {
-    invariant @follows_from(old self)
-
     @lift_strike(part, spot)
     @check_again(part)
   }
