@@ -10,12 +10,12 @@ part proofs/closest
 import ./choices { Choice, Choices, are_choices, is_choice, sketch_is_open }
 import ./demands { meets, never_clears_a_view, sound_staging_meets }
 import ./distance { distance_from_sketch, has_shape_of }
+import ./draft { Draft, Progress }
 import ./obstacle { Obstacle }
+import ./plot { Board, PartId, Plot, distance_over, parts_add_up }
+import ./reason { Reason }
 import ./rules { keeps_every_rule }
 import ./scene { Placement, Scene }
-import ./draft { Draft, Progress }
-import ./plot { Board, PartId, Plot, distance_of, distance_over, parts_add_up }
-import ./reason { Reason }
 import ./search { Goal, Search, SearchTime, has_no_repeats, is_wanted, leave_nothing }
 
 // A merged group that's still being placed, with the closest placing that has been found so far.

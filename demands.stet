@@ -1,5 +1,5 @@
 // What it means for an obstacle to be true, and for a staging to meet the demand that it names.
-// These are only for claims, and share no code with the search.
+// These are only for claims, and share no code with the search but `Obstacle.demand`.
 
 part proofs/demands
 

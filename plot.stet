@@ -3,9 +3,9 @@
 part layout, proofs/plot
 
 import ./demands {
-  are_bystanders, are_faults, arrangement, covers, covers_moment, explains_sketch, is_fault,
-  arises_in, has_nobody_twice, is_asked, is_clash, is_lost, is_real, meets, moment_of, names,
-  place_of, places_are_in_cast_order, sketch_of, sketch_places_everyone,
+  are_faults, arrangement, covers, covers_moment, explains_sketch, has_nobody_twice, is_asked,
+  is_clash, is_fault, is_lost, is_real, meets, moment_of, place_of, places_are_in_cast_order,
+  sketch_of, sketch_places_everyone,
 }
 import ./distance { distance_between, distance_from_sketch, distance_in_moment, has_shape_of }
 import ./model { Bystander, StageModel, Viewer }

@@ -3,14 +3,13 @@
 part proofs/reason
 
 import ./demands {
-  arises_in, is_clash, obstacle_spoils, is_real, meets, never_clears_a_view, place_is_on_stage,
-  place_of, sketch_of,
+  arises_in, is_clash, is_real, meets, never_clears_a_view, obstacle_spoils, place_is_on_stage,
+  place_of,
 }
-import ./model { Bystander }
-import ./obstacle { Demand, LostLine, Obstacle }
+import ./obstacle { Demand, Obstacle }
 import ./plot { PartId, Plot }
-import ./rules { others, places_everyone }
-import ./scene { Actor, Facing, Mark, Placement, Scene, is_cast, makes_sense, moment_makes_sense }
+import ./rules { places_everyone }
+import ./scene { Actor, Facing, Mark, Placement, Scene, moment_makes_sense }
 
 // A place to stand. With no facing, it's every facing on the mark.
 pub data Spot { mark: Mark, facing: Facing? }

@@ -17,8 +17,8 @@ part proofs/search
 
 import ./choices { Choice, Choices, are_choices, is_choice, is_open, placement_at }
 import ./demands {
-  is_real, meets, never_clears_a_view, place_is_on_stage, place_of, places_are_in_cast_order,
-  sketch_of, sketch_places_everyone, sound_staging_meets,
+  is_real, meets, never_clears_a_view, place_is_on_stage, places_are_in_cast_order, sketch_of,
+  sketch_places_everyone, sound_staging_meets,
 }
 import ./obstacle { Obstacle, Pin }
 import ./plot { Board, PartId, Plot, distance_of, distance_over }
@@ -376,7 +376,6 @@ fn Search.why_stuck(self, plot: Plot, id: PartId) -> Reason {
   proof pins_are_real(plot, id)
   proof if slot.is_right(plot, @goal(), id) { strikes_are_real(plot, @goal(), id, slot) }
   if part.role.is_mark_pinned { reason.add(Reason.of(plot, :pinned_mark(pin))) }
-
   if part.role.is_facing_pinned and slot.could_turning_help() {
     reason.add(Reason.of(plot, :pinned_facing(pin)))
   }

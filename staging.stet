@@ -3,8 +3,8 @@
 import ./choices { Choices }
 import ./closest { Closest, none_is_closer }
 import ./demands {
-  are_real, explains_sketch, never_clears_a_view, nothing_ruled_out_is_sound, rule_out,
-  only_a_sound_sketch_has_no_faults, sketch_of,
+  are_real, explains_sketch, never_clears_a_view, nothing_ruled_out_is_sound,
+  only_a_sound_sketch_has_no_faults, rule_out, sketch_of,
 }
 import ./distance { distance_from_sketch, has_shape_of, staging_cost }
 import ./draft { Draft, steps_per_patch }
