@@ -38,5 +38,6 @@ SPEC.md is a brief, so these were decided without the owner.
 - Sentences count moments from 1. Every number in the data, and in the message for a bad scene,
   counts from 0.
 - A search that finishes always gives the same answer. One that's cut short depends on how far it got.
-- The time limit is looked at between steps of the search. Reading the scene and the last check of a
-  staging come on top of it, and with no time at all even a sketch that works gets `OutOfTime`.
+- The time limit is looked at between steps of the search. Reading the scene, and measuring and
+  checking a staging at the end, come on top of it. With no time at all, even a sketch that works
+  gets `OutOfTime`.

@@ -86,22 +86,45 @@ Where walks are short, 30 s gave stagings up to about a tenth closer than 2 s di
 time for even one step, a scene may stay undecided after 10 s.
 
 ## What's proved, and what's tested
+All of this is by your model's answers, which are trusted, and is about calls that return.
+
 **Checked on every call.** Before a staging is returned, the model is asked again with everyone in
 place. It's proved that this check is never skipped, and that it passes just if:
-- each signer is visible from every chosen seat, and to every actor who awaits that cue
+- each signer and each cued actor is there, and the signer is visible from every chosen seat and to
+  every actor who awaits that cue
 - each moment has its whole cast, and every pinned mark and facing is as it was sketched
 - no two actors share a mark
 - each walk fits the time that's allowed
 
-If the check failed, the call would throw. All of this is by your model's answers, which are trusted.
+If the check failed, the call would throw. So would a search that blamed one actor for standing in two
+places at once, which is checked whenever it joins two reasons.
 
-**Proved.** A call that was told that its time is up never returns `Impossible`, and never says that a
-staging is the closest. `OutOfTime` is only returned if the time was up.
+**Proved.**
+- A scene is refused just if it makes no sense, and the mistake that's reported is one that it makes.
+- A call that was told that its time is up never returns `Impossible`, and never says that a staging
+  is the closest. `OutOfTime` is only returned if the time was up.
+- A staging's `cost` is its distance from the sketch.
+- Each obstacle is real: the scene makes the demand that it names, and the model gives the answer that
+  it reports.
+- `explain` names every shared mark, lost line and long walk in the sketch, and nothing else. It's
+  empty just if the sketch keeps every rule.
 
-**Only tested.** That the search finds a staging whenever there is one, that `Impossible` and
-`is_closest` are right, and that the obstacles are real and enough to rule a scene out. Those are
-compared with a solver that tries everything, on small random scenes. `explain`, the wording of
-obstacles, and the C++ layer with its clock are tested too.
+**Proved, if your model never clears a view when a bystander is added** or when they're listed in
+another order. The library doesn't check that.
+- `Impossible` is only returned if no staging exists. The demands that its obstacles name are enough
+  by themselves to rule the scene out.
+- If `is_closest` is true, no staging that keeps the rules is closer.
+
+**Only tested.**
+- That the search ends, and doesn't throw. So it isn't proved to find a staging whenever there is one.
+  Its verdict and cost are compared with a solver that tries everything, on over 20,000 small scenes.
+- That a sketch which works comes back as it is, and that a search which is cut short improves its
+  staging.
+- That it takes all of a lost line's blockers to lose it, and that `explain` lists each obstacle once,
+  moment by moment.
+- The wording of obstacles and mistakes.
+- The C++ layer: the values that cross it, and its clock. Long scenes are timed by steps of the
+  search, so no test depends on the machine's speed, or holds the library to the times above.
 
 ## Where things are
 | File | What it has |
@@ -109,7 +132,9 @@ obstacles, and the C++ layer with its clock are tested too.
 | staging.stet | `stage` and `explain`, with their claims |
 | scene.stet, model.stet, obstacle.stet | What goes in, what the model is asked, and what goes wrong |
 | rules.stet | The rules, and the proved check |
-| plot.stet, choices.stet, reason.stet, search.stet | The search, which prunes choices and backs up to the cause of a clash |
+| distance.stet, demands.stet | What the claims mean by distance from the sketch, and by a real obstacle |
+| plot.stet, layout.stet, choices.stet, reason.stet, search.stet | The search, which prunes choices and backs up to the cause of a clash |
 | first_draft.stet, draft.stet, closest.stet | Its three uses: to find a staging, to polish it, and to find the closest |
+| proofs/ | The lemmas behind each module's claims |
 | cpp/ | The C++ interface, the sample model, the demo and their tests |
 | NOTES.md | Open questions, and smaller rules |
