@@ -124,7 +124,7 @@ another order. The library doesn't check that.
   moment by moment.
 - The wording of obstacles and mistakes.
 - The C++ layer: the values that cross it, and its clock. Long scenes are timed by steps of the
-  search, so no test depends on the machine's speed, or holds the library to the times above.
+  search and not by the clock, so no test holds the library to the times above.
 
 ## Where things are
 | File | What it has |

@@ -97,6 +97,11 @@ pub spec fn is_cast(moment: SceneMoment, actor: Actor) -> Bool {
   any role in moment.cast { role.sketch.actor == actor }
 }
 
+pub spec fn is_true_of(scene: Scene, bad: BadScene) -> Bool {
+  scene.moments.get(bad.moment) is some(moment)
+    and makes_mistake(scene, moment, bad.actor, bad.mistake)
+}
+
 // The moment really does make this mistake about this actor.
 pub spec fn makes_mistake(
   scene: Scene,
@@ -124,9 +129,7 @@ pub spec fn makes_mistake(
 // mending that is the search's job.
 pub fn Scene.validate(self) fails BadScene {
   claim fails == not makes_sense(self)
-  claim if fails bad {
-    bad.moment < @moments.size and makes_mistake(self, @moments[bad.moment], bad.actor, bad.mistake)
-  }
+  claim if fails bad { is_true_of(self, bad) }
 
   for index, moment in @moments {
     if @first_mistake(moment) is some((actor, mistake)) {

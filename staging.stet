@@ -12,7 +12,7 @@ import ./first_draft
 import ./obstacle { Obstacle }
 import ./plot { Plot }
 import ./rules { is_sound, keeps_every_rule }
-import ./scene { BadScene, Placement, Scene, makes_sense }
+import ./scene { BadScene, Placement, Scene, is_true_of, makes_sense }
 import ./search { SearchTime }
 
 pub data Staging {
@@ -36,6 +36,7 @@ pub type Outcome =
 // Looks for a staging that's close to the scene's sketch.
 export fn stage(scene: Scene) -> Outcome fails BadScene {
   claim fails == not makes_sense(scene)
+  claim if fails bad { is_true_of(scene, bad) }
   claim if succeeds and result is :staged(staging) { keeps_every_rule(scene, staging.moments) }
   claim if succeeds and result is :staged(staging) {
     has_shape_of(scene, staging.moments)
@@ -136,6 +137,7 @@ fn refine(plot: Plot, edit choices: Choices, take draft: Draft) -> Staging {
 // Returns all that's wrong with the sketch as it stands, which is nothing if it can be played.
 export fn explain(scene: Scene) -> List<Obstacle> fails BadScene {
   claim fails == not makes_sense(scene)
+  claim if fails bad { is_true_of(scene, bad) }
   claim if succeeds { explains_sketch(scene, result) }
 
   // Nobody is told that a sketch can be played if it breaks a rule, or to mend one that doesn't.
