@@ -151,6 +151,17 @@ test "with no time, even an impossible scene isn't called impossible" {
   expect stage(scene) == :out_of_time([])
 }
 
+test "a dead end is still reported if the time runs out in a later moment" {
+  SearchTime.steps_left = 30
+  blocked = SceneMoment { cast: [free(ana, 7), pinned(cy, 4)], lines: [Line { signer: ana }] }
+  scene = studio_scene([blocked] + List.filled(20, SceneMoment { cast: [free(ben, 0)] }))
+  :out_of_time(obstacles) = stage(scene) else panic("the time didn't run out")
+  expect sentences(scene, obstacles) == [
+    "Moment 1: seat B can't see the hands of Ana (on B3), because of Cy (on B2).",
+    "Moment 1: Cy is pinned to B2.",
+  ]
+}
+
 test "a moment that's impossible by itself is explained without the walks that lead to it" {
   crowd = [pinned(ana, 7, :upstage), free(ben, 0), free(cy, 2)]
   expect refused([
