@@ -93,6 +93,21 @@ test "wherever the time runs out, what's reported is true" (seed: u64) {
   }
 }
 
+test "once a search has obstacles to report, more time never leaves it with none" (seed: u64) {
+  set_time_limit(120s)
+  plot = Plot(random_scene(seed))
+  first_steps = each(5, 2_000)
+
+  var has_met_any = false
+  for steps in 0..150 {
+    SearchTime.steps_left = steps
+    var choices = Choices(plot)
+    :out_of_time(obstacles) = first_draft.find(plot, edit choices, first_steps) else return
+    if has_met_any { expect not obstacles.is_empty() }
+    has_met_any = not obstacles.is_empty()
+  }
+}
+
 test "a search that keeps being paused comes to the same verdict" (seed: u64) {
   set_time_limit(120s)
   scene = random_scene(seed)
