@@ -35,6 +35,8 @@ SPEC.md is a brief, so these were decided without the owner.
   more than any walk.
 - `Impossible` gives one reason. Mending it may uncover another, and its obstacles aren't always the
   fewest that would do.
+- `OutOfTime` has the latest dead end of the search of the whole scene. Until that meets one, it has
+  the latest from the short passages that are tried alongside. The search may have got past it since.
 - Sentences count moments from 1. Every number in the data, and in the message for a bad scene,
   counts from 0.
 - A search that finishes always gives the same answer. One that's cut short depends on how far it got.

@@ -62,7 +62,7 @@ Save it as example.cpp. It prints `Ana: B2` and `Ben: A1`.
 |-|-|
 | `Staging` | Every line is visible, pins are kept, no mark is shared, and each walk fits its time. `is_closest` says whether the search finished, and so knows that no staging is closer. |
 | `Impossible` | No staging exists. Its obstacles name demands that can't all be met, each with an arrangement that ran into it. |
-| `OutOfTime` | Nothing was found in time, and a staging may still exist. Its obstacles are those of the latest dead end, if there was one. |
+| `OutOfTime` | Nothing was found in time, and a staging may still exist. Its obstacles are those of a recent dead end, if the search met any. |
 
 `explain(scene, model)` lists all that's wrong with a sketch as it stands, without searching.
 

@@ -48,21 +48,25 @@ pub fn find(plot: Plot, edit choices: Choices, first_steps: Int = 2_000) -> Find
   // For each moment, the length of the longest passage from there that has been staged by itself.
   var staged_lengths = List.filled(moment_count, 0)
 
+  // The passages' latest dead end. It's reported unless the whole search has met one of its own.
+  var met = List<Obstacle>()
+
   loop {
-    invariant if is_ready { choices.are_for(plot) and whole.is_right(plot) }
+    invariant if is_ready {
+      choices.are_for(plot) and whole.is_right(plot) and are_real(scene, met)
+    }
 
     for first in 0..moment_count {
       while staged_lengths[first] < min(longest, moment_count - first) {
         var passage = Search(plot, plot.parts_between(first, first + staged_lengths[first]))
         var allowed = steps
-        match passage.run(plot, edit choices, edit allowed) {
+        ending = passage.run(plot, edit choices, edit allowed)
+        if passage.obstacles_met() is some(obstacles) { met = obstacles }
+        match ending {
           :found => staged_lengths[first] += 1
           :exhausted(obstacles) => return :impossible(obstacles)
           :paused => break
-          :out_of_time => {
-            met = whole.obstacles_met()
-            return :out_of_time(if met.is_empty() { passage.obstacles_met() } else { met })
-          }
+          :out_of_time => return :out_of_time(whole.obstacles_met() else met)
         }
       }
     }
@@ -72,7 +76,7 @@ pub fn find(plot: Plot, edit choices: Choices, first_steps: Int = 2_000) -> Find
       :found => return :found(whole.solution(plot, edit choices))
       :exhausted(obstacles) => return :impossible(obstacles)
       :paused => (steps, longest) = (steps * 2, longest + 2)
-      :out_of_time => return :out_of_time(whole.obstacles_met())
+      :out_of_time => return :out_of_time(whole.obstacles_met() else met)
     }
   }
 }

@@ -193,13 +193,15 @@ pub spec fn leave_nothing(plot: Plot, goal: Goal, obstacles: [Obstacle]) -> Bool
     }
 }
 
-pub fn Search.obstacles_met(self) -> List<Obstacle> {
+// Returns what the search ran into at its latest dead end, if it has met one.
+pub fn Search.obstacles_met(self) -> List<Obstacle>? {
   claim every plot: Plot {
-    if @is_right(plot) {
-      every obstacle in result { is_real(plot.scene, obstacle) }
+    if @is_right(plot) and result is some(obstacles) {
+      every obstacle in obstacles { is_real(plot.scene, obstacle) }
     }
   }
 
+  if @latest_obstacles.is_empty() { return none }
   in_scene_order(@latest_obstacles)
 }
 

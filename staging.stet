@@ -30,7 +30,7 @@ pub type Outcome =
   // No staging exists. The obstacles name demands that can't all be met, with an example of each.
   | impossible(List<Obstacle>)
   // The time ran out before a staging was found, and one may well exist. The obstacles are those of
-  // the latest dead end, if there was one.
+  // a recent dead end, and there are none only if the search met none.
   | out_of_time(List<Obstacle>)
 
 // Looks for a staging that's close to the scene's sketch.

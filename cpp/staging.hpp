@@ -99,7 +99,7 @@ struct Staging {
 // No staging exists. The obstacles name demands that can't all be met, with an example of each.
 struct Impossible { std::vector<Obstacle> obstacles; };
 
-// No staging was found in time, and one may well exist. The obstacles are the latest dead end's.
+// No staging was found in time, and one may well exist. The obstacles are a recent dead end's.
 struct OutOfTime { std::vector<Obstacle> obstacles; };
 
 using Outcome = std::variant<Staging, Impossible, OutOfTime>;
