@@ -5,6 +5,7 @@ set -e
 stet build --lib c staging.stet -o dist/c
 make -s -j4
 dist/interface_test
+dist/theater_test
 dist/size_test
 
 dist/rehearse > dist/rehearse.txt
