@@ -16,9 +16,24 @@ void an_actor_who_cannot_move_is_not_sent_across_the_stage() {
   CHECK(std::holds_alternative<Impossible>(stage(scene, theater, std::chrono::milliseconds::max())));
 }
 
+// A walk has no time just if the longest that can be stated is too short.
+void each_walk_takes_the_time_that_covers_its_distance() {
+  Theater theater;
+  theater.tape_grid(20, 1, 1.2);
+  for (double speed : {-1.0, 0.0, 1e-300, 1e-7, 1e-6, 1e-3, 0.9, 1.2, 8.0}) {
+    theater.actors = {{1.7, speed}};
+    auto meters_in = [&](double ms) { return speed * ms / 1000; };
+    for (Mark to = 1; to < 20; to++) {
+      auto ms = theater.walk_time(1, 0, 0, to);
+      CHECK(ms ? meters_in(*ms - 1.0) < 1.2 * to && 1.2 * to < meters_in(*ms + 1.0) : meters_in(UINT32_MAX) < 1.2 * to);
+    }
+  }
+}
+
 }  // namespace
 
 int main() {
+  each_walk_takes_the_time_that_covers_its_distance();
   an_actor_who_cannot_move_is_not_sent_across_the_stage();
   std::puts("The sample model's tests passed.");
 }
