@@ -11,7 +11,7 @@
 class Theater : public staging::StageModel {
 public:
   struct Point { double x, y, z = 0; };
-  struct Body { double height, speed; };  // Speed is in meters per second.
+  struct Body { double height, speed; };  // Speed is in meters per second, and 0 for someone who can't move.
   struct Cylinder { Point base; double radius, height; };
 
   std::vector<Point> marks;
@@ -56,7 +56,9 @@ public:
 
   std::optional<staging::Milliseconds> walk_time(std::int64_t, staging::Actor actor, staging::Mark from,
                                                  staging::Mark to) const override {
-    return std::lround(1000 * distance(marks[from], marks[to]) / actors[actor].speed);
+    double ms = std::round(1000 * distance(marks[from], marks[to]) / actors[actor].speed);
+    if (!(ms >= 0 && ms <= UINT32_MAX)) return std::nullopt;
+    return staging::Milliseconds(ms);
   }
 
 private:
