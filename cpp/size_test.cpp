@@ -115,7 +115,9 @@ void check_staging(const Show &show, const Staging &staged) {
   CHECK(staged.cost == cost);
 }
 
-void is_staged(const char *name, Size size, unsigned seed) {
+// The time runs out on each of these scenes. `most_cost` is about 3% over what polishing reaches by
+// then, and well under the cost of the first staging.
+void is_staged(const char *name, Size size, unsigned seed, std::int64_t most_cost) {
   Show show = random_show(size, seed);
   StepClock::readings = StepClock::questions = StepClock::most_questions = 0;
   Outcome outcome = stage(show.scene, show.theater, time_limit);
@@ -129,6 +131,7 @@ void is_staged(const char *name, Size size, unsigned seed) {
   CHECK(std::holds_alternative<Staging>(outcome));
   check_staging(show, std::get<Staging>(outcome));
   std::printf("%s: staged at a cost of %.1f s\n", name, std::get<Staging>(outcome).cost / 1000.0);
+  CHECK(std::get<Staging>(outcome).cost <= most_cost);
 }
 
 // Most of this cast can't take a single step between moments.
@@ -148,10 +151,10 @@ int main() {
 
   // These are staged side by side, which also shows that calls don't disturb each other.
   std::future<void> calls[] = {
-      std::async(std::launch::async, is_staged, "6 actors, short walks", Size{6, 7, 4, 5, 20, 1500}, 1),
-      std::async(std::launch::async, is_staged, "12 actors on 20 marks", Size{12, 5, 4, 5, 20, 3000}, 3),
-      std::async(std::launch::async, is_staged, "12 actors, 100 moments", Size{12, 10, 6, 7, 100, 3000}, 7),
-      std::async(std::launch::async, is_staged, "20 actors, 300 moments", Size{20, 14, 8, 9, 300, 4000}, 2),
+      std::async(std::launch::async, is_staged, "6 actors, short walks", Size{6, 7, 4, 5, 20, 1500}, 1, 157'000),
+      std::async(std::launch::async, is_staged, "12 actors on 20 marks", Size{12, 5, 4, 5, 20, 3000}, 3, 190'000),
+      std::async(std::launch::async, is_staged, "12 actors, 100 moments", Size{12, 10, 6, 7, 100, 3000}, 7, 540'000),
+      std::async(std::launch::async, is_staged, "20 actors, 300 moments", Size{20, 14, 8, 9, 300, 4000}, 2, 2'300'000),
   };
   for (auto &call : calls) call.get();
 }
