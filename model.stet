@@ -20,11 +20,13 @@ pub type Sight =
 // `context` is the scene's, and `moment` is a position in its moments.
 pub port StageModel {
   // Says what `viewer` sees of `signer`, if the only others on stage are `bystanders`. The search
-  // asks about stages that are partly filled, so adding a bystander must never clear a view.
+  // asks about stages that are partly filled, so adding a bystander must never clear a view. Two
+  // actors may be on one mark, even the signer and the viewer, as they can be in a sketch.
   look(context: u64, moment: Size, viewer: Viewer, signer: Placement, bystanders: [Bystander]) pure
     -> Sight
 
   // Says how long an actor takes between two different marks, on the way into `moment`. It's none
-  // if they can't get there at all.
+  // if they can't get there at all. This also measures distance from the sketch, so it's asked
+  // about moment 0, and about actors who weren't in the moment before.
   walk_time(context: u64, moment: Size, actor: Actor, from: Mark, to: Mark) pure -> Milliseconds?
 }

@@ -63,12 +63,14 @@ public:
   virtual ~StageModel() = default;
 
   // Says what `viewer` sees of `signer`, if the only others on stage are `bystanders`. The search
-  // asks about stages that are partly filled, so adding a bystander must never clear a view.
+  // asks about stages that are partly filled, so adding a bystander must never clear a view. Two
+  // actors may be on one mark, even the signer and the viewer, as they can be in a sketch.
   virtual Sight look(std::int64_t moment, const Viewer &viewer, const Placement &signer,
                      std::span<const Bystander> bystanders) const = 0;
 
   // Says how long an actor takes between two different marks, on the way into `moment`, if they can
-  // get there at all.
+  // get there at all. This also measures distance from the sketch, so it's asked about moment 0, and
+  // about actors who weren't in the moment before.
   virtual std::optional<Milliseconds> walk_time(std::int64_t moment, Actor actor, Mark from, Mark to) const = 0;
 };
 
