@@ -5,7 +5,7 @@ CXXFLAGS = -O2 -std=c++20 -Wall -Wextra -Werror -iquote dist/c
 GENERATED = dist/staging_rt.o dist/staging_try.o dist/c/libstaging.a
 LIBRARY = dist/staging.o $(GENERATED)
 
-all: dist/rehearse dist/interface_test dist/theater_test dist/size_test
+all: dist/rehearse dist/interface_test dist/theater_test dist/size_test dist/growth_test
 
 dist/%: cpp/%.cpp $(wildcard cpp/*.hpp) $(LIBRARY)
 	$(CXX) $(CXXFLAGS) $< $(LIBRARY) -pthread -o $@

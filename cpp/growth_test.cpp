@@ -1,0 +1,65 @@
+// Tests that a call's time grows in proportion to its scene. It compares the processor's time for
+// two sizes, so it doesn't matter how slow or busy the machine is.
+#include <algorithm>
+#include <ctime>
+
+#include "check.hpp"
+#include "staging.hpp"
+
+using namespace staging;
+
+namespace {
+
+// Nobody can be seen on mark 0. The answers take no time, so all that's timed is the library.
+struct DarkCorner : StageModel {
+  Sight look(std::int64_t, const Viewer &, const Placement &signer, std::span<const Bystander>) const override {
+    return signer.mark == 0 ? Sight::too_far : Sight::clear;
+  }
+
+  std::optional<Milliseconds> walk_time(std::int64_t, Actor, Mark, Mark) const override { return 1000; }
+};
+
+struct Size { int moments = 2, seats = 1, marks = 4; };
+
+// Each moment has a signer in the dark corner, who has to step out of it.
+Scene scene_of(Size size) {
+  Moment moment = {.cast = {{{0, 0}}, {{1, 1}}, {{2, 2}}}, .lines = {{0}}, .walk_ms = 1000};
+  return {.actors = {"Ana", "Ben", "Cy"},
+          .marks = std::vector<std::string>(size.marks, "a mark"),
+          .seats = std::vector<std::string>(size.seats, "a seat"),
+          .moments = std::vector<Moment>(size.moments, moment)};
+}
+
+void is_explained(const Scene &scene) {
+  CHECK(explain(scene, DarkCorner()).size() == scene.moments.size() * scene.seats.size());
+}
+
+using Call = void(const Scene &);
+
+double best_seconds(Call call, Size size) {
+  Scene scene = scene_of(size);
+  double best = 1e9;
+  for (int run = 0; run < 3; run++) {
+    std::clock_t start = std::clock();
+    call(scene);
+    best = std::min(best, double(std::clock() - start) / CLOCKS_PER_SEC);
+  }
+  return best;
+}
+
+// The large scene is 64 times the small one. It may take 8 times its share, for caches and sorting.
+// Time that grew with the square would take 64 times its share.
+bool grows_in_proportion(const char *name, Call call, int Size::*dimension) {
+  Size small, large;
+  small.*dimension = 250;
+  large.*dimension = 64 * 250;
+  double growth = best_seconds(call, large) / best_seconds(call, small);
+  std::printf("%s: %.0f times as long\n", name, growth);
+  return growth <= 8 * 64;
+}
+
+}  // namespace
+
+int main() {
+  CHECK(grows_in_proportion("explain, by moments", is_explained, &Size::moments));
+}
