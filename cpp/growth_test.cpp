@@ -34,6 +34,11 @@ void is_explained(const Scene &scene) {
   CHECK(explain(scene, DarkCorner()).size() == scene.moments.size() * scene.seats.size());
 }
 
+void is_staged(const Scene &scene) {
+  auto staged = std::get<Staging>(stage(scene, DarkCorner(), std::chrono::milliseconds::max()));
+  CHECK(staged.is_closest && staged.cost == std::ssize(scene.moments) * 1000);
+}
+
 using Call = void(const Scene &);
 
 double best_seconds(Call call, Size size) {
@@ -61,5 +66,13 @@ bool grows_in_proportion(const char *name, Call call, int Size::*dimension) {
 }  // namespace
 
 int main() {
-  CHECK(grows_in_proportion("explain, by moments", is_explained, &Size::moments));
+  bool verdicts[] = {
+      grows_in_proportion("explain, by moments", is_explained, &Size::moments),
+      grows_in_proportion("explain, by seats", is_explained, &Size::seats),
+      grows_in_proportion("explain, by marks", is_explained, &Size::marks),
+      grows_in_proportion("stage, by moments", is_staged, &Size::moments),
+      grows_in_proportion("stage, by seats", is_staged, &Size::seats),
+      grows_in_proportion("stage, by marks", is_staged, &Size::marks),
+  };
+  CHECK(std::ranges::count(verdicts, false) == 0);
 }
