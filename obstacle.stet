@@ -66,8 +66,14 @@ pub fn Obstacle.demand(self) -> Demand {
   }
 }
 
+// Returns a sentence for each obstacle. It takes them all at once, since every call from C begins
+// by testing the whole scene.
+export fn sentences(scene: Scene, obstacles: [Obstacle]) -> List<Text> {
+  obstacles.map(obstacle => describe(scene, obstacle))
+}
+
 // Returns one sentence, which counts moments from 1. The obstacle has to be one of this scene's.
-export fn describe(scene: Scene, obstacle: Obstacle) -> Text {
+fn describe(scene: Scene, obstacle: Obstacle) -> Text {
   what = match obstacle {
     :shared_mark(shared) => describe_shared_mark(scene, shared)
     :lost_line(lost) => describe_lost_line(scene, lost)

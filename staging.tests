@@ -1,13 +1,9 @@
-import ./obstacle { describe }
+import ./obstacle { sentences }
 import ./scene { Line, Role, SceneMoment }
 import ./studio { StepLimit, Studio, ana, at, ben, cy, free, pinned, studio_scene }
 import ./model { StageModel }
 
 with StageModel = Studio {}, SearchTime = StepLimit {}
-
-fn sentences(scene: Scene, obstacles: [Obstacle]) -> List<Text> {
-  obstacles.map(obstacle => describe(scene, obstacle))
-}
 
 fn explained(moments: List<SceneMoment>) -> List<Text> {
   scene = studio_scene(moments)

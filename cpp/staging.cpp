@@ -89,11 +89,12 @@ public:
   }
 
   std::vector<Obstacle> obstacles(const staging_ObstacleList &list) {
+    staging_TextList texts;
+    check(staging_try_sentences(&heap, &scene, {list.data, list.size}, &texts));
+
     std::vector<Obstacle> all;
-    for (const staging_Obstacle &each : std::span(list.data, list.size)) {
-      staging_Text text;
-      check(staging_try_describe(&heap, &scene, &each, &text));
-      all.push_back(obstacle(each, std::string(text.data, text.size)));
+    for (size_t at = 0; at < list.size; at++) {
+      all.push_back(obstacle(list.data[at], std::string(texts.data[at].data, texts.data[at].size)));
     }
     return all;
   }
