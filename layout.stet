@@ -133,7 +133,7 @@ fn Part.new(scene: Scene, index: Size, start: PartId, role: Role) -> Part {
 fn sightlines_of(scene: Scene, moment: SceneMoment, start: PartId) -> List<Sightline> {
   claim if moment_makes_sense(scene, moment) { has_sightlines(scene, moment, start, result) }
 
-  var sightlines = List<Sightline>()
+  var sightlines = Set<Sightline>()
   for done, line in moment.lines {
     invariant if moment_makes_sense(scene, moment) {
       every sightline: Sightline {
@@ -143,24 +143,10 @@ fn sightlines_of(scene: Scene, moment: SceneMoment, start: PartId) -> List<Sight
       }
     }
 
-    add_new(edit sightlines, sightlines_for(scene, moment, start, line))
+    sightlines.extend(sightlines_for(scene, moment, start, line))
   }
 
-  sightlines
-}
-
-fn add_new(edit sightlines: List<Sightline>, more: [Sightline]) {
-  claim every one: Sightline {
-    sightlines.has(one) == ((old sightlines).has(one) or more.has(one))
-  }
-
-  for done, sightline in more {
-    invariant every one: Sightline {
-      sightlines.has(one) == ((old sightlines).has(one) or more[..done].has(one))
-    }
-
-    sightlines.push_unique(sightline)
-  }
+  sightlines.into_list()
 }
 
 fn sightlines_for(scene: Scene, moment: SceneMoment, start: PartId, line: Line) -> List<Sightline> {
