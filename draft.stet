@@ -130,7 +130,7 @@ fn Draft.restage(edit self, plot: Plot, edit choices: Choices, parts: [PartId]) 
   claim (result is :out_of_time) == (SearchTime.has_time_left returned false)
   claim if was_right { @is_for(plot) and choices.are_for(plot) }
 
-  var search = Search.around(@board(), parts)
+  var search = Search.around(plot, @board(), parts)
   loop {
     invariant if was_right {
       @is_for(plot) and choices.are_for(plot) and search.is_right(plot)

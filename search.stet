@@ -15,6 +15,7 @@
 
 part proofs/search
 
+import sorted { SortedSet }
 import ./choices { Choice, Choices, are_choices, is_choice, is_open, placement_at }
 import ./demands {
   is_real, meets, never_clears_a_view, place_is_on_stage, places_are_in_cast_order, sketch_of,
@@ -49,8 +50,18 @@ data Slot {
   dead_ends: Int = 0,
 }
 
+// The least is placed next. It ends with its part.
+type Priority = (Int, Size, Bool, Bool, PartId)
+
+// The parts that have been stuck most often go first, so that the others make room for them. The
+// rest go moment by moment, and bystanders last, since they can stand nearly anywhere.
+fn priority_of(plot: Plot, id: PartId, dead_ends: Int) -> Priority {
+  part = plot.parts[id]
+  (-dead_ends, part.moment, not part.is_signing, not part.is_cued, id)
+}
+
 // A placement, and the strikes that end when it's taken back.
-data Frame { part: PartId, strikes: List<(PartId, Spot)> = [] }
+data Frame { part: PartId, priority: Priority, strikes: List<(PartId, Spot)> = [] }
 
 pub type Search {
   board: Board,
@@ -58,6 +69,8 @@ pub type Search {
   has_fixed_parts: Bool,
   slots: Map<PartId, Slot>,
   frames: List<Frame> = [],
+  // The parts that haven't been placed.
+  waiting: SortedSet<Priority>,
   // The waiting parts whose candidates have to be checked before anything more is placed.
   unchecked: List<PartId>,
   // The sum of the slots' least costs.
@@ -101,23 +114,16 @@ pub fn Search.new(plot: Plot, parts: [PartId]) -> Search {
   claim result.is_right(plot) and result.goal().is_free and result.goal().limit is none
   claim if has_no_repeats(parts) { result.goal().parts == parts }
 
-  Search { ..Search.around(plot.empty_board(), parts), has_fixed_parts: false }
+  Search { ..Search.around(plot, plot.empty_board(), parts), has_fixed_parts: false }
 }
 
 // Begins a search for these parts, among others that stay where the board has them. Those mustn't
 // clash with each other.
-pub fn Search.around(take board: Board, parts: [PartId]) -> Search {
-  claim every plot: Plot {
-    if plot.fits(old board) { result.is_right(plot) }
-  }
-
+pub fn Search.around(plot: Plot, take board: Board, parts: [PartId]) -> Search {
+  claim if plot.fits(old board) { result.is_right(plot) and plot.fits(result.board) }
   claim result.cost_limit is none
     and result.latest_obstacles.is_empty()
     and every _, slot in result.slots { slot.is_fresh() }
-  claim every plot: Plot {
-    if plot.fits(old board) { plot.fits(result.board) }
-  }
-
   claim if has_no_repeats(parts) { result.goal().parts == parts }
 
   for part in parts { board[part] = none }
@@ -125,6 +131,7 @@ pub fn Search.around(take board: Board, parts: [PartId]) -> Search {
     board,
     has_fixed_parts: true,
     slots: Map.of(parts, part => (part, Slot {})),
+    waiting: SortedSet.of(parts.map(part => priority_of(plot, part, 0))),
     unchecked: parts.reversed(),
   }
 }
@@ -162,7 +169,7 @@ pub fn Search.run(edit self, plot: Plot, edit choices: Choices, edit steps: Int)
     } else if @unchecked.last() is some(part) {
       @check_candidate(plot, edit choices, part) else continue
     } else {
-      part = @next_part(plot) else return :found
+      (_, _, _, _, part) = @waiting.first() else return :found
       @place(plot, part, @candidate(plot, edit choices, part).placement)
       continue
     }
@@ -230,27 +237,15 @@ fn Search.candidate(self, plot: Plot, edit choices: Choices, part: PartId) -> Ch
   choices.get(plot, part, @slots[part].rank) else panic("a part that was checked has a candidate")
 }
 
-// The parts that have been stuck most often go first, so that the others make room for them. The
-// rest go moment by moment, and bystanders last, since they can stand nearly anywhere.
-fn Search.next_part(self, plot: Plot) -> PartId? {
-  var best: (Int, Size, Bool, Bool, PartId)? = none
-  for id, slot in @slots {
-    if slot.depth is not none { continue }
-    part = plot.parts[id]
-    key = (-slot.dead_ends, part.moment, not part.is_signing, not part.is_cued, id)
-    if best is not some(known) or key < known { best = key }
-  }
-
-  (try best).4
-}
-
 fn Search.place(edit self, plot: Plot, part: PartId, placement: Placement) {
   claim @believes_as(old self)
   claim if plot.fits(old @board) and is_open(plot, part, placement) { plot.fits(@board) }
 
   @board[part] = placement
   @slots[part].depth = @frames.size
-  @frames.push(Frame { part })
+  priority = priority_of(plot, part, @slots[part].dead_ends)
+  _ = @waiting.remove(priority)
+  @frames.push(Frame { part, priority })
   for neighbor in plot.neighbors(part) { @check_again(neighbor) }
 }
 
@@ -271,7 +266,7 @@ fn Search.check_candidate(edit self, plot: Plot, edit choices: Choices, part: Pa
   claim if was_right and result is some(reason) { refutes(plot, @goal(), reason) }
 
   choice = @skip_struck(plot, edit choices, part) else {
-    @slots[part].dead_ends += 1
+    @count_dead_end(plot, part)
     return @why_stuck(plot, part)
   }
 
@@ -298,6 +293,15 @@ fn Search.check_candidate(edit self, plot: Plot, edit choices: Choices, part: Pa
   }
 
   none
+}
+
+fn Search.count_dead_end(edit self, plot: Plot, part: PartId) {
+  claim @believes_as(old self)
+
+  edit slot = @slots[part]
+  _ = @waiting.remove(priority_of(plot, part, slot.dead_ends))
+  slot.dead_ends += 1
+  _ = @waiting.add(priority_of(plot, part, slot.dead_ends))
 }
 
 fn Search.skip_struck(edit self, plot: Plot, edit choices: Choices, part: PartId) -> Choice? {
@@ -469,6 +473,7 @@ fn Search.take_back(edit self) {
   frame = @frames.pop() else panic("something is placed")
   @board[frame.part] = none
   @slots[frame.part].depth = none
+  _ = @waiting.add(frame.priority)
   @check_again(frame.part)
 
   for (part, spot) in frame.strikes {
