@@ -173,7 +173,7 @@ fn Closest.place_merger(edit self, plot: Plot, edit choices: Choices, edit steps
 
     if choice.placement != @chosen[part].placement { @unchecked.push(part) }
     @chosen[part] = choice
-    @board[part] = choice.placement
+    @board.put(part, choice.placement)
   }
 
   proof if was_right {

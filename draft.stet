@@ -6,7 +6,7 @@ import random
 import ./choices { Choice, Choices, are_choices, is_choice }
 import ./demands { places_are_in_cast_order }
 import ./distance { distance_from_sketch, has_shape_of }
-import ./plot { Board, PartId, Plot, distance_of, distance_over, parts_add_up }
+import ./plot { PartId, Plot, distance_of, distance_over, parts_add_up }
 import ./rules { places_everyone }
 import ./scene { Placement }
 import ./search { Search, SearchTime, has_no_repeats }
@@ -65,8 +65,6 @@ fn Draft.placements_in(self, plot: Plot, moment: Size) -> List<Placement> {
 
   plot.parts_in(moment).map(part => @chosen[part].placement)
 }
-
-fn Draft.board(self) -> Board { @chosen.map(choice => some(choice.placement)) }
 
 pub fn Draft.adopt(edit self, solution: Map<PartId, Choice>) {
   claim @chosen.size == old @chosen.size
@@ -130,7 +128,8 @@ fn Draft.restage(edit self, plot: Plot, edit choices: Choices, parts: [PartId]) 
   claim (result is :out_of_time) == (SearchTime.has_time_left returned false)
   claim if was_right { @is_for(plot) and choices.are_for(plot) }
 
-  var search = Search.around(plot, @board(), parts)
+  board = plot.board_for(parts, part => @chosen[part].placement)
+  var search = Search.around(plot, board, parts)
   loop {
     invariant if was_right {
       @is_for(plot) and choices.are_for(plot) and search.is_right(plot)

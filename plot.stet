@@ -29,8 +29,13 @@ pub data Part {
   later: PartId?,
 }
 
-// Where each part stands, or none if it hasn't been placed.
-pub type Board = List<Placement?>
+// Where each part stands, or none if it hasn't been placed. It may have just some of the scene's
+// moments, whose parts begin at `start`.
+pub data Board { start: PartId = 0, places: List<Placement?> }
+
+pub fn Board.at(self, part: PartId) -> Placement? { @places[part - @start] }
+
+pub fn Board.put(edit self, part: PartId, place: Placement?) { @places[part - @start] = place }
 
 type Watcher = seat(Size) | part(PartId)
 data Sightline { signer: PartId, watcher: Watcher }
@@ -80,13 +85,15 @@ pub fn Plot.all_parts(self) -> List<PartId> { List.filled_by(@parts.size, part =
 
 // Each part that has been placed has its own actor.
 pub spec fn Plot.fits(self, board: Board) -> Bool {
-  board.size == @parts.size and every id, part in @parts {
-    board[id] is not some(placed) or placed.actor == part.role.sketch.actor
+  board.start + board.places.size <= @parts.size and every i, place in board.places {
+    place is not some(placed) or placed.actor == @parts[board.start + i].role.sketch.actor
   }
 }
 
 pub spec fn Plot.is_sketch(self, board: Board) -> Bool {
-  board.size == @parts.size and every id, part in @parts { board[id] == part.role.sketch }
+  board.start == 0
+    and board.places.size == @parts.size
+    and every id, part in @parts { board.places[id] == part.role.sketch }
 }
 
 // Where a staging has a part.
@@ -109,9 +116,19 @@ pub spec fn distance_over(plot: Plot, staging: [List<Placement>], parts: [PartId
   parts.sum(part => distance_of(plot, part, plot.place_in(staging, part)))
 }
 
-pub fn Plot.empty_board(self) -> Board { @parts.map(_ => none) }
+// Returns a board for a search of these parts. It has their moments and one on either side, so a
+// small search of a long scene stays small.
+pub fn Plot.board_for(self, parts: [PartId], place_of_part: fn(PartId) -> Placement?) -> Board {
+  moments = parts.map(part => @parts[part].moment)
+  (some(first), some(last)) = (moments.min(), moments.max()) else return Board { places: [] }
+  start = @moments[max(first - 1, 0)].start
+  end = @moments[min(last + 1, @moments.size - 1)].end
+  Board { start, places: List.filled_by(end - start, at => place_of_part(start + at)) }
+}
 
-pub fn Plot.sketched_board(self) -> Board { @parts.map(part => some(part.role.sketch)) }
+pub fn Plot.sketched_board(self) -> Board {
+  Board { places: @parts.map(part => some(part.role.sketch)) }
+}
 
 // Returns every obstacle on the board, moment by moment.
 pub fn Plot.obstacles(self, board: Board) -> List<Obstacle> {
@@ -216,7 +233,7 @@ fn Plot.shared_mark(self, board: Board, first: PartId, second: PartId) -> Obstac
     part_is_sketched(self, second)
   }
 
-  (a, b) = (try board[first], try board[second])
+  (a, b) = (try board.at(first), try board.at(second))
   if a.mark != b.mark { return none }
   :shared_mark(SharedMark {
     moment: @parts[first].moment,
@@ -241,7 +258,7 @@ fn Plot.long_walk(self, board: Board, part: PartId) -> Obstacle? {
     if @parts[part].earlier is some(earlier) { part_is_sketched(self, earlier) }
   }
 
-  (from, to) = (try board[try @parts[part].earlier], try board[part])
+  (from, to) = (try board.at(try @parts[part].earlier), try board.at(part))
   if from.mark == to.mark { return none }
 
   moment = @parts[part].moment
@@ -264,10 +281,10 @@ fn Plot.lost_line(self, board: Board, moment: Size, sightline: Sightline) -> Obs
     moment_is_sketched(self, moment)
   }
 
-  signer = try board[sightline.signer]
+  signer = try board.at(sightline.signer)
   viewer: Viewer = match sightline.watcher {
     :seat(seat) => :seat(seat)
-    :part(watcher) => :actor(try board[watcher])
+    :part(watcher) => :actor(try board.at(watcher))
   }
 
   bystanders = @bystanders(board, moment, sightline)
@@ -301,7 +318,7 @@ fn Plot.bystanders(self, board: Board, moment: Size, sightline: Sightline) -> Li
 
     proof if @has_sightline(moment, sightline) { one_more_bystander(self, moment, sightline, part) }
     if part == sightline.signer or sightline.watcher == :part(part) { continue }
-    if board[part] is some(other) {
+    if board.at(part) is some(other) {
       proof actors_differ(self, moment)
       bystanders.push(Bystander { actor: other.actor, mark: other.mark })
     }

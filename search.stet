@@ -114,7 +114,7 @@ pub fn Search.new(plot: Plot, parts: [PartId]) -> Search {
   claim result.is_right(plot) and result.goal().is_free and result.goal().limit is none
   claim if has_no_repeats(parts) { result.goal().parts == parts }
 
-  Search { ..Search.around(plot, plot.empty_board(), parts), has_fixed_parts: false }
+  Search { ..Search.around(plot, plot.board_for(parts, _ => none), parts), has_fixed_parts: false }
 }
 
 // Begins a search for these parts, among others that stay where the board has them. Those mustn't
@@ -126,7 +126,7 @@ pub fn Search.around(plot: Plot, take board: Board, parts: [PartId]) -> Search {
     and every _, slot in result.slots { slot.is_fresh() }
   claim if has_no_repeats(parts) { result.goal().parts == parts }
 
-  for part in parts { board[part] = none }
+  for part in parts { board.put(part, none) }
   Search {
     board,
     has_fixed_parts: true,
@@ -241,7 +241,7 @@ fn Search.place(edit self, plot: Plot, part: PartId, placement: Placement) {
   claim @believes_as(old self)
   claim if plot.fits(old @board) and is_open(plot, part, placement) { plot.fits(@board) }
 
-  @board[part] = placement
+  @board.put(part, placement)
   @slots[part].depth = @frames.size
   priority = priority_of(plot, part, @slots[part].dead_ends)
   _ = @waiting.remove(priority)
@@ -270,9 +270,9 @@ fn Search.check_candidate(edit self, plot: Plot, edit choices: Choices, part: Pa
     return @why_stuck(plot, part)
   }
 
-  @board[part] = choice.placement
+  @board.put(part, choice.placement)
   obstacle = plot.obstacle_at(@board, part)
-  @board[part] = none
+  @board.put(part, none)
 
   if obstacle is some(found) {
     reason = Reason.of(plot, found)
@@ -471,7 +471,7 @@ fn Search.take_back(edit self) {
   claim @follows_from(old self)
 
   frame = @frames.pop() else panic("something is placed")
-  @board[frame.part] = none
+  @board.put(frame.part, none)
   @slots[frame.part].depth = none
   _ = @waiting.add(frame.priority)
   @check_again(frame.part)
