@@ -7,7 +7,7 @@ import ./dice { Dice, random_scene }
 import ./model { StageModel }
 import ./plain
 import ./rules { is_sound }
-import ./scene { BadScene, Placement, Scene }
+import ./scene { Actor, BadScene, Mark, Placement, Scene }
 import ./staging { explain, stage }
 import ./studio { StepLimit }
 
@@ -182,18 +182,24 @@ fn expect_real(scene: Scene, obstacle: Obstacle) {
   match obstacle {
     :shared_mark(shared) => {
       expect shared.first != shared.second
-      expect moment.has_on_stage(shared.first) and moment.has_on_stage(shared.second)
+      expect_may_stand(scene, at, shared.first, shared.mark)
+      expect_may_stand(scene, at, shared.second, shared.mark)
     }
     :long_walk(walk) => {
+      expect_may_stand(scene, at - 1, walk.actor, walk.from)
+      expect_may_stand(scene, at, walk.actor, walk.to)
       expect walk.needed_ms
         == StageModel.walk_time(scene.context, at, walk.actor, walk.from, walk.to)
       expect walk.needed_ms is not some(ms) or ms > moment.walk_ms
     }
     :lost_line(lost) => {
+      expect_may_stand(scene, at, lost.signer.actor, lost.signer.mark)
+      if lost.viewer is :actor(watcher) { expect_may_stand(scene, at, watcher.actor, watcher.mark) }
       expect lost.sight != :clear
       expect StageModel.look(scene.context, at, lost.viewer, lost.signer, lost.blockers)
         == lost.sight
       for blocker in lost.blockers {
+        expect_may_stand(scene, at, blocker.actor, blocker.mark)
         rest = lost.blockers.filter(other => other != blocker)
         expect StageModel.look(scene.context, at, lost.viewer, lost.signer, rest) == :clear
       }
@@ -204,4 +210,12 @@ fn expect_real(scene: Scene, obstacle: Obstacle) {
     :pinned_facing(pin) =>
       expect moment.cast.any(role => role.sketch == pin.sketch and role.is_facing_pinned)
   }
+}
+
+// The actor is on stage then, and the mark is one of the scene's that their pin allows.
+fn expect_may_stand(scene: Scene, at: Size, actor: Actor, mark: Mark) {
+  expect mark < scene.marks.size
+  expect scene.moments[at].cast.any(role => {
+    role.sketch.actor == actor and (role.sketch.mark == mark or not role.is_mark_pinned)
+  })
 }
