@@ -11,6 +11,14 @@ SPEC.md is a brief, so these were decided without the owner.
 - **Must a line stay visible while people walk?** Here lines are signed standing on marks. Nothing
   checks sightlines, or paths that cross, between two moments.
 - **Does a pin hold the facing too?** Here the mark and the facing are pinned separately.
+- **Do scenes where nobody can move matter?** A `walk_ms` that's left out is 0, and the search often
+  runs out of time on those scenes (README.md has an example). It could instead treat such a run of
+  moments as one choice of mark, which is a larger change, or `walk_ms` could be required.
+- **Should a lost line name everyone who's in the way?** Here it names just enough of them to lose
+  it. If Ben and Cy each hide Ana alone, `explain` names one, and the other once that one has moved.
+- **Is a negative position a mistake in the scene?** Here a mark or an actor of -1 throws
+  `std::runtime_error`, whose message names no moment. One that's past the end of its list throws
+  `std::invalid_argument`, which does.
 
 ## Rules that must always hold
 1. No line is lost. In a staging that I'm given, each signer's hands and face can be seen from every

@@ -68,8 +68,8 @@ Save it as example.cpp. It prints `Ana: B2` and `Ben: A1`.
 
 **Your model has two duties.** During a call, the same question has to get the same answer. And adding
 a bystander must never clear a view, since the search asks about stages that are partly filled. If a
-model breaks the second, `Impossible` and `is_closest` can be wrong, though a staging is still checked
-with everyone in place.
+model breaks the second, the call may throw, or `Impossible` and `is_closest` may be wrong. A staging
+is still checked with everyone in place.
 
 ## How long it takes
 These are careless random sketches, with the sample model, on one core.
@@ -82,8 +82,12 @@ These are careless random sketches, with the sample model, on one core.
 | 20 actors, 112 marks, 300 moments | 2 s | not within 20 s |
 
 A search that can't be sure of the closest staging uses all of its time to improve the one that it has.
-Where walks are short, 30 s gave stagings up to about a tenth closer than 2 s did. Where most actors have no
-time for even one step, a scene may stay undecided after 10 s.
+Where walks are short, 30 s gave stagings up to about a tenth closer than 2 s did.
+
+**Set each moment's `walk_ms`.** It's 0 unless you do, and the search is weak where actors have no time
+for even one step. A scene of 3 actors, 35 marks and 40 such moments was undecided after 20 s, though it
+has a staging. It's also slow to see that there are too few good marks to go round: 10 signers with 9
+visible marks were undecided after 5 s.
 
 ## What's proved, and what's tested
 All of this is by your model's answers, which are trusted, and is about calls that return.
@@ -97,7 +101,7 @@ place. It's proved that this check is never skipped, and that it passes just if:
 - each walk fits the time that's allowed
 
 If the check failed, the call would throw. So would a search that blamed one actor for standing in two
-places at once, which is checked whenever it joins two reasons.
+places at once, which is checked whenever it joins two reasons, or that saw the model clear a view.
 
 **Proved.**
 - A scene is refused just if it makes no sense, and the mistake that's reported is one that it makes.
@@ -120,11 +124,16 @@ another order. The library doesn't check that.
   Its verdict and cost are compared with a solver that tries everything, on over 20,000 small scenes.
 - That a sketch which works comes back as it is, and that a search which is cut short improves its
   staging.
+- That `OutOfTime` has obstacles once the search has met a dead end.
+- That the model is only asked about the scene's seats and marks, and about actors who are on stage.
+  And that an obstacle's example uses marks that exist, and that the pins allow.
 - That it takes all of a lost line's blockers to lose it, and that `explain` lists each obstacle once,
   moment by moment.
 - The wording of obstacles and mistakes.
 - The C++ layer: the values that cross it, and its clock. Long scenes are timed by steps of the
-  search and not by the clock, so no test holds the library to the times above.
+  search and not by the clock, so no test holds the library to the times above. One does check that
+  an easy scene takes time in proportion to its moments, seats and marks.
+- The sample model's walking times. Its sightlines are a rough guide, and aren't tested by themselves.
 
 ## Where things are
 | File | What it has |
