@@ -1,24 +1,7 @@
 # Notes
 
 ## Open questions
-SPEC.md is a brief, so these were decided without the owner.
-- **What does "close to the sketch" mean?** Here it's the time that each actor would need to walk
-  from the sketched mark to the staged one, plus a price for each eighth of a turn, added up over
-  the scene. Every actor and moment weighs the same.
-- **Does a bystander's facing change what they hide?** Here it doesn't: the model is told only their
-  mark, and should answer for their widest outline. That spares the search eight tries at each mark,
-  but it won't find a staging that works only because someone stands sideways.
-- **Must a line stay visible while people walk?** Here lines are signed standing on marks. Nothing
-  checks sightlines, or paths that cross, between two moments.
-- **Does a pin hold the facing too?** Here the mark and the facing are pinned separately.
-- **Do scenes where nobody can move matter?** A `walk_ms` that's left out is 0, and the search often
-  runs out of time on those scenes (README.md has an example). It could instead treat such a run of
-  moments as one choice of mark, which is a larger change, or `walk_ms` could be required.
-- **Should a lost line name everyone who's in the way?** Here it names just enough of them to lose
-  it. If Ben and Cy each hide Ana alone, `explain` names one, and the other once that one has moved.
-- **Is a negative position a mistake in the scene?** Here a mark or an actor of -1 throws
-  `std::runtime_error`, whose message names no moment. One that's past the end of its list throws
-  `std::invalid_argument`, which does.
+None.
 
 ## Rules that must always hold
 1. No line is lost. In a staging that I'm given, each signer's hands and face can be seen from every
@@ -31,8 +14,19 @@ SPEC.md is a brief, so these were decided without the owner.
    are real, and enough to rule it out.
 7. If I'm told that a staging is the closest to my sketch, none is closer. A sketch that works comes
    back as it is.
+8. If everyone whom `explain` names for a lost line left the stage, that viewer would see it, unless
+   it's lost on an empty stage.
+9. A scene with a number that means nothing is refused, and never staged.
 
 ## Other rules
+- Distance from the sketch is the time that each actor would need to walk from the sketched mark to
+  the staged one, plus a price for each eighth of a turn, added up over the scene. Every actor and
+  moment weighs the same.
+- The model isn't told a bystander's facing, and should answer for their widest outline. So no
+  staging is found that works only because someone stands sideways.
+- Lines are signed standing on marks. Nothing checks sightlines, or paths that cross, during walks.
+- A mark and a facing are pinned separately.
+- The model's duties aren't checked.
 - Walks are only timed between two moments in a row that both have the actor. Someone who has been
   off stage may come back on any mark, so pin them to make an entrance.
 - Staying on a mark takes no time, and nor does turning. A walk may take all of its `walk_ms`.
