@@ -111,7 +111,36 @@ void a_crowded_moment_is_named() {
 void a_bad_scene_throws() {
   CHECK(message_of<std::invalid_argument>(scene_of({{.cast = {{{1, 4}}}}}), Aisle()) ==
         "moments[0]: actor 1 is sketched on a mark that the scene doesn't have");
-  CHECK(message_of<std::runtime_error>(scene_of({{.cast = {{{1, -1}}}}}), Aisle()) != "nothing was thrown");
+}
+
+// Returns what both calls say of a good scene whose second moment has been spoiled.
+std::string refusal_of(auto spoil) {
+  Moment good = {.cast = {{{0, 0}}, {{1, 1, Facing::left}}}, .lines = {{0, {1}}}};
+  Scene scene = scene_of({good, good});
+  spoil(scene.moments[1]);
+
+  std::string message = message_of<std::invalid_argument>(scene, Aisle());
+  try {
+    explain(scene, Aisle());
+  } catch (const std::invalid_argument &error) {
+    CHECK(error.what() == message);
+    return message;
+  }
+  return "nothing was thrown";
+}
+
+void a_bad_number_is_named() {
+  for (int facing : {256, 8, -1}) {
+    CHECK(refusal_of([&](Moment &moment) { moment.cast[1].sketch.facing = Facing(facing); }) ==
+          "moments[1]: actor 1 is sketched with facing " + std::to_string(facing) + ", which isn't one of the eight");
+  }
+  CHECK(refusal_of([](Moment &moment) { moment.cast[1].sketch.mark = -1; }) ==
+        "moments[1]: actor 1 is sketched on mark -1, which the scene doesn't have");
+
+  std::string unknown = "moments[1]: actor -1 isn't one of the scene's actors";
+  CHECK(refusal_of([](Moment &moment) { moment.cast[1].sketch.actor = -1; }) == unknown);
+  CHECK(refusal_of([](Moment &moment) { moment.lines[0].signer = -1; }) == unknown);
+  CHECK(refusal_of([](Moment &moment) { moment.lines[0].cued[0] = -1; }) == unknown);
 }
 
 void a_model_may_throw() {
@@ -147,6 +176,7 @@ int main() {
   the_time_runs_out_while_the_model_thinks();
   a_crowded_moment_is_named();
   a_bad_scene_throws();
+  a_bad_number_is_named();
   a_model_may_throw();
   a_model_that_changes_its_answer_gets_no_staging();
   std::puts("The interface tests passed.");
