@@ -1,4 +1,5 @@
 // Tests that each kind of value, and each way of failing, crosses between C++ and the library.
+#include <limits>
 #include <stdexcept>
 #include <thread>
 
@@ -143,6 +144,52 @@ void a_bad_number_is_named() {
   CHECK(refusal_of([](Moment &moment) { moment.lines[0].cued[0] = -1; }) == unknown);
 }
 
+// Each is near a power of two, where a narrower type would wrap it into a good number.
+template <class Number> std::vector<Number> numbers_outside(Number count) {
+  std::vector<Number> numbers = {count, std::numeric_limits<Number>::min(), std::numeric_limits<Number>::max()};
+  for (int bits = 0; bits < std::numeric_limits<Number>::digits; bits++) {
+    for (Number near : {-1, 0, 1}) {
+      numbers.push_back((Number(1) << bits) + near);
+      numbers.push_back(-(Number(1) << bits) + near);
+    }
+  }
+  std::erase_if(numbers, [&](Number number) { return 0 <= number && number < count; });
+  return numbers;
+}
+
+void every_number_that_means_nothing_is_refused() {
+  auto names = [](const std::string &message, std::int64_t number) {
+    return message.starts_with("moments[1]: ") && message.find(" " + std::to_string(number)) != std::string::npos;
+  };
+
+  for (Actor actor : numbers_outside<Actor>(2)) {
+    CHECK(names(refusal_of([&](Moment &moment) { moment.cast[0].sketch.actor = actor; }), actor));
+    CHECK(names(refusal_of([&](Moment &moment) { moment.lines[0].signer = actor; }), actor));
+    CHECK(names(refusal_of([&](Moment &moment) { moment.lines[0].cued.push_back(actor); }), actor));
+  }
+  for (int facing : numbers_outside(8)) {
+    CHECK(names(refusal_of([&](Moment &moment) { moment.cast[0].sketch.facing = Facing(facing); }), facing));
+  }
+  for (Mark mark : numbers_outside<Mark>(4)) {
+    std::string message = refusal_of([&](Moment &moment) { moment.cast[0].sketch.mark = mark; });
+    bool is_past_the_end = 0 <= mark && mark <= Mark(1) << 56;
+    CHECK(is_past_the_end ? message == "moments[1]: actor 0 is sketched on a mark that the scene doesn't have" : names(message, mark));
+  }
+}
+
+void a_sight_that_means_nothing_stops_the_call() {
+  struct Garbled : Aisle {
+    int sight;
+    Sight look(std::int64_t, const Viewer &, const Placement &, std::span<const Bystander>) const override {
+      return Sight(sight);
+    }
+  } model;
+  for (int sight : numbers_outside(6)) {
+    model.sight = sight;
+    CHECK(message_of<std::runtime_error>(scene_of({{.cast = {{{0, 0}}}, .lines = {{0}}}}), model) != "nothing was thrown");
+  }
+}
+
 void a_model_may_throw() {
   struct Unloaded : Aisle {
     Sight look(std::int64_t, const Viewer &, const Placement &, std::span<const Bystander>) const override {
@@ -177,6 +224,8 @@ int main() {
   a_crowded_moment_is_named();
   a_bad_scene_throws();
   a_bad_number_is_named();
+  every_number_that_means_nothing_is_refused();
+  a_sight_that_means_nothing_stops_the_call();
   a_model_may_throw();
   a_model_that_changes_its_answer_gets_no_staging();
   std::puts("The interface tests passed.");
