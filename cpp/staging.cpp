@@ -2,6 +2,7 @@
 #include "staging.hpp"
 
 #include <stdexcept>
+#include <utility>
 
 #include "staging.h"
 
@@ -36,6 +37,31 @@ std::vector<Bystander> from_c(const staging_Bystander *data, size_t size) {
   return bystanders;
 }
 
+// Refuses a number that the C interface can't carry. The library finds a scene's other mistakes.
+void check_numbers(const Moment &moment, size_t at) {
+  using std::to_string;
+  auto is_position = [](std::int64_t number) { return 0 <= number && number <= std::int64_t(1) << 56; };
+  auto refuse = [&](Actor actor, const std::string &what) {
+    throw std::invalid_argument("moments[" + to_string(at) + "]: actor " + to_string(actor) + " " + what);
+  };
+  auto check_actor = [&](Actor actor) {
+    if (!is_position(actor)) refuse(actor, "isn't one of the scene's actors");
+  };
+
+  for (const Role &role : moment.cast) {
+    auto [actor, mark, facing] = role.sketch;
+    check_actor(actor);
+    if (!is_position(mark)) refuse(actor, "is sketched on mark " + to_string(mark) + ", which the scene doesn't have");
+    if (facing < Facing::downstage || facing > Facing::down_right) {
+      refuse(actor, "is sketched with facing " + to_string(int(facing)) + ", which isn't one of the eight");
+    }
+  }
+  for (const Line &line : moment.lines) {
+    check_actor(line.signer);
+    for (Actor actor : line.cued) check_actor(actor);
+  }
+}
+
 // One use of the library. The scene's context points here, and all that the library returns lives
 // in `heap`, which is freed at once however the use ends.
 class Call {
@@ -49,6 +75,8 @@ public:
   Call(const Scene &from, const StageModel &model, std::chrono::milliseconds time_limit)
       : model(model), time_limit(time_limit) {
     for (const Moment &moment : from.moments) {
+      check_numbers(moment, moments.size());
+
       auto &cast = casts.emplace_back();
       for (const Role &role : moment.cast) {
         staging_Placement sketch = {role.sketch.actor, role.sketch.mark, staging_Facing(role.sketch.facing)};
@@ -180,7 +208,10 @@ staging_Sight staging_StageModel_look(uint64_t context, int64_t moment, const st
                                       const staging_Placement *signer, staging_BystanderSlice bystanders) {
   using namespace staging;
   auto others = from_c(bystanders.data, bystanders.size);
-  return staging_Sight(Call::of(context).model.look(moment, from_c(*viewer), from_c(*signer), others));
+  Sight sight = Call::of(context).model.look(moment, from_c(*viewer), from_c(*signer), others);
+
+  // The library stops at a byte that's no Sight, so a larger number mustn't wrap round to one.
+  return std::in_range<staging_Sight>(int(sight)) ? staging_Sight(sight) : UINT8_MAX;
 }
 
 staging_U32OrNone staging_StageModel_walk_time(uint64_t context, int64_t moment, int64_t actor, int64_t from,

@@ -107,8 +107,8 @@ struct OutOfTime { std::vector<Obstacle> obstacles; };
 using Outcome = std::variant<Staging, Impossible, OutOfTime>;
 
 // Both functions throw std::invalid_argument if the scene makes no sense, and std::runtime_error if
-// the library had to stop, as it does at a negative position, a name that isn't UTF-8 or a model
-// that contradicts itself. They keep no state, so several threads may call them at once.
+// the library had to stop, as it does at a name that isn't UTF-8 or a model that contradicts itself.
+// They keep no state, so several threads may call them at once.
 
 // Looks for a staging that's close to the scene's sketch.
 Outcome stage(const Scene &scene, const StageModel &model, std::chrono::milliseconds time_limit);
