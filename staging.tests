@@ -21,6 +21,14 @@ test "a blocked seat is explained by the blocker alone, and once" {
     == ["Moment 1: seat B can't see the hands of Ana (on B3), because of Cy (on B2)."]
 }
 
+test "each actor who hides a signer is named" {
+  cast = [free(ana, 7), free(ben, 4), free(cy, 1)]
+  expect explained([SceneMoment { cast, lines: [Line { signer: ana }] }]) == [
+    "Moment 1: seat B can't see the hands of Ana (on B3), because of Ben (on B2).",
+    "Moment 1: seat B can't see the hands of Ana (on B3), because of Cy (on B1).",
+  ]
+}
+
 test "a cue that's missed on an empty stage blames no bystander" {
   cast = [free(ana, 7), free(ben, 2), free(cy, 8)]
   expect explained([SceneMoment { cast, lines: [Line { signer: ana, cued: [ben] }] }])

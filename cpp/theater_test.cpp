@@ -30,10 +30,30 @@ void each_walk_takes_the_time_that_covers_its_distance() {
   }
 }
 
+void each_actor_in_the_way_is_named() {
+  Theater theater;
+  theater.seats = {{0, -4, 1}};
+  theater.actors.assign(4, {1.75, 1.2});
+  constexpr Mark a1 = 0, d1 = 3, d2 = 10, d3 = 17;
+  Scene scene = {.actors = {"Ana", "Ben", "Cy", "Dee"},
+                 .marks = theater.tape_grid(7, 5, 1.2),
+                 .seats = {"the seat"},
+                 .moments = {{.cast = {{{0, d3}}, {{1, d2}}, {{2, d1}}, {{3, a1}}}, .lines = {{0}}}}};
+  auto obstacles = explain(scene, theater);
+  CHECK(obstacles.size() == 2);
+  CHECK(obstacles[0].text == "Moment 1: the seat can't see the hands of Ana (on D3), because of Ben (on D2).");
+  CHECK(obstacles[1].text == "Moment 1: the seat can't see the hands of Ana (on D3), because of Cy (on D1).");
+
+  scene.moments[0].cast[0].sketch.facing = Facing::upstage;
+  obstacles = explain(scene, theater);
+  CHECK(obstacles.size() == 1 && obstacles[0].text == "Moment 1: Ana (on D3) is turned away from the seat.");
+}
+
 }  // namespace
 
 int main() {
   each_walk_takes_the_time_that_covers_its_distance();
   an_actor_who_cannot_move_is_not_sent_across_the_stage();
+  each_actor_in_the_way_is_named();
   std::puts("The sample model's tests passed.");
 }
