@@ -192,6 +192,46 @@ pub spec fn explains_sketch(scene: Scene, obstacles: [Obstacle]) -> Bool {
     and every at in 0..scene.moments.size { covers_moment(scene, obstacles, at) }
 }
 
+// Each lost line would be seen if all who are blamed for it left the stage, unless it's lost on an
+// empty one.
+pub spec fn name_all_in_the_way(scene: Scene, obstacles: [Obstacle]) -> Bool {
+  every obstacle in obstacles {
+    obstacle is not :lost_line(lost)
+      or lost.blockers.is_empty()
+      or is_seen_without_blamed(scene, obstacles, lost)
+  }
+}
+
+// Whoever else of the sketch stays on stage.
+pub spec fn is_seen_without_blamed(scene: Scene, obstacles: [Obstacle], lost: LostLine) -> Bool {
+  opaque
+
+  every staying: List<Bystander> {
+    if has_nobody_twice(staying) and every one in staying {
+      sketched_others(scene, lost).has(one) and not blame(obstacles, lost, one)
+    } {
+      StageModel.look(scene.context, lost.moment, lost.viewer, lost.signer, staying) == :clear
+    }
+  }
+}
+
+// Those who might be in the way of this line, where the sketch has them.
+pub spec fn sketched_others(scene: Scene, lost: LostLine) -> [Bystander] {
+  watcher = if lost.viewer is :actor(placed) { placed.actor } else { lost.signer.actor }
+  others(arrangement(sketch_of(scene), lost.moment), lost.signer.actor, watcher)
+}
+
+// An obstacle has this bystander between the same viewer and signer.
+pub spec fn blame(obstacles: [Obstacle], lost: LostLine, one: Bystander) -> Bool {
+  any obstacle in obstacles {
+    obstacle is :lost_line(other) and is_same_view(other, lost) and other.blockers.has(one)
+  }
+}
+
+pub spec fn is_same_view(a: LostLine, b: LostLine) -> Bool {
+  a.moment == b.moment and a.viewer == b.viewer and a.signer == b.signer
+}
+
 pub spec fn are_real(scene: Scene, obstacles: [Obstacle]) -> Bool {
   every obstacle in obstacles { is_real(scene, obstacle) }
 }

@@ -74,6 +74,18 @@ pub fn random_scene(seed: u64) -> Scene {
   Scene { context: seed, actors, marks, seats, moments, turn_cost_ms: u32(rng.below(4) * 150) }
 }
 
+// This is too large for the plain solver, and several groups may hide one signer.
+pub fn random_crowd(seed: u64) -> Scene {
+  var rng = random.new(seed)
+  Scene {
+    context: seed,
+    actors: List.filled_by(9, actor => "actor {actor}"),
+    marks: List.filled_by(9, mark => "mark {mark}"),
+    seats: ["a seat", "another"],
+    moments: List.filled_by(2, _ => random_moment(edit rng, 9, 9)),
+  }
+}
+
 fn random_moment(edit rng: random.Rng, actor_count: Size, mark_count: Size) -> SceneMoment {
   var cast = List<Role>()
   for actor in 0..actor_count {

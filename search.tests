@@ -3,8 +3,8 @@
 import ./first_draft
 import ./closest { Closest }
 import ./draft { Draft }
-import ./dice { Dice, random_scene }
-import ./model { StageModel }
+import ./dice { Dice, random_crowd, random_scene }
+import ./model { Bystander, StageModel }
 import ./plain
 import ./rules { is_sound }
 import ./scene { Actor, BadScene, Mark, Placement, Scene }
@@ -49,6 +49,30 @@ test "each demand that a sketch doesn't meet is explained once, in the scene's o
   unmet = plain.unmet_demands(scene)
   expect Set.of(obstacles.map(obstacle => obstacle.demand())) == unmet
   expect obstacles.size == unmet.size and obstacles.map(obstacle => obstacle.moment()).is_sorted()
+}
+
+test "a lost line is seen once all who are named have left, and nobody is named twice" (seed: u64) {
+  scene = random_crowd(seed)
+  for _, obstacles in explain(scene).group_by(obstacle => obstacle.demand()) {
+    :lost_line(lost) = obstacles[0] else continue
+    var named = Set<Actor>()
+    for obstacle in obstacles {
+      expect_real(scene, obstacle)
+      :lost_line(group) = obstacle else panic("it has the same demand")
+      for blocker in group.blockers { expect named.add(blocker.actor) }
+    }
+
+    staying = scene.moments[lost.moment].cast
+      .map(role => role.sketch)
+      .filter(one => one != lost.signer and lost.viewer != :actor(one) and not named.has(one.actor))
+      .map(one => Bystander { actor: one.actor, mark: one.mark })
+    if StageModel.look(scene.context, lost.moment, lost.viewer, lost.signer, []) is :clear {
+      expect StageModel.look(scene.context, lost.moment, lost.viewer, lost.signer, staying)
+        is :clear
+    } else {
+      expect obstacles.size == 1 and named.is_empty()
+    }
+  }
 }
 
 test "a staging that's given back as the sketch isn't changed" (seed: u64) {

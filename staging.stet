@@ -3,7 +3,7 @@
 import ./choices { Choices }
 import ./closest { Closest, none_is_closer }
 import ./demands {
-  are_real, explains_sketch, never_clears_a_view, nothing_ruled_out_is_sound,
+  are_real, explains_sketch, name_all_in_the_way, never_clears_a_view, nothing_ruled_out_is_sound,
   only_a_sound_sketch_has_no_faults, rule_out, sketch_of,
 }
 import ./distance { distance_from_sketch, has_shape_of, staging_cost }
@@ -139,6 +139,9 @@ export fn explain(scene: Scene) -> List<Obstacle> fails BadScene {
   claim fails == not makes_sense(scene)
   claim if fails bad { is_true_of(scene, bad) }
   claim if succeeds { explains_sketch(scene, result) }
+
+  // A director who moves everyone who's named isn't then told of someone else.
+  claim if succeeds and never_clears_a_view(scene.context) { name_all_in_the_way(scene, result) }
 
   // Nobody is told that a sketch can be played if it breaks a rule, or to mend one that doesn't.
   claim if succeeds {
