@@ -64,7 +64,9 @@ Save it as example.cpp. It prints `Ana: B2` and `Ben: A1`.
 | `Impossible` | No staging exists. Its obstacles name demands that can't all be met, each with an arrangement that ran into it. |
 | `OutOfTime` | Nothing was found in time, and a staging may still exist. Its obstacles are those of a recent dead end, if the search met any. |
 
-`explain(scene, model)` lists all that's wrong with a sketch as it stands, without searching.
+`explain(scene, model)` lists all that's wrong with a sketch as it stands, without searching. A lost
+line gets an obstacle for each actor or group that hides it, until it would be seen with all of them off
+the stage.
 
 **Your model has two duties.** During a call, the same question has to get the same answer. And adding
 a bystander must never clear a view, since the search asks about stages that are partly filled. If a
@@ -118,6 +120,8 @@ another order. The library doesn't check that.
 - `Impossible` is only returned if no staging exists. The demands that its obstacles name are enough
   by themselves to rule the scene out.
 - If `is_closest` is true, no staging that keeps the rules is closer.
+- If everyone whom `explain` names for a lost line left the stage, that viewer would see it. The one
+  exception has no blockers, and is lost on an empty stage.
 
 **Only tested.**
 - That the search ends, and doesn't throw. So it isn't proved to find a staging whenever there is one.
@@ -127,11 +131,13 @@ another order. The library doesn't check that.
 - That `OutOfTime` has obstacles once the search has met a dead end.
 - That the model is only asked about the scene's seats and marks, and about actors who are on stage.
   And that an obstacle's example uses marks that exist, and that the pins allow.
-- That it takes all of a lost line's blockers to lose it, and that `explain` lists each obstacle once,
-  moment by moment.
+- That it takes all of an obstacle's blockers to lose its line, and that `explain` lists each obstacle
+  once, moment by moment. A line's obstacles come one after another, and share no blocker.
 - The wording of obstacles and mistakes.
-- The C++ layer: the values that cross it, and its clock. Long scenes are timed by steps of the
-  search and not by the clock, so no test holds the library to the times above. One does check that
+- That a facing which isn't one of the eight, or an actor or mark that's negative or above 2^56, is
+  refused. The C++ layer does that, before the proved check of the scene.
+- The rest of the C++ layer: the values that cross it, and its clock. Long scenes are timed by steps of
+  the search and not by the clock, so no test holds the library to the times above. One does check that
   an easy scene takes time in proportion to its moments, seats and marks.
 - The sample model's walking times. Its sightlines are a rough guide, and aren't tested by themselves.
 

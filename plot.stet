@@ -3,9 +3,10 @@
 part layout, proofs/plot
 
 import ./demands {
-  are_faults, arrangement, covers, covers_moment, explains_sketch, has_nobody_twice, is_asked,
-  is_clash, is_fault, is_lost, is_real, meets, moment_of, place_of, places_are_in_cast_order,
-  sketch_of, sketch_places_everyone,
+  a_clear_view_names_all, another_group_is_a_fault, blame, is_same_view, joining_keeps_names,
+  name_all_in_the_way, never_clears_a_view, sketched_others, are_faults, arrangement, covers,
+  covers_moment, explains_sketch, has_nobody_twice, is_asked, is_clash, is_fault, is_lost, is_real,
+  meets, moment_of, place_of, places_are_in_cast_order, sketch_of, sketch_places_everyone,
 }
 import ./distance { distance_between, distance_from_sketch, distance_in_moment, has_shape_of }
 import ./model { Bystander, StageModel, Viewer }
@@ -133,6 +134,9 @@ pub fn Plot.sketched_board(self) -> Board {
 // Returns every obstacle on the board, moment by moment.
 pub fn Plot.obstacles(self, board: Board) -> List<Obstacle> {
   claim if @is_sketch(board) { explains_sketch(@scene, result) }
+  claim if @is_sketch(board) and never_clears_a_view(@scene.context) {
+    name_all_in_the_way(@scene, result)
+  }
 
   var found = List<Obstacle>()
   for index in 0..@moments.size {
@@ -140,7 +144,13 @@ pub fn Plot.obstacles(self, board: Board) -> List<Obstacle> {
       are_faults(@scene, found) and every at in 0..index { covers_moment(@scene, found, at) }
     }
 
-    found.append(@obstacles_in(board, index))
+    invariant if @is_sketch(board) and never_clears_a_view(@scene.context) {
+      name_all_in_the_way(@scene, found)
+    }
+
+    more = @obstacles_in(board, index)
+    proof joining_keeps_names(@scene, found, more)
+    found.append(more)
   }
 
   found
@@ -152,6 +162,10 @@ fn Plot.obstacles_in(self, board: Board, index: Size) -> List<Obstacle> {
     are_faults(@scene, result) and covers_moment(@scene, result, index)
   }
 
+  claim if @is_sketch(board) and never_clears_a_view(@scene.context) {
+    name_all_in_the_way(@scene, result)
+  }
+
   moment = @moments[index]
   var found = List<Obstacle>()
   for part in moment.start..moment.end {
@@ -160,8 +174,11 @@ fn Plot.obstacles_in(self, board: Board, index: Size) -> List<Obstacle> {
         and every done in moment.start..part { @covers_part(found, done, done) }
     }
 
+    invariant every obstacle in found { obstacle is not :lost_line(_) }
+
     if @long_walk(board, part) is some(walk) { found.push(walk) }
     for other in moment.start..part {
+      invariant every obstacle in found { obstacle is not :lost_line(_) }
       invariant if @is_sketch(board) {
         are_faults(@scene, found)
           and @covers_part(found, part, other)
@@ -181,11 +198,58 @@ fn Plot.obstacles_in(self, board: Board, index: Size) -> List<Obstacle> {
         }
     }
 
-    if @lost_line(board, index, sightline) is some(lost) { found.push(lost) }
+    invariant if @is_sketch(board) and never_clears_a_view(@scene.context) {
+      name_all_in_the_way(@scene, found)
+    }
+
+    some(:lost_line(lost)) = @lost_line(board, index, sightline) else continue
+    proof moment_is_sketched(self, index)
+    groups = @each_group(lost, @bystanders(board, index, sightline))
+    proof joining_keeps_names(@scene, found, groups)
+    found.append(groups)
   }
 
   proof if @is_sketch(board) { moment_is_covered(self, found, index) }
   found
+}
+
+// Returns a lost line, and then another for each further group that hides it. Each group leaves the
+// stage before the next is looked for.
+fn Plot.each_group(self, first: LostLine, take staying: List<Bystander>) -> List<Obstacle> {
+  spec is_ready = is_fault(@scene, :lost_line(first))
+    and old staying == sketched_others(@scene, first)
+    and has_nobody_twice(old staying)
+  claim result.has(:lost_line(first))
+  claim if is_ready { are_faults(@scene, result) }
+  claim if is_ready and never_clears_a_view(@scene.context) { name_all_in_the_way(@scene, result) }
+
+  var groups: List<Obstacle> = [:lost_line(first)], blockers = first.blockers
+  if blockers.is_empty() { return groups }
+
+  loop {
+    invariant groups.has(:lost_line(first))
+    invariant every group in groups { group is :lost_line(lost) and is_same_view(lost, first) }
+    invariant every one in blockers { blame(groups, first, one) }
+    invariant every one in old staying { staying.has(one) or blame(groups, first, one) }
+    invariant every one in staying { (old staying).has(one) }
+    invariant if is_ready { are_faults(@scene, groups) and has_nobody_twice(staying) }
+
+    staying.retain(one => not blockers.has(one))
+    sight = StageModel.look(@scene.context, first.moment, first.viewer, first.signer, staying)
+    if sight is :clear { break }
+
+    next = @narrow_blockers(LostLine { ..first, sight, blockers: staying })
+    if next.blockers.is_empty() { panic("the stage model changed an answer") }
+    proof if is_ready { another_group_is_a_fault(@scene, first, next) }
+    blockers = next.blockers
+    groups.push(:lost_line(next))
+  }
+
+  proof if is_ready and never_clears_a_view(@scene.context) {
+    a_clear_view_names_all(@scene, groups, first, staying)
+  }
+
+  groups
 }
 
 // Returns an obstacle that a part has just brought to a board that had none.
@@ -274,6 +338,13 @@ fn Plot.lost_line(self, board: Board, moment: Size, sightline: Sightline) -> Obs
 
   claim if @is_sketch(board) and @has_sightline(moment, sightline) {
     is_verdict(@scene, @demand_of(moment, sightline), result)
+  }
+
+  claim result is none or result is some(:lost_line(_))
+  claim if @is_sketch(board)
+      and @has_sightline(moment, sightline)
+      and result is some(:lost_line(lost)) {
+    sketched_others(@scene, lost) == @sketched_bystanders(moment, sightline, @moments[moment].end)
   }
 
   proof if @has_sightline(moment, sightline) {

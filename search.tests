@@ -44,11 +44,15 @@ test "a sketch is explained by real obstacles, and by none just if it's sound" (
 }
 
 test "each demand that a sketch doesn't meet is explained once, in the scene's order" (seed: u64) {
-  scene = random_scene(seed)
+  scene = each(random_scene(seed), random_crowd(seed))
   obstacles = explain(scene)
   unmet = plain.unmet_demands(scene)
   expect Set.of(obstacles.map(obstacle => obstacle.demand())) == unmet
-  expect obstacles.size == unmet.size and obstacles.map(obstacle => obstacle.moment()).is_sorted()
+  expect obstacles.map(obstacle => obstacle.moment()).is_sorted()
+
+  // Only a lost line may have more than one obstacle, and they come one after another.
+  runs = obstacles.chunks_by(obstacle => obstacle.demand())
+  expect runs.size == unmet.size and runs.all(run => run.size == 1 or run[0] is :lost_line(_))
 }
 
 test "a lost line is seen once all who are named have left, and nobody is named twice" (seed: u64) {

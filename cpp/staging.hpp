@@ -113,7 +113,8 @@ using Outcome = std::variant<Staging, Impossible, OutOfTime>;
 // Looks for a staging that's close to the scene's sketch.
 Outcome stage(const Scene &scene, const StageModel &model, std::chrono::milliseconds time_limit);
 
-// Returns all that's wrong with the sketch as it stands.
+// Returns all that's wrong with the sketch as it stands. A lost line has an obstacle for each actor
+// or group that hides it, one after another, and would be seen with all of those off the stage.
 std::vector<Obstacle> explain(const Scene &scene, const StageModel &model);
 
 }  // namespace staging

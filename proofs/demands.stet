@@ -331,3 +331,57 @@ pub proof fn nothing_ruled_out_is_sound(
     }
   }
 }
+
+pub proof fn another_group_is_a_fault(scene: Scene, first: LostLine, next: LostLine) {
+  require makes_sense(scene), is_fault(scene, :lost_line(first)), is_same_view(next, first)
+  require is_lost(scene, next), has_nobody_twice(next.blockers)
+  require every one in next.blockers { sketched_others(scene, first).has(one) }
+  claim is_fault(scene, :lost_line(next))
+
+  unfold is_fault(scene, :lost_line(first))
+  sketch_places_everyone(scene)
+  places_are_in_cast_order(scene, sketch_of(scene), first.moment)
+  prove are_bystanders(scene, next)
+  prove arises_in(sketch_of(scene), :lost_line(next))
+  unfold is_fault(scene, :lost_line(next))
+}
+
+pub proof fn a_clear_view_names_all(
+  scene: Scene,
+  groups: [Obstacle],
+  first: LostLine,
+  rest: List<Bystander>,
+) {
+  require never_clears_a_view(scene.context)
+  require every group in groups { group is :lost_line(lost) and is_same_view(lost, first) }
+  require every one in sketched_others(scene, first) { rest.has(one) or blame(groups, first, one) }
+  require StageModel.look(scene.context, first.moment, first.viewer, first.signer, rest) == :clear
+  claim name_all_in_the_way(scene, groups)
+
+  unfold never_clears_a_view(scene.context)
+  prove fewer_hide_no_more(scene.context, first.moment, first.viewer, first.signer)
+  prove every group in groups {
+    group is :lost_line(lost) and is_seen_without_blamed(scene, groups, lost)
+  } by {
+    if group is :lost_line(lost) {
+      prove sketched_others(scene, lost) == sketched_others(scene, first)
+      unfold is_seen_without_blamed(scene, groups, lost)
+    }
+  }
+}
+
+pub proof fn joining_keeps_names(scene: Scene, a: [Obstacle], b: [Obstacle]) {
+  claim if name_all_in_the_way(scene, a) and name_all_in_the_way(scene, b) {
+    name_all_in_the_way(scene, a + b)
+  }
+
+  prove every lost: LostLine {
+    if is_seen_without_blamed(scene, a, lost) or is_seen_without_blamed(scene, b, lost) {
+      is_seen_without_blamed(scene, a + b, lost)
+    }
+  } by {
+    unfold is_seen_without_blamed(scene, a, lost)
+    unfold is_seen_without_blamed(scene, b, lost)
+    unfold is_seen_without_blamed(scene, a + b, lost)
+  }
+}
