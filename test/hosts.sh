@@ -7,6 +7,7 @@ make -s -j4
 dist/interface_test
 dist/theater_test
 dist/size_test
+dist/talk_test
 dist/growth_test
 
 dist/rehearse > dist/rehearse.txt

@@ -1,0 +1,80 @@
+// Stages talks in which nobody has time to move, in the sample theater. Time is counted by StepClock.
+#include "check.hpp"
+#include "step_clock.hpp"
+#include "theater.hpp"
+
+using namespace staging;
+
+namespace {
+
+// This is about 10 ms of a real clock.
+constexpr int steps_per_moment = 20'000;
+
+constexpr int columns = 7;
+Mark mark(const std::string &name) { return (name[1] - '1') * columns + (name[0] - 'A'); }
+
+struct Talk { Theater theater; Scene scene; };
+
+// The actors sign one to a moment, round and round, and each cues the next.
+Talk talk_on(const std::vector<Mark> &marks, int length, Milliseconds walk_ms = 0) {
+  Talk talk;
+  auto &[theater, scene] = talk;
+  theater.seats = {{-3.5, -4, 1}, {0, -4, 1}, {3.5, -4, 1}, {-2.5, -9, 2}, {2.5, -9, 2}};
+  theater.actors.assign(marks.size(), {1.75, 1.2});
+  scene.seats.assign(theater.seats.size(), "a seat");
+  scene.actors.assign(marks.size(), "an actor");
+  scene.marks = theater.tape_grid(columns, 5, 1.2);
+
+  Actor count = std::ssize(marks);
+  for (int at = 0; at < length; at++) {
+    Moment moment = {.cast = {}, .lines = {{at % count, {(at + 1) % count}}}, .walk_ms = walk_ms};
+    for (Actor actor = 0; actor < count; actor++) moment.cast.push_back({{actor, marks[actor]}});
+    scene.moments.push_back(moment);
+  }
+  return talk;
+}
+
+// Returns the cost of the closest staging, or nothing if there's none. The time mustn't run out.
+std::optional<std::int64_t> least_cost(const Talk &talk) {
+  auto time_limit = std::chrono::milliseconds(steps_per_moment * talk.scene.moments.size());
+  Outcome outcome = stage(talk.scene, talk.theater, time_limit);
+  if (std::holds_alternative<Impossible>(outcome)) return std::nullopt;
+  CHECK(std::holds_alternative<Staging>(outcome) && std::get<Staging>(outcome).is_closest);
+  return std::get<Staging>(outcome).cost;
+}
+
+void one_step_mends_a_talk() {
+  std::vector marks = {mark("C2"), mark("D2"), mark("E2")};
+  CHECK(least_cost(talk_on(marks, 12, 1000)) == 9'000);
+  CHECK(least_cost(talk_on(marks, 12, 999)) == 17'000);
+  CHECK(least_cost(talk_on(marks, 12)) == 17'000);
+}
+
+void a_late_pin_holds_from_the_start() {
+  Talk talk = talk_on({mark("B2"), mark("C2"), mark("D2"), mark("E2")}, 40);
+  talk.scene.moments.back().cast[3].is_mark_pinned = true;
+  CHECK(least_cost(talk) == 71'560);
+}
+
+void a_talk_may_have_breaks() {
+  Talk talk = talk_on({mark("B2"), mark("C2"), mark("D2"), mark("E2"), mark("F2")}, 40);
+  for (int at : {10, 20, 30}) talk.scene.moments[at].walk_ms = 10'000;
+  CHECK(least_cost(talk) == 60'000);
+}
+
+void a_late_pin_rules_out_a_talk() {
+  Talk talk = talk_on({mark("C2"), mark("D2"), mark("E2")}, 39);
+  for (Moment &moment : talk.scene.moments) moment.lines[0].cued.push_back((moment.lines[0].signer + 2) % 3);
+  talk.scene.moments.back().cast[2] = {{2, mark("A5")}, true};
+  CHECK(!least_cost(talk));
+}
+
+}  // namespace
+
+int main() {
+  one_step_mends_a_talk();
+  a_late_pin_holds_from_the_start();
+  a_talk_may_have_breaks();
+  a_late_pin_rules_out_a_talk();
+  std::puts("The talks were staged.");
+}
