@@ -7,6 +7,9 @@ import ./scene { Actor, Facing, Line, Mark, Milliseconds, Placement, Role, Scene
 
 pub data Dice {}
 
+// If a context has this bit, most actors in most moments have no walk that takes no time.
+const slow_walks: u64 = 1 << 40
+
 pub Dice is StageModel {
   fn look(
     self,
@@ -51,7 +54,12 @@ pub Dice is StageModel {
     to: Mark,
   ) -> Milliseconds? {
     steps = roll(context, [5, moment, actor, from, to], 9)
-    if steps == 8 { none } else { u32(steps * 300) }
+    is_slow = (context & slow_walks) != 0 and roll(context, [6, moment, actor], 6) != 0
+    if steps == 8 {
+      none
+    } else {
+      u32((if is_slow { steps + 1 } else { steps }) * 300)
+    }
   }
 }
 
@@ -72,6 +80,24 @@ pub fn random_scene(seed: u64) -> Scene {
   seats = List.filled_by(rng.below(3), seat => "seat {seat}")
   moments = List.filled_by(1 + rng.below(4), _ => random_moment(edit rng, actors.size, marks.size))
   Scene { context: seed, actors, marks, seats, moments, turn_cost_ms: u32(rng.below(4) * 150) }
+}
+
+// A longer scene, in which most actors have no time for any walk between most moments.
+pub fn random_talk(seed: u64) -> Scene {
+  var scene = random_scene(seed), rng = random.new(seed +% 1)
+  scene.context |= slow_walks
+  for _ in 0..rng.below(4) {
+    scene.moments.push(random_moment(edit rng, scene.actors.size, scene.marks.size))
+  }
+
+  for edit moment in scene.moments {
+    if rng.below(5) != 0 { moment.walk_ms = u32(rng.below(2) * 299) }
+    for edit role in moment.cast {
+      if rng.below(2) == 0 { role.is_mark_pinned = false }
+    }
+  }
+
+  scene
 }
 
 // This is too large for the plain solver, and several groups may hide one signer.

@@ -1,8 +1,9 @@
 // Some slips in the search show in only one scene of many thousands.
 
-import ./dice { Dice, random_scene }
+import ./dice { Dice, random_scene, random_talk }
 import ./model { StageModel }
 import ./plain
+import ./scene { Scene }
 import ./search { SearchTime }
 import ./staging { stage }
 import ./studio { StepLimit }
@@ -12,17 +13,24 @@ with StageModel = Dice {}, SearchTime = StepLimit {}
 test "twenty thousand scenes get the plain solver's verdict" {
   set_time_limit(120s)
   first = each(0..40) * 500
-  for seed in first..first + 500 {
-    scene = random_scene(u64(seed))
-    cost: Int? = match stage(scene) {
-      :staged(staging) => {
-        expect staging.is_closest
-        staging.cost
-      }
-      :impossible(_) => none
-      :out_of_time(_) => panic("there was no time limit")
-    }
+  for seed in first..first + 500 { expect_plain_verdict(random_scene(u64(seed))) }
+}
 
-    expect (seed, cost) == (seed, plain.least_cost(scene, :all))
+test "five thousand talks get the plain solver's verdict" {
+  set_time_limit(120s)
+  first = each(0..20) * 250
+  for seed in first..first + 250 { expect_plain_verdict(random_talk(u64(seed))) }
+}
+
+fn expect_plain_verdict(scene: Scene) {
+  cost: Int? = match stage(scene) {
+    :staged(staging) => {
+      expect staging.is_closest
+      staging.cost
+    }
+    :impossible(_) => none
+    :out_of_time(_) => panic("there was no time limit")
   }
+
+  expect (scene.context, cost) == (scene.context, plain.least_cost(scene, :all))
 }

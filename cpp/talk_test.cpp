@@ -1,4 +1,6 @@
 // Stages talks in which nobody has time to move, in the sample theater. Time is counted by StepClock.
+#include <random>
+
 #include "check.hpp"
 #include "step_clock.hpp"
 #include "theater.hpp"
@@ -69,6 +71,58 @@ void a_late_pin_rules_out_a_talk() {
   CHECK(!least_cost(talk));
 }
 
+// Six moments, in which anyone signs for anyone. The pins, the sketch and the cast may change, and
+// the first and last moment may be a walk away from the rest.
+Talk random_talk(unsigned seed) {
+  std::mt19937 random(seed);
+  auto below = [&](int n) { return int(random() % n); };
+  auto any_mark = [&] { return below(3) * columns + 1 + below(5); };
+
+  std::vector<Mark> marks(3 + below(3));
+  std::ranges::generate(marks, any_mark);
+  Talk talk = talk_on(marks, 6, below(2) * 999);
+  auto &moments = talk.scene.moments;
+
+  if (below(2)) {
+    int actor = below(marks.size()), later = any_mark();
+    for (int at = 1 + below(5); at < 6; at++) moments[at].cast[actor].sketch.mark = later;
+  }
+  if (below(2)) moments[1].walk_ms = moments[5].walk_ms = 3000;
+
+  int entrance = below(2) * below(4), exit = 6 - below(2) * below(4);
+  for (int at = 0; at < 6; at++) {
+    auto &cast = moments[at].cast;
+    if (at < entrance) cast.pop_back();
+    if (at >= exit) cast.erase(cast.begin());
+    for (Role &role : cast) role.is_mark_pinned = below(30) == 0, role.is_facing_pinned = below(30) == 0;
+
+    Line &line = moments[at].lines[0] = {cast[below(cast.size())].sketch.actor};
+    if (Actor cued = cast[below(cast.size())].sketch.actor; cued != line.signer) line.cued = {cued};
+  }
+  return talk;
+}
+
+// Has each moment played several times, with no time to walk between them.
+Talk drawn_out(const Talk &talk, int times) {
+  Talk longer = talk;
+  longer.scene.moments.clear();
+  for (Moment moment : talk.scene.moments) {
+    for (int played = 0; played < times; played++) {
+      longer.scene.moments.push_back(moment);
+      moment.walk_ms = 0;
+    }
+  }
+  return longer;
+}
+
+void length_adds_only_in_proportion() {
+  for (unsigned seed = 0; seed < 60; seed++) {
+    Talk talk = random_talk(seed);
+    auto cost = least_cost(drawn_out(talk, 5));
+    CHECK(least_cost(drawn_out(talk, 50)) == (cost ? std::optional(*cost * 10) : std::nullopt));
+  }
+}
+
 }  // namespace
 
 int main() {
@@ -76,5 +130,6 @@ int main() {
   a_late_pin_holds_from_the_start();
   a_talk_may_have_breaks();
   a_late_pin_rules_out_a_talk();
+  length_adds_only_in_proportion();
   std::puts("The talks were staged.");
 }
