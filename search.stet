@@ -36,6 +36,13 @@ pub port SearchTime {
   has_time_left(context: u64) -> Bool
 }
 
+pub data TimeIsUp {}
+
+// Call this before each step. It fails if there's no time for one.
+pub fn spend_step(plot: Plot) fails TimeIsUp {
+  if not SearchTime.has_time_left(plot.scene.context) { fail TimeIsUp {} }
+}
+
 // The search's knowledge of one part.
 data Slot {
   strikes: Map<Spot, Reason> = Map(),

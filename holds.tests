@@ -1,0 +1,58 @@
+import ./dice { Dice, random_talk }
+import ./obstacle { sentences }
+import ./scene { Role, SceneMoment }
+import ./search { SearchTime, TimeIsUp }
+import ./studio { StepLimit, Studio, ana, ben, free, pinned, studio_scene }
+
+with StageModel = Studio {}, SearchTime = StepLimit {}
+
+test "an actor is held if they were on stage before, and have no time for a step" {
+  plot = Plot(studio_scene([
+    SceneMoment { cast: [free(ana, 0)] },
+    SceneMoment { cast: [free(ben, 1), free(ana, 0)] },
+    SceneMoment { cast: [free(ana, 8)], walk_ms: 999 },
+    SceneMoment { cast: [free(ana, 8)], walk_ms: 1000 },
+  ]))
+
+  holds = Holds.survey(plot)
+  expect plot.all_parts().filter(part => holds.has(part)) == [2, 3]
+  expect plot.all_parts().filter_map(part => holds.after(plot, part)) == [2, 3]
+  expect holds.move_cost(0, 1) == 1000 and holds.move_cost(3, 1) == 3000
+}
+
+fn why_held(earlier: Role, later: Role) -> List<Text> {
+  plot = Plot(studio_scene([SceneMoment { cast: [earlier] }, SceneMoment { cast: [later] }]))
+  sentences(plot.scene, Holds.survey(plot).why(1).map(obstacle => obstacle.value))
+}
+
+test "a hold is explained by a walk that the pins allow, or else by the pins" {
+  expect why_held(pinned(ana, 0), free(ana, 0))
+    == ["Moment 2: Ana needs 1 s to get from A1 to B1, and has 0 s."]
+  expect why_held(free(ana, 2), pinned(ana, 2))
+    == ["Moment 2: Ana needs 1 s to get from B1 to C1, and has 0 s."]
+  expect why_held(pinned(ana, 2), pinned(ana, 2))
+    == ["Moment 1: Ana is pinned to C1.", "Moment 2: Ana is pinned to C1."]
+}
+
+test "one walk that the model has time for is enough, even with a walk_ms of 0" (seed: u64) {
+  with StageModel = Dice {} {
+    plot = Plot(random_talk(seed))
+    (scene, holds) = (plot.scene, Holds.survey(plot))
+    marks = List.filled_by(scene.marks.size, mark => mark)
+    for id, part in plot.parts {
+      has_a_walk = marks.any(from => marks.any(to => {
+        ms = StageModel.walk_time(scene.context, part.moment, part.role.sketch.actor, from, to)
+        from != to and ms is some(needed) and needed <= scene.moments[part.moment].walk_ms
+      }))
+
+      expect holds.has(id) == (part.earlier is not none and not has_a_walk)
+    }
+  }
+}
+
+test "a survey stops when the time is up" {
+  SearchTime.steps_left = 5
+  plot = Plot(studio_scene(List.filled(2, SceneMoment { cast: [free(ana, 0)] })))
+  expect Holds.survey(plot) fails TimeIsUp {}
+  expect SearchTime.steps_left == -1
+}
