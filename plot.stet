@@ -13,7 +13,8 @@ import ./model { Bystander, StageModel, Viewer }
 import ./obstacle { Demand, LongWalk, LostLine, Obstacle, SharedMark }
 import ./rules { others, places_everyone }
 import ./scene {
-  Actor, Line, Placement, Role, Scene, SceneMoment, is_cast, makes_sense, moment_makes_sense,
+  Actor, Facing, Line, Placement, Role, Scene, SceneMoment, is_cast, makes_sense,
+  moment_makes_sense,
 }
 
 // A position in Plot.parts.
@@ -37,6 +38,12 @@ pub data Board { start: PartId = 0, places: List<Placement?> }
 pub fn Board.at(self, part: PartId) -> Placement? { @places[part - @start] }
 
 pub fn Board.put(edit self, part: PartId, place: Placement?) { @places[part - @start] = place }
+
+// Turns a part that has been placed.
+pub fn Board.face(edit self, part: PartId, facing: Facing) {
+  edit placed = @places[part - @start] else panic("the part has been placed")
+  placed.facing = facing
+}
 
 type Watcher = seat(Size) | part(PartId)
 data Sightline { signer: PartId, watcher: Watcher }
@@ -258,8 +265,16 @@ pub fn Plot.obstacle_at(self, board: Board, part: PartId) -> Obstacle? {
     is_real(@scene, obstacle) and is_clash(obstacle)
   }
 
-  index = @parts[part].moment
-  moment = @moments[index]
+  @clash_of_marks(board, part) else @lost_line_where(board, @parts[part].moment, (_, _) => true)
+}
+
+// Returns a part's shared mark or long walk, if it has one.
+pub fn Plot.clash_of_marks(self, board: Board, part: PartId) -> Obstacle? {
+  claim if @fits(board) and result is some(obstacle) {
+    is_real(@scene, obstacle) and is_clash(obstacle)
+  }
+
+  moment = @moments[@parts[part].moment]
   for other in moment.start..moment.end {
     if other != part and @shared_mark(board, min(part, other), max(part, other)) is some(shared) {
       return shared
@@ -267,10 +282,25 @@ pub fn Plot.obstacle_at(self, board: Board, part: PartId) -> Obstacle? {
   }
 
   if @long_walk(board, part) is some(walk) { return walk }
-  if @parts[part].later is some(later) and @long_walk(board, later) is some(walk) { return walk }
+  @long_walk(board, try @parts[part].later)
+}
 
-  for sightline in moment.sightlines {
-    if @lost_line(board, index, sightline) is some(lost) { return lost }
+// Returns a lost line whose two ends pass a test. A line to a seat has its signer at both.
+pub fn Plot.lost_line_where(
+  self,
+  board: Board,
+  moment: Size,
+  is_due: pure fn(PartId, PartId) -> Bool,
+) -> Obstacle? {
+  claim if @fits(board) and result is some(obstacle) {
+    is_real(@scene, obstacle) and is_clash(obstacle)
+  }
+
+  for sightline in @moments[moment].sightlines {
+    watcher = if sightline.watcher is :part(part) { part } else { sightline.signer }
+    if is_due(sightline.signer, watcher) and @lost_line(board, moment, sightline) is some(lost) {
+      return lost
+    }
   }
 
   none

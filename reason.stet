@@ -173,3 +173,11 @@ pub fn Reason.take_culprit(edit self, part: PartId) -> Culprit? {
 
   @culprits.swap_remove(try @culprits.find_where(culprit => culprit.part == part))
 }
+
+// Blames a part for its mark alone. Returns whether it was blamed for this facing too.
+pub fn Reason.excuse_facing(edit self, part: PartId, facing: Facing) -> Bool {
+  edit own = @culprits.first_where(culprit => culprit.part == part) else return false
+  blamed = own.spot.facing.take() else return false
+  if blamed != facing { panic("a culprit has turned since it was blamed") }
+  true
+}
