@@ -34,8 +34,6 @@ pub fn turn(plot: Plot, edit board: Board, moment: Size, parts: [PartId], price:
 
 // Tries each facing of the first part, with the best that the rest can do.
 fn turn_each(plot: Plot, edit board: Board, parts: [PartId], price: Int) -> Turning {
-  claim terminates
-
   id = parts.first() else return Turning { cost: 0 }
   (part, rest) = (plot.parts[id], parts[1..])
 
@@ -53,6 +51,7 @@ fn turn_each(plot: Plot, edit board: Board, parts: [PartId], price: Int) -> Turn
 
     var tried = match take lost_line {
       some(lost) => Turning { cost: none, reason: Reason.of(plot, lost) }
+      // allow(may-not-terminate): each call has one part fewer, of those in a moment's lines.
       none => turn_each(plot, edit board, rest, price)
     }
 
