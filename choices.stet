@@ -3,6 +3,7 @@
 part proofs/choices
 
 import ./distance { eighths_between, move_cost, turn_cost }
+import ./holds { Holds }
 import ./plot { PartId, Plot, distance_of }
 import ./scene { Facing, Placement }
 
@@ -10,7 +11,13 @@ import ./scene { Facing, Placement }
 pub data Choice { placement: Placement, cost: Int }
 
 // Most parts keep their sketch, so a part's list is only worked out once that has been ruled out.
-pub type Choices { lists: List<List<Choice>?> }
+pub type Choices {
+  lists: List<List<Choice>?>,
+  // Finding the holds can take longer than staging an easy scene. So it waits until the searches
+  // have met `patience` more dead ends, which takes them about as long.
+  pub readonly holds: Holds? = none,
+  patience: Int,
+}
 
 // Each list that has been worked out is this plot's.
 pub spec fn Choices.are_for(self, plot: Plot) -> Bool {
@@ -62,7 +69,26 @@ fn known_choices(plot: Plot, part: PartId) -> List<Choice>? { list_choices(plot,
 pub fn Choices.new(plot: Plot) -> Choices {
   claim result.are_for(plot)
 
-  Choices { lists: plot.parts.map(_ => none) }
+  Choices {
+    lists: plot.parts.map(_ => none),
+    patience: plot.parts.size * plot.scene.marks.size / 100,
+  }
+}
+
+// Fails if the time runs out.
+pub fn Choices.count_dead_end(edit self, plot: Plot) {
+  if @holds is not none { return }
+  if @patience > 0 { @patience -= 1 } else { @holds = Holds.survey(plot) }
+}
+
+// Prices the placement of a part that's at either end of a hold, without asking the model.
+pub fn Choices.for_held(self, plot: Plot, part: PartId, placement: Placement) -> Choice {
+  holds = @holds else panic("the holds are known")
+  sketch = plot.parts[part].role.sketch
+  Choice {
+    placement,
+    cost: holds.move_cost(part, placement.mark) + turn_cost(plot.scene, sketch, placement.facing),
+  }
 }
 
 // Returns a part's choice of this rank, where 0 is the sketch, or none if it hasn't that many.

@@ -12,6 +12,10 @@
 //
 // A search can also have a limit on cost. No part can cost less than its candidate, so it's a dead
 // end if the candidates reach the limit, and the strikes that drove them there are to blame.
+//
+// Once it's known who has no time to walk, each of their stands is placed as one, by its mark alone
+// (stands.stet). Its facings are worked out moment by moment, and what they cost counts toward the
+// limit (floors.stet).
 
 part proofs/search
 
@@ -21,6 +25,8 @@ import ./demands {
   is_real, meets, never_clears_a_view, place_is_on_stage, places_are_in_cast_order, sketch_of,
   sketch_places_everyone, sound_staging_meets,
 }
+import ./floors { Floors, floors_for }
+import ./holds { Holds }
 import ./obstacle { Obstacle, Pin }
 import ./plot { Board, PartId, Plot, distance_of, distance_over }
 import ./reason {
@@ -28,7 +34,8 @@ import ./reason {
   including_carries_on,
 }
 import ./rules { keeps_every_rule, places_everyone }
-import ./scene { Placement, Scene }
+import ./scene { Mark, Placement, Scene }
+import ./stands { Stand, stands_among }
 
 pub port SearchTime {
   // This is asked before each step of a search, which ends as soon as the answer is false. A step
@@ -67,27 +74,40 @@ fn priority_of(plot: Plot, id: PartId, dead_ends: Int) -> Priority {
   (-dead_ends, part.moment, not part.is_signing, not part.is_cued, id)
 }
 
-// A placement, and the strikes that end when it's taken back.
-data Frame { part: PartId, priority: Priority, strikes: List<(PartId, Spot)> = [] }
+// A placement, with the strikes and the moments' floors that end when it's taken back.
+data Frame {
+  part: PartId,
+  priority: Priority,
+  strikes: List<(PartId, Spot)> = [],
+  floors: List<Size> = [],
+}
 
 pub type Search {
   board: Board,
   // Whether the board may have parts that aren't this search's to move.
   has_fixed_parts: Bool,
   slots: Map<PartId, Slot>,
+  // Whether it has looked for stands. Those are by their leads, and floors by their moments.
+  knows_holds: Bool = false,
+  stands: Map<PartId, Stand> = Map(),
+  floors: Map<Size, Floors> = Map(),
+  // The lead of each part that's in a stand. Such a part's slot has no strikes of its own.
+  leads: Map<PartId, PartId> = Map(),
   frames: List<Frame> = [],
-  // The parts that haven't been placed.
+  // The parts that haven't been placed. A lead waits for its whole stand.
   waiting: SortedSet<Priority>,
   // The waiting parts whose candidates have to be checked before anything more is placed.
   unchecked: List<PartId>,
-  // The sum of the slots' least costs.
   least_cost: Int = 0,
   // If there's a limit, only a solution that costs less will do.
   cost_limit: Int? = none,
   // What the search ran into at its latest dead end.
   latest_obstacles: List<Frozen<Obstacle>> = [],
 }
-  claim @least_cost == @slots.values().sum(slot => slot.least_cost)
+  claim @least_cost
+    == @slots.values().sum(slot => slot.least_cost)
+      + @stands.values().sum(stand => stand.least_cost)
+      + @floors.values().sum(floors => floors.least_cost())
 
 // What a search is after. If it's free, no part is fixed.
 pub spec data Goal { is_free: Bool, parts: List<PartId>, limit: Int? }
@@ -168,33 +188,76 @@ pub fn Search.run(edit self, plot: Plot, edit choices: Choices, edit steps: Int)
   while steps > 0 {
     invariant if was_right { @is_right(plot) and choices.are_for(plot) }
 
-    steps -= 1
-    if not SearchTime.has_time_left(plot.scene.context) { return :out_of_time }
-
-    dead_end = if @cost_limit is some(limit) and @least_cost >= limit {
-      @why_costly()
-    } else if @unchecked.last() is some(part) {
-      @check_candidate(plot, edit choices, part) else continue
-    } else {
-      (_, _, _, _, part) = @waiting.first() else return :found
-      @place(plot, part, @candidate(plot, edit choices, part).placement)
-      continue
-    }
-
-    if dead_end.culprits.is_empty() {
-      obstacles = in_scene_order(dead_end.obstacles)
-      proof if was_right {
-        no_culprit_leaves_nothing(plot, @goal(), dead_end, obstacles)
-      }
-
-      return :exhausted(obstacles)
-    }
-
-    @latest_obstacles = dead_end.obstacles
-    @back_up(dead_end)
+    ending = @step(plot, edit choices, edit steps) catch _ { return :out_of_time }
+    if ending is some(end) { return end }
   }
 
   :paused
+}
+
+// Fails if the time runs out.
+fn Search.step(edit self, plot: Plot, edit choices: Choices, edit steps: Int) -> Ending? {
+  if not @knows_holds and choices.holds is some(holds) { @use_holds(plot, holds) }
+
+  steps -= 1
+  spend_step(plot)
+
+  dead_end = if @cost_limit is some(limit) and @least_cost >= limit {
+    @why_costly()
+  } else if @unchecked.last() is some(part) {
+    if @stands.has(part) {
+      try @check_stand(plot, choices, part, edit steps)
+    } else {
+      try @check_candidate(plot, edit choices, part)
+    }
+  } else {
+    (_, _, _, _, part) = @waiting.first() else return :found
+    if @stands.has(part) {
+      @place_stand(plot, part, edit steps)
+    } else {
+      @place(plot, part, @candidate(plot, edit choices, part).placement)
+      @raise_floor(plot, part)
+    }
+
+    return none
+  }
+
+  if dead_end.culprits.is_empty() {
+    obstacles = in_scene_order(dead_end.obstacles)
+    return :exhausted(obstacles)
+  }
+
+  @latest_obstacles = dead_end.obstacles
+  @back_up(dead_end)
+  choices.count_dead_end(plot)
+  none
+}
+
+// If there are stands among the parts, the search starts again with those.
+fn Search.use_holds(edit self, plot: Plot, holds: Holds) {
+  @knows_holds = true
+  parts = @slots.keys()
+  stands = stands_among(plot, holds, parts)
+  if stands.is_empty() { return }
+
+  var leads = Map<PartId, PartId>()
+  for lead, stand in stands {
+    for part in stand.parts { leads[part] = lead }
+  }
+
+  for part in parts { @board.put(part, none) }
+  waiting = parts.filter(part => not leads.has(part) or stands.has(part))
+  self = Search {
+    ..self,
+    slots: Map.of(parts, part => (part, Slot {})),
+    stands,
+    floors: floors_for(plot, leads.keys()),
+    leads,
+    frames: [],
+    waiting: SortedSet.of(waiting.map(part => priority_of(plot, part, 0))),
+    unchecked: waiting.reversed(),
+    least_cost: 0,
+  }
 }
 
 // The obstacles are real, and no staging that's wanted meets all the demands that they name.
@@ -234,7 +297,14 @@ pub fn Search.solution(self, plot: Plot, edit choices: Choices) -> Map<PartId, C
   claim if (old choices).are_for(plot) { choices.are_for(plot) and are_choices(plot, result) }
 
   var solution = Map<PartId, Choice>()
-  for part, _ in @slots { solution[part] = @candidate(plot, edit choices, part) }
+  for part, _ in @slots {
+    solution[part] = if @leads.has(part) {
+      choices.for_held(plot, part, @board.at(part) else panic("every part is placed"))
+    } else {
+      @candidate(plot, edit choices, part)
+    }
+  }
+
   solution
 }
 
@@ -248,17 +318,51 @@ fn Search.place(edit self, plot: Plot, part: PartId, placement: Placement) {
   claim @believes_as(old self)
   claim if plot.fits(old @board) and is_open(plot, part, placement) { plot.fits(@board) }
 
-  @board.put(part, placement)
-  @slots[part].depth = @frames.size
+  @open_frame(plot, part)
+  @put(plot, part, placement)
+}
+
+fn Search.place_stand(edit self, plot: Plot, lead: PartId, edit steps: Int) {
+  mark = @stand_candidate(lead) else panic("a stand that was checked has a candidate")
+  parts = copy @stands[lead].parts
+  @open_frame(plot, lead)
+  for part in parts {
+    @put(plot, part, Placement { ..plot.parts[part].role.sketch, mark })
+  }
+
+  for part in parts {
+    if @cost_limit is some(limit) and @least_cost >= limit { return }
+    steps -= 1
+    @raise_floor(plot, part)
+  }
+}
+
+fn Search.open_frame(edit self, plot: Plot, part: PartId) {
   priority = priority_of(plot, part, @slots[part].dead_ends)
   _ = @waiting.remove(priority)
   @frames.push(Frame { part, priority })
+}
+
+fn Search.put(edit self, plot: Plot, part: PartId, placement: Placement) {
+  @board.put(part, placement)
+  @slots[part].depth = @frames.size - 1
   for neighbor in plot.neighbors(part) { @check_again(neighbor) }
 }
 
-fn Search.check_again(edit self, part: PartId) {
+// Turns the stands in the moment of a part that has just been placed.
+fn Search.raise_floor(edit self, plot: Plot, part: PartId) {
+  moment = plot.parts[part].moment
+  edit floors = @floors.get(moment) else return
+  before = floors.least_cost()
+  if not floors.raise(plot, edit @board, @leads) { return }
+  @least_cost += floors.least_cost() - before
+  @frames[@frames.size - 1].floors.push(moment)
+}
+
+fn Search.check_again(edit self, id: PartId) {
   claim @believes_as(old self)
 
+  part = @leads.get(id) else id
   edit slot = @slots.get(part) else return
   if slot.depth is not none or slot.is_unchecked { return }
   slot.is_unchecked = true
@@ -270,7 +374,7 @@ fn Search.check_candidate(edit self, plot: Plot, edit choices: Choices, part: Pa
   spec was_right = (old self).is_right(plot) and (old choices).are_for(plot)
   claim @goal() == (old self).goal()
   claim if was_right { @is_right(plot) and choices.are_for(plot) }
-  claim if was_right and result is some(reason) { refutes(plot, @goal(), reason) }
+  claim if was_right and succeeds and result is some(reason) { refutes(plot, @goal(), reason) }
 
   choice = @skip_struck(plot, edit choices, part) else {
     @count_dead_end(plot, part)
@@ -278,28 +382,74 @@ fn Search.check_candidate(edit self, plot: Plot, edit choices: Choices, part: Pa
   }
 
   @board.put(part, choice.placement)
-  obstacle = plot.obstacle_at(@board, part)
+  clash = @clash_in(plot, [part])
   @board.put(part, none)
+  @settle(part, clash)
+  none
+}
 
-  if obstacle is some(found) {
-    reason = Reason.of(plot, found)
-    prove if was_right { refutes(plot, @goal(), reason) } by {
-      prove every staging: List<List<Placement>> {
-        if is_wanted(plot, @goal(), staging) { not reason.is_defied_by(plot, staging) }
-      } by {
-        clash_is_never_defied(plot, reason, found, staging)
-      }
+// Does the same for a stand.
+fn Search.check_stand(
+  edit self,
+  plot: Plot,
+  choices: Choices,
+  lead: PartId,
+  edit steps: Int,
+) -> Reason? {
+  mark = @stand_candidate(lead) else {
+    @count_dead_end(plot, lead)
+    return @stands[lead].why_stuck(plot, choices.holds else panic("a stand has holds"))
+  }
 
-      unfold refutes(plot, @goal(), reason)
+  parts = copy @stands[lead].parts
+  steps -= parts.size
+  for part in parts {
+    @board.put(part, Placement { ..plot.parts[part].role.sketch, mark })
+  }
+
+  clash = @stands[lead].broken_pin(plot, mark) else @clash_in(plot, parts)
+  for part in parts { @board.put(part, none) }
+  @settle(lead, clash)
+  none
+}
+
+// Returns a clash that these parts have just brought to a board that had none.
+fn Search.clash_in(edit self, plot: Plot, parts: [PartId]) -> Reason? {
+  for part in parts {
+    if plot.clash_of_marks(@board, part) is some(obstacle) { return Reason.of(plot, obstacle) }
+  }
+
+  for at, part in parts {
+    moment = plot.parts[part].moment
+    if @floors.get(moment) is some(floors) {
+      if floors.why_lost(plot, edit @board) is some(reason) { return reason }
+    } else {
+      if at > 0 { spend_step(plot) }
+      lost_line = plot.lost_line_where(@board, moment, (_, _) => true)
+      if lost_line is some(obstacle) { return Reason.of(plot, obstacle) }
     }
-
-    @strike(part, reason)
-  } else {
-    @slots[part].is_unchecked = false
-    _ = @unchecked.pop()
   }
 
   none
+}
+
+// Ends the check of the last unchecked part.
+fn Search.settle(edit self, part: PartId, take clash: Reason?) {
+  match take clash {
+    some(reason) => @strike(part, reason)
+    none => {
+      @slots[part].is_unchecked = false
+      _ = @unchecked.pop()
+    }
+  }
+}
+
+fn Search.stand_candidate(edit self, lead: PartId) -> Mark? {
+  edit stand = @stands[lead]
+  @least_cost -= stand.least_cost
+  mark = stand.candidate()
+  @least_cost += stand.least_cost
+  mark
 }
 
 fn Search.count_dead_end(edit self, plot: Plot, part: PartId) {
@@ -415,7 +565,14 @@ fn Search.why_costly(self) -> Reason {
     if slot.least_cost != 0 { slot.add_strikes_to(edit reason) }
   }
 
-  reason.finish()
+  for _, stand in @stands {
+    if stand.least_cost != 0 { stand.add_strikes_to(edit reason) }
+  }
+
+  for _, floors in @floors { floors.add_reason_to(edit reason) }
+  var all = reason.finish()
+  if @has_fixed_parts { all.culprits.retain(culprit => @slots.has(culprit.part)) }
+  all
 }
 
 // Rules out a part's spot, for as long as the reason's other culprits stay where they are.
@@ -425,20 +582,25 @@ fn Search.strike(edit self, part: PartId, take reason: Reason) {
     if (old self).is_right(plot) and refutes(plot, @goal(), old reason) { @is_right(plot) }
   }
 
-  own = reason.take_culprit(part)
-    else panic("the stage model cleared a view when a bystander was added")
-
   // A part that this search can't move is as fixed as the set.
   if @has_fixed_parts { reason.culprits.retain(culprit => @slots.has(culprit.part)) }
   if @cost_limit is not none { reason.obstacles.clear() }
-  prove every plot: Plot {
-    if refutes(plot, @goal(), old reason) { rules_out(plot, @goal(), own, reason) }
-  } by {
-    the_rest_rules_out(plot, @goal(), old reason, own, reason)
+
+  if edit @stands.get(part) is some(stand) {
+    mark = stand.strike(edit reason)
+    @lift_with_culprits(part, Spot { mark, facing: none }, reason)
+    return
   }
 
-  if @latest_culprit(reason) is some(depth) { @frames[depth].strikes.push((part, own.spot)) }
+  own = reason.take_culprit(part)
+    else panic("the stage model cleared a view when a bystander was added")
+  @lift_with_culprits(part, own.spot, reason)
   @slots[part].add_strike(own.spot, reason)
+}
+
+// Has a strike end when the latest of its culprits is taken back.
+fn Search.lift_with_culprits(edit self, part: PartId, spot: Spot, reason: Reason) {
+  if @latest_culprit(reason) is some(depth) { @frames[depth].strikes.push((part, spot)) }
 }
 
 fn Slot.add_strike(edit self, spot: Spot, take reason: Reason) {
@@ -478,8 +640,12 @@ fn Search.take_back(edit self) {
   claim @follows_from(old self)
 
   frame = @frames.pop() else panic("something is placed")
-  @board.put(frame.part, none)
-  @slots[frame.part].depth = none
+  if @stands.get(frame.part) is some(stand) {
+    for part in copy stand.parts { @pick_up(part) }
+  } else {
+    @pick_up(frame.part)
+  }
+
   _ = @waiting.add(frame.priority)
   @check_again(frame.part)
 
@@ -487,10 +653,30 @@ fn Search.take_back(edit self) {
     @lift_strike(part, spot)
     @check_again(part)
   }
+
+  for moment in frame.floors { @lower_floor(moment) }
+}
+
+fn Search.pick_up(edit self, part: PartId) {
+  @board.put(part, none)
+  @slots[part].depth = none
+}
+
+fn Search.lower_floor(edit self, moment: Size) {
+  edit floors = @floors[moment]
+  @least_cost -= floors.least_cost()
+  floors.lower()
+  @least_cost += floors.least_cost()
 }
 
 fn Search.lift_strike(edit self, part: PartId, spot: Spot) {
   claim @follows_from(old self)
+
+  if edit @stands.get(part) is some(stand) {
+    @least_cost -= stand.least_cost
+    stand.lift_strike(spot.mark)
+    return
+  }
 
   edit slot = @slots[part]
   _ = slot.strikes.swap_remove(spot)

@@ -121,6 +121,26 @@ test "troubles in different moments don't multiply the work" {
   expect staging.is_closest and staging.cost == 40 * 1000
 }
 
+test "an actor who has no time to walk still turns for each moment" {
+  cast = [pinned(ana, 3), free(ben, 1), pinned(cy, 5)]
+  moments = [ana, cy].map(signer => SceneMoment { cast, lines: [Line { signer, cued: [ben] }] })
+  scene = Scene { ..studio_scene(moments + moments), seats: [] }
+  :staged(staging) = stage(scene) else panic("it wasn't staged")
+  turns: List<Placement> = [at(ben, 1, :down_right), at(ben, 1, :down_left)]
+  expect staging.is_closest and staging.moments.map(placed => placed[1]) == turns + turns
+}
+
+test "a clash late in a long stand is explained without the moments before it" {
+  still = SceneMoment { cast: [free(ana, 0)] }
+  pins = [SceneMoment { cast: [pinned(ana, 0)] }, still, SceneMoment { cast: [pinned(ana, 1)] }]
+  expect refused(List.filled(30, still) + pins) == [
+    "Moment 31: Ana is pinned to A1.",
+    "Moment 32: Ana needs 1 s to get from A1 to B1, and has 0 s.",
+    "Moment 33: Ana needs 1 s to get from A1 to B1, and has 0 s.",
+    "Moment 33: Ana is pinned to B1.",
+  ]
+}
+
 test "an impossible scene is explained by just the demands that clash" {
   cast = [free(ben, 0), pinned(ana, 7), pinned(cy, 4)]
   expect refused([
