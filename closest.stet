@@ -11,6 +11,7 @@ import ./choices { Choice, Choices, are_choices, is_choice, sketch_is_open }
 import ./demands { meets, never_clears_a_view, sound_staging_meets }
 import ./distance { distance_from_sketch, has_shape_of }
 import ./draft { Draft, Progress }
+import ./holds { Holds }
 import ./obstacle { Obstacle }
 import ./plot { Board, PartId, Plot, distance_over, parts_add_up }
 import ./reason { Reason }
@@ -93,7 +94,13 @@ pub fn Closest.run(
     if not SearchTime.has_time_left(plot.scene.context) { return :out_of_time }
 
     if plot.obstacle_at(@board, part) is some(obstacle) {
-      @merge(plot, draft, Reason.of(plot, obstacle).culprits.map(culprit => culprit.part))
+      var culprits = Reason.of(plot, obstacle).culprits.map(culprit => culprit.part)
+      if choices.holds is some(holds) {
+        is_too_short = obstacle is :long_walk(_) and holds.has(culprits[1])
+        culprits = along_stands(plot, holds, @members_with(culprits), is_too_short)
+      }
+
+      @merge(plot, draft, culprits)
     } else {
       _ = @unchecked.pop()
     }
@@ -106,6 +113,16 @@ pub fn Closest.run(
   }
 
   :finished
+}
+
+// Adds the parts that these are held to, in the moments that they span. If those were too few to
+// keep a stand together, it takes as many again on each side. So a long run takes few merges, and a
+// trouble that's soon outweighed doesn't draw in the whole of it.
+fn along_stands(plot: Plot, holds: Holds, parts: [PartId], is_too_short: Bool) -> List<PartId> {
+  moments = parts.map(part => plot.parts[part].moment)
+  (some(first), some(last)) = (moments.min(), moments.max()) else return []
+  margin = if is_too_short { last - first - 1 } else { 0 }
+  holds.extend(plot, parts, first - margin, last + margin)
 }
 
 fn Closest.merge(edit self, plot: Plot, draft: Draft, culprits: [PartId]) {

@@ -46,6 +46,27 @@ pub fn Holds.after(self, plot: Plot, part: PartId) -> PartId? {
   if @has(later) and plot.parts[later].earlier == part { later } else { none }
 }
 
+// Returns these parts, and all that holds tie them to in the moments from `first` to `last`.
+pub fn Holds.extend(self, plot: Plot, parts: [PartId], first: Int, last: Int) -> List<PartId> {
+  var all = Set.of(parts)
+  for part in parts {
+    var at = part
+    while plot.parts[at].moment < last and @after(plot, at) is some(later) and all.add(later) {
+      at = later
+    }
+
+    at = part
+    while plot.parts[at].moment > first
+        and @has(at)
+        and plot.parts[at].earlier is some(earlier)
+        and all.add(earlier) {
+      at = earlier
+    }
+  }
+
+  all.into_list()
+}
+
 fn what_holds(plot: Plot, id: PartId) -> List<Frozen<Obstacle>> {
   part = plot.parts[id]
   earlier = plot.parts[part.earlier else return []]

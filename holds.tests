@@ -20,6 +20,15 @@ test "an actor is held if they were on stage before, and have no time for a step
   expect holds.move_cost(0, 1) == 1000 and holds.move_cost(3, 1) == 3000
 }
 
+test "parts are extended along their holds, as far as the moments that are given" {
+  still = SceneMoment { cast: [free(ana, 0)] }
+  plot =
+    Plot(studio_scene([still, still, SceneMoment { ..still, walk_ms: 1000 }, still, still, still]))
+  holds = Holds.survey(plot)
+  expect holds.extend(plot, [3], 0, 4).sorted() == [2, 3, 4]
+  expect holds.extend(plot, [1, 5, 4], 1, 9).sorted() == [1, 2, 3, 4, 5]
+}
+
 fn why_held(earlier: Role, later: Role) -> List<Text> {
   plot = Plot(studio_scene([SceneMoment { cast: [earlier] }, SceneMoment { cast: [later] }]))
   sentences(plot.scene, Holds.survey(plot).why(1).map(obstacle => obstacle.value))

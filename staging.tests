@@ -130,6 +130,14 @@ test "an actor who has no time to walk still turns for each moment" {
   expect staging.is_closest and staging.moments.map(placed => placed[1]) == turns + turns
 }
 
+test "a long talk without a step is staged in steps that are in proportion to it" {
+  SearchTime.steps_left = 200 * 400
+  cast = [free(ana, 7), free(ben, 4), free(cy, 2)]
+  moments = [ana, ben].map(signer => SceneMoment { cast, lines: [Line { signer, cued: [cy] }] })
+  staging = staged(List.filled_by(200, at => moments[at % 2]))
+  expect staging.is_closest and staging.cost == 100 * staged(moments).cost
+}
+
 test "a clash late in a long stand is explained without the moments before it" {
   still = SceneMoment { cast: [free(ana, 0)] }
   pins = [SceneMoment { cast: [pinned(ana, 0)] }, still, SceneMoment { cast: [pinned(ana, 1)] }]
