@@ -81,8 +81,8 @@ pub fn Choices.count_dead_end(edit self, plot: Plot) {
   if @patience > 0 { @patience -= 1 } else { @holds = Holds.survey(plot) }
 }
 
-// Prices the placement of a part that's at either end of a hold, without asking the model.
-pub fn Choices.for_held(self, plot: Plot, part: PartId, placement: Placement) -> Choice {
+// Prices a placement without asking the model. This only works once a hold has been found.
+pub fn Choices.priced(self, plot: Plot, part: PartId, placement: Placement) -> Choice {
   holds = @holds else panic("the holds are known")
   sketch = plot.parts[part].role.sketch
   Choice {

@@ -5,7 +5,8 @@ part proofs/draft
 import random
 import ./choices { Choice, Choices, are_choices, is_choice }
 import ./demands { places_are_in_cast_order }
-import ./distance { distance_from_sketch, has_shape_of }
+import ./distance { distance_from_sketch, has_shape_of, turn_cost }
+import ./holds { Holds }
 import ./plot { PartId, Plot, distance_of, distance_over, parts_add_up }
 import ./rules { places_everyone }
 import ./scene { Placement }
@@ -121,22 +122,53 @@ fn Draft.random_patch(edit self, plot: Plot, first: Size) -> List<PartId> {
     .filter(part => actors.has(plot.parts[part].role.sketch.actor))
 }
 
-// Searches for closer places for some parts, while the others stay as they are. It gives up after
-// `steps_per_patch` steps without a gain.
-fn Draft.restage(edit self, plot: Plot, edit choices: Choices, parts: [PartId]) -> Progress {
+// Returns the parts that may move with a patch, and those that may only turn. A stand can only move
+// as a whole, and is restaged with the patch that it begins in, so a long one isn't searched over
+// and over. It would hardly ever move if nobody could turn to follow it, or enter somewhere else.
+fn with_stands(plot: Plot, holds: Holds, patch: [PartId]) -> (List<PartId>, List<PartId>) {
+  end = plot.scene.moments.size
+  free = patch.filter(part => not holds.has(part))
+  var parts = holds.extend(plot, free, 0, end)
+  if parts.size == free.size { return (parts, []) }
+
+  later_moments = moments_of(plot, parts).difference(moments_of(plot, patch))
+  entrances = parts_in(plot, later_moments).filter(part => plot.parts[part].earlier is none)
+  parts.append(holds.extend(plot, entrances, 0, end))
+
+  moving = Set.of(parts)
+  (parts, parts_in(plot, moments_of(plot, parts)).filter(part => not moving.has(part)))
+}
+
+fn moments_of(plot: Plot, parts: [PartId]) -> Set<Size> {
+  Set.of(parts.map(part => plot.parts[part].moment))
+}
+
+fn parts_in(plot: Plot, moments: Set<Size>) -> List<PartId> {
+  moments.keys().flat_map(moment => plot.parts_in(moment))
+}
+
+// Searches for closer places for some parts, while the others keep their marks. It gives up after
+// `steps_per_patch` steps without a gain, or more in proportion if the patch has stands.
+fn Draft.restage(edit self, plot: Plot, edit choices: Choices, patch: [PartId]) -> Progress {
   spec was_right = (old self).is_for(plot) and (old choices).are_for(plot)
   claim (result is :out_of_time) == (SearchTime.has_time_left returned false)
   claim if was_right { @is_for(plot) and choices.are_for(plot) }
 
+  (parts, turners): (List<PartId>, List<PartId>) = match choices.holds {
+    some(holds) => with_stands(plot, holds, patch)
+    none => (copy patch, [])
+  }
+
+  if parts.is_empty() { return :finished }
   board = plot.board_for(parts, part => @chosen[part].placement)
-  var search = Search.around(plot, board, parts)
+  var search = Search.around(plot, board, parts, turners)
   loop {
     invariant if was_right {
       @is_for(plot) and choices.are_for(plot) and search.is_right(plot)
     }
 
-    search.require_cheaper(@cost_of(parts))
-    var steps = steps_per_patch
+    search.require_cheaper(@cost_of(parts) + @turning_of(plot, turners))
+    var steps = steps_per_patch * parts.size.ceil_div(patch.size)
     match search.run(plot, edit choices, edit steps) {
       :found => @adopt(search.solution(plot, edit choices))
       :exhausted(_) => return :finished
@@ -144,4 +176,10 @@ fn Draft.restage(edit self, plot: Plot, edit choices: Choices, parts: [PartId]) 
       :out_of_time => return :out_of_time
     }
   }
+}
+
+fn Draft.turning_of(self, plot: Plot, parts: [PartId]) -> Int {
+  parts.sum(
+    part => turn_cost(plot.scene, plot.parts[part].role.sketch, @chosen[part].placement.facing)
+  )
 }

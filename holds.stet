@@ -14,7 +14,7 @@ import ./search { spend_step }
 pub type Holds {
   // For each part, obstacles whose demands hold it. There are none if it isn't held.
   obstacles: List<List<Frozen<Obstacle>>>,
-  // For each part at either end of a hold, how far each mark is from its sketch.
+  // For each part, how far each mark is from its sketch. It's empty if no part is held.
   move_costs: List<List<Int>>,
 }
 
@@ -24,11 +24,8 @@ pub fn Holds.survey(plot: Plot) -> Holds {
   for part in 0..plot.parts.size { obstacles.push(what_holds(plot, part)) }
 
   var move_costs = List<List<Int>>()
-  for id, part in plot.parts {
-    is_holding = part.later is some(later) and not obstacles[later].is_empty()
-    move_costs.push(
-      if is_holding or not obstacles[id].is_empty() { price_marks(plot, id) } else { [] }
-    )
+  if obstacles.any(why => not why.is_empty()) {
+    for part in 0..plot.parts.size { move_costs.push(price_marks(plot, part)) }
   }
 
   Holds { obstacles, move_costs }

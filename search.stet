@@ -87,10 +87,12 @@ pub type Search {
   // Whether the board may have parts that aren't this search's to move.
   has_fixed_parts: Bool,
   slots: Map<PartId, Slot>,
+  // Parts that stay on their marks, and whose facings are this search's to choose and pay for.
+  turners: List<PartId>,
   // Whether it has looked for stands. Those are by their leads, and floors by their moments.
   knows_holds: Bool = false,
   stands: Map<PartId, Stand> = Map(),
-  floors: Map<Size, Floors> = Map(),
+  floors: Map<Size, Floors>,
   // The lead of each part that's in a stand. Such a part's slot has no strikes of its own.
   leads: Map<PartId, PartId> = Map(),
   frames: List<Frame> = [],
@@ -145,8 +147,14 @@ pub fn Search.new(plot: Plot, parts: [PartId]) -> Search {
 }
 
 // Begins a search for these parts, among others that stay where the board has them. Those mustn't
-// clash with each other.
-pub fn Search.around(plot: Plot, take board: Board, parts: [PartId]) -> Search {
+// clash with each other. There may only be `turners` once a hold is known, and in the parts'
+// moments.
+pub fn Search.around(
+  plot: Plot,
+  take board: Board,
+  parts: [PartId],
+  turners: [PartId] = [],
+) -> Search {
   claim if plot.fits(old board) { result.is_right(plot) and plot.fits(result.board) }
   claim result.cost_limit is none
     and result.latest_obstacles.is_empty()
@@ -157,6 +165,8 @@ pub fn Search.around(plot: Plot, take board: Board, parts: [PartId]) -> Search {
   Search {
     board,
     has_fixed_parts: true,
+    turners,
+    floors: floors_for(plot, turners),
     slots: Map.of(parts, part => (part, Slot {})),
     waiting: SortedSet.of(parts.map(part => priority_of(plot, part, 0))),
     unchecked: parts.reversed(),
@@ -251,7 +261,7 @@ fn Search.use_holds(edit self, plot: Plot, holds: Holds) {
     ..self,
     slots: Map.of(parts, part => (part, Slot {})),
     stands,
-    floors: floors_for(plot, leads.keys()),
+    floors: floors_for(plot, leads.keys() + @turners),
     leads,
     frames: [],
     waiting: SortedSet.of(waiting.map(part => priority_of(plot, part, 0))),
@@ -299,13 +309,18 @@ pub fn Search.solution(self, plot: Plot, edit choices: Choices) -> Map<PartId, C
   var solution = Map<PartId, Choice>()
   for part, _ in @slots {
     solution[part] = if @leads.has(part) {
-      choices.for_held(plot, part, @board.at(part) else panic("every part is placed"))
+      @as_turned(plot, choices, part)
     } else {
       @candidate(plot, edit choices, part)
     }
   }
 
+  for part in @turners { solution[part] = @as_turned(plot, choices, part) }
   solution
+}
+
+fn Search.as_turned(self, plot: Plot, choices: Choices, part: PartId) -> Choice {
+  choices.priced(plot, part, @board.at(part) else panic("every part is placed"))
 }
 
 fn Search.candidate(self, plot: Plot, edit choices: Choices, part: PartId) -> Choice {
