@@ -17,7 +17,7 @@
 // (stands.stet). Its facings are worked out moment by moment, and what they cost counts toward the
 // limit (floors.stet).
 
-part proofs/search
+part standing, proofs/search
 
 import sorted { SortedSet }
 import ./choices { Choice, Choices, are_choices, is_choice, is_open, placement_at }
@@ -25,7 +25,7 @@ import ./demands {
   is_real, meets, never_clears_a_view, place_is_on_stage, places_are_in_cast_order, sketch_of,
   sketch_places_everyone, sound_staging_meets,
 }
-import ./floors { Floors, floors_for }
+import ./zones { Floors, floors_for }
 import ./holds { Holds }
 import ./obstacle { Obstacle, Pin }
 import ./plot { Board, PartId, Plot, distance_of, distance_over }
@@ -243,33 +243,6 @@ fn Search.step(edit self, plot: Plot, edit choices: Choices, edit steps: Int) ->
   none
 }
 
-// If there are stands among the parts, the search starts again with those.
-fn Search.use_holds(edit self, plot: Plot, holds: Holds) {
-  @knows_holds = true
-  parts = @slots.keys()
-  stands = stands_among(plot, holds, parts)
-  if stands.is_empty() { return }
-
-  var leads = Map<PartId, PartId>()
-  for lead, stand in stands {
-    for part in stand.parts { leads[part] = lead }
-  }
-
-  for part in parts { @board.put(part, none) }
-  waiting = parts.filter(part => not leads.has(part) or stands.has(part))
-  self = Search {
-    ..self,
-    slots: Map.of(parts, part => (part, Slot {})),
-    stands,
-    floors: floors_for(plot, leads.keys() + @turners),
-    leads,
-    frames: [],
-    waiting: SortedSet.of(waiting.map(part => priority_of(plot, part, 0))),
-    unchecked: waiting.reversed(),
-    least_cost: 0,
-  }
-}
-
 // The obstacles are real, and no staging that's wanted meets all the demands that they name.
 pub spec fn leave_nothing(plot: Plot, goal: Goal, obstacles: [Obstacle]) -> Bool {
   (every obstacle in obstacles { is_real(plot.scene, obstacle) })
@@ -319,10 +292,6 @@ pub fn Search.solution(self, plot: Plot, edit choices: Choices) -> Map<PartId, C
   solution
 }
 
-fn Search.as_turned(self, plot: Plot, choices: Choices, part: PartId) -> Choice {
-  choices.priced(plot, part, @board.at(part) else panic("every part is placed"))
-}
-
 fn Search.candidate(self, plot: Plot, edit choices: Choices, part: PartId) -> Choice {
   claim if (old choices).are_for(plot) { choices.are_for(plot) and is_choice(plot, part, result) }
 
@@ -337,21 +306,6 @@ fn Search.place(edit self, plot: Plot, part: PartId, placement: Placement) {
   @put(plot, part, placement)
 }
 
-fn Search.place_stand(edit self, plot: Plot, lead: PartId, edit steps: Int) {
-  mark = @stand_candidate(lead) else panic("a stand that was checked has a candidate")
-  parts = copy @stands[lead].parts
-  @open_frame(plot, lead)
-  for part in parts {
-    @put(plot, part, Placement { ..plot.parts[part].role.sketch, mark })
-  }
-
-  for part in parts {
-    if @cost_limit is some(limit) and @least_cost >= limit { return }
-    steps -= 1
-    @raise_floor(plot, part)
-  }
-}
-
 fn Search.open_frame(edit self, plot: Plot, part: PartId) {
   priority = priority_of(plot, part, @slots[part].dead_ends)
   _ = @waiting.remove(priority)
@@ -362,16 +316,6 @@ fn Search.put(edit self, plot: Plot, part: PartId, placement: Placement) {
   @board.put(part, placement)
   @slots[part].depth = @frames.size - 1
   for neighbor in plot.neighbors(part) { @check_again(neighbor) }
-}
-
-// Turns the stands in the moment of a part that has just been placed.
-fn Search.raise_floor(edit self, plot: Plot, part: PartId) {
-  moment = plot.parts[part].moment
-  edit floors = @floors.get(moment) else return
-  before = floors.least_cost()
-  if not floors.raise(plot, edit @board, @leads) { return }
-  @least_cost += floors.least_cost() - before
-  @frames[@frames.size - 1].floors.push(moment)
 }
 
 fn Search.check_again(edit self, id: PartId) {
@@ -400,31 +344,6 @@ fn Search.check_candidate(edit self, plot: Plot, edit choices: Choices, part: Pa
   clash = @clash_in(plot, [part])
   @board.put(part, none)
   @settle(part, clash)
-  none
-}
-
-// Does the same for a stand.
-fn Search.check_stand(
-  edit self,
-  plot: Plot,
-  choices: Choices,
-  lead: PartId,
-  edit steps: Int,
-) -> Reason? {
-  mark = @stand_candidate(lead) else {
-    @count_dead_end(plot, lead)
-    return @stands[lead].why_stuck(plot, choices.holds else panic("a stand has holds"))
-  }
-
-  parts = copy @stands[lead].parts
-  steps -= parts.size
-  for part in parts {
-    @board.put(part, Placement { ..plot.parts[part].role.sketch, mark })
-  }
-
-  clash = @stands[lead].broken_pin(plot, mark) else @clash_in(plot, parts)
-  for part in parts { @board.put(part, none) }
-  @settle(lead, clash)
   none
 }
 
@@ -457,14 +376,6 @@ fn Search.settle(edit self, part: PartId, take clash: Reason?) {
       _ = @unchecked.pop()
     }
   }
-}
-
-fn Search.stand_candidate(edit self, lead: PartId) -> Mark? {
-  edit stand = @stands[lead]
-  @least_cost -= stand.least_cost
-  mark = stand.candidate()
-  @least_cost += stand.least_cost
-  mark
 }
 
 fn Search.count_dead_end(edit self, plot: Plot, part: PartId) {
@@ -675,13 +586,6 @@ fn Search.take_back(edit self) {
 fn Search.pick_up(edit self, part: PartId) {
   @board.put(part, none)
   @slots[part].depth = none
-}
-
-fn Search.lower_floor(edit self, moment: Size) {
-  edit floors = @floors[moment]
-  @least_cost -= floors.least_cost()
-  floors.lower()
-  @least_cost += floors.least_cost()
 }
 
 fn Search.lift_strike(edit self, part: PartId, spot: Spot) {
