@@ -74,9 +74,16 @@ pub fn find(plot: Plot, edit choices: Choices, first_steps: Int = 2_000) -> Find
     var allowed = steps * max(moment_count, 1)
     match whole.run(plot, edit choices, edit allowed) {
       :found => return :found(whole.solution(plot, edit choices))
-      :exhausted(obstacles) => return :impossible(obstacles)
-      :paused => (steps, longest) = (steps * 2, longest + 2)
+      :exhausted(obstacles) => {
+        // A stand can be ruled out by things that are far apart, so short passages get a turn
+        // first.
+        is_long = obstacles.any(obstacle => obstacle.moment() > obstacles[0].moment() + 2)
+        if not (is_long and longest == 1 and whole.has_stands()) { return :impossible(obstacles) }
+      }
+      :paused => {}
       :out_of_time => return :out_of_time(whole.obstacles_met() else met)
     }
+
+    (steps, longest) = (steps * 2, longest + 2)
   }
 }

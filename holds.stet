@@ -43,6 +43,25 @@ pub fn Holds.after(self, plot: Plot, part: PartId) -> PartId? {
   if @has(later) and plot.parts[later].earlier == part { later } else { none }
 }
 
+// Divides some parts into runs, in which each is held to the one before.
+pub fn Holds.runs_among(self, plot: Plot, parts: [PartId]) -> List<List<PartId>> {
+  members = Set.of(parts)
+  var runs = List<List<PartId>>()
+  for first in parts {
+    if plot.parts[first].earlier is some(earlier)
+        and members.has(earlier)
+        and @after(plot, earlier) == first {
+      continue
+    }
+
+    var run: List<PartId> = [first]
+    while @after(plot, run[run.size - 1]) is some(next) and members.has(next) { run.push(next) }
+    runs.push(run)
+  }
+
+  runs
+}
+
 // Returns these parts, and all that holds tie them to in the moments from `first` to `last`.
 pub fn Holds.extend(self, plot: Plot, parts: [PartId], first: Int, last: Int) -> List<PartId> {
   var all = Set.of(parts)

@@ -29,6 +29,11 @@ test "parts are extended along their holds, as far as the moments that are given
   expect holds.extend(plot, [1, 5, 4], 1, 9).sorted() == [1, 2, 3, 4, 5]
 }
 
+test "a run ends where the search's parts do" {
+  plot = Plot(studio_scene(List.filled(7, SceneMoment { cast: [free(ana, 0)] })))
+  expect Holds.survey(plot).runs_among(plot, [6, 5, 0, 1, 3]) == [[5, 6], [0, 1], [3]]
+}
+
 fn why_held(earlier: Role, later: Role) -> List<Text> {
   plot = Plot(studio_scene([SceneMoment { cast: [earlier] }, SceneMoment { cast: [later] }]))
   sentences(plot.scene, Holds.survey(plot).why(1).map(obstacle => obstacle.value))

@@ -14,8 +14,8 @@
 // end if the candidates reach the limit, and the strikes that drove them there are to blame.
 //
 // Once it's known who has no time to walk, each of their stands is placed as one, by its mark alone
-// (stands.stet). Its facings are worked out moment by moment, and what they cost counts toward the
-// limit (floors.stet).
+// (stands.stet). Its facings are left to be worked out zone by zone, and so is anyone who only
+// visits. The least that each zone costs counts toward the limit (zones.stet).
 
 part standing, proofs/search
 
@@ -25,7 +25,6 @@ import ./demands {
   is_real, meets, never_clears_a_view, place_is_on_stage, places_are_in_cast_order, sketch_of,
   sketch_places_everyone, sound_staging_meets,
 }
-import ./zones { Floors, floors_for }
 import ./holds { Holds }
 import ./obstacle { Obstacle, Pin }
 import ./plot { Board, PartId, Plot, distance_of, distance_over }
@@ -35,7 +34,9 @@ import ./reason {
 }
 import ./rules { keeps_every_rule, places_everyone }
 import ./scene { Mark, Placement, Scene }
-import ./stands { Stand, stands_among }
+import ./stands { Stand }
+import ./turns { turn }
+import ./zones { Floor, Zone, find_visits, zone_of, zones_for }
 
 pub port SearchTime {
   // This is asked before each step of a search, which ends as soon as the answer is false. A step
@@ -74,7 +75,7 @@ fn priority_of(plot: Plot, id: PartId, dead_ends: Int) -> Priority {
   (-dead_ends, part.moment, not part.is_signing, not part.is_cued, id)
 }
 
-// A placement, with the strikes and the moments' floors that end when it's taken back.
+// A placement, with the strikes and the zones' floors that end when it's taken back.
 data Frame {
   part: PartId,
   priority: Priority,
@@ -84,17 +85,23 @@ data Frame {
 
 pub type Search {
   board: Board,
-  // Whether the board may have parts that aren't this search's to move.
+  // Whether the parts that aren't this search's to move are as fixed as the set, and never blamed.
   has_fixed_parts: Bool,
   slots: Map<PartId, Slot>,
   // Parts that stay on their marks, and whose facings are this search's to choose and pay for.
   turners: List<PartId>,
-  // Whether it has looked for stands. Those are by their leads, and floors by their moments.
   knows_holds: Bool = false,
+  // Each is under its lead. The slots of a stand's parts, and of visitors, have no strikes.
   stands: Map<PartId, Stand> = Map(),
-  floors: Map<Size, Floors>,
-  // The lead of each part that's in a stand. Such a part's slot has no strikes of its own.
+  // The lead of each turner, and of each part that's in a stand.
   leads: Map<PartId, PartId> = Map(),
+  // Those of them who sign or await a cue in each moment, with the signers first.
+  turners_at: Map<Size, List<PartId>> = Map(),
+  // Each is under one of its moments, which `zone_at` gives if the zone has visitors.
+  zones: Map<Size, Zone> = Map(),
+  zone_at: Map<Size, Size> = Map(),
+  // What those zones' own searches last found.
+  visits: Map<PartId, Choice> = Map(),
   frames: List<Frame> = [],
   // The parts that haven't been placed. A lead waits for its whole stand.
   waiting: SortedSet<Priority>,
@@ -109,7 +116,7 @@ pub type Search {
   claim @least_cost
     == @slots.values().sum(slot => slot.least_cost)
       + @stands.values().sum(stand => stand.least_cost)
-      + @floors.values().sum(floors => floors.least_cost())
+      + @zones.values().sum(zone => zone.least_cost())
 
 // What a search is after. If it's free, no part is fixed.
 pub spec data Goal { is_free: Bool, parts: List<PartId>, limit: Int? }
@@ -166,7 +173,6 @@ pub fn Search.around(
     board,
     has_fixed_parts: true,
     turners,
-    floors: floors_for(plot, turners),
     slots: Map.of(parts, part => (part, Slot {})),
     waiting: SortedSet.of(parts.map(part => priority_of(plot, part, 0))),
     unchecked: parts.reversed(),
@@ -198,15 +204,24 @@ pub fn Search.run(edit self, plot: Plot, edit choices: Choices, edit steps: Int)
   while steps > 0 {
     invariant if was_right { @is_right(plot) and choices.are_for(plot) }
 
-    ending = @step(plot, edit choices, edit steps) catch _ { return :out_of_time }
-    if ending is some(end) { return end }
+    stop = @step(plot, edit choices, edit steps) catch _ { return :out_of_time }
+    match stop else continue {
+      :found => return :found
+      :stuck(reason) => {
+        if not reason.culprits.is_empty() { panic("a culprit is placed") }
+        return :exhausted(in_scene_order(reason.obstacles))
+      }
+    }
   }
 
   :paused
 }
 
+// A search is stuck at a dead end that blames none of its own placements.
+type Stop = found | stuck(Reason)
+
 // Fails if the time runs out.
-fn Search.step(edit self, plot: Plot, edit choices: Choices, edit steps: Int) -> Ending? {
+fn Search.step(edit self, plot: Plot, edit choices: Choices, edit steps: Int) -> Stop? {
   if not @knows_holds and choices.holds is some(holds) { @use_holds(plot, holds) }
 
   steps -= 1
@@ -223,22 +238,18 @@ fn Search.step(edit self, plot: Plot, edit choices: Choices, edit steps: Int) ->
   } else {
     (_, _, _, _, part) = @waiting.first() else return :found
     if @stands.has(part) {
-      @place_stand(plot, part, edit steps)
+      @place_stand(plot, edit choices, part, edit steps)
     } else {
       @place(plot, part, @candidate(plot, edit choices, part).placement)
-      @raise_floor(plot, part)
+      @raise_floor(plot, edit choices, zone_of(plot, @zone_at, part), edit steps)
     }
 
     return none
   }
 
-  if dead_end.culprits.is_empty() {
-    obstacles = in_scene_order(dead_end.obstacles)
-    return :exhausted(obstacles)
-  }
-
+  depth = @latest_culprit(dead_end) else return :stuck(dead_end)
   @latest_obstacles = dead_end.obstacles
-  @back_up(dead_end)
+  @back_up(depth, dead_end)
   choices.count_dead_end(plot)
   none
 }
@@ -280,16 +291,14 @@ pub fn Search.solution(self, plot: Plot, edit choices: Choices) -> Map<PartId, C
   claim if (old choices).are_for(plot) { choices.are_for(plot) and are_choices(plot, result) }
 
   var solution = Map<PartId, Choice>()
-  for part, _ in @slots {
-    solution[part] = if @leads.has(part) {
-      @as_turned(plot, choices, part)
-    } else {
-      @candidate(plot, edit choices, part)
-    }
-  }
-
-  for part in @turners { solution[part] = @as_turned(plot, choices, part) }
+  for part in @slots.keys() + @turners { solution[part] = @choice_for(plot, edit choices, part) }
   solution
+}
+
+fn Search.choice_for(self, plot: Plot, edit choices: Choices, part: PartId) -> Choice {
+  if @visits.get(part) is some(choice) { return choice }
+  if not @leads.has(part) { return @candidate(plot, edit choices, part) }
+  choices.priced(plot, part, @board.at(part) else panic("every part is placed"))
 }
 
 fn Search.candidate(self, plot: Plot, edit choices: Choices, part: PartId) -> Choice {
@@ -355,8 +364,9 @@ fn Search.clash_in(edit self, plot: Plot, parts: [PartId]) -> Reason? {
 
   for at, part in parts {
     moment = plot.parts[part].moment
-    if @floors.get(moment) is some(floors) {
-      if floors.why_lost(plot, edit @board) is some(reason) { return reason }
+    if @turners_at.get(moment) is some(turners) {
+      turning = turn(plot, edit @board, moment, @placed(turners), price: 0)
+      if turning.cost is none { return turning.reason }
     } else {
       if at > 0 { spend_step(plot) }
       lost_line = plot.lost_line_where(@board, moment, (_, _) => true)
@@ -495,7 +505,7 @@ fn Search.why_costly(self) -> Reason {
     if stand.least_cost != 0 { stand.add_strikes_to(edit reason) }
   }
 
-  for _, floors in @floors { floors.add_reason_to(edit reason) }
+  for _, zone in @zones { zone.add_reason_to(edit reason) }
   var all = reason.finish()
   if @has_fixed_parts { all.culprits.retain(culprit => @slots.has(culprit.part)) }
   all
@@ -544,17 +554,18 @@ fn Slot.add_strike(edit self, spot: Spot, take reason: Reason) {
 }
 
 fn Search.latest_culprit(self, reason: Reason) -> Size? {
-  reason.culprits.map(culprit => @slots[culprit.part].depth else panic("a culprit is placed")).max()
+  reason.culprits
+    .filter_map(culprit => (try @slots.get(culprit.part)).depth else panic("a culprit is placed"))
+    .max()
 }
 
 // Jumps back over the placements that aren't to blame, and strikes the latest one that is.
-fn Search.back_up(edit self, take dead_end: Reason) {
+fn Search.back_up(edit self, depth: Size, take dead_end: Reason) {
   claim @goal() == (old self).goal()
   claim every plot: Plot {
     if (old self).is_right(plot) and refutes(plot, @goal(), old dead_end) { @is_right(plot) }
   }
 
-  depth = @latest_culprit(dead_end) else panic("the dead end has a culprit")
   part = @frames[depth].part
 
   while @frames.size > depth { @take_back() }
@@ -580,7 +591,7 @@ fn Search.take_back(edit self) {
     @check_again(part)
   }
 
-  for moment in frame.floors { @lower_floor(moment) }
+  for zone in frame.floors { @lower_floor(zone) }
 }
 
 fn Search.pick_up(edit self, part: PartId) {

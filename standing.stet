@@ -2,32 +2,52 @@
 
 part of search
 
-// If there are stands among the parts, the search starts again with those.
+// If there are stands among the parts, or any turners, the search starts again with those.
 fn Search.use_holds(edit self, plot: Plot, holds: Holds) {
   @knows_holds = true
   parts = @slots.keys()
-  stands = stands_among(plot, holds, parts)
-  if stands.is_empty() { return }
+  if @turners.is_empty() and not parts.any(part => holds.has(part)) { return }
+  runs = holds.runs_among(plot, parts)
+  if @turners.is_empty() and runs.size == parts.size { return }
 
-  var leads = Map<PartId, PartId>()
-  for lead, stand in stands {
-    for part in stand.parts { leads[part] = lead }
+  // Zones only help to rule out cheaper solutions. Any one solution is found as soon without them.
+  (zone_at, visitors) = find_visits(plot, if @cost_limit is none { [] } else { runs })
+
+  var stands = Map<PartId, Stand>(), leads = Map<PartId, PartId>(), waiting = List<PartId>()
+  for run in runs {
+    if visitors.has(run[0]) { continue }
+    waiting.push(run[0])
+    if run.size == 1 { continue }
+    for part in run { leads[part] = run[0] }
+    stands[run[0]] = Stand(plot, holds, run)
+  }
+
+  turners = (leads.keys() + @turners).filter(
+    part => plot.parts[part].is_signing or plot.parts[part].is_cued
+  )
+  for run in holds.runs_among(plot, @turners) {
+    for part in run { leads[part] = run[0] }
   }
 
   for part in parts { @board.put(part, none) }
-  waiting = parts.filter(part => not leads.has(part) or stands.has(part))
   self = Search {
     ..self,
     slots: Map.of(parts, part => (part, Slot {})),
     stands,
-    floors: floors_for(plot, leads.keys() + @turners),
     leads,
+    turners_at: turners
+      .sorted_by(part => not plot.parts[part].is_signing)
+      .group_by(part => plot.parts[part].moment),
+    zones: zones_for(plot, zone_at, turners, visitors.keys()),
+    zone_at,
     frames: [],
     waiting: SortedSet.of(waiting.map(part => priority_of(plot, part, 0))),
     unchecked: waiting.reversed(),
     least_cost: 0,
   }
 }
+
+pub fn Search.has_stands(self) -> Bool { not @stands.is_empty() }
 
 fn Search.stand_candidate(edit self, lead: PartId) -> Mark? {
   edit stand = @stands[lead]
@@ -62,7 +82,7 @@ fn Search.check_stand(
   none
 }
 
-fn Search.place_stand(edit self, plot: Plot, lead: PartId, edit steps: Int) {
+fn Search.place_stand(edit self, plot: Plot, edit choices: Choices, lead: PartId, edit steps: Int) {
   mark = @stand_candidate(lead) else panic("a stand that was checked has a candidate")
   parts = copy @stands[lead].parts
   @open_frame(plot, lead)
@@ -70,30 +90,80 @@ fn Search.place_stand(edit self, plot: Plot, lead: PartId, edit steps: Int) {
     @put(plot, part, Placement { ..plot.parts[part].role.sketch, mark })
   }
 
-  for part in parts {
+  var zones = parts.map(part => zone_of(plot, @zone_at, part))
+  zones.dedup()
+  for zone in zones {
     if @cost_limit is some(limit) and @least_cost >= limit { return }
-    steps -= 1
-    @raise_floor(plot, part)
+    @raise_floor(plot, edit choices, zone, edit steps)
   }
 }
 
-// Turns the stands in the moment of a part that has just been placed.
-fn Search.raise_floor(edit self, plot: Plot, part: PartId) {
-  moment = plot.parts[part].moment
-  edit floors = @floors.get(moment) else return
-  before = floors.least_cost()
-  if not floors.raise(plot, edit @board, @leads) { return }
-  @least_cost += floors.least_cost() - before
-  @frames[@frames.size - 1].floors.push(moment)
+// Works a zone out again, since something has just been placed in it.
+fn Search.raise_floor(edit self, plot: Plot, edit choices: Choices, key: Size, edit steps: Int) {
+  has_visitors = not (@zones.get(key) else return).visitors.is_empty()
+  steps -= 1
+  floor = if has_visitors {
+    @place_visitors(plot, edit choices, key, edit steps)
+  } else {
+    @turn_zone(plot, key)
+  }
+
+  edit zone = @zones[key]
+  if floor.cost <= zone.least_cost() { return }
+
+  // Otherwise a long stand would be blamed once for each of its moments.
+  culprits =
+    floor.reason.culprits.map(own => Culprit { ..own, part: @leads.get(own.part) else own.part })
+  @least_cost += floor.cost - zone.least_cost()
+  zone.raise(Floor { cost: floor.cost, reason: Reason { culprits } })
+  @frames[@frames.size - 1].floors.push(key)
 }
 
-fn Search.lower_floor(edit self, moment: Size) {
-  edit floors = @floors[moment]
-  @least_cost -= floors.least_cost()
-  floors.lower()
-  @least_cost += floors.least_cost()
+fn Search.lower_floor(edit self, key: Size) {
+  edit zone = @zones[key]
+  @least_cost -= zone.least_cost()
+  zone.lower()
+  @least_cost += zone.least_cost()
 }
 
-fn Search.as_turned(self, plot: Plot, choices: Choices, part: PartId) -> Choice {
-  choices.priced(plot, part, @board.at(part) else panic("every part is placed"))
+fn Search.turn_zone(edit self, plot: Plot, moment: Size) -> Floor {
+  turning = turn(plot, edit @board, moment, @placed(@turners_at[moment]), plot.scene.turn_cost_ms)
+  Floor {
+    cost: turning.cost else panic("the stage model changed an answer"),
+    reason: turning.reason,
+  }
+}
+
+// Gives a zone a search of its own, whose last dead end blames the placements around it.
+fn Search.place_visitors(
+  edit self,
+  plot: Plot,
+  edit choices: Choices,
+  key: Size,
+  edit steps: Int,
+) -> Floor {
+  zone = @zones[key]
+  board = plot.board_for(zone.visitors, part => @board.at(part))
+  var inner = Search {
+    ..Search.around(plot, board, zone.visitors, @placed(zone.turners)),
+    has_fixed_parts: false,
+  }
+
+  var cost = (@cost_limit else panic("visits need a limit")) - @least_cost + zone.least_cost()
+  inner.require_cheaper(cost)
+  loop {
+    // allow(may-not-terminate): a zone has only a few runs, and any zone within it has fewer.
+    match inner.step(plot, edit choices, edit steps) else continue {
+      :stuck(reason) => return Floor { cost, reason }
+      :found => {
+        for part, choice in inner.solution(plot, edit choices) { @visits[part] = choice }
+        cost = inner.least_cost
+        inner.require_cheaper(cost)
+      }
+    }
+  }
+}
+
+fn Search.placed(self, parts: [PartId]) -> List<PartId> {
+  parts.filter(part => @board.at(part) is not none)
 }

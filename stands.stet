@@ -28,29 +28,7 @@ pub type Stand {
   pub readonly least_cost: Int = 0,
 }
 
-// Returns the stands of two or more of these parts, each by its lead.
-pub fn stands_among(plot: Plot, holds: Holds, parts: [PartId]) -> Map<PartId, Stand> {
-  members = Set.of(parts)
-  var stands = Map<PartId, Stand>()
-  for lead in parts {
-    if plot.parts[lead].earlier is some(earlier)
-        and members.has(earlier)
-        and holds.after(plot, earlier) == lead {
-      continue
-    }
-
-    var run: List<PartId> = [lead]
-    while holds.after(plot, run[run.size - 1]) is some(next) and members.has(next) {
-      run.push(next)
-    }
-
-    if run.size > 1 { stands[lead] = Stand(plot, holds, run) }
-  }
-
-  stands
-}
-
-fn Stand.new(plot: Plot, holds: Holds, take parts: List<PartId>) -> Stand {
+pub fn Stand.new(plot: Plot, holds: Holds, take parts: List<PartId>) -> Stand {
   pinned_mark = parts.filter_map(part => pin_of(plot, part)).first()
   var marks = List<PricedMark>()
   for mark in 0..plot.scene.marks.size {

@@ -15,12 +15,6 @@ fn blaming(parts: [PartId], mark: Mark) -> Reason {
   Reason { culprits: parts.map(part => Culprit { part, spot: Spot { mark, facing: none } }) }
 }
 
-test "a stand ends where the search's parts do" {
-  plot = solo(List.filled(7, free(ana, 0)))
-  stands = stands_among(plot, Holds.survey(plot), [6, 5, 0, 1, 3])
-  expect stands.map((lead, stand) => (lead, stand.parts)) == [(5, [5, 6]), (0, [0, 1])]
-}
-
 test "the candidate is the mark that's nearest to the sketch over the whole stand" {
   plot = solo([free(ana, 0), free(ana, 2), free(ana, 2)])
   var stand = Stand(plot, Holds.survey(plot), [0, 1, 2])

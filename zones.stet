@@ -1,60 +1,89 @@
-// What a search knows of the turning that its stands have to do in one moment.
+// A *zone* is some moments in a row, with what a search leaves to be worked out there once its
+// stands are placed. Zones can't get in each other's way, so each is worked out by itself. A search
+// that chose for them all would try their choices in every combination.
+//
+// Most zones are one moment, and have only facings to choose. The others have *visitors*, who enter
+// and leave while someone else stands through it all.
 
-import ./plot { Board, PartId, Plot }
-import ./reason { Culprit, Reason, ReasonBuilder }
-import ./turns { turn }
+import ./plot { PartId, Plot }
+import ./reason { Reason, ReasonBuilder }
 
-// While the reason's culprits stay where they are, the turning costs at least this much.
-data Floor { cost: Int, reason: Reason }
+// While the reason's culprits stay where they are, the zone costs at least this much.
+pub data Floor { cost: Int, reason: Reason }
 
-pub type Floors {
-  moment: Size,
-  // The parts whose facings are chosen here, with the signers first.
-  pub readonly parts: List<PartId>,
+pub type Zone {
+  // The parts whose facings are chosen here, and those whose marks are too.
+  pub readonly turners: List<PartId> = [],
+  pub readonly visitors: List<PartId> = [],
   // Each is higher than the one before, since more had been placed.
   floors: List<Floor> = [],
 }
 
-// Returns one for each moment in which some of these parts sign or await a cue.
-pub fn floors_for(plot: Plot, parts: [PartId]) -> Map<Size, Floors> {
-  var all = Map<Size, Floors>()
-  for id in parts {
-    part = plot.parts[id]
-    if not part.is_signing and not part.is_cued { continue }
-    edit here = all.get_or_insert(part.moment, Floors { moment: part.moment, parts: [] })
-    here.parts.insert(if part.is_signing { 0 } else { here.parts.size }, id)
-  }
+pub fn Zone.least_cost(self) -> Int { @floors.last()?.cost else 0 }
 
-  all
-}
+pub fn Zone.raise(edit self, take floor: Floor) { @floors.push(floor) }
 
-pub fn Floors.least_cost(self) -> Int { @floors.last()?.cost else 0 }
+pub fn Zone.lower(edit self) { _ = @floors.pop() }
 
-// Explains why no facings will do for the parts on the board, if that's so.
-pub fn Floors.why_lost(self, plot: Plot, edit board: Board) -> Reason? {
-  turning = turn(plot, edit board, @moment, @placed(board), price: 0)
-  if turning.cost is none { turning.reason } else { none }
-}
-
-// Gives the parts on the board their best facings. Returns whether that added a floor, in which a
-// stand is blamed by its lead. Otherwise a long stand would be blamed once for each moment.
-pub fn Floors.raise(edit self, plot: Plot, edit board: Board, leads: Map<PartId, PartId>) -> Bool {
-  turning = turn(plot, edit board, @moment, @placed(board), plot.scene.turn_cost_ms)
-  cost = turning.cost else panic("the stage model changed an answer")
-  if cost <= @least_cost() { return false }
-
-  culprits =
-    turning.reason.culprits.map(own => Culprit { ..own, part: leads.get(own.part) else own.part })
-  @floors.push(Floor { cost, reason: Reason { culprits } })
-  true
-}
-
-pub fn Floors.lower(edit self) { _ = @floors.pop() }
-
-pub fn Floors.add_reason_to(self, edit reason: ReasonBuilder) {
+pub fn Zone.add_reason_to(self, edit reason: ReasonBuilder) {
   if @floors.last() is some(floor) { reason.add(floor.reason) }
 }
 
-fn Floors.placed(self, board: Board) -> List<PartId> {
-  @parts.filter(part => board.at(part) is not none)
+// The search of a zone can't be paused, so it has to be small.
+const most_visits_in_a_zone = 3
+
+// Picks the visits among a search's runs of held parts. Returns the zone of each moment that has
+// one, as a moment of that zone, and the visitors' parts.
+pub fn find_visits(plot: Plot, runs: [List<PartId>]) -> (Map<Size, Size>, Set<PartId>) {
+  members = Set.of(runs.flat_map(run => run))
+  var longest_at = Map<Size, Int>()
+  for run in runs {
+    for part in run {
+      edit longest = longest_at.get_or_insert(plot.parts[part].moment, 0)
+      longest = max(longest, run.size)
+    }
+  }
+
+  var zone_at = Map<Size, Size>(), visit_counts = Map<Size, Int>(), visitors = Set<PartId>()
+  for run in runs.sorted_by(run => run.size) {
+    (first, last) = (plot.parts[run[0]], plot.parts[run[run.size - 1]])
+    has_walks = [first.earlier, last.later].any(next => next is some(part) and members.has(part))
+    if has_walks or 2 * run.size > longest_at[first.moment] { continue }
+
+    // A run that would join two zones is left to the search, which keeps them apart.
+    moments = run.map(part => plot.parts[part].moment)
+    zones = Set.of(moments.filter_map(moment => zone_at.get(moment))).into_list()
+    zone = zones.first() else first.moment
+    if zones.size > 1 or visit_counts.get(zone) == most_visits_in_a_zone { continue }
+
+    visit_counts.increment(zone)
+    for moment in moments { zone_at[moment] = zone }
+    visitors.extend(run)
+  }
+
+  (zone_at, visitors)
+}
+
+// Shares turners and visitors out among the zones.
+pub fn zones_for(
+  plot: Plot,
+  zone_at: Map<Size, Size>,
+  turners: [PartId],
+  visitors: [PartId],
+) -> Map<Size, Zone> {
+  var zones = Map<Size, Zone>()
+  for part in turners {
+    zones.get_or_insert(zone_of(plot, zone_at, part), Zone {}).turners.push(part)
+  }
+
+  for part in visitors {
+    zones.get_or_insert(zone_of(plot, zone_at, part), Zone {}).visitors.push(part)
+  }
+
+  zones
+}
+
+pub fn zone_of(plot: Plot, zone_at: Map<Size, Size>, part: PartId) -> Size {
+  moment = plot.parts[part].moment
+  zone_at.get(moment) else moment
 }

@@ -9,8 +9,8 @@ using namespace staging;
 
 namespace {
 
-// This is about 10 ms of a real clock.
-constexpr int steps_per_moment = 20'000;
+// That's about a second of a real clock for 40 moments.
+constexpr int steps_per_moment = 100'000;
 
 constexpr int columns = 7;
 Mark mark(const std::string &name) { return (name[1] - '1') * columns + (name[0] - 'A'); }
@@ -69,6 +69,21 @@ void a_late_pin_rules_out_a_talk() {
   for (Moment &moment : talk.scene.moments) moment.lines[0].cued.push_back((moment.lines[0].signer + 2) % 3);
   talk.scene.moments.back().cast[2] = {{2, mark("A5")}, true};
   CHECK(!least_cost(talk));
+}
+
+// The others' marks have to suit every visit, but one visit has nothing to do with the next.
+void visits_add_only_in_proportion() {
+  auto cost_of_visits = [](int visits, int visitors) {
+    Talk talk = talk_on({mark("B2"), mark("C2"), mark("D2"), mark("E2"), mark("F2")}, 6 * visits);
+    for (int at = 0; at < 6 * visits; at++) {
+      Moment &moment = talk.scene.moments[at];
+      int count = at % 6 < 4 ? 3 + visitors : 3;
+      moment.cast.resize(count);
+      moment.lines = {{(at % 6 + 1) % count, {(at % 6 + 2) % count}}};
+    }
+    return least_cost(talk).value();
+  };
+  for (int visitors : {1, 2}) CHECK(cost_of_visits(30, visitors) == 30 * cost_of_visits(1, visitors));
 }
 
 // Six moments, in which anyone signs for anyone. The pins, the sketch and the cast may change, and
@@ -130,6 +145,7 @@ int main() {
   a_late_pin_holds_from_the_start();
   a_talk_may_have_breaks();
   a_late_pin_rules_out_a_talk();
+  visits_add_only_in_proportion();
   length_adds_only_in_proportion();
   std::puts("The talks were staged.");
 }
