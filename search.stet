@@ -100,7 +100,9 @@ pub type Search {
   // Each is under one of its moments, which `zone_at` gives if the zone has visitors.
   zones: Map<Size, Zone> = Map(),
   zone_at: Map<Size, Size> = Map(),
-  // What those zones' own searches last found.
+  // The zones that have to be worked out again, since the last placement was in them.
+  stale_zones: List<Size> = [],
+  // What the zones' own searches last found.
   visits: Map<PartId, Choice> = Map(),
   frames: List<Frame> = [],
   // The parts that haven't been placed. A lead waits for its whole stand.
@@ -201,33 +203,57 @@ pub fn Search.run(edit self, plot: Plot, edit choices: Choices, edit steps: Int)
   claim if was_right { @is_right(plot) and choices.are_for(plot) }
   claim if was_right and result is :exhausted(obstacles) { leave_nothing(plot, @goal(), obstacles) }
 
-  while steps > 0 {
-    invariant if was_right { @is_right(plot) and choices.are_for(plot) }
-
-    stop = @step(plot, edit choices, edit steps) catch _ { return :out_of_time }
-    match stop else continue {
-      :found => return :found
-      :stuck(reason) => {
-        if not reason.culprits.is_empty() { panic("a culprit is placed") }
-        return :exhausted(in_scene_order(reason.obstacles))
-      }
+  stop = @advance(plot, edit choices, edit steps, may_pause: true) catch _ { return :out_of_time }
+  match stop else return :paused {
+    :found => :found
+    :stuck(reason) => {
+      if not reason.culprits.is_empty() { panic("a culprit is placed") }
+      :exhausted(in_scene_order(reason.obstacles))
     }
   }
-
-  :paused
 }
 
 // A search is stuck at a dead end that blames none of its own placements.
 type Stop = found | stuck(Reason)
 
-// Fails if the time runs out.
-fn Search.step(edit self, plot: Plot, edit choices: Choices, edit steps: Int) -> Stop? {
-  if not @knows_holds and choices.holds is some(holds) { @use_holds(plot, holds) }
+// Returns none if it pauses, and fails if the time runs out.
+fn Search.advance(
+  edit self,
+  plot: Plot,
+  edit choices: Choices,
+  edit steps: Int,
+  may_pause: Bool,
+) -> Stop? {
+  while steps > 0 or not may_pause {
+    if not @is_too_costly() and @stale_zones.pop() is some(zone) {
+      steps -= 1
+      @raise_floor(plot, edit choices, zone, edit steps)
+    } else if @take_steps(plot, edit choices, edit steps) is some(stop) {
+      return stop
+    }
+  }
 
-  steps -= 1
+  none
+}
+
+// Takes at least one, and goes on until a zone is stale. This loop is kept out of `advance`, which
+// is recursive and so tests the stack at each call that it makes.
+fn Search.take_steps(edit self, plot: Plot, edit choices: Choices, edit steps: Int) -> Stop? {
+  loop {
+    if not @knows_holds and choices.holds is some(holds) { @use_holds(plot, holds) }
+
+    steps -= 1
+    stop = @step(plot, edit choices, edit steps)
+    if stop is not none or steps <= 0 or not @stale_zones.is_empty() { return stop }
+  }
+}
+
+fn Search.is_too_costly(self) -> Bool { @cost_limit is some(limit) and @least_cost >= limit }
+
+fn Search.step(edit self, plot: Plot, edit choices: Choices, edit steps: Int) -> Stop? {
   spend_step(plot)
 
-  dead_end = if @cost_limit is some(limit) and @least_cost >= limit {
+  dead_end = if @is_too_costly() {
     @why_costly()
   } else if @unchecked.last() is some(part) {
     if @stands.has(part) {
@@ -238,10 +264,9 @@ fn Search.step(edit self, plot: Plot, edit choices: Choices, edit steps: Int) ->
   } else {
     (_, _, _, _, part) = @waiting.first() else return :found
     if @stands.has(part) {
-      @place_stand(plot, edit choices, part, edit steps)
+      @place_stand(plot, part)
     } else {
       @place(plot, part, @candidate(plot, edit choices, part).placement)
-      @raise_floor(plot, edit choices, zone_of(plot, @zone_at, part), edit steps)
     }
 
     return none
@@ -325,6 +350,9 @@ fn Search.put(edit self, plot: Plot, part: PartId, placement: Placement) {
   @board.put(part, placement)
   @slots[part].depth = @frames.size - 1
   for neighbor in plot.neighbors(part) { @check_again(neighbor) }
+
+  zone = zone_of(plot, @zone_at, part)
+  if @zones.has(zone) and @stale_zones.last() != zone { @stale_zones.push(zone) }
 }
 
 fn Search.check_again(edit self, id: PartId) {
@@ -554,9 +582,13 @@ fn Slot.add_strike(edit self, spot: Spot, take reason: Reason) {
 }
 
 fn Search.latest_culprit(self, reason: Reason) -> Size? {
-  reason.culprits
-    .filter_map(culprit => (try @slots.get(culprit.part)).depth else panic("a culprit is placed"))
-    .max()
+  var latest: Size? = none
+  for culprit in reason.culprits {
+    slot = @slots.get(culprit.part) else continue
+    latest = max(latest else 0, slot.depth else panic("a culprit is placed"))
+  }
+
+  latest
 }
 
 // Jumps back over the placements that aren't to blame, and strikes the latest one that is.
@@ -569,6 +601,7 @@ fn Search.back_up(edit self, depth: Size, take dead_end: Reason) {
   part = @frames[depth].part
 
   while @frames.size > depth { @take_back() }
+  @stale_zones.clear()
 
   @strike(part, dead_end)
 }

@@ -82,27 +82,16 @@ fn Search.check_stand(
   none
 }
 
-fn Search.place_stand(edit self, plot: Plot, edit choices: Choices, lead: PartId, edit steps: Int) {
+fn Search.place_stand(edit self, plot: Plot, lead: PartId) {
   mark = @stand_candidate(lead) else panic("a stand that was checked has a candidate")
-  parts = copy @stands[lead].parts
   @open_frame(plot, lead)
-  for part in parts {
+  for part in copy @stands[lead].parts {
     @put(plot, part, Placement { ..plot.parts[part].role.sketch, mark })
-  }
-
-  var zones = parts.map(part => zone_of(plot, @zone_at, part))
-  zones.dedup()
-  for zone in zones {
-    if @cost_limit is some(limit) and @least_cost >= limit { return }
-    @raise_floor(plot, edit choices, zone, edit steps)
   }
 }
 
-// Works a zone out again, since something has just been placed in it.
 fn Search.raise_floor(edit self, plot: Plot, edit choices: Choices, key: Size, edit steps: Int) {
-  has_visitors = not (@zones.get(key) else return).visitors.is_empty()
-  steps -= 1
-  floor = if has_visitors {
+  floor = if not @zones[key].visitors.is_empty() {
     @place_visitors(plot, edit choices, key, edit steps)
   } else {
     @turn_zone(plot, key)
@@ -153,7 +142,7 @@ fn Search.place_visitors(
   inner.require_cheaper(cost)
   loop {
     // allow(may-not-terminate): a zone has only a few runs, and any zone within it has fewer.
-    match inner.step(plot, edit choices, edit steps) else continue {
+    match inner.advance(plot, edit choices, edit steps, may_pause: false) else panic("it paused") {
       :stuck(reason) => return Floor { cost, reason }
       :found => {
         for part, choice in inner.solution(plot, edit choices) { @visits[part] = choice }
