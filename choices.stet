@@ -4,8 +4,9 @@ part proofs/choices
 
 import ./distance { eighths_between, move_cost, turn_cost }
 import ./holds { Holds }
-import ./plot { PartId, Plot, distance_of }
+import ./plot { PartId, Plot, distance_has_two_shares, distance_of }
 import ./scene { Facing, Placement }
+import ./search { SearchTime }
 
 // `cost` is the distance from the sketch, in milliseconds of walking.
 pub data Choice { placement: Placement, cost: Int }
@@ -19,12 +20,13 @@ pub type Choices {
   patience: Int,
 }
 
-// Each list that has been worked out is this plot's.
+// All that has been worked out is this plot's.
 pub spec fn Choices.are_for(self, plot: Plot) -> Bool {
   opaque
 
   @lists.size == plot.parts.size
-    and every part, list in @lists { list is none or list == known_choices(plot, part) }
+    and (every part, list in @lists { list is none or list == known_choices(plot, part) })
+    and (@holds is not some(holds) or holds.are_for(plot))
 }
 
 pub spec fn is_choice(plot: Plot, part: PartId, choice: Choice) -> Bool {
@@ -77,18 +79,37 @@ pub fn Choices.new(plot: Plot) -> Choices {
 
 // Fails if the time runs out.
 pub fn Choices.count_dead_end(edit self, plot: Plot) {
+  claim fails == (SearchTime.has_time_left returned false)
+  claim if (old self).are_for(plot) { @are_for(plot) }
+
   if @holds is not none { return }
   if @patience > 0 { @patience -= 1 } else { @holds = Holds.survey(plot) }
 }
 
 // Prices a placement without asking the model. This only works once a hold has been found.
 pub fn Choices.priced(self, plot: Plot, part: PartId, placement: Placement) -> Choice {
+  claim if @are_for(plot) { is_choice(plot, part, result) } by {
+    unfold @are_for(plot)
+    distance_has_two_shares(plot, part, placement)
+  }
+
   holds = @holds else panic("the holds are known")
-  sketch = plot.parts[part].role.sketch
+  if not allows(plot, part, placement) { panic("the search broke a pin") }
   Choice {
     placement,
-    cost: holds.move_cost(part, placement.mark) + turn_cost(plot.scene, sketch, placement.facing),
+    cost: holds.move_cost(part, placement.mark) + plot.turn_cost(part, placement.facing),
   }
+}
+
+fn allows(plot: Plot, id: PartId, placed: Placement) -> Bool {
+  claim result == is_open(plot, id, placed)
+
+  (part, sketch) = (plot.parts[id], plot.parts[id].role.sketch)
+  placed.actor == sketch.actor
+    and placed.mark < plot.scene.marks.size
+    and (placed.mark == sketch.mark or not part.role.is_mark_pinned)
+    and (placed.facing == sketch.facing
+      or (not part.role.is_facing_pinned and (part.is_signing or part.is_cued)))
 }
 
 // Returns a part's choice of this rank, where 0 is the sketch, or none if it hasn't that many.

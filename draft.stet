@@ -5,7 +5,7 @@ part proofs/draft
 import random
 import ./choices { Choice, Choices, are_choices, is_choice }
 import ./demands { places_are_in_cast_order }
-import ./distance { distance_from_sketch, has_shape_of, turn_cost }
+import ./distance { distance_from_sketch, has_shape_of }
 import ./holds { Holds }
 import ./plot { PartId, Plot, distance_of, distance_over, parts_add_up }
 import ./rules { places_everyone }
@@ -179,7 +179,5 @@ fn Draft.restage(edit self, plot: Plot, edit choices: Choices, patch: [PartId]) 
 }
 
 fn Draft.turning_of(self, plot: Plot, parts: [PartId]) -> Int {
-  parts.sum(
-    part => turn_cost(plot.scene, plot.parts[part].role.sketch, @chosen[part].placement.facing)
-  )
+  parts.sum(part => plot.turn_cost(part, @chosen[part].placement.facing))
 }

@@ -56,6 +56,8 @@ pub fn find(plot: Plot, edit choices: Choices, first_steps: Int = 2_000) -> Find
       choices.are_for(plot) and whole.is_right(plot) and are_real(scene, met)
     }
 
+    invariant whole.goal().is_free and whole.goal().limit is none
+
     for first in 0..moment_count {
       while staged_lengths[first] < min(longest, moment_count - first) {
         var passage = Search(plot, plot.parts_between(first, first + staged_lengths[first]))

@@ -36,7 +36,7 @@ test "a run ends where the search's parts do" {
 
 fn why_held(earlier: Role, later: Role) -> List<Text> {
   plot = Plot(studio_scene([SceneMoment { cast: [earlier] }, SceneMoment { cast: [later] }]))
-  sentences(plot.scene, Holds.survey(plot).why(1).map(obstacle => obstacle.value))
+  sentences(plot.scene, Holds.survey(plot).why(1).obstacles.map(obstacle => obstacle.value))
 }
 
 test "a hold is explained by a walk that the pins allow, or else by the pins" {

@@ -8,12 +8,14 @@ import ./demands {
   covers_moment, explains_sketch, has_nobody_twice, is_asked, is_clash, is_fault, is_lost, is_real,
   meets, moment_of, place_of, places_are_in_cast_order, sketch_of, sketch_places_everyone,
 }
-import ./distance { distance_between, distance_from_sketch, distance_in_moment, has_shape_of }
+import ./distance {
+  distance_between, distance_from_sketch, distance_in_moment, has_shape_of, turn_cost,
+}
 import ./model { Bystander, StageModel, Viewer }
-import ./obstacle { Demand, LongWalk, LostLine, Obstacle, SharedMark }
+import ./obstacle { Demand, LongWalk, LostLine, Obstacle, Pin, SharedMark }
 import ./rules { others, places_everyone }
 import ./scene {
-  Actor, Facing, Line, Placement, Role, Scene, SceneMoment, is_cast, makes_sense,
+  Actor, Facing, Line, Mark, Placement, Role, Scene, SceneMoment, is_cast, makes_sense,
   moment_makes_sense,
 }
 
@@ -31,6 +33,8 @@ pub data Part {
   later: PartId?,
 }
 
+pub fn Part.pin(self) -> Pin { Pin { moment: @moment, sketch: @role.sketch } }
+
 // Where each part stands, or none if it hasn't been placed. It may have just some of the scene's
 // moments, whose parts begin at `start`.
 pub data Board { start: PartId = 0, places: List<Placement?> }
@@ -41,6 +45,10 @@ pub fn Board.put(edit self, part: PartId, place: Placement?) { @places[part - @s
 
 // Turns a part that has been placed.
 pub fn Board.face(edit self, part: PartId, facing: Facing) {
+  claim every plot: Plot {
+    if plot.fits(old self) { plot.fits(self) }
+  }
+
   edit placed = @places[part - @start] else panic("the part has been placed")
   placed.facing = facing
 }
@@ -122,6 +130,42 @@ pub spec fn distance_of(plot: Plot, id: PartId, placed: Placement) -> Int {
 // How far some of a staging's parts are from the sketch.
 pub spec fn distance_over(plot: Plot, staging: [List<Placement>], parts: [PartId]) -> Int {
   parts.sum(part => distance_of(plot, part, plot.place_in(staging, part)))
+}
+
+// The two shares of that distance.
+pub spec fn walk_of(plot: Plot, id: PartId, mark: Mark) -> Int {
+  opaque
+
+  claim result >= 0
+
+  part = plot.parts.get(id) else return 0
+  distance_of(plot, id, Placement { ..part.role.sketch, mark })
+}
+
+pub spec fn turn_of(plot: Plot, id: PartId, facing: Facing) -> Int {
+  opaque
+
+  claim result >= 0
+
+  part = plot.parts.get(id) else return 0
+  distance_of(plot, id, Placement { ..part.role.sketch, facing })
+}
+
+pub spec fn walking_over(plot: Plot, staging: [List<Placement>], parts: [PartId]) -> Int {
+  parts.sum(part => walk_of(plot, part, plot.place_in(staging, part).mark))
+}
+
+pub spec fn turning_over(plot: Plot, staging: [List<Placement>], parts: [PartId]) -> Int {
+  parts.sum(part => turn_of(plot, part, plot.place_in(staging, part).facing))
+}
+
+pub fn Plot.turn_cost(self, part: PartId, facing: Facing) -> Int {
+  claim result == turn_of(self, part, facing) by {
+    unfold turn_of(self, part, facing)
+    unfold distance_of(self, part, Placement { ..@parts[part].role.sketch, facing })
+  }
+
+  turn_cost(@scene, @parts[part].role.sketch, facing)
 }
 
 // Returns a board for a search of these parts. It has their moments and one on either side, so a

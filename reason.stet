@@ -45,6 +45,17 @@ pub spec fn Reason.is_real(self, scene: Scene) -> Bool {
   every obstacle in @obstacles { is_real(scene, obstacle.value) }
 }
 
+// The reason's obstacles are real, and no staging at all defies it.
+pub spec fn Reason.is_true(self, plot: Plot) -> Bool {
+  opaque
+
+  @is_real(plot.scene) and every staging: List<List<Placement>> {
+    if places_everyone(plot.scene, staging) and never_clears_a_view(plot.scene.context) {
+      not @is_defied_by(plot, staging)
+    }
+  }
+}
+
 // This reason has each of the other's culprits, on no wider a spot, and names each of its demands.
 pub spec fn Reason.includes(self, other: Reason) -> Bool {
   opaque
@@ -60,6 +71,20 @@ pub fn Reason.of(plot: Plot, take obstacle: Obstacle) -> Reason {
     places_all_of(plot, result.culprits, old obstacle)
   } else {
     result.culprits.is_empty()
+  }
+
+  claim if is_real(plot.scene, old obstacle) and is_clash(old obstacle) {
+    result.is_true(plot)
+  } by {
+    prove every staging: List<List<Placement>> {
+      if places_everyone(plot.scene, staging) and never_clears_a_view(plot.scene.context) {
+        not result.is_defied_by(plot, staging)
+      }
+    } by {
+      clash_is_never_defied(plot, result, old obstacle, staging)
+    }
+
+    unfold result.is_true(plot)
   }
 
   Reason { culprits: culprits_of(plot, obstacle), obstacles: [Frozen.of(obstacle)] }
@@ -176,8 +201,18 @@ pub fn Reason.take_culprit(edit self, part: PartId) -> Culprit? {
 
 // Blames a part for its mark alone. Returns whether it was blamed for this facing too.
 pub fn Reason.excuse_facing(edit self, part: PartId, facing: Facing) -> Bool {
-  edit own = @culprits.first_where(culprit => culprit.part == part) else return false
-  blamed = own.spot.facing.take() else return false
+  claim @obstacles == old @obstacles
+  claim every plot: Plot {
+    every staging: List<List<Placement>> {
+      if @is_defied_by(plot, staging)
+          and (not result or plot.place_in(staging, part).facing == facing) {
+        (old self).is_defied_by(plot, staging)
+      }
+    }
+  }
+
+  at = @culprits.find_where(culprit => culprit.part == part) else return false
+  blamed = @culprits[at].spot.facing.take() else return false
   if blamed != facing { panic("a culprit has turned since it was blamed") }
   true
 }

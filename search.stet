@@ -17,7 +17,7 @@
 // (stands.stet). Its facings are left to be worked out zone by zone, and so is anyone who only
 // visits. The least that each zone costs counts toward the limit (zones.stet).
 
-part standing, proofs/search
+part standing, proofs/search, proofs/standing
 
 import sorted { SortedSet }
 import ./choices { Choice, Choices, are_choices, is_choice, is_open, placement_at }
@@ -25,18 +25,20 @@ import ./demands {
   is_real, meets, never_clears_a_view, place_is_on_stage, places_are_in_cast_order, sketch_of,
   sketch_places_everyone, sound_staging_meets,
 }
-import ./holds { Holds }
+import ./holds { Holds, a_run_stays_together, stay_together }
 import ./obstacle { Obstacle, Pin }
-import ./plot { Board, PartId, Plot, distance_of, distance_over }
+import ./plot {
+  Board, PartId, Plot, distance_has_two_shares, distance_of, distance_over, turn_of, turning_over,
+  walk_of, walking_over,
+}
 import ./reason {
-  Culprit, Reason, ReasonBuilder, Spot, clash_is_never_defied, defying_all_defies_a_piece,
-  including_carries_on,
+  Culprit, Reason, ReasonBuilder, Spot, defying_all_defies_a_piece, including_carries_on,
 }
 import ./rules { keeps_every_rule, places_everyone }
 import ./scene { Mark, Placement, Scene }
-import ./stands { Stand }
-import ./turns { turn }
-import ./zones { Floor, Zone, find_visits, zone_of, zones_for }
+import ./stands { Stand, a_narrower_goal_keeps_a_stand, a_stand_is_real, defiance_walks_the_least }
+import ./turns { is_least_turning, no_turning_is_a_true_reason, turn }
+import ./zones { Floor, Zone, find_visits, is_in_zone, zone_of, zones_for }
 
 pub port SearchTime {
   // This is asked before each step of a search, which ends as soon as the answer is false. A step
@@ -48,6 +50,8 @@ pub data TimeIsUp {}
 
 // Call this before each step. It fails if there's no time for one.
 pub fn spend_step(plot: Plot) fails TimeIsUp {
+  claim fails == (SearchTime.has_time_left returned false)
+
   if not SearchTime.has_time_left(plot.scene.context) { fail TimeIsUp {} }
 }
 
@@ -100,6 +104,7 @@ pub type Search {
   // Each is under one of its moments, which `zone_at` gives if the zone has visitors.
   zones: Map<Size, Zone> = Map(),
   zone_at: Map<Size, Size> = Map(),
+  visitors: Set<PartId> = Set(),
   // The zones that have to be worked out again, since the last placement was in them.
   stale_zones: List<Size> = [],
   // What the zones' own searches last found.
@@ -120,11 +125,16 @@ pub type Search {
       + @stands.values().sum(stand => stand.least_cost)
       + @zones.values().sum(zone => zone.least_cost())
 
-// What a search is after. If it's free, no part is fixed.
-pub spec data Goal { is_free: Bool, parts: List<PartId>, limit: Int? }
+// What a search is after. If it's free, its reasons blame every part that has a share in them.
+pub data Goal { is_free: Bool, parts: List<PartId>, turners: List<PartId>, limit: Int? }
 
 pub spec fn Search.goal(self) -> Goal {
-  Goal { is_free: not @has_fixed_parts, parts: @slots.keys(), limit: @cost_limit }
+  Goal {
+    is_free: not @has_fixed_parts,
+    parts: @slots.keys(),
+    turners: @turners,
+    limit: @cost_limit,
+  }
 }
 
 // A staging that a search for this goal mustn't rule out, if it meets the demands that are named.
@@ -135,14 +145,16 @@ pub spec fn is_wanted(plot: Plot, goal: Goal, staging: List<List<Placement>>) ->
     and places_everyone(plot.scene, staging)
     and (goal.limit is not some(limit)
       or (keeps_every_rule(plot.scene, staging)
-        and distance_over(plot, staging, goal.parts) < limit))
+        and distance_over(plot, staging, goal.parts) + turning_over(plot, staging, goal.turners)
+          < limit))
 }
 
 // All that the search believes is true.
 pub spec fn Search.is_right(self, plot: Plot) -> Bool {
   plot.fits(@board)
     and (every obstacle in @latest_obstacles { is_real(plot.scene, obstacle.value) })
-    and every part, slot in @slots { slot.is_right(plot, @goal(), part) }
+    and (every part, slot in @slots { slot.is_right(plot, @goal(), part) })
+    and @has_stands_right(plot)
 }
 
 pub type Ending = found | exhausted(List<Obstacle>) | paused | out_of_time
@@ -150,6 +162,7 @@ pub type Ending = found | exhausted(List<Obstacle>) | paused | out_of_time
 // Begins a search for these parts, as if the scene had no others.
 pub fn Search.new(plot: Plot, parts: [PartId]) -> Search {
   claim result.is_right(plot) and result.goal().is_free and result.goal().limit is none
+  claim result.goal().turners.is_empty()
   claim if has_no_repeats(parts) { result.goal().parts == parts }
 
   Search { ..Search.around(plot, plot.board_for(parts, _ => none), parts), has_fixed_parts: false }
@@ -167,6 +180,9 @@ pub fn Search.around(
   claim if plot.fits(old board) { result.is_right(plot) and plot.fits(result.board) }
   claim result.cost_limit is none
     and result.latest_obstacles.is_empty()
+    and result.turners == turners
+    and result.stands.is_empty()
+    and result.zones.is_empty()
     and every _, slot in result.slots { slot.is_fresh() }
   claim if has_no_repeats(parts) { result.goal().parts == parts }
 
@@ -207,8 +223,10 @@ pub fn Search.run(edit self, plot: Plot, edit choices: Choices, edit steps: Int)
   match stop else return :paused {
     :found => :found
     :stuck(reason) => {
-      if not reason.culprits.is_empty() { panic("a culprit is placed") }
-      :exhausted(in_scene_order(reason.obstacles))
+      if not (@has_fixed_parts or reason.culprits.is_empty()) { panic("a culprit is placed") }
+      obstacles = in_scene_order(reason.obstacles)
+      proof if was_right { no_culprit_leaves_nothing(plot, @goal(), reason, obstacles) }
+      :exhausted(obstacles)
     }
   }
 }
@@ -224,7 +242,18 @@ fn Search.advance(
   edit steps: Int,
   may_pause: Bool,
 ) -> Stop? {
+  spec was_right = (old self).is_right(plot) and (old choices).are_for(plot)
+  claim fails == (SearchTime.has_time_left returned false)
+  claim @goal() == (old self).goal()
+  claim if was_right { @is_right(plot) and choices.are_for(plot) }
+  claim if was_right and succeeds and result is some(:stuck(reason)) {
+    refutes(plot, @goal(), reason)
+  }
+
   while steps > 0 or not may_pause {
+    invariant @goal() == (old self).goal()
+    invariant if was_right { @is_right(plot) and choices.are_for(plot) }
+
     if not @is_too_costly() and @stale_zones.pop() is some(zone) {
       steps -= 1
       @raise_floor(plot, edit choices, zone, edit steps)
@@ -239,7 +268,18 @@ fn Search.advance(
 // Takes at least one, and goes on until a zone is stale. This loop is kept out of `advance`, which
 // is recursive and so tests the stack at each call that it makes.
 fn Search.take_steps(edit self, plot: Plot, edit choices: Choices, edit steps: Int) -> Stop? {
+  spec was_right = (old self).is_right(plot) and (old choices).are_for(plot)
+  claim fails == (SearchTime.has_time_left returned false)
+  claim @goal() == (old self).goal()
+  claim if was_right { @is_right(plot) and choices.are_for(plot) }
+  claim if was_right and succeeds and result is some(:stuck(reason)) {
+    refutes(plot, @goal(), reason)
+  }
+
   loop {
+    invariant @goal() == (old self).goal()
+    invariant if was_right { @is_right(plot) and choices.are_for(plot) }
+
     if not @knows_holds and choices.holds is some(holds) { @use_holds(plot, holds) }
 
     steps -= 1
@@ -251,13 +291,21 @@ fn Search.take_steps(edit self, plot: Plot, edit choices: Choices, edit steps: I
 fn Search.is_too_costly(self) -> Bool { @cost_limit is some(limit) and @least_cost >= limit }
 
 fn Search.step(edit self, plot: Plot, edit choices: Choices, edit steps: Int) -> Stop? {
+  spec was_right = (old self).is_right(plot) and (old choices).are_for(plot)
+  claim fails == (SearchTime.has_time_left returned false)
+  claim @goal() == (old self).goal()
+  claim if was_right { @is_right(plot) and choices.are_for(plot) }
+  claim if was_right and succeeds and result is some(:stuck(reason)) {
+    refutes(plot, @goal(), reason)
+  }
+
   spend_step(plot)
 
   dead_end = if @is_too_costly() {
     @why_costly()
   } else if @unchecked.last() is some(part) {
-    if @stands.has(part) {
-      try @check_stand(plot, choices, part, edit steps)
+    if @leads.has(part) {
+      try @check_stand(plot, part, edit steps)
     } else {
       try @check_candidate(plot, edit choices, part)
     }
@@ -312,15 +360,22 @@ fn in_scene_order(obstacles: [Frozen<Obstacle>]) -> List<Obstacle> {
 
 // Returns where each part was placed, once the search has ended with `found`.
 pub fn Search.solution(self, plot: Plot, edit choices: Choices) -> Map<PartId, Choice> {
-  claim result.keys() == @goal().parts
-  claim if (old choices).are_for(plot) { choices.are_for(plot) and are_choices(plot, result) }
+  claim if @goal().turners.is_empty() { result.keys() == @goal().parts }
+
+  spec is_ready = @is_right(plot) and (old choices).are_for(plot)
+  claim if is_ready { choices.are_for(plot) and are_choices(plot, result) }
 
   var solution = Map<PartId, Choice>()
-  for part in @slots.keys() + @turners { solution[part] = @choice_for(plot, edit choices, part) }
+  for part, _ in @slots { solution[part] = @choice_for(plot, edit choices, part) }
+  for part in @turners { solution[part] = @choice_for(plot, edit choices, part) }
   solution
 }
 
 fn Search.choice_for(self, plot: Plot, edit choices: Choices, part: PartId) -> Choice {
+  claim if @is_right(plot) and (old choices).are_for(plot) {
+    choices.are_for(plot) and is_choice(plot, part, result)
+  }
+
   if @visits.get(part) is some(choice) { return choice }
   if not @leads.has(part) { return @candidate(plot, edit choices, part) }
   choices.priced(plot, part, @board.at(part) else panic("every part is placed"))
@@ -341,12 +396,21 @@ fn Search.place(edit self, plot: Plot, part: PartId, placement: Placement) {
 }
 
 fn Search.open_frame(edit self, plot: Plot, part: PartId) {
+  claim @believes_as(old self)
+
   priority = priority_of(plot, part, @slots[part].dead_ends)
   _ = @waiting.remove(priority)
   @frames.push(Frame { part, priority })
 }
 
 fn Search.put(edit self, plot: Plot, part: PartId, placement: Placement) {
+  claim @believes_as(old self)
+  claim if plot.fits(old @board)
+      and part < plot.parts.size
+      and placement.actor == plot.parts[part].role.sketch.actor {
+    plot.fits(@board)
+  }
+
   @board.put(part, placement)
   @slots[part].depth = @frames.size - 1
   for neighbor in plot.neighbors(part) { @check_again(neighbor) }
@@ -368,6 +432,7 @@ fn Search.check_again(edit self, id: PartId) {
 // Accepts or strikes the candidate of the last unchecked part. If it has none left, returns why.
 fn Search.check_candidate(edit self, plot: Plot, edit choices: Choices, part: PartId) -> Reason? {
   spec was_right = (old self).is_right(plot) and (old choices).are_for(plot)
+  claim fails == (SearchTime.has_time_left returned false)
   claim @goal() == (old self).goal()
   claim if was_right { @is_right(plot) and choices.are_for(plot) }
   claim if was_right and succeeds and result is some(reason) { refutes(plot, @goal(), reason) }
@@ -380,20 +445,28 @@ fn Search.check_candidate(edit self, plot: Plot, edit choices: Choices, part: Pa
   @board.put(part, choice.placement)
   clash = @clash_in(plot, [part])
   @board.put(part, none)
-  @settle(part, clash)
+  @settle(plot, part, clash)
   none
 }
 
 // Returns a clash that these parts have just brought to a board that had none.
 fn Search.clash_in(edit self, plot: Plot, parts: [PartId]) -> Reason? {
+  claim fails == (SearchTime.has_time_left returned false)
+  claim if plot.fits(old @board) { plot.fits(@board) }
+  claim if plot.fits(old @board) and succeeds and result is some(reason) { reason.is_true(plot) }
+
   for part in parts {
     if plot.clash_of_marks(@board, part) is some(obstacle) { return Reason.of(plot, obstacle) }
   }
 
   for at, part in parts {
+    invariant if plot.fits(old @board) { plot.fits(@board) }
+
     moment = plot.parts[part].moment
     if @turners_at.get(moment) is some(turners) {
-      turning = turn(plot, edit @board, moment, @placed(turners), price: 0)
+      placed = @placed(turners)
+      turning = turn(plot, edit @board, moment, placed, :any_facings)
+      proof no_turning_is_a_true_reason(plot, placed, turning.reason)
       if turning.cost is none { return turning.reason }
     } else {
       if at > 0 { spend_step(plot) }
@@ -406,9 +479,17 @@ fn Search.clash_in(edit self, plot: Plot, parts: [PartId]) -> Reason? {
 }
 
 // Ends the check of the last unchecked part.
-fn Search.settle(edit self, part: PartId, take clash: Reason?) {
+fn Search.settle(edit self, plot: Plot, part: PartId, take clash: Reason?) {
+  claim @goal() == (old self).goal()
+  claim if (old self).is_right(plot) and (old clash is not some(reason) or reason.is_true(plot)) {
+    @is_right(plot)
+  }
+
   match take clash {
-    some(reason) => @strike(part, reason)
+    some(reason) => {
+      proof a_true_reason_refutes(plot, @goal(), reason)
+      @strike(part, reason)
+    }
     none => {
       @slots[part].is_unchecked = false
       _ = @unchecked.pop()
@@ -436,6 +517,8 @@ fn Search.skip_struck(edit self, plot: Plot, edit choices: Choices, part: PartId
       @slots.get(part) is some(slot) and slot.is_stuck(plot, part)
     }
   }
+
+  if not @is_single(part) { panic("this part isn't placed by itself") }
 
   edit slot = @slots[part]
   @least_cost -= slot.least_cost
@@ -499,7 +582,7 @@ fn Search.why_stuck(self, plot: Plot, id: PartId) -> Reason {
   var reason = ReasonBuilder()
   slot.add_strikes_to(edit reason)
 
-  pin = Pin { moment: part.moment, sketch: part.role.sketch }
+  pin = part.pin()
   proof pins_are_real(plot, id)
   proof if slot.is_right(plot, @goal(), id) { strikes_are_real(plot, @goal(), id, slot) }
   if part.role.is_mark_pinned { reason.add(Reason.of(plot, :pinned_mark(pin))) }
@@ -529,14 +612,15 @@ fn Search.why_costly(self) -> Reason {
     if slot.least_cost != 0 { slot.add_strikes_to(edit reason) }
   }
 
-  for _, stand in @stands {
-    if stand.least_cost != 0 { stand.add_strikes_to(edit reason) }
+  spec of_slots = reason.so_far()
+  prove every _, slot in @slots { slot.least_cost == 0 or slot.is_within(of_slots) }
+  prove every scene: Scene {
+    if every _, slot in @slots { slot.is_real(scene) } { of_slots.is_real(scene) }
   }
 
-  for _, zone in @zones { zone.add_reason_to(edit reason) }
-  var all = reason.finish()
-  if @has_fixed_parts { all.culprits.retain(culprit => @slots.has(culprit.part)) }
-  all
+  @add_stands_to(edit reason)
+  prove every _, slot in @slots { slot.least_cost == 0 or slot.is_within(reason.so_far()) }
+  reason.finish()
 }
 
 // Rules out a part's spot, for as long as the reason's other culprits stay where they are.
@@ -549,6 +633,11 @@ fn Search.strike(edit self, part: PartId, take reason: Reason) {
   // A part that this search can't move is as fixed as the set.
   if @has_fixed_parts { reason.culprits.retain(culprit => @slots.has(culprit.part)) }
   if @cost_limit is not none { reason.obstacles.clear() }
+  prove every plot: Plot {
+    if refutes(plot, @goal(), old reason) { refutes(plot, @goal(), reason) }
+  } by {
+    trimming_keeps_a_reason(plot, @goal(), old reason, reason)
+  }
 
   if edit @stands.get(part) is some(stand) {
     mark = stand.strike(edit reason)
@@ -556,8 +645,15 @@ fn Search.strike(edit self, part: PartId, take reason: Reason) {
     return
   }
 
+  spec whole = reason
   own = reason.take_culprit(part)
     else panic("the stage model cleared a view when a bystander was added")
+  prove every plot: Plot {
+    if refutes(plot, @goal(), whole) { rules_out(plot, @goal(), own, reason) }
+  } by {
+    the_rest_rules_out(plot, @goal(), whole, own, reason)
+  }
+
   @lift_with_culprits(part, own.spot, reason)
   @slots[part].add_strike(own.spot, reason)
 }
@@ -610,24 +706,27 @@ fn Search.take_back(edit self) {
   claim @follows_from(old self)
 
   frame = @frames.pop() else panic("something is placed")
-  if @stands.get(frame.part) is some(stand) {
-    for part in copy stand.parts { @pick_up(part) }
-  } else {
-    @pick_up(frame.part)
-  }
-
+  if @stands.has(frame.part) { @pick_up_stand(frame.part) } else { @pick_up(frame.part) }
   _ = @waiting.add(frame.priority)
   @check_again(frame.part)
 
   for (part, spot) in frame.strikes {
+    invariant @follows_from(old self)
+
     @lift_strike(part, spot)
     @check_again(part)
   }
 
-  for zone in frame.floors { @lower_floor(zone) }
+  for zone in frame.floors {
+    invariant @follows_from(old self)
+
+    @lower_floor(zone)
+  }
 }
 
 fn Search.pick_up(edit self, part: PartId) {
+  claim @follows_from(old self)
+
   @board.put(part, none)
   @slots[part].depth = none
 }

@@ -30,13 +30,12 @@ test "the candidate is the mark that's nearest to the sketch over the whole stan
 
 test "a stand that's stuck names its nearest pin, and just the holds from there to the trouble" {
   plot = solo([pinned(ana, 0), pinned(ana, 0), free(ana, 0), pinned(ana, 2), free(ana, 2)])
-  holds = Holds.survey(plot)
-  var stand = Stand(plot, holds, plot.all_parts())
+  var stand = Stand(plot, Holds.survey(plot), plot.all_parts())
   expect stand.candidate() == 0
 
   var reason = stand.broken_pin(plot, 0) else panic("no pin is broken")
   expect stand.strike(edit reason) == 0 and stand.candidate() is none
-  expect sentences(plot.scene, stand.why_stuck(plot, holds).obstacles.map(each => each.value)) == [
+  expect sentences(plot.scene, stand.why_stuck(plot).obstacles.map(each => each.value)) == [
     "Moment 4: Ana is pinned to C1.",
     "Moment 2: Ana is pinned to A1.",
     "Moment 3: Ana needs 1 s to get from A1 to B1, and has 0 s.",

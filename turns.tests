@@ -13,7 +13,7 @@ with StageModel = Studio {}, SearchTime = StepLimit {}
 fn turn_all(scene: Scene) -> (Turning, List<Placement>) {
   plot = Plot(scene)
   var board = plot.sketched_board()
-  turning = turn(plot, edit board, 0, plot.parts_in(0), scene.turn_cost_ms)
+  turning = turn(plot, edit board, 0, plot.parts_in(0), :least_turning)
   (turning, board.places.filter_map(place => place))
 }
 

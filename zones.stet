@@ -5,29 +5,37 @@
 // Most zones are one moment, and have only facings to choose. The others have *visitors*, who enter
 // and leave while someone else stands through it all.
 
-import ./plot { PartId, Plot }
-import ./reason { Reason, ReasonBuilder }
+import ./demands { never_clears_a_view }
+import ./plot { PartId, Plot, distance_over, turning_over }
+import ./reason { Reason }
+import ./rules { keeps_every_rule }
+import ./scene { Placement }
+import ./search { has_no_repeats }
 
 // While the reason's culprits stay where they are, the zone costs at least this much.
 pub data Floor { cost: Int, reason: Reason }
 
-pub type Zone {
+pub spec fn Floor.is_true(self, plot: Plot, visitors: [PartId], turners: [PartId]) -> Bool {
+  opaque
+
+  @reason.is_real(plot.scene) and every staging: List<List<Placement>> {
+    if never_clears_a_view(plot.scene.context)
+        and keeps_every_rule(plot.scene, staging)
+        and @reason.is_defied_by(plot, staging) {
+      @cost <= distance_over(plot, staging, visitors) + turning_over(plot, staging, turners)
+    }
+  }
+}
+
+pub data Zone {
   // The parts whose facings are chosen here, and those whose marks are too.
-  pub readonly turners: List<PartId> = [],
-  pub readonly visitors: List<PartId> = [],
+  turners: List<PartId>,
+  visitors: List<PartId>,
   // Each is higher than the one before, since more had been placed.
   floors: List<Floor> = [],
 }
 
 pub fn Zone.least_cost(self) -> Int { @floors.last()?.cost else 0 }
-
-pub fn Zone.raise(edit self, take floor: Floor) { @floors.push(floor) }
-
-pub fn Zone.lower(edit self) { _ = @floors.pop() }
-
-pub fn Zone.add_reason_to(self, edit reason: ReasonBuilder) {
-  if @floors.last() is some(floor) { reason.add(floor.reason) }
-}
 
 // The search of a zone can't be paused, so it has to be small.
 const most_visits_in_a_zone = 3
@@ -71,16 +79,52 @@ pub fn zones_for(
   turners: [PartId],
   visitors: [PartId],
 ) -> Map<Size, Zone> {
-  var zones = Map<Size, Zone>()
-  for part in turners {
-    zones.get_or_insert(zone_of(plot, zone_at, part), Zone {}).turners.push(part)
+  claim every key, zone in result {
+    zone.floors.is_empty()
+      and is_share(plot, zone_at, key, zone.turners, turners)
+      and is_share(plot, zone_at, key, zone.visitors, visitors)
   }
 
-  for part in visitors {
-    zones.get_or_insert(zone_of(plot, zone_at, part), Zone {}).visitors.push(part)
+  (turners_in, visitors_in) = (by_zone(plot, zone_at, turners), by_zone(plot, zone_at, visitors))
+  Map.of(
+    turners_in.keys() + visitors_in.keys(),
+    key => (
+      key,
+      Zone { turners: turners_in.get(key) else [], visitors: visitors_in.get(key) else [] },
+    ),
+  )
+}
+
+fn by_zone(plot: Plot, zone_at: Map<Size, Size>, parts: [PartId]) -> Map<Size, List<PartId>> {
+  claim every key, share in result { is_share(plot, zone_at, key, share, parts) }
+
+  var shares = Map<Size, List<PartId>>()
+  for done, part in parts {
+    invariant every key, share in shares {
+      (not has_no_repeats(parts) or has_no_repeats(share)) and every one in share {
+        parts[..done].has(one) and is_in_zone(plot, zone_at, key, one)
+      }
+    }
+
+    shares.get_or_insert(zone_of(plot, zone_at, part), []).push(part)
   }
 
-  zones
+  shares
+}
+
+pub spec fn is_in_zone(plot: Plot, zone_at: Map<Size, Size>, key: Size, id: PartId) -> Bool {
+  plot.parts.get(id) is some(part) and key == (zone_at.get(part.moment) else part.moment)
+}
+
+pub spec fn is_share(
+  plot: Plot,
+  zone_at: Map<Size, Size>,
+  key: Size,
+  share: [PartId],
+  all: [PartId],
+) -> Bool {
+  (not has_no_repeats(all) or has_no_repeats(share))
+    and every part in share { all.has(part) and is_in_zone(plot, zone_at, key, part) }
 }
 
 pub fn zone_of(plot: Plot, zone_at: Map<Size, Size>, part: PartId) -> Size {

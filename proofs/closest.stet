@@ -51,6 +51,7 @@ spec fn Merger.is_right(self, plot: Plot) -> Bool {
   @search.is_right(plot)
     and @search.goal().is_free
     and @search.goal().parts == @parts
+    and @search.goal().turners.is_empty()
     and @best.keys() == @parts
     and are_choices(plot, @best)
     and is_least(plot, @parts, @least_cost)
@@ -75,7 +76,10 @@ proof fn sketch_is_least(plot: Plot, groups: Groups, chosen: [Choice]) {
 }
 
 proof fn nothing_cheaper_is_least(plot: Plot, goal: Goal, obstacles: [Obstacle], cost: Int) {
-  require goal.is_free, goal.limit == cost, leave_nothing(plot, goal, obstacles)
+  require goal.is_free,
+    goal.turners.is_empty(),
+    goal.limit == cost,
+    leave_nothing(plot, goal, obstacles)
   claim is_least(plot, goal.parts, cost)
 
   prove every staging: List<List<Placement>> {

@@ -290,3 +290,23 @@ proof fn moment_adds_up(plot: Plot, staging: [List<Placement>], parts: [PartId],
     unfold distance_of(plot, part, plot.place_in(staging, part))
   }
 }
+
+pub proof fn distance_has_two_shares(plot: Plot, id: PartId, placed: Placement) {
+  claim distance_of(plot, id, placed)
+    == walk_of(plot, id, placed.mark) + turn_of(plot, id, placed.facing)
+
+  unfold walk_of(plot, id, placed.mark)
+  unfold turn_of(plot, id, placed.facing)
+  unfold distance_of(plot, id, placed)
+  if plot.parts.get(id) is some(part) {
+    unfold distance_of(plot, id, Placement { ..part.role.sketch, mark: placed.mark })
+    unfold distance_of(plot, id, Placement { ..part.role.sketch, facing: placed.facing })
+  }
+}
+
+pub proof fn earlier_is_the_same_actor(plot: Plot, id: PartId, earlier: PartId) {
+  require id < plot.parts.size and plot.parts[id].earlier == earlier
+  claim earlier < plot.parts.size and plot.parts[earlier].moment == plot.parts[id].moment - 1
+  claim plot.parts[earlier].role.sketch.actor == plot.parts[id].role.sketch.actor
+  claim is_asked(plot.scene, :in_time(plot.parts[id].moment, plot.parts[id].role.sketch.actor))
+}

@@ -52,7 +52,7 @@ spec fn places_all_of(plot: Plot, culprits: [Culprit], obstacle: Obstacle) -> Bo
   }
 }
 
-pub proof fn clash_is_never_defied(
+proof fn clash_is_never_defied(
   plot: Plot,
   reason: Reason,
   obstacle: Obstacle,

@@ -13,7 +13,7 @@ pub spec fn has_no_repeats(parts: [PartId]) -> Bool {
 }
 
 // The reason's obstacles are real, and no wanted staging defies it.
-spec fn refutes(plot: Plot, goal: Goal, reason: Reason) -> Bool {
+pub spec fn refutes(plot: Plot, goal: Goal, reason: Reason) -> Bool {
   opaque
 
   reason.is_real(plot.scene) and every staging: List<List<Placement>> {
@@ -21,7 +21,13 @@ spec fn refutes(plot: Plot, goal: Goal, reason: Reason) -> Bool {
   }
 }
 
-// The same, of the stagings that have `own` on its spot.
+pub spec fn is_narrower(plot: Plot, goal: Goal, other: Goal) -> Bool {
+  every staging: List<List<Placement>> {
+    if is_wanted(plot, goal, staging) { is_wanted(plot, other, staging) }
+  }
+}
+
+// Like `refutes`, but of the stagings that have `own` on its spot.
 spec fn rules_out(plot: Plot, goal: Goal, own: Culprit, reason: Reason) -> Bool {
   opaque
 
@@ -110,7 +116,7 @@ proof fn strikes_are_real(plot: Plot, goal: Goal, part: PartId, slot: Slot) {
   }
 }
 
-proof fn pins_are_real(plot: Plot, id: PartId) {
+pub proof fn pins_are_real(plot: Plot, id: PartId) {
   require id < plot.parts.size
 
   spec part = plot.parts[id]
@@ -128,7 +134,7 @@ proof fn pins_are_real(plot: Plot, id: PartId) {
   places_are_in_cast_order(plot.scene, sketch_of(plot.scene), part.moment)
 }
 
-proof fn sound_staging_meets_all(plot: Plot, reason: Reason, staging: List<List<Placement>>) {
+pub proof fn sound_staging_meets_all(plot: Plot, reason: Reason, staging: List<List<Placement>>) {
   require keeps_every_rule(plot.scene, staging), reason.is_real(plot.scene)
   claim every obstacle in reason.obstacles { meets(plot.scene, staging, obstacle.demand()) } by {
     unfold reason.is_real(plot.scene)
@@ -136,11 +142,34 @@ proof fn sound_staging_meets_all(plot: Plot, reason: Reason, staging: List<List<
   }
 }
 
-proof fn the_rest_rules_out(plot: Plot, goal: Goal, whole: Reason, own: Culprit, rest: Reason) {
+proof fn a_true_reason_refutes(plot: Plot, goal: Goal, reason: Reason) {
+  claim if reason.is_true(plot) { refutes(plot, goal, reason) }
+
+  unfold reason.is_true(plot)
+  unfold refutes(plot, goal, reason)
+}
+
+proof fn trimming_keeps_a_reason(plot: Plot, goal: Goal, whole: Reason, trimmed: Reason) {
   require refutes(plot, goal, whole)
-  require not goal.is_free
-    or every culprit in whole.culprits { culprit == own or rest.culprits.has(culprit) }
-  require rest.obstacles == if goal.limit is none { whole.obstacles } else { [] }
+  require not goal.is_free or trimmed.culprits == whole.culprits
+  require trimmed.obstacles == if goal.limit is none { whole.obstacles } else { [] }
+  claim refutes(plot, goal, trimmed)
+
+  unfold refutes(plot, goal, whole)
+  prove trimmed.is_real(plot.scene)
+  prove every staging: List<List<Placement>> {
+    if is_wanted(plot, goal, staging) { not trimmed.is_defied_by(plot, staging) }
+  } by {
+    prove not whole.is_defied_by(plot, staging)
+    if goal.limit is not none { sound_staging_meets_all(plot, whole, staging) }
+  }
+
+  unfold refutes(plot, goal, trimmed)
+}
+
+proof fn the_rest_rules_out(plot: Plot, goal: Goal, whole: Reason, own: Culprit, rest: Reason) {
+  require refutes(plot, goal, whole), rest.obstacles == whole.obstacles
+  require every culprit in whole.culprits { culprit == own or rest.culprits.has(culprit) }
   claim rules_out(plot, goal, own, rest)
 
   unfold refutes(plot, goal, whole)
@@ -151,7 +180,6 @@ proof fn the_rest_rules_out(plot: Plot, goal: Goal, whole: Reason, own: Culprit,
     }
   } by {
     prove not whole.is_defied_by(plot, staging)
-    if goal.limit is not none { sound_staging_meets_all(plot, whole, staging) }
   }
 
   unfold rules_out(plot, goal, own, rest)
@@ -170,6 +198,11 @@ proof fn lower_limit_keeps_strikes(plot: Plot, before: Search, after: Search) {
   } by {
     unfold rules_out(plot, before.goal(), Culprit { part, spot }, reason)
     unfold rules_out(plot, after.goal(), Culprit { part, spot }, reason)
+  }
+
+  prove is_narrower(plot, after.goal(), before.goal())
+  prove every _, stand in before.stands { stand.is_right(plot, after.goal()) } by {
+    a_narrower_goal_keeps_a_stand(plot, before.goal(), after.goal(), stand)
   }
 }
 
@@ -283,13 +316,20 @@ proof fn defiance_costs_the_least(
 proof fn costing_too_much_refutes(plot: Plot, search: Search, all: Reason) {
   require search.is_right(plot), search.cost_limit is some(limit) and search.least_cost >= limit
   require every _, slot in search.slots { slot.least_cost == 0 or slot.is_within(all) }
-  require if every _, slot in search.slots { slot.is_real(plot.scene) } { all.is_real(plot.scene) }
+  require search.has_stands_within(all)
+  require if (every _, slot in search.slots { slot.is_real(plot.scene) })
+      and search.has_real_stands(plot.scene) {
+    all.is_real(plot.scene)
+  }
+
   claim refutes(plot, search.goal(), all)
 
   goal = search.goal()
   prove every part, slot in search.slots { slot.is_real(plot.scene) } by {
     strikes_are_real(plot, goal, part, slot)
   }
+
+  stands_are_real(plot, search)
 
   prove every staging: List<List<Placement>> {
     if is_wanted(plot, goal, staging) { not all.is_defied_by(plot, staging) }
@@ -301,7 +341,7 @@ proof fn costing_too_much_refutes(plot: Plot, search: Search, all: Reason) {
         defiance_costs_the_least(plot, goal, part, slot, all, staging)
       }
 
-      prove search.least_cost <= distance_over(plot, staging, goal.parts)
+      least_costs_add_up(plot, search, all, staging)
     }
   }
 
@@ -309,7 +349,7 @@ proof fn costing_too_much_refutes(plot: Plot, search: Search, all: Reason) {
 }
 
 proof fn no_culprit_leaves_nothing(plot: Plot, goal: Goal, reason: Reason, obstacles: [Obstacle]) {
-  require refutes(plot, goal, reason), reason.culprits.is_empty()
+  require refutes(plot, goal, reason), not goal.is_free or reason.culprits.is_empty()
   require every obstacle in reason.obstacles { obstacles.has(obstacle.value) }
   require every obstacle in obstacles {
     any given in reason.obstacles { given.value == obstacle }
