@@ -115,12 +115,23 @@ pub fn Closest.run(
   :finished
 }
 
-// Adds the parts that these are held to, in the moments that they span. If those were too few to
-// keep a stand together, it takes as many again on each side. So a long run takes few merges, and a
-// trouble that's soon outweighed doesn't draw in the whole of it.
-fn along_stands(plot: Plot, holds: Holds, parts: [PartId], is_too_short: Bool) -> List<PartId> {
+// Adds the parts that these are held to in the moments that they span, and whoever enters during
+// those. If the moments were too few to keep a stand together, it takes as many again on each side.
+// So a long run takes few merges, and a trouble that's soon outweighed doesn't draw in all of it.
+fn along_stands(
+  plot: Plot,
+  holds: Holds,
+  take parts: List<PartId>,
+  is_too_short: Bool,
+) -> List<PartId> {
   moments = parts.map(part => plot.parts[part].moment)
-  (some(first), some(last)) = (moments.min(), moments.max()) else return []
+  (some(first), some(last)) = (moments.min(), moments.max()) else return parts
+  if first < last and parts.any(part => holds.has(part)) {
+    parts.extend(
+      plot.parts_between(first + 1, last).filter(part => plot.parts[part].earlier is none)
+    )
+  }
+
   margin = if is_too_short { last - first - 1 } else { 0 }
   holds.extend(plot, parts, first - margin, last + margin)
 }
@@ -157,13 +168,20 @@ fn Closest.members_with(self, culprits: [PartId]) -> List<PartId> {
     if are_groups(plot, @groups) { are_whole_groups(@groups, result) }
   }
 
-  members = culprits.flat_map(culprit => @groups[culprit].value)
-  prove every part: PartId {
-    members.has(part)
-      == any culprit in culprits { culprit < @groups.size and @groups[culprit].value.has(part) }
+  var members = Set<PartId>()
+  for culprit in culprits {
+    invariant every plot: Plot {
+      if are_groups(plot, @groups) {
+        every part in members {
+          part < @groups.size and every other in @groups[part].value { members.has(other) }
+        }
+      }
+    }
+
+    if not members.has(culprit) { members.extend(@groups[culprit].value) }
   }
 
-  Set.of(members).keys()
+  members.keys()
 }
 
 fn Closest.place_merger(edit self, plot: Plot, edit choices: Choices, edit steps: Int) -> Progress {

@@ -39,6 +39,12 @@ void is_staged(const Scene &scene) {
   CHECK(staged.is_closest && staged.cost == std::ssize(scene.moments) * 1000);
 }
 
+void is_staged_standing(const Scene &scene) {
+  Scene still = scene;
+  for (Moment &moment : still.moments) moment.walk_ms = 0;
+  is_staged(still);
+}
+
 using Call = void(const Scene &);
 
 double best_seconds(Call call, Size size) {
@@ -73,6 +79,9 @@ int main() {
       grows_in_proportion("stage, by moments", is_staged, &Size::moments),
       grows_in_proportion("stage, by seats", is_staged, &Size::seats),
       grows_in_proportion("stage, by marks", is_staged, &Size::marks),
+      grows_in_proportion("stage with no walks, by moments", is_staged_standing, &Size::moments),
+      grows_in_proportion("stage with no walks, by seats", is_staged_standing, &Size::seats),
+      grows_in_proportion("stage with no walks, by marks", is_staged_standing, &Size::marks),
   };
   CHECK(std::ranges::count(verdicts, false) == 0);
 }
