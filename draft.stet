@@ -124,17 +124,22 @@ fn Draft.random_patch(edit self, plot: Plot, first: Size) -> List<PartId> {
 
 // Returns the parts that may move with a patch, and those that may only turn. A stand can only move
 // as a whole, and is restaged with the patch that it begins in, so a long one isn't searched over
-// and over. It would hardly ever move if nobody could turn to follow it, or enter somewhere else.
+// and over. It would hardly ever move if nobody could make way for it in its later moments.
 fn with_stands(plot: Plot, holds: Holds, patch: [PartId]) -> (List<PartId>, List<PartId>) {
   end = plot.scene.moments.size
   free = patch.filter(part => not holds.has(part))
   var parts = holds.extend(plot, free, 0, end)
   if parts.size == free.size { return (parts, []) }
 
+  // Those who enter later may move, and so may the patch's own actors once they have time to.
+  actors = Set.of(patch.map(part => plot.parts[part].role.sketch.actor))
   later_moments = moments_of(plot, parts).difference(moments_of(plot, patch))
-  entrances = parts_in(plot, later_moments).filter(part => plot.parts[part].earlier is none)
-  parts.append(holds.extend(plot, entrances, 0, end))
+  making_way = parts_in(plot, later_moments).filter(id => {
+    part = plot.parts[id]
+    part.earlier is none or (actors.has(part.role.sketch.actor) and not holds.has(id))
+  })
 
+  parts.append(holds.extend(plot, making_way, 0, end))
   moving = Set.of(parts)
   (parts, parts_in(plot, moments_of(plot, parts)).filter(part => not moving.has(part)))
 }

@@ -105,6 +105,8 @@ pub type Search {
   zones: Map<Size, Zone> = Map(),
   zone_at: Map<Size, Size> = Map(),
   visitors: Set<PartId> = Set(),
+  // The parts that can't be visitors, since that led to a walk that's too long.
+  walkers: Set<PartId> = Set(),
   // The zones that have to be worked out again, since the last placement was in them.
   stale_zones: List<Size> = [],
   // What the zones' own searches last found.
@@ -310,7 +312,10 @@ fn Search.step(edit self, plot: Plot, edit choices: Choices, edit steps: Int) ->
       try @check_candidate(plot, edit choices, part)
     }
   } else {
-    (_, _, _, _, part) = @waiting.first() else return :found
+    (_, _, _, _, part) = @waiting.first() else {
+      return if @check_visitors_walks(plot) { :found } else { none }
+    }
+
     if @stands.has(part) {
       @place_stand(plot, part)
     } else {

@@ -1,7 +1,8 @@
 import ./obstacle { sentences }
-import ./scene { Line, Role, SceneMoment }
+import ./plain
+import ./scene { Actor, Line, Mark, Milliseconds, Role, SceneMoment }
 import ./studio { StepLimit, Studio, ana, at, ben, cy, free, pinned, studio_scene }
-import ./model { StageModel }
+import ./model { Bystander, Sight, StageModel, Viewer }
 
 with StageModel = Studio {}, SearchTime = StepLimit {}
 
@@ -136,6 +137,50 @@ test "a long talk without a step is staged in steps that are in proportion to it
   moments = [ana, ben].map(signer => SceneMoment { cast, lines: [Line { signer, cued: [cy] }] })
   staging = staged(List.filled_by(200, at => moments[at % 2]))
   expect staging.is_closest and staging.cost == 100 * staged(moments).cost
+}
+
+test "someone who can walk while the others stand isn't sent too far" {
+  // Only Cy has time for a step. He's sketched two apart, and Ben has to get out of Ana's way.
+  moments = List.filled_by(4, at => SceneMoment {
+    cast: [pinned(ana, 7), free(ben, 4), free(cy, at % 2 * 2 + 6)],
+    lines: [Line { signer: ana, cued: [ben] }],
+    walk_ms: 999,
+  })
+
+  with StageModel = QuickCy {} {
+    scene = studio_scene(moments)
+    expect stage(scene) is :staged(staging)
+      and staging.is_closest
+      and staging.cost == plain.least_cost(scene, :all)
+  }
+}
+
+// The studio, with Cy twice as fast as the others.
+data QuickCy {}
+
+QuickCy is StageModel {
+  fn look(
+    self,
+    context: u64,
+    moment: Size,
+    viewer: Viewer,
+    signer: Placement,
+    bystanders: [Bystander],
+  ) -> Sight {
+    with StageModel = Studio {} { StageModel.look(context, moment, viewer, signer, bystanders) }
+  }
+
+  fn walk_time(
+    self,
+    context: u64,
+    moment: Size,
+    actor: Actor,
+    from: Mark,
+    to: Mark,
+  ) -> Milliseconds? {
+    ms = try with StageModel = Studio {} { StageModel.walk_time(context, moment, actor, from, to) }
+    if actor == cy { ms / 2 } else { ms }
+  }
 }
 
 test "a clash late in a long stand is explained without the moments before it" {

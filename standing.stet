@@ -15,7 +15,7 @@ fn Search.use_holds(edit self, plot: Plot, holds: Holds) {
 
   // Visits only slow the ruling out of cheaper solutions, so a search with no limit places them
   // too.
-  (zone_at, visitors) = find_visits(plot, if @cost_limit is none { [] } else { runs })
+  (zone_at, visitors) = find_visits(plot, if @cost_limit is none { [] } else { runs }, @walkers)
   own_runs = runs.filter(run => not visitors.has(run[0]))
   long_runs = own_runs.filter(run => run.size > 1)
 
@@ -52,6 +52,7 @@ fn Search.use_holds(edit self, plot: Plot, holds: Holds) {
     zones,
     zone_at,
     visitors,
+    visits: Map(),
     frames: [],
     waiting: SortedSet.of(waiting.map(part => priority_of(plot, part, 0))),
     unchecked: waiting.reversed(),
@@ -338,6 +339,26 @@ fn Search.place_visitors(
       }
     }
   }
+}
+
+// Zones take no heed of the walks between them. If one of those is too long, this returns false,
+// and the search will start again with the parts at its ends among its own.
+fn Search.check_visitors_walks(edit self, plot: Plot) -> Bool {
+  claim fails == (SearchTime.has_time_left returned false)
+  claim @goal() == (old self).goal() and if (old self).is_right(plot) { @is_right(plot) }
+
+  if @visitors.is_empty() { return true }
+
+  var board = copy @board
+  for part in @visitors { board.put(part, @visits[part].placement) }
+  known = @walkers.size
+  for part in @visitors {
+    spend_step(plot)
+    if plot.clash_of_marks(board, part) is not none { @walkers.add(part) }
+  }
+
+  @knows_holds = @walkers.size == known
+  @knows_holds
 }
 
 // Begins a search among placements that may yet be taken back, and so are blamed.

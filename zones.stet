@@ -1,9 +1,9 @@
 // A *zone* is some moments in a row, with what a search leaves to be worked out there once its
-// stands are placed. Zones can't get in each other's way, so each is worked out by itself. A search
-// that chose for them all would try their choices in every combination.
+// stands are placed. Each is worked out by itself, since a search that chose for them all would try
+// their choices in every combination.
 //
 // Most zones are one moment, and have only facings to choose. The others have *visitors*, who enter
-// and leave while someone else stands through it all.
+// or walk to a mark, and leave it again, while someone else stands through it all.
 
 import ./demands { never_clears_a_view }
 import ./plot { PartId, Plot, distance_over, turning_over }
@@ -40,10 +40,13 @@ pub fn Zone.least_cost(self) -> Int { @floors.last()?.cost else 0 }
 // The search of a zone can't be paused, so it has to be small.
 const most_visits_in_a_zone = 3
 
-// Picks the visits among a search's runs of held parts. Returns the zone of each moment that has
-// one, as a moment of that zone, and the visitors' parts.
-pub fn find_visits(plot: Plot, runs: [List<PartId>]) -> (Map<Size, Size>, Set<PartId>) {
-  members = Set.of(runs.flat_map(run => run))
+// Picks the visits among a search's runs, apart from those with any of `walkers`. Returns the zone
+// of each moment that has one, as a moment of that zone, and the visitors' parts.
+pub fn find_visits(
+  plot: Plot,
+  runs: [List<PartId>],
+  walkers: Set<PartId>,
+) -> (Map<Size, Size>, Set<PartId>) {
   var longest_at = Map<Size, Int>()
   for run in runs {
     for part in run {
@@ -54,9 +57,8 @@ pub fn find_visits(plot: Plot, runs: [List<PartId>]) -> (Map<Size, Size>, Set<Pa
 
   var zone_at = Map<Size, Size>(), visit_counts = Map<Size, Int>(), visitors = Set<PartId>()
   for run in runs.sorted_by(run => run.size) {
-    (first, last) = (plot.parts[run[0]], plot.parts[run[run.size - 1]])
-    has_walks = [first.earlier, last.later].any(next => next is some(part) and members.has(part))
-    if has_walks or 2 * run.size > longest_at[first.moment] { continue }
+    first = plot.parts[run[0]]
+    if run.any(part => walkers.has(part)) or 2 * run.size > longest_at[first.moment] { continue }
 
     // A run that would join two zones is left to the search, which keeps them apart.
     moments = run.map(part => plot.parts[part].moment)

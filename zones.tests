@@ -12,7 +12,8 @@ fn visits_in(casts: Str) -> (List<Size>, List<Text>) {
   moments =
     casts.words().map(word => SceneMoment { cast: word.char_list().map(c => free(actors[c], 0)) })
   plot = Plot(studio_scene(moments))
-  (zone_at, visitors) = find_visits(plot, Holds.survey(plot).runs_among(plot, plot.all_parts()))
+  (zone_at, visitors) =
+    find_visits(plot, Holds.survey(plot).runs_among(plot, plot.all_parts()), Set())
 
   var zones = List<Size>(), names = List<Text>()
   for moment in 0..moments.size {

@@ -5,8 +5,7 @@
 #include <set>
 
 #include "check.hpp"
-#include "step_clock.hpp"
-#include "theater.hpp"
+#include "counting_theater.hpp"
 
 using namespace staging;
 using namespace std::chrono_literals;
@@ -15,19 +14,6 @@ namespace {
 
 // The largest scene needs under a million steps for a first staging.
 constexpr auto time_limit = 5'000'000ms;
-
-struct CountingTheater : Theater {
-  Sight look(std::int64_t moment, const Viewer &viewer, const Placement &signer,
-             std::span<const Bystander> bystanders) const override {
-    StepClock::questions++;
-    return Theater::look(moment, viewer, signer, bystanders);
-  }
-
-  std::optional<Milliseconds> walk_time(std::int64_t moment, Actor actor, Mark from, Mark to) const override {
-    StepClock::questions++;
-    return Theater::walk_time(moment, actor, from, to);
-  }
-};
 
 struct Size { int actors, columns, rows, seats, moments; Milliseconds walk_ms; };
 struct Show { CountingTheater theater; Scene scene; };

@@ -2,8 +2,7 @@
 #include <random>
 
 #include "check.hpp"
-#include "step_clock.hpp"
-#include "theater.hpp"
+#include "counting_theater.hpp"
 
 using namespace staging;
 
@@ -15,7 +14,7 @@ constexpr int steps_per_moment = 100'000;
 constexpr int columns = 7;
 Mark mark(const std::string &name) { return (name[1] - '1') * columns + (name[0] - 'A'); }
 
-struct Talk { Theater theater; Scene scene; };
+struct Talk { CountingTheater theater; Scene scene; };
 
 // The actors sign one to a moment, round and round, and each cues the next.
 Talk talk_on(const std::vector<Mark> &marks, int length, Milliseconds walk_ms = 0) {
@@ -39,7 +38,12 @@ Talk talk_on(const std::vector<Mark> &marks, int length, Milliseconds walk_ms = 
 // Returns the cost of the closest staging, or nothing if there's none. The time mustn't run out.
 std::optional<std::int64_t> least_cost(const Talk &talk) {
   auto time_limit = std::chrono::milliseconds(steps_per_moment * talk.scene.moments.size());
+  StepClock::questions = StepClock::most_questions = 0;
   Outcome outcome = stage(talk.scene, talk.theater, time_limit);
+
+  // However long a talk is, the clock is read as often as in any other scene.
+  CHECK(StepClock::most_questions <= std::ssize(talk.scene.marks) + std::ssize(talk.scene.seats) + 2 * std::ssize(talk.scene.actors));
+
   if (std::holds_alternative<Impossible>(outcome)) return std::nullopt;
   CHECK(std::holds_alternative<Staging>(outcome) && std::get<Staging>(outcome).is_closest);
   return std::get<Staging>(outcome).cost;
@@ -68,6 +72,16 @@ void a_late_pin_rules_out_a_talk() {
   Talk talk = talk_on({mark("C2"), mark("D2"), mark("E2")}, 39);
   for (Moment &moment : talk.scene.moments) moment.lines[0].cued.push_back((moment.lines[0].signer + 2) % 3);
   talk.scene.moments.back().cast[2] = {{2, mark("A5")}, true};
+  CHECK(!least_cost(talk));
+}
+
+void a_model_may_let_someone_walk_in_no_time() {
+  Talk talk = talk_on({mark("C2"), mark("D2"), mark("E2")}, 12);
+  talk.theater.actors[2].speed = 1e9;
+  talk.scene.moments.front().cast[2] = {{2, mark("E1")}, true};
+  talk.scene.moments.back().cast[2] = {{2, mark("B1")}, true};
+  CHECK(least_cost(talk));
+  talk.theater.actors[2].speed = 1.2;
   CHECK(!least_cost(talk));
 }
 
@@ -145,6 +159,7 @@ int main() {
   a_late_pin_holds_from_the_start();
   a_talk_may_have_breaks();
   a_late_pin_rules_out_a_talk();
+  a_model_may_let_someone_walk_in_no_time();
   visits_add_only_in_proportion();
   length_adds_only_in_proportion();
   std::puts("The talks were staged.");
