@@ -45,6 +45,9 @@ pub fn find(plot: Plot, edit choices: Choices, first_steps: Int = 2_000) -> Find
   moment_count = scene.moments.size
   var whole = Search(plot, plot.all_parts()), steps = first_steps, longest = 1
 
+  // The moments that passages begin in, in the order that they're tried.
+  var firsts: List<Size> = List.filled_by(moment_count, first => first)
+
   // For each moment, the length of the longest passage from there that has been staged by itself.
   var staged_lengths = List.filled(moment_count, 0)
 
@@ -58,7 +61,7 @@ pub fn find(plot: Plot, edit choices: Choices, first_steps: Int = 2_000) -> Find
 
     invariant whole.goal().is_free and whole.goal().limit is none
 
-    for first in 0..moment_count {
+    for first in firsts {
       while staged_lengths[first] < min(longest, moment_count - first) {
         var passage = Search(plot, plot.parts_between(first, first + staged_lengths[first]))
         var allowed = steps
@@ -77,10 +80,12 @@ pub fn find(plot: Plot, edit choices: Choices, first_steps: Int = 2_000) -> Find
     match whole.run(plot, edit choices, edit allowed) {
       :found => return :found(whole.solution(plot, edit choices))
       :exhausted(obstacles) => {
-        // A stand can be ruled out by things that are far apart, so short passages get a turn
-        // first.
+        // A stand can be ruled out by things that are far apart. A short passage may be impossible
+        // too, and easier to explain. It's likeliest to be near one of those things.
         is_long = obstacles.any(obstacle => obstacle.moment() > obstacles[0].moment() + 2)
         if not (is_long and longest == 1 and whole.has_stands()) { return :impossible(obstacles) }
+        troubled = Set.of(obstacles.filter(it => it is not :long_walk(_)).map(it => it.moment()))
+        firsts.sort_by(first => not [0, 1, 2].any(ahead => troubled.has(first + ahead)))
       }
       :paused => {}
       :out_of_time => return :out_of_time(whole.obstacles_met() else met)

@@ -13,8 +13,7 @@ fn Search.use_holds(edit self, plot: Plot, holds: Holds) {
   runs = holds.runs_among(plot, parts)
   if @turners.is_empty() and runs.size == parts.size { return }
 
-  // Visits only slow the ruling out of cheaper solutions, so a search with no limit places them
-  // too.
+  // Visitors only multiply the work under a limit. A search with none places them itself.
   (zone_at, visitors) = find_visits(plot, if @cost_limit is none { [] } else { runs }, @walkers)
   own_runs = runs.filter(run => not visitors.has(run[0]))
   long_runs = own_runs.filter(run => run.size > 1)
