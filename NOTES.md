@@ -36,9 +36,13 @@ None.
 - A mark with no route from the sketched one may still be used. It adds 2^32 ms to the cost, which is
   more than any walk.
 - `Impossible` gives one reason. Mending it may uncover another, and its obstacles aren't always the
-  fewest that would do.
+  fewest that would do. If it rests on an actor standing still, it names each walk that they have no
+  time for, between the moments that matter.
 - `OutOfTime` has the latest dead end of the search of the whole scene. Until that meets one, it has
   the latest from the short passages that are tried alongside. The search may have got past it since.
+- A bad scene's message names the moment and the actor. It also gives a bad facing, or a mark that's
+  negative or above 2^56. Any other mark past the end of the list is refused without its number.
+- A model's answer that isn't one of the six sights stops the call with `std::runtime_error`.
 - Sentences count moments from 1. Every number in the data, and in the message for a bad scene,
   counts from 0.
 - A search that finishes always gives the same answer. One that's cut short depends on how far it got.

@@ -86,10 +86,24 @@ These are careless random sketches, with the sample model, on one core.
 A search that can't be sure of the closest staging uses all of its time to improve the one that it has.
 Where walks are short, 30 s gave stagings up to about a tenth closer than 2 s did.
 
-**Set each moment's `walk_ms`.** It's 0 unless you do, and the search is weak where actors have no time
-for even one step. A scene of 3 actors, 35 marks and 40 such moments was undecided after 20 s, though it
-has a staging. It's also slow to see that there are too few good marks to go round: 10 signers with 9
-visible marks were undecided after 5 s.
+**Where an actor has no time for any walk,** the search chooses their mark once for the whole run of
+moments, and their facing for each. That's usual with a `walk_ms` that's left out, which is 0. These
+talks have 35 marks and 5 seats, and the actors take turns to sign, each cueing the next.
+
+| Talk | Known to be the closest |
+|-|-|
+| 4 actors, 40 moments | 0.03 s |
+| 4 actors, 2,000 moments | under 2 s |
+| 4 actors, 200 moments, in which one enters 40 times | 0.2 s |
+| 7 actors, 42 moments | 0.5 s |
+
+Your model says who has time, so once a scene proves hard it's asked about every pair of marks, for each
+actor and moment, until a walk fits. With 400 marks, that adds about 0.4 s to a talk of 3 actors and 40
+moments. If even one walk fits, that actor's mark is chosen afresh in that moment. A scene of many runs,
+with short walks or staggered entrances between them, is staged but may not be known to be the closest.
+
+**A crowd with too few good marks may run out of time.** 10 signers with 9 visible marks were undecided
+after 5 s, and the talk above with 8 actors after 40 s.
 
 ## What's proved, and what's tested
 All of this is by your model's answers, which are trusted, and is about calls that return.
@@ -104,6 +118,8 @@ place. It's proved that this check is never skipped, and that it passes just if:
 
 If the check failed, the call would throw. So would a search that blamed one actor for standing in two
 places at once, which is checked whenever it joins two reasons, or that saw the model clear a view.
+A search also checks, and throws, rather than count an actor's distance from the sketch twice, or take a
+dead end that blames one of its own choices as final.
 
 **Proved.**
 - A scene is refused just if it makes no sense, and the mistake that's reported is one that it makes.
@@ -125,7 +141,10 @@ another order. The library doesn't check that.
 
 **Only tested.**
 - That the search ends, and doesn't throw. So it isn't proved to find a staging whenever there is one.
-  Its verdict and cost are compared with a solver that tries everything, on over 20,000 small scenes.
+  Its verdict and cost are compared with a solver that tries everything, on over 20,000 small scenes, and
+  5,000 in which most actors have no time to walk.
+- That the steps which a talk takes are in proportion to its length, also where its lines, pins, sketch
+  or cast change.
 - That a sketch which works comes back as it is, and that a search which is cut short improves its
   staging.
 - That `OutOfTime` has obstacles once the search has met a dead end.
@@ -149,7 +168,8 @@ another order. The library doesn't check that.
 | rules.stet | The rules, and the proved check |
 | distance.stet, demands.stet | What the claims mean by distance from the sketch, and by a real obstacle |
 | plot.stet, layout.stet, choices.stet, reason.stet, search.stet | The search, which prunes choices and backs up to the cause of a clash |
+| holds.stet, stands.stet, turns.stet, zones.stet, standing.stet | Its way with actors who have no time to walk: finding them, and choosing their marks and facings |
 | first_draft.stet, draft.stet, closest.stet | Its three uses: to find a staging, to polish it, and to find the closest |
 | proofs/ | The lemmas behind each module's claims |
 | cpp/ | The C++ interface, the sample model, the demo and their tests |
-| NOTES.md | Open questions, and smaller rules |
+| NOTES.md | The rules that must hold, and smaller ones |
