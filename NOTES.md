@@ -11,17 +11,23 @@ None.
 4. Nobody has to walk further than the time between two moments allows.
 5. Running out of search time is never reported as impossibility.
 6. I'm only told that a scene is impossible if no staging exists, and the obstacles that I'm shown
-   are real, and enough to rule it out.
-7. If I'm told that a staging is the closest to my sketch, none is closer. A sketch that works comes
-   back as it is.
+   are real, and enough to rule it out. A price never makes a scene impossible.
+7. A staging lists just its added crosses, and its cost counts each once. If I'm told that it's the
+   closest, no staging costs less. A sketch that works comes back as it is.
 8. If everyone whom `explain` names for a lost line left the stage, that viewer would see it, unless
    it's lost on an empty stage.
 9. A scene with a number that means nothing is refused, and never staged.
+10. An actor whom I hold never leaves their mark.
 
 ## Other rules
 - Distance from the sketch is the time that each actor would need to walk from the sketched mark to
   the staged one, plus a price for each eighth of a turn, added up over the scene. Every actor and
-  moment weighs the same.
+  moment weighs the same. A staging's cost is that distance, plus the scene's price for each added cross.
+- An added cross has one price, however long its walk is, and even if that takes no time.
+- Where a held actor changes marks, `explain` names the hold first, and then the walk if that's too
+  long. `stage` names only the hold, even if there's no time to walk either.
+- Holding an actor who isn't in the moment before is a mistake in the scene. It's reported after any
+  other mistake in that moment.
 - The model isn't told a bystander's facing, and should answer for their widest outline. So no
   staging is found that works only because someone stands sideways.
 - Lines are signed standing on marks. Nothing checks sightlines, or paths that cross, during walks.
@@ -36,8 +42,8 @@ None.
 - A mark with no route from the sketched one may still be used. It adds 2^32 ms to the cost, which is
   more than any walk.
 - `Impossible` gives one reason. Mending it may uncover another, and its obstacles aren't always the
-  fewest that would do. If it rests on an actor standing still, it names each walk that they have no
-  time for, between the moments that matter.
+  fewest that would do. If it rests on an actor standing still, it names each hold, and each walk that
+  they have no time for, between the moments that matter. Two pins on one mark may stand in for either.
 - `OutOfTime` has the latest dead end of the search of the whole scene. Until that meets one, it has
   the latest from the short passages that are tried alongside. The search may have got past it since.
 - A bad scene's message names the moment and the actor. It also gives a bad facing, or a mark that's
