@@ -6,11 +6,11 @@ part proofs/demands
 import ./model { Bystander, StageModel, Viewer }
 import ./obstacle { Demand, LostLine, Obstacle }
 import ./rules {
-  is_placed, is_seen, keeps_every_rule, keeps_pins, others, places_everyone, shares_no_mark,
-  walks_fit,
+  is_placed, is_seen, keeps_every_rule, keeps_holds, keeps_pins, others, places_everyone,
+  shares_no_mark, walks_fit,
 }
 import ./scene {
-  Actor, Line, Mark, Placement, Scene, Seat, is_cast, makes_sense, moment_makes_sense,
+  Actor, Line, Mark, Placement, Scene, Seat, is_cast, is_held, makes_sense, moment_makes_sense,
 }
 
 pub spec fn sketch_of(scene: Scene) -> [List<Placement>] {
@@ -44,6 +44,8 @@ pub spec fn is_asked(scene: Scene, demand: Demand) -> Bool {
       and any line in moments[at].lines { line.signer == signer and line.cued.has(watcher) }
     :in_time(at, actor) =>
       0 < at < moments.size and is_cast(moments[at - 1], actor) and is_cast(moments[at], actor)
+    :held(at, actor) =>
+      0 < at < moments.size and is_cast(moments[at - 1], actor) and is_held(moments[at], actor)
     :on_mark(at, actor) => at < moments.size
       and any role in moments[at].cast { role.sketch.actor == actor and role.is_mark_pinned }
     :facing(at, actor) => at < moments.size
@@ -74,6 +76,7 @@ pub spec fn meets(scene: Scene, staging: [List<Placement>], demand: Demand) -> B
       (from, to) = (place_of(staging, at - 1, actor).mark, place_of(staging, at, actor).mark)
       from == to or can_walk(scene, at, actor, from, to)
     }
+    :held(at, actor) => place_of(staging, at - 1, actor).mark == place_of(staging, at, actor).mark
     :on_mark(at, actor) =>
       place_of(staging, at, actor).mark == place_of(sketch_of(scene), at, actor).mark
     :facing(at, actor) =>
@@ -97,6 +100,7 @@ pub spec fn is_real(scene: Scene, obstacle: Obstacle) -> Bool {
       and walk.needed_ms
         == StageModel.walk_time(scene.context, walk.moment, walk.actor, walk.from, walk.to)
       and not can_walk(scene, walk.moment, walk.actor, walk.from, walk.to)
+    :broken_hold(hold) => hold.from != hold.to
     :pinned_mark(pin) | :pinned_facing(pin) =>
       pin.sketch == place_of(sketch_of(scene), pin.moment, pin.sketch.actor)
     :too_few_marks(at) => at < scene.moments.size and scene.moments[at].cast.size > scene.marks.size
@@ -139,13 +143,15 @@ pub spec fn arises_in(staging: [List<Placement>], obstacle: Obstacle) -> Bool {
       }
     :long_walk(walk) => place_of(staging, walk.moment - 1, walk.actor).mark == walk.from
       and place_of(staging, walk.moment, walk.actor).mark == walk.to
+    :broken_hold(hold) => place_of(staging, hold.moment - 1, hold.actor).mark == hold.from
+      and place_of(staging, hold.moment, hold.actor).mark == hold.to
     :pinned_mark(_) | :pinned_facing(_) | :too_few_marks(_) => false
   }
 }
 
 // Placements cause this obstacle, and not the scene alone.
 pub spec fn is_clash(obstacle: Obstacle) -> Bool {
-  obstacle is :shared_mark(_) | :lost_line(_) | :long_walk(_)
+  obstacle is :shared_mark(_) | :lost_line(_) | :long_walk(_) | :broken_hold(_)
 }
 
 pub spec fn names(obstacles: [Obstacle], demand: Demand) -> Bool {
@@ -182,7 +188,7 @@ pub spec fn covers_moment(scene: Scene, obstacles: [Obstacle], at: Size) -> Bool
 pub spec fn moment_of(demand: Demand) -> Size {
   match demand {
     :apart(at, _, _) | :seen_from_seat(at, _, _) | :seen_by_actor(at, _, _) => at
-    :in_time(at, _) | :on_mark(at, _) | :facing(at, _) | :all_apart(at) => at
+    :in_time(at, _) | :held(at, _) | :on_mark(at, _) | :facing(at, _) | :all_apart(at) => at
   }
 }
 

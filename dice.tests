@@ -100,6 +100,22 @@ pub fn random_talk(seed: u64) -> Scene {
   scene
 }
 
+// A scene or a talk, in which the director holds some of the actors.
+pub fn random_held_scene(seed: u64) -> Scene {
+  var rng = random.new(seed +% 2)
+  var scene = if rng.below(3) == 0 { random_scene(seed) } else { random_talk(seed) }
+  for at in 1..scene.moments.size {
+    before = copy scene.moments[at - 1]
+    edit moment = scene.moments[at]
+    if rng.below(4) != 0 { moment.walk_ms = u32(rng.below(11) * 300) }
+    for edit role in moment.cast {
+      role.is_held = before.has_on_stage(role.sketch.actor) and rng.below(5) < 2
+    }
+  }
+
+  scene
+}
+
 // This is too large for the plain solver, and several groups may hide one signer.
 pub fn random_crowd(seed: u64) -> Scene {
   var rng = random.new(seed)

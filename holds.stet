@@ -1,14 +1,15 @@
-// Finds out who has no time for any walk between two moments, and so has to keep their mark.
+// Finds out who has to keep their mark between two moments, because the director holds them or
+// because they have no time for any walk.
 //
-// Only the model can say, and it has to be asked about every pair of marks. `walk_ms` alone doesn't
-// tell, since a walk may take no time.
+// Only the model can say who has no time, and it has to be asked about every pair of marks.
+// `walk_ms` alone doesn't tell, since a walk may take no time.
 
 part proofs/holds
 
 import ./demands { can_walk, is_real, meets, place_is_on_stage, sound_staging_meets }
 import ./distance { move_cost }
 import ./model { StageModel }
-import ./obstacle { LongWalk }
+import ./obstacle { BrokenHold, LongWalk }
 import ./plot { PartId, Plot, distance_of, earlier_is_the_same_actor, walk_of }
 import ./reason { Reason }
 import ./rules { keeps_every_rule, places_everyone }
@@ -156,18 +157,23 @@ fn what_holds(plot: Plot, id: PartId) -> Frozen<Reason>? {
   claim if succeeds { is_hold(plot, id, result) }
 
   earlier = try plot.parts[id].earlier
-  if plot.scene.marks.size == 1 or can_move(plot, id) { return none }
+  if plot.scene.marks.size == 1 { return none }
+  if not plot.parts[id].role.is_held and can_move(plot, id) { return none }
   Frozen.of(explain_hold(plot, earlier, id))
 }
 
-// The example is a walk that the pins allow. If they allow none, they hold the part themselves.
+// The example is a move that the pins allow. If they allow none, they hold the part themselves.
 fn explain_hold(plot: Plot, earlier_id: PartId, id: PartId) -> Reason {
   require id < plot.parts.size
     and plot.parts[id].earlier == earlier_id
     and plot.scene.marks.size > 1
-  claim if not has_a_walk(plot, id) { ties(plot, result, earlier_id, id) } by {
+  claim if plot.parts[id].role.is_held or not has_a_walk(plot, id) {
+    ties(plot, result, earlier_id, id)
+  } by {
     if result.obstacles.size == 2 {
       pins_tie(plot, result, earlier_id, id)
+    } else if plot.parts[id].role.is_held {
+      a_hold_ties(plot, result, earlier_id, id)
     } else {
       long_walks_tie(plot, result, earlier_id, id)
     }
@@ -185,6 +191,10 @@ fn explain_hold(plot: Plot, earlier_id: PartId, id: PartId) -> Reason {
   }
 
   (moment, actor) = (part.moment, part.role.sketch.actor)
+  if part.role.is_held {
+    return Reason { obstacles: [Frozen.of(:broken_hold(BrokenHold { moment, actor, from, to }))] }
+  }
+
   needed_ms = StageModel.walk_time(plot.scene.context, moment, actor, from, to)
   Reason { obstacles: [Frozen.of(:long_walk(LongWalk { moment, actor, from, to, needed_ms }))] }
 }

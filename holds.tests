@@ -2,7 +2,7 @@ import ./dice { Dice, random_talk }
 import ./obstacle { sentences }
 import ./scene { Role, SceneMoment }
 import ./search { SearchTime, TimeIsUp }
-import ./studio { StepLimit, Studio, ana, ben, free, pinned, studio_scene }
+import ./studio { StepLimit, Studio, ana, ben, free, held, pinned, studio_scene }
 
 with StageModel = Studio {}, SearchTime = StepLimit {}
 
@@ -46,6 +46,15 @@ test "a hold is explained by a walk that the pins allow, or else by the pins" {
     == ["Moment 2: Ana needs 1 s to get from B1 to C1, and has 0 s."]
   expect why_held(pinned(ana, 2), pinned(ana, 2))
     == ["Moment 1: Ana is pinned to C1.", "Moment 2: Ana is pinned to C1."]
+}
+
+test "the director's hold binds whatever time there is, and is explained as a hold" {
+  moment = SceneMoment { cast: [held(ana, 0), free(ben, 1)], walk_ms: 9000 }
+  plot = Plot(studio_scene([SceneMoment { cast: [free(ana, 0), free(ben, 1)] }, moment]))
+  holds = Holds.survey(plot)
+  expect plot.all_parts().filter(part => holds.has(part)) == [2]
+  expect why_held(free(ana, 0), held(ana, 0))
+    == ["Moment 2: Ana is held, and can't move from A1 to B1."]
 }
 
 test "one walk that the model has time for is enough, even with a walk_ms of 0" (seed: u64) {

@@ -19,6 +19,9 @@ pub data LostLine {
 // there.
 pub data LongWalk { moment: Size, actor: Actor, from: Mark, to: Mark, needed_ms: Milliseconds? }
 
+// An actor who's held in `moment` isn't on the mark that they had in the moment before.
+pub data BrokenHold { moment: Size, actor: Actor, from: Mark, to: Mark }
+
 // A pin that kept the search from trying something else.
 pub data Pin { moment: Size, sketch: Placement }
 
@@ -30,12 +33,14 @@ pub type Obstacle =
   | pinned_facing(Pin)
   // This moment has more actors than the scene has marks.
   | too_few_marks(Size)
+  | broken_hold(BrokenHold)
 
 pub fn Obstacle.moment(self) -> Size {
   match self {
     :shared_mark(shared) => shared.moment
     :lost_line(lost) => lost.moment
     :long_walk(walk) => walk.moment
+    :broken_hold(hold) => hold.moment
     :pinned_mark(pin) | :pinned_facing(pin) => pin.moment
     :too_few_marks(moment) => moment
   }
@@ -48,6 +53,7 @@ pub type Demand =
   | seen_from_seat(Size, Actor, Seat)
   | seen_by_actor(Size, Actor, Actor)
   | in_time(Size, Actor)
+  | held(Size, Actor)
   | on_mark(Size, Actor)
   | facing(Size, Actor)
   | all_apart(Size)
@@ -60,6 +66,7 @@ pub fn Obstacle.demand(self) -> Demand {
       :actor(watcher) => :seen_by_actor(lost.moment, lost.signer.actor, watcher.actor)
     }
     :long_walk(walk) => :in_time(walk.moment, walk.actor)
+    :broken_hold(hold) => :held(hold.moment, hold.actor)
     :pinned_mark(pin) => :on_mark(pin.moment, pin.sketch.actor)
     :pinned_facing(pin) => :facing(pin.moment, pin.sketch.actor)
     :too_few_marks(moment) => :all_apart(moment)
@@ -78,6 +85,7 @@ fn describe(scene: Scene, obstacle: Obstacle) -> Text {
     :shared_mark(shared) => describe_shared_mark(scene, shared)
     :lost_line(lost) => describe_lost_line(scene, lost)
     :long_walk(walk) => describe_long_walk(scene, walk)
+    :broken_hold(hold) => describe_broken_hold(scene, hold)
     :pinned_mark(pin) =>
       "{scene.actors[pin.sketch.actor]} is pinned to {scene.marks[pin.sketch.mark]}"
     :pinned_facing(pin) =>
@@ -119,6 +127,11 @@ fn describe_long_walk(scene: Scene, walk: LongWalk) -> Text {
   needed = walk.needed_ms else return "{actor} has no way to get {route}"
   allowed = scene.moments[walk.moment].walk_ms
   "{actor} needs {seconds(needed)} to get {route}, and has {seconds(allowed)}"
+}
+
+fn describe_broken_hold(scene: Scene, hold: BrokenHold) -> Text {
+  (from, to) = (scene.marks[hold.from], scene.marks[hold.to])
+  "{scene.actors[hold.actor]} is held, and can't move from {from} to {to}"
 }
 
 fn actor_on(scene: Scene, actor: Actor, mark: Mark) -> Text {

@@ -24,7 +24,11 @@ pub fn least_cost(scene: Scene, demands: Demands) -> Int? {
     arrange(scene, demands, moment, edit placed, edit best)
 
     endings = best.values().filter_map(next => {
-      reachable = endings.filter(last => can_walk(scene, demands, moment, last.placed, next.placed))
+      reachable = endings.filter(last => {
+        can_walk(scene, demands, moment, last.placed, next.placed)
+          and keeps_holds(scene, demands, moment, last.placed, next.placed)
+      })
+
       Arranged { ..next, cost: next.cost + try reachable.map(last => last.cost).min() }
     })
   }
@@ -138,6 +142,7 @@ pub fn unmet_demands(scene: Scene) -> Set<Demand> {
       }
 
       if not can_walk(scene, :all, at, earlier, [one]) { unmet.add(:in_time(at, one.actor)) }
+      if not keeps_holds(scene, :all, at, earlier, [one]) { unmet.add(:held(at, one.actor)) }
     }
 
     for line in moment.lines {
@@ -182,6 +187,25 @@ fn can_walk(
     if not demands.has(moment, it => it is :long_walk(walk) and walk.actor == to.actor) { continue }
     ms = StageModel.walk_time(scene.context, moment, to.actor, from.mark, to.mark) else return false
     if ms > scene.moments[moment].walk_ms { return false }
+  }
+
+  true
+}
+
+fn keeps_holds(
+  scene: Scene,
+  demands: Demands,
+  moment: Size,
+  earlier: [Placement],
+  placed: [Placement],
+) -> Bool {
+  for role in scene.moments[moment].cast {
+    if not role.is_held { continue }
+    to = placed.first_where(each => each.actor == role.sketch.actor) else continue
+    if earlier.any(from => from.actor == to.actor and from.mark != to.mark)
+        and demands.has(moment, it => it is :broken_hold(hold) and hold.actor == to.actor) {
+      return false
+    }
   }
 
   true

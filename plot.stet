@@ -12,7 +12,7 @@ import ./distance {
   distance_between, distance_from_sketch, distance_in_moment, has_shape_of, turn_cost,
 }
 import ./model { Bystander, StageModel, Viewer }
-import ./obstacle { Demand, LongWalk, LostLine, Obstacle, Pin, SharedMark }
+import ./obstacle { BrokenHold, Demand, LongWalk, LostLine, Obstacle, Pin, SharedMark }
 import ./rules { others, places_everyone }
 import ./scene {
   Actor, Facing, Line, Mark, Placement, Role, Scene, SceneMoment, is_cast, makes_sense,
@@ -227,6 +227,7 @@ fn Plot.obstacles_in(self, board: Board, index: Size) -> List<Obstacle> {
 
     invariant every obstacle in found { obstacle is not :lost_line(_) }
 
+    if @broken_hold(board, part) is some(hold) { found.push(hold) }
     if @long_walk(board, part) is some(walk) { found.push(walk) }
     for other in moment.start..part {
       invariant every obstacle in found { obstacle is not :lost_line(_) }
@@ -312,7 +313,7 @@ pub fn Plot.obstacle_at(self, board: Board, part: PartId) -> Obstacle? {
   @clash_of_marks(board, part) else @lost_line_where(board, @parts[part].moment, (_, _) => true)
 }
 
-// Returns a part's shared mark or long walk, if it has one.
+// Returns a part's shared mark, broken hold or long walk, if it has one.
 pub fn Plot.clash_of_marks(self, board: Board, part: PartId) -> Obstacle? {
   claim if @fits(board) and result is some(obstacle) {
     is_real(@scene, obstacle) and is_clash(obstacle)
@@ -325,8 +326,17 @@ pub fn Plot.clash_of_marks(self, board: Board, part: PartId) -> Obstacle? {
     }
   }
 
-  if @long_walk(board, part) is some(walk) { return walk }
-  @long_walk(board, try @parts[part].later)
+  @barred_move(board, part) else @barred_move(board, try @parts[part].later)
+}
+
+// Looks at the move that leads to a part. A hold is named in place of a walk, since more time
+// wouldn't mend it.
+fn Plot.barred_move(self, board: Board, part: PartId) -> Obstacle? {
+  claim if @fits(board) and result is some(obstacle) {
+    is_real(@scene, obstacle) and is_clash(obstacle)
+  }
+
+  if @parts[part].role.is_held { @broken_hold(board, part) } else { @long_walk(board, part) }
 }
 
 // Returns a lost line whose two ends pass a test. A line to a seat has its signer at both.
@@ -379,6 +389,29 @@ fn Plot.shared_mark(self, board: Board, first: PartId, second: PartId) -> Obstac
     first: a.actor,
     second: b.actor,
   })
+}
+
+fn Plot.broken_hold(self, board: Board, part: PartId) -> Obstacle? {
+  claim if @fits(board) and result is some(obstacle) { is_real(@scene, obstacle) }
+
+  claim if @is_sketch(board) and part < @parts.size {
+    if @parts[part].earlier is none or not @parts[part].role.is_held {
+      result is none
+    } else {
+      is_verdict(@scene, :held(@parts[part].moment, @actor_of(part)), result)
+    }
+  } by {
+    part_is_sketched(self, part)
+    if @parts[part].earlier is some(earlier) { part_is_sketched(self, earlier) }
+  }
+
+  if not @parts[part].role.is_held { return none }
+
+  (from, to) = (try board.at(try @parts[part].earlier), try board.at(part))
+  if from.mark == to.mark { return none }
+
+  moment = @parts[part].moment
+  :broken_hold(BrokenHold { moment, actor: to.actor, from: from.mark, to: to.mark })
 }
 
 // Looks at the walk that leads to a part.

@@ -103,6 +103,10 @@ fn culprits_of(plot: Plot, obstacle: Obstacle) -> List<Culprit> {
       on_mark(plot, moment - 1, walk.actor, walk.from),
       on_mark(plot, moment, walk.actor, walk.to),
     ]
+    :broken_hold(hold) => [
+      on_mark(plot, moment - 1, hold.actor, hold.from),
+      on_mark(plot, moment, hold.actor, hold.to),
+    ]
     :lost_line(lost) => {
       var culprits =
         lost.blockers.map(blocker => on_mark(plot, moment, blocker.actor, blocker.mark))

@@ -85,12 +85,22 @@ pub spec fn walks_fit(
   }
 }
 
+// Each actor who's held is on the mark that they had in the moment before.
+pub spec fn keeps_holds(cast: [Role], earlier: [Placement], placed: [Placement]) -> Bool {
+  placed.size == cast.size and every i, role in cast {
+    if role.is_held {
+      every from in earlier { from.actor != placed[i].actor or from.mark == placed[i].mark }
+    }
+  }
+}
+
 pub spec fn keeps_every_rule(scene: Scene, staging: [List<Placement>]) -> Bool {
   places_everyone(scene, staging) and every at, moment in scene.moments {
     keeps_pins(moment.cast, staging[at])
       and shares_no_mark(staging[at])
       and (every line in moment.lines { is_seen(scene, at, staging[at], line) })
       and (at == 0 or walks_fit(scene, at, staging[at - 1], staging[at]))
+      and (at == 0 or keeps_holds(moment.cast, staging[at - 1], staging[at]))
   }
 }
 
@@ -121,6 +131,7 @@ pub fn is_sound(scene: Scene, staging: [List<Placement>]) -> Bool {
     if not follows_cast(scene, moment.cast, placed) or has_shared_mark(placed) { return false }
     if not moment.lines.all(line => check_line(scene, at, placed, line)) { return false }
     if at > 0 and not check_walks(scene, at, staging[at - 1], placed) { return false }
+    if at > 0 and not check_holds(moment.cast, staging[at - 1], placed) { return false }
   }
 
   true
@@ -188,6 +199,19 @@ fn check_walks(scene: Scene, moment: Size, earlier: [Placement], placed: [Placem
       needed =
         StageModel.walk_time(scene.context, moment, to.actor, from.mark, to.mark) else return false
       if needed > scene.moments[moment].walk_ms { return false }
+    }
+  }
+
+  true
+}
+
+fn check_holds(cast: [Role], earlier: [Placement], placed: [Placement]) -> Bool {
+  require placed.size == cast.size
+  claim result == keeps_holds(cast, earlier, placed)
+
+  for i, to in placed {
+    if cast[i].is_held and earlier.any(from => from.actor == to.actor and from.mark != to.mark) {
+      return false
     }
   }
 

@@ -1,5 +1,5 @@
 import ./scene { SceneMoment }
-import ./studio { Studio, ana, at, ben, cy, free, pinned, studio_scene }
+import ./studio { Studio, ana, at, ben, cy, free, held, pinned, studio_scene }
 
 with StageModel = Studio {}
 
@@ -58,4 +58,14 @@ test "a walk may take all the time that's allowed, and no more" {
 
   expect is_sound(scene, [[at(ana, 0)], [at(ben, 8), at(ana, 4)]])
   expect not is_sound(scene, [[at(ana, 0)], [at(ben, 8), at(ana, 5)]])
+}
+
+test "an actor who's held may turn, and only the others may move" {
+  scene = studio_scene([
+    SceneMoment { cast: [free(ana, 0), free(ben, 8)] },
+    SceneMoment { cast: [free(ben, 8), held(ana, 0)], walk_ms: 9000 },
+  ])
+
+  expect is_sound(scene, [[at(ana, 1), at(ben, 8)], [at(ben, 7), at(ana, 1, :left)]])
+  expect not is_sound(scene, [[at(ana, 1), at(ben, 8)], [at(ben, 8), at(ana, 0)]])
 }

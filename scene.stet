@@ -18,7 +18,13 @@ pub type Facing = downstage | down_left | left | up_left | upstage | up_right | 
 pub data Placement { actor: Actor, mark: Mark, facing: Facing }
 
 // An actor who's on stage in a moment, and where the director would like them.
-pub data Role { sketch: Placement, is_mark_pinned: Bool = false, is_facing_pinned: Bool = false }
+pub data Role {
+  sketch: Placement,
+  is_mark_pinned: Bool = false,
+  is_facing_pinned: Bool = false,
+  // They have to be on the same mark as in the moment before, whichever that is.
+  is_held: Bool = false,
+}
 
 // A signed line. `cued` lists the actors who have to see it.
 pub data Line { signer: Actor, cued: List<Actor> = [] }
@@ -49,6 +55,7 @@ pub type Mistake =
   | signer_off_stage
   | cued_off_stage
   | cued_by_self
+  | held_on_entrance
 
 // The scene makes no sense, because of what one of its moments says about an actor.
 pub data BadScene { moment: Size, actor: Actor, mistake: Mistake }
@@ -62,6 +69,7 @@ BadScene is Shown {
       :signer_off_stage => "signs a line but isn't on stage"
       :cued_off_stage => "awaits a cue but isn't on stage"
       :cued_by_self => "awaits their own line"
+      :held_on_entrance => "is held but isn't in the moment before"
     }
 
     "moments[{@moment}]: actor {@actor} {what}"
@@ -76,9 +84,21 @@ pub fn SceneMoment.has_on_stage(self, actor: Actor) -> Bool {
 }
 
 // Each cast has the scene's own actors, once each, on the scene's own marks. Each line is signed by
-// one of its cast, for others of its cast.
+// one of its cast, for others of its cast. Whoever is held was in the moment before.
 pub spec fn makes_sense(scene: Scene) -> Bool {
-  every moment in scene.moments { moment_makes_sense(scene, moment) }
+  every at, moment in scene.moments {
+    moment_makes_sense(scene, moment) and holds_make_sense(scene, at, moment)
+  }
+}
+
+pub spec fn holds_make_sense(scene: Scene, at: Size, moment: SceneMoment) -> Bool {
+  every role in moment.cast {
+    not role.is_held or was_cast_before(scene, at, role.sketch.actor)
+  }
+}
+
+pub spec fn was_cast_before(scene: Scene, at: Size, actor: Actor) -> Bool {
+  scene.moments.get(at - 1) is some(before) and is_cast(before, actor)
 }
 
 pub spec fn moment_makes_sense(scene: Scene, moment: SceneMoment) -> Bool {
@@ -97,14 +117,19 @@ pub spec fn is_cast(moment: SceneMoment, actor: Actor) -> Bool {
   any role in moment.cast { role.sketch.actor == actor }
 }
 
+pub spec fn is_held(moment: SceneMoment, actor: Actor) -> Bool {
+  any role in moment.cast { role.sketch.actor == actor and role.is_held }
+}
+
 pub spec fn is_true_of(scene: Scene, bad: BadScene) -> Bool {
   scene.moments.get(bad.moment) is some(moment)
-    and makes_mistake(scene, moment, bad.actor, bad.mistake)
+    and makes_mistake(scene, bad.moment, moment, bad.actor, bad.mistake)
 }
 
 // The moment really does make this mistake about this actor.
 pub spec fn makes_mistake(
   scene: Scene,
+  at: Size,
   moment: SceneMoment,
   actor: Actor,
   mistake: Mistake,
@@ -122,6 +147,7 @@ pub spec fn makes_mistake(
     :cued_off_stage => not is_cast(moment, actor)
       and any line in moment.lines { line.cued.has(actor) }
     :cued_by_self => any line in moment.lines { line.signer == actor and line.cued.has(actor) }
+    :held_on_entrance => is_held(moment, actor) and not was_cast_before(scene, at, actor)
   }
 }
 
@@ -132,15 +158,16 @@ pub fn Scene.validate(self) fails BadScene {
   claim if fails bad { is_true_of(self, bad) }
 
   for index, moment in @moments {
-    if @first_mistake(moment) is some((actor, mistake)) {
+    if @first_mistake(index, moment) is some((actor, mistake)) {
       fail BadScene { moment: index, actor, mistake }
     }
   }
 }
 
-fn Scene.first_mistake(self, moment: SceneMoment) -> (Actor, Mistake)? {
-  claim (result is none) == moment_makes_sense(self, moment)
-  claim if result is some((actor, mistake)) { makes_mistake(self, moment, actor, mistake) }
+fn Scene.first_mistake(self, index: Size, moment: SceneMoment) -> (Actor, Mistake)? {
+  claim (result is none)
+    == (moment_makes_sense(self, moment) and holds_make_sense(self, index, moment))
+  claim if result is some((actor, mistake)) { makes_mistake(self, index, moment, actor, mistake) }
 
   for at, role in moment.cast {
     actor = role.sketch.actor
@@ -156,6 +183,13 @@ fn Scene.first_mistake(self, moment: SceneMoment) -> (Actor, Mistake)? {
     for actor in line.cued {
       if actor == line.signer { return (actor, :cued_by_self) }
       if not moment.has_on_stage(actor) { return (actor, :cued_off_stage) }
+    }
+  }
+
+  for role in moment.cast {
+    actor = role.sketch.actor
+    if role.is_held and not (index > 0 and @moments[index - 1].has_on_stage(actor)) {
+      return (actor, :held_on_entrance)
     }
   }
 

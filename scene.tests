@@ -66,4 +66,5 @@ test message {
   :signer_off_stage => "moments[1]: actor 2 signs a line but isn't on stage"
   :cued_off_stage   => "moments[1]: actor 2 awaits a cue but isn't on stage"
   :cued_by_self     => "moments[1]: actor 2 awaits their own line"
+  :held_on_entrance => "moments[1]: actor 2 is held but isn't in the moment before"
 }

@@ -3,7 +3,7 @@
 import ./first_draft
 import ./closest { Closest }
 import ./draft { Draft }
-import ./dice { Dice, random_crowd, random_scene, random_talk }
+import ./dice { Dice, random_crowd, random_held_scene, random_scene, random_talk }
 import ./model { Bystander, StageModel }
 import ./plain
 import ./rules { is_sound }
@@ -15,7 +15,7 @@ with StageModel = Dice {}, SearchTime = StepLimit {}
 
 test "the staging is as close as the plain solver's, or neither finds one" (seed: u64) {
   set_time_limit(120s)
-  scene = each(random_scene(seed), random_talk(seed))
+  scene = each(random_scene(seed), random_talk(seed), random_held_scene(seed))
   least = plain.least_cost(scene, :all)
   match stage(scene) {
     :staged(staging) => {
@@ -29,14 +29,14 @@ test "the staging is as close as the plain solver's, or neither finds one" (seed
 
 test "the obstacles of an impossible scene are real, and enough to rule it out" (seed: u64) {
   set_time_limit(120s)
-  scene = each(random_scene(seed), random_talk(seed))
+  scene = each(random_scene(seed), random_talk(seed), random_held_scene(seed))
   :impossible(obstacles) = stage(scene) else return
   for obstacle in obstacles { expect_real(scene, obstacle) }
   expect plain.least_cost(scene, :only(obstacles)) is none
 }
 
 test "a sketch is explained by real obstacles, and by none just if it's sound" (seed: u64) {
-  scene = each(random_scene(seed), random_talk(seed))
+  scene = each(random_scene(seed), random_talk(seed), random_held_scene(seed))
   obstacles = explain(scene)
   for obstacle in obstacles { expect_real(scene, obstacle) }
   sketch = scene.moments.map(moment => moment.cast.map(role => role.sketch))
@@ -44,7 +44,7 @@ test "a sketch is explained by real obstacles, and by none just if it's sound" (
 }
 
 test "each demand that a sketch doesn't meet is explained once, in the scene's order" (seed: u64) {
-  scene = each(random_scene(seed), random_crowd(seed))
+  scene = each(random_scene(seed), random_crowd(seed), random_held_scene(seed))
   obstacles = explain(scene)
   unmet = plain.unmet_demands(scene)
   expect Set.of(obstacles.map(obstacle => obstacle.demand())) == unmet
@@ -92,7 +92,7 @@ test "a staging that's given back as the sketch isn't changed" (seed: u64) {
 
 test "wherever the time runs out, what's reported is true" (seed: u64) {
   set_time_limit(120s)
-  scene = each(random_scene(seed), random_talk(seed))
+  scene = each(random_scene(seed), random_talk(seed), random_held_scene(seed))
   least = if stage(scene) is :staged(closest) { closest.cost } else { none }
 
   var steps = 0
@@ -123,7 +123,7 @@ test "wherever the time runs out, what's reported is true" (seed: u64) {
 
 test "once a search has obstacles to report, more time never leaves it with none" (seed: u64) {
   set_time_limit(120s)
-  plot = Plot(each(random_scene(seed), random_talk(seed)))
+  plot = Plot(each(random_scene(seed), random_talk(seed), random_held_scene(seed)))
   first_steps = each(5, 2_000)
 
   var has_met_any = false
@@ -138,7 +138,7 @@ test "once a search has obstacles to report, more time never leaves it with none
 
 test "a search that keeps being paused comes to the same verdict" (seed: u64) {
   set_time_limit(120s)
-  scene = each(random_scene(seed), random_talk(seed))
+  scene = each(random_scene(seed), random_talk(seed), random_held_scene(seed))
   plot = Plot(scene)
   var choices = Choices(plot)
   match first_draft.find(plot, edit choices, first_steps: 1) {
@@ -156,7 +156,7 @@ test "a search that keeps being paused comes to the same verdict" (seed: u64) {
 
 test "the closest staging is reached from an unpolished draft, a few steps at a time" (seed: u64) {
   set_time_limit(120s)
-  scene = each(random_scene(seed), random_talk(seed))
+  scene = each(random_scene(seed), random_talk(seed), random_held_scene(seed))
   plot = Plot(scene)
   var choices = Choices(plot)
   :found(solution) = first_draft.find(plot, edit choices) else return
@@ -169,7 +169,7 @@ test "the closest staging is reached from an unpolished draft, a few steps at a 
 
 test "polishing keeps a draft sound, and never takes it further from the sketch" (seed: u64) {
   set_time_limit(120s)
-  scene = each(random_scene(seed), random_talk(seed))
+  scene = each(random_scene(seed), random_talk(seed), random_held_scene(seed))
   plot = Plot(scene)
   var choices = Choices(plot)
   :found(solution) = first_draft.find(plot, edit choices) else return
@@ -219,6 +219,12 @@ fn expect_real(scene: Scene, obstacle: Obstacle) {
       expect walk.needed_ms
         == StageModel.walk_time(scene.context, at, walk.actor, walk.from, walk.to)
       expect walk.needed_ms is not some(ms) or ms > moment.walk_ms
+    }
+    :broken_hold(hold) => {
+      expect hold.from != hold.to
+      expect moment.cast.any(role => role.sketch.actor == hold.actor and role.is_held)
+      expect_may_stand(scene, at - 1, hold.actor, hold.from)
+      expect_may_stand(scene, at, hold.actor, hold.to)
     }
     :lost_line(lost) => {
       expect_may_stand(scene, at, lost.signer.actor, lost.signer.mark)

@@ -4,7 +4,7 @@ import ./choices { Choices }
 import ./closest { Closest, none_is_closer }
 import ./demands {
   are_real, explains_sketch, name_all_in_the_way, never_clears_a_view, nothing_ruled_out_is_sound,
-  only_a_sound_sketch_has_no_faults, rule_out, sketch_of,
+  only_a_sound_sketch_has_no_faults, place_of, rule_out, sketch_of, sound_staging_meets,
 }
 import ./distance { distance_from_sketch, has_shape_of, staging_cost }
 import ./draft { Draft, steps_per_patch }
@@ -41,6 +41,20 @@ export fn stage(scene: Scene) -> Outcome fails BadScene {
   claim if succeeds and result is :staged(staging) {
     has_shape_of(scene, staging.moments)
       and staging.cost == distance_from_sketch(scene, staging.moments)
+  }
+
+  // An actor who's held never leaves their mark.
+  claim every at, moment in scene.moments {
+    every role in moment.cast {
+      if succeeds and result is :staged(staging) and role.is_held {
+        place_of(staging.moments, at, role.sketch.actor).mark
+          == place_of(staging.moments, at - 1, role.sketch.actor).mark
+      }
+    }
+  } by {
+    if succeeds and result is :staged(staging) and role.is_held {
+      sound_staging_meets(scene, staging.moments, :held(at, role.sketch.actor))
+    }
   }
 
   // A scene is only called impossible if it is, and its obstacles are real and enough to show that.

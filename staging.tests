@@ -1,7 +1,7 @@
 import ./obstacle { sentences }
 import ./plain
 import ./scene { Actor, Line, Mark, Milliseconds, Role, SceneMoment }
-import ./studio { StepLimit, Studio, ana, at, ben, cy, free, pinned, studio_scene }
+import ./studio { StepLimit, Studio, ana, at, ben, cy, free, held, pinned, studio_scene }
 import ./model { Bystander, Sight, StageModel, Viewer }
 
 with StageModel = Studio {}, SearchTime = StepLimit {}
@@ -263,4 +263,48 @@ test "too many actors for the marks is seen at once" {
 
   :impossible(obstacles) = stage(scene) else panic("it wasn't found impossible")
   expect sentences(scene, obstacles) == ["Moment 1: 20 actors are on stage, which has 19 marks."]
+}
+
+test "a sketch that moves a held actor is explained by the hold, and by a walk that's too long" {
+  walk_ms: u32 = each(999, 1000)
+  moments = [SceneMoment { cast: [free(ana, 0)] }, SceneMoment { cast: [held(ana, 1)], walk_ms }]
+  var expected: List<Text> = ["Moment 2: Ana is held, and can't move from A1 to B1."]
+  if walk_ms < 1000 {
+    expected.push("Moment 2: Ana needs 1 s to get from A1 to B1, and has 0.999 s.")
+  }
+
+  expect explained(moments) == expected
+  expect staged(moments).moments == [[at(ana, 0)], [at(ana, 0)]]
+}
+
+test "a pin anywhere in a run of holds fixes the whole run" {
+  var moments = List.filled(5, SceneMoment { cast: [held(ana, 0)], walk_ms: 9000 })
+  moments[0].cast[0].is_held = false
+  edit role = moments[each(0..5)].cast[0]
+  (role.sketch.mark, role.is_mark_pinned) = (8, true)
+  expect staged(moments).moments.all(placed => placed == [at(ana, 8)])
+}
+
+test "a hold that rules a scene out is named as a hold, whatever time there is to walk" {
+  walk_ms: u32 = each(0, 9000)
+  expect refused([
+    SceneMoment { cast: [pinned(ana, 0)] },
+    SceneMoment { cast: [held(ana, 0)], walk_ms },
+    SceneMoment { cast: [Role { ..pinned(ana, 1), is_held: true }], walk_ms },
+  ]).sorted()
+    == [
+      "Moment 1: Ana is pinned to A1.",
+      "Moment 2: Ana is held, and can't move from A1 to B1.",
+      "Moment 3: Ana is held, and can't move from A1 to B1.",
+      "Moment 3: Ana is pinned to B1.",
+    ]
+}
+
+test "an actor who isn't in the moment before can't be held" {
+  both = SceneMoment { cast: [free(ana, 0), free(ben, 1)] }
+  var scene = studio_scene([both, SceneMoment { cast: [free(ben, 1)] }, both])
+  (moment, actor) = each((0, ben), (2, ana))
+  scene.moments[moment].cast[actor].is_held = true
+  expect stage(scene) fails bad and bad == BadScene { moment, actor, mistake: :held_on_entrance }
+  expect explain(scene) fails bad and bad == BadScene { moment, actor, mistake: :held_on_entrance }
 }

@@ -91,6 +91,8 @@ pub fn pinned(actor: Actor, mark: Mark, facing: Facing = :downstage) -> Role {
   Role { sketch: at(actor, mark, facing), is_mark_pinned: true, is_facing_pinned: true }
 }
 
+pub fn held(actor: Actor, mark: Mark) -> Role { Role { sketch: at(actor, mark), is_held: true } }
+
 pub fn studio_scene(moments: List<SceneMoment>) -> Scene {
   Scene {
     actors: ["Ana", "Ben", "Cy"],

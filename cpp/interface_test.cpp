@@ -114,6 +114,14 @@ void a_bad_scene_throws() {
         "moments[0]: actor 1 is sketched on a mark that the scene doesn't have");
 }
 
+void a_broken_hold_is_named() {
+  Scene scene = scene_of({{.cast = {{{1, 2}}}}, {.cast = {{.sketch = {1, 1}, .is_held = true}}, .walk_ms = 1000}});
+  auto obstacles = explain(scene, Aisle());
+  CHECK(obstacles.size() == 1 && obstacles[0].text == "Moment 2: Ben is held, and can't move from back to middle.");
+  auto hold = std::get<BrokenHold>(obstacles[0].cause);
+  CHECK(obstacles[0].moment == 1 && hold.actor == 1 && hold.from == 2 && hold.to == 1);
+}
+
 // Returns what both calls say of a good scene whose second moment has been spoiled.
 std::string refusal_of(auto spoil) {
   Moment good = {.cast = {{{0, 0}}, {{1, 1, Facing::left}}}, .lines = {{0, {1}}}};
@@ -223,6 +231,7 @@ int main() {
   the_time_runs_out_while_the_model_thinks();
   a_crowded_moment_is_named();
   a_bad_scene_throws();
+  a_broken_hold_is_named();
   a_bad_number_is_named();
   every_number_that_means_nothing_is_refused();
   a_sight_that_means_nothing_stops_the_call();

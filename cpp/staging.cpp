@@ -80,7 +80,7 @@ public:
       auto &cast = casts.emplace_back();
       for (const Role &role : moment.cast) {
         staging_Placement sketch = {role.sketch.actor, role.sketch.mark, staging_Facing(role.sketch.facing)};
-        cast.push_back({sketch, role.is_mark_pinned, role.is_facing_pinned});
+        cast.push_back({sketch, role.is_mark_pinned, role.is_facing_pinned, role.is_held});
       }
 
       auto &signed_lines = lines.emplace_back();
@@ -162,6 +162,10 @@ private:
       return {from.pinned_facing.moment, PinnedFacing{from_c(from.pinned_facing.sketch)}, text};
     case staging_Obstacle_too_few_marks:
       return {from.too_few_marks, TooFewMarks{}, text};
+    case staging_Obstacle_broken_hold: {
+      const auto &hold = from.broken_hold;
+      return {hold.moment, BrokenHold{hold.actor, hold.from, hold.to}, text};
+    }
     }
     throw std::logic_error("unknown kind of obstacle");
   }

@@ -30,6 +30,7 @@ struct Role {
   Placement sketch;
   bool is_mark_pinned = false;
   bool is_facing_pinned = false;
+  bool is_held = false;  // They have to be on the same mark as in the moment before, whichever that is.
 };
 
 struct Line {
@@ -86,10 +87,11 @@ struct LongWalk { Actor actor; Mark from, to; std::optional<Milliseconds> needed
 struct PinnedMark { Placement sketch; };
 struct PinnedFacing { Placement sketch; };
 struct TooFewMarks {};
+struct BrokenHold { Actor actor; Mark from, to; };
 
 struct Obstacle {
   std::int64_t moment;
-  std::variant<SharedMark, LostLine, LongWalk, PinnedMark, PinnedFacing, TooFewMarks> cause;
+  std::variant<SharedMark, LostLine, LongWalk, PinnedMark, PinnedFacing, TooFewMarks, BrokenHold> cause;
   std::string text;  // One sentence for the director, which counts moments from 1.
 };
 

@@ -69,6 +69,13 @@ pub proof fn sound_staging_meets(scene: Scene, staging: [List<Placement>], deman
     prove meets(scene, staging, demand)
   }
 
+  if demand is :held(at, actor) {
+    place_is_on_stage(scene, staging, at - 1, actor)
+    places_are_in_cast_order(scene, staging, at)
+    prove keeps_holds(scene.moments[at].cast, staging[at - 1], staging[at])
+    prove meets(scene, staging, demand)
+  }
+
   if demand is :on_mark(at, _) | :facing(at, _) {
     places_are_in_cast_order(scene, staging, at)
     places_are_in_cast_order(scene, sketch_of(scene), at)
@@ -161,6 +168,12 @@ pub proof fn met_demands_keep_the_rules(scene: Scene, staging: [List<Placement>]
   } by {
     met_demands_leave_time(scene, staging, at)
   }
+
+  prove every at in 1..scene.moments.size {
+    keeps_holds(scene.moments[at].cast, staging[at - 1], staging[at])
+  } by {
+    met_demands_keep_holds(scene, staging, at)
+  }
 }
 
 proof fn met_demands_keep_pins(scene: Scene, staging: [List<Placement>], at: Size) {
@@ -251,6 +264,20 @@ proof fn met_demands_leave_time(scene: Scene, staging: [List<Placement>], at: Si
     if is_placed(staging[at - 1], to.actor) { meets(scene, staging, :in_time(at, to.actor)) }
   } by {
     prove is_asked(scene, :in_time(at, to.actor))
+  }
+}
+
+proof fn met_demands_keep_holds(scene: Scene, staging: [List<Placement>], at: Size) {
+  require makes_sense(scene), places_everyone(scene, staging), meets_each_demand(scene, staging)
+  require 0 < at < scene.moments.size
+  claim keeps_holds(scene.moments[at].cast, staging[at - 1], staging[at])
+
+  places_are_in_cast_order(scene, staging, at - 1)
+  places_are_in_cast_order(scene, staging, at)
+  prove every role in scene.moments[at].cast {
+    if role.is_held { meets(scene, staging, :held(at, role.sketch.actor)) }
+  } by {
+    prove is_asked(scene, :held(at, role.sketch.actor))
   }
 }
 

@@ -1,4 +1,4 @@
-// Why a part that has no walk is on the same mark as the one before.
+// Why a part that's held, or has no walk, is on the same mark as the one before.
 
 part of holds
 
@@ -60,6 +60,22 @@ proof fn pins_tie(plot: Plot, reason: Reason, a: PartId, b: PartId) {
   pins_are_real(plot, b)
   unfold reason.is_real(plot.scene)
   unfold ties(plot, reason, a, b)
+}
+
+proof fn a_hold_ties(plot: Plot, reason: Reason, earlier: PartId, id: PartId) {
+  require id < plot.parts.size, plot.parts[id].earlier == earlier, plot.parts[id].role.is_held
+  require reason.culprits.is_empty(), reason.obstacles.size == 1
+  require reason.obstacles[0].value is :broken_hold(hold)
+    and hold.moment == plot.parts[id].moment
+    and hold.actor == plot.parts[id].role.sketch.actor
+    and hold.from != hold.to
+
+  claim ties(plot, reason, earlier, id)
+
+  earlier_is_the_same_actor(plot, id, earlier)
+  prove is_real(plot.scene, reason.obstacles[0].value)
+  unfold reason.is_real(plot.scene)
+  unfold ties(plot, reason, earlier, id)
 }
 
 proof fn long_walks_tie(plot: Plot, reason: Reason, earlier: PartId, id: PartId) {

@@ -73,11 +73,14 @@ spec fn is_verdict(scene: Scene, demand: Demand, found: Obstacle?) -> Bool {
   }
 }
 
-// The obstacles cover a part's walk, and its keeping apart from those before `end`.
+// The obstacles cover a part's walk and hold, and its keeping apart from those before `end`.
 spec fn Plot.covers_part(self, found: [Obstacle], part: PartId, end: PartId) -> Bool {
   part < @parts.size
     and (@parts[part].earlier is none
       or covers(@scene, found, :in_time(@parts[part].moment, @actor_of(part))))
+    and (@parts[part].earlier is none
+      or not @parts[part].role.is_held
+      or covers(@scene, found, :held(@parts[part].moment, @actor_of(part))))
     and every other in @moments[@parts[part].moment].start..end {
       covers(@scene, found, :apart(@parts[part].moment, @actor_of(other), @actor_of(part)))
     }
@@ -176,6 +179,16 @@ proof fn moment_is_covered(plot: Plot, found: [Obstacle], at: Size) {
 
     if demand is :in_time(_, actor) {
       has_part(plot, at, actor)
+      prove plot.covers_part(found, plot.part_for(at, actor), plot.part_for(at, actor))
+      prove covers(plot.scene, found, demand)
+    }
+
+    if demand is :held(_, actor) {
+      has_part(plot, at, actor)
+      prove plot.parts[plot.part_for(at, actor)].role.is_held by {
+        prove moment_makes_sense(plot.scene, plot.scene.moments[at])
+      }
+
       prove plot.covers_part(found, plot.part_for(at, actor), plot.part_for(at, actor))
       prove covers(plot.scene, found, demand)
     }

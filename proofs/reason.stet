@@ -40,6 +40,8 @@ spec fn places_all_of(plot: Plot, culprits: [Culprit], obstacle: Obstacle) -> Bo
     ) and pins_down(plot, culprits, shared.moment, shared.second, shared.mark, none)
     :long_walk(walk) => pins_down(plot, culprits, walk.moment - 1, walk.actor, walk.from, none)
       and pins_down(plot, culprits, walk.moment, walk.actor, walk.to, none)
+    :broken_hold(hold) => pins_down(plot, culprits, hold.moment - 1, hold.actor, hold.from, none)
+      and pins_down(plot, culprits, hold.moment, hold.actor, hold.to, none)
     :lost_line(lost) => pins_down(
       plot, culprits, lost.moment, lost.signer.actor, lost.signer.mark, lost.signer.facing,
     )
