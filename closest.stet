@@ -96,7 +96,7 @@ pub fn Closest.run(
     if plot.obstacle_at(@board, part) is some(obstacle) {
       var culprits = Reason.of(plot, obstacle).culprits.map(culprit => culprit.part)
       if choices.holds is some(holds) {
-        is_too_short = obstacle is :long_walk(_) and holds.has(culprits[1])
+        is_too_short = obstacle.is_a_move() and holds.has(culprits[1])
         culprits = along_stands(plot, holds, @members_with(culprits), is_too_short)
       }
 

@@ -84,7 +84,7 @@ pub fn find(plot: Plot, edit choices: Choices, first_steps: Int = 2_000) -> Find
         // too, and easier to explain. It's likeliest to be near one of those things.
         is_long = obstacles.any(obstacle => obstacle.moment() > obstacles[0].moment() + 2)
         if not (is_long and longest == 1 and whole.has_stands()) { return :impossible(obstacles) }
-        troubled = Set.of(obstacles.filter(it => it is not :long_walk(_)).map(it => it.moment()))
+        troubled = Set.of(obstacles.filter(it => not it.is_a_move()).map(it => it.moment()))
         firsts.sort_by(first => not [0, 1, 2].any(ahead => troubled.has(first + ahead)))
       }
       :paused => {}

@@ -1,6 +1,6 @@
 // Some slips in the search show in only one scene of many thousands.
 
-import ./dice { Dice, random_scene, random_talk }
+import ./dice { Dice, random_held_scene, random_scene, random_talk }
 import ./model { StageModel }
 import ./plain
 import ./scene { Scene }
@@ -20,6 +20,12 @@ test "five thousand talks get the plain solver's verdict" {
   set_time_limit(120s)
   first = each(0..20) * 250
   for seed in first..first + 250 { expect_plain_verdict(random_talk(u64(seed))) }
+}
+
+test "three thousand scenes with holds get the plain solver's verdict" {
+  set_time_limit(120s)
+  first = each(0..12) * 250
+  for seed in first..first + 250 { expect_plain_verdict(random_held_scene(u64(seed))) }
 }
 
 fn expect_plain_verdict(scene: Scene) {

@@ -46,6 +46,9 @@ pub fn Obstacle.moment(self) -> Size {
   }
 }
 
+// It's a change of marks that isn't allowed, on the way into its moment.
+pub fn Obstacle.is_a_move(self) -> Bool { self is :long_walk(_) | :broken_hold(_) }
+
 // What the scene asks for that an obstacle stands in the way of, wherever the actors stood. Each
 // case begins with its moment.
 pub type Demand =

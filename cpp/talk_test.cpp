@@ -1,39 +1,13 @@
-// Stages talks in which nobody has time to move, in the sample theater. Time is counted by StepClock.
+// Stages talks in which the actors are held or have no time to move, in the sample theater. Time is counted by StepClock.
 #include <random>
 
 #include "check.hpp"
-#include "counting_theater.hpp"
-
-using namespace staging;
+#include "talk.hpp"
 
 namespace {
 
 // That's about a second of a real clock for 40 moments.
 constexpr int steps_per_moment = 100'000;
-
-constexpr int columns = 7;
-Mark mark(const std::string &name) { return (name[1] - '1') * columns + (name[0] - 'A'); }
-
-struct Talk { CountingTheater theater; Scene scene; };
-
-// The actors sign one to a moment, round and round, and each cues the next.
-Talk talk_on(const std::vector<Mark> &marks, int length, Milliseconds walk_ms = 0) {
-  Talk talk;
-  auto &[theater, scene] = talk;
-  theater.seats = {{-3.5, -4, 1}, {0, -4, 1}, {3.5, -4, 1}, {-2.5, -9, 2}, {2.5, -9, 2}};
-  theater.actors.assign(marks.size(), {1.75, 1.2});
-  scene.seats.assign(theater.seats.size(), "a seat");
-  scene.actors.assign(marks.size(), "an actor");
-  scene.marks = theater.tape_grid(columns, 5, 1.2);
-
-  Actor count = std::ssize(marks);
-  for (int at = 0; at < length; at++) {
-    Moment moment = {.cast = {}, .lines = {{at % count, {(at + 1) % count}}}, .walk_ms = walk_ms};
-    for (Actor actor = 0; actor < count; actor++) moment.cast.push_back({{actor, marks[actor]}});
-    scene.moments.push_back(moment);
-  }
-  return talk;
-}
 
 // Returns the cost of the closest staging, or nothing if there's none. The time mustn't run out.
 std::optional<std::int64_t> least_cost(const Talk &talk) {
@@ -152,6 +126,40 @@ void length_adds_only_in_proportion() {
   }
 }
 
+// Has the director hold whoever had no time to walk, and gives them plenty.
+Talk with_holds(Talk talk) {
+  auto &moments = talk.scene.moments;
+  for (size_t at = 1; at < moments.size(); at++) {
+    if (moments[at].walk_ms >= 1000) continue;
+    moments[at].walk_ms = 2500;
+    for (Role &role : moments[at].cast) {
+      role.is_held = std::ranges::any_of(moments[at - 1].cast, [&](const Role &before) {
+        return before.sketch.actor == role.sketch.actor;
+      });
+    }
+  }
+  return talk;
+}
+
+void holds_are_as_easy_as_no_time_to_walk() {
+  for (unsigned seed = 0; seed < 60; seed++) {
+    Talk talk = drawn_out(random_talk(seed), 10);
+    auto start = StepClock::readings;
+    auto cost = least_cost(talk);
+    auto steps = StepClock::readings - start;
+    CHECK(least_cost(with_holds(talk)) == cost);
+    CHECK(StepClock::readings - start - steps <= 2 * steps);
+  }
+}
+
+void some_may_be_held_while_others_walk() {
+  Talk talk = talk_on({mark("C2"), mark("D2"), mark("E2")}, 12, 2500);
+  for (int at = 1; at < 12; at++) talk.scene.moments[at].cast[1].is_held = talk.scene.moments[at].cast[2].is_held = true;
+  CHECK(least_cost(talk) == 9'000);
+  for (int at = 1; at < 12; at++) talk.scene.moments[at].cast[0].is_held = true;
+  CHECK(least_cost(talk) == 17'000);
+}
+
 }  // namespace
 
 int main() {
@@ -162,5 +170,7 @@ int main() {
   a_model_may_let_someone_walk_in_no_time();
   visits_add_only_in_proportion();
   length_adds_only_in_proportion();
+  holds_are_as_easy_as_no_time_to_walk();
+  some_may_be_held_while_others_walk();
   std::puts("The talks were staged.");
 }
