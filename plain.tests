@@ -1,6 +1,7 @@
 // A slow and obvious solver to compare the search with. It tries every arrangement of each moment,
 // and calls nothing of the library's.
 
+import ./crosses { AddedCross }
 import ./model { Bystander, StageModel, Viewer }
 import ./obstacle { Demand, Obstacle }
 import ./scene { Actor, Facing, Placement, Role, Scene }
@@ -227,4 +228,34 @@ pub fn distance(scene: Scene, moment: Size, placed: [Placement]) -> Int {
   }
 
   total
+}
+
+pub fn crosses(
+  scene: Scene,
+  moment: Size,
+  earlier: [Placement],
+  placed: [Placement],
+) -> List<AddedCross> {
+  var found = List<AddedCross>()
+  for i, to in placed {
+    for j, from in earlier {
+      if from.actor == to.actor
+          and from.mark != to.mark
+          and scene.moments[moment - 1].cast[j].sketch.mark
+            == scene.moments[moment].cast[i].sketch.mark {
+        found.push(AddedCross { moment, actor: to.actor, from: from.mark, to: to.mark })
+      }
+    }
+  }
+
+  found
+}
+
+pub fn all_crosses(scene: Scene, staging: [List<Placement>]) -> List<AddedCross> {
+  var found = List<AddedCross>()
+  for at in 1..staging.size {
+    found.append(crosses(scene, at, staging[at - 1], staging[at]))
+  }
+
+  found
 }

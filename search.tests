@@ -104,6 +104,7 @@ test "wherever the time runs out, what's reported is true" (seed: u64) {
       :staged(staging) => {
         expect is_sound(scene, staging.moments)
         expect staging.cost == total_distance(scene, staging.moments)
+        expect staging.added_crosses == plain.all_crosses(scene, staging.moments)
         expect staging.is_closest == not has_run_out
         if staging.is_closest { expect staging.cost == least }
       }

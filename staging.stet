@@ -2,6 +2,7 @@
 
 import ./choices { Choices }
 import ./closest { Closest, none_is_closer }
+import ./crosses { AddedCross, added_crosses, crosses_in }
 import ./demands {
   are_real, explains_sketch, name_all_in_the_way, never_clears_a_view, nothing_ruled_out_is_sound,
   only_a_sound_sketch_has_no_faults, place_of, rule_out, sketch_of, sound_staging_meets,
@@ -11,7 +12,7 @@ import ./draft { Draft, steps_per_patch }
 import ./first_draft
 import ./obstacle { Obstacle }
 import ./plot { Plot }
-import ./rules { is_sound, keeps_every_rule }
+import ./rules { is_sound, keeps_every_rule, places_everyone }
 import ./scene { BadScene, Placement, Scene, is_true_of, makes_sense }
 import ./search { SearchTime }
 
@@ -23,6 +24,8 @@ pub data Staging {
   cost: Int,
   // No staging is closer. If this is false, the time ran out before the search could be sure.
   is_closest: Bool,
+  // In order of moment, and then of that moment's cast.
+  added_crosses: List<AddedCross>,
 }
 
 pub type Outcome =
@@ -41,6 +44,10 @@ export fn stage(scene: Scene) -> Outcome fails BadScene {
   claim if succeeds and result is :staged(staging) {
     has_shape_of(scene, staging.moments)
       and staging.cost == distance_from_sketch(scene, staging.moments)
+  }
+
+  claim if succeeds and result is :staged(staging) {
+    staging.added_crosses == crosses_in(scene, staging.moments)
   }
 
   // An actor who's held never leaves their mark.
@@ -115,6 +122,10 @@ fn refine(plot: Plot, edit choices: Choices, take draft: Draft) -> Staging {
     result.cost == distance_from_sketch(plot.scene, result.moments)
   }
 
+  claim if places_everyone(plot.scene, result.moments) {
+    result.added_crosses == crosses_in(plot.scene, result.moments)
+  }
+
   spec was_right = (old choices).are_for(plot) and (old draft).is_for(plot)
   spec is_model_fair = never_clears_a_view(plot.scene.context)
   claim if was_right and is_model_fair and result.is_closest {
@@ -145,7 +156,12 @@ fn refine(plot: Plot, edit choices: Choices, take draft: Draft) -> Staging {
 
   // The cost is measured afresh, so that it's right whatever the search believed.
   moments = draft.staging(plot)
-  Staging { moments, cost: staging_cost(plot.scene, moments), is_closest }
+  Staging {
+    moments,
+    cost: staging_cost(plot.scene, moments),
+    is_closest,
+    added_crosses: added_crosses(plot.scene, moments),
+  }
 }
 
 // Returns all that's wrong with the sketch as it stands, which is nothing if it can be played.

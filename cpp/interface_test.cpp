@@ -54,6 +54,13 @@ void a_staging_comes_back() {
   CHECK(std::get<Staging>(stage(Scene{}, Aisle(), 60s)).moments.empty());
 }
 
+void an_added_cross_is_listed() {
+  Scene scene = scene_of({{.cast = {pinned(1, 0)}}, {.cast = {pinned(0, 0), {{1, 0}}}, .walk_ms = 1000}});
+  auto crosses = std::get<Staging>(stage(scene, Aisle(), 60s)).added_crosses;
+  CHECK(crosses.size() == 1 && crosses[0].text == "Moment 2: Ben crosses from front to middle.");
+  CHECK(crosses[0].moment == 1 && crosses[0].actor == 1 && crosses[0].from == 0 && crosses[0].to == 1);
+}
+
 void a_sketch_is_explained() {
   auto obstacles = explain(scene_of({{.cast = {{{0, 3}}, {{1, 3}}}},
                                      {.cast = {{{0, 2}}, {{1, 3}}}, .lines = {{1}}, .walk_ms = 500},
@@ -226,6 +233,7 @@ void a_model_that_changes_its_answer_gets_no_staging() {
 
 int main() {
   a_staging_comes_back();
+  an_added_cross_is_listed();
   a_sketch_is_explained();
   impossible_differs_from_out_of_time();
   the_time_runs_out_while_the_model_thinks();

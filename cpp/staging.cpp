@@ -127,6 +127,24 @@ public:
     return all;
   }
 
+  Staging staged(const staging_Staging &from) {
+    Staging staged = {.moments = {}, .cost = from.cost, .is_closest = from.is_closest};
+    for (const staging_PlacementList &moment : std::span(from.moments.data, from.moments.size)) {
+      auto &placed = staged.moments.emplace_back();
+      for (const auto &placement : std::span(moment.data, moment.size)) placed.push_back(from_c(placement));
+    }
+
+    const auto &crosses = from.added_crosses;
+    staging_TextList texts;
+    check(staging_try_cross_sentences(&heap, &scene, {crosses.data, crosses.size}, &texts));
+    for (size_t at = 0; at < crosses.size; at++) {
+      const auto &cross = crosses.data[at];
+      std::string text(texts.data[at].data, texts.data[at].size);
+      staged.added_crosses.push_back({cross.moment, cross.actor, cross.from, cross.to, text});
+    }
+    return staged;
+  }
+
 private:
   // The arrays that `scene` points into. An inner vector's items stay put as the outer one grows.
   std::vector<std::vector<staging_Text>> names;
@@ -171,15 +189,6 @@ private:
   }
 };
 
-Staging from_c(const staging_Staging &from) {
-  Staging staged = {.moments = {}, .cost = from.cost, .is_closest = from.is_closest};
-  for (const staging_PlacementList &moment : std::span(from.moments.data, from.moments.size)) {
-    auto &placed = staged.moments.emplace_back();
-    for (const auto &placement : std::span(moment.data, moment.size)) placed.push_back(from_c(placement));
-  }
-  return staged;
-}
-
 }  // namespace
 
 Outcome stage(const Scene &scene, const StageModel &model, std::chrono::milliseconds time_limit) {
@@ -189,7 +198,7 @@ Outcome stage(const Scene &scene, const StageModel &model, std::chrono::millisec
   if (result.kind == staging_OutcomeOrBadScene_failed) call.refuse(result.failed);
 
   switch (result.ok.kind) {
-  case staging_Outcome_staged: return from_c(result.ok.staged);
+  case staging_Outcome_staged: return call.staged(result.ok.staged);
   case staging_Outcome_impossible: return Impossible{call.obstacles(result.ok.impossible)};
   case staging_Outcome_out_of_time: return OutOfTime{call.obstacles(result.ok.out_of_time)};
   }

@@ -95,10 +95,19 @@ struct Obstacle {
   std::string text;  // One sentence for the director, which counts moments from 1.
 };
 
+// An actor changes marks on the way into `moment`, though the sketch keeps them on one.
+struct AddedCross {
+  std::int64_t moment;
+  Actor actor;
+  Mark from, to;
+  std::string text;  // One sentence for the prompt book, which counts moments from 1.
+};
+
 struct Staging {
   std::vector<std::vector<Placement>> moments;  // Each is in the order of its cast.
   std::int64_t cost;                            // The distance from the sketch, in milliseconds.
   bool is_closest;                              // It's false if the time ran out before that was sure.
+  std::vector<AddedCross> added_crosses = {};   // In order of moment, and then of that moment's cast.
 };
 
 // No staging exists. The obstacles name demands that can't all be met, with an example of each.
