@@ -6,7 +6,7 @@ import ./distance { eighths_between, move_cost, turn_cost }
 import ./holds { Holds }
 import ./plot { PartId, Plot, distance_has_two_shares, distance_of }
 import ./scene { Facing, Placement }
-import ./search { SearchTime }
+import ./search { SearchTime, spend_step }
 
 // `cost` is the distance from the sketch, in milliseconds of walking.
 pub data Choice { placement: Placement, cost: Int }
@@ -99,6 +99,29 @@ pub fn Choices.priced(self, plot: Plot, part: PartId, placement: Placement) -> C
     placement,
     cost: holds.move_cost(part, placement.mark) + plot.turn_cost(part, placement.facing),
   }
+}
+
+// Prices some placements by asking the model. Fails if the time runs out.
+pub fn choices_for(plot: Plot, placements: Map<PartId, Placement>) -> Map<PartId, Choice> {
+  claim fails == (SearchTime.has_time_left returned false)
+  claim if succeeds { are_choices(plot, result) }
+
+  var solution = Map<PartId, Choice>()
+  for part, placement in placements {
+    spend_step(plot)
+    solution[part] = choice_of(plot, part, placement)
+  }
+
+  solution
+}
+
+fn choice_of(plot: Plot, id: PartId, placement: Placement) -> Choice {
+  claim is_choice(plot, id, result) by { unfold distance_of(plot, id, placement) }
+
+  if not allows(plot, id, placement) { panic("the search broke a pin") }
+  (moment, sketch) = (plot.parts[id].moment, plot.parts[id].role.sketch)
+  walk_cost = move_cost(plot.scene, moment, sketch, placement.mark)
+  Choice { placement, cost: walk_cost + turn_cost(plot.scene, sketch, placement.facing) }
 }
 
 fn allows(plot: Plot, id: PartId, placed: Placement) -> Bool {

@@ -4,13 +4,15 @@
 // no other parts. Where two groups clash, they're merged and placed again. No staging can be closer
 // than these placements, so once nothing clashes, they're the closest. Troubles that have nothing
 // to do with each other are never searched together, which would multiply their work.
+//
+// This goes by distance alone. The price of added crosses is left to calm.stet.
 
 part proofs/closest
 
 import ./choices { Choice, Choices, are_choices, is_choice, sketch_is_open }
 import ./demands { meets, never_clears_a_view, sound_staging_meets }
 import ./distance { distance_from_sketch, has_shape_of }
-import ./draft { Draft, Progress }
+import ./draft { Draft, Progress, steps_per_patch }
 import ./holds { Holds }
 import ./obstacle { Obstacle }
 import ./plot { Board, PartId, Plot, distance_over, parts_add_up }
@@ -113,6 +115,37 @@ pub fn Closest.run(
   }
 
   :finished
+}
+
+// Polishing gives a good staging soon, and `run` gives the closest if it has time to finish. This
+// gives each a turn, whose length is in proportion to `effort`.
+pub fn Closest.take_turn(
+  edit self,
+  plot: Plot,
+  edit choices: Choices,
+  edit draft: Draft,
+  effort: Int,
+) -> Progress {
+  claim (result is :out_of_time) == (SearchTime.has_time_left returned false)
+
+  spec was_right =
+    (old self).is_right(plot) and (old choices).are_for(plot) and (old draft).is_for(plot)
+  claim if was_right {
+    @is_right(plot) and choices.are_for(plot) and draft.is_for(plot)
+  }
+
+  claim if was_right and never_clears_a_view(plot.scene.context) and result is :finished {
+    none_is_closer(plot.scene, draft.chosen.sum(choice => choice.cost))
+  }
+
+  progress =
+    @run(plot, edit choices, edit draft, effort * steps_per_patch * plot.scene.moments.size)
+  if progress is not :paused { return progress }
+  if draft.polish_patches(plot, edit choices, effort) is :out_of_time {
+    :out_of_time
+  } else {
+    :paused
+  }
 }
 
 // Adds the parts that these are held to in the moments that they span, and whoever enters during

@@ -1,7 +1,8 @@
-// The crosses that a staging adds to the sketch.
+// The crosses that a staging adds to the sketch, and what they add to its cost.
 
 import ./demands { place_of, places_are_in_cast_order, sketch_of, sketch_places_everyone }
-import ./rules { places_everyone }
+import ./distance { distance_from_sketch, has_shape_of }
+import ./rules { keeps_every_rule, places_everyone }
 import ./scene { Actor, Mark, Placement, Scene, makes_sense, was_cast_before }
 
 // An actor changes marks on the way into `moment`, though the sketch keeps them on one.
@@ -36,6 +37,22 @@ pub spec fn crosses_into(scene: Scene, staging: [List<Placement>], at: Size) -> 
 // They're in order of moment, and then of that moment's cast.
 pub spec fn crosses_in(scene: Scene, staging: [List<Placement>]) -> [AddedCross] {
   range_list(0, scene.moments.size).flat_map(at => crosses_into(scene, staging, at))
+}
+
+// The distance from the sketch, and the scene's price for each added cross.
+pub spec fn full_cost(scene: Scene, staging: [List<Placement>]) -> Int {
+  require has_shape_of(scene, staging)
+
+  distance_from_sketch(scene, staging) + crosses_in(scene, staging).size * scene.cross_cost_ms
+}
+
+// No staging that keeps every rule costs less than this.
+pub spec fn none_costs_less(scene: Scene, cost: Int) -> Bool {
+  every staging: List<List<Placement>> {
+    if keeps_every_rule(scene, staging) {
+      has_shape_of(scene, staging) and full_cost(scene, staging) >= cost
+    }
+  }
 }
 
 pub fn added_crosses(scene: Scene, staging: [List<Placement>]) -> List<AddedCross> {

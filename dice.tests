@@ -116,6 +116,30 @@ pub fn random_held_scene(seed: u64) -> Scene {
   scene
 }
 
+// A scene with holds and a price, whose sketch often keeps an actor on one mark.
+pub fn random_priced_scene(seed: u64) -> Scene {
+  var scene = random_held_scene(seed), rng = random.new(seed +% 3), marks = Map<Actor, Mark>()
+  scene.cross_cost_ms = [1, 150, 500, 1300, 4000, u32.max_value()][rng.below(6)]
+  for edit moment in scene.moments {
+    if rng.below(2) == 0 { moment.walk_ms = 2400 }
+    for edit role in moment.cast {
+      if rng.below(3) != 0 { role.is_held = false }
+      if rng.below(4) != 0 {
+        role.sketch.mark = marks.get(role.sketch.actor) else role.sketch.mark
+      }
+
+      marks[role.sketch.actor] = role.sketch.mark
+    }
+  }
+
+  scene
+}
+
+// A scene of each kind that the plain solver can manage.
+pub fn random_scenes(seed: u64) -> List<Scene> {
+  [random_scene(seed), random_talk(seed), random_held_scene(seed), random_priced_scene(seed)]
+}
+
 // This is too large for the plain solver, and several groups may hide one signer.
 pub fn random_crowd(seed: u64) -> Scene {
   var rng = random.new(seed)

@@ -39,6 +39,23 @@ pub fn Draft.new(plot: Plot, solution: Map<PartId, Choice>) -> Draft {
 
 pub fn Draft.cost_of(self, parts: [PartId]) -> Int { parts.sum(part => @chosen[part].cost) }
 
+// The distance from the sketch, and the price of each added cross.
+pub fn Draft.cost(self, plot: Plot) -> Int { @distance() + @tolls_of(plot, plot.all_parts()) }
+
+pub fn Draft.distance(self) -> Int { @chosen.sum(choice => choice.cost) }
+
+// The price of the added crosses that lead to these parts.
+pub fn Draft.tolls_of(self, plot: Plot, parts: [PartId]) -> Int {
+  parts.sum(part => {
+    earlier = plot.parts[part].earlier else part
+    if @chosen[earlier].placement.mark == @chosen[part].placement.mark {
+      0
+    } else {
+      plot.cross_cost(part)
+    }
+  })
+}
+
 pub fn Draft.choices_of(self, parts: [PartId]) -> Map<PartId, Choice> {
   claim if has_no_repeats(parts) { result.keys() == parts }
   claim every plot: Plot {

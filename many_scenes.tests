@@ -1,6 +1,6 @@
 // Some slips in the search show in only one scene of many thousands.
 
-import ./dice { Dice, random_held_scene, random_scene, random_talk }
+import ./dice { Dice, random_held_scene, random_priced_scene, random_scene, random_talk }
 import ./model { StageModel }
 import ./plain
 import ./scene { Scene }
@@ -26,6 +26,12 @@ test "three thousand scenes with holds get the plain solver's verdict" {
   set_time_limit(120s)
   first = each(0..12) * 250
   for seed in first..first + 250 { expect_plain_verdict(random_held_scene(u64(seed))) }
+}
+
+test "three thousand scenes with a price get the plain solver's verdict" {
+  set_time_limit(120s)
+  first = each(0..24) * 125
+  for seed in first..first + 125 { expect_plain_verdict(random_priced_scene(u64(seed))) }
 }
 
 fn expect_plain_verdict(scene: Scene) {

@@ -1,6 +1,6 @@
 // A tool's model uses the numbers in a question as positions in its own lists, often unchecked.
 
-import ./dice { Dice, random_held_scene, random_scene, random_talk }
+import ./dice { Dice, random_scenes }
 import ./scene { Scene }
 import ./search { SearchTime }
 import ./staging { explain, stage }
@@ -51,7 +51,7 @@ fn Strict.check_place(self, moment: Size, actor: Actor, mark: Mark) {
 }
 
 test "the model is only asked about the scene's seats and marks, and those on stage" (seed: u64) {
-  scene = each(random_scene(seed), random_talk(seed), random_held_scene(seed))
+  scene = each(random_scenes(seed))
   with StageModel = Strict { scene }, SearchTime = StepLimit {} {
     expect explain(scene) succeeds
     expect stage(scene) succeeds

@@ -30,7 +30,11 @@ pub fn least_cost(scene: Scene, demands: Demands) -> Int? {
           and keeps_holds(scene, demands, moment, last.placed, next.placed)
       })
 
-      Arranged { ..next, cost: next.cost + try reachable.map(last => last.cost).min() }
+      costs = reachable.map(last => {
+        last.cost + crosses(scene, moment, last.placed, next.placed).size * scene.cross_cost_ms
+      })
+
+      Arranged { ..next, cost: next.cost + try costs.min() }
     })
   }
 

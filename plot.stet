@@ -168,6 +168,16 @@ pub fn Plot.turn_cost(self, part: PartId, facing: Facing) -> Int {
   turn_cost(@scene, @parts[part].role.sketch, facing)
 }
 
+// What it costs for a part to be on another mark than its actor's part in the moment before.
+pub fn Plot.cross_cost(self, id: PartId) -> Int {
+  earlier = @parts[id].earlier else return 0
+  if @parts[earlier].role.sketch.mark == @parts[id].role.sketch.mark {
+    @scene.cross_cost_ms
+  } else {
+    0
+  }
+}
+
 // Returns a board for a search of these parts. It has their moments and one on either side, so a
 // small search of a long scene stays small.
 pub fn Plot.board_for(self, parts: [PartId], place_of_part: fn(PartId) -> Placement?) -> Board {

@@ -46,6 +46,8 @@ pub data Scene {
   moments: List<SceneMoment>,
   // An eighth of a turn away from the sketch counts as much as this much walking.
   turn_cost_ms: Milliseconds = 250,
+  // So does each cross that a staging adds to the sketch.
+  cross_cost_ms: Milliseconds = 0,
 }
 
 pub type Mistake =

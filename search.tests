@@ -3,7 +3,10 @@
 import ./first_draft
 import ./closest { Closest }
 import ./draft { Draft }
-import ./dice { Dice, random_crowd, random_held_scene, random_scene, random_talk }
+import ./dice {
+  Dice, random_crowd, random_held_scene, random_priced_scene, random_scene, random_scenes,
+  random_talk,
+}
 import ./model { Bystander, StageModel }
 import ./plain
 import ./rules { is_sound }
@@ -15,21 +18,31 @@ with StageModel = Dice {}, SearchTime = StepLimit {}
 
 test "the staging is as close as the plain solver's, or neither finds one" (seed: u64) {
   set_time_limit(120s)
-  scene = each(random_scene(seed), random_talk(seed), random_held_scene(seed))
+  scene = each(random_scenes(seed))
   least = plain.least_cost(scene, :all)
   match stage(scene) {
     :staged(staging) => {
       expect staging.is_closest and staging.cost == least
-      expect staging.cost == total_distance(scene, staging.moments)
+      expect staging.cost == total_cost(scene, staging.moments)
     }
     :impossible(_) => expect least is none
     :out_of_time(_) => panic("there was no time limit")
   }
 }
 
+test "a price changes neither a verdict nor the steps to a first staging" (seed: u64) {
+  priced = random_priced_scene(seed)
+  steps = each(30, 300, 3_000)
+  SearchTime.steps_left = steps
+  free = stage(Scene { ..priced, cross_cost_ms: 0 })
+  SearchTime.steps_left = steps
+  outcome = stage(priced)
+  if free is :staged(_) { expect outcome is :staged(_) } else { expect outcome == free }
+}
+
 test "the obstacles of an impossible scene are real, and enough to rule it out" (seed: u64) {
   set_time_limit(120s)
-  scene = each(random_scene(seed), random_talk(seed), random_held_scene(seed))
+  scene = each(random_scenes(seed))
   :impossible(obstacles) = stage(scene) else return
   for obstacle in obstacles { expect_real(scene, obstacle) }
   expect plain.least_cost(scene, :only(obstacles)) is none
@@ -80,7 +93,7 @@ test "a lost line is seen once all who are named have left, and nobody is named 
 }
 
 test "a staging that's given back as the sketch isn't changed" (seed: u64) {
-  var scene = random_scene(seed)
+  var scene = each(random_scenes(seed))
   :staged(first) = stage(scene) else return
   for at, placed in first.moments {
     for i, placement in placed { scene.moments[at].cast[i].sketch = placement }
@@ -92,7 +105,7 @@ test "a staging that's given back as the sketch isn't changed" (seed: u64) {
 
 test "wherever the time runs out, what's reported is true" (seed: u64) {
   set_time_limit(120s)
-  scene = each(random_scene(seed), random_talk(seed), random_held_scene(seed))
+  scene = each(random_scenes(seed))
   least = if stage(scene) is :staged(closest) { closest.cost } else { none }
 
   var steps = 0
@@ -103,7 +116,7 @@ test "wherever the time runs out, what's reported is true" (seed: u64) {
     match outcome {
       :staged(staging) => {
         expect is_sound(scene, staging.moments)
-        expect staging.cost == total_distance(scene, staging.moments)
+        expect staging.cost == total_cost(scene, staging.moments)
         expect staging.added_crosses == plain.all_crosses(scene, staging.moments)
         expect staging.is_closest == not has_run_out
         if staging.is_closest { expect staging.cost == least }
@@ -201,8 +214,9 @@ test "the random scenes are a fair mix of possible and impossible" {
   expect 60 <= staged <= 140
 }
 
-fn total_distance(scene: Scene, staging: [List<Placement>]) -> Int {
+fn total_cost(scene: Scene, staging: [List<Placement>]) -> Int {
   List.filled_by(scene.moments.size, at => plain.distance(scene, at, staging[at])).sum()
+    + plain.all_crosses(scene, staging).size * scene.cross_cost_ms
 }
 
 fn expect_real(scene: Scene, obstacle: Obstacle) {

@@ -1,28 +1,30 @@
 // Stages a scene so that every signed line stays visible.
 
+import ./calm { Calm }
 import ./choices { Choices }
-import ./closest { Closest, none_is_closer }
-import ./crosses { AddedCross, added_crosses, crosses_in }
+import ./closest { Closest }
+import ./crosses { AddedCross, added_crosses, crosses_in, full_cost, none_costs_less }
 import ./demands {
   are_real, explains_sketch, name_all_in_the_way, never_clears_a_view, nothing_ruled_out_is_sound,
   only_a_sound_sketch_has_no_faults, place_of, rule_out, sketch_of, sound_staging_meets,
 }
-import ./distance { distance_from_sketch, has_shape_of, staging_cost }
-import ./draft { Draft, steps_per_patch }
+import ./distance { has_shape_of, staging_cost }
+import ./draft { Draft }
 import ./first_draft
 import ./obstacle { Obstacle }
 import ./plot { Plot }
 import ./rules { is_sound, keeps_every_rule, places_everyone }
 import ./scene { BadScene, Placement, Scene, is_true_of, makes_sense }
-import ./search { SearchTime }
+import ./search { SearchTime, TimeIsUp }
 
 pub data Staging {
   // A list for each moment, in the order of its cast.
   moments: List<List<Placement>>,
   // How far it is from the sketch: the time to walk from each sketched mark to the staged one, plus
-  // the scene's turn_cost_ms for each eighth of a turn.
+  // the scene's turn_cost_ms for each eighth of a turn. To that is added its cross_cost_ms for each
+  // added cross.
   cost: Int,
-  // No staging is closer. If this is false, the time ran out before the search could be sure.
+  // No staging costs less. If this is false, the time ran out before the search could be sure.
   is_closest: Bool,
   // In order of moment, and then of that moment's cast.
   added_crosses: List<AddedCross>,
@@ -42,8 +44,7 @@ export fn stage(scene: Scene) -> Outcome fails BadScene {
   claim if fails bad { is_true_of(scene, bad) }
   claim if succeeds and result is :staged(staging) { keeps_every_rule(scene, staging.moments) }
   claim if succeeds and result is :staged(staging) {
-    has_shape_of(scene, staging.moments)
-      and staging.cost == distance_from_sketch(scene, staging.moments)
+    has_shape_of(scene, staging.moments) and staging.cost == full_cost(scene, staging.moments)
   }
 
   claim if succeeds and result is :staged(staging) {
@@ -83,7 +84,7 @@ export fn stage(scene: Scene) -> Outcome fails BadScene {
   }
 
   claim if succeeds and is_model_fair and result is :staged(staging) and staging.is_closest {
-    none_is_closer(scene, staging.cost)
+    none_costs_less(scene, staging.cost)
   }
 
   // Running out of time is never reported as impossibility, and only reported if it happened.
@@ -114,53 +115,51 @@ fn propose(plot: Plot) -> Outcome {
   }
 }
 
-// Polishing gives a good staging soon, and Closest gives the best one if it has time to finish.
-// They take turns, each twice as long as the last.
 fn refine(plot: Plot, edit choices: Choices, take draft: Draft) -> Staging {
   claim result.is_closest == (SearchTime.has_time_left never returned false)
-  claim if has_shape_of(plot.scene, result.moments) {
-    result.cost == distance_from_sketch(plot.scene, result.moments)
-  }
-
   claim if places_everyone(plot.scene, result.moments) {
     result.added_crosses == crosses_in(plot.scene, result.moments)
+      and result.cost == full_cost(plot.scene, result.moments)
   }
 
   spec was_right = (old choices).are_for(plot) and (old draft).is_for(plot)
   spec is_model_fair = never_clears_a_view(plot.scene.context)
   claim if was_right and is_model_fair and result.is_closest {
-    none_is_closer(plot.scene, result.cost)
+    none_costs_less(plot.scene, result.cost)
   }
 
-  var closest = Closest(plot), effort = 1
-  var is_closest = false, is_late = draft.polish_moments(plot, edit choices) is :out_of_time
-  while not is_closest and not is_late {
-    invariant is_late == (SearchTime.has_time_left returned false) and not (is_closest and is_late)
-    invariant if was_right {
-      closest.is_right(plot) and choices.are_for(plot) and draft.is_for(plot)
-    }
-
-    invariant if was_right and is_model_fair and is_closest {
-      none_is_closer(plot.scene, draft.chosen.sum(choice => choice.cost))
-    }
-
-    steps = effort * steps_per_patch * plot.scene.moments.size
-    match closest.run(plot, edit choices, edit draft, steps) {
-      :finished => is_closest = true
-      :paused => is_late = draft.polish_patches(plot, edit choices, effort) is :out_of_time
-      :out_of_time => is_late = true
-    }
-
-    effort *= 2
+  var is_closest = draft.polish_moments(plot, edit choices) is not :out_of_time
+  var calm = Calm(draft)
+  if is_closest {
+    settle(plot, edit choices, draft, edit calm) catch _ { is_closest = false }
   }
 
   // The cost is measured afresh, so that it's right whatever the search believed.
-  moments = draft.staging(plot)
-  Staging {
-    moments,
-    cost: staging_cost(plot.scene, moments),
-    is_closest,
-    added_crosses: added_crosses(plot.scene, moments),
+  moments = calm.best.staging(plot)
+  crosses = added_crosses(plot.scene, moments)
+  cost = staging_cost(plot.scene, moments) + crosses.size * plot.scene.cross_cost_ms
+  Staging { moments, cost, is_closest, added_crosses: crosses }
+}
+
+// Returns once no staging costs less than calm's best, and fails if the time runs out first.
+//
+// `draft` is brought nearer to the sketch as if crosses were free. No staging costs less than the
+// nearest's distance, so that's all it takes unless the draft has crosses to pay for. Then the two
+// take turns, each twice as long as the last.
+fn settle(plot: Plot, edit choices: Choices, take draft: Draft, edit calm: Calm) {
+  var closest = Closest(plot), is_nearest = false, effort = 1
+  loop {
+    if not is_nearest {
+      progress =
+        closest.take_turn(plot, edit choices, edit draft, calm.share_for(plot, draft, effort))
+      calm.offer(plot, draft)
+      if progress is :out_of_time { fail TimeIsUp {} }
+      is_nearest = progress is :finished
+    }
+
+    if is_nearest and calm.best.cost(plot) <= draft.distance() { return }
+    if draft.cost(plot) > draft.distance() and calm.run(plot, effort) { return }
+    effort *= 2
   }
 }
 

@@ -308,3 +308,18 @@ test "an actor who isn't in the moment before can't be held" {
   expect stage(scene) fails bad and bad == BadScene { moment, actor, mistake: :held_on_entrance }
   expect explain(scene) fails bad and bad == BadScene { moment, actor, mistake: :held_on_entrance }
 }
+
+test "an actor steps aside for one line just if that's worth two crosses" {
+  alone = SceneMoment { cast: [free(cy, 1)], walk_ms: 1000 }
+  blocked = SceneMoment {
+    ..alone,
+    cast: [free(cy, 1), pinned(ana, 7)],
+    lines: [Line { signer: ana }],
+  }
+
+  (price, cost, crosses) =
+    each((0, 1000, 2), (999, 2998, 2), (1001, 3000, 0), (4_294_967_295, 3000, 0))
+  scene = Scene { ..studio_scene([alone, blocked, alone]), cross_cost_ms: u32(price) }
+  :staged(staging) = stage(scene) else panic("it wasn't staged")
+  expect staging.is_closest and staging.cost == cost and staging.added_crosses.size == crosses
+}

@@ -98,7 +98,8 @@ public:
              .marks = lend(from.marks),
              .seats = lend(from.seats),
              .moments = {moments.data(), moments.size(), 0},
-             .turn_cost_ms = from.turn_cost_ms};
+             .turn_cost_ms = from.turn_cost_ms,
+             .cross_cost_ms = from.cross_cost_ms};
   }
 
   Call(const Call &) = delete;

@@ -49,6 +49,7 @@ struct Scene {
   std::vector<std::string> seats;          // Every line has to be visible from these.
   std::vector<Moment> moments;
   Milliseconds turn_cost_ms = 250;  // An eighth of a turn counts as this much walking.
+  Milliseconds cross_cost_ms = 0;   // So does each added cross.
 };
 
 struct Seat { std::int64_t index; };
@@ -105,7 +106,7 @@ struct AddedCross {
 
 struct Staging {
   std::vector<std::vector<Placement>> moments;  // Each is in the order of its cast.
-  std::int64_t cost;                            // The distance from the sketch, in milliseconds.
+  std::int64_t cost;                            // The distance from the sketch, plus the added crosses' price.
   bool is_closest;                              // It's false if the time ran out before that was sure.
   std::vector<AddedCross> added_crosses = {};   // In order of moment, and then of that moment's cast.
 };

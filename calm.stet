@@ -1,0 +1,135 @@
+// Keeps the cheapest staging so far, and takes out the added crosses that aren't worth their price.
+
+import random
+import ./choices { choices_for }
+import ./distance { move_cost }
+import ./draft { Draft }
+import ./plot { PartId, Plot }
+import ./scene { Actor, Mark }
+import ./search { SearchTime, spend_step }
+import ./still { Still }
+import ./sweep { sweep }
+import ./turnings { Turnings }
+
+// These were tuned on talks of five actors. They change how soon a staging improves, and not what
+// counts as closest.
+const paths_per_part = 150
+const paths_per_scene = 12_000
+const most_movers = 5
+const marks_per_mover = 32
+
+// A sweep's memory is its width times the larger of its parts and its marks. This keeps that to
+// some 200 MB, however long the search goes on.
+const most_entries = 2_000_000
+
+pub type Calm {
+  pub readonly best: Draft,
+  turnings: Turnings = Turnings(),
+  still: Still? = none,
+  // The seed is fixed, so that a scene which is given enough time always gets the same staging.
+  rng: random.Rng = random.new(1),
+}
+
+pub fn Calm.new(draft: Draft) -> Calm { Calm { best: draft } }
+
+// Takes a draft that was found another way, unless it costs more.
+pub fn Calm.offer(edit self, plot: Plot, draft: Draft) {
+  if draft.cost(plot) <= @best.cost(plot) { @best = draft }
+}
+
+// Returns how much effort a search deserves, if this is what it has found so far.
+pub fn Calm.share_for(self, plot: Plot, draft: Draft, effort: Int) -> Int {
+  if draft.cost(plot) - @best.cost(plot) > @best.cost(plot) / 4 { effort / 8 } else { effort }
+}
+
+// Works for a time that's in proportion to `effort`, and returns whether no staging costs less than
+// the best. Fails if the time runs out.
+pub fn Calm.run(edit self, plot: Plot, effort: Int) -> Bool {
+  var paths = effort * paths_per_part * plot.parts.size
+  while paths > 0 { paths -= @sweep_patch(plot, min(effort, most_movers)) }
+
+  if @sweep_scene(plot, effort) { return true }
+  @try_holding_still(plot, effort)
+  false
+}
+
+fn Calm.try_holding_still(edit self, plot: Plot, effort: Int) {
+  var still = @still.take() else Still(plot)
+  share = if still.draft is some(draft) { @share_for(plot, draft, effort) } else { effort }
+
+  // If no cross has been worth its price yet, this is the likeliest way to gain.
+  still.run(plot, if @best.cost(plot) == @best.distance() { 3 * share } else { share })
+  if still.draft is some(draft) and draft.cost(plot) < @best.cost(plot) {
+    @best.adopt(
+      choices_for(plot, Map.of(plot.all_parts(), part => (part, draft.chosen[part].placement)))
+    )
+  }
+
+  @still = still
+}
+
+// Only a sweep that drops no path can be sure, so a small scene gets one as wide as it can afford.
+fn Calm.sweep_scene(edit self, plot: Plot, effort: Int) -> Bool {
+  widest = most_entries.ceil_div(max(plot.parts.size, plot.scene.marks.size))
+  width = min(effort * max(paths_per_scene / plot.parts.size, 4), widest)
+  last = plot.scene.moments.size - 1
+  found = sweep(plot, edit @turnings, 0, last, Map(), @best.cost(plot), width)
+  if found.best is some(solution) { @best.adopt(solution) }
+  @best.cost(plot) <= found.floor
+}
+
+// Sweeps a random passage, between two moments in which everyone keeps their mark. Up to
+// `movers` actors try new marks. The others choose among those that they already use, which lets
+// their crosses come sooner, later or not at all. Returns a measure of the work.
+fn Calm.sweep_patch(edit self, plot: Plot, movers: Int) -> Int {
+  middle = plot.parts[@rng.below(plot.parts.size)].moment
+  reach = 2 << @rng.below(5)
+  (before, after) = (middle - 1 - @rng.below(reach), middle + 1 + @rng.below(reach))
+  (first, last) = (max(before, 0), min(after, plot.scene.moments.size - 1))
+  parts = plot.parts_between(first, last)
+
+  var actors = plot.scene.moments[middle].cast.map(role => role.sketch.actor)
+  @rng.shuffle(edit actors)
+  actors.truncate(@rng.below(movers + 1))
+
+  var offered = @marks_for(plot, parts, actors)
+  for part in parts {
+    if [before, after].has(plot.parts[part].moment) {
+      offered[part] = [@best.chosen[part].placement.mark]
+    }
+  }
+
+  inside = parts.filter(part => plot.parts[part].moment > first)
+  limit = @best.cost_of(parts) + @best.tolls_of(plot, inside)
+  width = 8 << actors.size
+  if sweep(plot, edit @turnings, first, last, offered, limit, width).best is some(solution) {
+    @best.adopt(solution)
+  }
+
+  width * parts.size
+}
+
+// Offers each part the marks that its actor takes wherever they're sketched on the same one.
+fn Calm.marks_for(self, plot: Plot, parts: [PartId], movers: [Actor]) -> Map<PartId, List<Mark>> {
+  var offered = Map<PartId, List<Mark>>()
+  for (actor, sketched), alike in parts.group_by(
+    id => (plot.parts[id].role.sketch.actor, plot.parts[id].role.sketch.mark)
+  ) {
+    var marks = Set.of(alike.map(part => @best.chosen[part].placement.mark))
+    marks.add(sketched)
+    if movers.has(actor) { marks.extend(nearest_marks(plot, alike[0])) }
+    for part in alike { offered[part] = marks.keys() }
+  }
+
+  offered
+}
+
+fn nearest_marks(plot: Plot, id: PartId) -> List<Mark> {
+  spend_step(plot)
+  part = plot.parts[id]
+  walks = List.filled_by(
+    plot.scene.marks.size,
+    mark => (move_cost(plot.scene, part.moment, part.role.sketch, mark), mark),
+  )
+  walks.sorted().first_items(marks_per_mover).map(((_, mark)) => mark)
+}
