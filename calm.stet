@@ -2,14 +2,16 @@
 
 import random
 import ./choices { choices_for }
-import ./distance { move_cost }
+import ./crosses { full_cost, moments_make_the_whole }
+import ./demands { never_clears_a_view }
+import ./distance { has_shape_of, move_cost }
 import ./draft { Draft }
 import ./plot { PartId, Plot }
-import ./scene { Actor, Mark }
+import ./scene { Actor, Mark, Placement }
 import ./search { SearchTime, spend_step }
 import ./still { Still }
 import ./sweep { sweep }
-import ./turnings { Turnings }
+import ./turnings { Turnings, is_playable }
 
 // These were tuned on talks of five actors. They change how soon a staging improves, and not what
 // counts as closest.
@@ -30,10 +32,20 @@ pub type Calm {
   rng: random.Rng = random.new(1),
 }
 
-pub fn Calm.new(draft: Draft) -> Calm { Calm { best: draft } }
+pub spec fn Calm.is_for(self, plot: Plot) -> Bool { @best.is_for(plot) and @turnings.are_for(plot) }
+
+pub fn Calm.new(draft: Draft) -> Calm {
+  claim every plot: Plot {
+    if draft.is_for(plot) { result.is_for(plot) }
+  }
+
+  Calm { best: draft }
+}
 
 // Takes a draft that was found another way, unless it costs more.
 pub fn Calm.offer(edit self, plot: Plot, draft: Draft) {
+  claim if (old self).is_for(plot) and draft.is_for(plot) { @is_for(plot) }
+
   if draft.cost(plot) <= @best.cost(plot) { @best = draft }
 }
 
@@ -45,8 +57,21 @@ pub fn Calm.share_for(self, plot: Plot, draft: Draft, effort: Int) -> Int {
 // Works for a time that's in proportion to `effort`, and returns whether no staging costs less than
 // the best. Fails if the time runs out.
 pub fn Calm.run(edit self, plot: Plot, effort: Int) -> Bool {
+  claim fails == (SearchTime.has_time_left returned false)
+  claim if (old self).is_for(plot) and succeeds { @is_for(plot) }
+  claim if (old self).is_for(plot)
+      and never_clears_a_view(plot.scene.context)
+      and succeeds
+      and result {
+    @best.is_cheapest(plot)
+  }
+
   var paths = effort * paths_per_part * plot.parts.size
-  while paths > 0 { paths -= @sweep_patch(plot, min(effort, most_movers)) }
+  while paths > 0 {
+    invariant if (old self).is_for(plot) { @is_for(plot) }
+
+    paths -= @sweep_patch(plot, min(effort, most_movers))
+  }
 
   if @sweep_scene(plot, effort) { return true }
   @try_holding_still(plot, effort)
@@ -54,6 +79,9 @@ pub fn Calm.run(edit self, plot: Plot, effort: Int) -> Bool {
 }
 
 fn Calm.try_holding_still(edit self, plot: Plot, effort: Int) {
+  claim fails == (SearchTime.has_time_left returned false)
+  claim if (old self).is_for(plot) and succeeds { @is_for(plot) }
+
   var still = @still.take() else Still(plot)
   share = if still.draft is some(draft) { @share_for(plot, draft, effort) } else { effort }
 
@@ -70,18 +98,38 @@ fn Calm.try_holding_still(edit self, plot: Plot, effort: Int) {
 
 // Only a sweep that drops no path can be sure, so a small scene gets one as wide as it can afford.
 fn Calm.sweep_scene(edit self, plot: Plot, effort: Int) -> Bool {
+  claim fails == (SearchTime.has_time_left returned false)
+  claim if (old self).is_for(plot) and succeeds { @is_for(plot) }
+  claim if (old self).is_for(plot)
+      and never_clears_a_view(plot.scene.context)
+      and succeeds
+      and result {
+    @best.is_cheapest(plot)
+  }
+
   widest = most_entries.ceil_div(max(plot.parts.size, plot.scene.marks.size))
   width = min(effort * max(paths_per_scene / plot.parts.size, 4), widest)
   last = plot.scene.moments.size - 1
   found = sweep(plot, edit @turnings, 0, last, Map(), @best.cost(plot), width)
   if found.best is some(solution) { @best.adopt(solution) }
-  @best.cost(plot) <= found.floor
+  prove every staging: List<List<Placement>> {
+    if (old self).is_for(plot) and is_playable(plot, staging) {
+      has_shape_of(plot.scene, staging) and found.floor <= full_cost(plot.scene, staging)
+    }
+  } by {
+    moments_make_the_whole(plot.scene, staging)
+  }
+
+  @best.reaches(plot, found.floor)
 }
 
 // Sweeps a random passage, between two moments in which everyone keeps their mark. Up to
 // `movers` actors try new marks. The others choose among those that they already use, which lets
 // their crosses come sooner, later or not at all. Returns a measure of the work.
 fn Calm.sweep_patch(edit self, plot: Plot, movers: Int) -> Int {
+  claim fails == (SearchTime.has_time_left returned false)
+  claim if (old self).is_for(plot) and succeeds { @is_for(plot) }
+
   middle = plot.parts[@rng.below(plot.parts.size)].moment
   reach = 2 << @rng.below(5)
   (before, after) = (middle - 1 - @rng.below(reach), middle + 1 + @rng.below(reach))
@@ -111,6 +159,8 @@ fn Calm.sweep_patch(edit self, plot: Plot, movers: Int) -> Int {
 
 // Offers each part the marks that its actor takes wherever they're sketched on the same one.
 fn Calm.marks_for(self, plot: Plot, parts: [PartId], movers: [Actor]) -> Map<PartId, List<Mark>> {
+  claim fails == (SearchTime.has_time_left returned false)
+
   var offered = Map<PartId, List<Mark>>()
   for (actor, sketched), alike in parts.group_by(
     id => (plot.parts[id].role.sketch.actor, plot.parts[id].role.sketch.mark)

@@ -1,9 +1,13 @@
 // The crosses that a staging adds to the sketch, and what they add to its cost.
 
+part proofs/crosses
+
 import ./demands { place_of, places_are_in_cast_order, sketch_of, sketch_places_everyone }
-import ./distance { distance_from_sketch, has_shape_of }
+import ./distance { distance_between, distance_from_sketch, distance_in_moment, has_shape_of }
+import ./plot { PartId, Plot, distance_of, distance_over, earlier_is_the_same_actor }
 import ./rules { keeps_every_rule, places_everyone }
 import ./scene { Actor, Mark, Placement, Scene, makes_sense, was_cast_before }
+import ./search { pins_are_real }
 
 // An actor changes marks on the way into `moment`, though the sketch keeps them on one.
 pub data AddedCross { moment: Size, actor: Actor, from: Mark, to: Mark }

@@ -4,6 +4,10 @@ part proofs/draft
 
 import random
 import ./choices { Choice, Choices, are_choices, is_choice }
+import ./crosses {
+  a_toll_is_for_a_change_of_marks, cost_between, cost_in_moment, full_cost, moments_make_the_whole,
+  none_costs_less, parts_make_a_moment, toll_of, tolls_over,
+}
 import ./demands { places_are_in_cast_order }
 import ./distance { distance_from_sketch, has_shape_of }
 import ./holds { Holds }
@@ -31,6 +35,22 @@ pub spec fn Draft.is_for(self, plot: Plot) -> Bool {
     and every part, choice in @chosen { is_choice(plot, part, choice) }
 }
 
+// The staging has each part where the draft does.
+pub spec fn Draft.is_staged_as(self, plot: Plot, staging: [List<Placement>]) -> Bool {
+  places_everyone(plot.scene, staging)
+    and @chosen.size == plot.parts.size
+    and every part, choice in @chosen { plot.place_in(staging, part) == choice.placement }
+}
+
+// No staging that keeps every rule costs less than the draft's.
+pub spec fn Draft.is_cheapest(self, plot: Plot) -> Bool {
+  opaque
+
+  every staging: List<List<Placement>> {
+    if @is_staged_as(plot, staging) { none_costs_less(plot.scene, full_cost(plot.scene, staging)) }
+  }
+}
+
 pub fn Draft.new(plot: Plot, solution: Map<PartId, Choice>) -> Draft {
   claim if are_choices(plot, solution) { result.is_for(plot) }
 
@@ -40,20 +60,98 @@ pub fn Draft.new(plot: Plot, solution: Map<PartId, Choice>) -> Draft {
 pub fn Draft.cost_of(self, parts: [PartId]) -> Int { parts.sum(part => @chosen[part].cost) }
 
 // The distance from the sketch, and the price of each added cross.
-pub fn Draft.cost(self, plot: Plot) -> Int { @distance() + @tolls_of(plot, plot.all_parts()) }
+pub fn Draft.cost(self, plot: Plot) -> Int {
+  claim every staging: List<List<Placement>> {
+    if @is_for(plot) and @is_staged_as(plot, staging) { result == full_cost(plot.scene, staging) }
+  } by {
+    if @is_for(plot) and @is_staged_as(plot, staging) {
+      moments_make_the_whole(plot.scene, staging)
+    }
+  }
+
+  var total = 0
+  for moment in 0..plot.scene.moments.size {
+    invariant every staging: List<List<Placement>> {
+      if @is_for(plot) and @is_staged_as(plot, staging) {
+        total == cost_between(plot.scene, staging, 0, moment)
+      }
+    }
+
+    total += @cost_in(plot, moment)
+  }
+
+  total
+}
+
+// Says whether the draft has come down to a cost that no staging can beat.
+pub fn Draft.reaches(self, plot: Plot, floor: Int) -> Bool {
+  claim if result and @is_for(plot) and none_costs_less(plot.scene, floor) {
+    @is_cheapest(plot)
+  } by {
+    unfold @is_cheapest(plot)
+  }
+
+  @cost(plot) <= floor
+}
+
+fn Draft.cost_in(self, plot: Plot, moment: Size) -> Int {
+  claim every staging: List<List<Placement>> {
+    if @is_for(plot) and @is_staged_as(plot, staging) {
+      result == cost_in_moment(plot.scene, staging, moment)
+    }
+  }
+
+  parts = plot.parts_in(moment)
+  cost = @cost_of(parts) + @tolls_of(plot, parts)
+  prove every staging: List<List<Placement>> {
+    if @is_for(plot) and @is_staged_as(plot, staging) {
+      cost == cost_in_moment(plot.scene, staging, moment)
+    }
+  } by {
+    if @is_for(plot) and @is_staged_as(plot, staging) {
+      parts_make_a_moment(plot, staging, moment, parts)
+      prove every part in parts {
+        @chosen[part].cost == distance_of(plot, part, plot.place_in(staging, part))
+      }
+    }
+  }
+
+  cost
+}
 
 pub fn Draft.distance(self) -> Int { @chosen.sum(choice => choice.cost) }
 
 // The price of the added crosses that lead to these parts.
 pub fn Draft.tolls_of(self, plot: Plot, parts: [PartId]) -> Int {
-  parts.sum(part => {
-    earlier = plot.parts[part].earlier else part
-    if @chosen[earlier].placement.mark == @chosen[part].placement.mark {
-      0
-    } else {
-      plot.cross_cost(part)
+  claim every staging: List<List<Placement>> {
+    if @is_staged_as(plot, staging) { result == tolls_over(plot, staging, parts) }
+  }
+
+  var total = 0
+  for at, part in parts {
+    invariant every staging: List<List<Placement>> {
+      if @is_staged_as(plot, staging) { total == tolls_over(plot, staging, parts[..at]) }
     }
-  })
+
+    total += @toll(plot, part)
+  }
+
+  total
+}
+
+fn Draft.toll(self, plot: Plot, part: PartId) -> Int {
+  claim every staging: List<List<Placement>> {
+    if @is_staged_as(plot, staging) { result == toll_of(plot, staging, part) }
+  } by {
+    a_toll_is_for_a_change_of_marks(plot, staging, part)
+  }
+
+  earlier = plot.parts[part].earlier else return 0
+  if @chosen[earlier].placement.mark == @chosen[part].placement.mark {
+    0
+  } else {
+    plot.cross_cost(part)
+  }
 }
 
 pub fn Draft.choices_of(self, parts: [PartId]) -> Map<PartId, Choice> {
@@ -67,7 +165,8 @@ pub fn Draft.choices_of(self, parts: [PartId]) -> Map<PartId, Choice> {
 
 pub fn Draft.staging(self, plot: Plot) -> List<List<Placement>> {
   claim if @is_for(plot) {
-    has_shape_of(plot.scene, result)
+    @is_staged_as(plot, result)
+      and has_shape_of(plot.scene, result)
       and distance_from_sketch(plot.scene, result) == @chosen.sum(choice => choice.cost)
   }
 

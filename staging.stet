@@ -2,7 +2,7 @@
 
 import ./calm { Calm }
 import ./choices { Choices }
-import ./closest { Closest }
+import ./closest { Closest, none_is_closer }
 import ./crosses { AddedCross, added_crosses, crosses_in, full_cost, none_costs_less }
 import ./demands {
   are_real, explains_sketch, name_all_in_the_way, never_clears_a_view, nothing_ruled_out_is_sound,
@@ -147,8 +147,24 @@ fn refine(plot: Plot, edit choices: Choices, take draft: Draft) -> Staging {
 // nearest's distance, so that's all it takes unless the draft has crosses to pay for. Then the two
 // take turns, each twice as long as the last.
 fn settle(plot: Plot, edit choices: Choices, take draft: Draft, edit calm: Calm) {
+  spec was_right =
+    (old choices).are_for(plot) and (old draft).is_for(plot) and (old calm).is_for(plot)
+  spec is_model_fair = never_clears_a_view(plot.scene.context)
+  claim fails == (SearchTime.has_time_left returned false)
+  claim if was_right and is_model_fair and succeeds {
+    calm.is_for(plot) and calm.best.is_cheapest(plot)
+  }
+
   var closest = Closest(plot), is_nearest = false, effort = 1
   loop {
+    invariant if was_right {
+      closest.is_right(plot) and choices.are_for(plot) and draft.is_for(plot) and calm.is_for(plot)
+    }
+
+    invariant if was_right and is_model_fair and is_nearest {
+      none_is_closer(plot.scene, draft.chosen.sum(choice => choice.cost))
+    }
+
     if not is_nearest {
       progress =
         closest.take_turn(plot, edit choices, edit draft, calm.share_for(plot, draft, effort))
@@ -157,7 +173,7 @@ fn settle(plot: Plot, edit choices: Choices, take draft: Draft, edit calm: Calm)
       is_nearest = progress is :finished
     }
 
-    if is_nearest and calm.best.cost(plot) <= draft.distance() { return }
+    if is_nearest and calm.best.reaches(plot, draft.distance()) { return }
     if draft.cost(plot) > draft.distance() and calm.run(plot, effort) { return }
     effort *= 2
   }

@@ -17,6 +17,7 @@ proof fn costs_add_up(plot: Plot, draft: Draft, staging: [List<Placement>], all:
   require draft.is_for(plot), staging.size == plot.scene.moments.size
   require every at, placed in staging { draft.has_moment(plot, at, placed) }
   require all.size == plot.parts.size and every i, part in all { part == i }
+  claim draft.is_staged_as(plot, staging)
   claim has_shape_of(plot.scene, staging)
     and distance_from_sketch(plot.scene, staging) == draft.chosen.sum(choice => choice.cost)
 

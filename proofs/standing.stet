@@ -88,7 +88,7 @@ spec fn Search.has_stands_within(self, all: Reason) -> Bool {
     }
 }
 
-spec fn turns_no_more(some_parts: [PartId], parts: [PartId]) -> Bool {
+pub spec fn turns_no_more(some_parts: [PartId], parts: [PartId]) -> Bool {
   every plot: Plot {
     every staging: List<List<Placement>> {
       turning_over(plot, staging, some_parts) <= turning_over(plot, staging, parts)
