@@ -119,6 +119,8 @@ void a_crowded_moment_is_named() {
 void a_bad_scene_throws() {
   CHECK(message_of<std::invalid_argument>(scene_of({{.cast = {{{1, 4}}}}}), Aisle()) ==
         "moments[0]: actor 1 is sketched on a mark that the scene doesn't have");
+  CHECK(message_of<std::invalid_argument>(scene_of({{.cast = {{.sketch = {1, 0}, .is_held = true}}}}), Aisle()) ==
+        "moments[0]: actor 1 is held but isn't in the moment before");
 }
 
 void a_broken_hold_is_named() {

@@ -28,3 +28,8 @@ inline Talk talk_on(const std::vector<Mark> &marks, int length, Milliseconds wal
   }
   return talk;
 }
+
+// Sketches an actor on a new mark, from this moment on.
+inline void sketch_from(Talk &talk, size_t at, Actor actor, Mark to) {
+  for (; at < talk.scene.moments.size(); at++) talk.scene.moments[at].cast[actor].sketch.mark = to;
+}

@@ -8,6 +8,7 @@ dist/interface_test
 dist/theater_test
 dist/size_test
 dist/talk_test
+dist/cross_test
 dist/growth_test
 
 dist/rehearse > dist/rehearse.txt
