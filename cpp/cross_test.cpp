@@ -6,8 +6,8 @@ namespace {
 
 enum : Actor { ana, ben, cy, dee };
 
-// That's about a second of a real clock.
-constexpr int usual_steps = 5'000'000;
+// These steps take one to three seconds of a real clock.
+constexpr std::chrono::milliseconds time_limit(5'000'000);
 
 Talk priced(Talk talk, Milliseconds price) {
   talk.scene.cross_cost_ms = price;
@@ -17,10 +17,10 @@ Talk priced(Talk talk, Milliseconds price) {
 Talk trio(int length, Milliseconds price) { return priced(talk_on({mark("C2"), mark("D2"), mark("E2")}, length, 2500), price); }
 
 // Also checks the crosses and the cost without the library. An actor is a position in each cast.
-Staging staged(const Talk &talk, int steps = usual_steps) {
+Staging staged(const Talk &talk) {
   const auto &[theater, scene] = talk;
   StepClock::questions = StepClock::most_questions = 0;
-  auto staging = std::get<Staging>(stage(scene, theater, std::chrono::milliseconds(steps)));
+  auto staging = std::get<Staging>(stage(scene, theater, time_limit));
   CHECK(StepClock::most_questions <= std::ssize(scene.marks) + std::ssize(scene.seats) + 2 * std::ssize(scene.actors));
 
   std::int64_t cost = 0;
@@ -93,6 +93,14 @@ void five_actors_come_near_the_least_cost() {
   CHECK(48'000 <= staging.cost && staging.cost <= 50'000);
 }
 
+// The least costs are those that near_test.cpp finds. The last two need everyone to stand still on
+// marks that are far from the sketch.
+void crowded_talks_come_near_the_least_cost() {
+  for (auto [seed, least] : {std::pair{2, 145'372}, {6, 144'044}, {9, 138'866}, {11, 246'354}}) {
+    CHECK(staged(crowded_talk(seed)).cost <= least * 1.02);
+  }
+}
+
 // Ana is alone, and is held though the sketch moves her.
 Talk held_solo() {
   Talk talk = priced(talk_on({mark("E2")}, 3, 2500), 5000);
@@ -117,7 +125,7 @@ void holds_and_pins_both_count() {
   Talk talk = held_solo();
   talk.scene.moments[0].cast[ana].is_mark_pinned = talk.scene.moments[2].cast[ana].is_mark_pinned = true;
   std::vector<std::string> texts;
-  Outcome outcome = stage(talk.scene, talk.theater, std::chrono::milliseconds(usual_steps));
+  Outcome outcome = stage(talk.scene, talk.theater, time_limit);
   for (const Obstacle &obstacle : std::get<Impossible>(outcome).obstacles) texts.push_back(obstacle.text);
   std::ranges::sort(texts);
   CHECK(texts == std::vector<std::string>{"Moment 1: Ana is pinned to E2.",
@@ -139,6 +147,7 @@ int main() {
   only_those_who_are_not_held_cross();
   a_price_adds_no_work_where_nobody_can_cross();
   five_actors_come_near_the_least_cost();
+  crowded_talks_come_near_the_least_cost();
   a_hold_outranks_the_sketch();
   holds_and_pins_both_count();
   std::puts("The crosses were priced.");

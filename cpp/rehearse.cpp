@@ -1,5 +1,5 @@
 // A small rehearsal tool. It explains what's wrong with a sketch, stages it, and then shows what
-// happens when the director pins too much.
+// happens when the director pins too much. Last, it calms a talk with a price and with a hold.
 #include <cstdio>
 
 #include "theater.hpp"
@@ -45,6 +45,11 @@ void print_staging(const Scene &scene, const Staging &staged) {
   }
 }
 
+void print_crosses(const Staging &staged) {
+  std::printf("Added crosses: %zu. The whole staging costs %.1f s.\n", staged.added_crosses.size(), staged.cost / 1000.0);
+  for (const AddedCross &cross : staged.added_crosses) std::printf("  %s\n", cross.text.c_str());
+}
+
 void rehearse(const Scene &scene, const Theater &theater) {
   Outcome outcome = stage(scene, theater, 10s);
   if (auto *staged = std::get_if<Staging>(&outcome)) {
@@ -54,6 +59,27 @@ void rehearse(const Scene &scene, const Theater &theater) {
   } else {
     print_obstacles("The time ran out, though a staging may exist:", std::get<OutOfTime>(outcome).obstacles);
   }
+}
+
+// Ana, Ben and Dev stand in a row and sign in turn, each cueing the next.
+void calm_a_talk(Scene scene, const Theater &theater) {
+  const Actor turns[] = {ana, ben, dev};
+  scene.moments.clear();
+  for (int at = 0; at < 6; at++) {
+    scene.moments.push_back({.cast = {{{ana, mark("B2")}}, {{ben, mark("C2")}}, {{dev, mark("D2")}}},
+                             .lines = {{turns[at % 3], {turns[(at + 1) % 3]}}},
+                             .walk_ms = 2500});
+  }
+  auto show = [&](const char *heading) {
+    std::printf("\n%s\n", heading);
+    print_crosses(std::get<Staging>(stage(scene, theater, 10s)));
+  };
+
+  show("In a talk of six lines, the nearest staging has actors shuffle.");
+  for (size_t at = 1; at < scene.moments.size(); at++) scene.moments[at].cast[0].is_held = true;
+  show("Ana is holding a ladder, so the director holds her, wherever she starts.");
+  scene.cross_cost_ms = 3000;
+  show("Then the director prices each added cross at 3 s.");
 }
 
 }  // namespace
@@ -88,4 +114,6 @@ int main() {
   std::puts("\nNow the director pins Ana and Ben to their opening marks.");
   scene.moments[0].cast[0].is_mark_pinned = scene.moments[0].cast[1].is_mark_pinned = true;
   rehearse(scene, theater);
+
+  calm_a_talk(scene, theater);
 }

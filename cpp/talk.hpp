@@ -1,5 +1,7 @@
-// Talks in the sample theater, for the tests that count time by StepClock.
+// Talks in the sample theater, which several tests share.
 #pragma once
+
+#include <random>
 
 #include "counting_theater.hpp"
 
@@ -32,4 +34,44 @@ inline Talk talk_on(const std::vector<Mark> &marks, int length, Milliseconds wal
 // Sketches an actor on a new mark, from this moment on.
 inline void sketch_from(Talk &talk, size_t at, Actor actor, Mark to) {
   for (; at < talk.scene.moments.size(); at++) talk.scene.moments[at].cast[actor].sketch.mark = to;
+}
+
+// Five actors are sketched anywhere in the middle of the first three rows, often in each other's
+// way, and make a few crosses. The seed also chooses the price, the lines, the time and any holds.
+inline Talk crowded_talk(unsigned seed) {
+  std::mt19937 random(seed);
+  auto below = [&](int n) { return int(random() % n); };
+  std::vector<Mark> marks;
+  auto free_mark = [&] {
+    for (;;) {
+      int row = below(3), column = 1 + below(5);
+      if (std::ranges::count(marks, row * columns + column) == 0) return row * columns + column;
+    }
+  };
+
+  while (marks.size() < 5) marks.push_back(free_mark());
+  int length = 24 + below(3) * 12;
+  Talk talk = talk_on(marks, length, seed % 5 == 4 ? 1500 : 2500);
+  auto &moments = talk.scene.moments;
+
+  std::vector<int> crossings(2 + below(4));
+  for (int &at : crossings) at = 1 + below(length - 1);
+  std::ranges::sort(crossings);
+  for (int at : crossings) {
+    Actor actor = below(5);
+    sketch_from(talk, at, actor, marks[actor] = free_mark());
+  }
+
+  for (int at = 0; seed % 2 == 1 && at < length; at++) {
+    Actor signer = below(5);
+    moments[at].lines = {{signer, {(signer + 1 + below(4)) % 5}}};
+  }
+  for (int run = 0; seed % 7 == 3 && run < 3; run++) {
+    int actor = below(5), start = 1 + below(length - 10);
+    for (int at = start; at < start + 9; at++) moments[at].cast[actor].is_held = true;
+  }
+
+  constexpr Milliseconds prices[] = {500, 1500, 3000, 6000, 20'000, UINT32_MAX};
+  talk.scene.cross_cost_ms = prices[seed / 2 % 6];
+  return talk;
 }

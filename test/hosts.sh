@@ -6,11 +6,13 @@ stet build --lib c staging.stet -o dist/c
 make -s -j4
 dist/interface_test
 dist/theater_test
-dist/size_test
-dist/talk_test
-dist/cross_test
 dist/growth_test
+
+# These count steps and not time, so they can run side by side.
+printf '%s\n' dist/size_test dist/talk_test dist/cross_test | xargs -P 3 -n 1 env
 
 dist/rehearse > dist/rehearse.txt
 grep -q '^Staged' dist/rehearse.txt
 grep -q '^No staging exists' dist/rehearse.txt
+grep -q 'Dev crosses from' dist/rehearse.txt
+grep -q '^Added crosses: 0' dist/rehearse.txt
