@@ -51,6 +51,7 @@ None.
 - A model's answer that isn't one of the six sights stops the call with `std::runtime_error`.
 - Sentences count moments from 1. Every number in the data, and in the message for a bad scene,
   counts from 0.
+- Where two stagings cost the same, the one with fewer added crosses isn't preferred.
 - A search that finishes always gives the same answer. One that's cut short depends on how far it got.
 - The time limit is looked at between steps of the search. Reading the scene, and measuring and
   checking a staging at the end, come on top of it. With no time at all, even a sketch that works

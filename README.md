@@ -16,7 +16,8 @@ You need Stet, make and a C++20 compiler. It has been tried with GCC 12, on Linu
     make
     dist/rehearse
 
-The demo, cpp/rehearse.cpp, explains a flawed sketch and draws it beside its staging.
+The demo, cpp/rehearse.cpp, explains a flawed sketch and draws it beside its staging. Then it
+calms a talk with a hold and a price.
 
 ## Call it
 cpp/staging.hpp is the whole interface. Your tool implements the two methods of `staging::StageModel`.
@@ -60,7 +61,7 @@ Save it as example.cpp. It prints `Ana: B2` and `Ben: A1`.
 
 | `stage` returns | It means |
 |-|-|
-| `Staging` | Every line is visible, pins are kept, no mark is shared, and each walk fits its time. `is_closest` says whether the search finished, and so knows that no staging is closer. |
+| `Staging` | Every line is visible, pins and holds are kept, no mark is shared, and each walk fits its time. `is_closest` says whether the search finished, and so knows that no staging costs less. |
 | `Impossible` | No staging exists. Its obstacles name demands that can't all be met, each with an arrangement that ran into it. |
 | `OutOfTime` | Nothing was found in time, and a staging may still exist. Its obstacles are those of a recent dead end, if the search met any. |
 
@@ -72,6 +73,27 @@ the stage.
 a bystander must never clear a view, since the search asks about stages that are partly filled. If a
 model breaks the second, the call may throw, or `Impossible` and `is_closest` may be wrong. A staging
 is still checked with everyone in place.
+
+## Keep actors from shuffling
+The nearest staging often has an actor step aside for one line, and straight back for the next. Each such
+move is an *added cross*: they're sketched on one mark in two moments in a row, and staged on two. A turn
+isn't one, nor is an entrance, nor any move where the sketch moves them too. A staging's `added_crosses`
+lists them, each with a sentence for the prompt book:
+
+    Moment 3: Ana crosses from B2 to B3.
+
+**Give them a price.** A staging's `cost` is its distance from the sketch, plus `cross_cost_ms` for each
+added cross. That's 0 unless you set it. **Start with 3,000,** which is three steps in the sample theater.
+Raise it if the stage is still too busy, and lower it if actors stand too far from your sketch. No price
+forbids a cross, so none makes a scene impossible.
+
+    scene.cross_cost_ms = 3000;
+
+**Hold an actor who mustn't move at all.** They're then on the same mark as in the moment before,
+whichever that is, and may still turn. A pin anywhere in a run of holds fixes the whole run. A hold that
+can't be kept is a `BrokenHold` obstacle, and holding someone who isn't in the moment before is refused.
+
+    scene.moments[4].cast[0].is_held = true;
 
 ## How long it takes
 These are careless random sketches, with the sample model, on one core.
@@ -102,6 +124,28 @@ actor and moment, until a walk fits. With 400 marks, that adds about 0.4 s to a 
 moments. If even one walk fits, that actor's mark is chosen afresh in that moment. A scene of many runs,
 with short walks or staggered entrances between them, is staged but may not be known to be the closest.
 
+**A run of holds takes as long as one with no time to walk.** The talk of 4 actors and 2,000 moments takes
+under 2 s with everyone held. With one of 5 actors held for 300 moments, and the rest free, it takes 0.2 s.
+
+**With a price,** a first staging takes the same steps as without one. If the nearest staging adds no cross,
+nothing else changes either. Otherwise only a small scene is known to be the closest, and **a larger one
+uses all of the time that you give it,** and up to about 200 MB. With no time limit, it may never return.
+These talks have 35 marks, 5 seats and 2.5 s for each walk.
+
+| Talk | Price | Added crosses, without it and with it | Least cost reached | Known to be the closest |
+|-|-|-|-|-|
+| 3 actors, 6 moments | 5,000 | 3, then 0 | under 0.1 s | 0.3 s |
+| 3 actors, 12 moments | 5,000 | 7, then 0 | under 0.1 s | 2 s |
+| 5 actors, 30 moments | 3,000 | 18, then 5 | under 0.1 s | not within 5 s |
+| 8 actors, 40 moments | 3,000 | 66, then 36 after 2 s | not known | not within 10 s |
+
+Harder talks were tried too: 72 with 5 actors and 24 to 48 moments, sketched in each other's way, at prices
+from 500 to the highest. Each was compared with the least cost on the three rows that its sketch uses. After
+5 s, 65 cost no more than that, and four more were within 4%. The other three were 10%, 11% and 59% over,
+the last two at the highest price, and had come down to it by 12 s. `slow/near.sh` makes that comparison.
+A larger cast takes longer: 12 actors in 100 moments went from 196 added crosses to 128 in 10 s, and were
+still improving.
+
 **A crowd with too few good marks may run out of time.** 10 signers with 9 visible marks were undecided
 after 5 s, and the talk above with 8 actors after 40 s.
 
@@ -113,36 +157,41 @@ place. It's proved that this check is never skipped, and that it passes just if:
 - each signer and each cued actor is there, and the signer is visible from every chosen seat and to
   every actor who awaits that cue
 - each moment has its whole cast, and every pinned mark and facing is as it was sketched
+- each actor who's held is on the mark that they had in the moment before
 - no two actors share a mark
 - each walk fits the time that's allowed
 
 If the check failed, the call would throw. So would a search that blamed one actor for standing in two
 places at once, which is checked whenever it joins two reasons, or that saw the model clear a view.
 A search also checks, and throws, rather than count an actor's distance from the sketch twice, or take a
-dead end that blames one of its own choices as final.
+dead end that blames one of its own choices as final, or hold a turn against marks that it wasn't for.
 
 **Proved.**
 - A scene is refused just if it makes no sense, and the mistake that's reported is one that it makes.
 - A call that was told that its time is up never returns `Impossible`, and never says that a staging
   is the closest. `OutOfTime` is only returned if the time was up.
-- A staging's `cost` is its distance from the sketch.
+- A staging lists just its added crosses, in order of moment and then of cast. Its `cost` is its distance
+  from the sketch, plus the price of each of those, once.
 - Each obstacle is real: the scene makes the demand that it names, and the model gives the answer that
   it reports.
-- `explain` names every shared mark, lost line and long walk in the sketch, and nothing else. It's
-  empty just if the sketch keeps every rule.
+- `explain` names every shared mark, lost line, broken hold and long walk in the sketch, and nothing else.
+  It's empty just if the sketch keeps every rule.
 
 **Proved, if your model never clears a view when a bystander is added** or when they're listed in
 another order. The library doesn't check that.
-- `Impossible` is only returned if no staging exists. The demands that its obstacles name are enough
-  by themselves to rule the scene out.
-- If `is_closest` is true, no staging that keeps the rules is closer.
+- `Impossible` is only returned if no staging exists, whatever the price. The demands that its obstacles
+  name are enough by themselves to rule the scene out.
+- If `is_closest` is true, no staging that keeps the rules costs less.
 - If everyone whom `explain` names for a lost line left the stage, that viewer would see it. The one
   exception has no blockers, and is lost on an empty stage.
 
 **Only tested.**
 - That the search ends, and doesn't throw. So it isn't proved to find a staging whenever there is one.
   Its verdict and cost are compared with a solver that tries everything, on over 20,000 small scenes, and
-  5,000 in which most actors have no time to walk.
+  5,000 in which most actors have no time to walk, 3,000 with holds, and 3,000 with a price too.
+- That a price doesn't delay a first staging, and that a search which is cut short comes near the least cost.
+- That a held actor's move is named as a hold and not as a walk, when a scene is impossible. And that a run
+  of holds takes at most twice the steps of one with no time to walk.
 - That the steps which a talk takes are in proportion to its length, also where its lines, pins, sketch
   or cast change.
 - That a sketch which works comes back as it is, and that a search which is cut short improves its
@@ -152,7 +201,7 @@ another order. The library doesn't check that.
   And that an obstacle's example uses marks that exist, and that the pins allow.
 - That it takes all of an obstacle's blockers to lose its line, and that `explain` lists each obstacle
   once, moment by moment. A line's obstacles come one after another, and share no blocker.
-- The wording of obstacles and mistakes.
+- The wording of obstacles, crosses and mistakes.
 - That a facing which isn't one of the eight, or an actor or mark that's negative or above 2^56, is
   refused. The C++ layer does that, before the proved check of the scene.
 - The rest of the C++ layer: the values that cross it, and its clock. Long scenes are timed by steps of
@@ -166,10 +215,13 @@ another order. The library doesn't check that.
 | staging.stet | `stage` and `explain`, with their claims |
 | scene.stet, model.stet, obstacle.stet | What goes in, what the model is asked, and what goes wrong |
 | rules.stet | The rules, and the proved check |
+| crosses.stet | What an added cross is, and what a staging costs with them |
 | distance.stet, demands.stet | What the claims mean by distance from the sketch, and by a real obstacle |
 | plot.stet, layout.stet, choices.stet, reason.stet, search.stet | The search, which prunes choices and backs up to the cause of a clash |
-| holds.stet, stands.stet, turns.stet, zones.stet, standing.stet | Its way with actors who have no time to walk: finding them, and choosing their marks and facings |
-| first_draft.stet, draft.stet, closest.stet | Its three uses: to find a staging, to polish it, and to find the closest |
+| holds.stet, stands.stet, turns.stet, zones.stet, standing.stet | Its way with actors who are held or have no time to walk: finding them, and choosing their marks and facings |
+| first_draft.stet, draft.stet, closest.stet | Its three uses: to find a staging, to polish it, and to find the nearest to the sketch |
+| calm.stet, sweep.stet, turnings.stet, still.stet | The search for the least cost when added crosses have a price |
 | proofs/ | The lemmas behind each module's claims |
 | cpp/ | The C++ interface, the sample model, the demo and their tests |
+| slow/ | A check that takes too long to run with the tests |
 | NOTES.md | The rules that must hold, and smaller ones |

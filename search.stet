@@ -13,9 +13,9 @@
 // A search can also have a limit on cost. No part can cost less than its candidate, so it's a dead
 // end if the candidates reach the limit, and the strikes that drove them there are to blame.
 //
-// Once it's known who has no time to walk, each of their stands is placed as one, by its mark alone
-// (stands.stet). Its facings are left to be worked out zone by zone, and so is anyone who only
-// visits. The least that each zone costs counts toward the limit (zones.stet).
+// Once it's known who has to keep their mark, each of their stands is placed as one, by its mark
+// alone (stands.stet). Its facings are left to be worked out zone by zone, and so is anyone who
+// only visits. The least that each zone costs counts toward the limit (zones.stet).
 
 part standing, proofs/search, proofs/standing
 
