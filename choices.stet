@@ -116,7 +116,7 @@ pub fn choices_for(plot: Plot, placements: Map<PartId, Placement>) -> Map<PartId
 }
 
 fn choice_of(plot: Plot, id: PartId, placement: Placement) -> Choice {
-  claim is_choice(plot, id, result) by { unfold distance_of(plot, id, placement) }
+  claim is_choice(plot, id, result)
 
   if not allows(plot, id, placement) { panic("the search broke a pin") }
   (moment, sketch) = (plot.parts[id].moment, plot.parts[id].role.sketch)

@@ -89,15 +89,10 @@ fn added_by(scene: Scene, staging: [List<Placement>], at: Size, i: Size) -> Adde
   claim if makes_sense(scene) and places_everyone(scene, staging) {
     result == cross_of(scene, staging, at, scene.moments[at].cast[i].sketch.actor)
   } by {
-    sketch_places_everyone(scene)
-    places_are_in_cast_order(scene, staging, at)
-    places_are_in_cast_order(scene, sketch_of(scene), at)
     if at > 0 {
       places_are_in_cast_order(scene, staging, at - 1)
       places_are_in_cast_order(scene, sketch_of(scene), at - 1)
     }
-
-    unfold cross_of(scene, staging, at, scene.moments[at].cast[i].sketch.actor)
   }
 
   (sketch, before) = (scene.moments[at].cast[i].sketch, try scene.moments.get(at - 1))

@@ -54,13 +54,7 @@ pub proof fn a_toll_is_for_a_change_of_marks(plot: Plot, staging: [List<Placemen
 
   part = plot.parts[id]
   pins_are_real(plot, id)
-  if part.earlier is some(earlier) {
-    earlier_is_the_same_actor(plot, id, earlier)
-    pins_are_real(plot, earlier)
-  }
-
-  unfold toll_of(plot, staging, id)
-  unfold cross_of(plot.scene, staging, part.moment, part.role.sketch.actor)
+  if part.earlier is some(earlier) { pins_are_real(plot, earlier) }
 }
 
 pub proof fn parts_make_a_moment(
@@ -73,17 +67,14 @@ pub proof fn parts_make_a_moment(
   claim distance_over(plot, staging, parts) + tolls_over(plot, staging, parts)
     == cost_in_moment(plot.scene, staging, at)
 
-  places_are_in_cast_order(plot.scene, staging, at)
   prove every i, part in parts {
     distance_of(plot, part, plot.place_in(staging, part))
       == distance_between(plot.scene, at, plot.scene.moments[at].cast[i].sketch, staging[at][i])
-  } by {
-    unfold distance_of(plot, part, plot.place_in(staging, part))
   }
 
   prove distance_over(plot, staging, parts) == distance_in_moment(plot.scene, at, staging[at])
+
   first_tolls_add_up(plot, staging, at, parts, parts.size)
-  unfold cost_in_moment(plot.scene, staging, at)
 }
 
 proof fn first_tolls_add_up(
@@ -101,11 +92,7 @@ proof fn first_tolls_add_up(
     == cast[..count].filter_map(role => cross_of(plot.scene, staging, at, role.sketch.actor)).size
       * plot.scene.cross_cost_ms
 
-  if count > 0 {
-    first_tolls_add_up(plot, staging, at, parts, count - 1)
-    unfold toll_of(plot, staging, parts[count - 1])
-    prove cast[..count] == cast[..count - 1] + [cast[count - 1]]
-  }
+  if count > 0 { first_tolls_add_up(plot, staging, at, parts, count - 1) }
 }
 
 pub proof fn moments_make_the_whole(scene: Scene, staging: [List<Placement>]) {
@@ -126,8 +113,5 @@ proof fn first_moments_add_up(scene: Scene, staging: [List<Placement>], count: S
   if count > 0 {
     first_moments_add_up(scene, staging, count - 1)
     unfold cost_in_moment(scene, staging, count - 1)
-    prove range_list(0, count).flat_map(at => crosses_into(scene, staging, at)).size
-      == range_list(0, count - 1).flat_map(at => crosses_into(scene, staging, at)).size
-        + crosses_into(scene, staging, count - 1).size
   }
 }
