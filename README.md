@@ -128,7 +128,7 @@ with short walks or staggered entrances between them, is staged but may not be k
 under 2 s with everyone held. With one of 5 actors held for 300 moments, and the rest free, it takes 0.2 s.
 
 **With a price,** a first staging takes the same steps as without one. If the nearest staging adds no cross,
-nothing else changes either. Otherwise only a small scene is known to be the closest, and **a larger one
+it's still known to be the closest. Otherwise that's only known for a small scene, and **a larger one
 uses all of the time that you give it,** and up to about 200 MB. With no time limit, it may never return.
 These talks have 35 marks, 5 seats and 2.5 s for each walk.
 
@@ -164,7 +164,8 @@ place. It's proved that this check is never skipped, and that it passes just if:
 If the check failed, the call would throw. So would a search that blamed one actor for standing in two
 places at once, which is checked whenever it joins two reasons, or that saw the model clear a view.
 A search also checks, and throws, rather than count an actor's distance from the sketch twice, or take a
-dead end that blames one of its own choices as final, or hold a turn against marks that it wasn't for.
+dead end that blames one of its own choices as final, or apply what it learned about turning on some marks
+to others.
 
 **Proved.**
 - A scene is refused just if it makes no sense, and the mistake that's reported is one that it makes.
