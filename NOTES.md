@@ -1,7 +1,12 @@
 # Notes
 
 ## Open questions
-None.
+- **Should a start that breaks a rule be refused?** It may have the right moments, cast and marks, and yet
+  lose a line, share a mark, break a pin or a hold, or have too long a walk. It can't come back, by rules 1
+  to 4 and 10. For now it counts as not fitting the scene, and is refused. The other way would be to set
+  it aside and search afresh, which would hide from me that it no longer works.
+- **Which comes back if the sketch works, and another start costs 0 too?** That takes turns or walks that
+  are free. For now it's the sketch, since rule 7 outranks getting my own back on a tie.
 
 ## Rules that must always hold
 1. No line is lost. In a staging that I'm given, each signer's hands and face can be seen from every
@@ -16,8 +21,10 @@ None.
    closest, no staging costs less. A sketch that works comes back as it is.
 8. If everyone whom `explain` names for a lost line left the stage, that viewer would see it, unless
    it's lost on an empty stage.
-9. A scene with a number that means nothing is refused, and never staged.
+9. A scene or a start with a number that means nothing is refused, and never staged.
 10. An actor whom I hold never leaves their mark.
+11. If I hand back what a search of the same scene gave me, the answer never costs more.
+12. If I hand in no start, I get the answers that I got before there were starts, about as fast.
 
 ## Other rules
 - Distance from the sketch is the time that each actor would need to walk from the sketched mark to
@@ -38,7 +45,8 @@ None.
 - Staying on a mark takes no time, and nor does turning. A walk may take all of its `walk_ms`.
 - A signer and those who await the cue have to be in the moment's cast. For a cue that's taken in the
   wings, give the wings a mark and pin the actor there.
-- An actor who neither signs nor awaits a cue keeps the sketched facing.
+- An actor who neither signs nor awaits a cue keeps the sketched facing. A start may turn them, but
+  that only lasts if the start comes back whole.
 - A mark with no route from the sketched one may still be used. It adds 2^32 ms to the cost, which is
   more than any walk.
 - `Impossible` gives one reason. Mending it may uncover another, and its obstacles aren't always the
@@ -48,11 +56,16 @@ None.
   the latest from the short passages that are tried alongside. The search may have got past it since.
 - A bad scene's message names the moment and the actor. It also gives a bad facing, or a mark that's
   negative or above 2^56. Any other mark past the end of the list is refused without its number.
+- A start is a staging that I hand in. It comes back, placement for placement, unless the search finds
+  one that costs less, or finds that the sketch works. Its cost and crosses are by the scene as it is now.
+- A mistake in the scene is reported before one in the start. A start's message names one thing, in the
+  first moment that doesn't fit. For a lost line it names the signer, and for a shared mark whoever is
+  later in the cast. A start with no moments isn't the same as no start.
 - A model's answer that isn't one of the six sights stops the call with `std::runtime_error`.
 - Sentences count moments from 1. Every number in the data, and in the message for a bad scene,
   counts from 0.
 - Where two stagings cost the same, the one with fewer added crosses isn't preferred.
 - A search that finishes always gives the same answer. One that's cut short depends on how far it got.
-- The time limit is looked at between steps of the search. Reading the scene, and measuring and
-  checking a staging at the end, come on top of it. With no time at all, even a sketch that works
-  gets `OutOfTime`.
+- The time limit is looked at between steps of the search. Reading the scene, checking a start, and
+  measuring and checking a staging at the end, may come on top of it. With no time at all, even a sketch
+  that works gets `OutOfTime`, or the start if there is one.
