@@ -161,7 +161,7 @@ fn has_shared_mark(placed: [Placement]) -> Bool {
   false
 }
 
-fn check_line(scene: Scene, moment: Size, placed: [Placement], line: Line) -> Bool {
+pub fn check_line(scene: Scene, moment: Size, placed: [Placement], line: Line) -> Bool {
   claim result == is_seen(scene, moment, placed, line)
 
   if not placed.any(each => each.actor == line.signer) { return false }
@@ -189,7 +189,7 @@ fn check_line(scene: Scene, moment: Size, placed: [Placement], line: Line) -> Bo
   true
 }
 
-fn check_walks(scene: Scene, moment: Size, earlier: [Placement], placed: [Placement]) -> Bool {
+pub fn check_walks(scene: Scene, moment: Size, earlier: [Placement], placed: [Placement]) -> Bool {
   require moment < scene.moments.size
   claim result == walks_fit(scene, moment, earlier, placed)
 
@@ -205,7 +205,7 @@ fn check_walks(scene: Scene, moment: Size, earlier: [Placement], placed: [Placem
   true
 }
 
-fn check_holds(cast: [Role], earlier: [Placement], placed: [Placement]) -> Bool {
+pub fn check_holds(cast: [Role], earlier: [Placement], placed: [Placement]) -> Bool {
   require placed.size == cast.size
   claim result == keeps_holds(cast, earlier, placed)
 
