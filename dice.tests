@@ -179,3 +179,17 @@ fn random_moment(edit rng: random.Rng, actor_count: Size, mark_count: Size) -> S
   rng.shuffle(edit lines)
   SceneMoment { cast, lines, walk_ms: u32(rng.below(9) * 300) }
 }
+
+// The scene with another sketch, but for its pins. So the two have the same sound stagings.
+pub fn resketched(take scene: Scene, seed: u64) -> Scene {
+  var rng = random.new(seed +% 4)
+  marks = scene.marks.size
+  for edit moment in scene.moments {
+    for edit role in moment.cast {
+      if not role.is_mark_pinned { role.sketch.mark = rng.below(marks) }
+      if not role.is_facing_pinned { role.sketch.facing = Facing.all[rng.below(8)] }
+    }
+  }
+
+  scene
+}

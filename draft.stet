@@ -3,7 +3,7 @@
 part proofs/draft
 
 import random
-import ./choices { Choice, Choices, are_choices, is_choice }
+import ./choices { Choice, Choices, are_choices, choices_for, is_choice }
 import ./crosses {
   a_toll_is_for_a_change_of_marks, cost_between, cost_in_moment, full_cost, moments_make_the_whole,
   none_costs_less, parts_make_a_moment, toll_of, tolls_over,
@@ -55,6 +55,30 @@ pub fn Draft.new(plot: Plot, solution: Map<PartId, Choice>) -> Draft {
   claim if are_choices(plot, solution) { result.is_for(plot) }
 
   Draft { chosen: plot.all_parts().map(part => solution[part]) }
+}
+
+// Makes a draft of a staging that keeps every rule. Anyone who neither signs nor awaits a cue is
+// turned back to the sketch, which can't lose a line or add to the cost. Fails if the time runs
+// out.
+pub fn Draft.of(plot: Plot, staging: [List<Placement>]) -> Draft {
+  claim fails == (SearchTime.has_time_left returned false)
+  claim if succeeds { result.is_for(plot) }
+
+  var placements = Map<PartId, Placement>()
+  for moment, placed in staging {
+    for i, id in plot.parts_in(moment) {
+      part = plot.parts[id]
+      facing = if part.is_signing or part.is_cued {
+        placed[i].facing
+      } else {
+        part.role.sketch.facing
+      }
+
+      placements[id] = Placement { ..placed[i], facing }
+    }
+  }
+
+  Draft(plot, choices_for(plot, placements))
 }
 
 pub fn Draft.cost_of(self, parts: [PartId]) -> Int { parts.sum(part => @chosen[part].cost) }

@@ -1,9 +1,10 @@
 // A tool's model uses the numbers in a question as positions in its own lists, often unchecked.
 
-import ./dice { Dice, random_scenes }
+import ./dice { Dice, random_scenes, resketched }
 import ./scene { Scene }
 import ./search { SearchTime }
-import ./staging { explain, stage }
+import ./staging { explain, stage, stage_from }
+import ./start { BadStart }
 import ./studio { StepLimit }
 
 // Answers as Dice does, and panics at a question that makes no sense in its scene.
@@ -55,5 +56,18 @@ test "the model is only asked about the scene's seats and marks, and those on st
   with StageModel = Strict { scene }, SearchTime = StepLimit {} {
     expect explain(scene) succeeds
     expect stage(scene) succeeds
+  }
+}
+
+test "the model is asked no more than that about a start, whatever is in it" (seed: u64) {
+  scene = each(random_scenes(seed))
+  with StageModel = Strict { scene }, SearchTime = StepLimit {} {
+    :staged(staging) = stage(resketched(scene, seed)) else return
+    expect stage_from(scene, staging.moments) succeeds
+
+    var start = staging.moments
+    edit placed = start[Int(seed % u64(start.size))].get(0) else return
+    placed = each(Placement { ..placed, mark: scene.marks.size }, Placement { ..placed, actor: 9 })
+    expect stage_from(scene, start) fails BadStart { .. }
   }
 }

@@ -5,13 +5,13 @@ import ./closest { Closest }
 import ./draft { Draft }
 import ./dice {
   Dice, random_crowd, random_held_scene, random_priced_scene, random_scene, random_scenes,
-  random_talk,
+  random_talk, resketched,
 }
 import ./model { Bystander, StageModel }
 import ./plain
 import ./rules { is_sound }
 import ./scene { Actor, BadScene, Mark, Placement, Scene }
-import ./staging { explain, stage }
+import ./staging { explain, stage, stage_from }
 import ./studio { StepLimit }
 
 with StageModel = Dice {}, SearchTime = StepLimit {}
@@ -132,6 +132,35 @@ test "wherever the time runs out, what's reported is true" (seed: u64) {
     expect SearchTime.steps_left >= -1
     if not has_run_out { return }
     steps += 1 + steps / 4
+  }
+}
+
+test "wherever the time runs out, a start comes back unless the answer costs less" (seed: u64) {
+  set_time_limit(120s)
+  scene = each(random_scenes(seed))
+  :staged(closest) = stage(scene) else return
+  :staged(other) = stage(resketched(scene, seed)) else panic("it has the same stagings")
+  start = each(closest.moments, other.moments)
+  sketch = scene.moments.map(moment => moment.cast.map(role => role.sketch))
+
+  var steps = 0
+  loop {
+    SearchTime.steps_left = steps
+    staging = stage_from(scene, start)
+    expect is_sound(scene, staging.moments)
+    expect staging.cost == total_cost(scene, staging.moments)
+    expect staging.added_crosses == plain.all_crosses(scene, staging.moments)
+    expect staging.moments == start
+      or (steps > 0 and (staging.cost < total_cost(scene, start) or staging.moments == sketch))
+
+    expect SearchTime.steps_left >= -1 and staging.is_closest == (SearchTime.steps_left >= 0)
+    if staging.is_closest {
+      expect staging.cost == closest.cost
+      expect staging.moments == sketch or not is_sound(scene, sketch)
+      return
+    }
+
+    steps += 1 + steps
   }
 }
 

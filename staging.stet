@@ -16,6 +16,7 @@ import ./plot { Plot }
 import ./rules { is_sound, keeps_every_rule, places_everyone }
 import ./scene { BadScene, Placement, Scene, is_true_of, makes_sense }
 import ./search { SearchTime, TimeIsUp }
+import ./start { BadStart, check_start, is_first_misfit }
 
 pub data Staging {
   // A list for each moment, in the order of its cast.
@@ -97,13 +98,28 @@ export fn stage(scene: Scene) -> Outcome fails BadScene {
   }
 
   outcome = propose(Plot(scene))
-  if outcome is :staged(staging) and not is_sound(scene, staging.moments) {
+  if outcome is :staged(staging) { check_last(scene, staging) }
+  outcome
+}
+
+// Looks for a staging that costs less than `start`, and gives that back if it finds none. `start`
+// has a list for each moment, in the order of its cast, and has to keep every rule.
+export fn stage_from(scene: Scene, start: [List<Placement>]) -> Staging fails BadScene | BadStart {
+  plot = Plot(scene)
+  check_start(scene, start)
+  staging = improve(plot, start)
+  check_last(scene, staging)
+  staging
+}
+
+fn check_last(scene: Scene, staging: Staging) {
+  claim keeps_every_rule(scene, staging.moments)
+
+  if not is_sound(scene, staging.moments) {
     panic(
       "the staging failed its last check, so the stage model changed an answer or the search is at fault"
     )
   }
-
-  outcome
 }
 
 fn propose(plot: Plot) -> Outcome {
@@ -115,7 +131,22 @@ fn propose(plot: Plot) -> Outcome {
   }
 }
 
-fn refine(plot: Plot, edit choices: Choices, take draft: Draft) -> Staging {
+// The search may trade one staging for another that costs the same, so `start` is kept out of it.
+// A sketch that works takes its place, since that has to come back as it is.
+fn improve(plot: Plot, start: [List<Placement>]) -> Staging {
+  sketch = plot.scene.moments.map(moment => moment.cast.map(role => role.sketch))
+  kept = if is_sound(plot.scene, sketch) { sketch[..] } else { start }
+  draft = Draft.of(plot, kept) catch _ { return measured(plot.scene, start, is_closest: false) }
+
+  var choices = Choices(plot)
+  found = refine(plot, edit choices, draft, to_beat: draft)
+  own = measured(plot.scene, kept, found.is_closest)
+  if found.cost < own.cost { found } else { own }
+}
+
+// Polishing goes by distance alone, and may add to the cost. So a draft that's worth keeping as it
+// is has to be given as `to_beat` too.
+fn refine(plot: Plot, edit choices: Choices, take draft: Draft, to_beat: Draft? = none) -> Staging {
   claim result.is_closest == (SearchTime.has_time_left never returned false)
   claim if places_everyone(plot.scene, result.moments) {
     result.added_crosses == crosses_in(plot.scene, result.moments)
@@ -130,14 +161,18 @@ fn refine(plot: Plot, edit choices: Choices, take draft: Draft) -> Staging {
 
   var is_closest = draft.polish_moments(plot, edit choices) is not :out_of_time
   var calm = Calm(draft)
+  if to_beat is some(known) { calm.offer(plot, known) }
   if is_closest {
     settle(plot, edit choices, draft, edit calm) catch _ { is_closest = false }
   }
 
-  // The cost is measured afresh, so that it's right whatever the search believed.
-  moments = calm.best.staging(plot)
-  crosses = added_crosses(plot.scene, moments)
-  cost = staging_cost(plot.scene, moments) + crosses.size * plot.scene.cross_cost_ms
+  measured(plot.scene, calm.best.staging(plot), is_closest)
+}
+
+// The cost is measured afresh, so that it's right whatever the search believed.
+fn measured(scene: Scene, moments: [List<Placement>], is_closest: Bool) -> Staging {
+  crosses = added_crosses(scene, moments)
+  cost = staging_cost(scene, moments) + crosses.size * scene.cross_cost_ms
   Staging { moments, cost, is_closest, added_crosses: crosses }
 }
 

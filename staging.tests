@@ -323,3 +323,54 @@ test "an actor steps aside for one line just if that's worth two crosses" {
   :staged(staging) = stage(scene) else panic("it wasn't staged")
   expect staging.is_closest and staging.cost == cost and staging.added_crosses.size == crosses
 }
+
+// Cy is sketched in Ana's way, and a step to either side mends that.
+fn blocked_pair() -> Scene {
+  studio_scene([SceneMoment { cast: [pinned(ana, 7), free(cy, 1)], lines: [Line { signer: ana }] }])
+}
+
+test "a start comes back on a tie" {
+  start: List<List<Placement>> = [[at(ana, 7), at(cy, each(0, 2))]]
+  staging = stage_from(blocked_pair(), start)
+  expect staging.moments == start and staging.cost == 1000 and staging.is_closest
+}
+
+test "a bystander whom a start turns is turned back just if there's time and that costs less" {
+  start: List<List<Placement>> = [[at(ana, 7), at(cy, 2, :left)]]
+  expect stage_from(Scene { ..blocked_pair(), turn_cost_ms: 0 }, start).moments == start
+
+  staging = stage_from(blocked_pair(), start)
+  expect staging.cost == 1000 and staging.moments[0][1].facing == :downstage
+
+  SearchTime.steps_left = 0
+  expect stage_from(blocked_pair(), start)
+    == Staging { moments: start, cost: 1500, is_closest: false, added_crosses: [] }
+}
+
+test "a sketch that works outranks a start, even on a tie, unless there's no time at all" {
+  scene = Scene { ..studio_scene([SceneMoment { cast: [free(ana, 0)] }]), turn_cost_ms: 0 }
+  start: List<List<Placement>> = [[at(ana, each(0, 8), :left)]]
+  expect stage_from(scene, start).moments == [[at(ana, 0)]]
+
+  SearchTime.steps_left = 0
+  expect stage_from(scene, start).moments == start
+}
+
+test "a start that loses a line doesn't come back, even with no time at all" {
+  SearchTime.steps_left = each(0, 1000)
+  expect stage_from(blocked_pair(), [[at(ana, 7), at(cy, 1)]]) fails BadStart {
+    moment: 0,
+    actor: some(0),
+    misfit: :lost_line,
+  }
+}
+
+test "a mistake in the scene is reported before one in the start" {
+  scene = studio_scene([SceneMoment { cast: [free(ana, 0)] }, SceneMoment { cast: [free(ana, 9)] }])
+  expect stage_from(scene, []) fails BadScene { moment: 1, mistake: :unknown_mark, .. }
+}
+
+test "a scene with nobody in it may have a start" {
+  expect stage_from(studio_scene([]), []).is_closest
+  expect stage_from(studio_scene([SceneMoment { cast: [] }]), [[]]).moments == [[]]
+}

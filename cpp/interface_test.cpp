@@ -194,6 +194,64 @@ void every_number_that_means_nothing_is_refused() {
   }
 }
 
+using Start = std::vector<std::vector<Placement>>;
+
+// Ben is sketched in Zoë's way for three moments, and the start has him behind her.
+Scene blocked_scene() { return scene_of(std::vector<Moment>(3, {.cast = {pinned(0, 1), {{1, 0}}}, .lines = {{0}}})); }
+Start good_start() { return Start(3, {{0, 1}, {1, 2, Facing::left}}); }
+
+void a_start_comes_back_or_is_bettered() {
+  Staging same = stage_from(blocked_scene(), Aisle(), 0s, good_start());
+  CHECK(same.moments == good_start() && same.cost == 3 * 2500 && !same.is_closest);
+  Staging better = stage_from(blocked_scene(), Aisle(), 60s, good_start());
+  CHECK(better.moments == Start(3, {{0, 1}, {1, 2}}) && better.cost == 3 * 2000 && better.is_closest);
+}
+
+std::string start_refusal(auto spoil, const Scene &scene = blocked_scene()) {
+  Start start = good_start();
+  spoil(start);
+  try {
+    stage_from(scene, Aisle(), 60s, start);
+  } catch (const std::invalid_argument &error) {
+    return error.what();
+  }
+  return "nothing was thrown";
+}
+
+void every_number_in_a_start_that_means_nothing_is_refused() {
+  using std::to_string;
+  for (Actor actor : numbers_outside<Actor>(2)) {
+    CHECK(start_refusal([&](Start &start) { start[1][1].actor = actor; }) ==
+          "moments[1]: actor " + to_string(actor) + " is in the start but not in the cast");
+  }
+  for (int facing : numbers_outside(8)) {
+    CHECK(start_refusal([&](Start &start) { start[1][1].facing = Facing(facing); }) ==
+          "moments[1]: actor 1 has facing " + to_string(facing) + " in the start, which isn't one of the eight");
+  }
+  for (Mark mark : numbers_outside<Mark>(4)) {
+    bool is_past_the_end = 0 <= mark && mark <= Mark(1) << 56;
+    CHECK(start_refusal([&](Start &start) { start[1][1].mark = mark; }) ==
+          (is_past_the_end ? "moments[1]: actor 1 is on a mark in the start that the scene doesn't have"
+                           : "moments[1]: actor 1 is on mark " + to_string(mark) + " in the start, which the scene doesn't have"));
+  }
+}
+
+// C++ finds the bad numbers, and the library finds the rest.
+void a_start_is_refused_at_its_first_mistake() {
+  CHECK(start_refusal([](Start &start) { start.clear(); }) == "moments[0]: this moment is missing from the start");
+  CHECK(start_refusal([](Start &start) { start[1].pop_back(), start[2][0].mark = -1; }) ==
+        "moments[1]: actor 1 is left out of the start");
+  CHECK(start_refusal([](Start &start) { start[1][0].mark = -1, start[2].pop_back(); }) ==
+        "moments[1]: actor 0 is on mark -1 in the start, which the scene doesn't have");
+  CHECK(start_refusal([](Start &start) { start.push_back({{-1, -1}}); }) ==
+        "moments[3]: this moment is in the start but not in the scene");
+
+  Scene bad = blocked_scene();
+  bad.moments[2].cast[1].sketch.mark = 4;
+  CHECK(start_refusal([](Start &start) { start[0][0].mark = -1; }, bad) ==
+        "moments[2]: actor 1 is sketched on a mark that the scene doesn't have");
+}
+
 void a_sight_that_means_nothing_stops_the_call() {
   struct Garbled : Aisle {
     int sight;
@@ -244,6 +302,9 @@ int main() {
   a_broken_hold_is_named();
   a_bad_number_is_named();
   every_number_that_means_nothing_is_refused();
+  a_start_comes_back_or_is_bettered();
+  every_number_in_a_start_that_means_nothing_is_refused();
+  a_start_is_refused_at_its_first_mistake();
   a_sight_that_means_nothing_stops_the_call();
   a_model_may_throw();
   a_model_that_changes_its_answer_gets_no_staging();

@@ -37,13 +37,19 @@ std::vector<Bystander> from_c(const staging_Bystander *data, size_t size) {
   return bystanders;
 }
 
+staging_Placement to_c(const Placement &p) { return {p.actor, p.mark, staging_Facing(p.facing)}; }
+
+bool is_position(std::int64_t number) { return 0 <= number && number <= std::int64_t(1) << 56; }
+bool is_facing(Facing facing) { return Facing::downstage <= facing && facing <= Facing::down_right; }
+
+std::invalid_argument mistake(size_t at, Actor actor, const std::string &what) {
+  return std::invalid_argument("moments[" + std::to_string(at) + "]: actor " + std::to_string(actor) + " " + what);
+}
+
 // Refuses a number that the C interface can't carry. The library finds a scene's other mistakes.
 void check_numbers(const Moment &moment, size_t at) {
   using std::to_string;
-  auto is_position = [](std::int64_t number) { return 0 <= number && number <= std::int64_t(1) << 56; };
-  auto refuse = [&](Actor actor, const std::string &what) {
-    throw std::invalid_argument("moments[" + to_string(at) + "]: actor " + to_string(actor) + " " + what);
-  };
+  auto refuse = [&](Actor actor, const std::string &what) { throw mistake(at, actor, what); };
   auto check_actor = [&](Actor actor) {
     if (!is_position(actor)) refuse(actor, "isn't one of the scene's actors");
   };
@@ -52,7 +58,7 @@ void check_numbers(const Moment &moment, size_t at) {
     auto [actor, mark, facing] = role.sketch;
     check_actor(actor);
     if (!is_position(mark)) refuse(actor, "is sketched on mark " + to_string(mark) + ", which the scene doesn't have");
-    if (facing < Facing::downstage || facing > Facing::down_right) {
+    if (!is_facing(facing)) {
       refuse(actor, "is sketched with facing " + to_string(int(facing)) + ", which isn't one of the eight");
     }
   }
@@ -61,6 +67,41 @@ void check_numbers(const Moment &moment, size_t at) {
     for (Actor actor : line.cued) check_actor(actor);
   }
 }
+
+// Returns the refusal of a start's moment, if it has a number that the C interface can't carry.
+std::optional<std::invalid_argument> bad_number_in(const std::vector<Placement> &placed, size_t at) {
+  using std::to_string;
+  for (auto [actor, mark, facing] : placed) {
+    if (!is_position(actor)) return mistake(at, actor, "is in the start but not in the cast");
+    if (!is_position(mark)) {
+      return mistake(at, actor, "is on mark " + to_string(mark) + " in the start, which the scene doesn't have");
+    }
+    if (!is_facing(facing)) {
+      return mistake(at, actor, "has facing " + to_string(int(facing)) + " in the start, which isn't one of the eight");
+    }
+  }
+  return std::nullopt;
+}
+
+// A start, as far as its first moment with a bad number. The library refuses that moment as missing,
+// unless it finds an earlier mistake. A moment that the scene lacks is refused whatever it has.
+struct LentStart {
+  std::vector<std::vector<staging_Placement>> placements;
+  std::vector<staging_PlacementList> moments;
+  std::optional<std::invalid_argument> bad_number;
+
+  LentStart(const Scene &scene, const std::vector<std::vector<Placement>> &start) {
+    for (size_t at = 0; at < start.size(); at++) {
+      auto &placed = placements.emplace_back();
+      if (at < scene.moments.size()) {
+        bad_number = bad_number_in(start[at], at);
+        if (bad_number) return;
+        for (const Placement &placement : start[at]) placed.push_back(to_c(placement));
+      }
+      moments.push_back({placed.data(), placed.size(), 0});
+    }
+  }
+};
 
 // One use of the library. The scene's context points here, and all that the library returns lives
 // in `heap`, which is freed at once however the use ends.
@@ -79,8 +120,7 @@ public:
 
       auto &cast = casts.emplace_back();
       for (const Role &role : moment.cast) {
-        staging_Placement sketch = {role.sketch.actor, role.sketch.mark, staging_Facing(role.sketch.facing)};
-        cast.push_back({sketch, role.is_mark_pinned, role.is_facing_pinned, role.is_held});
+        cast.push_back({to_c(role.sketch), role.is_mark_pinned, role.is_facing_pinned, role.is_held});
       }
 
       auto &signed_lines = lines.emplace_back();
@@ -114,6 +154,12 @@ public:
   [[noreturn]] void refuse(const staging_BadScene &bad) {
     staging_Text text;
     check(staging_try_describe_mistake(&heap, &bad, &text));
+    throw std::invalid_argument(std::string(text.data, text.size));
+  }
+
+  [[noreturn]] void refuse(const staging_BadStart &bad) {
+    staging_Text text;
+    check(staging_try_describe_misfit(&heap, &bad, &text));
     throw std::invalid_argument(std::string(text.data, text.size));
   }
 
@@ -204,6 +250,19 @@ Outcome stage(const Scene &scene, const StageModel &model, std::chrono::millisec
   case staging_Outcome_out_of_time: return OutOfTime{call.obstacles(result.ok.out_of_time)};
   }
   throw std::logic_error("unknown kind of outcome");
+}
+
+Staging stage_from(const Scene &scene, const StageModel &model, std::chrono::milliseconds time_limit,
+                   const std::vector<std::vector<Placement>> &start) {
+  Call call(scene, model, time_limit);
+  LentStart lent(scene, start);
+  staging_StagingOrBadSceneOrBadStart result;
+  Call::check(staging_try_stage_from(&call.heap, &call.scene, {lent.moments.data(), lent.moments.size()}, &result));
+  if (result.kind == staging_StagingOrBadSceneOrBadStart_ok) return call.staged(result.ok);
+
+  if (result.failed.kind == staging_BadSceneOrBadStart_BadScene) call.refuse(result.failed.BadScene);
+  if (lent.bad_number && result.failed.BadStart.misfit == staging_Misfit_missing_moment) throw *lent.bad_number;
+  call.refuse(result.failed.BadStart);
 }
 
 std::vector<Obstacle> explain(const Scene &scene, const StageModel &model) {

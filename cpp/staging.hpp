@@ -119,12 +119,18 @@ struct OutOfTime { std::vector<Obstacle> obstacles; };
 
 using Outcome = std::variant<Staging, Impossible, OutOfTime>;
 
-// Both functions throw std::invalid_argument if the scene makes no sense, and std::runtime_error if
+// These functions throw std::invalid_argument if the scene makes no sense, and std::runtime_error if
 // the library had to stop, as it does at a name that isn't UTF-8 or a model that contradicts itself.
 // They keep no state, so several threads may call them at once.
 
 // Looks for a staging that's close to the scene's sketch.
 Outcome stage(const Scene &scene, const StageModel &model, std::chrono::milliseconds time_limit);
+
+// Looks for a staging that costs less than `start`, and gives that back if it finds none, even with no
+// time at all. A sketch that works is preferred to any start. `start` is laid out as a Staging's moments
+// are, and has to keep every rule. If it doesn't, std::invalid_argument names the first moment that's wrong.
+Staging stage_from(const Scene &scene, const StageModel &model, std::chrono::milliseconds time_limit,
+                   const std::vector<std::vector<Placement>> &start);
 
 // Returns all that's wrong with the sketch as it stands. A lost line has an obstacle for each actor
 // or group that hides it, one after another, and would be seen with all of those off the stage.
