@@ -1,0 +1,117 @@
+// Starts searches from stagings that are handed in, in the sample theater. Time is counted by StepClock.
+#include <stdexcept>
+
+#include "check.hpp"
+#include "talk.hpp"
+
+using namespace std::chrono_literals;
+
+namespace {
+
+enum : Actor { ana, ben, cy };
+using Start = std::vector<std::vector<Placement>>;
+
+// These steps take about a second of a real clock.
+constexpr auto time_limit = 3'000'000ms;
+
+Staging staged(const Talk &talk) { return std::get<Staging>(stage(talk.scene, talk.theater, time_limit)); }
+
+Staging from(const Talk &talk, const Start &start, std::chrono::milliseconds limit = time_limit) {
+  return stage_from(talk.scene, talk.theater, limit, start);
+}
+
+// Ana is pinned and signs for nobody, and Ben is sketched in front of her.
+Talk pair() {
+  Talk talk = talk_on({mark("D2"), mark("D1")}, 1, 2500);
+  talk.scene.moments[0].cast[ana].is_mark_pinned = true;
+  talk.scene.moments[0].lines = {{ana}};
+  return talk;
+}
+
+Start pair_with_ben_on(const char *name) { return {{{ana, mark("D2")}, {ben, mark(name)}}}; }
+
+Talk trio(Milliseconds price) {
+  Talk talk = talk_on({mark("C2"), mark("D2"), mark("E2")}, 12, 2500);
+  talk.scene.cross_cost_ms = price;
+  return talk;
+}
+
+void a_tie_keeps_the_start() {
+  for (const char *name : {"E1", "C1"}) {
+    Staging staging = from(pair(), pair_with_ben_on(name));
+    CHECK(staging.moments == pair_with_ben_on(name) && staging.cost == 1'000 && staging.is_closest);
+  }
+}
+
+void a_start_is_only_bettered_if_there_is_time() {
+  Staging same = from(pair(), pair_with_ben_on("G1"), 0ms), better = from(pair(), pair_with_ben_on("G1"));
+  CHECK(same.moments == pair_with_ben_on("G1") && same.cost == 3'000 && !same.is_closest);
+  CHECK(better.cost == 1'000 && better.is_closest);
+}
+
+void a_start_is_priced_by_the_scene_as_it_is_now() {
+  Staging free = staged(trio(0));
+  CHECK(free.cost == 9'000 && free.added_crosses.size() == 7);
+
+  Staging same = from(trio(5000), free.moments, 0ms);
+  CHECK(same.moments == free.moments && same.cost == 44'000);
+  CHECK(std::ranges::equal(same.added_crosses, free.added_crosses, {}, &AddedCross::text, &AddedCross::text));
+
+  Staging calm = from(trio(5000), free.moments);
+  CHECK(calm.cost == 17'000 && calm.added_crosses.empty());
+
+  // A real millisecond is some thousand steps.
+  for (auto limit : {1ms, 100ms, 1'000ms, 10'000ms, time_limit}) {
+    CHECK(from(trio(5000), calm.moments, limit).moments == calm.moments);
+  }
+}
+
+void searches_carry_on_from_each_other() {
+  std::vector<Mark> marks;
+  for (const char *name : {"B2", "C2", "D2", "E2", "F2", "B3", "D3", "F3"}) marks.push_back(mark(name));
+  Talk talk = talk_on(marks, 64, 2500);
+  talk.scene.cross_cost_ms = 3000;
+
+  Staging last = staged(talk);
+  for (int search = 2; search <= 5; search++) {
+    Staging next = from(talk, last.moments);
+    CHECK(next.cost < last.cost || (next.cost == last.cost && next.moments == last.moments));
+    last = next;
+  }
+}
+
+void a_start_that_does_not_fit_is_refused() {
+  auto refusal_of = [good = staged(trio(0)).moments](auto spoil) -> std::string {
+    Start start = good;
+    spoil(start);
+    try {
+      from(trio(0), start);
+    } catch (const std::invalid_argument &error) {
+      return error.what();
+    }
+    return "nothing was thrown";
+  };
+
+  CHECK(refusal_of([](Start &start) { start.pop_back(); }) == "moments[11]: this moment is missing from the start");
+  CHECK(refusal_of([](Start &start) { start[2].erase(start[2].begin() + ben); }) ==
+        "moments[2]: actor 1 is left out of the start");
+  CHECK(refusal_of([](Start &start) { std::swap(start[2][ana], start[2][ben]); }) ==
+        "moments[2]: actor 0 is out of the cast's order in the start");
+  CHECK(refusal_of([](Start &start) { start[2][cy].mark = 35; }) ==
+        "moments[2]: actor 2 is on a mark in the start that the scene doesn't have");
+  CHECK(refusal_of([](Start &start) { start[2][cy].mark = -1; }) ==
+        "moments[2]: actor 2 is on mark -1 in the start, which the scene doesn't have");
+  CHECK(refusal_of([](Start &start) { start[2][cy].facing = Facing(8); }) ==
+        "moments[2]: actor 2 has facing 8 in the start, which isn't one of the eight");
+}
+
+}  // namespace
+
+int main() {
+  a_tie_keeps_the_start();
+  a_start_is_only_bettered_if_there_is_time();
+  a_start_is_priced_by_the_scene_as_it_is_now();
+  searches_carry_on_from_each_other();
+  a_start_that_does_not_fit_is_refused();
+  std::puts("The searches carried on from their starts.");
+}
