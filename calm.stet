@@ -18,7 +18,39 @@ import ./turnings { Turnings, is_playable }
 const paths_per_part = 150
 const paths_per_scene = 12_000
 const most_movers = 5
-const marks_per_mover = 32
+
+// How patches are chosen and swept. The extras are added to what a turn's own effort would buy, and
+// a reach is the most moments that a patch has on each side of its middle.
+data Patching {
+  extra_effort: Int,
+  extra_movers: Int,
+  // Whether the first movers are those who sign or await a cue in the middle moment.
+  prefers_lines: Bool,
+  reaches: List<Size>,
+  marks_per_mover: Size,
+  least_width: Size,
+}
+
+const first_patching = Patching {
+  extra_effort: 0,
+  extra_movers: 0,
+  prefers_lines: false,
+  reaches: [2, 4, 8, 16, 32],
+  marks_per_mover: 32,
+  least_width: 8,
+}
+
+// A start has usually been through a search, which took what small patches could gain. So these are
+// larger, look harder at fewer marks, and get more time. They were tuned on talks of 5 to 12
+// actors.
+const later_patching = Patching {
+  extra_effort: 15,
+  extra_movers: 2,
+  prefers_lines: true,
+  reaches: [8, 16, 32],
+  marks_per_mover: 16,
+  least_width: 16,
+}
 
 // A sweep's memory is its width times the larger of its parts and its marks. This keeps that to
 // some 200 MB, however long the search goes on.
@@ -28,7 +60,9 @@ pub type Calm {
   pub readonly best: Draft,
   turnings: Turnings = Turnings(),
   still: Still? = none,
-  // The seed is fixed, so that a scene which is given enough time always gets the same staging.
+  patching: Patching = first_patching,
+  // The seed only depends on the start, so that a scene which is given enough time always gets the
+  // same staging.
   rng: random.Rng = random.new(1),
 }
 
@@ -49,6 +83,15 @@ pub fn Calm.offer(edit self, plot: Plot, draft: Draft) {
   if draft.cost(plot) <= @best.cost(plot) { @best = draft }
 }
 
+// Takes the director's start, and sets out to try other patches than the search that found it.
+pub fn Calm.carry_on_from(edit self, plot: Plot, start: Draft) {
+  claim if (old self).is_for(plot) and start.is_for(plot) { @is_for(plot) }
+
+  @offer(plot, start)
+  @patching = later_patching
+  @rng = random.new(u64(start.cost(plot)))
+}
+
 // Returns how much effort a search deserves, if this is what it has found so far.
 pub fn Calm.share_for(self, plot: Plot, draft: Draft, effort: Int) -> Int {
   if draft.cost(plot) - @best.cost(plot) > @best.cost(plot) / 4 { effort / 8 } else { effort }
@@ -66,11 +109,11 @@ pub fn Calm.run(edit self, plot: Plot, effort: Int) -> Bool {
     @best.is_cheapest(plot)
   }
 
-  var paths = effort * paths_per_part * plot.parts.size
+  var paths = (effort + @patching.extra_effort) * paths_per_part * plot.parts.size
   while paths > 0 {
     invariant if (old self).is_for(plot) { @is_for(plot) }
 
-    paths -= @sweep_patch(plot, min(effort, most_movers))
+    paths -= @sweep_patch(plot, min(effort + @patching.extra_movers, most_movers))
   }
 
   if @sweep_scene(plot, effort) { return true }
@@ -131,13 +174,18 @@ fn Calm.sweep_patch(edit self, plot: Plot, movers: Int) -> Int {
   claim if (old self).is_for(plot) and succeeds { @is_for(plot) }
 
   middle = plot.parts[@rng.below(plot.parts.size)].moment
-  reach = 2 << @rng.below(5)
+  reach = @patching.reaches[@rng.below(@patching.reaches.size)]
   (before, after) = (middle - 1 - @rng.below(reach), middle + 1 + @rng.below(reach))
   (first, last) = (max(before, 0), min(after, plot.scene.moments.size - 1))
   parts = plot.parts_between(first, last)
 
   var actors = plot.scene.moments[middle].cast.map(role => role.sketch.actor)
   @rng.shuffle(edit actors)
+  if @patching.prefers_lines {
+    lines = plot.scene.moments[middle].lines
+    actors.sort_by(actor => not lines.any(line => line.signer == actor or line.cued.has(actor)))
+  }
+
   actors.truncate(@rng.below(movers + 1))
 
   var offered = @marks_for(plot, parts, actors)
@@ -149,7 +197,7 @@ fn Calm.sweep_patch(edit self, plot: Plot, movers: Int) -> Int {
 
   inside = parts.filter(part => plot.parts[part].moment > first)
   limit = @best.cost_of(parts) + @best.tolls_of(plot, inside)
-  width = 8 << actors.size
+  width = @patching.least_width << actors.size
   if sweep(plot, edit @turnings, first, last, offered, limit, width).best is some(solution) {
     @best.adopt(solution)
   }
@@ -167,19 +215,22 @@ fn Calm.marks_for(self, plot: Plot, parts: [PartId], movers: [Actor]) -> Map<Par
   ) {
     var marks = Set.of(alike.map(part => @best.chosen[part].placement.mark))
     marks.add(sketched)
-    if movers.has(actor) { marks.extend(nearest_marks(plot, alike[0])) }
+    if movers.has(actor) {
+      marks.extend(nearest_marks(plot, alike[0], @patching.marks_per_mover))
+    }
+
     for part in alike { offered[part] = marks.keys() }
   }
 
   offered
 }
 
-fn nearest_marks(plot: Plot, id: PartId) -> List<Mark> {
+fn nearest_marks(plot: Plot, id: PartId, count: Size) -> List<Mark> {
   spend_step(plot)
   part = plot.parts[id]
   walks = List.filled_by(
     plot.scene.marks.size,
     mark => (move_cost(plot.scene, part.moment, part.role.sketch, mark), mark),
   )
-  walks.sorted().first_items(marks_per_mover).map(((_, mark)) => mark)
+  walks.sorted().first_items(count).map(((_, mark)) => mark)
 }

@@ -139,14 +139,14 @@ fn improve(plot: Plot, start: [List<Placement>]) -> Staging {
   draft = Draft.of(plot, kept) catch _ { return measured(plot.scene, start, is_closest: false) }
 
   var choices = Choices(plot)
-  found = refine(plot, edit choices, draft, to_beat: draft)
+  found = refine(plot, edit choices, draft, start: draft)
   own = measured(plot.scene, kept, found.is_closest)
   if found.cost < own.cost { found } else { own }
 }
 
-// Polishing goes by distance alone, and may add to the cost. So a draft that's worth keeping as it
-// is has to be given as `to_beat` too.
-fn refine(plot: Plot, edit choices: Choices, take draft: Draft, to_beat: Draft? = none) -> Staging {
+// Polishing goes by distance alone, and may add to the cost. So the director's `start`, if the
+// draft began as one, is given separately.
+fn refine(plot: Plot, edit choices: Choices, take draft: Draft, start: Draft? = none) -> Staging {
   claim result.is_closest == (SearchTime.has_time_left never returned false)
   claim if places_everyone(plot.scene, result.moments) {
     result.added_crosses == crosses_in(plot.scene, result.moments)
@@ -161,7 +161,7 @@ fn refine(plot: Plot, edit choices: Choices, take draft: Draft, to_beat: Draft? 
 
   var is_closest = draft.polish_moments(plot, edit choices) is not :out_of_time
   var calm = Calm(draft)
-  if to_beat is some(known) { calm.offer(plot, known) }
+  if start is some(given) { calm.carry_on_from(plot, given) }
   if is_closest {
     settle(plot, edit choices, draft, edit calm) catch _ { is_closest = false }
   }

@@ -76,8 +76,19 @@ void searches_carry_on_from_each_other() {
   for (int search = 2; search <= 5; search++) {
     Staging next = from(talk, last.moments);
     CHECK(next.cost < last.cost || (next.cost == last.cost && next.moments == last.moments));
+    if (search == 2) CHECK(next.cost < last.cost);
     last = next;
   }
+
+  // One search reaches this cost in five times the steps. The first of these stops at 322,476.
+  CHECK(last.cost <= 311'152 * 1.01);
+}
+
+// The nearest staging is full of crosses, and the cheapest has everyone stand far from the sketch.
+void a_poor_start_does_not_hold_a_search_back() {
+  Talk talk = crowded_talk(11), free = talk;
+  free.scene.cross_cost_ms = 0;
+  CHECK(from(talk, staged(free).moments, 5'000'000ms).cost <= 246'354 * 1.02);
 }
 
 void a_start_that_does_not_fit_is_refused() {
@@ -112,6 +123,7 @@ int main() {
   a_start_is_only_bettered_if_there_is_time();
   a_start_is_priced_by_the_scene_as_it_is_now();
   searches_carry_on_from_each_other();
+  a_poor_start_does_not_hold_a_search_back();
   a_start_that_does_not_fit_is_refused();
   std::puts("The searches carried on from their starts.");
 }
