@@ -3,7 +3,10 @@
 import ./calm { Calm }
 import ./choices { Choices }
 import ./closest { Closest, none_is_closer }
-import ./crosses { AddedCross, added_crosses, crosses_in, full_cost, none_costs_less }
+import ./crosses {
+  AddedCross, added_crosses, crosses_in, full_cost, none_costs_less,
+  nothing_costs_less_than_the_sketch,
+}
 import ./demands {
   are_real, explains_sketch, name_all_in_the_way, never_clears_a_view, nothing_ruled_out_is_sound,
   only_a_sound_sketch_has_no_faults, place_of, rule_out, sketch_of, sound_staging_meets,
@@ -29,6 +32,13 @@ pub data Staging {
   is_closest: Bool,
   // In order of moment, and then of that moment's cast.
   added_crosses: List<AddedCross>,
+}
+
+// Its cost and its crosses are those of its placements.
+pub spec fn is_measured(scene: Scene, staging: Staging) -> Bool {
+  has_shape_of(scene, staging.moments)
+    and staging.cost == full_cost(scene, staging.moments)
+    and staging.added_crosses == crosses_in(scene, staging.moments)
 }
 
 pub type Outcome =
@@ -105,6 +115,35 @@ export fn stage(scene: Scene) -> Outcome fails BadScene {
 // Looks for a staging that costs less than `start`, and gives that back if it finds none. `start`
 // has a list for each moment, in the order of its cast, and has to keep every rule.
 export fn stage_from(scene: Scene, start: [List<Placement>]) -> Staging fails BadScene | BadStart {
+  claim fails == not (makes_sense(scene) and keeps_every_rule(scene, start))
+  claim if fails BadScene(bad) { is_true_of(scene, bad) }
+  claim if fails BadStart(bad) {
+    makes_sense(scene) and is_first_misfit(scene, start, bad.moment)
+  }
+
+  claim if succeeds {
+    keeps_every_rule(scene, result.moments) and is_measured(scene, result)
+  }
+
+  // The answer never costs more than the start, and only differs from it for a reason.
+  claim if succeeds { result.cost <= full_cost(scene, start) }
+  claim if succeeds and result.moments != start {
+    result.cost < full_cost(scene, start) or result.moments == sketch_of(scene)
+  }
+
+  // A sketch that works comes back as it is, if there's time.
+  claim if succeeds and result.is_closest and keeps_every_rule(scene, sketch_of(scene)) {
+    result.moments == sketch_of(scene)
+  }
+
+  claim if succeeds and never_clears_a_view(scene.context) and result.is_closest {
+    none_costs_less(scene, result.cost)
+  }
+
+  claim if succeeds {
+    result.is_closest == (SearchTime.has_time_left never returned false)
+  }
+
   plot = Plot(scene)
   check_start(scene, start)
   staging = improve(plot, start)
@@ -134,14 +173,33 @@ fn propose(plot: Plot) -> Outcome {
 // The search may trade one staging for another that costs the same, so `start` is kept out of it.
 // A sketch that works takes its place, since that has to come back as it is.
 fn improve(plot: Plot, start: [List<Placement>]) -> Staging {
+  spec scene = plot.scene
+  spec fits = keeps_every_rule(scene, start)
+  claim result.is_closest == (SearchTime.has_time_left never returned false)
+  claim if fits and places_everyone(scene, result.moments) { is_measured(scene, result) }
+  claim if fits { result.cost <= full_cost(scene, start) }
+  claim if fits and result.moments != start {
+    result.cost < full_cost(scene, start) or result.moments == sketch_of(scene)
+  }
+
+  claim if result.is_closest and keeps_every_rule(scene, sketch_of(scene)) {
+    result.moments == sketch_of(scene)
+  }
+
+  claim if fits and never_clears_a_view(scene.context) and result.is_closest {
+    none_costs_less(scene, result.cost)
+  }
+
   sketch = plot.scene.moments.map(moment => moment.cast.map(role => role.sketch))
-  kept = if is_sound(plot.scene, sketch) { sketch[..] } else { start }
+  does_sketch_work = is_sound(plot.scene, sketch)
+  kept = if does_sketch_work { sketch[..] } else { start }
   draft = Draft.of(plot, kept) catch _ { return measured(plot.scene, start, is_closest: false) }
 
   var choices = Choices(plot)
   found = refine(plot, edit choices, draft, start: draft)
   own = measured(plot.scene, kept, found.is_closest)
-  if found.cost < own.cost { found } else { own }
+  proof if fits { nothing_costs_less_than_the_sketch(scene, start) }
+  if does_sketch_work or own.cost <= found.cost { own } else { found }
 }
 
 // Polishing goes by distance alone, and may add to the cost. So the director's `start`, if the
@@ -153,7 +211,9 @@ fn refine(plot: Plot, edit choices: Choices, take draft: Draft, start: Draft? = 
       and result.cost == full_cost(plot.scene, result.moments)
   }
 
-  spec was_right = (old choices).are_for(plot) and (old draft).is_for(plot)
+  spec was_right = (old choices).are_for(plot)
+    and (old draft).is_for(plot)
+    and (start is not some(given) or given.is_for(plot))
   spec is_model_fair = never_clears_a_view(plot.scene.context)
   claim if was_right and is_model_fair and result.is_closest {
     none_costs_less(plot.scene, result.cost)
@@ -171,6 +231,9 @@ fn refine(plot: Plot, edit choices: Choices, take draft: Draft, start: Draft? = 
 
 // The cost is measured afresh, so that it's right whatever the search believed.
 fn measured(scene: Scene, moments: [List<Placement>], is_closest: Bool) -> Staging {
+  claim result.moments == moments and result.is_closest == is_closest
+  claim if makes_sense(scene) and places_everyone(scene, moments) { is_measured(scene, result) }
+
   crosses = added_crosses(scene, moments)
   cost = staging_cost(scene, moments) + crosses.size * scene.cross_cost_ms
   Staging { moments, cost, is_closest, added_crosses: crosses }

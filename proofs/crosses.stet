@@ -115,3 +115,22 @@ proof fn first_moments_add_up(scene: Scene, staging: [List<Placement>], count: S
     unfold cost_in_moment(scene, staging, count - 1)
   }
 }
+
+pub proof fn nothing_costs_less_than_the_sketch(scene: Scene, staging: [List<Placement>]) {
+  require makes_sense(scene), has_shape_of(scene, staging)
+  claim has_shape_of(scene, sketch_of(scene))
+  claim full_cost(scene, sketch_of(scene)) == 0 and full_cost(scene, staging) >= 0
+
+  sketch = sketch_of(scene)
+  sketch_places_everyone(scene)
+  prove every at in 0..scene.moments.size { distance_in_moment(scene, at, sketch[at]) == 0 }
+  prove every at in 0..scene.moments.size { crosses_into(scene, sketch, at).size == 0 } by {
+    prove every role in scene.moments[at].cast {
+      cross_of(scene, sketch, at, role.sketch.actor) is none
+    } by {
+      unfold cross_of(scene, sketch, at, role.sketch.actor)
+    }
+  }
+
+  prove every at in 0..scene.moments.size { distance_in_moment(scene, at, staging[at]) >= 0 }
+}
