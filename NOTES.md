@@ -1,10 +1,10 @@
 # Notes
 
 ## Open questions
-- **Should a start that breaks a rule be refused?** It may have the right moments, cast and marks, and yet
-  lose a line, share a mark, break a pin or a hold, or have too long a walk. It can't come back, by rules 1
-  to 4 and 10. For now it counts as not fitting the scene, and is refused. The other way would be to set
-  it aside and search afresh, which would hide from me that it no longer works.
+- **Should a start that breaks a rule be refused?** A start is a staging that I hand in. It may have the
+  right moments, cast and marks, and yet lose a line, share a mark, break a pin or a hold, or have too long
+  a walk. It can't come back, by rules 1 to 4 and 10. For now it counts as not fitting the scene, and is
+  refused. The other way would be to set it aside and search afresh, which would hide that it no longer works.
 - **Which comes back if the sketch works, and another start costs 0 too?** That takes turns or walks that
   are free. For now it's the sketch, since rule 7 outranks getting my own back on a tie.
 
@@ -56,8 +56,6 @@
   the latest from the short passages that are tried alongside. The search may have got past it since.
 - A bad scene's message names the moment and the actor. It also gives a bad facing, or a mark that's
   negative or above 2^56. Any other mark past the end of the list is refused without its number.
-- A start is a staging that I hand in. It comes back, placement for placement, unless the search finds
-  one that costs less, or finds that the sketch works. Its cost and crosses are by the scene as it is now.
 - A mistake in the scene is reported before one in the start. A start's message names one thing, in the
   first moment that doesn't fit. For a lost line it names the signer, and for a shared mark whoever is
   later in the cast. A start with no moments isn't the same as no start.
@@ -65,7 +63,8 @@
 - Sentences count moments from 1. Every number in the data, and in the message for a bad scene,
   counts from 0.
 - Where two stagings cost the same, the one with fewer added crosses isn't preferred.
-- A search that finishes always gives the same answer. One that's cut short depends on how far it got.
+- A search that finishes always gives the same answer, from the same start or none. One that's cut short
+  depends on how far it got.
 - The time limit is looked at between steps of the search. Reading the scene, checking a start, and
   measuring and checking a staging at the end, may come on top of it. With no time at all, even a sketch
   that works gets `OutOfTime`, or the start if there is one.

@@ -95,6 +95,30 @@ can't be kept is a `BrokenHold` obstacle, and holding someone who isn't in the m
 
     scene.moments[4].cast[0].is_held = true;
 
+## Start from a staging that you have
+`stage_from` takes a staging to start from, such as yesterday's answer or one from the prompt book, and
+spends its time on bettering it. Here a second search carries on from a first:
+
+```cpp
+Staging first = std::get<Staging>(stage(scene, theater, std::chrono::seconds(1)));
+Staging second = stage_from(scene, theater, std::chrono::seconds(1), first.moments);
+if (second.moments == first.moments) std::cout << "There's nothing new to learn.\n";
+```
+
+A *start* has a placement for each actor in each moment, in the order of the cast. **Unless the search finds a
+staging that costs less, you get yours back,** placement for placement, even on a tie or with no time at
+all. So it always returns a `Staging`. The cost and the added crosses are worked out from the scene as it
+is now, distance is still from the sketch, and `is_closest` means what it did. The one exception is a
+sketch that works, which comes back if there's time, even if your start costs 0 too.
+
+**A start that doesn't fit the scene is refused,** with `std::invalid_argument`. The message names the first
+moment that's wrong, counting from 0, and the actor if there is one. A start has to have the scene's moments,
+cast, marks and facings, and **has to keep every rule.** So after you add a pin or a line, or move the set,
+yesterday's answer may be refused. Mend it, or call `stage`.
+
+    moments[2]: actor 1 is left out of the start
+    moments[5]: actor 0 signs a line that a seat or a cued actor can't see in the start
+
 ## How long it takes
 These are careless random sketches, with the sample model, on one core.
 
@@ -146,6 +170,16 @@ the last two at the highest price, and had come down to it by 12 s. `slow/near.s
 A larger cast takes longer: 12 actors in 100 moments went from 196 added crosses to 128 in 10 s, and were
 still improving.
 
+**With a start and a price,** the search tries other changes than the one before it did. A talk of 8 actors
+and 64 moments, at a price of 3,000, cost 322,962 after 1 s, and then 313,780 and 311,152 after two more
+searches of 1 s. Over 16 talks, five such searches gained about as much as one of 5 s, though some talks did
+better one way and some the other. Only the staging is carried over. So **if a search gives your start back,
+give the next one longer,** since it would take the same steps, and short searches don't add up to knowing
+that a staging is the closest.
+
+**A start that's far from the sketch can be worse than none** in a large scene. With 20 actors in 300 moments,
+one was still at five times the cost that `stage` reached in as many steps.
+
 **A crowd with too few good marks may run out of time.** 10 signers with 9 visible marks were undecided
 after 5 s, and the talk above with 8 actors after 40 s.
 
@@ -169,6 +203,10 @@ to others.
 
 **Proved.**
 - A scene is refused just if it makes no sense, and the mistake that's reported is one that it makes.
+- A start is refused just if it doesn't have the scene's moments, cast and marks, or breaks one of the
+  rules above. The moment that's named is the first that doesn't fit.
+- With a start, the answer never costs more than it. If it doesn't cost less, it's the start, placement for
+  placement, or else the sketch. If the sketch works and the search finishes, the answer is the sketch.
 - A call that was told that its time is up never returns `Impossible`, and never says that a staging
   is the closest. `OutOfTime` is only returned if the time was up.
 - A staging lists just its added crosses, in order of moment and then of cast. Its `cost` is its distance
@@ -190,6 +228,9 @@ another order. The library doesn't check that.
 - That the search ends, and doesn't throw. So it isn't proved to find a staging whenever there is one.
   Its verdict and cost are compared with a solver that tries everything, on over 20,000 small scenes, and
   5,000 in which most actors have no time to walk, 3,000 with holds, and 3,000 with a price too.
+- That a start comes back with no time at all, and that a search from one reaches the least cost on small
+  scenes, and betters the answer of the search before it on a large one.
+- Which actor and which mistake a start's refusal names.
 - That a price doesn't delay a first staging, and that a search which is cut short comes near the least cost.
 - That a held actor's move is named as a hold and not as a walk, when a scene is impossible. And that a run
   of holds takes at most twice the steps of one with no time to walk.
@@ -204,7 +245,8 @@ another order. The library doesn't check that.
   once, moment by moment. A line's obstacles come one after another, and share no blocker.
 - The wording of obstacles, crosses and mistakes.
 - That a facing which isn't one of the eight, or an actor or mark that's negative or above 2^56, is
-  refused. The C++ layer does that, before the proved check of the scene.
+  refused. The C++ layer does that, before the proved check of the scene. In a start, it's only named if no
+  earlier moment is wrong.
 - The rest of the C++ layer: the values that cross it, and its clock. Long scenes are timed by steps of
   the search and not by the clock, so no test holds the library to the times above. One does check that
   an easy scene takes time in proportion to its moments, seats and marks.
@@ -213,9 +255,10 @@ another order. The library doesn't check that.
 ## Where things are
 | File | What it has |
 |-|-|
-| staging.stet | `stage` and `explain`, with their claims |
+| staging.stet | `stage`, `stage_from` and `explain`, with their claims |
 | scene.stet, model.stet, obstacle.stet | What goes in, what the model is asked, and what goes wrong |
 | rules.stet | The rules, and the proved check |
+| start.stet | The check that a start fits its scene |
 | crosses.stet | What an added cross is, and what a staging costs with them |
 | distance.stet, demands.stet | What the claims mean by distance from the sketch, and by a real obstacle |
 | plot.stet, layout.stet, choices.stet, reason.stet, search.stet | The search, which prunes choices and backs up to the cause of a clash |
