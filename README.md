@@ -184,35 +184,40 @@ one was still at five times the cost that `stage` reached in as many steps.
 after 5 s, and the talk above with 8 actors after 40 s.
 
 ## What's proved, and what's tested
-All of this is by your model's answers, which are trusted, and is about calls that return.
+The proofs trust your model's answers, and suppose that the same question gets the same answer. **They
+say that an answer is right, and not that you'll get a staging,** or how soon. The C++ layer that carries
+your scene in and the answer out is only tested.
 
 **Checked on every call.** Before a staging is returned, the model is asked again with everyone in
 place. It's proved that this check is never skipped, and that it passes just if:
-- each signer and each cued actor is there, and the signer is visible from every chosen seat and to
-  every actor who awaits that cue
+- each signer is visible from every chosen seat, and to every actor who awaits that cue, with everyone
+  standing on their marks. Nothing is checked during a walk.
 - each moment has its whole cast, and every pinned mark and facing is as it was sketched
 - each actor who's held is on the mark that they had in the moment before
 - no two actors share a mark
-- each walk fits the time that's allowed
+- each walk between two moments in a row fits its time. Someone who has been off stage may come back
+  on any mark.
 
-If the check failed, the call would throw. So would a search that blamed one actor for standing in two
-places at once, which is checked whenever it joins two reasons, or that saw the model clear a view.
-A search also checks, and throws, rather than count an actor's distance from the sketch twice, or take a
-dead end that blames one of its own choices as final, or apply what it learned about turning on some marks
-to others.
+If the check failed, the call would throw. The search also checks its own reasoning as it goes, and
+throws if it finds a contradiction.
 
 **Proved.**
-- A scene is refused just if it makes no sense, and the mistake that's reported is one that it makes.
+- A scene is refused just if it has one of these mistakes, and the one that's reported is real: an actor
+  or mark that it doesn't list, an actor cast twice in a moment, a signer or cued actor who's off stage,
+  an actor who cues themselves, or a hold on someone who isn't in the moment before.
 - A start is refused just if it doesn't have the scene's moments, cast and marks, or breaks one of the
   rules above. The moment that's named is the first that doesn't fit.
-- With a start, the answer never costs more than it. If it doesn't cost less, it's the start, placement for
-  placement, or else the sketch. If the sketch works and the search finishes, the answer is the sketch.
-- A call that was told that its time is up never returns `Impossible`, and never says that a staging
-  is the closest. `OutOfTime` is only returned if the time was up.
+- The answer of `stage_from` never costs more than the start. If it doesn't cost less, it's the start,
+  placement for placement, or else the sketch.
+- A sketch that works comes back as it is, if the search finishes. That's proved of `stage_from`, and
+  only tested of `stage`.
+- Once a search has seen that its time is up, it never returns `Impossible`, and never says that a
+  staging is the closest. `OutOfTime` is only returned if the time was up.
 - A staging lists just its added crosses, in order of moment and then of cast. Its `cost` is its distance
-  from the sketch, plus the price of each of those, once.
-- Each obstacle is real: the scene makes the demand that it names, and the model gives the answer that
-  it reports.
+  from the sketch, plus the price of each of those, once. NOTES.md says how distance is measured.
+- Each obstacle is real: the scene has the line, pin, hold or other demand that it names, and the model
+  gives the answer that it reports. In `Impossible` and `OutOfTime`, its marks are just an example, and
+  may not be the ones that you sketched.
 - `explain` names every shared mark, lost line, broken hold and long walk in the sketch, and nothing else.
   It's empty just if the sketch keeps every rule.
 
@@ -221,13 +226,14 @@ another order. The library doesn't check that.
 - `Impossible` is only returned if no staging exists, whatever the price. The demands that its obstacles
   name are enough by themselves to rule the scene out.
 - If `is_closest` is true, no staging that keeps the rules costs less.
-- If everyone whom `explain` names for a lost line left the stage, that viewer would see it. The one
-  exception has no blockers, and is lost on an empty stage.
+- If everyone whom `explain` names for a lost line left the stage, that viewer would see it. The
+  exception is a line that's lost even on an empty stage, for which nobody is named.
 
 **Only tested.**
 - That the search ends, and doesn't throw. So it isn't proved to find a staging whenever there is one.
   Its verdict and cost are compared with a solver that tries everything, on over 20,000 small scenes, and
   5,000 in which most actors have no time to walk, 3,000 with holds, and 3,000 with a price too.
+  A larger scene may run out of time though it has a staging, as when one line cues nine actors (REVIEWS.md).
 - That a start comes back with no time at all, and that a search from one reaches the least cost on small
   scenes, and betters the answer of the search before it on a large one.
 - Which actor and which mistake a start's refusal names.
@@ -236,8 +242,7 @@ another order. The library doesn't check that.
   of holds takes at most twice the steps of one with no time to walk.
 - That the steps which a talk takes are in proportion to its length, also where its lines, pins, sketch
   or cast change.
-- That a sketch which works comes back as it is, and that a search which is cut short improves its
-  staging.
+- That a search which is cut short improves its staging.
 - That `OutOfTime` has obstacles once the search has met a dead end.
 - That the model is only asked about the scene's seats and marks, and about actors who are on stage.
   And that an obstacle's example uses marks that exist, and that the pins allow.
