@@ -4,14 +4,15 @@ CFLAGS = -O2 -fexceptions
 CXXFLAGS = -O2 -std=c++20 -Wall -Wextra -Werror -iquote dist/c
 GENERATED = dist/staging_rt.o dist/staging_try.o dist/c/libstaging.a
 LIBRARY = dist/staging.o $(GENERATED)
+STEP_TESTS = dist/size_test dist/talk_test dist/cross_test dist/start_test dist/sketch_test
 
-all: dist/rehearse dist/interface_test dist/theater_test dist/size_test dist/talk_test dist/cross_test dist/start_test dist/growth_test
+all: dist/rehearse dist/interface_test dist/theater_test dist/growth_test $(STEP_TESTS)
 
 dist/%: cpp/%.cpp $(wildcard cpp/*.hpp) $(LIBRARY)
 	$(CXX) $(CXXFLAGS) $< $(LIBRARY) -pthread -o $@
 
 # These tests have their own build of the interface, which reads a clock that counts steps.
-dist/size_test dist/talk_test dist/cross_test dist/start_test: dist/%: cpp/%.cpp cpp/staging.cpp $(wildcard cpp/*.hpp) $(GENERATED)
+$(STEP_TESTS): dist/%: cpp/%.cpp cpp/staging.cpp $(wildcard cpp/*.hpp) $(GENERATED)
 	$(CXX) $(CXXFLAGS) -include cpp/step_clock.hpp -DSTAGING_CLOCK=StepClock $< cpp/staging.cpp $(GENERATED) -pthread -o $@
 
 dist/staging.o: cpp/staging.cpp cpp/staging.hpp dist/c/staging.h

@@ -1,7 +1,9 @@
 // Talks in the sample theater, which several tests share.
 #pragma once
 
+#include <numeric>
 #include <random>
+#include <sstream>
 
 #include "counting_theater.hpp"
 
@@ -9,6 +11,20 @@ using namespace staging;
 
 constexpr int columns = 7;
 inline Mark mark(const std::string &name) { return (name[1] - '1') * columns + (name[0] - 'A'); }
+
+inline std::vector<Mark> marks_named(const std::string &names) {
+  std::istringstream words(names);
+  std::vector<Mark> marks;
+  for (std::string name; words >> name;) marks.push_back(mark(name));
+  return marks;
+}
+
+// These fill the stage from A1, row by row.
+inline std::vector<Mark> first_marks(int count) {
+  std::vector<Mark> marks(count);
+  std::iota(marks.begin(), marks.end(), 0);
+  return marks;
+}
 
 struct Talk { CountingTheater theater; Scene scene; };
 
