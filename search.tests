@@ -11,7 +11,7 @@ import ./model { Bystander, StageModel }
 import ./plain
 import ./rules { is_sound }
 import ./scene { Actor, BadScene, Mark, Placement, Scene }
-import ./staging { explain, stage, stage_from }
+import ./staging { Outcome, explain, stage, stage_from }
 import ./studio { StepLimit }
 
 with StageModel = Dice {}, SearchTime = StepLimit {}
@@ -101,6 +101,30 @@ test "a staging that's given back as the sketch isn't changed" (seed: u64) {
 
   expect explain(scene) == []
   expect stage(scene) is :staged(second) and second.moments == first.moments and second.cost == 0
+}
+
+test "a sketch that works takes a step a moment, and at most thrice the views to explain it" (
+  seed: u64,
+) {
+  var scene = each(random_scenes(seed))
+  :staged(first) = stage(scene) else return
+  for at, placed in first.moments {
+    for i, placement in placed { scene.moments[at].cast[i].sketch = placement }
+  }
+
+  before = StageModel.look.calls.size
+  expect explain(scene) == []
+  explained = StageModel.look.calls.size
+
+  SearchTime.steps_left = scene.moments.size + 1
+  outcome: Outcome = if each(false, true) {
+    :staged(stage_from(scene, first.moments))
+  } else {
+    stage(scene)
+  }
+
+  expect outcome is :staged(staging) and staging.moments == first.moments and staging.is_closest
+  expect StageModel.look.calls.size - explained <= 3 * (explained - before)
 }
 
 test "wherever the time runs out, what's reported is true" (seed: u64) {

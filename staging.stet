@@ -62,6 +62,17 @@ export fn stage(scene: Scene) -> Outcome fails BadScene {
     staging.added_crosses == crosses_in(scene, staging.moments)
   }
 
+  // A sketch that works is never searched from. It comes back as it is, if there's time to check
+  // it.
+  spec does_sketch_work = keeps_every_rule(scene, sketch_of(scene))
+  claim if does_sketch_work { first_draft.find never called }
+  claim if succeeds and does_sketch_work and result is not :out_of_time(_) {
+    result is :staged(staging)
+      and staging.moments == sketch_of(scene)
+      and staging.cost == 0
+      and staging.is_closest
+  }
+
   // An actor who's held never leaves their mark.
   claim every at, moment in scene.moments {
     every role in moment.cast {
