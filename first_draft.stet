@@ -6,7 +6,7 @@
 // explanation too.
 
 import ./choices { Choice, Choices, are_choices }
-import ./demands { a_crowd_rules_out, are_real, never_clears_a_view, rule_out }
+import ./demands { are_real, never_clears_a_view, rule_out }
 import ./obstacle { Obstacle }
 import ./plot { PartId, Plot }
 import ./search { Search, SearchTime }
@@ -35,13 +35,7 @@ pub fn find(plot: Plot, edit choices: Choices, first_steps: Int = 2_000) -> Find
     rule_out(plot.scene, obstacles)
   }
 
-  // A search would have to try every order of the actors to find this out.
   scene = plot.scene
-  if scene.moments.find_where(moment => moment.cast.size > scene.marks.size) is some(crowded) {
-    proof a_crowd_rules_out(scene, crowded)
-    return :impossible([:too_few_marks(crowded)])
-  }
-
   moment_count = scene.moments.size
   var whole = Search(plot, plot.all_parts()), steps = first_steps, longest = 1
 

@@ -275,6 +275,40 @@ fn Plot.obstacles_in(self, board: Board, index: Size) -> List<Obstacle> {
   found
 }
 
+// Returns one of a moment's obstacles, which is quicker than listing them all.
+pub fn Plot.first_obstacle_in(self, board: Board, index: Size) -> Obstacle? {
+  require index < @scene.moments.size
+  claim if @is_sketch(board) {
+    if result is some(found) { is_fault(@scene, found) } else { covers_moment(@scene, [], index) }
+  }
+
+  moment = @moments[index]
+  for part in moment.start..moment.end {
+    invariant if @is_sketch(board) {
+      every done in moment.start..part { @covers_part([], done, done) }
+    }
+
+    if @broken_hold(board, part) is some(hold) { return hold }
+    if @long_walk(board, part) is some(walk) { return walk }
+    for other in moment.start..part {
+      invariant if @is_sketch(board) { @covers_part([], part, other) }
+
+      if @shared_mark(board, other, part) is some(shared) { return shared }
+    }
+  }
+
+  for at, sightline in moment.sightlines {
+    invariant if @is_sketch(board) {
+      every i in 0..at { covers(@scene, [], @demand_of(index, moment.sightlines[i])) }
+    }
+
+    if @lost_line(board, index, sightline) is some(lost) { return lost }
+  }
+
+  proof if @is_sketch(board) { moment_is_covered(self, [], index) }
+  none
+}
+
 // Returns a lost line, and then another for each further group that hides it. Each group leaves the
 // stage before the next is looked for.
 fn Plot.each_group(self, first: LostLine, take staying: List<Bystander>) -> List<Obstacle> {

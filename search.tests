@@ -11,7 +11,7 @@ import ./model { Bystander, StageModel }
 import ./plain
 import ./rules { is_sound }
 import ./scene { Actor, BadScene, Mark, Placement, Scene }
-import ./staging { Outcome, explain, stage, stage_from }
+import ./staging { explain, stage, stage_from }
 import ./studio { StepLimit }
 
 with StageModel = Dice {}, SearchTime = StepLimit {}
@@ -112,19 +112,25 @@ test "a sketch that works takes a step a moment, and at most thrice the views to
     for i, placement in placed { scene.moments[at].cast[i].sketch = placement }
   }
 
-  before = StageModel.look.calls.size
-  expect explain(scene) == []
-  explained = StageModel.look.calls.size
-
+  to_explain = views_asked(() => { expect explain(scene) == [] })
   SearchTime.steps_left = scene.moments.size + 1
-  outcome: Outcome = if each(false, true) {
-    :staged(stage_from(scene, first.moments))
-  } else {
-    stage(scene)
-  }
+  to_stage = views_asked(() => {
+    expect stage(scene) is :staged(second) and second.moments == first.moments and second.is_closest
+  })
 
-  expect outcome is :staged(staging) and staging.moments == first.moments and staging.is_closest
-  expect StageModel.look.calls.size - explained <= 3 * (explained - before)
+  expect to_stage <= 3 * to_explain
+
+  // A start has to be checked too.
+  to_check = views_asked(() => { expect is_sound(scene, first.moments) })
+  SearchTime.steps_left = scene.moments.size + 1
+  to_start = views_asked(() => { expect stage_from(scene, first.moments).is_closest })
+  expect to_start <= to_stage + to_check
+}
+
+fn views_asked(call: fn()) -> Int {
+  before = StageModel.look.calls.size
+  call()
+  StageModel.look.calls.size - before
 }
 
 test "wherever the time runs out, what's reported is true" (seed: u64) {

@@ -8,8 +8,9 @@ import ./crosses {
   nothing_costs_less_than_the_sketch,
 }
 import ./demands {
-  are_real, explains_sketch, name_all_in_the_way, never_clears_a_view, nothing_ruled_out_is_sound,
-  only_a_sound_sketch_has_no_faults, place_of, rule_out, sketch_of, sound_staging_meets,
+  a_crowd_rules_out, are_real, explains_sketch, name_all_in_the_way, never_clears_a_view,
+  nothing_ruled_out_is_sound, only_a_sound_sketch_has_no_faults, place_of, rule_out, sketch_of,
+  sketch_places_everyone, sound_staging_meets,
 }
 import ./distance { has_shape_of, staging_cost }
 import ./draft { Draft }
@@ -19,6 +20,7 @@ import ./plot { Plot }
 import ./rules { is_sound, keeps_every_rule, places_everyone }
 import ./scene { BadScene, Placement, Scene, is_true_of, makes_sense }
 import ./search { SearchTime, TimeIsUp }
+import ./sketch { does_sketch_work }
 import ./start { BadStart, check_start, is_first_misfit }
 
 pub data Staging {
@@ -64,9 +66,9 @@ export fn stage(scene: Scene) -> Outcome fails BadScene {
 
   // A sketch that works is never searched from. It comes back as it is, if there's time to check
   // it.
-  spec does_sketch_work = keeps_every_rule(scene, sketch_of(scene))
-  claim if does_sketch_work { first_draft.find never called }
-  claim if succeeds and does_sketch_work and result is not :out_of_time(_) {
+  spec is_sketch_sound = keeps_every_rule(scene, sketch_of(scene))
+  claim if is_sketch_sound { first_draft.find never called }
+  claim if succeeds and is_sketch_sound and result is not :out_of_time(_) {
     result is :staged(staging)
       and staging.moments == sketch_of(scene)
       and staging.cost == 0
@@ -118,7 +120,18 @@ export fn stage(scene: Scene) -> Outcome fails BadScene {
     staging.is_closest == (SearchTime.has_time_left never returned false)
   }
 
-  outcome = propose(Plot(scene))
+  plot = Plot(scene)
+
+  // A search would have to try every order of the actors to find this out.
+  if scene.moments.find_where(moment => moment.cast.size > scene.marks.size) is some(crowded) {
+    proof a_crowd_rules_out(scene, crowded)
+    return :impossible([:too_few_marks(crowded)])
+  }
+
+  is_playable = does_sketch_work(plot) catch _ { return :out_of_time([]) }
+  if is_playable { return :staged(as_sketched(plot)) }
+
+  outcome = propose(plot)
   if outcome is :staged(staging) { check_last(scene, staging) }
   outcome
 }
@@ -143,6 +156,7 @@ export fn stage_from(scene: Scene, start: [List<Placement>]) -> Staging fails Ba
   }
 
   // A sketch that works comes back as it is, if there's time.
+  claim if keeps_every_rule(scene, sketch_of(scene)) { improve never called }
   claim if succeeds and result.is_closest and keeps_every_rule(scene, sketch_of(scene)) {
     result.moments == sketch_of(scene)
   }
@@ -157,19 +171,20 @@ export fn stage_from(scene: Scene, start: [List<Placement>]) -> Staging fails Ba
 
   plot = Plot(scene)
   check_start(scene, start)
+  is_playable = does_sketch_work(plot) catch _ { return measured(scene, start, is_closest: false) }
+  if is_playable { return as_sketched(plot) }
+
   staging = improve(plot, start)
   check_last(scene, staging)
   staging
 }
 
+const failed_last_check = "the staging failed its last check, so the stage model changed an answer or the search is at fault"
+
 fn check_last(scene: Scene, staging: Staging) {
   claim keeps_every_rule(scene, staging.moments)
 
-  if not is_sound(scene, staging.moments) {
-    panic(
-      "the staging failed its last check, so the stage model changed an answer or the search is at fault"
-    )
-  }
+  if not is_sound(scene, staging.moments) { panic(failed_last_check) }
 }
 
 fn propose(plot: Plot) -> Outcome {
@@ -182,35 +197,44 @@ fn propose(plot: Plot) -> Outcome {
 }
 
 // The search may trade one staging for another that costs the same, so `start` is kept out of it.
-// A sketch that works takes its place, since that has to come back as it is.
 fn improve(plot: Plot, start: [List<Placement>]) -> Staging {
   spec scene = plot.scene
   spec fits = keeps_every_rule(scene, start)
   claim result.is_closest == (SearchTime.has_time_left never returned false)
   claim if fits and places_everyone(scene, result.moments) { is_measured(scene, result) }
   claim if fits { result.cost <= full_cost(scene, start) }
-  claim if fits and result.moments != start {
-    result.cost < full_cost(scene, start) or result.moments == sketch_of(scene)
-  }
-
-  claim if result.is_closest and keeps_every_rule(scene, sketch_of(scene)) {
-    result.moments == sketch_of(scene)
-  }
-
+  claim if fits and result.moments != start { result.cost < full_cost(scene, start) }
   claim if fits and never_clears_a_view(scene.context) and result.is_closest {
     none_costs_less(scene, result.cost)
   }
 
-  sketch = plot.scene.moments.map(moment => moment.cast.map(role => role.sketch))
-  does_sketch_work = is_sound(plot.scene, sketch)
-  kept = if does_sketch_work { sketch[..] } else { start }
-  draft = Draft.of(plot, kept) catch _ { return measured(plot.scene, start, is_closest: false) }
+  draft = Draft.of(plot, start) catch _ { return measured(plot.scene, start, is_closest: false) }
 
   var choices = Choices(plot)
   found = refine(plot, edit choices, draft, start: draft)
-  own = measured(plot.scene, kept, found.is_closest)
-  proof if fits { nothing_costs_less_than_the_sketch(scene, start) }
-  if does_sketch_work or own.cost <= found.cost { own } else { found }
+  own = measured(plot.scene, start, found.is_closest)
+  if own.cost <= found.cost { own } else { found }
+}
+
+// The sketch's last check is `explain`'s, since `check_last` asks the seats about a signer again
+// for each of their lines.
+fn as_sketched(plot: Plot) -> Staging {
+  spec scene = plot.scene
+  claim result.moments == sketch_of(scene) and result.is_closest
+  claim is_measured(scene, result) and result.cost == 0 by {
+    sketch_places_everyone(scene)
+    nothing_costs_less_than_the_sketch(scene, result.moments)
+  }
+
+  claim every other: List<List<Placement>> {
+    if has_shape_of(scene, other) { full_cost(scene, other) >= 0 }
+  } by {
+    nothing_costs_less_than_the_sketch(scene, other)
+  }
+
+  if not plot.obstacles(plot.sketched_board()).is_empty() { panic(failed_last_check) }
+  sketch = plot.scene.moments.map(moment => moment.cast.map(role => role.sketch))
+  measured(plot.scene, sketch, is_closest: true)
 }
 
 // Polishing goes by distance alone, and may add to the cost. So the director's `start`, if the

@@ -287,10 +287,7 @@ pub proof fn only_a_sound_sketch_has_no_faults(scene: Scene, obstacles: [Obstacl
 
   sketch_places_everyone(scene)
   if obstacles.first() is some(obstacle) {
-    unfold is_fault(scene, obstacle)
-    if keeps_every_rule(scene, sketch_of(scene)) {
-      sound_staging_meets(scene, sketch_of(scene), obstacle.demand())
-    }
+    a_fault_spoils_the_sketch(scene, obstacle)
   } else {
     prove every demand: Demand {
       if is_asked(scene, demand) and demand is not :all_apart(_) {
@@ -301,6 +298,17 @@ pub proof fn only_a_sound_sketch_has_no_faults(scene: Scene, obstacles: [Obstacl
     }
 
     met_demands_keep_the_rules(scene, sketch_of(scene))
+  }
+}
+
+pub proof fn a_fault_spoils_the_sketch(scene: Scene, obstacle: Obstacle) {
+  require makes_sense(scene), is_fault(scene, obstacle)
+  claim not keeps_every_rule(scene, sketch_of(scene))
+
+  sketch_places_everyone(scene)
+  unfold is_fault(scene, obstacle)
+  if keeps_every_rule(scene, sketch_of(scene)) {
+    sound_staging_meets(scene, sketch_of(scene), obstacle.demand())
   }
 }
 
