@@ -5,6 +5,7 @@
 #include <random>
 #include <sstream>
 
+#include "check.hpp"
 #include "counting_theater.hpp"
 
 using namespace staging;
@@ -45,6 +46,13 @@ inline Talk talk_on(const std::vector<Mark> &marks, int length, Milliseconds wal
     scene.moments.push_back(moment);
   }
   return talk;
+}
+
+// Returns the cost of the staging that's found in this time, which has to be enough for one.
+inline std::int64_t cost_after(const Talk &talk, std::chrono::milliseconds time_limit) {
+  Outcome outcome = stage(talk.scene, talk.theater, time_limit);
+  CHECK(std::holds_alternative<Staging>(outcome));
+  return std::get<Staging>(outcome).cost;
 }
 
 // Sketches an actor on a new mark, from this moment on.
