@@ -25,9 +25,65 @@ void a_spare_mark_costs_nothing() {
   }
 }
 
+// Four or five actors, with no time for a step. The seed also chooses the lines, the price, a pin,
+// a cross in the sketch, and breaks in which there's time to go anywhere.
+Talk standing_talk(unsigned seed) {
+  std::mt19937 random(seed);
+  auto below = [&](int n) { return int(random() % n); };
+  std::vector<Mark> marks = marks_named("B1 C1 D1 E1 F1 B2 C2 D2 E2 F2 B3 C3 D3 E3 F3");
+  auto take_mark = [&] {
+    std::swap(marks[below(marks.size())], marks.back());
+    Mark taken = marks.back();
+    marks.pop_back();
+    return taken;
+  };
+
+  std::vector<Mark> sketched(4 + below(2));
+  std::ranges::generate(sketched, take_mark);
+  int count = sketched.size(), length = 20 + below(3) * 10;
+  Talk talk = talk_on(sketched, length, 500);
+  auto &moments = talk.scene.moments;
+
+  for (int at = 0; seed % 2 == 1 && at < length; at++) {
+    Actor signer = below(count);
+    moments[at].lines = {{signer, {(signer + 1 + below(count - 1)) % count}}};
+  }
+  if (seed % 3 == 0) talk.scene.cross_cost_ms = 3000;
+  if (seed % 4 == 2) sketch_from(talk, 1 + below(length - 1), 0, take_mark());
+  if (seed % 4 >= 2) moments[below(length)].cast[1].is_mark_pinned = true;
+  if (seed % 5 == 1) moments[length / 2].walk_ms = 10'000;
+  return talk;
+}
+
+// The freer talk gets a few times the steps that the other takes, unless that one is impossible.
+void costs_no_more(const Talk &freer, const Talk &talk) {
+  auto start = StepClock::readings;
+  Outcome outcome = stage(talk.scene, talk.theater, 3'000'000ms);
+  if (std::holds_alternative<Impossible>(outcome)) return;
+
+  auto cost = std::get<Staging>(outcome).cost;
+  auto steps = std::chrono::milliseconds(StepClock::readings - start);
+  CHECK(cost_after(freer, 5 * steps + 1'000'000ms) <= cost);
+}
+
+// Each is within reach of another mark, which may be one that's sketched.
+void spare_marks_never_cost_more() {
+  for (unsigned seed = 0; seed < 12; seed++) {
+    Talk talk = standing_talk(seed), freer = talk;
+    std::mt19937 random(seed);
+    for (int spare = 0; spare <= int(seed % 3); spare++) {
+      Mark beside = spare == 1 ? talk.scene.moments[0].cast[2].sketch.mark : random() % 35;
+      auto point = talk.theater.marks[beside];
+      freer = with_mark(freer, {point.x + random() % 6 * 0.1, point.y});
+    }
+    costs_no_more(freer, talk);
+  }
+}
+
 }  // namespace
 
 int main() {
   a_spare_mark_costs_nothing();
+  spare_marks_never_cost_more();
   std::puts("The cramped talks were staged.");
 }
