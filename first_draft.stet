@@ -6,6 +6,7 @@
 // explanation too.
 
 import ./choices { Choice, Choices, are_choices }
+import ./cramped { Cramped }
 import ./demands { are_real, never_clears_a_view, rule_out }
 import ./obstacle { Obstacle }
 import ./plot { PartId, Plot }
@@ -17,7 +18,12 @@ pub type Finding =
   | out_of_time(List<Obstacle>)
 
 // `first_steps` is the effort for each moment in the first round, and doubles after each.
-pub fn find(plot: Plot, edit choices: Choices, first_steps: Int = 2_000) -> Finding {
+pub fn find(
+  plot: Plot,
+  edit choices: Choices,
+  edit cramped: Cramped,
+  first_steps: Int = 2_000,
+) -> Finding {
   claim (result is :out_of_time(_)) == (SearchTime.has_time_left returned false)
 
   spec is_ready = (old choices).are_for(plot)
@@ -84,6 +90,12 @@ pub fn find(plot: Plot, edit choices: Choices, first_steps: Int = 2_000) -> Find
       :paused => {}
       :out_of_time => return :out_of_time(whole.obstacles_met() else met)
     }
+
+    suggested = cramped.find(plot, choices.holds, steps * moment_count) catch _ {
+      return :out_of_time(whole.obstacles_met() else met)
+    }
+
+    if suggested is some(draft) { return :found(draft.choices_of(plot.all_parts())) }
 
     (steps, longest) = (steps * 2, longest + 2)
   }

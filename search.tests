@@ -2,6 +2,7 @@
 
 import ./first_draft
 import ./closest { Closest }
+import ./cramped { Cramped }
 import ./draft { Draft }
 import ./dice {
   Dice, random_crowd, random_held_scene, random_priced_scene, random_scene, random_scenes,
@@ -202,8 +203,9 @@ test "once a search has obstacles to report, more time never leaves it with none
   var has_met_any = false
   for steps in 0..150 {
     SearchTime.steps_left = steps
-    var choices = Choices(plot)
-    :out_of_time(obstacles) = first_draft.find(plot, edit choices, first_steps) else return
+    var choices = Choices(plot), cramped = Cramped()
+    :out_of_time(obstacles) =
+      first_draft.find(plot, edit choices, edit cramped, first_steps) else return
     if has_met_any { expect not obstacles.is_empty() }
     has_met_any = not obstacles.is_empty()
   }
@@ -213,8 +215,8 @@ test "a search that keeps being paused comes to the same verdict" (seed: u64) {
   set_time_limit(120s)
   scene = each(random_scene(seed), random_talk(seed), random_held_scene(seed))
   plot = Plot(scene)
-  var choices = Choices(plot)
-  match first_draft.find(plot, edit choices, first_steps: 1) {
+  var choices = Choices(plot), cramped = Cramped()
+  match first_draft.find(plot, edit choices, edit cramped, first_steps: 1) {
     :found(solution) => {
       staging = List.filled_by(
         scene.moments.size,
@@ -231,8 +233,8 @@ test "the closest staging is reached from an unpolished draft, a few steps at a 
   set_time_limit(120s)
   scene = each(random_scene(seed), random_talk(seed), random_held_scene(seed))
   plot = Plot(scene)
-  var choices = Choices(plot)
-  :found(solution) = first_draft.find(plot, edit choices) else return
+  var choices = Choices(plot), cramped = Cramped()
+  :found(solution) = first_draft.find(plot, edit choices, edit cramped) else return
 
   var draft = Draft(plot, solution), closest = Closest(plot)
   while closest.run(plot, edit choices, edit draft, 3) is :paused {}
@@ -244,8 +246,8 @@ test "polishing keeps a draft sound, and never takes it further from the sketch"
   set_time_limit(120s)
   scene = each(random_scene(seed), random_talk(seed), random_held_scene(seed))
   plot = Plot(scene)
-  var choices = Choices(plot)
-  :found(solution) = first_draft.find(plot, edit choices) else return
+  var choices = Choices(plot), cramped = Cramped()
+  :found(solution) = first_draft.find(plot, edit choices, edit cramped) else return
 
   var draft = Draft(plot, solution)
   for _ in 0..3 {

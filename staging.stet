@@ -3,6 +3,7 @@
 import ./calm { Calm }
 import ./choices { Choices }
 import ./closest { Closest, none_is_closer }
+import ./cramped { Cramped }
 import ./crosses {
   AddedCross, added_crosses, crosses_in, full_cost, none_costs_less,
   nothing_costs_less_than_the_sketch,
@@ -188,9 +189,9 @@ fn check_last(scene: Scene, staging: Staging) {
 }
 
 fn propose(plot: Plot) -> Outcome {
-  var choices = Choices(plot)
-  match first_draft.find(plot, edit choices) {
-    :found(solution) => :staged(refine(plot, edit choices, Draft(plot, solution)))
+  var choices = Choices(plot), cramped = Cramped()
+  match first_draft.find(plot, edit choices, edit cramped) {
+    :found(solution) => :staged(refine(plot, edit choices, cramped, Draft(plot, solution)))
     :impossible(obstacles) => :impossible(obstacles)
     :out_of_time(obstacles) => :out_of_time(obstacles)
   }
@@ -211,7 +212,7 @@ fn improve(plot: Plot, start: [List<Placement>]) -> Staging {
   draft = Draft.of(plot, start) catch _ { return measured(plot.scene, start, is_closest: false) }
 
   var choices = Choices(plot)
-  found = refine(plot, edit choices, draft, start: draft)
+  found = refine(plot, edit choices, Cramped(), draft, start: draft)
   own = measured(plot.scene, start, found.is_closest)
   if own.cost <= found.cost { own } else { found }
 }
@@ -239,7 +240,13 @@ fn as_sketched(plot: Plot) -> Staging {
 
 // Polishing goes by distance alone, and may add to the cost. So the director's `start`, if the
 // draft began as one, is given separately.
-fn refine(plot: Plot, edit choices: Choices, take draft: Draft, start: Draft? = none) -> Staging {
+fn refine(
+  plot: Plot,
+  edit choices: Choices,
+  take cramped: Cramped,
+  take draft: Draft,
+  start: Draft? = none,
+) -> Staging {
   claim result.is_closest == (SearchTime.has_time_left never returned false)
   claim if places_everyone(plot.scene, result.moments) {
     result.added_crosses == crosses_in(plot.scene, result.moments)
@@ -258,7 +265,7 @@ fn refine(plot: Plot, edit choices: Choices, take draft: Draft, start: Draft? = 
   var calm = Calm(draft)
   if start is some(given) { calm.carry_on_from(plot, given) }
   if is_closest {
-    settle(plot, edit choices, draft, edit calm) catch _ { is_closest = false }
+    settle(plot, edit choices, cramped, draft, edit calm) catch _ { is_closest = false }
   }
 
   measured(plot.scene, calm.best.staging(plot), is_closest)
@@ -279,7 +286,13 @@ fn measured(scene: Scene, moments: [List<Placement>], is_closest: Bool) -> Stagi
 // `draft` is brought nearer to the sketch as if crosses were free. No staging costs less than the
 // nearest's distance, so that's all it takes unless the draft has crosses to pay for. Then the two
 // take turns, each twice as long as the last.
-fn settle(plot: Plot, edit choices: Choices, take draft: Draft, edit calm: Calm) {
+fn settle(
+  plot: Plot,
+  edit choices: Choices,
+  take cramped: Cramped,
+  take draft: Draft,
+  edit calm: Calm,
+) {
   spec was_right =
     (old choices).are_for(plot) and (old draft).is_for(plot) and (old calm).is_for(plot)
   spec is_model_fair = never_clears_a_view(plot.scene.context)
@@ -304,6 +317,12 @@ fn settle(plot: Plot, edit choices: Choices, take draft: Draft, edit calm: Calm)
       calm.offer(plot, draft)
       if progress is :out_of_time { fail TimeIsUp {} }
       is_nearest = progress is :finished
+    }
+
+    if not is_nearest
+        and cramped.improve(plot, choices.holds, 2 * effort, draft.distance()) is some(nearer) {
+      draft = nearer
+      calm.offer(plot, draft)
     }
 
     if is_nearest and calm.best.reaches(plot, draft.distance()) { return }

@@ -1,15 +1,14 @@
-// Stages a scene as if the director held everyone whom the sketch keeps on one mark.
+// Stages a scene as if the director held more of its actors.
 //
-// At a high price, the cheapest staging is this one or close to it. A sweep seldom finds it, since
-// it chooses each mark before it has seen the lines that the mark will have to suit. A search with
-// stands tries a mark against them all. What it finds is only a suggestion, so no proof rests on
-// it.
+// A search with stands tries a mark against all the lines that it will have to suit, so it finds
+// stagings that are missed by choosing marks moment by moment. What it finds is only a suggestion,
+// so no proof rests on it.
 
 import ./choices { Choices }
 import ./closest { Closest }
 import ./draft { Draft, steps_per_patch }
 import ./obstacle { Obstacle }
-import ./plot { Plot }
+import ./plot { PartId, Plot }
 import ./scene { Scene }
 import ./search { Search, SearchTime, TimeIsUp }
 
@@ -19,15 +18,23 @@ pub type Still {
   choices: Choices,
   search: Search,
   pub readonly draft: Draft? = none,
-  // It's none once the draft is the closest that the holds allow.
+  // It's none once the draft is the closest that the holds allow, or the original has no staging.
   closest: Closest?,
 }
 
+// Holds everyone whom the sketch keeps on one mark. At a high price, the cheapest staging is this
+// one or close to it.
 pub fn Still.new(original: Plot) -> Still {
+  Still.holding(original, original.all_parts().filter(part => original.cross_cost(part) > 0))
+}
+
+// None of these parts may be an entrance.
+pub fn Still.holding(original: Plot, parts: [PartId]) -> Still {
   var scene = original.scene
+  held = Set.of(parts)
   for at, edit moment in scene.moments {
     for i, part in original.parts_in(at) {
-      if original.cross_cost(part) > 0 { moment.cast[i].is_held = true }
+      if held.has(part) { moment.cast[i].is_held = true }
     }
   }
 
@@ -44,20 +51,29 @@ fn Still.of(scene: Scene) -> Still {
   }
 }
 
-// Carries on for a time that's in proportion to `effort`. Fails if the time runs out.
-pub fn Still.run(edit self, original: Plot, effort: Int) {
+// Looks for a first draft, for about this many steps. Fails if the time runs out.
+pub fn Still.find(edit self, original: Plot, allowed: Int) {
   claim fails == (SearchTime.has_time_left returned false)
 
-  var steps = effort * steps_per_patch * @plot.scene.moments.size
-  while @draft is none {
+  var steps = allowed
+  while @draft is none and @closest is not none {
     match @search.run(@plot, edit @choices, edit steps) {
       :found => @draft = Draft(@plot, @search.solution(@plot, edit @choices))
-      :exhausted(obstacles) => self = Still.of(with_a_hold_less(original, @plot.scene, obstacles))
+      :exhausted(obstacles) => match with_a_hold_less(original, copy @plot.scene, obstacles) {
+        some(scene) => self = Still.of(scene)
+        none => @closest = none
+      }
       :paused => return
       :out_of_time => fail TimeIsUp {}
     }
   }
+}
 
+// Carries on for a time that's in proportion to `effort`. Fails if the time runs out.
+pub fn Still.run(edit self, original: Plot, effort: Int) {
+  claim fails == (SearchTime.has_time_left returned false)
+
+  @find(original, effort * steps_per_patch * @plot.scene.moments.size)
   edit draft = @draft else return
   edit closest = @closest else return
   match closest.take_turn(@plot, edit @choices, edit draft, effort) {
@@ -67,15 +83,14 @@ pub fn Still.run(edit self, original: Plot, effort: Int) {
   }
 }
 
-// The original has a staging, so what rules this scene out has to name a hold that was added.
-fn with_a_hold_less(original: Plot, take scene: Scene, obstacles: [Obstacle]) -> Scene {
+// Returns none if the obstacles name no hold that was added, and so rule the original out too.
+fn with_a_hold_less(original: Plot, take scene: Scene, obstacles: [Obstacle]) -> Scene? {
   added = obstacles.filter_map(obstacle => {
     :broken_hold(hold) = obstacle else return none
     if original.parts[original.part_of(hold.moment, hold.actor)].role.is_held { none } else { hold }
   })
 
-  hold = added.get(added.size / 2)
-    else panic("the stage model cleared a view when a bystander was added")
+  hold = try added.get(added.size / 2)
   for edit role in scene.moments[hold.moment].cast {
     if role.sketch.actor == hold.actor { role.is_held = false }
   }

@@ -28,3 +28,11 @@ test "a cross that can't be done without is let in, and never where the director
   expect staging.map(placed => placed[0].mark) == [0, 0, 0, 1, 2]
   expect added_crosses(scene, staging).size == 1
 }
+
+test "it gives up on a scene that has no staging without its holds either" {
+  roles = [pinned(ana, 0), free(ana, 0), pinned(ana, 2)]
+  plot = Plot(studio_scene(roles.map(role => SceneMoment { cast: [role] })))
+  var still = Still.holding(plot, [1, 2])
+  still.find(plot, 10_000)
+  expect still.draft is none and still.closest is none
+}

@@ -223,7 +223,7 @@ fn Layer.moves(self, plot: Plot, ahead: [Int], from: Mark?) -> List<Move> {
 }
 
 // Returns the price of the move that leads to a part, or none if it isn't allowed.
-fn toll(plot: Plot, id: PartId, from: Mark, to: Mark) -> Int? {
+pub fn toll(plot: Plot, id: PartId, from: Mark, to: Mark) -> Int? {
   claim every staging: List<List<Placement>> {
     if is_playable(plot, staging)
         and mark_in(plot, staging, id) == to

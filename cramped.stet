@@ -1,0 +1,82 @@
+// Stages a scene in which the actors can hardly move, as if they couldn't move at all.
+//
+// The search only chooses a mark once for a run of moments if the actor can't leave it. Where any
+// short walk fits, it goes moment by moment, and may never undo a poor mark at the start. But a
+// staging in which nobody takes those walks is still a staging, and is quick to find.
+
+import ./draft { Draft }
+import ./holds { Holds }
+import ./plot { PartId, Plot }
+import ./search { SearchTime, spend_step }
+import ./still { Still }
+import ./sweep { toll }
+
+// An actor is cramped if they have time to reach no more marks than this, as on a sofa.
+const cramped_reach = 2
+
+// It's none until the holds are known, which is once the scene has proved hard.
+pub type Cramped { stills: List<Still>? = none }
+
+pub fn Cramped.new() -> Cramped { Cramped {} }
+
+// Looks for any staging, for about `steps` steps. Fails if the time runs out.
+pub fn Cramped.find(edit self, plot: Plot, holds: Holds?, steps: Int) -> Draft? {
+  claim fails == (SearchTime.has_time_left returned false)
+  claim if succeeds and result is some(draft) { draft.is_for(plot) }
+
+  if @stills is none { @stills = stills_for(plot, try holds) }
+  edit stills = @stills else return none
+  for edit still in stills {
+    still.find(plot, steps)
+    if still.draft is some(draft) { return Draft.of(plot, draft.staging(plot)) }
+  }
+
+  none
+}
+
+// Carries on for a time that's in proportion to `effort`, and returns any staging that's nearer to
+// the sketch than `distance`. Fails if the time runs out.
+pub fn Cramped.improve(edit self, plot: Plot, holds: Holds?, effort: Int, distance: Int) -> Draft? {
+  claim fails == (SearchTime.has_time_left returned false)
+  claim if succeeds and result is some(draft) { draft.is_for(plot) }
+
+  if @stills is none { @stills = stills_for(plot, try holds) }
+  edit stills = @stills else return none
+  for edit still in stills {
+    still.run(plot, effort)
+    if still.draft is some(draft) and draft.distance() < distance {
+      return Draft.of(plot, draft.staging(plot))
+    }
+  }
+
+  none
+}
+
+// There are none unless the actors are cramped at least half of the time.
+fn stills_for(plot: Plot, holds: Holds) -> List<Still> {
+  claim fails == (SearchTime.has_time_left returned false)
+
+  reaches = plot.all_parts().map(part => reach_of(plot, holds, part))
+  cramped = plot.all_parts().filter(part => reaches[part] is some(reach) and reach <= cramped_reach)
+  if 2 * cramped.size < reaches.count(reach => reach is not none) { return [] }
+
+  added = cramped.filter(part => not holds.has(part))
+  if added.is_empty() { [] } else { [Still.holding(plot, added)] }
+}
+
+// Returns how many other marks an actor has time to reach from their sketch in the moment before,
+// or none if they enter.
+fn reach_of(plot: Plot, holds: Holds, part: PartId) -> Int? {
+  claim fails == (SearchTime.has_time_left returned false)
+
+  from = plot.parts[try plot.parts[part].earlier].role.sketch.mark
+  if holds.has(part) { return 0 }
+
+  spend_step(plot)
+  var reach = 0
+  for to in 0..plot.scene.marks.size {
+    if to != from and toll(plot, part, from, to) is not none { reach += 1 }
+  }
+
+  reach
+}
