@@ -25,6 +25,15 @@ void a_spare_mark_costs_nothing() {
   }
 }
 
+void an_occasional_step_costs_nothing() {
+  for (Milliseconds price : {0, 3000}) {
+    Talk talk = talk_on(marks_named("B2 C2 D2 E2 F2 D3"), 40);
+    for (int at = 5; at < 40; at += 5) talk.scene.moments[at].walk_ms = 1000;
+    talk.scene.cross_cost_ms = price;
+    CHECK(cost_after(talk, 5'000'000ms) <= 151'810);
+  }
+}
+
 // Four or five actors, with no time for a step. The seed also chooses the lines, the price, a pin,
 // a cross in the sketch, and breaks in which there's time to go anywhere.
 Talk standing_talk(unsigned seed) {
@@ -85,5 +94,6 @@ void spare_marks_never_cost_more() {
 int main() {
   a_spare_mark_costs_nothing();
   spare_marks_never_cost_more();
+  an_occasional_step_costs_nothing();
   std::puts("The cramped talks were staged.");
 }
