@@ -34,9 +34,9 @@ void an_occasional_step_costs_nothing() {
   }
 }
 
-// Four or five actors, with no time for a step. The seed also chooses the lines, the price, a pin,
-// a cross in the sketch, and breaks in which there's time to go anywhere.
-Talk standing_talk(unsigned seed) {
+// `fewest` actors or one more, with no time for a step. The seed also chooses the lines, the price,
+// a pin, a cross in the sketch, and breaks in which there's time to go anywhere.
+Talk standing_talk(unsigned seed, int fewest) {
   std::mt19937 random(seed);
   auto below = [&](int n) { return int(random() % n); };
   std::vector<Mark> marks = marks_named("B1 C1 D1 E1 F1 B2 C2 D2 E2 F2 B3 C3 D3 E3 F3");
@@ -47,7 +47,7 @@ Talk standing_talk(unsigned seed) {
     return taken;
   };
 
-  std::vector<Mark> sketched(4 + below(2));
+  std::vector<Mark> sketched(fewest + below(2));
   std::ranges::generate(sketched, take_mark);
   int count = sketched.size(), length = 20 + below(3) * 10;
   Talk talk = talk_on(sketched, length, 500);
@@ -78,12 +78,27 @@ void costs_no_more(const Talk &freer, const Talk &talk) {
 // Each is within reach of another mark, which may be one that's sketched.
 void spare_marks_never_cost_more() {
   for (unsigned seed = 0; seed < 12; seed++) {
-    Talk talk = standing_talk(seed), freer = talk;
+    Talk talk = standing_talk(seed, 4), freer = talk;
     std::mt19937 random(seed);
     for (int spare = 0; spare <= int(seed % 3); spare++) {
       Mark beside = spare == 1 ? talk.scene.moments[0].cast[2].sketch.mark : random() % 35;
       auto point = talk.theater.marks[beside];
       freer = with_mark(freer, {point.x + random() % 6 * 0.1, point.y});
+    }
+    costs_no_more(freer, talk);
+  }
+}
+
+// The steps come at even gaps or at random, and are long enough for the next mark or a few beyond.
+void occasional_steps_never_cost_more() {
+  for (unsigned seed = 0; seed < 12; seed++) {
+    Talk talk = standing_talk(seed, 5), freer = talk;
+    std::mt19937 random(seed);
+    size_t gap = 5 + random() % 6;
+    for (size_t at = 1; at < talk.scene.moments.size(); at++) {
+      if ((seed % 2 == 0 ? at : random()) % gap != 0) continue;
+      Milliseconds &walk_ms = freer.scene.moments[at].walk_ms;
+      walk_ms = std::max<Milliseconds>(walk_ms, seed % 3 == 2 ? 1500 : 1000);
     }
     costs_no_more(freer, talk);
   }
@@ -95,5 +110,6 @@ int main() {
   a_spare_mark_costs_nothing();
   spare_marks_never_cost_more();
   an_occasional_step_costs_nothing();
+  occasional_steps_never_cost_more();
   std::puts("The cramped talks were staged.");
 }
