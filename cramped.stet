@@ -14,6 +14,9 @@ import ./sweep { toll }
 // An actor is cramped if they have time to reach no more marks than this, as on a sofa.
 const cramped_reach = 2
 
+// A step reaches the marks on every side.
+const step_reach = 8
+
 // It's none until the holds are known, which is once the scene has proved hard.
 pub type Cramped { stills: List<Still>? = none }
 
@@ -52,16 +55,27 @@ pub fn Cramped.improve(edit self, plot: Plot, holds: Holds?, effort: Int, distan
   none
 }
 
-// There are none unless the actors are cramped at least half of the time.
+// Each holds more than the last: those who are cramped, then those who have time for a step too,
+// and then all who can't go just anywhere. There are none unless the actors are cramped at least
+// half of the time.
 fn stills_for(plot: Plot, holds: Holds) -> List<Still> {
   claim fails == (SearchTime.has_time_left returned false)
 
   reaches = plot.all_parts().map(part => reach_of(plot, holds, part))
-  cramped = plot.all_parts().filter(part => reaches[part] is some(reach) and reach <= cramped_reach)
-  if 2 * cramped.size < reaches.count(reach => reach is not none) { return [] }
+  cramped = reaches.count(reach => reach is some(marks) and marks <= cramped_reach)
+  if 2 * cramped < reaches.count(reach => reach is not none) { return [] }
 
-  added = cramped.filter(part => not holds.has(part))
-  if added.is_empty() { [] } else { [Still.holding(plot, added)] }
+  var stills = List<Still>(), held = 0
+  for most in [cramped_reach, step_reach, plot.scene.marks.size - 2] {
+    added = plot.all_parts()
+      .filter(part => not holds.has(part) and reaches[part] is some(marks) and marks <= most)
+    if added.size > held {
+      stills.push(Still.holding(plot, added))
+      held = added.size
+    }
+  }
+
+  stills
 }
 
 // Returns how many other marks an actor has time to reach from their sketch in the moment before,
