@@ -4,7 +4,8 @@ CFLAGS = -O2 -fexceptions
 CXXFLAGS = -O2 -std=c++20 -Wall -Wextra -Werror -iquote dist/c
 GENERATED = dist/staging_rt.o dist/staging_try.o dist/c/libstaging.a
 LIBRARY = dist/staging.o $(GENERATED)
-STEP_TESTS = dist/size_test dist/talk_test dist/cross_test dist/start_test dist/sketch_test dist/cramped_test
+STEP_TESTS = dist/size_test dist/talk_test dist/cross_test dist/start_test dist/sketch_test \
+  dist/cramped_test dist/crowd_test
 
 all: dist/rehearse dist/interface_test dist/theater_test dist/growth_test $(STEP_TESTS)
 
