@@ -28,9 +28,42 @@ void a_signer_comes_out_of_a_crowd() {
   CHECK(cost_after(behind_a_crowd(7, 5, 31, 27), 200'000ms) <= 8000);
 }
 
+using Moments = std::vector<std::vector<Placement>>;
+
+// Returns none if the staging breaks a rule.
+std::optional<std::int64_t> cost_of(const Talk &talk, const Moments &moments) {
+  try {
+    return stage_from(talk.scene, talk.theater, 0ms, moments).cost;
+  } catch (const std::invalid_argument &) {
+    return std::nullopt;
+  }
+}
+
+// The seed chooses the stage, the crowd, everyone's height, the length and the price.
+void a_crowd_costs_no_more_than_trading_places() {
+  for (unsigned seed = 0; seed < 12; seed++) {
+    std::mt19937 random(seed);
+    auto below = [&](int n) { return int(random() % n); };
+    int columns = 5 + below(3), rows = 3 + below(3), others = columns * (rows - 1) - 2 + below(4);
+    Talk talk = behind_a_crowd(columns, rows, columns * rows - 1 - below(4), others, 1 + seed % 3);
+    for (auto &body : talk.theater.actors) body.height = 1.7 + below(20) / 100.0;
+    if (seed % 2 == 1) talk.scene.cross_cost_ms = 3000;
+
+    std::int64_t least = INT64_MAX;
+    for (Actor other = 0; other <= others; other++) {
+      std::vector<Placement> placed;
+      for (const Role &role : talk.scene.moments[0].cast) placed.push_back(role.sketch);
+      std::swap(placed[0].mark, placed[other].mark);
+      least = std::min(least, cost_of(talk, Moments(talk.scene.moments.size(), placed)).value_or(least));
+    }
+    CHECK(least < INT64_MAX && cost_after(talk, 300'000ms) <= least);
+  }
+}
+
 }  // namespace
 
 int main() {
   a_signer_comes_out_of_a_crowd();
+  a_crowd_costs_no_more_than_trading_places();
   std::puts("The crowds were staged.");
 }
