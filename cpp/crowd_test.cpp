@@ -60,10 +60,40 @@ void a_crowd_costs_no_more_than_trading_places() {
   }
 }
 
+void cue_everyone(Moment &moment, Actor signer) {
+  moment.lines = {{signer}};
+  for (const Role &role : moment.cast) {
+    if (role.sketch.actor != signer) moment.lines[0].cued.push_back(role.sketch.actor);
+  }
+}
+
+const std::vector<Mark> company = marks_named("B2 C2 D2 E2 F2 B3 D3 F3 C3 E3");
+
+void a_line_reaches_the_whole_company() {
+  for (int count : {9, 10}) {
+    for (Actor signer = 0; signer < count; signer++) {
+      Talk talk = talk_on({company.begin(), company.begin() + count}, 1);
+      cue_everyone(talk.scene.moments[0], signer);
+      if (count == 10 && signer == 2) CHECK(cost_after(talk, 2'000'000ms) <= 18'000);
+      CHECK(cost_after(talk, 400'000ms) > 0);
+    }
+  }
+}
+
+void a_talk_has_a_line_to_the_whole_company() {
+  Talk talk = talk_on(company, 20, 10'000);
+  cue_everyone(talk.scene.moments[10], 2);
+  CHECK(cost_after(talk, 2'000'000ms) <= 50'000);
+  talk.scene.cross_cost_ms = 3000;
+  CHECK(cost_after(talk, 1'000'000ms) > 0);
+}
+
 }  // namespace
 
 int main() {
   a_signer_comes_out_of_a_crowd();
   a_crowd_costs_no_more_than_trading_places();
+  a_line_reaches_the_whole_company();
+  a_talk_has_a_line_to_the_whole_company();
   std::puts("The crowds were staged.");
 }
