@@ -88,6 +88,56 @@ void a_talk_has_a_line_to_the_whole_company() {
   CHECK(cost_after(talk, 1'000'000ms) > 0);
 }
 
+// Any ten can stand like this, with the signer first, and fewer can leave places empty.
+const std::vector<Mark> formation = marks_named("G4 B2 C2 E1 F1 A3 D2 E5 C3 E4");
+constexpr int formation_facings[] = {7, 1, 2, 2, 3, 1, 2, 0, 1, 1};
+
+// Puts a moment's cast in that formation, and trades their places for as long as it gains.
+std::int64_t cost_in_formation(const Talk &talk, Moments moments, size_t at, Actor signer) {
+  std::vector<int> places(formation.size());
+  std::iota(places.begin(), places.end(), 0);
+  std::swap(places[0], places[signer]);
+  auto cost = [&] {
+    for (Placement &placed : moments[at]) {
+      int place = places[placed.actor];
+      placed = {placed.actor, formation[place], Facing(formation_facings[place])};
+    }
+    return cost_of(talk, moments).value();
+  };
+
+  std::int64_t least = cost(), before;
+  do {
+    before = least;
+    for (int &a : places) {
+      for (int &b : places) {
+        if (a == 0 || b == 0) continue;
+        std::swap(a, b);
+        if (auto traded = cost(); traded < least) least = traded; else std::swap(a, b);
+      }
+    }
+  } while (least < before);
+  return least;
+}
+
+// Nine or ten are sketched anywhere but the back row, and in one moment of their talk, one of them
+// cues all the others. The seed also chooses the length and the price.
+void a_company_costs_no_more_than_a_known_formation() {
+  for (unsigned seed = 0; seed < 8; seed++) {
+    std::mt19937 random(seed);
+    std::vector<Mark> marks = first_marks(28);
+    for (Mark &mark : marks) std::swap(mark, marks[random() % marks.size()]);
+    marks.resize(9 + seed % 2);
+    Talk talk = talk_on(marks, seed < 4 ? 1 : 4, 10'000);
+    if (seed >= 6) talk.scene.cross_cost_ms = 3000;
+
+    Moments plain = std::get<Staging>(stage(talk.scene, talk.theater, 100'000ms)).moments;
+    size_t at = random() % plain.size();
+    Actor signer = random() % marks.size();
+    cue_everyone(talk.scene.moments[at], signer);
+    CHECK(cost_after(talk, 1'000'000ms) <= cost_in_formation(talk, plain, at, signer));
+  }
+}
+
 }  // namespace
 
 int main() {
@@ -95,5 +145,6 @@ int main() {
   a_crowd_costs_no_more_than_trading_places();
   a_line_reaches_the_whole_company();
   a_talk_has_a_line_to_the_whole_company();
+  a_company_costs_no_more_than_a_known_formation();
   std::puts("The crowds were staged.");
 }
