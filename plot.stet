@@ -53,8 +53,8 @@ pub fn Board.face(edit self, part: PartId, facing: Facing) {
   placed.facing = facing
 }
 
-type Watcher = seat(Size) | part(PartId)
-data Sightline { signer: PartId, watcher: Watcher }
+pub type Watcher = seat(Size) | part(PartId)
+pub data Sightline { signer: PartId, watcher: Watcher }
 
 // A moment's parts are those from `start` up to `end`.
 data MomentPlot { start: PartId, end: PartId, sightlines: List<Sightline> }
@@ -516,7 +516,11 @@ fn Plot.lost_line(self, board: Board, moment: Size, sightline: Sightline) -> Obs
   :lost_line(@narrow_blockers(LostLine { moment, viewer, signer, sight, blockers: bystanders }))
 }
 
-fn Plot.bystanders(self, board: Board, moment: Size, sightline: Sightline) -> List<Bystander> {
+pub fn Plot.sightlines_of(self, id: PartId) -> List<Sightline> {
+  @moments[@parts[id].moment].sightlines.filter(it => it.signer == id or it.watcher == :part(id))
+}
+
+pub fn Plot.bystanders(self, board: Board, moment: Size, sightline: Sightline) -> List<Bystander> {
   claim if @fits(board) {
     has_nobody_twice(result) and every other in result {
       @stands_by(moment, sightline, other.actor, @moments[moment].end)

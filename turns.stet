@@ -141,7 +141,7 @@ fn turn_each(plot: Plot, edit board: Board, parts: [PartId], aim: Aim) -> Turnin
 }
 
 // Rank 0 is the sketched facing, and rank 7 is its opposite.
-fn nearest_facing(sketched: Facing, rank: Size) -> Facing {
+pub fn nearest_facing(sketched: Facing, rank: Size) -> Facing {
   require rank < 8
 
   Facing.all[(Int(sketched) + [0, 1, 7, 2, 6, 3, 5, 4][rank]) % 8]
