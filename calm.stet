@@ -1,7 +1,7 @@
 // Keeps the cheapest staging so far, and takes out the added crosses that aren't worth their price.
 
 import random
-import ./choices { choices_for }
+import ./choices { choices_for, nearest_marks }
 import ./crosses { full_cost, moments_make_the_whole }
 import ./demands { never_clears_a_view }
 import ./distance { has_shape_of, move_cost }
@@ -223,14 +223,4 @@ fn Calm.marks_for(self, plot: Plot, parts: [PartId], movers: [Actor]) -> Map<Par
   }
 
   offered
-}
-
-fn nearest_marks(plot: Plot, id: PartId, count: Size) -> List<Mark> {
-  spend_step(plot)
-  part = plot.parts[id]
-  walks = List.filled_by(
-    plot.scene.marks.size,
-    mark => (move_cost(plot.scene, part.moment, part.role.sketch, mark), mark),
-  )
-  walks.sorted().first_items(count).map(((_, mark)) => mark)
 }

@@ -5,7 +5,7 @@ part proofs/choices
 import ./distance { eighths_between, move_cost, turn_cost }
 import ./holds { Holds }
 import ./plot { PartId, Plot, distance_has_two_shares, distance_of }
-import ./scene { Facing, Placement }
+import ./scene { Facing, Mark, Placement }
 import ./search { SearchTime, spend_step }
 
 // `cost` is the distance from the sketch, in milliseconds of walking.
@@ -154,6 +154,17 @@ pub fn Choices.get(edit self, plot: Plot, part: PartId, rank: Size) -> Choice? {
   if @lists[part] is none { @lists[part] = known_choices(plot, part) }
   proof if is_ready and @lists[part] is some(list) { ranks_follow_list(plot, part, list, rank) }
   (try @lists[part]).get(rank)
+}
+
+// Returns the marks that are nearest to a part's sketch, in order. Fails if the time runs out.
+pub fn nearest_marks(plot: Plot, id: PartId, count: Size) -> List<Mark> {
+  spend_step(plot)
+  part = plot.parts[id]
+  walks = List.filled_by(
+    plot.scene.marks.size,
+    mark => (move_cost(plot.scene, part.moment, part.role.sketch, mark), mark),
+  )
+  walks.sorted().first_items(count).map(((_, mark)) => mark)
 }
 
 fn list_choices(plot: Plot, part: PartId) -> List<Choice> {

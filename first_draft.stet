@@ -8,6 +8,7 @@
 import ./choices { Choice, Choices, are_choices }
 import ./cramped { Cramped }
 import ./demands { are_real, never_clears_a_view, rule_out }
+import ./jostle { Jostle }
 import ./obstacle { Obstacle }
 import ./plot { PartId, Plot }
 import ./search { Search, SearchTime }
@@ -54,6 +55,13 @@ pub fn find(
   // The passages' latest dead end. It's reported unless the whole search has met one of its own.
   var met = List<Obstacle>()
 
+  // A sketch that nearly works is mended sooner than a search could place everyone, which asks
+  // about the lines again for each of them.
+  var jostle = Jostle(plot)
+  opening = scene.moments.sum(moment => moment.cast.size * (moment.cast.size - 1) / 2)
+  mended = jostle.find(plot, opening) catch _ { return :out_of_time([]) }
+  if mended is some(draft) { return :found(draft.choices_of(plot.all_parts())) }
+
   loop {
     invariant if is_ready {
       choices.are_for(plot) and whole.is_right(plot) and are_real(scene, met)
@@ -91,7 +99,10 @@ pub fn find(
       :out_of_time => return :out_of_time(whole.obstacles_met() else met)
     }
 
-    suggested = cramped.find(plot, choices.holds, steps * moment_count) catch _ {
+    // Jostling is at its best in a moment that the search can't stage even by itself.
+    turn = steps * moment_count
+    jostling = if staged_lengths.has(0) { 4 * turn } else { turn / 2 }
+    suggested = (cramped.find(plot, choices.holds, turn) else jostle.find(plot, jostling)) catch _ {
       return :out_of_time(whole.obstacles_met() else met)
     }
 
