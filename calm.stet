@@ -5,7 +5,8 @@ import ./choices { choices_for, nearest_marks }
 import ./crosses { full_cost, moments_make_the_whole }
 import ./demands { never_clears_a_view }
 import ./distance { has_shape_of, move_cost }
-import ./draft { Draft }
+import ./draft { Draft, steps_per_patch }
+import ./jostle { Jostle }
 import ./plot { PartId, Plot }
 import ./scene { Actor, Mark, Placement }
 import ./search { SearchTime, spend_step }
@@ -18,6 +19,7 @@ import ./turnings { Turnings, is_playable }
 const paths_per_part = 150
 const paths_per_scene = 12_000
 const most_movers = 5
+const jostles_per_moment = 1_000
 
 // How patches are chosen and swept. The extras are added to what a turn's own effort would buy, and
 // a reach is the most moments that a patch has on each side of its middle.
@@ -61,6 +63,8 @@ pub type Calm {
   turnings: Turnings = Turnings(),
   still: Still? = none,
   patching: Patching = first_patching,
+  // The steps that jostling may take. It's negative if it has taken more than its share.
+  jostles: Int = 0,
   // The seed only depends on the start, so that a scene which is given enough time always gets the
   // same staging.
   rng: random.Rng = random.new(1),
@@ -90,6 +94,25 @@ pub fn Calm.carry_on_from(edit self, plot: Plot, start: Draft) {
   @offer(plot, start)
   @patching = later_patching
   @rng = random.new(u64(start.cost(plot)))
+}
+
+// Jostles the best staging for a time that's in proportion to `effort`, and for longer if that
+// gains. Fails if the time runs out.
+pub fn Calm.jostle(edit self, plot: Plot, effort: Int) {
+  claim fails == (SearchTime.has_time_left returned false)
+  claim if (old self).is_for(plot) and succeeds { @is_for(plot) }
+
+  steps = jostles_per_moment * plot.scene.moments.size
+  @jostles += effort * steps
+  var refunds = 4 * effort
+  while @jostles > 0 {
+    invariant if (old self).is_for(plot) { @is_for(plot) }
+
+    var jostle = Jostle.of(plot, @best, seed: @best.cost(plot) + @jostles)
+    cheaper = jostle.improve(plot, steps)
+    if cheaper is none or refunds == 0 { @jostles -= steps - jostle.steps } else { refunds -= 1 }
+    if cheaper is some(draft) { @best = draft }
+  }
 }
 
 // Returns how much effort a search deserves, if this is what it has found so far.

@@ -17,6 +17,7 @@ import ./sweep { toll }
 // These were tuned on crowds and on lines to a whole company. A weight is what a fault in a moment
 // counts as, in milliseconds of walking. It grows for as long as the moment has faults.
 const first_weight = 1000.0
+const least_weight = 50.0
 const most_weight = 1e12
 const weight_change = 1.0 / 24.0
 
@@ -25,6 +26,12 @@ const tolerance = 1.0 / 6.0
 
 // What it counts as to look through the marks for one that's in reach.
 const steps_per_scan = 4
+
+// A shake ends after about this many moves without a gain.
+const moves_per_actor = 100
+
+// The other moments start a shake with this weight, so that faults seldom spread to them.
+const settled_weight = 8000.0
 
 // The poses that some moments had before a change.
 type Undo = Map<Size, Pose>
@@ -37,14 +44,31 @@ pub type Jostle {
   troubled: List<Size> = [],
   // For each part that has been moved, the marks in order of their distance from its sketch.
   nearest: Map<PartId, List<Mark>> = Map(),
+  // A price mustn't delay a first staging.
+  is_priced: Bool = false,
   // The steps that are left. Turning a moment's actors takes one for each of its cast.
-  steps: Int = 0,
+  pub readonly steps: Int = 0,
   rng: random.Rng = random.new(1),
 }
 
 // Starts from the sketch.
 pub fn Jostle.new(plot: Plot) -> Jostle {
   Jostle { weights: List.filled(plot.scene.moments.size, first_weight) }
+}
+
+// Starts from a draft. Fails if the time runs out.
+pub fn Jostle.of(plot: Plot, draft: Draft, seed: Int) -> Jostle {
+  claim fails == (SearchTime.has_time_left returned false)
+
+  var jostle = Jostle { ..Jostle(plot), is_priced: true, rng: random.new(seed) }
+  for moment in 0..plot.scene.moments.size {
+    var pose = Pose(plot, moment, part => draft.chosen[part].placement)
+    pose.views.cost = pose.parts.sum(part => plot.turn_cost(part, pose.at(part).facing))
+    jostle.poses.push(pose)
+    jostle.measure_walks(plot, moment)
+  }
+
+  jostle
 }
 
 // Looks for any staging, for about this many steps. Fails if the time runs out.
@@ -65,29 +89,76 @@ pub fn Jostle.find(edit self, plot: Plot, steps: Int) -> Draft? {
 
   while @rng.choice(@troubled) is some(moment) {
     if @steps <= 0 { return none }
-    @try_move(plot, moment)
+    _ = @try_move(plot, moment)
   }
 
   @draft(plot)
 }
 
-// Moves someone in this moment, unless that's too much worse.
-fn Jostle.try_move(edit self, plot: Plot, moment: Size) {
+// Looks for a staging that costs less than the draft, for about this many steps. Fails if the time
+// runs out.
+pub fn Jostle.improve(edit self, plot: Plot, steps: Int) -> Draft? {
+  claim fails == (SearchTime.has_time_left returned false)
+  claim if succeeds and result is some(draft) { draft.is_for(plot) }
+
+  @steps = steps
+  var has_gained = false
+  while @steps > 0 {
+    var costly = List.filled_by(@poses.size, moment => moment).filter(it => @poses[it].cost() > 0)
+    if costly.is_empty() { break }
+    costly.sort_by(moment => -@poses[moment].cost())
+    if @shake(plot, costly[@mostly_low(costly.size)]) { has_gained = true }
+  }
+
+  if has_gained { @draft(plot) } else { none }
+}
+
+// Lets faults into one moment, and mends them and any that spread from it. It ends at the cheapest
+// staging without faults that it came by, and says whether that's a gain.
+fn Jostle.shake(edit self, plot: Plot, focus: Size) -> Bool {
+  claim fails == (SearchTime.has_time_left returned false)
+
+  @weights = List.filled(@poses.size, settled_weight)
+  @weights[focus] = first_weight
+
+  patience = moves_per_actor * @poses[focus].parts.size * @poses[focus].parts.size
+  var best = Undo(), has_gained = false, end = @steps - patience
+  while @steps > end {
+    moment = @rng.choice(@troubled) else focus
+    for changed, pose in @try_move(plot, moment) {
+      if not best.has(changed) { best[changed] = pose }
+    }
+
+    if @troubled.is_empty()
+        and best.keys().sum(changed => @poses[changed].cost() - best[changed].cost()) < 0 {
+      (best, has_gained, end) = (Undo(), true, @steps - patience)
+    }
+  }
+
+  @restore(best)
+  @troubled = []
+  has_gained
+}
+
+// Moves someone in this moment, and returns what would undo it. That's nothing if it wasn't kept.
+fn Jostle.try_move(edit self, plot: Plot, moment: Size) -> Undo {
   claim fails == (SearchTime.has_time_left returned false)
 
   spend_step(plot)
   @steps -= 1
-  @weights[moment] = min(@weights[moment] * (1.0 + weight_change), most_weight)
+  change = if @poses[moment].has_faults() { weight_change } else { -weight_change }
+  @weights[moment] = (@weights[moment] * (1.0 + change)).clamp(least_weight, most_weight)
 
   var undo = Undo()
   @move_someone(plot, moment, edit undo)
   slack = -tolerance * @weights[moment] * (1.0 - @rng.float()).ln()
   if not @is_worth_keeping(plot, edit undo, slack) {
     @restore(undo)
-    return
+    return Undo()
   }
 
   for changed in undo.keys() { @note_faults(changed) }
+  undo
 }
 
 // Puts an actor on a mark that's usually near their sketch, for one moment or for several.
@@ -211,8 +282,7 @@ fn Jostle.measure_walks(edit self, plot: Plot, moment: Size) {
   claim fails == (SearchTime.has_time_left returned false)
 
   @steps -= 1
-  @poses[moment].walks =
-    @poses[moment].measure_walks(plot, @poses[max(moment - 1, 0)], is_priced: false)
+  @poses[moment].walks = @poses[moment].measure_walks(plot, @poses[max(moment - 1, 0)], @is_priced)
 }
 
 fn Jostle.turn(edit self, plot: Plot, moment: Size) {

@@ -327,6 +327,12 @@ fn settle(
 
     if is_nearest and calm.best.reaches(plot, draft.distance()) { return }
     if draft.cost(plot) > draft.distance() and calm.run(plot, effort) { return }
+
+    if not is_nearest {
+      calm.jostle(plot, effort)
+      if calm.best.distance() < draft.distance() { draft = copy calm.best }
+    }
+
     effort *= 2
   }
 }
