@@ -18,9 +18,9 @@ void a_spare_mark_costs_nothing() {
     for (Milliseconds price : {0, 3000}) {
       Talk talk = with_mark(talk_on(marks_named("B2 C2 D2 E2"), 40, walk_ms), {x, 5.4});
       talk.scene.cross_cost_ms = price;
-      CHECK(cost_after(talk, 2'000'000ms) <= 60'000);
+      CHECK(cost_after(talk, 500'000ms) <= 60'000);
       talk.scene.moments.back().cast[3].is_mark_pinned = true;
-      CHECK(cost_after(talk, 2'000'000ms) <= 71'560);
+      CHECK(cost_after(talk, 500'000ms) <= 71'560);
     }
   }
 }
@@ -30,7 +30,7 @@ void an_occasional_step_costs_nothing() {
     Talk talk = talk_on(marks_named("B2 C2 D2 E2 F2 D3"), 40);
     for (int at = 5; at < 40; at += 5) talk.scene.moments[at].walk_ms = 1000;
     talk.scene.cross_cost_ms = price;
-    CHECK(cost_after(talk, 5'000'000ms) <= 151'810);
+    CHECK(cost_after(talk, 1'000'000ms) <= 151'810);
   }
 }
 
@@ -72,7 +72,7 @@ void costs_no_more(const Talk &freer, const Talk &talk) {
 
   auto cost = std::get<Staging>(outcome).cost;
   auto steps = std::chrono::milliseconds(StepClock::readings - start);
-  CHECK(cost_after(freer, 5 * steps + 1'000'000ms) <= cost);
+  CHECK(cost_after(freer, 2 * steps + 500'000ms) <= cost);
 }
 
 // Each is within reach of another mark, which may be one that's sketched.
