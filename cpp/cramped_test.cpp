@@ -1,5 +1,7 @@
 // Stages talks in which the actors can hardly move, in the sample theater. A little freedom rules
 // nothing out, so it should never cost more than none. Time is counted by StepClock.
+#include <array>
+
 #include "check.hpp"
 #include "talk.hpp"
 
@@ -89,6 +91,14 @@ void spare_marks_never_cost_more() {
   }
 }
 
+void a_standing_passage_is_no_different() {
+  for (auto [length, first, end] : {std::array{40, 15, 27}, {60, 0, 20}}) {
+    Talk talk = talk_on(marks_named("B2 C2 D2 E2 F2 D3"), length, 2500);
+    for (int at = first; at < end; at++) talk.scene.moments[at].walk_ms = 500;
+    costs_no_more(with_mark(talk, {4.1, 5.4}), talk);
+  }
+}
+
 // The steps come at even gaps or at random, and are long enough for the next mark or a few beyond.
 void occasional_steps_never_cost_more() {
   for (unsigned seed = 0; seed < 12; seed++) {
@@ -109,6 +119,7 @@ void occasional_steps_never_cost_more() {
 int main() {
   a_spare_mark_costs_nothing();
   spare_marks_never_cost_more();
+  a_standing_passage_is_no_different();
   an_occasional_step_costs_nothing();
   occasional_steps_never_cost_more();
   std::puts("The cramped talks were staged.");
