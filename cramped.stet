@@ -17,6 +17,9 @@ const cramped_reach = 2
 // A step reaches the marks on every side.
 const step_reach = 8
 
+// A passage is judged by this many moments on each side.
+const passage_margin = 5
+
 // It's none until the holds are known, which is once the scene has proved hard.
 pub type Cramped { stills: List<Still>? = none }
 
@@ -55,20 +58,22 @@ pub fn Cramped.improve(edit self, plot: Plot, holds: Holds?, effort: Int, distan
   none
 }
 
-// Each holds more than the last: those who are cramped, then those who have time for a step too,
-// and then all who can't go just anywhere. There are none unless the actors are cramped at least
-// half of the time.
+// Each holds more of the actors in cramped passages than the last: those who are cramped, then
+// those who have time for a step too, and then all who can't go just anywhere.
 fn stills_for(plot: Plot, holds: Holds) -> List<Still> {
   claim fails == (SearchTime.has_time_left returned false)
 
   reaches = plot.all_parts().map(part => reach_of(plot, holds, part))
-  cramped = reaches.count(reach => reach is some(marks) and marks <= cramped_reach)
-  if 2 * cramped < reaches.count(reach => reach is not none) { return [] }
+  var loose = List<PartId>()
+  for moment in 0..plot.scene.moments.size {
+    if is_in_cramped_passage(plot, reaches, moment) {
+      loose.extend(plot.parts_in(moment).filter(part => not holds.has(part)))
+    }
+  }
 
   var stills = List<Still>(), held = 0
   for most in [cramped_reach, step_reach, plot.scene.marks.size - 2] {
-    added = plot.all_parts()
-      .filter(part => not holds.has(part) and reaches[part] is some(marks) and marks <= most)
+    added = loose.filter(part => reaches[part] is some(marks) and marks <= most)
     if added.size > held {
       stills.push(Still.holding(plot, added))
       held = added.size
@@ -76,6 +81,14 @@ fn stills_for(plot: Plot, holds: Holds) -> List<Still> {
   }
 
   stills
+}
+
+// Says whether the actors are cramped at least half of the time, in the moments around this one.
+fn is_in_cramped_passage(plot: Plot, reaches: [Int?], moment: Size) -> Bool {
+  last = min(moment + passage_margin, plot.scene.moments.size - 1)
+  around =
+    plot.parts_between(max(moment - passage_margin, 0), last).filter_map(part => reaches[part])
+  2 * around.count(marks => marks <= cramped_reach) >= around.size
 }
 
 // Returns how many other marks an actor has time to reach from their sketch in the moment before,
