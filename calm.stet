@@ -4,12 +4,12 @@ import random
 import ./choices { choices_for, nearest_marks }
 import ./crosses { full_cost, moments_make_the_whole }
 import ./demands { never_clears_a_view }
-import ./distance { has_shape_of, move_cost }
-import ./draft { Draft, steps_per_patch }
+import ./distance { has_shape_of }
+import ./draft { Draft }
 import ./jostle { Jostle }
 import ./plot { PartId, Plot }
 import ./scene { Actor, Mark, Placement }
-import ./search { SearchTime, spend_step }
+import ./search { SearchTime }
 import ./still { Still }
 import ./sweep { sweep }
 import ./turnings { Turnings, is_playable }
@@ -19,6 +19,8 @@ import ./turnings { Turnings, is_playable }
 const paths_per_part = 150
 const paths_per_scene = 12_000
 const most_movers = 5
+
+// The steps of jostling that each unit of effort buys. Its gains are taken after as many.
 const jostles_per_moment = 1_000
 
 // How patches are chosen and swept. The extras are added to what a turn's own effort would buy, and
@@ -105,7 +107,7 @@ pub fn Calm.jostle(edit self, plot: Plot, effort: Int) {
   steps = jostles_per_moment * plot.scene.moments.size
   @jostles += effort * steps
   var refunds = 4 * effort
-  while @jostles > 0 {
+  while @jostles > 0 and @best.cost(plot) > 0 {
     invariant if (old self).is_for(plot) { @is_for(plot) }
 
     var jostle = Jostle.of(plot, @best, seed: @best.cost(plot) + @jostles)

@@ -20,7 +20,7 @@ const step_reach = 8
 // A passage is judged by this many moments on each side.
 const passage_margin = 5
 
-// It's none until the holds are known, which is once the scene has proved hard.
+// The stills wait until the holds are known, which is once the scene has proved hard.
 pub type Cramped { stills: List<Still>? = none }
 
 pub fn Cramped.new() -> Cramped { Cramped {} }
