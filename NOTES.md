@@ -1,12 +1,7 @@
 # Notes
 
 ## Open questions
-- **Should a start that breaks a rule be refused?** A start is a staging that I hand in. It may have the
-  right moments, cast and marks, and yet lose a line, share a mark, break a pin or a hold, or have too long
-  a walk. It can't come back, by rules 1 to 4 and 10. For now it counts as not fitting the scene, and is
-  refused. The other way would be to set it aside and search afresh, which would hide that it no longer works.
-- **Which comes back if the sketch works, and another start costs 0 too?** That takes turns or walks that
-  are free. For now it's the sketch, since rule 7 outranks getting my own back on a tie.
+There are none.
 
 ## Rules that must always hold
 1. No line is lost. In a staging that I'm given, each signer's hands and face can be seen from every
@@ -18,13 +13,14 @@
 6. I'm only told that a scene is impossible if no staging exists, and the obstacles that I'm shown
    are real, and enough to rule it out. A price never makes a scene impossible.
 7. A staging lists just its added crosses, and its cost counts each once. If I'm told that it's the
-   closest, no staging costs less. A sketch that works comes back as it is.
+   closest, no staging costs less. A sketch that works comes back as it is, if I allow time to check it.
 8. If everyone whom `explain` names for a lost line left the stage, that viewer would see it, unless
    it's lost on an empty stage.
 9. A scene or a start with a number that means nothing is refused, and never staged.
 10. An actor whom I hold never leaves their mark.
 11. If I hand back what a search of the same scene gave me, the answer never costs more.
-12. If I hand in no start, I get the answers that I got before there were starts, about as fast.
+12. A scene that's staged well stays as close, and about as quick, when the search changes. Which of two
+    tied stagings I get may change.
 
 ## Other rules
 - Distance from the sketch is the time that each actor would need to walk from the sketched mark to
@@ -48,7 +44,7 @@
 - An actor who neither signs nor awaits a cue keeps the sketched facing. A start may turn them, but
   that only lasts if the start comes back whole.
 - A mark with no route from the sketched one may still be used. It adds 2^32 ms to the cost, which is
-  more than any walk.
+  more than any walk. To keep someone who can't move on their mark, I pin them.
 - `Impossible` gives one reason. Mending it may uncover another, and its obstacles aren't always the
   fewest that would do. If it rests on an actor standing still, it names each hold, and each walk that
   they have no time for, between the moments that matter. Two pins on one mark may stand in for either.
@@ -59,6 +55,8 @@
 - A mistake in the scene is reported before one in the start. A start's message names one thing, in the
   first moment that doesn't fit. For a lost line it names the signer, and for a shared mark whoever is
   later in the cast. A start with no moments isn't the same as no start.
+- A start that breaks a rule is refused, and isn't set aside for a fresh search. A sketch that works
+  outranks another start that costs 0.
 - A model's answer that isn't one of the six sights stops the call with `std::runtime_error`.
 - Sentences count moments from 1. Every number in the data, and in the message for a bad scene,
   counts from 0.
@@ -66,5 +64,5 @@
 - A search that finishes always gives the same answer, from the same start or none. One that's cut short
   depends on how far it got.
 - The time limit is looked at between steps of the search. Reading the scene, checking a start, and
-  measuring and checking a staging at the end, may come on top of it. With no time at all, even a sketch
-  that works gets `OutOfTime`, or the start if there is one.
+  measuring and checking a staging at the end, may come on top of it. With too little time to check it,
+  even a sketch that works gets `OutOfTime`, or the start if there is one.

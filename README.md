@@ -74,6 +74,12 @@ a bystander must never clear a view, since the search asks about stages that are
 model breaks the second, the call may throw, or `Impossible` and `is_closest` may be wrong. A staging
 is still checked with everyone in place.
 
+**Pin someone who can't move.** A mark may be used even if your model has no route to it from the sketched
+one, since the actor could be there from the start. That adds 2^32 ms to the cost, and nothing else warns you.
+So pin their mark, in each moment that they're in.
+
+    scene.moments[0].cast[1].is_mark_pinned = true;
+
 ## Keep actors from shuffling
 The nearest staging often has an actor step aside for one line, and straight back for the next. Each such
 move is an *added cross*: they're sketched on one mark in two moments in a row, and staged on two. A turn
@@ -120,6 +126,9 @@ yesterday's answer may be refused. Mend it, or call `stage`.
     moments[5]: actor 0 signs a line that a seat or a cued actor can't see in the start
 
 ## How long it takes
+**A sketch that works isn't searched from.** It comes back as it is, at a cost of 0 and known to be the closest,
+in about twice the time that `explain` takes. With less time than it takes to check, you get `OutOfTime`.
+
 These are careless random sketches, with the sample model, on one core.
 
 | Scene | A first staging | Known to be the closest |
@@ -145,8 +154,20 @@ talks have 35 marks and 5 seats, and the actors take turns to sign, each cueing 
 
 Your model says who has time, so once a scene proves hard it's asked about every pair of marks, for each
 actor and moment, until a walk fits. With 400 marks, that adds about 0.4 s to a talk of 3 actors and 40
-moments. If even one walk fits, that actor's mark is chosen afresh in that moment. A scene of many runs,
-with short walks or staggered entrances between them, is staged but may not be known to be the closest.
+moments. A scene of many runs, with staggered entrances between them, is staged but may not be known to be the closest.
+
+**Where only a short walk fits,** as between two places on a sofa, or there's time for a step now and then, the
+scene is also staged as if nobody took those walks. So a little freedom seldom costs more than none. But such a
+scene is often not known to be the closest, and then **uses all of the time that you give it.** The same goes for
+a crowd, and for a line that cues many. These have 35 marks and 5 seats too.
+
+| Scene | Its cost | Reached in |
+|-|-|-|
+| A talk of 4 in 40 moments, with a pin and one spare mark | 71,560, as without that mark | 0.3 s |
+| A talk of 6 in 40 moments, with a step in every fifth | 140,490, or 151,810 with no steps | 1 s |
+| One signer behind 27 others | 7,634, which is the closest | 0.1 s |
+| One of 10 cues the other 9 | 14,654, where the closest is 14,342 | 1 s |
+| A talk of those 10 in 20 moments, with one such line | 46,712 | 1 s |
 
 **A run of holds takes as long as one with no time to walk.** The talk of 4 actors and 2,000 moments takes
 under 2 s with everyone held. With one of 5 actors held for 300 moments, and the rest free, it takes 0.2 s.
@@ -171,8 +192,8 @@ A larger cast takes longer: 12 actors in 100 moments went from 196 added crosses
 still improving.
 
 **With a start and a price,** the search tries other changes than the one before it did. A talk of 8 actors
-and 64 moments, at a price of 3,000, cost 322,962 after 1 s, and then 313,780 and 311,152 after two more
-searches of 1 s. Over 16 talks, five such searches gained about as much as one of 5 s, though some talks did
+and 64 moments, at a price of 3,000, cost 322,476 after 1 s, and then 311,152 after another
+search of 1 s. Over 16 talks, five such searches gained about as much as one of 5 s, though some talks did
 better one way and some the other. Only the staging is carried over. So **if a search gives your start back,
 give the next one longer,** since it would take the same steps, and short searches don't add up to knowing
 that a staging is the closest.
@@ -180,8 +201,23 @@ that a staging is the closest.
 **A start that's far from the sketch can be worse than none** in a large scene. With 20 actors in 300 moments,
 one was still at five times the cost that `stage` reached in as many steps.
 
-**A crowd with too few good marks may run out of time.** 10 signers with 9 visible marks were undecided
-after 5 s, and the talk above with 8 actors after 40 s.
+### What may still run out of time, or end far from the sketch
+`OutOfTime` never means that a scene can't be played. These kinds may get it, whether they have a staging or not:
+- **A crowd with too few good marks.** 10 signers with 9 visible marks were undecided after 5 s.
+- **Eight or more signers who can't leave their marks, or who all sign at once.** A talk of 8 with no time to
+  walk was undecided after 20 s, and so were four pairs who each signed for the other.
+- **A line to a very large company.** On 35 marks, one that cued 13 was staged within 5 s, and one that cued 15 wasn't.
+- **A long scene with hard moments,** if you allow little time. A talk of 10 needed 1 s with a line to everyone in
+  each of 20 moments, and 2 s with five such lines in 200.
+
+These are staged, but may end well above the least cost, with `is_closest` false:
+- **A line to the whole company,** which can be a quarter over after 5 s. It may be further where there are many
+  such lines, or little time to walk before and after one, and most of all with a price too.
+- **A talk with short walks that would be worth taking.** It comes down to about the cost of standing still, and
+  may stop there.
+- **Standing still that's brief, or that only some of the cast have to do.** Short walks are only set aside where
+  at least half of the moves, over some ten moments, can reach two marks at most.
+- **A large scene with a price, or from a start that's far from the sketch,** as above.
 
 ## What's proved, and what's tested
 The proofs trust your model's answers, and suppose that the same question gets the same answer. **They
@@ -189,7 +225,7 @@ say that an answer is right, and not that you'll get a staging,** or how soon. T
 your scene in and the answer out is only tested.
 
 **Checked on every call.** Before a staging is returned, the model is asked again with everyone in
-place. It's proved that this check is never skipped, and that it passes just if:
+place. It's proved that no staging comes back unchecked, and that the check passes just if:
 - each signer is visible from every chosen seat, and to every actor who awaits that cue, with everyone
   standing on their marks. Nothing is checked during a walk.
 - each moment has its whole cast, and every pinned mark and facing is as it was sketched
@@ -198,8 +234,9 @@ place. It's proved that this check is never skipped, and that it passes just if:
 - each walk between two moments in a row fits its time. Someone who has been off stage may come back
   on any mark.
 
-If the check failed, the call would throw. The search also checks its own reasoning as it goes, and
-throws if it finds a contradiction.
+A sketch that works is checked as `explain` would check it, which is proved to pass in just the same cases.
+If a check failed, the call would throw. The search also checks its own reasoning as it goes, and throws if it
+finds a contradiction.
 
 **Proved.**
 - A scene is refused just if it has one of these mistakes, and the one that's reported is real: an actor
@@ -209,8 +246,8 @@ throws if it finds a contradiction.
   rules above. The moment that's named is the first that doesn't fit.
 - The answer of `stage_from` never costs more than the start. If it doesn't cost less, it's the start,
   placement for placement, or else the sketch.
-- A sketch that works comes back as it is, if the search finishes. That's proved of `stage_from`, and
-  only tested of `stage`.
+- A sketch that works is never searched from. Unless the time runs out while it's checked, it comes back as
+  it is, and is called the closest.
 - Once a search has seen that its time is up, it never returns `Impossible`, and never says that a
   staging is the closest. `OutOfTime` is only returned if the time was up.
 - A staging lists just its added crosses, in order of moment and then of cast. Its `cost` is its distance
@@ -233,7 +270,11 @@ another order. The library doesn't check that.
 - That the search ends, and doesn't throw. So it isn't proved to find a staging whenever there is one.
   Its verdict and cost are compared with a solver that tries everything, on over 20,000 small scenes, and
   5,000 in which most actors have no time to walk, 3,000 with holds, and 3,000 with a price too.
-  A larger scene may run out of time though it has a staging, as when one line cues nine actors (REVIEWS.md).
+  A larger scene may run out of time though it has a staging.
+- That a spare mark or an occasional step doesn't raise a talk's cost, on some 30 talks. That a signer behind a
+  crowd costs no more than trading places, and a line to the whole company no more than a formation that's known
+  to work, on 20 scenes.
+- That giving back a sketch which works asks about at most three times the views that `explain` does.
 - That a start comes back with no time at all, and that a search from one reaches the least cost on small
   scenes, and betters the answer of the search before it on a large one.
 - Which actor and which mistake a start's refusal names.
@@ -263,12 +304,14 @@ another order. The library doesn't check that.
 | staging.stet | `stage`, `stage_from` and `explain`, with their claims |
 | scene.stet, model.stet, obstacle.stet | What goes in, what the model is asked, and what goes wrong |
 | rules.stet | The rules, and the proved check |
-| start.stet | The check that a start fits its scene |
+| start.stet, sketch.stet | The checks that a start fits its scene, and that a sketch works as it is |
 | crosses.stet | What an added cross is, and what a staging costs with them |
 | distance.stet, demands.stet | What the claims mean by distance from the sketch, and by a real obstacle |
 | plot.stet, layout.stet, choices.stet, reason.stet, search.stet | The search, which prunes choices and backs up to the cause of a clash |
 | holds.stet, stands.stet, turns.stet, zones.stet, standing.stet | Its way with actors who are held or have no time to walk: finding them, and choosing their marks and facings |
 | first_draft.stet, draft.stet, closest.stet | Its three uses: to find a staging, to polish it, and to find the nearest to the sketch |
+| cramped.stet | The same search with more holds, for actors who can hardly move |
+| jostle.stet, pose.stet | A search by random moves, for crowds and for lines that cue many |
 | calm.stet, sweep.stet, turnings.stet, still.stet | The search for the least cost when added crosses have a price |
 | proofs/ | The lemmas behind each module's claims |
 | cpp/ | The C++ interface, the sample model, the demo and their tests |

@@ -1,4 +1,5 @@
 # Reviews
+Each describes the code as it was at the commit that it names. README.md says what holds today.
 
 ## 2027-01-07, at 3f5c564
 One bug was found, in the time that a search takes. No call gave a wrong answer.

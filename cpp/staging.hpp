@@ -73,7 +73,8 @@ public:
   // Says how long an actor takes between two different marks, on the way into `moment`, if they can
   // get there at all. This also measures distance from the sketch, so it's asked about moment 0, and
   // about actors who weren't in the moment before. To learn that an actor can't move at all, the
-  // search may ask about every pair of marks.
+  // search may ask about every pair of marks. A mark with no route from the sketched one may still be
+  // used, so pin someone who can't move.
   virtual std::optional<Milliseconds> walk_time(std::int64_t moment, Actor actor, Mark from, Mark to) const = 0;
 };
 
