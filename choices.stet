@@ -89,7 +89,6 @@ pub fn Choices.count_dead_end(edit self, plot: Plot) {
 // Prices a placement without asking the model. This only works once a hold has been found.
 pub fn Choices.priced(self, plot: Plot, part: PartId, placement: Placement) -> Choice {
   claim if @are_for(plot) { is_choice(plot, part, result) } by {
-    unfold @are_for(plot)
     distance_has_two_shares(plot, part, placement)
   }
 
@@ -147,7 +146,6 @@ pub fn Choices.get(edit self, plot: Plot, part: PartId, rank: Size) -> Choice? {
   claim if is_ready { are_ranked_before(plot, part, rank, result) }
 
   if rank == 0 {
-    proof if part < plot.parts.size { sketch_is_open(plot, part) }
     return Choice { placement: plot.parts[part].role.sketch, cost: 0 }
   }
 
@@ -185,7 +183,6 @@ fn list_choices(plot: Plot, part: PartId) -> List<Choice> {
 
   proof sketch_is_open(plot, part)
   prove any choice in choices { choice.placement == sketch and choice.cost == 0 }
-  prove choices[0].cost == 0 and choices[0].placement.mark == sketch.mark
   choices
 }
 
@@ -200,8 +197,6 @@ fn open_choices(plot: Plot, part: PartId) -> List<Choice> {
 
   var choices = List<Choice>()
   for mark in 0..plot.scene.marks.size {
-    invariant lists_up_to(plot, part, choices, mark, 0)
-
     if role.is_mark_pinned and mark != sketch.mark { continue }
 
     walk_cost = move_cost(plot.scene, plot.parts[part].moment, sketch, mark)

@@ -60,9 +60,6 @@ pub fn Holds.survey(plot: Plot) -> Holds {
   var move_costs = List<List<Int>>()
   if reasons.any(reason => reason is not none) {
     for part in 0..plot.parts.size {
-      invariant move_costs.size == part
-        and every id, costs in move_costs { are_move_costs(plot, id, costs) }
-
       spend_step(plot)
       move_costs.push(price_marks(plot, part))
     }
@@ -119,11 +116,7 @@ pub fn Holds.runs_among(self, plot: Plot, parts: [PartId]) -> List<List<PartId>>
     }
 
     var run: List<PartId> = [first]
-    while @after(plot, run[run.size - 1]) is some(next) and members.has(next) {
-      invariant @is_run(plot, run) and every part in run { parts.has(part) }
-
-      run.push(next)
-    }
+    while @after(plot, run[run.size - 1]) is some(next) and members.has(next) { run.push(next) }
 
     runs.push(run)
   }
@@ -170,6 +163,7 @@ fn explain_hold(plot: Plot, earlier_id: PartId, id: PartId) -> Reason {
   claim if plot.parts[id].role.is_held or not has_a_walk(plot, id) {
     ties(plot, result, earlier_id, id)
   } by {
+    // There's a lemma for each thing that can hold a part: two pins, the director, or the time.
     if result.obstacles.size == 2 {
       pins_tie(plot, result, earlier_id, id)
     } else if plot.parts[id].role.is_held {
@@ -179,7 +173,6 @@ fn explain_hold(plot: Plot, earlier_id: PartId, id: PartId) -> Reason {
     }
   }
 
-  proof earlier_is_the_same_actor(plot, id, earlier_id)
   (earlier, part) = (plot.parts[earlier_id], plot.parts[id])
   var from = earlier.role.sketch.mark, to = part.role.sketch.mark
   if from == to and not part.role.is_mark_pinned { to = beside(to) }
@@ -222,12 +215,7 @@ fn can_move(plot: Plot, id: PartId) -> Bool {
 }
 
 fn price_marks(plot: Plot, id: PartId) -> List<Int> {
-  claim are_move_costs(plot, id, result) by {
-    prove every mark, cost in result { cost == walk_of(plot, id, mark) } by {
-      unfold walk_of(plot, id, mark)
-      unfold distance_of(plot, id, Placement { ..plot.parts[id].role.sketch, mark })
-    }
-  }
+  claim are_move_costs(plot, id, result)
 
   part = plot.parts[id]
   List.filled_by(

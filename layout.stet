@@ -159,9 +159,6 @@ fn sightlines_for(scene: Scene, moment: SceneMoment, start: PartId, line: Line) 
   signer = part_in(moment, start, line.signer)
   var sightlines =
     List.filled_by(scene.seats.size, seat => Sightline { signer, watcher: :seat(seat) })
-  prove every seat in 0..scene.seats.size {
-    sightlines[seat] == Sightline { signer, watcher: :seat(seat) }
-  }
 
   for done, actor in line.cued {
     invariant every one in sightlines { is_for_line(scene, moment, start, one, line) }
@@ -178,19 +175,6 @@ fn sightlines_for(scene: Scene, moment: SceneMoment, start: PartId, line: Line) 
     }
 
     sightlines.push(Sightline { signer, watcher: :part(part_in(moment, start, actor)) })
-  }
-
-  prove every one: Sightline {
-    if moment_makes_sense(scene, moment) and is_for_line(scene, moment, start, one, line) {
-      sightlines.has(one)
-    }
-  } by {
-    prove one.signer == signer
-    prove if one.watcher is :seat(seat) {
-      sightlines.has(Sightline { signer, watcher: :seat(seat) })
-    }
-
-    prove if one.watcher is :part(id) { sightlines.has(Sightline { signer, watcher: :part(id) }) }
   }
 
   sightlines

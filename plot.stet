@@ -84,9 +84,7 @@ pub fn Plot.parts_in(self, moment: Size) -> List<PartId> {
       and @parts[id].role == @scene.moments[moment].cast[i]
   }
 
-  claim every id, part in @parts { part.moment != moment or result.has(id) } by {
-    prove part.moment != moment or result[id - @moments[moment].start] == id
-  }
+  claim every id, part in @parts { part.moment != moment or result.has(id) }
 
   @parts_between(moment, moment)
 }
@@ -160,10 +158,7 @@ pub spec fn turning_over(plot: Plot, staging: [List<Placement>], parts: [PartId]
 }
 
 pub fn Plot.turn_cost(self, part: PartId, facing: Facing) -> Int {
-  claim result == turn_of(self, part, facing) by {
-    unfold turn_of(self, part, facing)
-    unfold distance_of(self, part, Placement { ..@parts[part].role.sketch, facing })
-  }
+  claim result == turn_of(self, part, facing)
 
   turn_cost(@scene, @parts[part].role.sketch, facing)
 }
@@ -205,12 +200,7 @@ pub fn Plot.obstacles(self, board: Board) -> List<Obstacle> {
       are_faults(@scene, found) and every at in 0..index { covers_moment(@scene, found, at) }
     }
 
-    invariant if @is_sketch(board) and never_clears_a_view(@scene.context) {
-      name_all_in_the_way(@scene, found)
-    }
-
     more = @obstacles_in(board, index)
-    proof joining_keeps_names(@scene, found, more)
     found.append(more)
   }
 
@@ -240,7 +230,6 @@ fn Plot.obstacles_in(self, board: Board, index: Size) -> List<Obstacle> {
     if @broken_hold(board, part) is some(hold) { found.push(hold) }
     if @long_walk(board, part) is some(walk) { found.push(walk) }
     for other in moment.start..part {
-      invariant every obstacle in found { obstacle is not :lost_line(_) }
       invariant if @is_sketch(board) {
         are_faults(@scene, found)
           and @covers_part(found, part, other)
@@ -260,12 +249,7 @@ fn Plot.obstacles_in(self, board: Board, index: Size) -> List<Obstacle> {
         }
     }
 
-    invariant if @is_sketch(board) and never_clears_a_view(@scene.context) {
-      name_all_in_the_way(@scene, found)
-    }
-
     some(:lost_line(lost)) = @lost_line(board, index, sightline) else continue
-    proof moment_is_sketched(self, index)
     groups = @each_group(lost, @bystanders(board, index, sightline))
     proof joining_keeps_names(@scene, found, groups)
     found.append(groups)
@@ -284,10 +268,6 @@ pub fn Plot.first_obstacle_in(self, board: Board, index: Size) -> Obstacle? {
 
   moment = @moments[index]
   for part in moment.start..moment.end {
-    invariant if @is_sketch(board) {
-      every done in moment.start..part { @covers_part([], done, done) }
-    }
-
     if @broken_hold(board, part) is some(hold) { return hold }
     if @long_walk(board, part) is some(walk) { return walk }
     for other in moment.start..part {
@@ -297,11 +277,7 @@ pub fn Plot.first_obstacle_in(self, board: Board, index: Size) -> Obstacle? {
     }
   }
 
-  for at, sightline in moment.sightlines {
-    invariant if @is_sketch(board) {
-      every i in 0..at { covers(@scene, [], @demand_of(index, moment.sightlines[i])) }
-    }
-
+  for sightline in moment.sightlines {
     if @lost_line(board, index, sightline) is some(lost) { return lost }
   }
 
@@ -323,8 +299,6 @@ fn Plot.each_group(self, first: LostLine, take staying: List<Bystander>) -> List
   if blockers.is_empty() { return groups }
 
   loop {
-    invariant groups.has(:lost_line(first))
-    invariant every group in groups { group is :lost_line(lost) and is_same_view(lost, first) }
     invariant every one in blockers { blame(groups, first, one) }
     invariant every one in old staying { staying.has(one) or blame(groups, first, one) }
     invariant every one in staying { (old staying).has(one) }
@@ -422,7 +396,6 @@ fn Plot.shared_mark(self, board: Board, first: PartId, second: PartId) -> Obstac
     is_verdict(@scene, :apart(@parts[first].moment, @actor_of(first), @actor_of(second)), result)
   } by {
     part_is_sketched(self, first)
-    part_is_sketched(self, second)
   }
 
   (a, b) = (try board.at(first), try board.at(second))
@@ -445,7 +418,6 @@ fn Plot.broken_hold(self, board: Board, part: PartId) -> Obstacle? {
       is_verdict(@scene, :held(@parts[part].moment, @actor_of(part)), result)
     }
   } by {
-    part_is_sketched(self, part)
     if @parts[part].earlier is some(earlier) { part_is_sketched(self, earlier) }
   }
 
@@ -469,7 +441,6 @@ fn Plot.long_walk(self, board: Board, part: PartId) -> Obstacle? {
       is_verdict(@scene, :in_time(@parts[part].moment, @actor_of(part)), result)
     }
   } by {
-    part_is_sketched(self, part)
     if @parts[part].earlier is some(earlier) { part_is_sketched(self, earlier) }
   }
 
@@ -538,14 +509,9 @@ pub fn Plot.bystanders(self, board: Board, moment: Size, sightline: Sightline) -
         and every other in bystanders { @stands_by(moment, sightline, other.actor, part) }
     }
 
-    invariant if @is_sketch(board) and @has_sightline(moment, sightline) {
-      bystanders == @sketched_bystanders(moment, sightline, part)
-    }
-
     proof if @has_sightline(moment, sightline) { one_more_bystander(self, moment, sightline, part) }
     if part == sightline.signer or sightline.watcher == :part(part) { continue }
     if board.at(part) is some(other) {
-      proof actors_differ(self, moment)
       bystanders.push(Bystander { actor: other.actor, mark: other.mark })
     }
   }
@@ -570,16 +536,9 @@ fn Plot.narrow_blockers(self, take lost: LostLine) -> LostLine {
   if alone is not :clear { return LostLine { ..lost, sight: alone, blockers: [] } }
 
   for at in reverse 0..lost.blockers.size {
-    invariant at <= lost.blockers.size
-    invariant if is_lost(@scene, old lost) { is_lost(@scene, lost) }
-    invariant if has_nobody_twice(old lost.blockers) { has_nobody_twice(lost.blockers) }
-    invariant every kept in lost.blockers { (old lost.blockers).has(kept) }
-
-    spec before = lost.blockers
     blocker = lost.blockers.remove(at)
     sight = StageModel.look(@scene.context, lost.moment, lost.viewer, lost.signer, lost.blockers)
     if sight is :clear { lost.blockers.insert(at, blocker) } else { lost.sight = sight }
-    prove if sight is :clear { lost.blockers == before }
   }
 
   lost

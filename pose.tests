@@ -3,7 +3,6 @@ import ./dice { Dice, random_crowd, random_scenes }
 import ./crosses { added_crosses }
 import ./distance { staging_cost }
 import ./rules { is_sound }
-import ./scene { Scene }
 import ./studio { StepLimit }
 
 with StageModel = Dice {}, SearchTime = StepLimit {}

@@ -83,8 +83,6 @@ pub fn Reason.of(plot: Plot, take obstacle: Obstacle) -> Reason {
     } by {
       clash_is_never_defied(plot, result, old obstacle, staging)
     }
-
-    unfold result.is_true(plot)
   }
 
   Reason { culprits: culprits_of(plot, obstacle), obstacles: [Frozen.of(obstacle)] }
@@ -151,22 +149,9 @@ pub fn ReasonBuilder.add(edit self, other: Reason) {
     (old @reason).obstacles.has(obstacle) or other.obstacles.has(obstacle)
   }
 
-  for done, culprit in other.culprits {
-    invariant every known in old @reason.culprits + other.culprits[..done] {
-      has_culprit(@reason.culprits, known)
-    }
+  for culprit in other.culprits { add_culprit(edit @reason.culprits, culprit) }
 
-    add_culprit(edit @reason.culprits, culprit)
-  }
-
-  for done, obstacle in other.obstacles {
-    invariant every demand in @demands { @reason.names(demand) }
-    invariant (old @reason.obstacles).is_prefix_of(@reason.obstacles)
-    invariant every met in other.obstacles[..done] { @demands.has(met.demand()) }
-    invariant every met in @reason.obstacles {
-      (old @reason).obstacles.has(met) or other.obstacles.has(met)
-    }
-
+  for obstacle in other.obstacles {
     if @demands.add(obstacle.demand()) { @reason.obstacles.push(obstacle) }
   }
 }

@@ -227,7 +227,6 @@ pub fn Search.run(edit self, plot: Plot, edit choices: Choices, edit steps: Int)
     :stuck(reason) => {
       if not (@has_fixed_parts or reason.culprits.is_empty()) { panic("a culprit is placed") }
       obstacles = in_scene_order(reason.obstacles)
-      proof if was_right { no_culprit_leaves_nothing(plot, @goal(), reason, obstacles) }
       :exhausted(obstacles)
     }
   }
@@ -279,7 +278,6 @@ fn Search.take_steps(edit self, plot: Plot, edit choices: Choices, edit steps: I
   }
 
   loop {
-    invariant @goal() == (old self).goal()
     invariant if was_right { @is_right(plot) and choices.are_for(plot) }
 
     if not @knows_holds and choices.holds is some(holds) { @use_holds(plot, holds) }
@@ -465,13 +463,10 @@ fn Search.clash_in(edit self, plot: Plot, parts: [PartId]) -> Reason? {
   }
 
   for at, part in parts {
-    invariant if plot.fits(old @board) { plot.fits(@board) }
-
     moment = plot.parts[part].moment
     if @turners_at.get(moment) is some(turners) {
       placed = @placed(turners)
       turning = turn(plot, edit @board, moment, placed, :any_facings)
-      proof no_turning_is_a_true_reason(plot, placed, turning.reason)
       if turning.cost is none { return turning.reason }
     } else {
       if at > 0 { spend_step(plot) }
@@ -491,10 +486,7 @@ fn Search.settle(edit self, plot: Plot, part: PartId, take clash: Reason?) {
   }
 
   match take clash {
-    some(reason) => {
-      proof a_true_reason_refutes(plot, @goal(), reason)
-      @strike(part, reason)
-    }
+    some(reason) => @strike(part, reason)
     none => {
       @slots[part].is_unchecked = false
       _ = @unchecked.pop()
@@ -624,7 +616,6 @@ fn Search.why_costly(self) -> Reason {
   }
 
   @add_stands_to(edit reason)
-  prove every _, slot in @slots { slot.least_cost == 0 or slot.is_within(reason.so_far()) }
   reason.finish()
 }
 
@@ -716,8 +707,6 @@ fn Search.take_back(edit self) {
   @check_again(frame.part)
 
   for (part, spot) in frame.strikes {
-    invariant @follows_from(old self)
-
     @lift_strike(part, spot)
     @check_again(part)
   }

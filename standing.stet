@@ -72,21 +72,7 @@ fn add_leads(plot: Plot, holds: Holds, edit leads: Map<PartId, PartId>, runs: [L
     are_leads(plot, leads)
   }
 
-  for done, run in runs {
-    invariant every part, lead in old leads { leads.get(part) == lead }
-    invariant every part, _ in leads {
-      (old leads).has(part) or any run in runs { run.has(part) }
-    }
-
-    invariant every earlier in runs[..done] { is_led(leads, earlier) }
-    invariant if holds.are_for(plot)
-        and are_leads(plot, old leads)
-        and every each in runs { holds.is_run(plot, each) } {
-      are_leads(plot, leads)
-    }
-
-    add_lead(plot, holds, edit leads, run)
-  }
+  for run in runs { add_lead(plot, holds, edit leads, run) }
 }
 
 fn add_lead(plot: Plot, holds: Holds, edit leads: Map<PartId, PartId>, run: [PartId]) {
@@ -96,10 +82,6 @@ fn add_lead(plot: Plot, holds: Holds, edit leads: Map<PartId, PartId>, run: [Par
   claim is_led(leads, run) and if is_ready { are_leads(plot, leads) }
 
   for at, part in run {
-    invariant every known, lead in old leads { leads.get(known) == lead }
-    invariant every known, _ in leads { (old leads).has(known) or run.has(known) }
-    invariant is_led(leads, run[..at]) and if is_ready { are_leads(plot, leads) }
-
     proof if is_ready { a_run_stays_together(plot, holds, run, at) }
     if leads.has(part) { panic("a part is in two runs") }
     leads[part] = run[0]
@@ -190,11 +172,7 @@ fn Search.place_stand(edit self, plot: Plot, lead: PartId) {
 fn Search.pick_up_stand(edit self, lead: PartId) {
   claim @follows_from(old self)
 
-  for part in copy @stands[lead].parts {
-    invariant @follows_from(old self)
-
-    @pick_up(part)
-  }
+  for part in copy @stands[lead].parts { @pick_up(part) }
 }
 
 // Adds why the stands and the zones can't cost less.
@@ -289,7 +267,6 @@ fn Search.turn_zone(edit self, plot: Plot, moment: Size) -> Floor {
     reason: turning.reason,
   }
 
-  proof if did_fit { turning_is_a_floor(plot, zone, placed, floor) }
   floor
 }
 

@@ -68,16 +68,7 @@ fn holds_between(holds: Holds, run: [PartId]) -> List<Frozen<Reason>> {
   }
 
   var reasons = List<Frozen<Reason>>()
-  for at in 1..run.size {
-    invariant reasons.size == at - 1
-    invariant every plot: Plot {
-      if holds.are_for(plot) and holds.is_run(plot, run) {
-        every i, reason in reasons { ties(plot, reason.value, run[i], run[i + 1]) }
-      }
-    }
-
-    reasons.push(holds.why(run[at]))
-  }
+  for at in 1..run.size { reasons.push(holds.why(run[at])) }
 
   reasons
 }
@@ -120,13 +111,7 @@ fn price(holds: Holds, parts: [PartId], mark: Mark) -> Int {
   }
 
   var total = 0
-  for at, part in parts {
-    invariant every plot: Plot {
-      if holds.are_for(plot) { total == walks_to(plot, parts[..at], mark) }
-    }
-
-    total += holds.move_cost(part, mark)
-  }
+  for part in parts { total += holds.move_cost(part, mark) }
 
   total
 }
@@ -169,8 +154,6 @@ pub fn Stand.strike(edit self, edit reason: Reason) -> Mark {
         @is_right(plot, goal)
       }
     }
-  } by {
-    the_others_rule_out(plot, goal, @parts, old reason, result, @strikes[result])
   }
 
   (mark, span) = take_blame(@parts, edit reason)
@@ -187,7 +170,6 @@ fn take_blame(parts: [PartId], edit reason: Reason) -> (Mark, Span) {
 
   var blamed: (Mark, Span)? = none, others = List<Culprit>()
   for done, culprit in reason.culprits {
-    invariant blamed is not some((_, span)) or span.is_in(parts)
     invariant every seen in reason.culprits[..done] {
       others.has(seen) or (blamed is some((mark, span)) and is_on(parts, span, mark, seen))
     }
@@ -257,7 +239,6 @@ pub fn Stand.why_stuck(self, plot: Plot) -> Reason {
   for at in whole.first..whole.last {
     invariant reason.so_far().includes(before)
       and if is_real { reason.so_far().is_real(plot.scene) }
-    invariant every done in whole.first..at { reason.so_far().includes(@holds[done].value) }
 
     reason.add(@holds[at].value)
   }

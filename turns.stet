@@ -49,16 +49,11 @@ pub fn turn(plot: Plot, edit board: Board, moment: Size, parts: [PartId], aim: A
   lost_anyway = plot.lost_line_where(board, moment, (a, b) => not parts.has(a) and not parts.has(b))
   if lost_anyway is some(lost) {
     reason = Reason.of(plot, lost)
-    proof no_turning_is_a_true_reason(plot, parts, reason)
     return Turning { cost: none, reason }
   }
 
   turning = turn_each(plot, edit board, parts, aim)
-  for (part, facing) in turning.facings {
-    invariant if plot.fits(old board) { plot.fits(board) }
-
-    board.face(part, facing)
-  }
+  for (part, facing) in turning.facings { board.face(part, facing) }
 
   turning
 }
@@ -75,7 +70,6 @@ fn turn_each(plot: Plot, edit board: Board, parts: [PartId], aim: Aim) -> Turnin
   (part, rest) = (plot.parts[id], parts[1..])
 
   var best = Turning { cost: none }, reason = ReasonBuilder()
-  proof no_rank_is_covered(plot, parts, reason.so_far())
   for rank in 0..8 {
     invariant if did_fit {
       plot.fits(board) and covers(plot, parts, best.cost, reason.so_far(), rank)
@@ -103,7 +97,6 @@ fn turn_each(plot: Plot, edit board: Board, parts: [PartId], aim: Aim) -> Turnin
       none => turn_each(plot, edit board, rest, aim)
     }
 
-    proof no_turning_is_a_true_reason(plot, rest, tried.reason)
     spec before = Attempt { cost: best.cost, reason: reason.so_far() }
     spec attempt = Attempt { cost: tried.cost, reason: tried.reason }
     if tried.cost is some(cost) and (best.cost is not some(least) or own_cost + cost < least) {
@@ -131,10 +124,6 @@ fn turn_each(plot: Plot, edit board: Board, parts: [PartId], aim: Aim) -> Turnin
 
       break
     }
-  }
-
-  proof if did_fit {
-    every_rank_is_covered(plot, parts, best.cost, reason.so_far())
   }
 
   Turning { ..best, reason: reason.finish() }

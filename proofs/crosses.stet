@@ -72,8 +72,6 @@ pub proof fn parts_make_a_moment(
       == distance_between(plot.scene, at, plot.scene.moments[at].cast[i].sketch, staging[at][i])
   }
 
-  prove distance_over(plot, staging, parts) == distance_in_moment(plot.scene, at, staging[at])
-
   first_tolls_add_up(plot, staging, at, parts, parts.size)
 }
 

@@ -6,10 +6,6 @@ pub proof fn place_is_in_cast_order(scene: Scene, staging: [List<Placement>], at
   require makes_sense(scene), places_everyone(scene, staging)
   require at < scene.moments.size and i < scene.moments[at].cast.size
   claim place_of(staging, at, scene.moments[at].cast[i].sketch.actor) == staging[at][i]
-
-  prove moment_makes_sense(scene, scene.moments[at])
-
-  unfold place_of(staging, at, scene.moments[at].cast[i].sketch.actor)
 }
 
 pub proof fn sketch_places_everyone(scene: Scene) {
@@ -24,13 +20,9 @@ pub proof fn places_are_in_cast_order(scene: Scene, staging: [List<Placement>], 
   require makes_sense(scene), places_everyone(scene, staging), at < scene.moments.size
   claim every i, role in scene.moments[at].cast {
     place_of(staging, at, role.sketch.actor) == staging[at][i]
-  } by {
-    place_is_in_cast_order(scene, staging, at, i)
   }
 
-  claim every i, placed in staging[at] { place_of(staging, at, placed.actor) == placed } by {
-    place_is_in_cast_order(scene, staging, at, i)
-  }
+  claim every placed in staging[at] { place_of(staging, at, placed.actor) == placed }
 }
 
 pub proof fn place_is_on_stage(scene: Scene, staging: [List<Placement>], at: Size, actor: Actor) {
@@ -39,8 +31,6 @@ pub proof fn place_is_on_stage(scene: Scene, staging: [List<Placement>], at: Siz
   claim staging[at].has(place_of(staging, at, actor))
   claim place_of(staging, at, actor).actor == actor
     and place_of(staging, at, actor).mark < scene.marks.size
-
-  places_are_in_cast_order(scene, staging, at)
 }
 
 pub proof fn sound_staging_meets(scene: Scene, staging: [List<Placement>], demand: Demand) {
@@ -48,11 +38,6 @@ pub proof fn sound_staging_meets(scene: Scene, staging: [List<Placement>], deman
   claim meets(scene, staging, demand)
 
   sketch_places_everyone(scene)
-  if demand is :apart(at, first, second) {
-    places_are_in_cast_order(scene, staging, at)
-    prove shares_no_mark(staging[at])
-    prove meets(scene, staging, demand)
-  }
 
   if demand is :seen_from_seat(at, signer, seat) {
     sound_staging_is_seen_from(scene, staging, at, signer, seat)
@@ -60,27 +45,6 @@ pub proof fn sound_staging_meets(scene: Scene, staging: [List<Placement>], deman
 
   if demand is :seen_by_actor(at, signer, watcher) {
     sound_staging_is_seen_by(scene, staging, at, signer, watcher)
-  }
-
-  if demand is :in_time(at, actor) {
-    place_is_on_stage(scene, staging, at - 1, actor)
-    place_is_on_stage(scene, staging, at, actor)
-    prove walks_fit(scene, at, staging[at - 1], staging[at])
-    prove meets(scene, staging, demand)
-  }
-
-  if demand is :held(at, actor) {
-    place_is_on_stage(scene, staging, at - 1, actor)
-    places_are_in_cast_order(scene, staging, at)
-    prove keeps_holds(scene.moments[at].cast, staging[at - 1], staging[at])
-    prove meets(scene, staging, demand)
-  }
-
-  if demand is :on_mark(at, _) | :facing(at, _) {
-    places_are_in_cast_order(scene, staging, at)
-    places_are_in_cast_order(scene, sketch_of(scene), at)
-    prove keeps_pins(scene.moments[at].cast, staging[at])
-    prove meets(scene, staging, demand)
   }
 }
 
@@ -112,11 +76,6 @@ proof fn sound_staging_is_seen_by(
     keeps_every_rule(scene, staging),
     is_asked(scene, :seen_by_actor(at, signer, watcher))
   claim meets(scene, staging, :seen_by_actor(at, signer, watcher))
-
-  if scene.moments[at].lines.first_where(line => line.signer == signer and line.cued.has(watcher))
-      is some(line) {
-    seen_line_meets(scene, staging, at, line)
-  }
 }
 
 proof fn seen_line_meets(scene: Scene, staging: [List<Placement>], at: Size, line: Line) {
@@ -129,11 +88,7 @@ proof fn seen_line_meets(scene: Scene, staging: [List<Placement>], at: Size, lin
 
   claim every watcher in line.cued {
     meets(scene, staging, :seen_by_actor(at, line.signer, watcher))
-  } by {
-    place_is_on_stage(scene, staging, at, watcher)
   }
-
-  prove moment_makes_sense(scene, scene.moments[at])
 
   place_is_on_stage(scene, staging, at, line.signer)
 }
@@ -181,9 +136,6 @@ proof fn met_demands_keep_pins(scene: Scene, staging: [List<Placement>], at: Siz
   require at < scene.moments.size
   claim keeps_pins(scene.moments[at].cast, staging[at])
 
-  sketch_places_everyone(scene)
-  places_are_in_cast_order(scene, staging, at)
-  places_are_in_cast_order(scene, sketch_of(scene), at)
   prove every role in scene.moments[at].cast {
     if role.is_mark_pinned {
       is_asked(scene, :on_mark(at, role.sketch.actor))
@@ -204,13 +156,11 @@ proof fn met_demands_share_no_mark(scene: Scene, staging: [List<Placement>], at:
   require at < scene.moments.size
   claim shares_no_mark(staging[at])
 
-  places_are_in_cast_order(scene, staging, at)
   placed = staging[at]
   prove every i in 0..placed.size {
     every j in 0..i { placed[i].mark != placed[j].mark }
   } by {
     prove is_asked(scene, :apart(at, placed[j].actor, placed[i].actor))
-    prove meets(scene, staging, :apart(at, placed[j].actor, placed[i].actor))
   }
 }
 
@@ -219,11 +169,7 @@ proof fn met_demands_lose_no_line(scene: Scene, staging: [List<Placement>], at: 
   require at < scene.moments.size and scene.moments[at].lines.has(line)
   claim is_seen(scene, at, staging[at], line)
 
-  prove moment_makes_sense(scene, scene.moments[at])
-
   places_are_in_cast_order(scene, staging, at)
-  prove is_placed(staging[at], line.signer)
-  prove every actor in line.cued { is_placed(staging[at], actor) }
   prove every seat in 0..scene.seats.size {
     StageModel.look(
       scene.context,
@@ -234,7 +180,6 @@ proof fn met_demands_lose_no_line(scene: Scene, staging: [List<Placement>], at: 
     ) == :clear
   } by {
     prove is_asked(scene, :seen_from_seat(at, line.signer, seat))
-    prove meets(scene, staging, :seen_from_seat(at, line.signer, seat))
   }
 
   prove every watcher in staging[at] {
@@ -249,7 +194,6 @@ proof fn met_demands_lose_no_line(scene: Scene, staging: [List<Placement>], at: 
     }
   } by {
     prove is_asked(scene, :seen_by_actor(at, line.signer, watcher.actor))
-    prove meets(scene, staging, :seen_by_actor(at, line.signer, watcher.actor))
   }
 }
 
@@ -262,8 +206,6 @@ proof fn met_demands_leave_time(scene: Scene, staging: [List<Placement>], at: Si
   places_are_in_cast_order(scene, staging, at)
   prove every to in staging[at] {
     if is_placed(staging[at - 1], to.actor) { meets(scene, staging, :in_time(at, to.actor)) }
-  } by {
-    prove is_asked(scene, :in_time(at, to.actor))
   }
 }
 
@@ -272,12 +214,8 @@ proof fn met_demands_keep_holds(scene: Scene, staging: [List<Placement>], at: Si
   require 0 < at < scene.moments.size
   claim keeps_holds(scene.moments[at].cast, staging[at - 1], staging[at])
 
-  places_are_in_cast_order(scene, staging, at - 1)
-  places_are_in_cast_order(scene, staging, at)
   prove every role in scene.moments[at].cast {
     if role.is_held { meets(scene, staging, :held(at, role.sketch.actor)) }
-  } by {
-    prove is_asked(scene, :held(at, role.sketch.actor))
   }
 }
 
@@ -285,7 +223,6 @@ pub proof fn only_a_sound_sketch_has_no_faults(scene: Scene, obstacles: [Obstacl
   require makes_sense(scene), explains_sketch(scene, obstacles)
   claim obstacles.is_empty() == keeps_every_rule(scene, sketch_of(scene))
 
-  sketch_places_everyone(scene)
   if obstacles.first() is some(obstacle) {
     a_fault_spoils_the_sketch(scene, obstacle)
   } else {
@@ -305,8 +242,6 @@ pub proof fn a_fault_spoils_the_sketch(scene: Scene, obstacle: Obstacle) {
   require makes_sense(scene), is_fault(scene, obstacle)
   claim not keeps_every_rule(scene, sketch_of(scene))
 
-  sketch_places_everyone(scene)
-  unfold is_fault(scene, obstacle)
   if keeps_every_rule(scene, sketch_of(scene)) {
     sound_staging_meets(scene, sketch_of(scene), obstacle.demand())
   }
@@ -334,9 +269,6 @@ proof fn view_stays_lost(context: u64, lost: LostLine, all: List<Bystander>) {
   require every blocker in lost.blockers { all.has(blocker) }
   require StageModel.look(context, lost.moment, lost.viewer, lost.signer, lost.blockers) != :clear
   claim StageModel.look(context, lost.moment, lost.viewer, lost.signer, all) != :clear
-
-  unfold never_clears_a_view(context)
-  prove fewer_hide_no_more(context, lost.moment, lost.viewer, lost.signer)
 }
 
 pub proof fn a_crowd_rules_out(scene: Scene, at: Size) {
@@ -393,30 +325,14 @@ pub proof fn a_clear_view_names_all(
   require StageModel.look(scene.context, first.moment, first.viewer, first.signer, rest) == :clear
   claim name_all_in_the_way(scene, groups)
 
-  unfold never_clears_a_view(scene.context)
   prove fewer_hide_no_more(scene.context, first.moment, first.viewer, first.signer)
   prove every group in groups {
     group is :lost_line(lost) and is_seen_without_blamed(scene, groups, lost)
-  } by {
-    if group is :lost_line(lost) {
-      prove sketched_others(scene, lost) == sketched_others(scene, first)
-      unfold is_seen_without_blamed(scene, groups, lost)
-    }
   }
 }
 
 pub proof fn joining_keeps_names(scene: Scene, a: [Obstacle], b: [Obstacle]) {
   claim if name_all_in_the_way(scene, a) and name_all_in_the_way(scene, b) {
     name_all_in_the_way(scene, a + b)
-  }
-
-  prove every lost: LostLine {
-    if is_seen_without_blamed(scene, a, lost) or is_seen_without_blamed(scene, b, lost) {
-      is_seen_without_blamed(scene, a + b, lost)
-    }
-  } by {
-    unfold is_seen_without_blamed(scene, a, lost)
-    unfold is_seen_without_blamed(scene, b, lost)
-    unfold is_seen_without_blamed(scene, a + b, lost)
   }
 }

@@ -58,8 +58,6 @@ proof fn pins_tie(plot: Plot, reason: Reason, a: PartId, b: PartId) {
 
   pins_are_real(plot, a)
   pins_are_real(plot, b)
-  unfold reason.is_real(plot.scene)
-  unfold ties(plot, reason, a, b)
 }
 
 proof fn a_hold_ties(plot: Plot, reason: Reason, earlier: PartId, id: PartId) {
@@ -94,21 +92,6 @@ proof fn long_walks_tie(plot: Plot, reason: Reason, earlier: PartId, id: PartId)
       == StageModel.walk_time(plot.scene.context, walk.moment, walk.actor, walk.from, walk.to)
 
   claim ties(plot, reason, earlier, id)
-
-  earlier_is_the_same_actor(plot, id, earlier)
-  prove is_real(plot.scene, reason.obstacles[0].value)
-  prove every staging: List<List<Placement>> {
-    if places_everyone(plot.scene, staging) and reason.is_defied_by(plot, staging) {
-      plot.place_in(staging, earlier).mark == plot.place_in(staging, id).mark
-    }
-  } by {
-    place_is_on_stage(plot.scene, staging, part.moment - 1, part.role.sketch.actor)
-    place_is_on_stage(plot.scene, staging, part.moment, part.role.sketch.actor)
-    prove meets(plot.scene, staging, :in_time(part.moment, part.role.sketch.actor))
-  }
-
-  unfold reason.is_real(plot.scene)
-  unfold ties(plot, reason, earlier, id)
 }
 
 pub proof fn a_run_stays_together(plot: Plot, holds: Holds, run: [PartId], at: Size) {
@@ -118,11 +101,8 @@ pub proof fn a_run_stays_together(plot: Plot, holds: Holds, run: [PartId], at: S
 
   if at > 0 {
     a_run_stays_together(plot, holds, run, at - 1)
-    unfold holds.are_for(plot)
-    prove holds.is_held_to(plot, run[at], run[at - 1])
     if holds.reasons[run[at]] is some(why) {
       prove ties(plot, why.value, run[at - 1], run[at])
-      unfold ties(plot, why.value, run[at - 1], run[at])
       prove every staging: List<List<Placement>> {
         if keeps_every_rule(plot.scene, staging) {
           plot.place_in(staging, run[at - 1]).mark == plot.place_in(staging, run[at]).mark
@@ -131,9 +111,5 @@ pub proof fn a_run_stays_together(plot: Plot, holds: Holds, run: [PartId], at: S
         sound_staging_meets_all(plot, why.value, staging)
       }
     }
-
-    unfold stay_together(plot, run[at - 1], run[0])
   }
-
-  unfold stay_together(plot, run[at], run[0])
 }

@@ -47,8 +47,6 @@ proof fn actors_differ(plot: Plot, moment: Size) {
         plot.actor_of(other) != plot.actor_of(part)
       }
   }
-
-  prove moment_makes_sense(plot.scene, plot.scene.moments[moment])
 }
 
 proof fn sightline_is_asked(plot: Plot, moment: Size, sightline: Sightline) {
@@ -110,7 +108,6 @@ proof fn part_is_sketched(plot: Plot, part: PartId) {
     == plot.parts[part].role.sketch
 
   sketch_places_everyone(plot.scene)
-  places_are_in_cast_order(plot.scene, sketch_of(plot.scene), plot.parts[part].moment)
 }
 
 proof fn moment_is_sketched(plot: Plot, moment: Size) {
@@ -119,16 +116,11 @@ proof fn moment_is_sketched(plot: Plot, moment: Size) {
     == plot.moments[moment].end - plot.moments[moment].start
   claim every part in plot.moments[moment].start..plot.moments[moment].end {
     place_of(sketch_of(plot.scene), moment, plot.actor_of(part)) == plot.parts[part].role.sketch
-  } by {
-    part_is_sketched(plot, part)
   }
 
   claim every placed in arrangement(sketch_of(plot.scene), moment) {
     place_of(sketch_of(plot.scene), moment, placed.actor) == placed
   }
-
-  sketch_places_everyone(plot.scene)
-  places_are_in_cast_order(plot.scene, sketch_of(plot.scene), moment)
 }
 
 proof fn one_more_bystander(plot: Plot, moment: Size, sightline: Sightline, part: PartId) {
@@ -141,7 +133,6 @@ proof fn one_more_bystander(plot: Plot, moment: Size, sightline: Sightline, part
         [Bystander { actor: plot.actor_of(part), mark: plot.parts[part].role.sketch.mark }]
       }
 
-  sketch_places_everyone(plot.scene)
   sightline_is_asked(plot, moment, sightline)
   actors_differ(plot, moment)
   placed = arrangement(sketch_of(plot.scene), moment)
@@ -169,39 +160,15 @@ proof fn moment_is_covered(plot: Plot, found: [Obstacle], at: Size) {
     if demand is :apart(_, first, second) {
       has_part(plot, at, first)
       has_part(plot, at, second)
-      prove plot.covers_part(found, plot.part_for(at, second), plot.part_for(at, second))
-      prove plot.part_for(at, first) < plot.part_for(at, second) by {
-        prove moment_makes_sense(plot.scene, plot.scene.moments[at])
-      }
-
-      prove covers(plot.scene, found, demand)
     }
 
-    if demand is :in_time(_, actor) {
-      has_part(plot, at, actor)
-      prove plot.covers_part(found, plot.part_for(at, actor), plot.part_for(at, actor))
-      prove covers(plot.scene, found, demand)
-    }
+    if demand is :in_time(_, actor) { has_part(plot, at, actor) }
 
-    if demand is :held(_, actor) {
-      has_part(plot, at, actor)
-      prove plot.parts[plot.part_for(at, actor)].role.is_held by {
-        prove moment_makes_sense(plot.scene, plot.scene.moments[at])
-      }
+    if demand is :held(_, actor) { has_part(plot, at, actor) }
 
-      prove plot.covers_part(found, plot.part_for(at, actor), plot.part_for(at, actor))
-      prove covers(plot.scene, found, demand)
-    }
+    if demand is :seen_from_seat(_, signer, seat) { seat_has_sightline(plot, at, signer, seat) }
 
-    if demand is :seen_from_seat(_, signer, seat) {
-      seat_has_sightline(plot, at, signer, seat)
-      prove covers(plot.scene, found, demand)
-    }
-
-    if demand is :seen_by_actor(_, signer, watcher) {
-      cue_has_sightline(plot, at, signer, watcher)
-      prove covers(plot.scene, found, demand)
-    }
+    if demand is :seen_by_actor(_, signer, watcher) { cue_has_sightline(plot, at, signer, watcher) }
   }
 }
 
@@ -226,13 +193,6 @@ proof fn seat_has_sightline(plot: Plot, at: Size, signer: Actor, seat: Size) {
 
   prove moment_makes_sense(plot.scene, plot.scene.moments[at])
 
-  has_part(plot, at, signer)
-  unfold has_sightlines(
-    plot.scene,
-    plot.scene.moments[at],
-    plot.moments[at].start,
-    plot.moments[at].sightlines,
-  )
   prove plot.moments[at].sightlines.has(Sightline {
     signer: plot.part_for(at, signer),
     watcher: :seat(seat),
@@ -245,16 +205,8 @@ proof fn cue_has_sightline(plot: Plot, at: Size, signer: Actor, watcher: Actor) 
     plot.demand_of(at, sightline) == :seen_by_actor(at, signer, watcher)
   }
 
-  prove moment_makes_sense(plot.scene, plot.scene.moments[at])
-
   has_part(plot, at, signer)
   has_part(plot, at, watcher)
-  unfold has_sightlines(
-    plot.scene,
-    plot.scene.moments[at],
-    plot.moments[at].start,
-    plot.moments[at].sightlines,
-  )
   prove plot.moments[at].sightlines.has(Sightline {
     signer: plot.part_for(at, signer),
     watcher: :part(plot.part_for(at, watcher)),
@@ -295,26 +247,15 @@ proof fn moment_adds_up(plot: Plot, staging: [List<Placement>], parts: [PartId],
     and every i, part in parts { part == plot.moments[at].start + i }
   claim distance_over(plot, staging, parts) == distance_in_moment(plot.scene, at, staging[at])
 
-  places_are_in_cast_order(plot.scene, staging, at)
   prove every i, part in parts {
     distance_of(plot, part, plot.place_in(staging, part))
       == distance_between(plot.scene, at, plot.scene.moments[at].cast[i].sketch, staging[at][i])
-  } by {
-    unfold distance_of(plot, part, plot.place_in(staging, part))
   }
 }
 
 pub proof fn distance_has_two_shares(plot: Plot, id: PartId, placed: Placement) {
   claim distance_of(plot, id, placed)
     == walk_of(plot, id, placed.mark) + turn_of(plot, id, placed.facing)
-
-  unfold walk_of(plot, id, placed.mark)
-  unfold turn_of(plot, id, placed.facing)
-  unfold distance_of(plot, id, placed)
-  if plot.parts.get(id) is some(part) {
-    unfold distance_of(plot, id, Placement { ..part.role.sketch, mark: placed.mark })
-    unfold distance_of(plot, id, Placement { ..part.role.sketch, facing: placed.facing })
-  }
 }
 
 pub proof fn earlier_is_the_same_actor(plot: Plot, id: PartId, earlier: PartId) {

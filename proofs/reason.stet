@@ -65,20 +65,7 @@ proof fn clash_is_never_defied(
   require places_everyone(plot.scene, staging), never_clears_a_view(plot.scene.context)
   claim not reason.is_defied_by(plot, staging)
 
-  if reason.is_defied_by(plot, staging) {
-    if obstacle is :lost_line(lost) {
-      prove moment_makes_sense(plot.scene, plot.scene.moments[lost.moment])
-      place_is_on_stage(plot.scene, staging, lost.moment, lost.signer.actor)
-      prove place_of(staging, lost.moment, lost.signer.actor) == lost.signer
-      if lost.viewer is :actor(watcher) {
-        place_is_on_stage(plot.scene, staging, lost.moment, watcher.actor)
-        prove place_of(staging, lost.moment, watcher.actor) == watcher
-      }
-    }
-
-    prove arises_in(staging, obstacle)
-    obstacle_spoils(plot.scene, staging, obstacle)
-  }
+  if reason.is_defied_by(plot, staging) { obstacle_spoils(plot.scene, staging, obstacle) }
 }
 
 pub proof fn defying_all_defies_a_piece(
@@ -90,6 +77,7 @@ pub proof fn defying_all_defies_a_piece(
   require all.includes(piece), all.is_defied_by(plot, staging)
   claim piece.is_defied_by(plot, staging)
 
+  // Without these, the proof takes most of a minute.
   unfold all.includes(piece)
 }
 
@@ -99,8 +87,4 @@ pub proof fn including_carries_on(a: Reason, b: Reason, c: Reason) {
   require a.includes(b), b.includes(c)
 
   claim a.includes(c)
-
-  unfold a.includes(b)
-  unfold b.includes(c)
-  unfold a.includes(c)
 }

@@ -110,10 +110,6 @@ spec fn Search.follows_from(self, other: Search) -> Bool {
 proof fn strikes_are_real(plot: Plot, goal: Goal, part: PartId, slot: Slot) {
   require slot.is_right(plot, goal, part)
   claim slot.is_real(plot.scene)
-
-  prove every spot, reason in slot.strikes { reason.is_real(plot.scene) } by {
-    unfold rules_out(plot, goal, Culprit { part, spot }, reason)
-  }
 }
 
 pub proof fn pins_are_real(plot: Plot, id: PartId) {
@@ -130,23 +126,14 @@ pub proof fn pins_are_real(plot: Plot, id: PartId) {
 
   claim plot.place_in(sketch_of(plot.scene), id) == part.role.sketch
 
-  sketch_places_everyone(plot.scene)
   places_are_in_cast_order(plot.scene, sketch_of(plot.scene), part.moment)
 }
 
 pub proof fn sound_staging_meets_all(plot: Plot, reason: Reason, staging: List<List<Placement>>) {
   require keeps_every_rule(plot.scene, staging), reason.is_real(plot.scene)
   claim every obstacle in reason.obstacles { meets(plot.scene, staging, obstacle.demand()) } by {
-    unfold reason.is_real(plot.scene)
     sound_staging_meets(plot.scene, staging, obstacle.demand())
   }
-}
-
-proof fn a_true_reason_refutes(plot: Plot, goal: Goal, reason: Reason) {
-  claim if reason.is_true(plot) { refutes(plot, goal, reason) }
-
-  unfold reason.is_true(plot)
-  unfold refutes(plot, goal, reason)
 }
 
 proof fn trimming_keeps_a_reason(plot: Plot, goal: Goal, whole: Reason, trimmed: Reason) {
@@ -155,34 +142,17 @@ proof fn trimming_keeps_a_reason(plot: Plot, goal: Goal, whole: Reason, trimmed:
   require trimmed.obstacles == if goal.limit is none { whole.obstacles } else { [] }
   claim refutes(plot, goal, trimmed)
 
-  unfold refutes(plot, goal, whole)
-  prove trimmed.is_real(plot.scene)
   prove every staging: List<List<Placement>> {
     if is_wanted(plot, goal, staging) { not trimmed.is_defied_by(plot, staging) }
   } by {
-    prove not whole.is_defied_by(plot, staging)
     if goal.limit is not none { sound_staging_meets_all(plot, whole, staging) }
   }
-
-  unfold refutes(plot, goal, trimmed)
 }
 
 proof fn the_rest_rules_out(plot: Plot, goal: Goal, whole: Reason, own: Culprit, rest: Reason) {
   require refutes(plot, goal, whole), rest.obstacles == whole.obstacles
   require every culprit in whole.culprits { culprit == own or rest.culprits.has(culprit) }
   claim rules_out(plot, goal, own, rest)
-
-  unfold refutes(plot, goal, whole)
-  prove rest.is_real(plot.scene)
-  prove every staging: List<List<Placement>> {
-    if is_wanted(plot, goal, staging) and own.is_in(plot, staging) {
-      not rest.is_defied_by(plot, staging)
-    }
-  } by {
-    prove not whole.is_defied_by(plot, staging)
-  }
-
-  unfold rules_out(plot, goal, own, rest)
 }
 
 proof fn lower_limit_keeps_strikes(plot: Plot, before: Search, after: Search) {
@@ -197,13 +167,10 @@ proof fn lower_limit_keeps_strikes(plot: Plot, before: Search, after: Search) {
     }
   } by {
     unfold rules_out(plot, before.goal(), Culprit { part, spot }, reason)
-    unfold rules_out(plot, after.goal(), Culprit { part, spot }, reason)
   }
 
   prove is_narrower(plot, after.goal(), before.goal())
-  prove every _, stand in before.stands { stand.is_right(plot, after.goal()) } by {
-    a_narrower_goal_keeps_a_stand(plot, before.goal(), after.goal(), stand)
-  }
+  prove every _, stand in before.stands { stand.is_right(plot, after.goal()) }
 }
 
 // The choice that stands for a staging's placement. Those who can't turn have the sketched facing.
@@ -247,7 +214,6 @@ proof fn defiance_takes_an_open_choice(
   claim not has_strike(slot.strikes, as_choice(plot, staging, id))
 
   placed = as_choice(plot, staging, id)
-  place_is_on_stage(plot.scene, staging, plot.parts[id].moment, plot.parts[id].role.sketch.actor)
   whole_mark = Spot { mark: placed.mark, facing: none }
   spot = if slot.strikes.has(whole_mark) {
     whole_mark
@@ -256,11 +222,8 @@ proof fn defiance_takes_an_open_choice(
   }
 
   if slot.strikes.get(spot) is some(reason) {
-    prove slot.needs_strike(spot)
-    prove spot.facing is none or slot.could_turning_help()
     prove Culprit { part: id, spot }.is_in(plot, staging)
     defying_all_defies_a_piece(plot, all, reason, staging)
-    unfold rules_out(plot, goal, Culprit { part: id, spot }, reason)
   }
 }
 
@@ -284,8 +247,6 @@ proof fn being_stuck_refutes(plot: Plot, goal: Goal, id: PartId, slot: Slot, all
       defiance_takes_an_open_choice(plot, goal, id, slot, all, staging)
     }
   }
-
-  unfold refutes(plot, goal, all)
 }
 
 proof fn defiance_costs_the_least(
@@ -305,11 +266,7 @@ proof fn defiance_costs_the_least(
   if slot.least_cost > 0 {
     part = plot.parts[id]
     places_are_in_cast_order(plot.scene, staging, part.moment)
-    prove slot.holds_to(plot, staging, id)
     defiance_takes_an_open_choice(plot, goal, id, slot, all, staging)
-    prove slot.least_cost <= distance_of(plot, id, as_choice(plot, staging, id))
-    unfold distance_of(plot, id, as_choice(plot, staging, id))
-    unfold distance_of(plot, id, plot.place_in(staging, id))
   }
 }
 
@@ -329,8 +286,6 @@ proof fn costing_too_much_refutes(plot: Plot, search: Search, all: Reason) {
     strikes_are_real(plot, goal, part, slot)
   }
 
-  stands_are_real(plot, search)
-
   prove every staging: List<List<Placement>> {
     if is_wanted(plot, goal, staging) { not all.is_defied_by(plot, staging) }
   } by {
@@ -344,19 +299,4 @@ proof fn costing_too_much_refutes(plot: Plot, search: Search, all: Reason) {
       least_costs_add_up(plot, search, all, staging)
     }
   }
-
-  unfold refutes(plot, goal, all)
-}
-
-proof fn no_culprit_leaves_nothing(plot: Plot, goal: Goal, reason: Reason, obstacles: [Obstacle]) {
-  require refutes(plot, goal, reason), not goal.is_free or reason.culprits.is_empty()
-  require every obstacle in reason.obstacles { obstacles.has(obstacle.value) }
-  require every obstacle in obstacles {
-    any given in reason.obstacles { given.value == obstacle }
-  }
-
-  claim leave_nothing(plot, goal, obstacles)
-
-  unfold refutes(plot, goal, reason)
-  unfold reason.is_real(plot.scene)
 }

@@ -96,48 +96,10 @@ pub spec fn turns_no_more(some_parts: [PartId], parts: [PartId]) -> Bool {
   }
 }
 
-proof fn stands_are_real(plot: Plot, search: Search) {
-  require search.has_stands_right(plot)
-  claim search.has_real_stands(plot.scene)
-
-  prove every _, stand in search.stands { stand.is_real(plot.scene) } by {
-    a_stand_is_real(plot, search.goal(), stand)
-  }
-
-  prove every _, zone in search.zones {
-    every floor in zone.floors { floor.reason.is_real(plot.scene) }
-  } by {
-    unfold floor.is_true(plot, zone.visitors, zone.turners)
-  }
-}
-
-proof fn turning_is_a_floor(plot: Plot, zone: Zone, placed: [PartId], floor: Floor) {
-  require turns_no_more(placed, zone.turners),
-    is_least_turning(plot, placed, floor.cost, floor.reason)
-  claim floor.is_true(plot, zone.visitors, zone.turners)
-
-  unfold is_least_turning(plot, placed, floor.cost, floor.reason)
-  unfold floor.is_true(plot, zone.visitors, zone.turners)
-}
-
 proof fn nothing_cheaper_is_a_floor(plot: Plot, zone: Zone, goal: Goal, floor: Floor) {
   require goal.is_free, goal.parts == zone.visitors, turns_no_more(goal.turners, zone.turners)
   require goal.limit == floor.cost, refutes(plot, goal, floor.reason)
   claim floor.is_true(plot, zone.visitors, zone.turners)
-
-  unfold refutes(plot, goal, floor.reason)
-  prove every staging: List<List<Placement>> {
-    if never_clears_a_view(plot.scene.context)
-        and keeps_every_rule(plot.scene, staging)
-        and floor.reason.is_defied_by(plot, staging) {
-      floor.cost
-        <= distance_over(plot, staging, zone.visitors) + turning_over(plot, staging, zone.turners)
-    }
-  } by {
-    prove not is_wanted(plot, goal, staging)
-  }
-
-  unfold floor.is_true(plot, zone.visitors, zone.turners)
 }
 
 proof fn leads_keep_a_floor(
@@ -158,7 +120,6 @@ proof fn leads_keep_a_floor(
 
   claim after.is_true(plot, visitors, turners)
 
-  unfold before.is_true(plot, visitors, turners)
   prove every staging: List<List<Placement>> {
     if keeps_every_rule(plot.scene, staging) and after.reason.is_defied_by(plot, staging) {
       before.reason.is_defied_by(plot, staging)
@@ -166,13 +127,9 @@ proof fn leads_keep_a_floor(
   } by {
     sound_staging_meets_all(plot, before.reason, staging)
     prove every i, culprit in before.reason.culprits { culprit.is_in(plot, staging) } by {
-      prove after.reason.culprits[i].is_in(plot, staging)
       if leads.get(culprit.part) is some(lead) { unfold stay_together(plot, culprit.part, lead) }
     }
   }
-
-  unfold after.reason.is_real(plot.scene)
-  unfold after.is_true(plot, visitors, turners)
 }
 
 proof fn a_share_is_no_more(share: [PartId], all: [PartId], price: fn(PartId) -> Int) {
@@ -185,7 +142,6 @@ proof fn a_share_is_no_more(share: [PartId], all: [PartId], price: fn(PartId) ->
     others = all.filter(part => part != last)
     a_share_is_no_more(share[..share.size - 1], others, price)
     filter_sum(all, part => part == last, price)
-    prove all.filter(part => part == last).has(last)
     prove all.filter(part => part == last).sum(price) >= price(last)
   }
 }
@@ -206,7 +162,6 @@ proof fn shares_are_no_more(shares: [List<PartId>], all: [PartId], price: fn(Par
   if shares.last() is some(last) {
     shares_are_no_more(shares[..shares.size - 1], all.filter(part => not last.has(part)), price)
     a_share_is_no_more(last, all.filter(part => last.has(part)), price)
-    filter_sum(all, part => last.has(part), price)
   }
 }
 
@@ -230,11 +185,8 @@ proof fn stands_pay_once(plot: Plot, search: Search, staging: List<List<Placemen
     has_no_repeats(share) and every part in share {
       search.slots.keys().has(part) and search.leads.get(part) == leads[i]
     }
-  } by {
-    unfold is_own_stand(search.slots.keys(), search.leads, leads[i], share)
   }
 
-  prove are_shares(shares, search.standing_parts())
   shares_are_no_more(
     shares,
     search.standing_parts(),
@@ -266,19 +218,8 @@ proof fn turners_pay_once(plot: Plot, search: Search, staging: List<List<Placeme
     has_no_repeats(share) and every part in share {
       all.has(part) and is_in_zone(plot, search.zone_at, keys[i], part)
     }
-  } by {
-    unfold are_own_turners(
-      plot,
-      search.slots.keys(),
-      search.turners,
-      search.leads,
-      search.zone_at,
-      keys[i],
-      share,
-    )
   }
 
-  prove are_shares(shares, all)
   shares_are_no_more(shares, all, part => turn_of(plot, part, plot.place_in(staging, part).facing))
 }
 
@@ -305,19 +246,8 @@ proof fn visitors_pay_once(plot: Plot, search: Search, staging: List<List<Placem
     has_no_repeats(share) and every part in share {
       all.has(part) and is_in_zone(plot, search.zone_at, keys[i], part)
     }
-  } by {
-    unfold are_own_visitors(
-      plot,
-      search.slots.keys(),
-      search.visitors,
-      search.leads,
-      search.zone_at,
-      keys[i],
-      share,
-    )
   }
 
-  prove are_shares(shares, all)
   shares_are_no_more(shares, all, part => distance_of(plot, part, plot.place_in(staging, part)))
 }
 
@@ -338,8 +268,6 @@ proof fn shares_make_the_whole(plot: Plot, search: Search, staging: List<List<Pl
     distance_of(plot, part, plot.place_in(staging, part))
       == walk_of(plot, part, plot.place_in(staging, part).mark)
         + turn_of(plot, part, plot.place_in(staging, part).facing)
-  } by {
-    distance_has_two_shares(plot, part, plot.place_in(staging, part))
   }
 
   prove distance_over(plot, staging, standing)

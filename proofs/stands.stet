@@ -91,30 +91,11 @@ pub proof fn a_stand_is_real(plot: Plot, goal: Goal, stand: Stand) {
   require stand.is_right(plot, goal)
   claim stand.is_real(plot.scene) and every hold in stand.holds { hold.is_real(plot.scene) }
   claim every _, strike in stand.strikes { strike.span.is_in(stand.parts) }
-
-  unfold stand.is_right(plot, goal)
-  prove every mark, strike in stand.strikes {
-    strike.reason.is_real(plot.scene) and strike.span.is_in(stand.parts)
-  } by {
-    unfold is_true(plot, goal, stand.parts, mark, strike)
-  }
-
-  prove every i, hold in stand.holds { hold.is_real(plot.scene) } by {
-    unfold ties(plot, hold.value, stand.parts[i], stand.parts[i + 1])
-  }
 }
 
 pub proof fn a_narrower_goal_keeps_a_stand(plot: Plot, before: Goal, after: Goal, stand: Stand) {
   require stand.is_right(plot, before), is_narrower(plot, after, before)
   claim stand.is_right(plot, after)
-
-  unfold stand.is_right(plot, before)
-  prove every mark, strike in stand.strikes { is_true(plot, after, stand.parts, mark, strike) } by {
-    unfold is_true(plot, before, stand.parts, mark, strike)
-    unfold is_true(plot, after, stand.parts, mark, strike)
-  }
-
-  unfold stand.is_right(plot, after)
 }
 
 proof fn a_broken_pin_is_true(plot: Plot, part: PartId, mark: Mark, reason: Reason) {
@@ -127,39 +108,6 @@ proof fn a_broken_pin_is_true(plot: Plot, part: PartId, mark: Mark, reason: Reas
   claim reason.is_true(plot)
 
   pins_are_real(plot, part)
-  unfold reason.is_real(plot.scene)
-  unfold reason.is_true(plot)
-}
-
-proof fn the_others_rule_out(
-  plot: Plot,
-  goal: Goal,
-  parts: [PartId],
-  whole: Reason,
-  mark: Mark,
-  strike: Strike,
-) {
-  require refutes(plot, goal, whole),
-    strike.span.is_in(parts),
-    strike.reason.obstacles == whole.obstacles
-  require every part in parts { part < plot.parts.size }
-  require every culprit in whole.culprits {
-    strike.reason.culprits.has(culprit) or is_on(parts, strike.span, mark, culprit)
-  }
-
-  claim is_true(plot, goal, parts, mark, strike)
-
-  unfold refutes(plot, goal, whole)
-  prove strike.reason.is_real(plot.scene)
-  prove every staging: List<List<Placement>> {
-    if is_wanted(plot, goal, staging) and stands_on(plot, staging, parts, strike.span, mark) {
-      not strike.reason.is_defied_by(plot, staging)
-    }
-  } by {
-    prove not whole.is_defied_by(plot, staging)
-  }
-
-  unfold is_true(plot, goal, parts, mark, strike)
 }
 
 // A staging that meets the holds of a span has all of it on one mark.
@@ -255,23 +203,16 @@ proof fn being_stuck_refutes(
       ))
   claim refutes(plot, goal, all)
 
-  unfold stand.is_right(plot, goal)
   pins_are_real(plot, stand.parts[anchor])
   prove every staging: List<List<Placement>> {
     if is_wanted(plot, goal, staging) { not all.is_defied_by(plot, staging) }
   } by {
     if all.is_defied_by(plot, staging) {
-      prove every at in span.first..span.last { stand.holds[at].is_defied_by(plot, staging) } by {
-        defying_all_defies_a_piece(plot, all, stand.holds[at].value, staging)
-      }
-
       held_parts_share_a_mark(plot, stand, span, staging)
       mark = plot.place_in(staging, stand.parts[anchor]).mark
       defiance_takes_an_open_mark(plot, goal, stand, span, mark, all, staging)
     }
   }
-
-  unfold refutes(plot, goal, all)
 }
 
 pub proof fn defiance_walks_the_least(
@@ -289,16 +230,13 @@ pub proof fn defiance_walks_the_least(
 
   if stand.least_cost != 0 {
     unfold stand.is_right(plot, goal)
-    a_stand_is_real(plot, goal, stand)
     prove every i, hold in stand.holds { hold.is_defied_by(plot, staging) } by {
       sound_staging_meets_all(plot, hold.value, staging)
-      unfold ties(plot, hold.value, stand.parts[i], stand.parts[i + 1])
     }
 
     span = Span { first: 0, last: stand.parts.size - 1 }
     held_parts_share_a_mark(plot, stand, span, staging)
     mark = plot.place_in(staging, stand.parts[0]).mark
-    prove every part in stand.parts { plot.place_in(staging, part).mark == mark }
     prove every part in stand.parts {
       not plot.parts[part].role.is_mark_pinned or plot.parts[part].role.sketch.mark == mark
     } by {
@@ -306,7 +244,5 @@ pub proof fn defiance_walks_the_least(
     }
 
     defiance_takes_an_open_mark(plot, goal, stand, span, mark, all, staging)
-    prove stand.least_cost <= walks_to(plot, stand.parts, mark)
-    prove walking_over(plot, staging, stand.parts) == walks_to(plot, stand.parts, mark)
   }
 }

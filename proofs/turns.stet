@@ -39,49 +39,14 @@ proof fn ranks_are_in_order(plot: Plot, id: PartId, rank: Size, facing: Facing) 
   spec nearest = nearest_facing(sketch.facing, rank)
   claim (rank_of(plot, id, facing) == rank) == (facing == nearest)
   claim rank_of(plot, id, facing) < rank or turn_of(plot, id, nearest) <= turn_of(plot, id, facing)
-
-  unfold rank_of(plot, id, facing)
-  unfold turn_of(plot, id, facing)
-  unfold turn_of(plot, id, nearest)
-  unfold distance_of(plot, id, Placement { ..sketch, facing })
-  unfold distance_of(plot, id, Placement { ..sketch, facing: nearest })
 }
 
 proof fn no_turning_is_free(plot: Plot, parts: [PartId]) {
   claim is_least_turning(plot, parts, 0, Reason {})
-
-  unfold Reason {}.is_real(plot.scene)
-  unfold is_least_turning(plot, parts, 0, Reason {})
 }
 
 pub proof fn no_turning_is_a_true_reason(plot: Plot, parts: [PartId], reason: Reason) {
   claim is_least_turning(plot, parts, none, reason) == reason.is_true(plot)
-
-  unfold reason.is_true(plot)
-  unfold is_least_turning(plot, parts, none, reason)
-}
-
-proof fn no_rank_is_covered(plot: Plot, parts: [PartId], reason: Reason) {
-  require parts.size > 0, reason.is_real(plot.scene)
-  claim covers(plot, parts, none, reason, 0)
-
-  unfold covers(plot, parts, none, reason, 0)
-}
-
-proof fn every_rank_is_covered(plot: Plot, parts: [PartId], cost: Int?, reason: Reason) {
-  require covers(plot, parts, cost, reason, 8)
-  claim is_least_turning(plot, parts, cost, reason)
-
-  unfold covers(plot, parts, cost, reason, 8)
-  unfold is_least_turning(plot, parts, cost, reason)
-}
-
-proof fn the_first_turn_adds(plot: Plot, staging: List<List<Placement>>, parts: [PartId]) {
-  require parts.size > 0
-  claim turning_over(plot, staging, parts)
-    == turn_of(plot, parts[0], plot.place_in(staging, parts[0]).facing)
-      + turning_over(plot, staging, parts[1..])
-  claim turning_over(plot, staging, parts[1..]) >= 0
 }
 
 spec fn cost_of_rank(plot: Plot, id: PartId, rank: Size) -> Int {
@@ -95,15 +60,11 @@ proof fn the_rest_cost_more(plot: Plot, parts: [PartId], cost: Int, reason: Reas
   require covers(plot, parts, cost, reason, rank), cost <= cost_of_rank(plot, parts[0], rank)
   claim covers(plot, parts, cost, reason, 8)
 
-  unfold covers(plot, parts, cost, reason, rank)
   prove every staging: List<List<Placement>> {
     if defies(plot, staging, reason) { cost <= turning_over(plot, staging, parts) }
   } by {
     ranks_are_in_order(plot, parts[0], rank, plot.place_in(staging, parts[0]).facing)
-    the_first_turn_adds(plot, staging, parts)
   }
-
-  unfold covers(plot, parts, cost, reason, 8)
 }
 
 // If the facing isn't to blame for what the rest cost, no further one can do better.
@@ -143,30 +104,14 @@ proof fn one_more_facing(
   spec count = if is_to_blame { rank + 1 } else { 8 }
   claim covers(plot, parts, after.cost, after.reason, count) and after.reason.is_real(plot.scene)
 
-  unfold covers(plot, parts, before.cost, before.reason, rank)
-  unfold is_least_turning(plot, parts[1..], tried.cost, tried.reason)
-  prove excused.is_real(plot.scene) by {
-    unfold excused.is_real(plot.scene)
-    unfold tried.reason.is_real(plot.scene)
-  }
-
   prove every staging: List<List<Placement>> {
     if defies(plot, staging, after.reason)
         and rank_of(plot, parts[0], plot.place_in(staging, parts[0]).facing) < count {
       after.cost is some(least) and least <= turning_over(plot, staging, parts)
     }
   } by {
-    defying_all_defies_a_piece(plot, after.reason, before.reason, staging)
-    defying_all_defies_a_piece(plot, after.reason, excused, staging)
     ranks_are_in_order(plot, parts[0], rank, plot.place_in(staging, parts[0]).facing)
-    the_first_turn_adds(plot, staging, parts)
-    prove defies(plot, staging, before.reason)
-    if rank_of(plot, parts[0], plot.place_in(staging, parts[0]).facing) >= rank {
-      prove defies(plot, staging, tried.reason)
-    }
   }
-
-  unfold covers(plot, parts, after.cost, after.reason, count)
 }
 
 proof fn a_pin_leaves_no_other(
@@ -187,7 +132,6 @@ proof fn a_pin_leaves_no_other(
   require all.includes(reason), all.includes(pin), all.is_real(plot.scene)
   claim covers(plot, parts, cost, all, 8)
 
-  unfold covers(plot, parts, cost, reason, count)
   pins_are_real(plot, parts[0])
   prove every staging: List<List<Placement>> {
     if defies(plot, staging, all) {
@@ -195,12 +139,5 @@ proof fn a_pin_leaves_no_other(
     }
   } by {
     defying_all_defies_a_piece(plot, all, reason, staging)
-    defying_all_defies_a_piece(plot, all, pin, staging)
-    prove meets(plot.scene, staging, pin.obstacles[0].demand())
-    prove plot.place_in(staging, parts[0]).facing == plot.parts[parts[0]].role.sketch.facing
-    ranks_are_in_order(plot, parts[0], 0, plot.place_in(staging, parts[0]).facing)
-    prove defies(plot, staging, reason)
   }
-
-  unfold covers(plot, parts, cost, all, 8)
 }
