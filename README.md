@@ -207,8 +207,8 @@ one was still at five times the cost that `stage` reached in as many steps.
 - **Eight or more signers who can't leave their marks, or who all sign at once.** A talk of 8 with no time to
   walk was undecided after 20 s, and so were four pairs who each signed for the other.
 - **A line to a very large company.** On 35 marks, one that cued 13 was staged within 5 s, and one that cued 15 wasn't.
-- **A long scene with hard moments,** if you allow little time. A talk of 10 needed 1 s with a line to everyone in
-  each of 20 moments, and 2 s with five such lines in 200.
+- **A long scene with a hard moment,** since the time that it needs grows with its length. A talk of 10 needed 2 s
+  with five lines to everyone in 200 moments, and wasn't staged in 45 s with one in 3,000.
 
 These are staged, but may end well above the least cost, with `is_closest` false:
 - **A line to the whole company,** which can be a quarter over after 5 s. It may be further where there are many
