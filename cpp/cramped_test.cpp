@@ -39,29 +39,28 @@ void an_occasional_step_costs_nothing() {
 // `fewest` actors or one more, with no time for a step. The seed also chooses the lines, the price,
 // a pin, a cross in the sketch, and breaks in which there's time to go anywhere.
 Talk standing_talk(unsigned seed, int fewest) {
-  std::mt19937 random(seed);
-  auto below = [&](int n) { return int(random() % n); };
+  Dice dice(seed);
   std::vector<Mark> marks = marks_named("B1 C1 D1 E1 F1 B2 C2 D2 E2 F2 B3 C3 D3 E3 F3");
   auto take_mark = [&] {
-    std::swap(marks[below(marks.size())], marks.back());
+    std::swap(marks[dice.below(marks.size())], marks.back());
     Mark taken = marks.back();
     marks.pop_back();
     return taken;
   };
 
-  std::vector<Mark> sketched(fewest + below(2));
+  std::vector<Mark> sketched(fewest + dice.below(2));
   std::ranges::generate(sketched, take_mark);
-  int count = sketched.size(), length = 20 + below(3) * 10;
+  int count = sketched.size(), length = 20 + dice.below(3) * 10;
   Talk talk = talk_on(sketched, length, 500);
   auto &moments = talk.scene.moments;
 
   for (int at = 0; seed % 2 == 1 && at < length; at++) {
-    Actor signer = below(count);
-    moments[at].lines = {{signer, {(signer + 1 + below(count - 1)) % count}}};
+    Actor signer = dice.below(count);
+    moments[at].lines = {{signer, {(signer + 1 + dice.below(count - 1)) % count}}};
   }
   if (seed % 3 == 0) talk.scene.cross_cost_ms = 3000;
-  if (seed % 4 == 2) sketch_from(talk, 1 + below(length - 1), 0, take_mark());
-  if (seed % 4 >= 2) moments[below(length)].cast[1].is_mark_pinned = true;
+  if (seed % 4 == 2) sketch_from(talk, 1 + dice.below(length - 1), 0, take_mark());
+  if (seed % 4 >= 2) moments[dice.below(length)].cast[1].is_mark_pinned = true;
   if (seed % 5 == 1) moments[length / 2].walk_ms = 10'000;
   return talk;
 }
@@ -81,11 +80,11 @@ void costs_no_more(const Talk &freer, const Talk &talk) {
 void spare_marks_never_cost_more() {
   for (unsigned seed = 0; seed < 12; seed++) {
     Talk talk = standing_talk(seed, 4), freer = talk;
-    std::mt19937 random(seed);
+    Dice dice(seed);
     for (int spare = 0; spare <= int(seed % 3); spare++) {
-      Mark beside = spare == 1 ? talk.scene.moments[0].cast[2].sketch.mark : random() % 35;
+      Mark beside = spare == 1 ? talk.scene.moments[0].cast[2].sketch.mark : dice.below(35);
       auto point = talk.theater.marks[beside];
-      freer = with_mark(freer, {point.x + random() % 6 * 0.1, point.y});
+      freer = with_mark(freer, {point.x + dice.below(6) * 0.1, point.y});
     }
     costs_no_more(freer, talk);
   }
@@ -103,10 +102,10 @@ void a_standing_passage_is_no_different() {
 void occasional_steps_never_cost_more() {
   for (unsigned seed = 0; seed < 12; seed++) {
     Talk talk = standing_talk(seed, 5), freer = talk;
-    std::mt19937 random(seed);
-    size_t gap = 5 + random() % 6;
+    Dice dice(seed);
+    size_t gap = 5 + dice.below(6);
     for (size_t at = 1; at < talk.scene.moments.size(); at++) {
-      if ((seed % 2 == 0 ? at : random()) % gap != 0) continue;
+      if ((seed % 2 == 0 ? at % gap : dice.below(gap)) != 0) continue;
       Milliseconds &walk_ms = freer.scene.moments[at].walk_ms;
       walk_ms = std::max<Milliseconds>(walk_ms, seed % 3 == 2 ? 1500 : 1000);
     }

@@ -4,45 +4,6 @@
 
 namespace {
 
-enum : Actor { ana, ben, cy, dee };
-
-// These steps take one to three seconds of a real clock.
-constexpr std::chrono::milliseconds time_limit(5'000'000);
-
-Talk priced(Talk talk, Milliseconds price) {
-  talk.scene.cross_cost_ms = price;
-  return talk;
-}
-
-Talk trio(int length, Milliseconds price) { return priced(talk_on({mark("C2"), mark("D2"), mark("E2")}, length, 2500), price); }
-
-// Also checks the crosses and the cost without the library. An actor is a position in each cast.
-Staging staged(const Talk &talk) {
-  const auto &[theater, scene] = talk;
-  StepClock::questions = StepClock::most_questions = 0;
-  auto staging = std::get<Staging>(stage(scene, theater, time_limit));
-  CHECK(StepClock::most_questions <= std::ssize(scene.marks) + std::ssize(scene.seats) + 2 * std::ssize(scene.actors));
-
-  std::int64_t cost = 0;
-  auto cross = staging.added_crosses.begin();
-  for (int at = 0; at < std::ssize(scene.moments); at++) {
-    for (auto [actor, mark, facing] : staging.moments[at]) {
-      Mark sketched = scene.moments[at].cast[actor].sketch.mark;
-      cost += theater.walk_time(at, actor, sketched, mark).value() + std::min(int(facing), 8 - int(facing)) * 250;
-      if (at == 0 || scene.moments[at - 1].cast[actor].sketch.mark != sketched) continue;
-
-      Mark from = staging.moments[at - 1][actor].mark;
-      if (from == mark) continue;
-      CHECK(cross != staging.added_crosses.end());
-      CHECK(cross->moment == at && cross->actor == actor && cross->from == from && cross->to == mark);
-      cost += scene.cross_cost_ms;
-      cross++;
-    }
-  }
-  CHECK(cross == staging.added_crosses.end() && staging.cost == cost);
-  return staging;
-}
-
 bool costs(const Staging &staging, std::int64_t cost, size_t crosses) {
   return staging.cost == cost && staging.added_crosses.size() == crosses;
 }
@@ -125,7 +86,7 @@ void holds_and_pins_both_count() {
   Talk talk = held_solo();
   talk.scene.moments[0].cast[ana].is_mark_pinned = talk.scene.moments[2].cast[ana].is_mark_pinned = true;
   std::vector<std::string> texts;
-  Outcome outcome = stage(talk.scene, talk.theater, time_limit);
+  Outcome outcome = stage(talk.scene, talk.theater, ample_time);
   for (const Obstacle &obstacle : std::get<Impossible>(outcome).obstacles) texts.push_back(obstacle.text);
   std::ranges::sort(texts);
   CHECK(texts == std::vector<std::string>{"Moment 1: Ana is pinned to E2.",

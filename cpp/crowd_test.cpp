@@ -28,10 +28,8 @@ void a_signer_comes_out_of_a_crowd() {
   CHECK(cost_after(behind_a_crowd(7, 5, 31, 27), 200'000ms) <= 8000);
 }
 
-using Moments = std::vector<std::vector<Placement>>;
-
 // Returns none if the staging breaks a rule.
-std::optional<std::int64_t> cost_of(const Talk &talk, const Moments &moments) {
+std::optional<std::int64_t> cost_of(const Talk &talk, const Placements &moments) {
   try {
     return stage_from(talk.scene, talk.theater, 0ms, moments).cost;
   } catch (const std::invalid_argument &) {
@@ -42,11 +40,10 @@ std::optional<std::int64_t> cost_of(const Talk &talk, const Moments &moments) {
 // The seed chooses the stage, the crowd, everyone's height, the length and the price.
 void a_crowd_costs_no_more_than_trading_places() {
   for (unsigned seed = 0; seed < 12; seed++) {
-    std::mt19937 random(seed);
-    auto below = [&](int n) { return int(random() % n); };
-    int columns = 5 + below(3), rows = 3 + below(3), others = columns * (rows - 1) - 2 + below(4);
-    Talk talk = behind_a_crowd(columns, rows, columns * rows - 1 - below(4), others, 1 + seed % 3);
-    for (auto &body : talk.theater.actors) body.height = 1.7 + below(20) / 100.0;
+    Dice dice(seed);
+    int columns = 5 + dice.below(3), rows = 3 + dice.below(3), others = columns * (rows - 1) - 2 + dice.below(4);
+    Talk talk = behind_a_crowd(columns, rows, columns * rows - 1 - dice.below(4), others, 1 + seed % 3);
+    for (auto &body : talk.theater.actors) body.height = 1.7 + dice.below(20) / 100.0;
     if (seed % 2 == 1) talk.scene.cross_cost_ms = 3000;
 
     std::int64_t least = INT64_MAX;
@@ -54,7 +51,7 @@ void a_crowd_costs_no_more_than_trading_places() {
       std::vector<Placement> placed;
       for (const Role &role : talk.scene.moments[0].cast) placed.push_back(role.sketch);
       std::swap(placed[0].mark, placed[other].mark);
-      least = std::min(least, cost_of(talk, Moments(talk.scene.moments.size(), placed)).value_or(least));
+      least = std::min(least, cost_of(talk, Placements(talk.scene.moments.size(), placed)).value_or(least));
     }
     CHECK(least < INT64_MAX && cost_after(talk, 300'000ms) <= least);
   }
@@ -93,7 +90,7 @@ const std::vector<Mark> formation = marks_named("G4 B2 C2 E1 F1 A3 D2 E5 C3 E4")
 constexpr int formation_facings[] = {7, 1, 2, 2, 3, 1, 2, 0, 1, 1};
 
 // Puts a moment's cast in that formation, and trades their places for as long as it gains.
-std::int64_t cost_in_formation(const Talk &talk, Moments moments, size_t at, Actor signer) {
+std::int64_t cost_in_formation(const Talk &talk, Placements moments, size_t at, Actor signer) {
   std::vector<int> places(formation.size());
   std::iota(places.begin(), places.end(), 0);
   std::swap(places[0], places[signer]);
@@ -123,16 +120,16 @@ std::int64_t cost_in_formation(const Talk &talk, Moments moments, size_t at, Act
 // cues all the others. The seed also chooses the length and the price.
 void a_company_costs_no_more_than_a_known_formation() {
   for (unsigned seed = 0; seed < 8; seed++) {
-    std::mt19937 random(seed);
+    Dice dice(seed);
     std::vector<Mark> marks = first_marks(28);
-    for (Mark &mark : marks) std::swap(mark, marks[random() % marks.size()]);
+    for (Mark &mark : marks) std::swap(mark, marks[dice.below(marks.size())]);
     marks.resize(9 + seed % 2);
     Talk talk = talk_on(marks, seed < 4 ? 1 : 4, 10'000);
     if (seed >= 6) talk.scene.cross_cost_ms = 3000;
 
-    Moments plain = std::get<Staging>(stage(talk.scene, talk.theater, 100'000ms)).moments;
-    size_t at = random() % plain.size();
-    Actor signer = random() % marks.size();
+    Placements plain = std::get<Staging>(stage(talk.scene, talk.theater, 100'000ms)).moments;
+    size_t at = dice.below(plain.size());
+    Actor signer = dice.below(marks.size());
     cue_everyone(talk.scene.moments[at], signer);
     CHECK(cost_after(talk, 1'000'000ms) <= cost_in_formation(talk, plain, at, signer));
   }

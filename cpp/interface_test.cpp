@@ -37,19 +37,14 @@ Scene scene_of(std::vector<Moment> moments) {
 
 Role pinned(Actor actor, Mark mark) { return {{actor, mark}, true, true}; }
 
-template <class Error> std::string message_of(const Scene &scene, const StageModel &model) {
-  try {
-    stage(scene, model, 60s);
-  } catch (const Error &error) {
-    return error.what();
-  }
-  return "nothing was thrown";
+template <class Error> std::string stage_error(const Scene &scene, const StageModel &model) {
+  return message_of<Error>([&] { stage(scene, model, 60s); });
 }
 
 void a_staging_comes_back() {
   Scene scene = scene_of({{.cast = {pinned(0, 1), {{1, 0}}}, .lines = {{0, {1}}}}});
   auto staged = std::get<Staging>(stage(scene, Aisle(), std::chrono::milliseconds::max()));
-  CHECK(staged.moments == std::vector<std::vector<Placement>>{{{0, 1}, {1, 2, Facing::left}}});
+  CHECK(staged.moments == Placements{{{0, 1}, {1, 2, Facing::left}}});
   CHECK(staged.cost == 2000 + 2 * 250 && staged.is_closest);
   CHECK(std::get<Staging>(stage(Scene{}, Aisle(), 60s)).moments.empty());
 }
@@ -117,9 +112,9 @@ void a_crowded_moment_is_named() {
 }
 
 void a_bad_scene_throws() {
-  CHECK(message_of<std::invalid_argument>(scene_of({{.cast = {{{1, 4}}}}}), Aisle()) ==
+  CHECK(stage_error<std::invalid_argument>(scene_of({{.cast = {{{1, 4}}}}}), Aisle()) ==
         "moments[0]: actor 1 is sketched on a mark that the scene doesn't have");
-  CHECK(message_of<std::invalid_argument>(scene_of({{.cast = {{.sketch = {1, 0}, .is_held = true}}}}), Aisle()) ==
+  CHECK(stage_error<std::invalid_argument>(scene_of({{.cast = {{.sketch = {1, 0}, .is_held = true}}}}), Aisle()) ==
         "moments[0]: actor 1 is held but isn't in the moment before");
 }
 
@@ -137,14 +132,9 @@ std::string refusal_of(auto spoil) {
   Scene scene = scene_of({good, good});
   spoil(scene.moments[1]);
 
-  std::string message = message_of<std::invalid_argument>(scene, Aisle());
-  try {
-    explain(scene, Aisle());
-  } catch (const std::invalid_argument &error) {
-    CHECK(error.what() == message);
-    return message;
-  }
-  return "nothing was thrown";
+  std::string message = stage_error<std::invalid_argument>(scene, Aisle());
+  CHECK(message_of<std::invalid_argument>([&] { explain(scene, Aisle()); }) == message);
+  return message;
 }
 
 void a_bad_number_is_named() {
@@ -194,43 +184,36 @@ void every_number_that_means_nothing_is_refused() {
   }
 }
 
-using Start = std::vector<std::vector<Placement>>;
-
 // Ben is sketched in Zoë's way for three moments, and the start has him behind her.
 Scene blocked_scene() { return scene_of(std::vector<Moment>(3, {.cast = {pinned(0, 1), {{1, 0}}}, .lines = {{0}}})); }
-Start good_start() { return Start(3, {{0, 1}, {1, 2, Facing::left}}); }
+Placements good_start() { return Placements(3, {{0, 1}, {1, 2, Facing::left}}); }
 
 void a_start_comes_back_or_is_bettered() {
   Staging same = stage_from(blocked_scene(), Aisle(), 0s, good_start());
   CHECK(same.moments == good_start() && same.cost == 3 * 2500 && !same.is_closest);
   Staging better = stage_from(blocked_scene(), Aisle(), 60s, good_start());
-  CHECK(better.moments == Start(3, {{0, 1}, {1, 2}}) && better.cost == 3 * 2000 && better.is_closest);
+  CHECK(better.moments == Placements(3, {{0, 1}, {1, 2}}) && better.cost == 3 * 2000 && better.is_closest);
 }
 
 std::string start_refusal(auto spoil, const Scene &scene = blocked_scene()) {
-  Start start = good_start();
+  Placements start = good_start();
   spoil(start);
-  try {
-    stage_from(scene, Aisle(), 60s, start);
-  } catch (const std::invalid_argument &error) {
-    return error.what();
-  }
-  return "nothing was thrown";
+  return message_of<std::invalid_argument>([&] { stage_from(scene, Aisle(), 60s, start); });
 }
 
 void every_number_in_a_start_that_means_nothing_is_refused() {
   using std::to_string;
   for (Actor actor : numbers_outside<Actor>(2)) {
-    CHECK(start_refusal([&](Start &start) { start[1][1].actor = actor; }) ==
+    CHECK(start_refusal([&](Placements &start) { start[1][1].actor = actor; }) ==
           "moments[1]: actor " + to_string(actor) + " is in the start but not in the cast");
   }
   for (int facing : numbers_outside(8)) {
-    CHECK(start_refusal([&](Start &start) { start[1][1].facing = Facing(facing); }) ==
+    CHECK(start_refusal([&](Placements &start) { start[1][1].facing = Facing(facing); }) ==
           "moments[1]: actor 1 has facing " + to_string(facing) + " in the start, which isn't one of the eight");
   }
   for (Mark mark : numbers_outside<Mark>(4)) {
     bool is_past_the_end = 0 <= mark && mark <= Mark(1) << 56;
-    CHECK(start_refusal([&](Start &start) { start[1][1].mark = mark; }) ==
+    CHECK(start_refusal([&](Placements &start) { start[1][1].mark = mark; }) ==
           (is_past_the_end ? "moments[1]: actor 1 is on a mark in the start that the scene doesn't have"
                            : "moments[1]: actor 1 is on mark " + to_string(mark) + " in the start, which the scene doesn't have"));
   }
@@ -238,17 +221,17 @@ void every_number_in_a_start_that_means_nothing_is_refused() {
 
 // C++ finds the bad numbers, and the library finds the rest.
 void a_start_is_refused_at_its_first_mistake() {
-  CHECK(start_refusal([](Start &start) { start.clear(); }) == "moments[0]: this moment is missing from the start");
-  CHECK(start_refusal([](Start &start) { start[1].pop_back(), start[2][0].mark = -1; }) ==
+  CHECK(start_refusal([](Placements &start) { start.clear(); }) == "moments[0]: this moment is missing from the start");
+  CHECK(start_refusal([](Placements &start) { start[1].pop_back(), start[2][0].mark = -1; }) ==
         "moments[1]: actor 1 is left out of the start");
-  CHECK(start_refusal([](Start &start) { start[1][0].mark = -1, start[2].pop_back(); }) ==
+  CHECK(start_refusal([](Placements &start) { start[1][0].mark = -1, start[2].pop_back(); }) ==
         "moments[1]: actor 0 is on mark -1 in the start, which the scene doesn't have");
-  CHECK(start_refusal([](Start &start) { start.push_back({{-1, -1}}); }) ==
+  CHECK(start_refusal([](Placements &start) { start.push_back({{-1, -1}}); }) ==
         "moments[3]: this moment is in the start but not in the scene");
 
   Scene bad = blocked_scene();
   bad.moments[2].cast[1].sketch.mark = 4;
-  CHECK(start_refusal([](Start &start) { start[0][0].mark = -1; }, bad) ==
+  CHECK(start_refusal([](Placements &start) { start[0][0].mark = -1; }, bad) ==
         "moments[2]: actor 1 is sketched on a mark that the scene doesn't have");
 }
 
@@ -261,7 +244,7 @@ void a_sight_that_means_nothing_stops_the_call() {
   } model;
   for (int sight : numbers_outside(6)) {
     model.sight = sight;
-    CHECK(message_of<std::runtime_error>(scene_of({{.cast = {{{0, 0}}}, .lines = {{0}}}}), model) != "nothing was thrown");
+    CHECK(!stage_error<std::runtime_error>(scene_of({{.cast = {{{0, 0}}}, .lines = {{0}}}}), model).empty());
   }
 }
 
@@ -271,7 +254,7 @@ void a_model_may_throw() {
       throw std::domain_error("no set is loaded");
     }
   };
-  CHECK(message_of<std::domain_error>(scene_of({{.cast = {{{0, 0}}}, .lines = {{0}}}}), Unloaded()) == "no set is loaded");
+  CHECK(stage_error<std::domain_error>(scene_of({{.cast = {{{0, 0}}}, .lines = {{0}}}}), Unloaded()) == "no set is loaded");
   a_staging_comes_back();
 }
 
@@ -286,7 +269,7 @@ void a_model_that_changes_its_answer_gets_no_staging() {
   Scene scene = scene_of({{.cast = {{{0, 0}}}, .lines = {{0}}}});
   stage(scene, model, 60s);
   model.honest_questions = 2 * model.questions - 1;
-  CHECK(message_of<std::runtime_error>(scene, model).find("failed its last check") != std::string::npos);
+  CHECK(stage_error<std::runtime_error>(scene, model).find("failed its last check") != std::string::npos);
 }
 
 }  // namespace

@@ -1,7 +1,6 @@
 // Stages long random scenes in the sample theater, and checks each answer without the library.
 // Time is counted by StepClock, so every run takes the same steps and gets the same answers.
 #include <future>
-#include <random>
 #include <set>
 
 #include "check.hpp"
@@ -20,8 +19,7 @@ struct Show { CountingTheater theater; Scene scene; };
 
 // The sketch is careless: actors wander, face anywhere, and pay no heed to sightlines.
 Show random_show(Size size, unsigned seed) {
-  std::mt19937 random(seed);
-  auto below = [&](int n) { return int(random() % n); };
+  Dice dice(seed);
 
   Show show;
   auto &[theater, scene] = show;
@@ -33,28 +31,28 @@ Show random_show(Size size, unsigned seed) {
 
   std::vector<int> column, row;
   for (int actor = 0; actor < size.actors; actor++) {
-    theater.actors.push_back({1.3 + below(60) / 100.0, 0.9 + below(5) / 10.0});
+    theater.actors.push_back({1.3 + dice.below(60) / 100.0, 0.9 + dice.below(5) / 10.0});
     scene.actors.push_back("actor " + std::to_string(actor));
-    column.push_back(below(size.columns));
-    row.push_back(below(size.rows));
+    column.push_back(dice.below(size.columns));
+    row.push_back(dice.below(size.rows));
   }
 
   for (int at = 0; at < size.moments; at++) {
     Moment moment = {.cast = {}, .walk_ms = size.walk_ms};
-    Actor first = below(size.actors), second = below(4) == 0 ? below(size.actors) : first;
+    Actor first = dice.below(size.actors), second = dice.below(4) == 0 ? dice.below(size.actors) : first;
     for (Actor actor = 0; actor < size.actors; actor++) {
-      column[actor] = std::clamp(column[actor] + below(3) - 1, 0, size.columns - 1);
-      row[actor] = std::clamp(row[actor] + below(3) - 1, 0, size.rows - 1);
+      column[actor] = std::clamp(column[actor] + dice.below(3) - 1, 0, size.columns - 1);
+      row[actor] = std::clamp(row[actor] + dice.below(3) - 1, 0, size.rows - 1);
       bool is_signing = actor == first || actor == second;
-      Placement sketch = {actor, row[actor] * size.columns + column[actor], is_signing ? Facing::downstage : Facing(below(8))};
+      Placement sketch = {actor, row[actor] * size.columns + column[actor], is_signing ? Facing::downstage : Facing(dice.below(8))};
       moment.cast.push_back({.sketch = sketch,
                              .is_mark_pinned = actor == at % size.actors && at % 3 == 0,
                              .is_facing_pinned = actor == at % size.actors && at % 3 == 1});
       if (!is_signing) continue;
 
       Line &line = moment.lines.emplace_back(Line{actor});
-      for (int cues = 1 + below(3); cues > 0; cues--) {
-        if (Actor cued = below(size.actors); cued != actor) line.cued.push_back(cued);
+      for (int cues = 1 + dice.below(3); cues > 0; cues--) {
+        if (Actor cued = dice.below(size.actors); cued != actor) line.cued.push_back(cued);
       }
     }
     scene.moments.push_back(moment);
@@ -105,7 +103,8 @@ void check_staging(const Show &show, const Staging &staged) {
 // then, and well under the cost of the first staging.
 void is_staged(const char *name, Size size, unsigned seed, std::int64_t most_cost) {
   Show show = random_show(size, seed);
-  StepClock::readings = StepClock::questions = StepClock::most_questions = 0;
+  StepClock::readings = 0;
+  StepClock::forget_questions();
   Outcome outcome = stage(show.scene, show.theater, time_limit);
 
   // It stops at the first reading that's too late, and never asks the model much between two

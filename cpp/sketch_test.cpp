@@ -30,7 +30,7 @@ RationedTheater rationed(const Talk &talk) {
 }
 
 void comes_back(const Talk &talk) {
-  std::vector<std::vector<Placement>> sketch;
+  Placements sketch;
   for (const Moment &moment : talk.scene.moments) {
     auto &placed = sketch.emplace_back();
     for (const Role &role : moment.cast) placed.push_back(role.sketch);

@@ -8,15 +8,10 @@ using namespace std::chrono_literals;
 
 namespace {
 
-enum : Actor { ana, ben, cy };
-using Start = std::vector<std::vector<Placement>>;
-
 // These steps take about a second of a real clock.
 constexpr auto time_limit = 3'000'000ms;
 
-Staging staged(const Talk &talk) { return std::get<Staging>(stage(talk.scene, talk.theater, time_limit)); }
-
-Staging from(const Talk &talk, const Start &start, std::chrono::milliseconds limit = time_limit) {
+Staging from(const Talk &talk, const Placements &start, std::chrono::milliseconds limit = time_limit) {
   return stage_from(talk.scene, talk.theater, limit, start);
 }
 
@@ -28,13 +23,7 @@ Talk pair() {
   return talk;
 }
 
-Start pair_with_ben_on(const char *name) { return {{{ana, mark("D2")}, {ben, mark(name)}}}; }
-
-Talk trio(Milliseconds price) {
-  Talk talk = talk_on({mark("C2"), mark("D2"), mark("E2")}, 12, 2500);
-  talk.scene.cross_cost_ms = price;
-  return talk;
-}
+Placements pair_with_ben_on(const char *name) { return {{{ana, mark("D2")}, {ben, mark(name)}}}; }
 
 void a_tie_keeps_the_start() {
   for (const char *name : {"E1", "C1"}) {
@@ -50,19 +39,19 @@ void a_start_is_only_bettered_if_there_is_time() {
 }
 
 void a_start_is_priced_by_the_scene_as_it_is_now() {
-  Staging free = staged(trio(0));
+  Staging free = staged(trio(12, 0), time_limit);
   CHECK(free.cost == 9'000 && free.added_crosses.size() == 7);
 
-  Staging same = from(trio(5000), free.moments, 0ms);
+  Staging same = from(trio(12, 5000), free.moments, 0ms);
   CHECK(same.moments == free.moments && same.cost == 44'000);
   CHECK(std::ranges::equal(same.added_crosses, free.added_crosses, {}, &AddedCross::text, &AddedCross::text));
 
-  Staging calm = from(trio(5000), free.moments);
+  Staging calm = from(trio(12, 5000), free.moments);
   CHECK(calm.cost == 17'000 && calm.added_crosses.empty());
 
   // A real millisecond is some thousand steps.
   for (auto limit : {1ms, 100ms, 1'000ms, 10'000ms, time_limit}) {
-    CHECK(from(trio(5000), calm.moments, limit).moments == calm.moments);
+    CHECK(from(trio(12, 5000), calm.moments, limit).moments == calm.moments);
   }
 }
 
@@ -72,7 +61,7 @@ void searches_carry_on_from_each_other() {
   Talk talk = talk_on(marks, 64, 2500);
   talk.scene.cross_cost_ms = 3000;
 
-  Staging last = staged(talk);
+  Staging last = staged(talk, time_limit);
   for (int search = 2; search <= 5; search++) {
     Staging next = from(talk, last.moments);
     CHECK(next.cost < last.cost || (next.cost == last.cost && next.moments == last.moments));
@@ -88,31 +77,26 @@ void searches_carry_on_from_each_other() {
 void a_poor_start_does_not_hold_a_search_back() {
   Talk talk = crowded_talk(11), free = talk;
   free.scene.cross_cost_ms = 0;
-  CHECK(from(talk, staged(free).moments, 5'000'000ms).cost <= 246'354 * 1.02);
+  CHECK(from(talk, staged(free, time_limit).moments, 5'000'000ms).cost <= 246'354 * 1.02);
 }
 
 void a_start_that_does_not_fit_is_refused() {
-  auto refusal_of = [good = staged(trio(0)).moments](auto spoil) -> std::string {
-    Start start = good;
+  auto refusal_of = [good = staged(trio(12, 0), time_limit).moments](auto spoil) -> std::string {
+    Placements start = good;
     spoil(start);
-    try {
-      from(trio(0), start);
-    } catch (const std::invalid_argument &error) {
-      return error.what();
-    }
-    return "nothing was thrown";
+    return message_of<std::invalid_argument>([&] { from(trio(12, 0), start); });
   };
 
-  CHECK(refusal_of([](Start &start) { start.pop_back(); }) == "moments[11]: this moment is missing from the start");
-  CHECK(refusal_of([](Start &start) { start[2].erase(start[2].begin() + ben); }) ==
+  CHECK(refusal_of([](Placements &start) { start.pop_back(); }) == "moments[11]: this moment is missing from the start");
+  CHECK(refusal_of([](Placements &start) { start[2].erase(start[2].begin() + ben); }) ==
         "moments[2]: actor 1 is left out of the start");
-  CHECK(refusal_of([](Start &start) { std::swap(start[2][ana], start[2][ben]); }) ==
+  CHECK(refusal_of([](Placements &start) { std::swap(start[2][ana], start[2][ben]); }) ==
         "moments[2]: actor 0 is out of the cast's order in the start");
-  CHECK(refusal_of([](Start &start) { start[2][cy].mark = 35; }) ==
+  CHECK(refusal_of([](Placements &start) { start[2][cy].mark = 35; }) ==
         "moments[2]: actor 2 is on a mark in the start that the scene doesn't have");
-  CHECK(refusal_of([](Start &start) { start[2][cy].mark = -1; }) ==
+  CHECK(refusal_of([](Placements &start) { start[2][cy].mark = -1; }) ==
         "moments[2]: actor 2 is on mark -1 in the start, which the scene doesn't have");
-  CHECK(refusal_of([](Start &start) { start[2][cy].facing = Facing(8); }) ==
+  CHECK(refusal_of([](Placements &start) { start[2][cy].facing = Facing(8); }) ==
         "moments[2]: actor 2 has facing 8 in the start, which isn't one of the eight");
 }
 

@@ -11,6 +11,8 @@ struct StepClock {
   // Each thread has its own time. A test's model adds to `questions`, which starts again at each step.
   static inline thread_local std::int64_t readings = 0, questions = 0, most_questions = 0;
 
+  static void forget_questions() { questions = most_questions = 0; }
+
   static time_point now() {
     most_questions = std::max(most_questions, questions);
     questions = 0;

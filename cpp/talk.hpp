@@ -2,13 +2,14 @@
 #pragma once
 
 #include <numeric>
-#include <random>
 #include <sstream>
 
 #include "check.hpp"
 #include "counting_theater.hpp"
 
 using namespace staging;
+
+enum : Actor { ana, ben, cy, dee };
 
 constexpr int columns = 7;
 inline Mark mark(const std::string &name) { return (name[1] - '1') * columns + (name[0] - 'A'); }
@@ -48,6 +49,51 @@ inline Talk talk_on(const std::vector<Mark> &marks, int length, Milliseconds wal
   return talk;
 }
 
+inline Talk priced(Talk talk, Milliseconds price) {
+  talk.scene.cross_cost_ms = price;
+  return talk;
+}
+
+// Three actors are sketched side by side, with time for a step or two between moments.
+inline Talk trio(int length, Milliseconds price) { return priced(talk_on(marks_named("C2 D2 E2"), length, 2500), price); }
+
+// Also checks that the model is never asked much between two readings of the clock, however long the talk is.
+inline Outcome outcome_of(const Talk &talk, std::chrono::milliseconds time_limit) {
+  const auto &[theater, scene] = talk;
+  StepClock::forget_questions();
+  Outcome outcome = stage(scene, theater, time_limit);
+  CHECK(StepClock::most_questions <= std::ssize(scene.marks) + std::ssize(scene.seats) + 2 * std::ssize(scene.actors));
+  return outcome;
+}
+
+// These steps take one to three seconds of a real clock.
+constexpr std::chrono::milliseconds ample_time(5'000'000);
+
+// Also checks the crosses and the cost without the library. An actor is a position in each cast.
+inline Staging staged(const Talk &talk, std::chrono::milliseconds time_limit = ample_time) {
+  const auto &[theater, scene] = talk;
+  auto staging = std::get<Staging>(outcome_of(talk, time_limit));
+
+  std::int64_t cost = 0;
+  auto cross = staging.added_crosses.begin();
+  for (int at = 0; at < std::ssize(scene.moments); at++) {
+    for (auto [actor, mark, facing] : staging.moments[at]) {
+      Mark sketched = scene.moments[at].cast[actor].sketch.mark;
+      cost += theater.walk_time(at, actor, sketched, mark).value() + std::min(int(facing), 8 - int(facing)) * 250;
+      if (at == 0 || scene.moments[at - 1].cast[actor].sketch.mark != sketched) continue;
+
+      Mark from = staging.moments[at - 1][actor].mark;
+      if (from == mark) continue;
+      CHECK(cross != staging.added_crosses.end());
+      CHECK(cross->moment == at && cross->actor == actor && cross->from == from && cross->to == mark);
+      cost += scene.cross_cost_ms;
+      cross++;
+    }
+  }
+  CHECK(cross == staging.added_crosses.end() && staging.cost == cost);
+  return staging;
+}
+
 // Returns the cost of the staging that's found in this time, which has to be enough for one.
 inline std::int64_t cost_after(const Talk &talk, std::chrono::milliseconds time_limit) {
   Outcome outcome = stage(talk.scene, talk.theater, time_limit);
@@ -63,35 +109,34 @@ inline void sketch_from(Talk &talk, size_t at, Actor actor, Mark to) {
 // Five actors are sketched anywhere in the middle of the first three rows, often in each other's
 // way, and make a few crosses. The seed also chooses the price, the lines, the time and any holds.
 inline Talk crowded_talk(unsigned seed) {
-  std::mt19937 random(seed);
-  auto below = [&](int n) { return int(random() % n); };
+  Dice dice(seed);
   std::vector<Mark> marks;
   auto free_mark = [&] {
     for (;;) {
-      int row = below(3), column = 1 + below(5);
+      int row = dice.below(3), column = 1 + dice.below(5);
       if (std::ranges::count(marks, row * columns + column) == 0) return row * columns + column;
     }
   };
 
   while (marks.size() < 5) marks.push_back(free_mark());
-  int length = 24 + below(3) * 12;
+  int length = 24 + dice.below(3) * 12;
   Talk talk = talk_on(marks, length, seed % 5 == 4 ? 1500 : 2500);
   auto &moments = talk.scene.moments;
 
-  std::vector<int> crossings(2 + below(4));
-  for (int &at : crossings) at = 1 + below(length - 1);
+  std::vector<int> crossings(2 + dice.below(4));
+  for (int &at : crossings) at = 1 + dice.below(length - 1);
   std::ranges::sort(crossings);
   for (int at : crossings) {
-    Actor actor = below(5);
+    Actor actor = dice.below(5);
     sketch_from(talk, at, actor, marks[actor] = free_mark());
   }
 
   for (int at = 0; seed % 2 == 1 && at < length; at++) {
-    Actor signer = below(5);
-    moments[at].lines = {{signer, {(signer + 1 + below(4)) % 5}}};
+    Actor signer = dice.below(5);
+    moments[at].lines = {{signer, {(signer + 1 + dice.below(4)) % 5}}};
   }
   for (int run = 0; seed % 7 == 3 && run < 3; run++) {
-    int actor = below(5), start = 1 + below(length - 10);
+    int actor = dice.below(5), start = 1 + dice.below(length - 10);
     for (int at = start; at < start + 9; at++) moments[at].cast[actor].is_held = true;
   }
 

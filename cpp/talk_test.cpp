@@ -1,6 +1,4 @@
 // Stages talks in which the actors are held or have no time to move, in the sample theater. Time is counted by StepClock.
-#include <random>
-
 #include "check.hpp"
 #include "talk.hpp"
 
@@ -11,13 +9,7 @@ constexpr int steps_per_moment = 100'000;
 
 // Returns the cost of the closest staging, or nothing if there's none. The time mustn't run out.
 std::optional<std::int64_t> least_cost(const Talk &talk) {
-  auto time_limit = std::chrono::milliseconds(steps_per_moment * talk.scene.moments.size());
-  StepClock::questions = StepClock::most_questions = 0;
-  Outcome outcome = stage(talk.scene, talk.theater, time_limit);
-
-  // However long a talk is, the clock is read as often as in any other scene.
-  CHECK(StepClock::most_questions <= std::ssize(talk.scene.marks) + std::ssize(talk.scene.seats) + 2 * std::ssize(talk.scene.actors));
-
+  Outcome outcome = outcome_of(talk, std::chrono::milliseconds(steps_per_moment * talk.scene.moments.size()));
   if (std::holds_alternative<Impossible>(outcome)) return std::nullopt;
   CHECK(std::holds_alternative<Staging>(outcome) && std::get<Staging>(outcome).is_closest);
   return std::get<Staging>(outcome).cost;
@@ -77,30 +69,29 @@ void visits_add_only_in_proportion() {
 // Six moments, in which anyone signs for anyone. The pins, the sketch and the cast may change, and
 // the first and last moment may be a walk away from the rest.
 Talk random_talk(unsigned seed) {
-  std::mt19937 random(seed);
-  auto below = [&](int n) { return int(random() % n); };
-  auto any_mark = [&] { return below(3) * columns + 1 + below(5); };
+  Dice dice(seed);
+  auto any_mark = [&] { return dice.below(3) * columns + 1 + dice.below(5); };
 
-  std::vector<Mark> marks(3 + below(3));
+  std::vector<Mark> marks(3 + dice.below(3));
   std::ranges::generate(marks, any_mark);
-  Talk talk = talk_on(marks, 6, below(2) * 999);
+  Talk talk = talk_on(marks, 6, dice.below(2) * 999);
   auto &moments = talk.scene.moments;
 
-  if (below(2)) {
-    int actor = below(marks.size()), later = any_mark();
-    for (int at = 1 + below(5); at < 6; at++) moments[at].cast[actor].sketch.mark = later;
+  if (dice.below(2)) {
+    int actor = dice.below(marks.size()), later = any_mark();
+    for (int at = 1 + dice.below(5); at < 6; at++) moments[at].cast[actor].sketch.mark = later;
   }
-  if (below(2)) moments[1].walk_ms = moments[5].walk_ms = 3000;
+  if (dice.below(2)) moments[1].walk_ms = moments[5].walk_ms = 3000;
 
-  int entrance = below(2) * below(4), exit = 6 - below(2) * below(4);
+  int entrance = dice.below(2) * dice.below(4), exit = 6 - dice.below(2) * dice.below(4);
   for (int at = 0; at < 6; at++) {
     auto &cast = moments[at].cast;
     if (at < entrance) cast.pop_back();
     if (at >= exit) cast.erase(cast.begin());
-    for (Role &role : cast) role.is_mark_pinned = below(30) == 0, role.is_facing_pinned = below(30) == 0;
+    for (Role &role : cast) role.is_mark_pinned = dice.below(30) == 0, role.is_facing_pinned = dice.below(30) == 0;
 
-    Line &line = moments[at].lines[0] = {cast[below(cast.size())].sketch.actor};
-    if (Actor cued = cast[below(cast.size())].sketch.actor; cued != line.signer) line.cued = {cued};
+    Line &line = moments[at].lines[0] = {cast[dice.below(cast.size())].sketch.actor};
+    if (Actor cued = cast[dice.below(cast.size())].sketch.actor; cued != line.signer) line.cued = {cued};
   }
   return talk;
 }
@@ -153,7 +144,7 @@ void holds_are_as_easy_as_no_time_to_walk() {
 }
 
 void some_may_be_held_while_others_walk() {
-  Talk talk = talk_on({mark("C2"), mark("D2"), mark("E2")}, 12, 2500);
+  Talk talk = trio(12, 0);
   for (int at = 1; at < 12; at++) talk.scene.moments[at].cast[1].is_held = talk.scene.moments[at].cast[2].is_held = true;
   CHECK(least_cost(talk) == 9'000);
   for (int at = 1; at < 12; at++) talk.scene.moments[at].cast[0].is_held = true;
