@@ -12,7 +12,7 @@ import ./model { Bystander, StageModel }
 import ./plain
 import ./rules { is_sound }
 import ./scene { Actor, BadScene, Mark, Placement, Scene }
-import ./staging { explain, stage, stage_from }
+import ./staging { Staging, explain, stage, stage_from }
 import ./studio { StepLimit }
 
 with StageModel = Dice {}, SearchTime = StepLimit {}
@@ -24,7 +24,7 @@ test "the staging is as close as the plain solver's, or neither finds one" (seed
   match stage(scene) {
     :staged(staging) => {
       expect staging.is_closest and staging.cost == least
-      expect staging.cost == total_cost(scene, staging.moments)
+      expect_sound_and_measured(scene, staging)
     }
     :impossible(_) => expect least is none
     :out_of_time(_) => panic("there was no time limit")
@@ -96,9 +96,7 @@ test "a lost line is seen once all who are named have left, and nobody is named 
 test "a staging that's given back as the sketch isn't changed" (seed: u64) {
   var scene = each(random_scenes(seed))
   :staged(first) = stage(scene) else return
-  for at, placed in first.moments {
-    for i, placement in placed { scene.moments[at].cast[i].sketch = placement }
-  }
+  sketch_as(edit scene, first.moments)
 
   expect explain(scene) == []
   expect stage(scene) is :staged(second) and second.moments == first.moments and second.cost == 0
@@ -109,9 +107,7 @@ test "a sketch that works takes a step a moment, and at most thrice the views to
 ) {
   var scene = each(random_scenes(seed))
   :staged(first) = stage(scene) else return
-  for at, placed in first.moments {
-    for i, placement in placed { scene.moments[at].cast[i].sketch = placement }
-  }
+  sketch_as(edit scene, first.moments)
 
   to_explain = views_asked(() => { expect explain(scene) == [] })
   SearchTime.steps_left = scene.moments.size + 1
@@ -146,9 +142,7 @@ test "wherever the time runs out, what's reported is true" (seed: u64) {
     has_run_out = SearchTime.steps_left < 0
     match outcome {
       :staged(staging) => {
-        expect is_sound(scene, staging.moments)
-        expect staging.cost == total_cost(scene, staging.moments)
-        expect staging.added_crosses == plain.all_crosses(scene, staging.moments)
+        expect_sound_and_measured(scene, staging)
         expect staging.is_closest == not has_run_out
         if staging.is_closest { expect staging.cost == least }
       }
@@ -178,9 +172,7 @@ test "wherever the time runs out, a start comes back unless the answer costs les
   loop {
     SearchTime.steps_left = steps
     staging = stage_from(scene, start)
-    expect is_sound(scene, staging.moments)
-    expect staging.cost == total_cost(scene, staging.moments)
-    expect staging.added_crosses == plain.all_crosses(scene, staging.moments)
+    expect_sound_and_measured(scene, staging)
     expect staging.moments == start
       or (steps > 0 and (staging.cost < total_cost(scene, start) or staging.moments == sketch))
 
@@ -273,6 +265,18 @@ test "the random scenes are a fair mix of possible and impossible" {
     .filled_by(200, seed => stage(random_scene(u64(seed))))
     .count(outcome => outcome is :staged(_))
   expect 60 <= staged <= 140
+}
+
+fn sketch_as(edit scene: Scene, staging: [List<Placement>]) {
+  for at, placed in staging {
+    for i, placement in placed { scene.moments[at].cast[i].sketch = placement }
+  }
+}
+
+fn expect_sound_and_measured(scene: Scene, staging: Staging) {
+  expect is_sound(scene, staging.moments)
+  expect staging.cost == total_cost(scene, staging.moments)
+  expect staging.added_crosses == plain.all_crosses(scene, staging.moments)
 }
 
 fn total_cost(scene: Scene, staging: [List<Placement>]) -> Int {
