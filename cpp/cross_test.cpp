@@ -85,9 +85,7 @@ void a_hold_outranks_the_sketch() {
 void holds_and_pins_both_count() {
   Talk talk = held_solo();
   talk.scene.moments[0].cast[ana].is_mark_pinned = talk.scene.moments[2].cast[ana].is_mark_pinned = true;
-  std::vector<std::string> texts;
-  Outcome outcome = stage(talk.scene, talk.theater, ample_time);
-  for (const Obstacle &obstacle : std::get<Impossible>(outcome).obstacles) texts.push_back(obstacle.text);
+  auto texts = texts_of(std::get<Impossible>(stage(talk.scene, talk.theater, ample_time)).obstacles);
   std::ranges::sort(texts);
   CHECK(texts == std::vector<std::string>{"Moment 1: Ana is pinned to E2.",
                                           "Moment 2: Ana is held, and can't move from E2 to D2.",

@@ -4,9 +4,8 @@
 #include <thread>
 
 #include "check.hpp"
-#include "staging.hpp"
+#include "talk.hpp"
 
-using namespace staging;
 using namespace std::chrono_literals;
 
 namespace {
@@ -258,18 +257,47 @@ void a_model_may_throw() {
   a_staging_comes_back();
 }
 
-// The search is told that the line is clear, and the last check that it isn't.
-void a_model_that_changes_its_answer_gets_no_staging() {
-  struct Fickle : Aisle {
+// Makes a call twice. The second time, the model says that the last view it's asked about is too far.
+template <class Model> void fails_its_last_check(const Model &honest, auto call) {
+  struct Fickle : Model {
+    explicit Fickle(const Model &model) : Model(model) {}
     mutable int questions = 0, honest_questions = 1 << 30;
-    Sight look(std::int64_t, const Viewer &, const Placement &, std::span<const Bystander>) const override {
-      return ++questions <= honest_questions ? Sight::clear : Sight::too_far;
+    Sight look(std::int64_t moment, const Viewer &viewer, const Placement &signer,
+               std::span<const Bystander> bystanders) const override {
+      return ++questions <= honest_questions ? Model::look(moment, viewer, signer, bystanders) : Sight::too_far;
     }
-  } model;
-  Scene scene = scene_of({{.cast = {{{0, 0}}}, .lines = {{0}}}});
-  stage(scene, model, 60s);
+  } model(honest);
+  call(model);
   model.honest_questions = 2 * model.questions - 1;
-  CHECK(stage_error<std::runtime_error>(scene, model).find("failed its last check") != std::string::npos);
+  CHECK(message_of<std::runtime_error>([&] { call(model); }).find("failed its last check") != std::string::npos);
+}
+
+// The first sketch works, so it's only checked. The pair's doesn't, so what's checked is a search's answer.
+void a_model_that_changes_its_answer_gets_no_staging() {
+  Scene scene = scene_of({{.cast = {{{0, 0}}}, .lines = {{0}}}});
+  fails_its_last_check(Aisle(), [&](auto &model) { stage(scene, model, 60s); });
+
+  Talk talk = for_one_seat(pair());
+  fails_its_last_check(talk.theater, [&](auto &model) { CHECK(std::get<Staging>(stage(talk.scene, model, 5s)).cost == 1'000); });
+  fails_its_last_check(talk.theater, [&](auto &model) { CHECK(stage_from(talk.scene, model, 5s, pair_with_ben_on("G1")).cost == 1'000); });
+}
+
+void a_time_limit_below_zero_is_no_time_at_all() {
+  auto [theater, scene] = for_one_seat(pair());
+  CHECK(std::get<OutOfTime>(stage(scene, theater, -5ms)).obstacles.empty());
+  Staging same = stage_from(scene, theater, -5ms, pair_with_ben_on("G1"));
+  CHECK(same.moments == pair_with_ben_on("G1") && same.cost == 3'000 && !same.is_closest);
+}
+
+void a_name_that_is_not_utf8_stops_just_that_call() {
+  Talk talk = for_one_seat(pair());
+  talk.scene.actors[ben] = "\xFF";
+  CHECK(!message_of<std::runtime_error>([&] { stage(talk.scene, talk.theater, 5s); }).empty());
+  CHECK(!message_of<std::runtime_error>([&] { stage_from(talk.scene, talk.theater, 5s, pair_with_ben_on("G1")); }).empty());
+  CHECK(!message_of<std::runtime_error>([&] { explain(talk.scene, talk.theater); }).empty());
+
+  talk.scene.actors[ben] = "Ben";
+  CHECK(cost_after(talk, 5s) == 1'000);
 }
 
 }  // namespace
@@ -291,5 +319,7 @@ int main() {
   a_sight_that_means_nothing_stops_the_call();
   a_model_may_throw();
   a_model_that_changes_its_answer_gets_no_staging();
+  a_time_limit_below_zero_is_no_time_at_all();
+  a_name_that_is_not_utf8_stops_just_that_call();
   std::puts("The interface tests passed.");
 }

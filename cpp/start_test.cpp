@@ -15,16 +15,6 @@ Staging from(const Talk &talk, const Placements &start, std::chrono::millisecond
   return stage_from(talk.scene, talk.theater, limit, start);
 }
 
-// Ana is pinned and signs for nobody, and Ben is sketched in front of her.
-Talk pair() {
-  Talk talk = talk_on({mark("D2"), mark("D1")}, 1, 2500);
-  talk.scene.moments[0].cast[ana].is_mark_pinned = true;
-  talk.scene.moments[0].lines = {{ana}};
-  return talk;
-}
-
-Placements pair_with_ben_on(const char *name) { return {{{ana, mark("D2")}, {ben, mark(name)}}}; }
-
 void a_tie_keeps_the_start() {
   for (const char *name : {"E1", "C1"}) {
     Staging staging = from(pair(), pair_with_ben_on(name));

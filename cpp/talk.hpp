@@ -57,6 +57,31 @@ inline Talk priced(Talk talk, Milliseconds price) {
 // Three actors are sketched side by side, with time for a step or two between moments.
 inline Talk trio(int length, Milliseconds price) { return priced(talk_on(marks_named("C2 D2 E2"), length, 2500), price); }
 
+// Ana is pinned and signs for nobody, and Ben is sketched in front of her.
+inline Talk pair(int length = 1) {
+  Talk talk = talk_on(marks_named("D2 D1"), length, 2500);
+  talk.scene.actors = {"Ana", "Ben"};
+  for (Moment &moment : talk.scene.moments) {
+    moment.cast[ana].is_mark_pinned = true;
+    moment.lines = {{ana}};
+  }
+  return talk;
+}
+
+inline Placements pair_with_ben_on(const char *name) { return {{{ana, mark("D2")}, {ben, mark(name)}}}; }
+
+inline Talk for_one_seat(Talk talk, Theater::Point seat = {0, -4, 1}) {
+  talk.theater.seats = {seat};
+  talk.scene.seats = {"the seat"};
+  return talk;
+}
+
+inline std::vector<std::string> texts_of(const std::vector<Obstacle> &obstacles) {
+  std::vector<std::string> texts;
+  for (const Obstacle &obstacle : obstacles) texts.push_back(obstacle.text);
+  return texts;
+}
+
 // Also checks that the model is never asked much between two readings of the clock, however long the talk is.
 inline Outcome outcome_of(const Talk &talk, std::chrono::milliseconds time_limit) {
   const auto &[theater, scene] = talk;
