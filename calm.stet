@@ -9,9 +9,9 @@ import ./draft { Draft }
 import ./jostle { Jostle }
 import ./plot { PartId, Plot }
 import ./scene { Actor, Mark, Placement }
-import ./search { SearchTime }
 import ./still { Still }
 import ./sweep { sweep }
+import ./time_limit { SearchTime }
 import ./turnings { Turnings, is_playable }
 
 // These were tuned on talks of five actors. They change how soon a staging improves, and not what

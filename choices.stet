@@ -6,7 +6,7 @@ import ./distance { eighths_between, move_cost, turn_cost }
 import ./holds { Holds }
 import ./plot { PartId, Plot, distance_has_two_shares, distance_of }
 import ./scene { Facing, Mark, Placement }
-import ./search { SearchTime, spend_step }
+import ./time_limit { SearchTime, spend_step }
 
 // `cost` is the distance from the sketch, in milliseconds of walking.
 pub data Choice { placement: Placement, cost: Int }

@@ -19,7 +19,8 @@ import ./plot { Board, PartId, Plot, distance_over, parts_add_up }
 import ./reason { Reason }
 import ./rules { keeps_every_rule }
 import ./scene { Placement, Scene }
-import ./search { Goal, Search, SearchTime, has_no_repeats, is_wanted, leave_nothing }
+import ./search { Goal, Search, has_no_repeats, is_wanted, leave_nothing }
+import ./time_limit { SearchTime }
 
 // A merged group that's still being placed, with the closest placing that has been found so far.
 data Merger { parts: List<PartId>, search: Search, best: Map<PartId, Choice>, least_cost: Int }

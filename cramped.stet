@@ -7,9 +7,9 @@
 import ./draft { Draft }
 import ./holds { Holds }
 import ./plot { PartId, Plot }
-import ./search { SearchTime, spend_step }
 import ./still { Still }
 import ./sweep { toll }
+import ./time_limit { SearchTime, spend_step }
 
 // An actor is cramped if they have time to reach no more marks than this, as on a sofa.
 const cramped_reach = 2

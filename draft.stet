@@ -14,7 +14,8 @@ import ./holds { Holds }
 import ./plot { PartId, Plot, distance_of, distance_over, parts_add_up }
 import ./rules { places_everyone }
 import ./scene { Placement }
-import ./search { Search, SearchTime, has_no_repeats }
+import ./search { Search, has_no_repeats }
+import ./time_limit { SearchTime }
 
 // These were tuned on random scenes of 6 to 12 actors. They change how soon a draft improves, and
 // not what counts as closest.

@@ -1,7 +1,7 @@
 import ./model { StageModel }
 import ./scene { Line, Role, Scene, SceneMoment }
-import ./search { SearchTime }
 import ./studio { StepLimit, Studio, ana, at, ben, free, studio_scene }
+import ./time_limit { SearchTime }
 
 with StageModel = Studio {}, SearchTime = StepLimit {}
 

@@ -11,7 +11,8 @@ import ./demands { are_real, never_clears_a_view, rule_out }
 import ./jostle { Jostle }
 import ./obstacle { Obstacle }
 import ./plot { PartId, Plot }
-import ./search { Search, SearchTime }
+import ./search { Search }
+import ./time_limit { SearchTime }
 
 pub type Finding =
   | found(Map<PartId, Choice>)

@@ -14,7 +14,8 @@ import ./plot { PartId, Plot, distance_of, earlier_is_the_same_actor, walk_of }
 import ./reason { Reason }
 import ./rules { keeps_every_rule, places_everyone }
 import ./scene { Mark, Placement }
-import ./search { SearchTime, pins_are_real, sound_staging_meets_all, spend_step }
+import ./search { pins_are_real, sound_staging_meets_all }
+import ./time_limit { SearchTime, spend_step }
 
 // A part is *held* if it has to be on the same mark as its actor's part in the moment before.
 pub type Holds {

@@ -1,8 +1,8 @@
 import ./dice { Dice, random_talk }
 import ./obstacle { sentences }
 import ./scene { Role, SceneMoment }
-import ./search { SearchTime, TimeIsUp }
 import ./studio { StepLimit, Studio, ana, ben, free, held, pinned, studio_scene }
+import ./time_limit { SearchTime, TimeIsUp }
 
 with StageModel = Studio {}, SearchTime = StepLimit {}
 

@@ -11,8 +11,8 @@ import ./draft { Draft }
 import ./plot { PartId, Plot }
 import ./pose { Pose, Strain }
 import ./scene { Mark }
-import ./search { SearchTime, spend_step }
 import ./sweep { toll }
+import ./time_limit { SearchTime, spend_step }
 
 // These were tuned on crowds and on lines to a whole company. A weight is what a fault in a moment
 // counts as, in milliseconds of walking. It grows for as long as the moment has faults.

@@ -4,9 +4,9 @@ import ./dice { Dice, random_held_scene, random_priced_scene, random_scene, rand
 import ./model { StageModel }
 import ./plain
 import ./scene { Scene }
-import ./search { SearchTime }
 import ./staging { stage }
 import ./studio { StepLimit }
+import ./time_limit { SearchTime }
 
 with StageModel = Dice {}, SearchTime = StepLimit {}
 

@@ -2,10 +2,10 @@
 
 import ./dice { Dice, random_scenes, resketched }
 import ./scene { Scene }
-import ./search { SearchTime }
 import ./staging { explain, stage, stage_from }
 import ./start { BadStart }
 import ./studio { StepLimit }
+import ./time_limit { SearchTime }
 
 // Answers as Dice does, and panics at a question that makes no sense in its scene.
 data Strict { scene: Scene }

@@ -4,8 +4,8 @@ import ./distance { move_cost }
 import ./model { Sight, StageModel, Viewer }
 import ./plot { Board, PartId, Plot, Sightline }
 import ./scene { Facing, Mark, Placement }
-import ./search { SearchTime, spend_step }
 import ./sweep { toll }
+import ./time_limit { SearchTime, spend_step }
 import ./turns { nearest_facing }
 
 // A fault is a shared mark, a move that isn't allowed, or a viewer who loses a line.

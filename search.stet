@@ -37,23 +37,9 @@ import ./reason {
 import ./rules { keeps_every_rule, places_everyone }
 import ./scene { Mark, Placement, Scene }
 import ./stands { Stand, a_narrower_goal_keeps_a_stand, a_stand_is_real, defiance_walks_the_least }
+import ./time_limit { SearchTime, spend_step }
 import ./turns { is_least_turning, no_turning_is_a_true_reason, turn }
 import ./zones { Floor, Zone, find_visits, is_in_zone, zone_of, zones_for }
-
-pub port SearchTime {
-  // This is asked before each step of a search, which ends as soon as the answer is false. A step
-  // checks at most one placement, and times the walks from at most one mark.
-  has_time_left(context: u64) -> Bool
-}
-
-pub data TimeIsUp {}
-
-// Call this before each step. It fails if there's no time for one.
-pub fn spend_step(plot: Plot) fails TimeIsUp {
-  claim fails == (SearchTime.has_time_left returned false)
-
-  if not SearchTime.has_time_left(plot.scene.context) { fail TimeIsUp {} }
-}
 
 // The search's knowledge of one part.
 data Slot {

@@ -6,7 +6,7 @@ import ./demands {
 }
 import ./plot { Plot }
 import ./rules { keeps_every_rule }
-import ./search { SearchTime, spend_step }
+import ./time_limit { SearchTime, spend_step }
 
 // Asks the model no more than `explain` does. Fails if the time runs out, or if there's none at
 // all.

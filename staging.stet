@@ -20,9 +20,9 @@ import ./obstacle { Obstacle }
 import ./plot { Plot }
 import ./rules { is_sound, keeps_every_rule, places_everyone }
 import ./scene { BadScene, Placement, Scene, is_true_of, makes_sense }
-import ./search { SearchTime, TimeIsUp }
 import ./sketch { does_sketch_work }
 import ./start { BadStart, check_start, is_first_misfit }
+import ./time_limit { SearchTime, TimeIsUp }
 
 pub data Staging {
   // A list for each moment, in the order of its cast.

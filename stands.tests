@@ -1,8 +1,8 @@
 import ./model { StageModel }
 import ./obstacle { sentences }
 import ./scene { Role, SceneMoment }
-import ./search { SearchTime }
 import ./studio { StepLimit, Studio, ana, free, pinned, studio_scene }
+import ./time_limit { SearchTime }
 
 with StageModel = Studio {}, SearchTime = StepLimit {}
 

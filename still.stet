@@ -10,7 +10,8 @@ import ./draft { Draft, steps_per_patch }
 import ./obstacle { Obstacle }
 import ./plot { PartId, Plot }
 import ./scene { Scene }
-import ./search { Search, SearchTime, TimeIsUp }
+import ./search { Search }
+import ./time_limit { SearchTime, TimeIsUp }
 
 pub type Still {
   // It has the parts of the director's own plot, with more of them held.

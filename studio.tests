@@ -10,7 +10,7 @@
 
 import ./model { Bystander, Sight, StageModel, Viewer }
 import ./scene { Actor, Facing, Mark, Milliseconds, Placement, Role, Scene, SceneMoment }
-import ./search { SearchTime }
+import ./time_limit { SearchTime }
 
 pub const ana = 0
 pub const ben = 1

@@ -22,7 +22,7 @@ import ./plot {
 }
 import ./rules { keeps_every_rule, places_everyone }
 import ./scene { Facing, Mark, Placement }
-import ./search { SearchTime, spend_step }
+import ./time_limit { SearchTime, spend_step }
 import ./turnings { Turnings, is_least_on, is_playable, marks_in, turn_on }
 
 pub data Sweep {

@@ -6,7 +6,8 @@ import ./plot { PartId, Plot, turning_over }
 import ./reason { Culprit, Reason }
 import ./rules { keeps_every_rule }
 import ./scene { Mark, Placement }
-import ./search { SearchTime, sound_staging_meets_all, turns_no_more }
+import ./search { sound_staging_meets_all, turns_no_more }
+import ./time_limit { SearchTime }
 import ./turns { Turning, is_least_turning, no_turning_is_a_true_reason, turn }
 
 // It starts afresh at about 50 MB, so that a long search takes no more.

@@ -10,7 +10,8 @@ import ./plot { Board, PartId, Plot, distance_of, turn_of, turning_over }
 import ./reason { Reason, ReasonBuilder, defying_all_defies_a_piece }
 import ./rules { places_everyone }
 import ./scene { Facing, Placement }
-import ./search { SearchTime, pins_are_real, spend_step }
+import ./search { pins_are_real }
+import ./time_limit { SearchTime, spend_step }
 
 // Whether any facings that work will do, and count as costing nothing.
 pub type Aim = any_facings | least_turning

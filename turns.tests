@@ -4,8 +4,8 @@ import ./obstacle { sentences }
 import ./plain
 import ./rules { is_sound }
 import ./scene { Line, Role, Scene, SceneMoment }
-import ./search { SearchTime }
 import ./studio { StepLimit, Studio, ana, at, ben, cy, free, pinned, studio_scene }
+import ./time_limit { SearchTime }
 
 with StageModel = Studio {}, SearchTime = StepLimit {}
 

@@ -1,8 +1,8 @@
 import ./holds { Holds }
 import ./model { StageModel }
 import ./scene { SceneMoment }
-import ./search { SearchTime }
 import ./studio { StepLimit, Studio, ana, ben, cy, free, studio_scene }
+import ./time_limit { SearchTime }
 
 with StageModel = Studio {}, SearchTime = StepLimit {}
 
