@@ -143,7 +143,7 @@ Where walks are short, 30 s gave stagings up to about a tenth closer than 2 s di
 
 **Where an actor has no time for any walk,** the search chooses their mark once for the whole run of
 moments, and their facing for each. That's usual with a `walk_ms` that's left out, which is 0. These
-talks have 35 marks and 5 seats, and the actors take turns to sign, each cueing the next.
+talks have 35 marks and 5 seats, and the actors sign one after another, each cueing the next.
 
 | Talk | Known to be the closest |
 |-|-|
@@ -308,11 +308,11 @@ another order. The library doesn't check that.
 | crosses.stet | What an added cross is, and what a staging costs with them |
 | distance.stet, demands.stet | What the claims mean by distance from the sketch, and by a real obstacle |
 | plot.stet, layout.stet, choices.stet, reason.stet, search.stet | The search, which prunes choices and backs up to the cause of a clash |
-| holds.stet, stands.stet, turns.stet, zones.stet, standing.stet | Its way with actors who are held or have no time to walk: finding them, and choosing their marks and facings |
-| first_draft.stet, draft.stet, closest.stet | Its three uses: to find a staging, to polish it, and to find the nearest to the sketch |
+| holds.stet, stands.stet, facings.stet, zones.stet, search_stands.stet | Its way with actors who are held or have no time to walk: finding them, and choosing their marks and facings |
+| first_draft.stet, draft.stet, nearest.stet | Its three uses: to find a staging, to polish it, and to find the nearest to the sketch |
 | cramped.stet | The same search with more holds, for actors who can hardly move |
 | jostle.stet, pose.stet | A search by random moves, for crowds and for lines that cue many |
-| calm.stet, sweep.stet, turnings.stet, still.stet | The search for the least cost when added crosses have a price |
+| calm.stet, sweep.stet, turning_cache.stet, hold_trial.stet | The search for the least cost when added crosses have a price |
 | proofs/ | The lemmas behind each module's claims |
 | cpp/ | The C++ interface, the sample model, the demo and their tests |
 | slow/ | A check that takes too long to run with the tests |

@@ -6,13 +6,13 @@ import ./crosses { full_cost, moments_make_the_whole }
 import ./demands { never_clears_a_view }
 import ./distance { has_shape_of }
 import ./draft { Draft }
+import ./hold_trial { HoldTrial }
 import ./jostle { Jostle }
 import ./plot { PartId, Plot }
 import ./scene { Actor, Mark, Placement }
-import ./still { Still }
 import ./sweep { sweep }
 import ./time_limit { SearchTime }
-import ./turnings { Turnings, is_playable }
+import ./turning_cache { TurningCache, is_playable }
 
 // These were tuned on talks of five actors. They change how soon a staging improves, and not what
 // counts as closest.
@@ -23,8 +23,8 @@ const most_movers = 5
 // The steps of jostling that each unit of effort buys. Its gains are taken after as many.
 const jostles_per_moment = 1_000
 
-// How patches are chosen and swept. The extras are added to what a turn's own effort would buy, and
-// a reach is the most moments that a patch has on each side of its middle.
+// How patches are chosen and swept. The extras are added to what a round's own effort would buy,
+// and a reach is the most moments that a patch has on each side of its middle.
 data Patching {
   extra_effort: Int,
   extra_movers: Int,
@@ -62,8 +62,8 @@ const most_entries = 2_000_000
 
 pub type Calm {
   pub readonly best: Draft,
-  turnings: Turnings = Turnings(),
-  still: Still? = none,
+  cache: TurningCache = TurningCache(),
+  trial: HoldTrial? = none,
   patching: Patching = first_patching,
   // The steps that jostling may take. It's negative if it has taken more than its share.
   jostles: Int = 0,
@@ -72,7 +72,7 @@ pub type Calm {
   rng: random.Rng = random.new(1),
 }
 
-pub spec fn Calm.is_for(self, plot: Plot) -> Bool { @best.is_for(plot) and @turnings.are_for(plot) }
+pub spec fn Calm.is_for(self, plot: Plot) -> Bool { @best.is_for(plot) and @cache.are_for(plot) }
 
 pub fn Calm.new(draft: Draft) -> Calm {
   claim every plot: Plot {
@@ -150,18 +150,18 @@ fn Calm.try_holding_still(edit self, plot: Plot, effort: Int) {
   claim fails == (SearchTime.has_time_left returned false)
   claim if (old self).is_for(plot) and succeeds { @is_for(plot) }
 
-  var still = @still.take() else Still(plot)
-  share = if still.draft is some(draft) { @share_for(plot, draft, effort) } else { effort }
+  var trial = @trial.take() else HoldTrial(plot)
+  share = if trial.draft is some(draft) { @share_for(plot, draft, effort) } else { effort }
 
   // If no cross has been worth its price yet, this is the likeliest way to gain.
-  still.run(plot, if @best.cost(plot) == @best.distance() { 3 * share } else { share })
-  if still.draft is some(draft) and draft.cost(plot) < @best.cost(plot) {
+  trial.run(plot, if @best.cost(plot) == @best.distance() { 3 * share } else { share })
+  if trial.draft is some(draft) and draft.cost(plot) < @best.cost(plot) {
     @best.adopt(
       choices_for(plot, Map.of(plot.all_parts(), part => (part, draft.chosen[part].placement)))
     )
   }
 
-  @still = still
+  @trial = trial
 }
 
 // Only a sweep that drops no path can be sure, so a small scene gets one as wide as it can afford.
@@ -178,7 +178,7 @@ fn Calm.sweep_scene(edit self, plot: Plot, effort: Int) -> Bool {
   widest = most_entries.ceil_div(max(plot.parts.size, plot.scene.marks.size))
   width = min(effort * max(paths_per_scene / plot.parts.size, 4), widest)
   last = plot.scene.moments.size - 1
-  found = sweep(plot, edit @turnings, 0, last, Map(), @best.cost(plot), width)
+  found = sweep(plot, edit @cache, 0, last, Map(), @best.cost(plot), width)
   if found.best is some(solution) { @best.adopt(solution) }
   prove every staging: List<List<Placement>> {
     if (old self).is_for(plot) and is_playable(plot, staging) {
@@ -223,7 +223,7 @@ fn Calm.sweep_patch(edit self, plot: Plot, movers: Int) -> Int {
   inside = parts.filter(part => plot.parts[part].moment > first)
   limit = @best.cost_of(parts) + @best.tolls_of(plot, inside)
   width = @patching.least_width << actors.size
-  if sweep(plot, edit @turnings, first, last, offered, limit, width).best is some(solution) {
+  if sweep(plot, edit @cache, first, last, offered, limit, width).best is some(solution) {
     @best.adopt(solution)
   }
 

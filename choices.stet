@@ -55,7 +55,7 @@ pub spec fn placement_at(plot: Plot, part: PartId, rank: Int) -> Placement? {
   (try (try known_choices(plot, part)).get(rank)).placement
 }
 
-// Every open placement that's closer than `choice` has a lower rank. With no choice, they all have.
+// Every open placement that's nearer than `choice` has a lower rank. With no choice, they all have.
 pub spec fn are_ranked_before(plot: Plot, part: PartId, rank: Size, choice: Choice?) -> Bool {
   every placed: Placement {
     if is_open(plot, part, placed)

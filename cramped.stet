@@ -2,12 +2,12 @@
 //
 // The search only chooses a mark once for a run of moments if the actor can't leave it. Where any
 // short walk fits, it goes moment by moment, and may never undo a poor mark at the start. But a
-// staging in which nobody takes those walks is still a staging, and is quick to find.
+// staging in which nobody takes those walks is trial a staging, and is quick to find.
 
 import ./draft { Draft }
+import ./hold_trial { HoldTrial }
 import ./holds { Holds }
 import ./plot { PartId, Plot }
-import ./still { Still }
 import ./sweep { toll }
 import ./time_limit { SearchTime, spend_step }
 
@@ -20,8 +20,8 @@ const step_reach = 8
 // A passage is judged by this many moments on each side.
 const passage_margin = 5
 
-// The stills wait until the holds are known, which is once the scene has proved hard.
-pub type Cramped { stills: List<Still>? = none }
+// The trials wait until the holds are known, which is once the scene has proved hard.
+pub type Cramped { trials: List<HoldTrial>? = none }
 
 pub fn Cramped.new() -> Cramped { Cramped {} }
 
@@ -30,11 +30,11 @@ pub fn Cramped.find(edit self, plot: Plot, holds: Holds?, steps: Int) -> Draft? 
   claim fails == (SearchTime.has_time_left returned false)
   claim if succeeds and result is some(draft) { draft.is_for(plot) }
 
-  if @stills is none { @stills = stills_for(plot, try holds) }
-  edit stills = @stills else return none
-  for edit still in stills {
-    still.find(plot, steps)
-    if still.draft is some(draft) { return Draft.of(plot, draft.staging(plot)) }
+  if @trials is none { @trials = trials_for(plot, try holds) }
+  edit trials = @trials else return none
+  for edit trial in trials {
+    trial.find(plot, steps)
+    if trial.draft is some(draft) { return Draft.of(plot, draft.staging(plot)) }
   }
 
   none
@@ -46,11 +46,11 @@ pub fn Cramped.improve(edit self, plot: Plot, holds: Holds?, effort: Int, distan
   claim fails == (SearchTime.has_time_left returned false)
   claim if succeeds and result is some(draft) { draft.is_for(plot) }
 
-  if @stills is none { @stills = stills_for(plot, try holds) }
-  edit stills = @stills else return none
-  for edit still in stills {
-    still.run(plot, effort)
-    if still.draft is some(draft) and draft.distance() < distance {
+  if @trials is none { @trials = trials_for(plot, try holds) }
+  edit trials = @trials else return none
+  for edit trial in trials {
+    trial.run(plot, effort)
+    if trial.draft is some(draft) and draft.distance() < distance {
       return Draft.of(plot, draft.staging(plot))
     }
   }
@@ -60,7 +60,7 @@ pub fn Cramped.improve(edit self, plot: Plot, holds: Holds?, effort: Int, distan
 
 // Each holds more of the actors in cramped passages than the last: those who are cramped, then
 // those who have time for a step too, and then all who can't go just anywhere.
-fn stills_for(plot: Plot, holds: Holds) -> List<Still> {
+fn trials_for(plot: Plot, holds: Holds) -> List<HoldTrial> {
   claim fails == (SearchTime.has_time_left returned false)
 
   reaches = plot.all_parts().map(part => reach_of(plot, holds, part))
@@ -71,16 +71,16 @@ fn stills_for(plot: Plot, holds: Holds) -> List<Still> {
     }
   }
 
-  var stills = List<Still>(), held = 0
+  var trials = List<HoldTrial>(), held = 0
   for most in [cramped_reach, step_reach, plot.scene.marks.size - 2] {
     added = loose.filter(part => reaches[part] is some(marks) and marks <= most)
     if added.size > held {
-      stills.push(Still.holding(plot, added))
+      trials.push(HoldTrial.holding(plot, added))
       held = added.size
     }
   }
 
-  stills
+  trials
 }
 
 // Says whether the actors are cramped at least half of the time, in the moments around this one.

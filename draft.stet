@@ -1,4 +1,4 @@
-// A staging that keeps every rule, and the ways to bring it closer to the sketch.
+// A staging that keeps every rule, and the ways to bring it nearer to the sketch.
 
 part proofs/draft
 
@@ -223,7 +223,7 @@ pub fn Draft.adopt(edit self, solution: Map<PartId, Choice>) {
 
 pub type Progress = finished | paused | out_of_time
 
-// Restages each moment in turn.
+// Restages the moments one by one.
 pub fn Draft.polish_moments(edit self, plot: Plot, edit choices: Choices) -> Progress {
   spec was_right = (old self).is_for(plot) and (old choices).are_for(plot)
   claim (result is :out_of_time) == (SearchTime.has_time_left returned false)
@@ -293,7 +293,7 @@ fn parts_in(plot: Plot, moments: Set<Size>) -> List<PartId> {
   moments.keys().flat_map(moment => plot.parts_in(moment))
 }
 
-// Searches for closer places for some parts, while the others keep their marks. It gives up after
+// Searches for nearer places for some parts, while the others keep their marks. It gives up after
 // `steps_per_patch` steps without a gain, or more in proportion if the patch has stands.
 fn Draft.restage(edit self, plot: Plot, edit choices: Choices, patch: [PartId]) -> Progress {
   spec was_right = (old self).is_for(plot) and (old choices).are_for(plot)

@@ -1,7 +1,7 @@
 // Finds some staging, however far from the sketch, or shows that there's none.
 //
 // What makes a scene impossible is usually within a moment or two, but a search of the whole scene
-// can spend long on the rest before it sees that. So it takes turns with searches of short
+// can spend long on the rest before it sees that. So it alternates with searches of short
 // passages. A passage that's impossible by itself rules out the scene, and gives a shorter
 // explanation too.
 
@@ -101,9 +101,10 @@ pub fn find(
     }
 
     // Jostling is at its best in a moment that the search can't stage even by itself.
-    turn = steps * moment_count
-    jostling = if staged_lengths.has(0) { 4 * turn } else { turn / 2 }
-    suggested = (cramped.find(plot, choices.holds, turn) else jostle.find(plot, jostling)) catch _ {
+    share = steps * moment_count
+    jostling = if staged_lengths.has(0) { 4 * share } else { share / 2 }
+    suggested = (cramped.find(plot, choices.holds, share)
+        else jostle.find(plot, jostling)) catch _ {
       return :out_of_time(whole.obstacles_met() else met)
     }
 

@@ -1,12 +1,12 @@
 // One moment of a staging that may break rules, with a count of those that it breaks.
 
 import ./distance { move_cost }
+import ./facings { nearest_facing }
 import ./model { Sight, StageModel, Viewer }
 import ./plot { Board, PartId, Plot, Sightline }
 import ./scene { Facing, Mark, Placement }
 import ./sweep { toll }
 import ./time_limit { SearchTime, spend_step }
-import ./turns { nearest_facing }
 
 // A fault is a shared mark, a move that isn't allowed, or a viewer who loses a line.
 pub data Strain { cost: Int = 0, faults: Int = 0 }

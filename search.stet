@@ -17,7 +17,7 @@
 // alone (stands.stet). Its facings are left to be worked out zone by zone, and so is anyone who
 // only visits. The least that each zone costs counts toward the limit (zones.stet).
 
-part standing, proofs/search, proofs/standing
+part search_stands, proofs/search, proofs/search_stands
 
 import sorted { SortedSet }
 import ./choices { Choice, Choices, are_choices, is_choice, is_open, placement_at }
@@ -25,6 +25,7 @@ import ./demands {
   is_real, meets, never_clears_a_view, place_is_on_stage, places_are_in_cast_order, sketch_of,
   sketch_places_everyone, sound_staging_meets,
 }
+import ./facings { is_least_turning, no_turning_is_a_true_reason, turn }
 import ./holds { Holds, a_run_stays_together, stay_together }
 import ./obstacle { Obstacle, Pin }
 import ./plot {
@@ -38,7 +39,6 @@ import ./rules { keeps_every_rule, places_everyone }
 import ./scene { Mark, Placement, Scene }
 import ./stands { Stand, a_narrower_goal_keeps_a_stand, a_stand_is_real, defiance_walks_the_least }
 import ./time_limit { SearchTime, spend_step }
-import ./turns { is_least_turning, no_turning_is_a_true_reason, turn }
 import ./zones { Floor, Zone, find_visits, is_in_zone, zone_of, zones_for }
 
 // The search's knowledge of one part.
@@ -580,7 +580,7 @@ fn Search.why_stuck(self, plot: Plot, id: PartId) -> Reason {
   reason.finish()
 }
 
-// Explains why the parts can't be any closer to the sketch than their candidates are.
+// Explains why the parts can't be any nearer to the sketch than their candidates are.
 fn Search.why_costly(self) -> Reason {
   claim every plot: Plot {
     if @is_right(plot) and @cost_limit is some(limit) and @least_cost >= limit {

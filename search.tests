@@ -1,7 +1,7 @@
 // Compares the library with the plain solver, on random scenes.
 
 import ./first_draft
-import ./closest { Closest }
+import ./nearest { Nearest }
 import ./cramped { Cramped }
 import ./draft { Draft }
 import ./dice {
@@ -221,15 +221,15 @@ test "a search that keeps being paused comes to the same verdict" (seed: u64) {
   }
 }
 
-test "the closest staging is reached from an unpolished draft, a few steps at a time" (seed: u64) {
+test "the nearest staging is reached from an unpolished draft, a few steps at a time" (seed: u64) {
   set_time_limit(120s)
   scene = each(random_scene(seed), random_talk(seed), random_held_scene(seed))
   plot = Plot(scene)
   var choices = Choices(plot), cramped = Cramped()
   :found(solution) = first_draft.find(plot, edit choices, edit cramped) else return
 
-  var draft = Draft(plot, solution), closest = Closest(plot)
-  while closest.run(plot, edit choices, edit draft, 3) is :paused {}
+  var draft = Draft(plot, solution), nearest = Nearest(plot)
+  while nearest.run(plot, edit choices, edit draft, 3) is :paused {}
   expect is_sound(scene, draft.staging(plot))
   expect draft.cost_of(plot.all_parts()) == plain.least_cost(scene, :all)
 }

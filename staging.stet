@@ -2,7 +2,6 @@
 
 import ./calm { Calm }
 import ./choices { Choices }
-import ./closest { Closest, none_is_closer }
 import ./cramped { Cramped }
 import ./crosses {
   AddedCross, added_crosses, crosses_in, full_cost, none_costs_less,
@@ -16,6 +15,7 @@ import ./demands {
 import ./distance { has_shape_of, staging_cost }
 import ./draft { Draft }
 import ./first_draft
+import ./nearest { Nearest, none_is_nearer }
 import ./obstacle { Obstacle }
 import ./plot { Plot }
 import ./rules { is_sound, keeps_every_rule, places_everyone }
@@ -284,8 +284,8 @@ fn measured(scene: Scene, moments: [List<Placement>], is_closest: Bool) -> Stagi
 // Returns once no staging costs less than calm's best, and fails if the time runs out first.
 //
 // `draft` is brought nearer to the sketch as if crosses were free. No staging costs less than the
-// nearest's distance, so that's all it takes unless the draft has crosses to pay for. Then the two
-// take turns, each twice as long as the last.
+// nearest's distance, so that's all it takes unless the draft has crosses to pay for. The searches
+// run in rounds, each twice as long as the last.
 fn settle(
   plot: Plot,
   edit choices: Choices,
@@ -301,19 +301,19 @@ fn settle(
     calm.is_for(plot) and calm.best.is_cheapest(plot)
   }
 
-  var closest = Closest(plot), is_nearest = false, effort = 1
+  var nearest = Nearest(plot), is_nearest = false, effort = 1
   loop {
     invariant if was_right {
-      closest.is_right(plot) and choices.are_for(plot) and draft.is_for(plot) and calm.is_for(plot)
+      nearest.is_right(plot) and choices.are_for(plot) and draft.is_for(plot) and calm.is_for(plot)
     }
 
     invariant if was_right and is_model_fair and is_nearest {
-      none_is_closer(plot.scene, draft.chosen.sum(choice => choice.cost))
+      none_is_nearer(plot.scene, draft.chosen.sum(choice => choice.cost))
     }
 
     if not is_nearest {
       progress =
-        closest.take_turn(plot, edit choices, edit draft, calm.share_for(plot, draft, effort))
+        nearest.run_and_polish(plot, edit choices, edit draft, calm.share_for(plot, draft, effort))
       calm.offer(plot, draft)
       if progress is :out_of_time { fail TimeIsUp {} }
       is_nearest = progress is :finished

@@ -23,7 +23,7 @@ import ./plot {
 import ./rules { keeps_every_rule, places_everyone }
 import ./scene { Facing, Mark, Placement }
 import ./time_limit { SearchTime, spend_step }
-import ./turnings { Turnings, is_least_on, is_playable, marks_in, turn_on }
+import ./turning_cache { TurningCache, is_least_on, is_playable, marks_in, turn_on }
 
 pub data Sweep {
   // The cheapest placing that was found, if any was under the limit.
@@ -58,16 +58,16 @@ data Front { parts: List<PartId>, paths: Map<List<Mark>, Path>, floor: Int }
 // `limit`. A part that isn't in `offered` may take any mark. Fails if the time runs out.
 pub fn sweep(
   plot: Plot,
-  edit turnings: Turnings,
+  edit cache: TurningCache,
   first: Size,
   last: Size,
   offered: Map<PartId, List<Mark>>,
   limit: Int,
   width: Size,
 ) -> Sweep {
-  spec is_ready = (old turnings).are_for(plot)
+  spec is_ready = (old cache).are_for(plot)
   claim fails == (SearchTime.has_time_left returned false)
-  claim if succeeds and is_ready { turnings.are_for(plot) }
+  claim if succeeds and is_ready { cache.are_for(plot) }
   claim if succeeds and result.best is some(solution) { are_choices(plot, solution) }
   claim every staging: List<List<Placement>> {
     if succeeds and is_ready and offered.is_empty() and is_playable(plot, staging) {
@@ -95,14 +95,14 @@ pub fn sweep(
   var front = Front { parts: [], paths: Map(), floor: limit }, trail = List<List<(Size, Mark)>>()
   front.paths[List<Mark>()] = Path { cost: 0, regret: 0 }
   for at, layer in layers {
-    invariant front.floor <= limit and if is_ready { turnings.are_for(plot) }
+    invariant front.floor <= limit and if is_ready { cache.are_for(plot) }
     invariant every staging: List<List<Placement>> {
       if is_ready and offered.is_empty() and is_playable(plot, staging) {
         front.least(plot, staging) <= shares_of(plot, staging, layers[..at])
       }
     }
 
-    front = front.advance(plot, edit turnings, layer, aheads[at], limit, width)
+    front = front.advance(plot, edit cache, layer, aheads[at], limit, width)
     trail.push(front.paths.map((marks, path) => (path.before, marks[marks.size - 1])))
   }
 
@@ -250,16 +250,16 @@ pub fn toll(plot: Plot, id: PartId, from: Mark, to: Mark) -> Int? {
 fn Front.advance(
   self,
   plot: Plot,
-  edit turnings: Turnings,
+  edit cache: TurningCache,
   layer: Layer,
   ahead: [Int],
   limit: Int,
   width: Size,
 ) -> Front {
-  spec is_ready = (old turnings).are_for(plot)
+  spec is_ready = (old cache).are_for(plot)
   claim fails == (SearchTime.has_time_left returned false)
   claim if succeeds {
-    result.floor <= @floor and if is_ready { turnings.are_for(plot) }
+    result.floor <= @floor and if is_ready { cache.are_for(plot) }
   }
 
   claim every staging: List<List<Placement>> {
@@ -281,9 +281,7 @@ fn Front.advance(
   sources = positions_in(@parts, next.parts[..next.parts.size - 1])
   spec parts = next.parts
   for done, step in steps {
-    invariant next.parts == parts
-      and next.floor <= @floor
-      and if is_ready { turnings.are_for(plot) }
+    invariant next.parts == parts and next.floor <= @floor and if is_ready { cache.are_for(plot) }
     invariant every staging: List<List<Placement>> {
       if is_ready and @floor <= limit and is_playable(plot, staging) {
         every taken in steps[..done] {
@@ -308,7 +306,7 @@ fn Front.advance(
       a_step_has_its_marks(plot, staging, step, @parts, keys, sources, parts, marks)
     }
 
-    next.take_step(plot, edit turnings, layer, here, step, marks, limit)
+    next.take_step(plot, edit cache, layer, here, step, marks, limit)
   }
 
   prove every staging: List<List<Placement>> {
@@ -375,7 +373,7 @@ fn Front.drop(edit self, step: Step) {
 fn Front.take_step(
   edit self,
   plot: Plot,
-  edit turnings: Turnings,
+  edit cache: TurningCache,
   layer: Layer,
   here: [PartId],
   step: Step,
@@ -386,10 +384,10 @@ fn Front.take_step(
     and here.size <= @parts.size
     and @parts[@parts.size - here.size..] == here
 
-  spec is_ready = (old turnings).are_for(plot)
+  spec is_ready = (old cache).are_for(plot)
   claim fails == (SearchTime.has_time_left returned false)
   claim @parts == old @parts and @floor == old @floor
-  claim if succeeds and is_ready { turnings.are_for(plot) }
+  claim if succeeds and is_ready { cache.are_for(plot) }
   claim every staging: List<List<Placement>> {
     @least(plot, staging) <= (old self).least(plot, staging)
   } by {
@@ -411,7 +409,7 @@ fn Front.take_step(
 
   spend_step(plot)
   marks_here = marks[marks.size - here.size..]
-  least = turnings.least(plot, here, marks_here)
+  least = cache.least(plot, here, marks_here)
   prove every staging: List<List<Placement>> {
     if is_ready and is_playable(plot, staging) and marks == marks_in(plot, staging, @parts) {
       least is some(cost) and (not layer.ends_moment or cost <= layer.turns_paid(plot, staging))

@@ -1,6 +1,6 @@
-// Why no facings are closer to the sketch than those that are chosen.
+// Why no facings are nearer to the sketch than those that are chosen.
 
-part of turns
+part of facings
 
 spec data Attempt { cost: Int?, reason: Reason }
 

@@ -33,14 +33,14 @@ test "a part whose facing alone has changed is checked against the others again"
   scene.seats = []
   scene.turn_cost_ms = 0
   plot = Plot(scene)
-  var choices = Choices(plot), closest = Closest(plot)
+  var choices = Choices(plot), nearest = Nearest(plot)
   var draft = draft_of(plot, edit choices, [
     [at(ana, 4, :right), at(ben, 1, :upstage)],
     [at(ana, 1), at(ben, 4), at(cy, 5)],
   ])
 
   expect is_sound(scene, draft.staging(plot))
-  expect closest.run(plot, edit choices, edit draft, 10_000) is :finished
+  expect nearest.run(plot, edit choices, edit draft, 10_000) is :finished
   expect is_sound(scene, draft.staging(plot))
   expect draft.cost_of(plot.all_parts()) == 2000
 }

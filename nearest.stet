@@ -1,13 +1,13 @@
-// Works toward the closest staging of all, from the other side: by starting at the sketch.
+// Works toward the nearest staging of all, from the other side: by starting at the sketch.
 //
-// The parts are kept in groups, each placed as close to the sketch as it could be if the scene had
-// no other parts. Where two groups clash, they're merged and placed again. No staging can be closer
-// than these placements, so once nothing clashes, they're the closest. Troubles that have nothing
+// The parts are kept in groups, each placed as near to the sketch as it could be if the scene had
+// no other parts. Where two groups clash, they're merged and placed again. No staging can be nearer
+// than these placements, so once nothing clashes, they're the nearest. Troubles that have nothing
 // to do with each other are never searched together, which would multiply their work.
 //
 // This goes by distance alone. The price of added crosses is left to calm.stet.
 
-part proofs/closest
+part proofs/nearest
 
 import ./choices { Choice, Choices, are_choices, is_choice, sketch_is_open }
 import ./demands { meets, never_clears_a_view, sound_staging_meets }
@@ -22,13 +22,13 @@ import ./scene { Placement, Scene }
 import ./search { Goal, Search, has_no_repeats, is_wanted, leave_nothing }
 import ./time_limit { SearchTime }
 
-// A merged group that's still being placed, with the closest placing that has been found so far.
+// A merged group that's still being placed, with the nearest placing that has been found so far.
 data Merger { parts: List<PartId>, search: Search, best: Map<PartId, Choice>, least_cost: Int }
 
 // For each part, all the parts of its group.
 type Groups = List<Frozen<List<PartId>>>
 
-pub type Closest {
+pub type Nearest {
   chosen: List<Choice>,
   board: Board,
   groups: Groups,
@@ -37,8 +37,8 @@ pub type Closest {
   merger: Merger? = none,
 }
 
-// No staging that keeps every rule is closer to the sketch than this.
-pub spec fn none_is_closer(scene: Scene, cost: Int) -> Bool {
+// No staging that keeps every rule is nearer to the sketch than this.
+pub spec fn none_is_nearer(scene: Scene, cost: Int) -> Bool {
   every staging: List<List<Placement>> {
     if keeps_every_rule(scene, staging) {
       has_shape_of(scene, staging) and distance_from_sketch(scene, staging) >= cost
@@ -46,17 +46,17 @@ pub spec fn none_is_closer(scene: Scene, cost: Int) -> Bool {
   }
 }
 
-// The groups divide the parts among them, and none could be placed closer than it is.
-pub spec fn Closest.is_right(self, plot: Plot) -> Bool {
+// The groups divide the parts among them, and none could be placed nearer than it is.
+pub spec fn Nearest.is_right(self, plot: Plot) -> Bool {
   are_groups(plot, @groups)
     and are_least(plot, @groups, @chosen)
     and (@merger is not some(merger) or (is_group(@groups, merger.parts) and merger.is_right(plot)))
 }
 
-pub fn Closest.new(plot: Plot) -> Closest {
+pub fn Nearest.new(plot: Plot) -> Nearest {
   claim result.is_right(plot) by { sketch_is_least(plot, result.groups, result.chosen) }
 
-  Closest {
+  Nearest {
     chosen: plot.parts.map(part => Choice { placement: part.role.sketch, cost: 0 }),
     board: plot.sketched_board(),
     groups: plot.all_parts().map(part => Frozen.of(List.filled(1, part))),
@@ -64,8 +64,8 @@ pub fn Closest.new(plot: Plot) -> Closest {
   }
 }
 
-// Carries on for about `steps` steps. If it finishes, `draft` is the closest staging.
-pub fn Closest.run(
+// Carries on for about `steps` steps. If it finishes, `draft` is the nearest staging.
+pub fn Nearest.run(
   edit self,
   plot: Plot,
   edit choices: Choices,
@@ -81,7 +81,7 @@ pub fn Closest.run(
   }
 
   claim if was_right and never_clears_a_view(plot.scene.context) and result is :finished {
-    none_is_closer(plot.scene, draft.chosen.sum(choice => choice.cost))
+    none_is_nearer(plot.scene, draft.chosen.sum(choice => choice.cost))
   }
 
   var allowed = steps
@@ -112,15 +112,15 @@ pub fn Closest.run(
   draft.adopt(Map.of(plot.all_parts(), part => (part, @chosen[part])))
   prove if was_right { draft.chosen == @chosen }
   proof if was_right and never_clears_a_view(plot.scene.context) {
-    groups_are_closest(plot, @groups, @chosen, plot.all_parts())
+    groups_are_nearest(plot, @groups, @chosen, plot.all_parts())
   }
 
   :finished
 }
 
-// Polishing gives a good staging soon, and `run` gives the closest if it has time to finish. This
-// gives each a turn, whose length is in proportion to `effort`.
-pub fn Closest.take_turn(
+// Polishing gives a good staging soon, and `run` gives the nearest if it has time to finish. This
+// runs each for a time that's in proportion to `effort`.
+pub fn Nearest.run_and_polish(
   edit self,
   plot: Plot,
   edit choices: Choices,
@@ -136,7 +136,7 @@ pub fn Closest.take_turn(
   }
 
   claim if was_right and never_clears_a_view(plot.scene.context) and result is :finished {
-    none_is_closer(plot.scene, draft.chosen.sum(choice => choice.cost))
+    none_is_nearer(plot.scene, draft.chosen.sum(choice => choice.cost))
   }
 
   progress =
@@ -170,7 +170,7 @@ fn along_stands(
   holds.extend(plot, parts, first - margin, last + margin)
 }
 
-fn Closest.merge(edit self, plot: Plot, draft: Draft, culprits: [PartId]) {
+fn Nearest.merge(edit self, plot: Plot, draft: Draft, culprits: [PartId]) {
   claim if (old self).is_right(plot) and draft.is_for(plot) { @is_right(plot) }
 
   parts = @members_with(culprits)
@@ -181,7 +181,7 @@ fn Closest.merge(edit self, plot: Plot, draft: Draft, culprits: [PartId]) {
     @groups[part] = group
   }
 
-  // The draft's placing of the group is the one to beat, and it can't be placed closer than its
+  // The draft's placing of the group is the one to beat, and it can't be placed nearer than its
   // pieces were.
   proof if (old self).is_right(plot) {
     merging_keeps_groups(plot, old @groups, @groups, @chosen, parts)
@@ -196,7 +196,7 @@ fn Closest.merge(edit self, plot: Plot, draft: Draft, culprits: [PartId]) {
 }
 
 // Returns the parts of each culprit's group.
-fn Closest.members_with(self, culprits: [PartId]) -> List<PartId> {
+fn Nearest.members_with(self, culprits: [PartId]) -> List<PartId> {
   claim has_no_repeats(result)
   claim every plot: Plot {
     if are_groups(plot, @groups) { are_whole_groups(@groups, result) }
@@ -218,7 +218,7 @@ fn Closest.members_with(self, culprits: [PartId]) -> List<PartId> {
   members.keys()
 }
 
-fn Closest.place_merger(edit self, plot: Plot, edit choices: Choices, edit steps: Int) -> Progress {
+fn Nearest.place_merger(edit self, plot: Plot, edit choices: Choices, edit steps: Int) -> Progress {
   spec was_right = (old self).is_right(plot) and (old choices).are_for(plot)
   claim (result is :out_of_time) == (SearchTime.has_time_left returned false)
   claim if was_right { @is_right(plot) and choices.are_for(plot) }
@@ -252,7 +252,7 @@ fn Closest.place_merger(edit self, plot: Plot, edit choices: Choices, edit steps
   :finished
 }
 
-// Searches for closer placings of the group, until there's none.
+// Searches for nearer placings of the group, until there's none.
 fn Merger.place(edit self, plot: Plot, edit choices: Choices, edit steps: Int) -> Progress {
   spec was_right = (old self).is_right(plot) and (old choices).are_for(plot)
   claim (result is :out_of_time) == (SearchTime.has_time_left returned false)

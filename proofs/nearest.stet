@@ -1,8 +1,8 @@
-// Why no staging is closer than the groups' placings, taken together.
+// Why no staging is nearer than the groups' placings, taken together.
 
-part of closest
+part of nearest
 
-// No staging that keeps every rule has these parts closer to the sketch than `cost`.
+// No staging that keeps every rule has these parts nearer to the sketch than `cost`.
 spec fn is_least(plot: Plot, parts: [PartId], cost: Int) -> Bool {
   opaque
 
@@ -212,12 +212,12 @@ proof fn placing_keeps_the_least(
   }
 }
 
-proof fn groups_are_closest(plot: Plot, groups: Groups, chosen: [Choice], all: [PartId]) {
+proof fn groups_are_nearest(plot: Plot, groups: Groups, chosen: [Choice], all: [PartId]) {
   require never_clears_a_view(plot.scene.context),
     are_groups(plot, groups),
     are_least(plot, groups, chosen)
   require all.size == plot.parts.size and every i, part in all { part == i }
-  claim none_is_closer(plot.scene, chosen.sum(choice => choice.cost))
+  claim none_is_nearer(plot.scene, chosen.sum(choice => choice.cost))
 
   prove every part in 0..all.size { all[part] == part and all.has(part) }
 

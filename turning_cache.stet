@@ -2,18 +2,18 @@
 // over and over, and finding that out is most of their work.
 
 import ./demands { never_clears_a_view }
+import ./facings { Turning, is_least_turning, no_turning_is_a_true_reason, turn }
 import ./plot { PartId, Plot, turning_over }
 import ./reason { Culprit, Reason }
 import ./rules { keeps_every_rule }
 import ./scene { Mark, Placement }
 import ./search { sound_staging_meets_all, turns_no_more }
 import ./time_limit { SearchTime }
-import ./turns { Turning, is_least_turning, no_turning_is_a_true_reason, turn }
 
 // It starts afresh at about 50 MB, so that a long search takes no more.
 const most_remembered = 500_000
 
-pub type Turnings { known: Map<List<PartId>, Map<List<Mark>, Int?>> = Map(), count: Int = 0 }
+pub type TurningCache { known: Map<List<PartId>, Map<List<Mark>, Int?>> = Map(), count: Int = 0 }
 
 // The staging keeps every rule, by a model that does its duty.
 pub spec fn is_playable(plot: Plot, staging: List<List<Placement>>) -> Bool {
@@ -36,7 +36,7 @@ pub spec fn is_least_on(plot: Plot, parts: [PartId], marks: [Mark], cost: Int?) 
   }
 }
 
-pub spec fn Turnings.are_for(self, plot: Plot) -> Bool {
+pub spec fn TurningCache.are_for(self, plot: Plot) -> Bool {
   opaque
 
   every parts, costs in @known {
@@ -44,14 +44,14 @@ pub spec fn Turnings.are_for(self, plot: Plot) -> Bool {
   }
 }
 
-pub fn Turnings.new() -> Turnings {
+pub fn TurningCache.new() -> TurningCache {
   claim every plot: Plot { result.are_for(plot) }
 
-  Turnings {}
+  TurningCache {}
 }
 
 // Returns the cost that `turn_on` gives. Fails if the time runs out.
-pub fn Turnings.least(edit self, plot: Plot, parts: [PartId], marks: [Mark]) -> Int? {
+pub fn TurningCache.least(edit self, plot: Plot, parts: [PartId], marks: [Mark]) -> Int? {
   claim fails == (SearchTime.has_time_left returned false)
   claim if (old self).are_for(plot) and succeeds {
     @are_for(plot) and is_least_on(plot, parts, marks, result)
@@ -60,7 +60,7 @@ pub fn Turnings.least(edit self, plot: Plot, parts: [PartId], marks: [Mark]) -> 
   if @known.get(parts) is some(costs) and costs.get(marks) is some(cost) { return cost }
 
   cost = turn_on(plot, parts, marks).cost
-  if @count >= most_remembered { self = Turnings() }
+  if @count >= most_remembered { self = TurningCache() }
   @known.get_or_insert(parts, Map())[marks] = cost
   @count += 1
   cost

@@ -3,7 +3,7 @@
 // Turning takes no time, so once the marks are settled, one moment's facings have nothing to do
 // with another's. A search that chose them itself would try them in every combination.
 
-part proofs/turns
+part proofs/facings
 
 import ./demands { meets, never_clears_a_view }
 import ./plot { Board, PartId, Plot, distance_of, turn_of, turning_over }

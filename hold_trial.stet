@@ -5,32 +5,32 @@
 // so no proof rests on it.
 
 import ./choices { Choices }
-import ./closest { Closest }
 import ./draft { Draft, steps_per_patch }
+import ./nearest { Nearest }
 import ./obstacle { Obstacle }
 import ./plot { PartId, Plot }
 import ./scene { Scene }
 import ./search { Search }
 import ./time_limit { SearchTime, TimeIsUp }
 
-pub type Still {
+pub type HoldTrial {
   // It has the parts of the director's own plot, with more of them held.
   plot: Plot,
   choices: Choices,
   search: Search,
   pub readonly draft: Draft? = none,
-  // It's none once the draft is the closest that the holds allow, or the original has no staging.
-  closest: Closest?,
+  // It's none once the draft is the nearest that the holds allow, or the original has no staging.
+  nearest: Nearest?,
 }
 
 // Holds everyone whom the sketch keeps on one mark. At a high price, the cheapest staging is this
 // one or close to it.
-pub fn Still.new(original: Plot) -> Still {
-  Still.holding(original, original.all_parts().filter(part => original.cross_cost(part) > 0))
+pub fn HoldTrial.new(original: Plot) -> HoldTrial {
+  HoldTrial.holding(original, original.all_parts().filter(part => original.cross_cost(part) > 0))
 }
 
 // None of these parts may be an entrance.
-pub fn Still.holding(original: Plot, parts: [PartId]) -> Still {
+pub fn HoldTrial.holding(original: Plot, parts: [PartId]) -> HoldTrial {
   var scene = original.scene
   held = Set.of(parts)
   for at, edit moment in scene.moments {
@@ -39,30 +39,30 @@ pub fn Still.holding(original: Plot, parts: [PartId]) -> Still {
     }
   }
 
-  Still.of(scene)
+  HoldTrial.of(scene)
 }
 
-fn Still.of(scene: Scene) -> Still {
+fn HoldTrial.of(scene: Scene) -> HoldTrial {
   plot = Plot(scene) catch _ { panic("only those who were on stage before are held") }
-  Still {
+  HoldTrial {
     plot,
     choices: Choices(plot),
     search: Search(plot, plot.all_parts()),
-    closest: Closest(plot),
+    nearest: Nearest(plot),
   }
 }
 
 // Looks for a first draft, for about this many steps. Fails if the time runs out.
-pub fn Still.find(edit self, original: Plot, allowed: Int) {
+pub fn HoldTrial.find(edit self, original: Plot, allowed: Int) {
   claim fails == (SearchTime.has_time_left returned false)
 
   var steps = allowed
-  while @draft is none and @closest is not none {
+  while @draft is none and @nearest is not none {
     match @search.run(@plot, edit @choices, edit steps) {
       :found => @draft = Draft(@plot, @search.solution(@plot, edit @choices))
       :exhausted(obstacles) => match with_a_hold_less(original, copy @plot.scene, obstacles) {
-        some(scene) => self = Still.of(scene)
-        none => @closest = none
+        some(scene) => self = HoldTrial.of(scene)
+        none => @nearest = none
       }
       :paused => return
       :out_of_time => fail TimeIsUp {}
@@ -71,14 +71,14 @@ pub fn Still.find(edit self, original: Plot, allowed: Int) {
 }
 
 // Carries on for a time that's in proportion to `effort`. Fails if the time runs out.
-pub fn Still.run(edit self, original: Plot, effort: Int) {
+pub fn HoldTrial.run(edit self, original: Plot, effort: Int) {
   claim fails == (SearchTime.has_time_left returned false)
 
   @find(original, effort * steps_per_patch * @plot.scene.moments.size)
   edit draft = @draft else return
-  edit closest = @closest else return
-  match closest.take_turn(@plot, edit @choices, edit draft, effort) {
-    :finished => @closest = none
+  edit nearest = @nearest else return
+  match nearest.run_and_polish(@plot, edit @choices, edit draft, effort) {
+    :finished => @nearest = none
     :paused => {}
     :out_of_time => fail TimeIsUp {}
   }

@@ -7,9 +7,9 @@ with StageModel = Studio {}, SearchTime = StepLimit {}
 
 fn stillest(moments: List<SceneMoment>) -> (Scene, List<List<Placement>>) {
   plot = Plot(Scene { ..studio_scene(moments), cross_cost_ms: 1 })
-  var still = Still(plot)
-  while still.closest is not none { still.run(plot, 1) }
-  (plot.scene, (still.draft else panic("it has no draft")).staging(plot))
+  var trial = HoldTrial(plot)
+  while trial.nearest is not none { trial.run(plot, 1) }
+  (plot.scene, (trial.draft else panic("it has no draft")).staging(plot))
 }
 
 test "an actor only moves where the sketch does" {
@@ -32,7 +32,7 @@ test "a cross that can't be done without is let in, and never where the director
 test "it gives up on a scene that has no staging without its holds either" {
   roles = [pinned(ana, 0), free(ana, 0), pinned(ana, 2)]
   plot = Plot(studio_scene(roles.map(role => SceneMoment { cast: [role] })))
-  var still = Still.holding(plot, [1, 2])
-  still.find(plot, 10_000)
-  expect still.draft is none and still.closest is none
+  var trial = HoldTrial.holding(plot, [1, 2])
+  trial.find(plot, 10_000)
+  expect trial.draft is none and trial.nearest is none
 }
