@@ -2,7 +2,7 @@
 
 part proofs/choices
 
-import ./distance { eighths_between, move_cost, turn_cost }
+import ./distance { eighths_between, turn_cost }
 import ./holds { Holds }
 import ./plot { PartId, Plot, distance_has_two_shares, distance_of }
 import ./scene { Facing, Mark, Placement }
@@ -115,12 +115,11 @@ pub fn choices_for(plot: Plot, placements: Map<PartId, Placement>) -> Map<PartId
 }
 
 fn choice_of(plot: Plot, id: PartId, placement: Placement) -> Choice {
-  claim is_choice(plot, id, result)
+  claim is_choice(plot, id, result) by { distance_has_two_shares(plot, id, placement) }
 
   if not allows(plot, id, placement) { panic("the search broke a pin") }
-  (moment, sketch) = (plot.parts[id].moment, plot.parts[id].role.sketch)
-  walk_cost = move_cost(plot.scene, moment, sketch, placement.mark)
-  Choice { placement, cost: walk_cost + turn_cost(plot.scene, sketch, placement.facing) }
+  cost = plot.move_cost(id, placement.mark) + plot.turn_cost(id, placement.facing)
+  Choice { placement, cost }
 }
 
 fn allows(plot: Plot, id: PartId, placed: Placement) -> Bool {
@@ -130,8 +129,7 @@ fn allows(plot: Plot, id: PartId, placed: Placement) -> Bool {
   placed.actor == sketch.actor
     and placed.mark < plot.scene.marks.size
     and (placed.mark == sketch.mark or not part.role.is_mark_pinned)
-    and (placed.facing == sketch.facing
-      or (not part.role.is_facing_pinned and (part.is_signing or part.is_cued)))
+    and (placed.facing == sketch.facing or part.may_turn())
 }
 
 // Returns a part's choice of this rank, where 0 is the sketch, or none if it hasn't that many.
@@ -157,11 +155,7 @@ pub fn Choices.get(edit self, plot: Plot, part: PartId, rank: Size) -> Choice? {
 // Returns the marks that are nearest to a part's sketch, in order. Fails if the time runs out.
 pub fn nearest_marks(plot: Plot, id: PartId, count: Size) -> List<Mark> {
   spend_step(plot)
-  part = plot.parts[id]
-  walks = List.filled_by(
-    plot.scene.marks.size,
-    mark => (move_cost(plot.scene, part.moment, part.role.sketch, mark), mark),
-  )
+  walks = List.filled_by(plot.scene.marks.size, mark => (plot.move_cost(id, mark), mark))
   walks.sorted().first_items(count).map(((_, mark)) => mark)
 }
 
@@ -191,19 +185,17 @@ fn open_choices(plot: Plot, part: PartId) -> List<Choice> {
 
   role = plot.parts[part].role
   sketch = role.sketch
-
-  // Turning can only help someone who signs or awaits a cue.
-  can_turn = not role.is_facing_pinned and (plot.parts[part].is_signing or plot.parts[part].is_cued)
+  may_turn = plot.parts[part].may_turn()
 
   var choices = List<Choice>()
   for mark in 0..plot.scene.marks.size {
     if role.is_mark_pinned and mark != sketch.mark { continue }
 
-    walk_cost = move_cost(plot.scene, plot.parts[part].moment, sketch, mark)
+    walk_cost = plot.move_cost(part, mark)
     for turn, facing in Facing.all {
       invariant lists_up_to(plot, part, choices, mark, turn)
 
-      if not can_turn and facing != sketch.facing { continue }
+      if not may_turn and facing != sketch.facing { continue }
       cost = walk_cost + turn_cost(plot.scene, sketch, facing)
       choices.push(Choice { placement: Placement { ..sketch, mark, facing }, cost })
     }

@@ -8,7 +8,6 @@ import ./draft { Draft }
 import ./hold_trial { HoldTrial }
 import ./holds { Holds }
 import ./plot { PartId, Plot }
-import ./sweep { toll }
 import ./time_limit { SearchTime, spend_step }
 
 // An actor is cramped if they have time to reach no more marks than this, as on a sofa.
@@ -102,7 +101,7 @@ fn reach_of(plot: Plot, holds: Holds, part: PartId) -> Int? {
   spend_step(plot)
   var reach = 0
   for to in 0..plot.scene.marks.size {
-    if to != from and toll(plot, part, from, to) is not none { reach += 1 }
+    if to != from and plot.allows_move(part, from, to) { reach += 1 }
   }
 
   reach

@@ -69,12 +69,7 @@ pub fn Draft.of(plot: Plot, staging: [List<Placement>]) -> Draft {
   for moment, placed in staging {
     for i, id in plot.parts_in(moment) {
       part = plot.parts[id]
-      facing = if part.is_signing or part.is_cued {
-        placed[i].facing
-      } else {
-        part.role.sketch.facing
-      }
-
+      facing = if part.is_in_a_line() { placed[i].facing } else { part.role.sketch.facing }
       placements[id] = Placement { ..placed[i], facing }
     }
   }
@@ -172,11 +167,7 @@ fn Draft.toll(self, plot: Plot, part: PartId) -> Int {
   }
 
   earlier = plot.parts[part].earlier else return 0
-  if @chosen[earlier].placement.mark == @chosen[part].placement.mark {
-    0
-  } else {
-    plot.cross_cost(part)
-  }
+  plot.toll(part, @chosen[earlier].placement.mark, @chosen[part].placement.mark)
 }
 
 pub fn Draft.choices_of(self, parts: [PartId]) -> Map<PartId, Choice> {

@@ -6,11 +6,10 @@
 
 part proofs/holds
 
-import ./demands { can_walk, is_real, meets, place_is_on_stage, sound_staging_meets }
-import ./distance { move_cost }
+import ./demands { can_walk, is_real }
 import ./model { StageModel }
 import ./obstacle { BrokenHold, LongWalk }
-import ./plot { PartId, Plot, distance_of, earlier_is_the_same_actor, walk_of }
+import ./plot { PartId, Plot, earlier_is_the_same_actor, walk_of }
 import ./reason { Reason }
 import ./rules { keeps_every_rule, places_everyone }
 import ./scene { Mark, Placement }
@@ -218,9 +217,5 @@ fn can_move(plot: Plot, id: PartId) -> Bool {
 fn price_marks(plot: Plot, id: PartId) -> List<Int> {
   claim are_move_costs(plot, id, result)
 
-  part = plot.parts[id]
-  List.filled_by(
-    plot.scene.marks.size,
-    mark => move_cost(plot.scene, part.moment, part.role.sketch, mark),
-  )
+  List.filled_by(plot.scene.marks.size, mark => plot.move_cost(id, mark))
 }

@@ -11,7 +11,6 @@ import ./draft { Draft }
 import ./plot { PartId, Plot }
 import ./pose { Pose, Strain }
 import ./scene { Mark }
-import ./sweep { toll }
 import ./time_limit { SearchTime, spend_step }
 
 // These were tuned on crowds and on lines to a whole company. A weight is what a fault in a moment
@@ -224,7 +223,7 @@ fn Jostle.mark_to_follow(edit self, plot: Plot, leader: PartId, follower: PartId
 
 fn can_follow(plot: Plot, leader: PartId, lead: Mark, follower: PartId, mark: Mark) -> Bool {
   (from, to) = if leader < follower { (lead, mark) } else { (mark, lead) }
-  toll(plot, max(leader, follower), from, to) is not none
+  plot.allows_move(max(leader, follower), from, to)
 }
 
 // Puts a part on a mark, and whoever was there on the part's. Returns those who moved, which is

@@ -1,6 +1,6 @@
 // A scene laid out as one list of parts, and the obstacles on a stage that may be partly filled.
 
-part layout, proofs/plot
+part layout, parts, proofs/plot
 
 import ./demands {
   a_clear_view_names_all, another_group_is_a_fault, blame, is_same_view, joining_keeps_names,
@@ -9,7 +9,7 @@ import ./demands {
   meets, moment_of, place_of, places_are_in_cast_order, sketch_of, sketch_places_everyone,
 }
 import ./distance {
-  distance_between, distance_from_sketch, distance_in_moment, has_shape_of, turn_cost,
+  distance_between, distance_from_sketch, distance_in_moment, has_shape_of, move_cost, turn_cost,
 }
 import ./model { Bystander, StageModel, Viewer }
 import ./obstacle { BrokenHold, Demand, LongWalk, LostLine, Obstacle, Pin, SharedMark }
@@ -18,22 +18,6 @@ import ./scene {
   Actor, Facing, Line, Mark, Placement, Role, Scene, SceneMoment, is_cast, makes_sense,
   moment_makes_sense,
 }
-
-// A position in Plot.parts.
-pub type PartId = Size
-
-// One actor in one moment. `earlier` and `later` are the same actor's parts in the moments on
-// either side, if they're on stage then.
-pub data Part {
-  moment: Size,
-  role: Role,
-  is_signing: Bool,
-  is_cued: Bool,
-  earlier: PartId?,
-  later: PartId?,
-}
-
-pub fn Part.pin(self) -> Pin { Pin { moment: @moment, sketch: @role.sketch } }
 
 // Where each part stands, or none if it hasn't been placed. It may have just some of the scene's
 // moments, whose parts begin at `start`.
@@ -155,22 +139,6 @@ pub spec fn walking_over(plot: Plot, staging: [List<Placement>], parts: [PartId]
 
 pub spec fn turning_over(plot: Plot, staging: [List<Placement>], parts: [PartId]) -> Int {
   parts.sum(part => turn_of(plot, part, plot.place_in(staging, part).facing))
-}
-
-pub fn Plot.turn_cost(self, part: PartId, facing: Facing) -> Int {
-  claim result == turn_of(self, part, facing)
-
-  turn_cost(@scene, @parts[part].role.sketch, facing)
-}
-
-// What it costs for a part to be on another mark than its actor's part in the moment before.
-pub fn Plot.cross_cost(self, id: PartId) -> Int {
-  earlier = @parts[id].earlier else return 0
-  if @parts[earlier].role.sketch.mark == @parts[id].role.sketch.mark {
-    @scene.cross_cost_ms
-  } else {
-    0
-  }
 }
 
 // Returns a board for a search of these parts. It has their moments and one on either side, so a

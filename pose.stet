@@ -1,11 +1,9 @@
 // One moment of a staging that may break rules, with a count of those that it breaks.
 
-import ./distance { move_cost }
 import ./facings { nearest_facing }
 import ./model { Sight, StageModel, Viewer }
 import ./plot { Board, PartId, Plot, Sightline }
-import ./scene { Facing, Mark, Placement }
-import ./sweep { toll }
+import ./scene { Mark, Placement }
 import ./time_limit { SearchTime, spend_step }
 
 // A fault is a shared mark, a move that isn't allowed, or a viewer who loses a line.
@@ -49,13 +47,15 @@ pub fn Pose.measure_walks(self, plot: Plot, before: Pose, is_priced: Bool) -> St
   var strain = Strain {}
   for id in @parts {
     mark = @at(id).mark
-    strain.cost += move_cost(plot.scene, plot.parts[id].moment, plot.parts[id].role.sketch, mark)
+    strain.cost += plot.move_cost(id, mark)
     if @who_is_on(mark) != id { strain.faults += 1 }
 
     earlier = plot.parts[id].earlier else continue
-    match toll(plot, id, before.at(earlier).mark, mark) {
-      some(price) => if is_priced { strain.cost += price }
-      none => strain.faults += 1
+    from = before.at(earlier).mark
+    if not plot.allows_move(id, from, mark) {
+      strain.faults += 1
+    } else if is_priced {
+      strain.cost += plot.toll(id, from, mark)
     }
   }
 

@@ -14,8 +14,6 @@ import ./crosses {
   toll_of, tolls_over,
 }
 import ./demands { can_walk, places_are_in_cast_order, sound_staging_meets }
-import ./distance { move_cost }
-import ./model { StageModel }
 import ./plot {
   PartId, Plot, distance_has_two_shares, distance_of, distance_over, earlier_is_the_same_actor,
   turn_of, turning_over, walk_of, walking_over,
@@ -163,14 +161,14 @@ fn layers_in(plot: Plot, moment: Size, offered: Map<PartId, List<Mark>>) -> List
 fn offers_for(plot: Plot, id: PartId, offered: Map<PartId, List<Mark>>) -> List<Offer> {
   claim if offered.is_empty() { offers_all(plot, id, result) }
 
-  (moment, role) = (plot.parts[id].moment, plot.parts[id].role)
+  role = plot.parts[id].role
   marks: List<Mark> = if role.is_mark_pinned {
     [role.sketch.mark]
   } else {
     offered.get(id) else List.filled_by(plot.scene.marks.size, mark => mark)
   }
 
-  offers = marks.map(mark => Offer { mark, walk: move_cost(plot.scene, moment, role.sketch, mark) })
+  offers = marks.map(mark => Offer { mark, walk: plot.move_cost(id, mark) })
   proof if offered.is_empty() { every_mark_is_offered(plot, id, offers) }
   offers
 }
@@ -215,15 +213,15 @@ fn Layer.moves(self, plot: Plot, ahead: [Int], from: Mark?) -> List<Move> {
       }
     }
 
-    cost = offer.walk + (toll(plot, @part, from else offer.mark, offer.mark) else continue)
+    cost =
+      offer.walk + (toll_if_allowed(plot, @part, from else offer.mark, offer.mark) else continue)
     moves.push(Move { mark: offer.mark, cost, outlook: cost + ahead[i] })
   }
 
   moves
 }
 
-// Returns the price of the move that leads to a part, or none if it isn't allowed.
-pub fn toll(plot: Plot, id: PartId, from: Mark, to: Mark) -> Int? {
+fn toll_if_allowed(plot: Plot, id: PartId, from: Mark, to: Mark) -> Int? {
   claim every staging: List<List<Placement>> {
     if is_playable(plot, staging)
         and mark_in(plot, staging, id) == to
@@ -237,13 +235,7 @@ pub fn toll(plot: Plot, id: PartId, from: Mark, to: Mark) -> Int? {
     }
   }
 
-  if from == to { return 0 }
-
-  part = plot.parts[id]
-  if part.role.is_held { return none }
-  ms = try StageModel.walk_time(plot.scene.context, part.moment, part.role.sketch.actor, from, to)
-  if ms > plot.scene.moments[part.moment].walk_ms { return none }
-  plot.cross_cost(id)
+  if plot.allows_move(id, from, to) { plot.toll(id, from, to) } else { none }
 }
 
 // Places one more part on every path.

@@ -1,5 +1,6 @@
 import ./dice { Dice, random_priced_scene }
 import ./draft { Draft }
+import ./model { StageModel }
 import ./plain
 import ./rules { is_sound }
 import ./scene { Scene, SceneMoment }

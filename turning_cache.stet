@@ -79,7 +79,7 @@ pub fn turn_on(plot: Plot, parts: [PartId], marks: [Mark]) -> Turning {
   }
 
   last = parts[parts.size - 1]
-  turners = parts.filter(part => plot.parts[part].is_signing or plot.parts[part].is_cued)
+  turners = parts.filter(part => plot.parts[part].is_in_a_line())
   turning = match plot.clash_of_marks(board, last) {
     some(shared) => Turning { cost: none, reason: Reason.of(plot, shared) }
     none => turn(plot, edit board, plot.parts[last].moment, turners, :least_turning)

@@ -184,10 +184,7 @@ proof fn every_mark_is_offered(plot: Plot, id: PartId, offers: [Offer]) {
 
   spec part = plot.parts[id]
 
-  require every offer in offers {
-    offer.walk == move_cost(plot.scene, part.moment, part.role.sketch, offer.mark)
-  }
-
+  require every offer in offers { offer.walk == walk_of(plot, id, offer.mark) }
   require if part.role.is_mark_pinned {
     offers.size == 1 and offers[0].mark == part.role.sketch.mark
   } else {
@@ -195,11 +192,6 @@ proof fn every_mark_is_offered(plot: Plot, id: PartId, offers: [Offer]) {
   }
 
   claim offers_all(plot, id, offers)
-
-  prove every offer in offers { offer.walk == walk_of(plot, id, offer.mark) } by {
-    unfold walk_of(plot, id, offer.mark)
-    unfold distance_of(plot, id, Placement { ..part.role.sketch, mark: offer.mark })
-  }
 
   prove every staging: List<List<Placement>> {
     if is_playable(plot, staging) {
