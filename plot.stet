@@ -168,20 +168,23 @@ pub fn Plot.obstacles(self, board: Board) -> List<Obstacle> {
       are_faults(@scene, found) and every at in 0..index { covers_moment(@scene, found, at) }
     }
 
-    more = @obstacles_in(board, index)
+    more = @obstacles_in(board, index, stops_early: false)
     found.append(more)
   }
 
   found
 }
 
-fn Plot.obstacles_in(self, board: Board, index: Size) -> List<Obstacle> {
-  require index < @moments.size
-  claim if @is_sketch(board) {
-    are_faults(@scene, result) and covers_moment(@scene, result, index)
+// Returns a moment's obstacles. With `stops_early`, it returns as soon as it has found some, which
+// is quicker than listing them all.
+pub fn Plot.obstacles_in(self, board: Board, index: Size, stops_early: Bool) -> List<Obstacle> {
+  require index < @scene.moments.size
+  claim if @is_sketch(board) { are_faults(@scene, result) }
+  claim if @is_sketch(board) and (result.is_empty() or not stops_early) {
+    covers_moment(@scene, result, index)
   }
 
-  claim if @is_sketch(board) and never_clears_a_view(@scene.context) {
+  claim if @is_sketch(board) and never_clears_a_view(@scene.context) and not stops_early {
     name_all_in_the_way(@scene, result)
   }
 
@@ -206,6 +209,8 @@ fn Plot.obstacles_in(self, board: Board, index: Size) -> List<Obstacle> {
 
       if @shared_mark(board, other, part) is some(shared) { found.push(shared) }
     }
+
+    if stops_early and not found.is_empty() { return found }
   }
 
   for at, sightline in moment.sightlines {
@@ -218,6 +223,8 @@ fn Plot.obstacles_in(self, board: Board, index: Size) -> List<Obstacle> {
     }
 
     some(:lost_line(lost)) = @lost_line(board, index, sightline) else continue
+    if stops_early { return [:lost_line(lost)] }
+
     groups = @each_group(lost, @bystanders(board, index, sightline))
     proof joining_keeps_names(@scene, found, groups)
     found.append(groups)
@@ -225,32 +232,6 @@ fn Plot.obstacles_in(self, board: Board, index: Size) -> List<Obstacle> {
 
   proof if @is_sketch(board) { moment_is_covered(self, found, index) }
   found
-}
-
-// Returns one of a moment's obstacles, which is quicker than listing them all.
-pub fn Plot.first_obstacle_in(self, board: Board, index: Size) -> Obstacle? {
-  require index < @scene.moments.size
-  claim if @is_sketch(board) {
-    if result is some(found) { is_fault(@scene, found) } else { covers_moment(@scene, [], index) }
-  }
-
-  moment = @moments[index]
-  for part in moment.start..moment.end {
-    if @broken_hold(board, part) is some(hold) { return hold }
-    if @long_walk(board, part) is some(walk) { return walk }
-    for other in moment.start..part {
-      invariant if @is_sketch(board) { @covers_part([], part, other) }
-
-      if @shared_mark(board, other, part) is some(shared) { return shared }
-    }
-  }
-
-  for sightline in moment.sightlines {
-    if @lost_line(board, index, sightline) is some(lost) { return lost }
-  }
-
-  proof if @is_sketch(board) { moment_is_covered(self, [], index) }
-  none
 }
 
 // Returns a lost line, and then another for each further group that hides it. Each group leaves the

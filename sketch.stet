@@ -22,7 +22,7 @@ pub fn does_sketch_work(plot: Plot) -> Bool {
     invariant every done in 0..moment { covers_moment(plot.scene, [], done) }
 
     spend_step(plot)
-    if plot.first_obstacle_in(board, moment) is some(_fault) {
+    if plot.obstacles_in(board, moment, stops_early: true).first() is some(_fault) {
       proof a_fault_spoils_the_sketch(plot.scene, _fault)
       return false
     }
