@@ -212,36 +212,32 @@ pub fn Draft.adopt(edit self, solution: Map<PartId, Choice>) {
   }
 }
 
-pub type Progress = finished | paused | out_of_time
+pub type Progress = finished | paused
 
 // Restages the moments one by one.
-pub fn Draft.polish_moments(edit self, plot: Plot, edit choices: Choices) -> Progress {
+pub fn Draft.polish_moments(edit self, plot: Plot, edit choices: Choices) {
   spec was_right = (old self).is_for(plot) and (old choices).are_for(plot)
-  claim (result is :out_of_time) == (SearchTime.has_time_left returned false)
+  claim fails == (SearchTime.has_time_left returned false)
   claim if was_right { @is_for(plot) and choices.are_for(plot) }
 
   for moment in 0..plot.scene.moments.size {
-    if @restage(plot, edit choices, plot.parts_in(moment)) is :out_of_time { return :out_of_time }
+    _ = @restage(plot, edit choices, plot.parts_in(moment))
   }
-
-  :finished
 }
 
 // Restages `count` random patches from each moment. A patch is a few actors over a few moments.
 // When walks are short, that frees an actor whom the moments on either side would hold in place.
-pub fn Draft.polish_patches(edit self, plot: Plot, edit choices: Choices, count: Int) -> Progress {
+pub fn Draft.polish_patches(edit self, plot: Plot, edit choices: Choices, count: Int) {
   spec was_right = (old self).is_for(plot) and (old choices).are_for(plot)
-  claim (result is :out_of_time) == (SearchTime.has_time_left returned false)
+  claim fails == (SearchTime.has_time_left returned false)
   claim if was_right { @is_for(plot) and choices.are_for(plot) }
 
   for _ in 0..count {
     for first in 0..plot.scene.moments.size {
       patch = @random_patch(plot, first)
-      if @restage(plot, edit choices, patch) is :out_of_time { return :out_of_time }
+      _ = @restage(plot, edit choices, patch)
     }
   }
-
-  :finished
 }
 
 fn Draft.random_patch(edit self, plot: Plot, first: Size) -> List<PartId> {
@@ -288,7 +284,7 @@ fn parts_in(plot: Plot, moments: Set<Size>) -> List<PartId> {
 // `steps_per_patch` steps without a gain, or more in proportion if the patch has stands.
 fn Draft.restage(edit self, plot: Plot, edit choices: Choices, patch: [PartId]) -> Progress {
   spec was_right = (old self).is_for(plot) and (old choices).are_for(plot)
-  claim (result is :out_of_time) == (SearchTime.has_time_left returned false)
+  claim fails == (SearchTime.has_time_left returned false)
   claim if was_right { @is_for(plot) and choices.are_for(plot) }
 
   (parts, turners): (List<PartId>, List<PartId>) = match choices.holds {
@@ -310,7 +306,6 @@ fn Draft.restage(edit self, plot: Plot, edit choices: Choices, patch: [PartId]) 
       :found => @adopt(search.solution(plot, edit choices))
       :exhausted(_) => return :finished
       :paused => return :paused
-      :out_of_time => return :out_of_time
     }
   }
 }

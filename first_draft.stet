@@ -74,19 +74,25 @@ pub fn find(
       while staged_lengths[first] < min(longest, moment_count - first) {
         var passage = Search(plot, plot.parts_between(first, first + staged_lengths[first]))
         var allowed = steps
-        ending = passage.run(plot, edit choices, edit allowed)
+        ending = passage.run(plot, edit choices, edit allowed) catch _ {
+          return :out_of_time(whole.obstacles_met() else passage.obstacles_met() else met)
+        }
+
         if passage.obstacles_met() is some(obstacles) { met = obstacles }
         match ending {
           :found => staged_lengths[first] += 1
           :exhausted(obstacles) => return :impossible(obstacles)
           :paused => break
-          :out_of_time => return :out_of_time(whole.obstacles_met() else met)
         }
       }
     }
 
     var allowed = steps * max(moment_count, 1)
-    match whole.run(plot, edit choices, edit allowed) {
+    ending = whole.run(plot, edit choices, edit allowed) catch _ {
+      return :out_of_time(whole.obstacles_met() else met)
+    }
+
+    match ending {
       :found => return :found(whole.solution(plot, edit choices))
       :exhausted(obstacles) => {
         // A stand can be ruled out by things that are far apart. A short passage may be impossible
@@ -97,7 +103,6 @@ pub fn find(
         firsts.sort_by(first => not [0, 1, 2].any(ahead => troubled.has(first + ahead)))
       }
       :paused => {}
-      :out_of_time => return :out_of_time(whole.obstacles_met() else met)
     }
 
     // Jostling is at its best in a moment that the search can't stage even by itself.

@@ -11,7 +11,7 @@ import ./obstacle { Obstacle }
 import ./plot { PartId, Plot }
 import ./scene { Scene }
 import ./search { Search }
-import ./time_limit { SearchTime, TimeIsUp }
+import ./time_limit { SearchTime }
 
 pub type HoldTrial {
   // It has the parts of the director's own plot, with more of them held.
@@ -65,7 +65,6 @@ pub fn HoldTrial.find(edit self, original: Plot, allowed: Int) {
         none => @nearest = none
       }
       :paused => return
-      :out_of_time => fail TimeIsUp {}
     }
   }
 }
@@ -77,10 +76,8 @@ pub fn HoldTrial.run(edit self, original: Plot, effort: Int) {
   @find(original, effort * steps_per_patch * @plot.scene.moments.size)
   edit draft = @draft else return
   edit nearest = @nearest else return
-  match nearest.run_and_polish(@plot, edit @choices, edit draft, effort) {
-    :finished => @nearest = none
-    :paused => {}
-    :out_of_time => fail TimeIsUp {}
+  if nearest.run_and_polish(@plot, edit @choices, edit draft, effort) is :finished {
+    @nearest = none
   }
 }
 

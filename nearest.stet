@@ -20,7 +20,7 @@ import ./reason { Reason }
 import ./rules { keeps_every_rule }
 import ./scene { Placement, Scene }
 import ./search { Goal, Search, has_no_repeats, is_wanted, leave_nothing }
-import ./time_limit { SearchTime }
+import ./time_limit { SearchTime, spend_step }
 
 // A merged group that's still being placed, with the nearest placing that has been found so far.
 data Merger { parts: List<PartId>, search: Search, best: Map<PartId, Choice>, least_cost: Int }
@@ -72,7 +72,7 @@ pub fn Nearest.run(
   edit draft: Draft,
   steps: Int,
 ) -> Progress {
-  claim (result is :out_of_time) == (SearchTime.has_time_left returned false)
+  claim fails == (SearchTime.has_time_left returned false)
 
   spec was_right =
     (old self).is_right(plot) and (old choices).are_for(plot) and (old draft).is_for(plot)
@@ -80,7 +80,10 @@ pub fn Nearest.run(
     @is_right(plot) and choices.are_for(plot) and draft.is_for(plot)
   }
 
-  claim if was_right and never_clears_a_view(plot.scene.context) and result is :finished {
+  claim if was_right
+      and never_clears_a_view(plot.scene.context)
+      and succeeds
+      and result is :finished {
     none_is_nearer(plot.scene, draft.chosen.sum(choice => choice.cost))
   }
 
@@ -88,13 +91,10 @@ pub fn Nearest.run(
   loop {
     invariant if was_right { @is_right(plot) and choices.are_for(plot) }
 
-    if @merger is not none {
-      progress = @place_merger(plot, edit choices, edit allowed)
-      if progress is not :finished { return progress }
-    }
+    if @place_merger(plot, edit choices, edit allowed) is :paused { return :paused }
 
     part = @unchecked.last() else break
-    if not SearchTime.has_time_left(plot.scene.context) { return :out_of_time }
+    spend_step(plot)
 
     if plot.obstacle_at(@board, part) is some(obstacle) {
       var culprits = Reason.of(plot, obstacle).culprits.map(culprit => culprit.part)
@@ -127,7 +127,7 @@ pub fn Nearest.run_and_polish(
   edit draft: Draft,
   effort: Int,
 ) -> Progress {
-  claim (result is :out_of_time) == (SearchTime.has_time_left returned false)
+  claim fails == (SearchTime.has_time_left returned false)
 
   spec was_right =
     (old self).is_right(plot) and (old choices).are_for(plot) and (old draft).is_for(plot)
@@ -135,18 +135,17 @@ pub fn Nearest.run_and_polish(
     @is_right(plot) and choices.are_for(plot) and draft.is_for(plot)
   }
 
-  claim if was_right and never_clears_a_view(plot.scene.context) and result is :finished {
+  claim if was_right
+      and never_clears_a_view(plot.scene.context)
+      and succeeds
+      and result is :finished {
     none_is_nearer(plot.scene, draft.chosen.sum(choice => choice.cost))
   }
 
   progress =
     @run(plot, edit choices, edit draft, effort * steps_per_patch * plot.scene.moments.size)
-  if progress is not :paused { return progress }
-  if draft.polish_patches(plot, edit choices, effort) is :out_of_time {
-    :out_of_time
-  } else {
-    :paused
-  }
+  if progress is :paused { draft.polish_patches(plot, edit choices, effort) }
+  progress
 }
 
 // Adds the parts that these are held to in the moments that they span, and whoever enters during
@@ -220,7 +219,7 @@ fn Nearest.members_with(self, culprits: [PartId]) -> List<PartId> {
 
 fn Nearest.place_merger(edit self, plot: Plot, edit choices: Choices, edit steps: Int) -> Progress {
   spec was_right = (old self).is_right(plot) and (old choices).are_for(plot)
-  claim (result is :out_of_time) == (SearchTime.has_time_left returned false)
+  claim fails == (SearchTime.has_time_left returned false)
   claim if was_right { @is_right(plot) and choices.are_for(plot) }
 
   // A part that has moved or turned will be checked against the other groups again.
@@ -229,8 +228,7 @@ fn Nearest.place_merger(edit self, plot: Plot, edit choices: Choices, edit steps
   }
 
   edit merger = @merger else return :finished
-  progress = merger.place(plot, edit choices, edit steps)
-  if progress is not :finished { return progress }
+  if merger.place(plot, edit choices, edit steps) is :paused { return :paused }
 
   spec parts = merger.parts
   best = copy merger.best
@@ -255,9 +253,9 @@ fn Nearest.place_merger(edit self, plot: Plot, edit choices: Choices, edit steps
 // Searches for nearer placings of the group, until there's none.
 fn Merger.place(edit self, plot: Plot, edit choices: Choices, edit steps: Int) -> Progress {
   spec was_right = (old self).is_right(plot) and (old choices).are_for(plot)
-  claim (result is :out_of_time) == (SearchTime.has_time_left returned false)
+  claim fails == (SearchTime.has_time_left returned false)
   claim if was_right { @is_right(plot) and choices.are_for(plot) }
-  claim if was_right and result is :finished {
+  claim if was_right and succeeds and result is :finished {
     is_least(plot, @parts, @best.values().sum(choice => choice.cost))
   }
 
@@ -278,7 +276,6 @@ fn Merger.place(edit self, plot: Plot, edit choices: Choices, edit steps: Int) -
         return :finished
       }
       :paused => return :paused
-      :out_of_time => return :out_of_time
     }
   }
 }

@@ -145,7 +145,7 @@ pub spec fn Search.is_right(self, plot: Plot) -> Bool {
     and @has_stands_right(plot)
 }
 
-pub type Ending = found | exhausted(List<Obstacle>) | paused | out_of_time
+pub type Ending = found | exhausted(List<Obstacle>) | paused
 
 // Begins a search for these parts, as if the scene had no others.
 pub fn Search.new(plot: Plot, parts: [PartId]) -> Search {
@@ -199,15 +199,18 @@ pub fn Search.require_cheaper(edit self, limit: Int) {
   @cost_limit = limit
 }
 
-// Counts `steps` down, and pauses if they run out. Another call then carries on from there.
+// Counts `steps` down, and pauses if they run out. Another call then carries on from there. Fails
+// if the time runs out.
 pub fn Search.run(edit self, plot: Plot, edit choices: Choices, edit steps: Int) -> Ending {
   spec was_right = (old self).is_right(plot) and (old choices).are_for(plot)
-  claim (result is :out_of_time) == (SearchTime.has_time_left returned false)
+  claim fails == (SearchTime.has_time_left returned false)
   claim @goal() == (old self).goal()
   claim if was_right { @is_right(plot) and choices.are_for(plot) }
-  claim if was_right and result is :exhausted(obstacles) { leave_nothing(plot, @goal(), obstacles) }
+  claim if was_right and succeeds and result is :exhausted(obstacles) {
+    leave_nothing(plot, @goal(), obstacles)
+  }
 
-  stop = @advance(plot, edit choices, edit steps, may_pause: true) catch _ { return :out_of_time }
+  stop = @advance(plot, edit choices, edit steps, may_pause: true)
   match stop else return :paused {
     :found => :found
     :stuck(reason) => {

@@ -244,7 +244,7 @@ test "polishing keeps a draft sound, and never takes it further from the sketch"
   var draft = Draft(plot, solution)
   for _ in 0..3 {
     before = draft.cost_of(plot.all_parts())
-    _ = draft.polish_patches(plot, edit choices, 1)
+    draft.polish_patches(plot, edit choices, 1)
     expect is_sound(scene, draft.staging(plot)) and draft.cost_of(plot.all_parts()) <= before
   }
 }

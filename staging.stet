@@ -22,7 +22,7 @@ import ./rules { is_sound, keeps_every_rule, places_everyone }
 import ./scene { BadScene, Placement, Scene, is_true_of, makes_sense }
 import ./sketch { does_sketch_work }
 import ./start { BadStart, check_start, is_first_misfit }
-import ./time_limit { SearchTime, TimeIsUp }
+import ./time_limit { SearchTime }
 
 pub data Staging {
   // A list for each moment, in the order of its cast.
@@ -261,7 +261,8 @@ fn refine(
     none_costs_less(plot.scene, result.cost)
   }
 
-  var is_closest = draft.polish_moments(plot, edit choices) is not :out_of_time
+  var is_closest = true
+  draft.polish_moments(plot, edit choices) catch _ { is_closest = false }
   var calm = Calm(draft)
   if start is some(given) { calm.carry_on_from(plot, given) }
   if is_closest {
@@ -312,10 +313,17 @@ fn settle(
     }
 
     if not is_nearest {
-      progress =
-        nearest.run_and_polish(plot, edit choices, edit draft, calm.share_for(plot, draft, effort))
+      progress = nearest.run_and_polish(
+        plot,
+        edit choices,
+        edit draft,
+        calm.share_for(plot, draft, effort),
+      ) catch late {
+        calm.offer(plot, draft)
+        fail late
+      }
+
       calm.offer(plot, draft)
-      if progress is :out_of_time { fail TimeIsUp {} }
       is_nearest = progress is :finished
     }
 
