@@ -151,11 +151,11 @@ fn Calm.try_holding_still(edit self, plot: Plot, effort: Int) {
   claim if (old self).is_for(plot) and succeeds { @is_for(plot) }
 
   var trial = @trial.take() else HoldTrial(plot)
-  share = if trial.draft is some(draft) { @share_for(plot, draft, effort) } else { effort }
+  share = if trial.draft() is some(draft) { @share_for(plot, draft, effort) } else { effort }
 
   // If no cross has been worth its price yet, this is the likeliest way to gain.
   trial.run(plot, if @best.cost(plot) == @best.distance() { 3 * share } else { share })
-  if trial.draft is some(draft) and draft.cost(plot) < @best.cost(plot) {
+  if trial.draft() is some(draft) and draft.cost(plot) < @best.cost(plot) {
     @best.adopt(
       choices_for(plot, Map.of(plot.all_parts(), part => (part, draft.chosen[part].placement)))
     )

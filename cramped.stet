@@ -24,32 +24,29 @@ pub type Cramped { trials: List<HoldTrial>? = none }
 
 pub fn Cramped.new() -> Cramped { Cramped {} }
 
-// Looks for any staging, for about `steps` steps. Fails if the time runs out.
-pub fn Cramped.find(edit self, plot: Plot, holds: Holds?, steps: Int) -> Draft? {
+pub type Wanted =
+  // Any staging. Each trial looks for about this many steps.
+  | any_staging(steps: Int)
+  // One that's nearer to the sketch than `distance`. Each trial runs for a time that's in
+  // proportion to `effort`.
+  | nearer_than(distance: Int, effort: Int)
+
+// Carries on with one trial after another, until one has a staging that's wanted. Fails if the time
+// runs out.
+pub fn Cramped.suggest(edit self, plot: Plot, holds: Holds?, wanted: Wanted) -> Draft? {
   claim fails == (SearchTime.has_time_left returned false)
   claim if succeeds and result is some(draft) { draft.is_for(plot) }
 
   if @trials is none { @trials = trials_for(plot, try holds) }
   edit trials = @trials else return none
   for edit trial in trials {
-    trial.find(plot, steps)
-    if trial.draft is some(draft) { return Draft.of(plot, draft.staging(plot)) }
-  }
+    match wanted {
+      :any_staging(steps) => trial.find(plot, steps)
+      :nearer_than(_, effort) => trial.run(plot, effort)
+    }
 
-  none
-}
-
-// Carries on for a time that's in proportion to `effort`, and returns any staging that's nearer to
-// the sketch than `distance`. Fails if the time runs out.
-pub fn Cramped.improve(edit self, plot: Plot, holds: Holds?, effort: Int, distance: Int) -> Draft? {
-  claim fails == (SearchTime.has_time_left returned false)
-  claim if succeeds and result is some(draft) { draft.is_for(plot) }
-
-  if @trials is none { @trials = trials_for(plot, try holds) }
-  edit trials = @trials else return none
-  for edit trial in trials {
-    trial.run(plot, effort)
-    if trial.draft is some(draft) and draft.distance() < distance {
+    draft = trial.draft() else continue
+    if wanted is not :nearer_than(distance, _) or draft.distance() < distance {
       return Draft.of(plot, draft.staging(plot))
     }
   }

@@ -108,7 +108,7 @@ pub fn find(
     // Jostling is at its best in a moment that the search can't stage even by itself.
     share = steps * moment_count
     jostling = if staged_lengths.has(0) { 4 * share } else { share / 2 }
-    suggested = (cramped.find(plot, choices.holds, share)
+    suggested = (cramped.suggest(plot, choices.holds, :any_staging(share))
         else jostle.find(plot, jostling)) catch _ {
       return :out_of_time(whole.obstacles_met() else met)
     }

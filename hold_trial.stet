@@ -13,14 +13,21 @@ import ./scene { Scene }
 import ./search { Search }
 import ./time_limit { SearchTime }
 
+type Phase =
+  // There's no staging yet.
+  | searching(Search)
+  // The draft is being brought nearer to the sketch.
+  | improving(Draft, Nearest)
+  // The draft is the nearest that the holds allow.
+  | finished(Draft)
+  // The scene has no staging, even without the holds that were added.
+  | gave_up
+
 pub type HoldTrial {
   // It has the parts of the director's own plot, with more of them held.
   plot: Plot,
   choices: Choices,
-  search: Search,
-  pub readonly draft: Draft? = none,
-  // It's none once the draft is the nearest that the holds allow, or the original has no staging.
-  nearest: Nearest?,
+  phase: Phase,
 }
 
 // Holds everyone whom the sketch keeps on one mark. At a high price, the cheapest staging is this
@@ -44,11 +51,13 @@ pub fn HoldTrial.holding(original: Plot, parts: [PartId]) -> HoldTrial {
 
 fn HoldTrial.of(scene: Scene) -> HoldTrial {
   plot = Plot(scene) catch _ { panic("only those who were on stage before are held") }
-  HoldTrial {
-    plot,
-    choices: Choices(plot),
-    search: Search(plot, plot.all_parts()),
-    nearest: Nearest(plot),
+  HoldTrial { plot, choices: Choices(plot), phase: :searching(Search(plot, plot.all_parts())) }
+}
+
+pub fn HoldTrial.draft(self) -> read Draft? {
+  match @phase {
+    :improving(draft, _) | :finished(draft) => draft
+    :searching(_) | :gave_up => none
   }
 }
 
@@ -57,12 +66,15 @@ pub fn HoldTrial.find(edit self, original: Plot, allowed: Int) {
   claim fails == (SearchTime.has_time_left returned false)
 
   var steps = allowed
-  while @draft is none and @nearest is not none {
-    match @search.run(@plot, edit @choices, edit steps) {
-      :found => @draft = Draft(@plot, @search.solution(@plot, edit @choices))
+  while edit @phase is :searching(search) {
+    match search.run(@plot, edit @choices, edit steps) {
+      :found => {
+        draft = Draft(@plot, search.solution(@plot, edit @choices))
+        @phase = :improving(draft, Nearest(@plot))
+      }
       :exhausted(obstacles) => match with_a_hold_less(original, copy @plot.scene, obstacles) {
         some(scene) => self = HoldTrial.of(scene)
-        none => @nearest = none
+        none => @phase = :gave_up
       }
       :paused => return
     }
@@ -74,10 +86,9 @@ pub fn HoldTrial.run(edit self, original: Plot, effort: Int) {
   claim fails == (SearchTime.has_time_left returned false)
 
   @find(original, effort * steps_per_patch * @plot.scene.moments.size)
-  edit draft = @draft else return
-  edit nearest = @nearest else return
-  if nearest.run_and_polish(@plot, edit @choices, edit draft, effort) is :finished {
-    @nearest = none
+  if edit @phase is :improving(draft, nearest)
+      and nearest.run_and_polish(@plot, edit @choices, edit draft, effort) is :finished {
+    @phase = :finished(draft)
   }
 }
 

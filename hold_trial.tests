@@ -8,8 +8,8 @@ with StageModel = Studio {}, SearchTime = StepLimit {}
 fn stillest(moments: List<SceneMoment>) -> (Scene, List<List<Placement>>) {
   plot = Plot(Scene { ..studio_scene(moments), cross_cost_ms: 1 })
   var trial = HoldTrial(plot)
-  while trial.nearest is not none { trial.run(plot, 1) }
-  (plot.scene, (trial.draft else panic("it has no draft")).staging(plot))
+  while trial.phase is :searching(_) | :improving(_, _) { trial.run(plot, 1) }
+  (plot.scene, (trial.draft() else panic("it has no draft")).staging(plot))
 }
 
 test "an actor only moves where the sketch does" {
@@ -34,5 +34,5 @@ test "it gives up on a scene that has no staging without its holds either" {
   plot = Plot(studio_scene(roles.map(role => SceneMoment { cast: [role] })))
   var trial = HoldTrial.holding(plot, [1, 2])
   trial.find(plot, 10_000)
-  expect trial.draft is none and trial.nearest is none
+  expect trial.draft() is none and trial.phase is :gave_up
 }

@@ -328,7 +328,8 @@ fn settle(
     }
 
     if not is_nearest
-        and cramped.improve(plot, choices.holds, 2 * effort, draft.distance()) is some(nearer) {
+        and cramped.suggest(plot, choices.holds, :nearer_than(draft.distance(), 2 * effort))
+          is some(nearer) {
       draft = nearer
       calm.offer(plot, draft)
     }
