@@ -309,7 +309,7 @@ another order. The library doesn't check that.
 | distance.stet, demands.stet | What the claims mean by distance from the sketch, and by a real obstacle |
 | plot.stet, layout.stet, choices.stet, reason.stet, search.stet | The search, which prunes choices and backs up to the cause of a clash |
 | holds.stet, stands.stet, facings.stet, zones.stet, search_stands.stet | Its way with actors who are held or have no time to walk: finding them, and choosing their marks and facings |
-| first_draft.stet, draft.stet, nearest.stet | Its three uses: to find a staging, to polish it, and to find the nearest to the sketch |
+| schedule.stet, passages.stet, draft.stet, nearest.stet | Its three uses: to find a staging, to polish it, and to find the nearest to the sketch |
 | cramped.stet | The same search with more holds, for actors who can hardly move |
 | jostle.stet, pose.stet | A search by random moves, for crowds and for lines that cue many |
 | calm.stet, sweep.stet, turning_cache.stet, hold_trial.stet | The search for the least cost when added crosses have a price |

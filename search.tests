@@ -1,6 +1,5 @@
 // Compares the library with the plain solver, on random scenes.
 
-import ./first_draft
 import ./nearest { Nearest }
 import ./cramped { Cramped }
 import ./draft { Draft }
@@ -12,6 +11,7 @@ import ./model { Bystander, StageModel }
 import ./plain
 import ./rules { is_sound }
 import ./scene { Actor, BadScene, Mark, Placement, Scene }
+import ./schedule { find_first_draft }
 import ./staging { Staging, explain, stage, stage_from }
 import ./studio { StepLimit }
 
@@ -196,8 +196,8 @@ test "once a search has obstacles to report, more time never leaves it with none
   for steps in 0..150 {
     SearchTime.steps_left = steps
     var choices = Choices(plot), cramped = Cramped()
-    :out_of_time(obstacles) =
-      first_draft.find(plot, edit choices, edit cramped, first_steps) else return
+    :undecided(obstacles) =
+      find_first_draft(plot, edit choices, edit cramped, first_steps) else return
     if has_met_any { expect not obstacles.is_empty() }
     has_met_any = not obstacles.is_empty()
   }
@@ -208,16 +208,10 @@ test "a search that keeps being paused comes to the same verdict" (seed: u64) {
   scene = each(random_scene(seed), random_talk(seed), random_held_scene(seed))
   plot = Plot(scene)
   var choices = Choices(plot), cramped = Cramped()
-  match first_draft.find(plot, edit choices, edit cramped, first_steps: 1) {
-    :found(solution) => {
-      staging = List.filled_by(
-        scene.moments.size,
-        at => plot.parts_in(at).map(part => solution[part].placement),
-      )
-      expect is_sound(scene, staging)
-    }
+  match find_first_draft(plot, edit choices, edit cramped, first_steps: 1) {
+    :found(draft) => expect is_sound(scene, draft.staging(plot))
     :impossible(obstacles) => expect plain.least_cost(scene, :only(obstacles)) is none
-    :out_of_time(_) => panic("there was no time limit")
+    :undecided(_) => panic("there was no time limit")
   }
 }
 
@@ -226,9 +220,9 @@ test "the nearest staging is reached from an unpolished draft, a few steps at a 
   scene = each(random_scene(seed), random_talk(seed), random_held_scene(seed))
   plot = Plot(scene)
   var choices = Choices(plot), cramped = Cramped()
-  :found(solution) = first_draft.find(plot, edit choices, edit cramped) else return
+  :found(first) = find_first_draft(plot, edit choices, edit cramped) else return
 
-  var draft = Draft(plot, solution), nearest = Nearest(plot)
+  var draft = copy first, nearest = Nearest(plot)
   while nearest.run(plot, edit choices, edit draft, 3) is :paused {}
   expect is_sound(scene, draft.staging(plot))
   expect draft.cost_of(plot.all_parts()) == plain.least_cost(scene, :all)
@@ -239,9 +233,9 @@ test "polishing keeps a draft sound, and never takes it further from the sketch"
   scene = each(random_scene(seed), random_talk(seed), random_held_scene(seed))
   plot = Plot(scene)
   var choices = Choices(plot), cramped = Cramped()
-  :found(solution) = first_draft.find(plot, edit choices, edit cramped) else return
+  :found(first) = find_first_draft(plot, edit choices, edit cramped) else return
 
-  var draft = Draft(plot, solution)
+  var draft = copy first
   for _ in 0..3 {
     before = draft.cost_of(plot.all_parts())
     draft.polish_patches(plot, edit choices, 1)

@@ -14,12 +14,12 @@ import ./demands {
 }
 import ./distance { has_shape_of, staging_cost }
 import ./draft { Draft }
-import ./first_draft
 import ./nearest { Nearest, none_is_nearer }
 import ./obstacle { Obstacle }
 import ./plot { Plot }
 import ./rules { is_sound, keeps_every_rule, places_everyone }
 import ./scene { BadScene, Placement, Scene, is_true_of, makes_sense }
+import ./schedule { find_first_draft }
 import ./sketch { does_sketch_work }
 import ./start { BadStart, check_start, is_first_misfit }
 import ./time_limit { SearchTime }
@@ -68,7 +68,7 @@ export fn stage(scene: Scene) -> Outcome fails BadScene {
   // A sketch that works is never searched from. It comes back as it is, if there's time to check
   // it.
   spec is_sketch_sound = keeps_every_rule(scene, sketch_of(scene))
-  claim if is_sketch_sound { first_draft.find never called }
+  claim if is_sketch_sound { find_first_draft never called }
   claim if succeeds and is_sketch_sound and result is not :out_of_time(_) {
     result is :staged(staging)
       and staging.moments == sketch_of(scene)
@@ -190,10 +190,10 @@ fn check_last(scene: Scene, staging: Staging) {
 
 fn propose(plot: Plot) -> Outcome {
   var choices = Choices(plot), cramped = Cramped()
-  match first_draft.find(plot, edit choices, edit cramped) {
-    :found(solution) => :staged(refine(plot, edit choices, cramped, Draft(plot, solution)))
+  match find_first_draft(plot, edit choices, edit cramped) {
+    :found(draft) => :staged(refine(plot, edit choices, cramped, draft))
     :impossible(obstacles) => :impossible(obstacles)
-    :out_of_time(obstacles) => :out_of_time(obstacles)
+    :undecided(obstacles) => :out_of_time(obstacles)
   }
 }
 
