@@ -6,8 +6,6 @@ import ./crosses { full_cost, moments_make_the_whole }
 import ./demands { never_clears_a_view }
 import ./distance { has_shape_of }
 import ./draft { Draft }
-import ./hold_trial { HoldTrial }
-import ./jostle { Jostle }
 import ./plot { PartId, Plot }
 import ./scene { Actor, Mark, Placement }
 import ./sweep { sweep }
@@ -19,9 +17,6 @@ import ./turning_cache { TurningCache, is_playable }
 const paths_per_part = 150
 const paths_per_scene = 12_000
 const most_movers = 5
-
-// The steps of jostling that each unit of effort buys. Its gains are taken after as many.
-const jostles_per_moment = 1_000
 
 // How patches are chosen and swept. The extras are added to what a round's own effort would buy,
 // and a reach is the most moments that a patch has on each side of its middle.
@@ -63,10 +58,7 @@ const most_entries = 2_000_000
 pub type Calm {
   pub readonly best: Draft,
   cache: TurningCache = TurningCache(),
-  trial: HoldTrial? = none,
   patching: Patching = first_patching,
-  // The steps that jostling may take. It's negative if it has taken more than its share.
-  jostles: Int = 0,
   // The seed only depends on the start, so that a scene which is given enough time always gets the
   // same staging.
   rng: random.Rng = random.new(1),
@@ -98,33 +90,19 @@ pub fn Calm.carry_on_from(edit self, plot: Plot, start: Draft) {
   @rng = random.new(u64(start.cost(plot)))
 }
 
-// Jostles the best staging for a time that's in proportion to `effort`, and for longer if that
-// gains. Fails if the time runs out.
-pub fn Calm.jostle(edit self, plot: Plot, effort: Int) {
+// Takes the placements of a hold trial's draft, if they cost less. Fails if the time runs out.
+pub fn Calm.offer_placements(edit self, plot: Plot, draft: Draft) {
   claim fails == (SearchTime.has_time_left returned false)
   claim if (old self).is_for(plot) and succeeds { @is_for(plot) }
 
-  steps = jostles_per_moment * plot.scene.moments.size
-  @jostles += effort * steps
-  var refunds = 4 * effort
-  while @jostles > 0 and @best.cost(plot) > 0 {
-    invariant if (old self).is_for(plot) { @is_for(plot) }
-
-    var jostle = Jostle.of(plot, @best, seed: @best.cost(plot) + @jostles)
-    cheaper = jostle.improve(plot, steps)
-    if cheaper is none or refunds == 0 { @jostles -= steps - jostle.steps } else { refunds -= 1 }
-    if cheaper is some(draft) { @best = draft }
-  }
+  if draft.cost(plot) >= @best.cost(plot) { return }
+  placements = Map.of(plot.all_parts(), part => (part, draft.chosen[part].placement))
+  @best.adopt(choices_for(plot, placements))
 }
 
-// Returns how much effort a search deserves, if this is what it has found so far.
-pub fn Calm.share_for(self, plot: Plot, draft: Draft, effort: Int) -> Int {
-  if draft.cost(plot) - @best.cost(plot) > @best.cost(plot) / 4 { effort / 8 } else { effort }
-}
-
-// Works for a time that's in proportion to `effort`, and returns whether no staging costs less than
-// the best. Fails if the time runs out.
-pub fn Calm.run(edit self, plot: Plot, effort: Int) -> Bool {
+// Sweeps patches and then the whole scene, for a time that's in proportion to `effort`, and returns
+// whether no staging costs less than the best. Fails if the time runs out.
+pub fn Calm.sweep(edit self, plot: Plot, effort: Int) -> Bool {
   claim fails == (SearchTime.has_time_left returned false)
   claim if (old self).is_for(plot) and succeeds { @is_for(plot) }
   claim if (old self).is_for(plot)
@@ -141,27 +119,7 @@ pub fn Calm.run(edit self, plot: Plot, effort: Int) -> Bool {
     paths -= @sweep_patch(plot, min(effort + @patching.extra_movers, most_movers))
   }
 
-  if @sweep_scene(plot, effort) { return true }
-  @try_holding_still(plot, effort)
-  false
-}
-
-fn Calm.try_holding_still(edit self, plot: Plot, effort: Int) {
-  claim fails == (SearchTime.has_time_left returned false)
-  claim if (old self).is_for(plot) and succeeds { @is_for(plot) }
-
-  var trial = @trial.take() else HoldTrial(plot)
-  share = if trial.draft() is some(draft) { @share_for(plot, draft, effort) } else { effort }
-
-  // If no cross has been worth its price yet, this is the likeliest way to gain.
-  trial.run(plot, if @best.cost(plot) == @best.distance() { 3 * share } else { share })
-  if trial.draft() is some(draft) and draft.cost(plot) < @best.cost(plot) {
-    @best.adopt(
-      choices_for(plot, Map.of(plot.all_parts(), part => (part, draft.chosen[part].placement)))
-    )
-  }
-
-  @trial = trial
+  @sweep_scene(plot, effort)
 }
 
 // Only a sweep that drops no path can be sure, so a small scene gets one as wide as it can afford.

@@ -141,6 +141,8 @@ fn Draft.cost_in(self, plot: Plot, moment: Size) -> Int {
 
 pub fn Draft.distance(self) -> Int { @chosen.sum(choice => choice.cost) }
 
+pub fn Draft.pays_for_crosses(self, plot: Plot) -> Bool { @cost(plot) > @distance() }
+
 // The price of the added crosses that lead to these parts.
 pub fn Draft.tolls_of(self, plot: Plot, parts: [PartId]) -> Int {
   claim every staging: List<List<Placement>> {

@@ -1,8 +1,6 @@
-import ./calm { Calm }
 import ./dice { Dice, random_crowd, random_scenes }
 import ./model { StageModel }
 import ./rules { is_sound }
-import ./scene { Placement, Role, Scene, SceneMoment }
 import ./studio { StepLimit }
 
 with StageModel = Dice {}, SearchTime = StepLimit {}
@@ -31,12 +29,4 @@ test "what jostling gains keeps every rule, and costs less" (seed: u64) {
     expect is_sound(scene, cheaper.staging(plot))
     expect cheaper.cost(plot) < draft.cost(plot)
   }
-}
-
-test "jostling ends at once if the best staging costs nothing" {
-  moment = SceneMoment { cast: [Role { sketch: Placement { actor: 0, mark: 0, facing: :left } }] }
-  plot = Plot(Scene { actors: ["Ana"], marks: ["A1", "B1"], seats: [], moments: [moment] })
-  var calm = Calm(Draft.of(plot, [[moment.cast[0].sketch]]))
-  SearchTime.steps_left = 10
-  calm.jostle(plot, 1)
 }

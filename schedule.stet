@@ -3,20 +3,49 @@
 // No one search suits every scene, so they run in *rounds*, each twice as long as the last. A
 // search carries on from where it paused in the round before. The shares below were tuned by trial.
 // They change how soon an answer comes, and not what counts as impossible or as closest.
+//
+// `find_first_draft` comes first, unless the director gives a start, and then `refine`.
 
+import ./calm { Calm }
 import ./choices { Choices }
-import ./cramped { Cramped }
+import ./cramped { Cramped, Wanted }
+import ./crosses { full_cost, none_costs_less }
 import ./demands { are_real, never_clears_a_view, rule_out }
 import ./draft { Draft }
+import ./hold_trial { HoldTrial }
 import ./jostle { Jostle }
+import ./nearest { Nearest, none_is_nearer }
 import ./obstacle { Obstacle }
 import ./passages { Passages, is_a_long_explanation }
 import ./plot { Plot }
+import ./rules { places_everyone }
+import ./scene { Placement }
 import ./search { Search }
 import ./time_limit { SearchTime }
 
 // Passages are this many moments longer in each round.
 const passage_growth = 2
+
+// In a cramped scene, the hold trials are likelier to gain than the search for the nearest. So they
+// get this many times its effort. Other scenes have no such trials, and spend nothing on them.
+const cramped_boost = 2
+
+// If no cross has been worth its price yet, holding everyone still is the likeliest way to gain,
+// and gets this many times its effort.
+const stillness_boost = 3
+
+// A search lags if its draft costs more than the best by over one part in `lag_margin`. It's
+// unlikely to catch up, so its effort is divided by `lag_penalty`.
+const lag_margin = 4
+const lag_penalty = 8
+
+// The best staging is jostled in *bouts* of this many steps for each moment, and takes any gain
+// after each. A unit of effort buys one bout.
+const jostles_per_moment = 1_000
+
+// A bout that gains is free, so that jostling gets more time where it helps. A unit of effort has
+// only this many free bouts, or a long run of small gains would starve the other searches.
+const free_bouts_per_effort = 4
 
 pub type Finding =
   | found(Draft)
@@ -124,4 +153,149 @@ fn opening_jostles(plot: Plot) -> Int {
 // given.
 fn jostling_share(passages: Passages, share: Int) -> Int {
   if passages.have_a_hard_moment() { 4 * share } else { share / 2 }
+}
+
+// Returns the cheapest staging that there's time to find, and whether none costs less. Polishing
+// goes by distance alone, and may add to the cost. So the director's `start`, if the draft began as
+// one, is given separately.
+pub fn refine(
+  plot: Plot,
+  edit choices: Choices,
+  take cramped: Cramped,
+  take draft: Draft,
+  start: Draft? = none,
+) -> (List<List<Placement>>, Bool) {
+  spec was_right = (old choices).are_for(plot)
+    and (old draft).is_for(plot)
+    and (start is not some(given) or given.is_for(plot))
+  claim result.1 == (SearchTime.has_time_left never returned false)
+  claim if was_right and never_clears_a_view(plot.scene.context) and result is (moments, true) {
+    places_everyone(plot.scene, moments)
+      and none_costs_less(plot.scene, full_cost(plot.scene, moments))
+  }
+
+  var has_time = true
+  draft.polish_moments(plot, edit choices) catch _ { has_time = false }
+  var calm = Calm(draft)
+  if start is some(given) { calm.carry_on_from(plot, given) }
+  if has_time {
+    refine_in_rounds(plot, edit choices, cramped, edit draft, edit calm) catch _ {
+      // The draft may have gained in the round that was cut short.
+      calm.offer(plot, draft)
+      has_time = false
+    }
+  }
+
+  (calm.best.staging(plot), has_time)
+}
+
+// Returns once no staging costs less than calm's best, and fails if the time runs out first.
+//
+// `draft` is brought nearer to the sketch as if crosses were free. No staging costs less than the
+// nearest's distance, so that's all it takes unless the draft has crosses to pay for.
+fn refine_in_rounds(
+  plot: Plot,
+  edit choices: Choices,
+  take cramped: Cramped,
+  edit draft: Draft,
+  edit calm: Calm,
+) {
+  spec was_right =
+    (old choices).are_for(plot) and (old draft).is_for(plot) and (old calm).is_for(plot)
+  spec is_model_fair = never_clears_a_view(plot.scene.context)
+  claim fails == (SearchTime.has_time_left returned false)
+  claim if was_right and is_model_fair and succeeds {
+    calm.is_for(plot) and calm.best.is_cheapest(plot)
+  }
+
+  var nearest = Nearest(plot), is_nearest = false, effort = 1
+  var all_held: HoldTrial? = none, jostles = 0
+  loop {
+    invariant if was_right {
+      nearest.is_right(plot) and choices.are_for(plot) and draft.is_for(plot) and calm.is_for(plot)
+    }
+
+    invariant if was_right and is_model_fair and is_nearest {
+      none_is_nearer(plot.scene, draft.chosen.sum(choice => choice.cost))
+    }
+
+    // 1. Search for the nearest staging, and polish the draft.
+    if not is_nearest {
+      share = share_for(plot, draft, calm.best, effort)
+      is_nearest = nearest.run_and_polish(plot, edit choices, edit draft, share) is :finished
+      calm.offer(plot, draft)
+    }
+
+    // 2. Look for a nearer one with the cramped actors held still.
+    if not is_nearest {
+      wanted = Wanted.nearer_than(draft.distance(), cramped_boost * effort)
+      if cramped.suggest(plot, choices.holds, wanted) is some(nearer) {
+        draft = nearer
+        calm.offer(plot, draft)
+      }
+    }
+
+    if is_nearest and calm.best.reaches(plot, draft.distance()) { return }
+
+    // 3. If there are crosses to pay for, sweep them out, and try holding everyone still.
+    if draft.pays_for_crosses(plot) {
+      if calm.sweep(plot, effort) { return }
+      hold_everyone(plot, edit calm, edit all_held, effort)
+    }
+
+    // 4. Jostle the best staging.
+    if not is_nearest {
+      jostle_best(plot, edit calm, edit jostles, effort)
+      if calm.best.distance() < draft.distance() { draft = copy calm.best }
+    }
+
+    effort *= 2
+  }
+}
+
+// Returns how much effort a search deserves, if `draft` is what it has found so far.
+fn share_for(plot: Plot, draft: Draft, best: Draft, effort: Int) -> Int {
+  is_lagging = draft.cost(plot) - best.cost(plot) > best.cost(plot) / lag_margin
+  if is_lagging { effort / lag_penalty } else { effort }
+}
+
+// Carries on with the trial that holds everyone, or begins it. Fails if the time runs out.
+fn hold_everyone(plot: Plot, edit calm: Calm, edit all_held: HoldTrial?, effort: Int) {
+  claim fails == (SearchTime.has_time_left returned false)
+  claim if (old calm).is_for(plot) and succeeds { calm.is_for(plot) }
+
+  var trial = all_held.take() else HoldTrial(plot)
+  share = if trial.draft() is some(draft) {
+    share_for(plot, draft, calm.best, effort)
+  } else {
+    effort
+  }
+
+  trial.run(plot, if calm.best.pays_for_crosses(plot) { share } else { stillness_boost * share })
+  if trial.draft() is some(draft) { calm.offer_placements(plot, draft) }
+  all_held = trial
+}
+
+// `jostles` is the steps that jostling may take. A bout can overrun, which leaves that below 0 and
+// comes out of the next round's share. Fails if the time runs out.
+fn jostle_best(plot: Plot, edit calm: Calm, edit jostles: Int, effort: Int) {
+  claim fails == (SearchTime.has_time_left returned false)
+  claim if (old calm).is_for(plot) and succeeds { calm.is_for(plot) }
+
+  bout = jostles_per_moment * plot.scene.moments.size
+  jostles += effort * bout
+  var free_bouts = free_bouts_per_effort * effort
+  while jostles > 0 and calm.best.cost(plot) > 0 {
+    invariant if (old calm).is_for(plot) { calm.is_for(plot) }
+
+    var jostle = Jostle.of(plot, calm.best, seed: calm.best.cost(plot) + jostles)
+    cheaper = jostle.improve(plot, bout)
+    if cheaper is not none and free_bouts > 0 {
+      free_bouts -= 1
+    } else {
+      jostles -= bout - jostle.steps
+    }
+
+    if cheaper is some(draft) { calm.offer(plot, draft) }
+  }
 }

@@ -1,6 +1,5 @@
 // Stages a scene so that every signed line stays visible.
 
-import ./calm { Calm }
 import ./choices { Choices }
 import ./cramped { Cramped }
 import ./crosses {
@@ -14,12 +13,11 @@ import ./demands {
 }
 import ./distance { has_shape_of, staging_cost }
 import ./draft { Draft }
-import ./nearest { Nearest, none_is_nearer }
 import ./obstacle { Obstacle }
 import ./plot { Plot }
 import ./rules { is_sound, keeps_every_rule, places_everyone }
 import ./scene { BadScene, Placement, Scene, is_true_of, makes_sense }
-import ./schedule { find_first_draft }
+import ./schedule { find_first_draft, refine }
 import ./sketch { does_sketch_work }
 import ./start { BadStart, check_start, is_first_misfit }
 import ./time_limit { SearchTime }
@@ -191,7 +189,10 @@ fn check_last(scene: Scene, staging: Staging) {
 fn propose(plot: Plot) -> Outcome {
   var choices = Choices(plot), cramped = Cramped()
   match find_first_draft(plot, edit choices, edit cramped) {
-    :found(draft) => :staged(refine(plot, edit choices, cramped, draft))
+    :found(draft) => {
+      (moments, is_closest) = refine(plot, edit choices, cramped, draft)
+      :staged(measured(plot.scene, moments, is_closest))
+    }
     :impossible(obstacles) => :impossible(obstacles)
     :undecided(obstacles) => :out_of_time(obstacles)
   }
@@ -212,8 +213,9 @@ fn improve(plot: Plot, start: [List<Placement>]) -> Staging {
   draft = Draft.of(plot, start) catch _ { return measured(plot.scene, start, is_closest: false) }
 
   var choices = Choices(plot)
-  found = refine(plot, edit choices, Cramped(), draft, start: draft)
-  own = measured(plot.scene, start, found.is_closest)
+  (moments, is_closest) = refine(plot, edit choices, Cramped(), draft, start: draft)
+  found = measured(plot.scene, moments, is_closest)
+  own = measured(plot.scene, start, is_closest)
   if own.cost <= found.cost { own } else { found }
 }
 
@@ -238,40 +240,6 @@ fn as_sketched(plot: Plot) -> Staging {
   measured(plot.scene, sketch, is_closest: true)
 }
 
-// Polishing goes by distance alone, and may add to the cost. So the director's `start`, if the
-// draft began as one, is given separately.
-fn refine(
-  plot: Plot,
-  edit choices: Choices,
-  take cramped: Cramped,
-  take draft: Draft,
-  start: Draft? = none,
-) -> Staging {
-  claim result.is_closest == (SearchTime.has_time_left never returned false)
-  claim if places_everyone(plot.scene, result.moments) {
-    result.added_crosses == crosses_in(plot.scene, result.moments)
-      and result.cost == full_cost(plot.scene, result.moments)
-  }
-
-  spec was_right = (old choices).are_for(plot)
-    and (old draft).is_for(plot)
-    and (start is not some(given) or given.is_for(plot))
-  spec is_model_fair = never_clears_a_view(plot.scene.context)
-  claim if was_right and is_model_fair and result.is_closest {
-    none_costs_less(plot.scene, result.cost)
-  }
-
-  var is_closest = true
-  draft.polish_moments(plot, edit choices) catch _ { is_closest = false }
-  var calm = Calm(draft)
-  if start is some(given) { calm.carry_on_from(plot, given) }
-  if is_closest {
-    settle(plot, edit choices, cramped, draft, edit calm) catch _ { is_closest = false }
-  }
-
-  measured(plot.scene, calm.best.staging(plot), is_closest)
-}
-
 // The cost is measured afresh, so that it's right whatever the search believed.
 fn measured(scene: Scene, moments: [List<Placement>], is_closest: Bool) -> Staging {
   claim result.moments == moments and result.is_closest == is_closest
@@ -280,70 +248,6 @@ fn measured(scene: Scene, moments: [List<Placement>], is_closest: Bool) -> Stagi
   crosses = added_crosses(scene, moments)
   cost = staging_cost(scene, moments) + crosses.size * scene.cross_cost_ms
   Staging { moments, cost, is_closest, added_crosses: crosses }
-}
-
-// Returns once no staging costs less than calm's best, and fails if the time runs out first.
-//
-// `draft` is brought nearer to the sketch as if crosses were free. No staging costs less than the
-// nearest's distance, so that's all it takes unless the draft has crosses to pay for. The searches
-// run in rounds, each twice as long as the last.
-fn settle(
-  plot: Plot,
-  edit choices: Choices,
-  take cramped: Cramped,
-  take draft: Draft,
-  edit calm: Calm,
-) {
-  spec was_right =
-    (old choices).are_for(plot) and (old draft).is_for(plot) and (old calm).is_for(plot)
-  spec is_model_fair = never_clears_a_view(plot.scene.context)
-  claim fails == (SearchTime.has_time_left returned false)
-  claim if was_right and is_model_fair and succeeds {
-    calm.is_for(plot) and calm.best.is_cheapest(plot)
-  }
-
-  var nearest = Nearest(plot), is_nearest = false, effort = 1
-  loop {
-    invariant if was_right {
-      nearest.is_right(plot) and choices.are_for(plot) and draft.is_for(plot) and calm.is_for(plot)
-    }
-
-    invariant if was_right and is_model_fair and is_nearest {
-      none_is_nearer(plot.scene, draft.chosen.sum(choice => choice.cost))
-    }
-
-    if not is_nearest {
-      progress = nearest.run_and_polish(
-        plot,
-        edit choices,
-        edit draft,
-        calm.share_for(plot, draft, effort),
-      ) catch late {
-        calm.offer(plot, draft)
-        fail late
-      }
-
-      calm.offer(plot, draft)
-      is_nearest = progress is :finished
-    }
-
-    if not is_nearest
-        and cramped.suggest(plot, choices.holds, :nearer_than(draft.distance(), 2 * effort))
-          is some(nearer) {
-      draft = nearer
-      calm.offer(plot, draft)
-    }
-
-    if is_nearest and calm.best.reaches(plot, draft.distance()) { return }
-    if draft.cost(plot) > draft.distance() and calm.run(plot, effort) { return }
-
-    if not is_nearest {
-      calm.jostle(plot, effort)
-      if calm.best.distance() < draft.distance() { draft = copy calm.best }
-    }
-
-    effort *= 2
-  }
 }
 
 // Returns all that's wrong with the sketch as it stands, which is nothing if it can be played.
