@@ -139,7 +139,14 @@ fn Draft.cost_in(self, plot: Plot, moment: Size) -> Int {
   cost
 }
 
-pub fn Draft.distance(self) -> Int { @chosen.sum(choice => choice.cost) }
+// Claims use this in place of `distance`, so that they needn't suppose that its sum fits in an Int.
+pub spec fn Draft.exact_distance(self) -> Int { @chosen.sum(choice => choice.cost) }
+
+pub fn Draft.distance(self) -> Int {
+  claim result == @exact_distance()
+
+  @chosen.sum(choice => choice.cost)
+}
 
 pub fn Draft.pays_for_crosses(self, plot: Plot) -> Bool { @cost(plot) > @distance() }
 
@@ -185,7 +192,7 @@ pub fn Draft.staging(self, plot: Plot) -> List<List<Placement>> {
   claim if @is_for(plot) {
     @is_staged_as(plot, result)
       and has_shape_of(plot.scene, result)
-      and distance_from_sketch(plot.scene, result) == @chosen.sum(choice => choice.cost)
+      and distance_from_sketch(plot.scene, result) == @exact_distance()
   }
 
   var staging = List<List<Placement>>()

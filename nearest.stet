@@ -84,7 +84,7 @@ pub fn Nearest.run(
       and never_clears_a_view(plot.scene.context)
       and succeeds
       and result is :finished {
-    none_is_nearer(plot.scene, draft.chosen.sum(choice => choice.cost))
+    none_is_nearer(plot.scene, draft.exact_distance())
   }
 
   var allowed = steps
@@ -139,7 +139,7 @@ pub fn Nearest.run_and_polish(
       and never_clears_a_view(plot.scene.context)
       and succeeds
       and result is :finished {
-    none_is_nearer(plot.scene, draft.chosen.sum(choice => choice.cost))
+    none_is_nearer(plot.scene, draft.exact_distance())
   }
 
   progress =

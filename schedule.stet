@@ -216,7 +216,7 @@ fn refine_in_rounds(
     }
 
     invariant if was_right and is_model_fair and is_nearest {
-      none_is_nearer(plot.scene, draft.chosen.sum(choice => choice.cost))
+      none_is_nearer(plot.scene, draft.exact_distance())
     }
 
     // 1. Search for the nearest staging, and polish the draft.

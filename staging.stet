@@ -42,6 +42,21 @@ pub spec fn is_measured(scene: Scene, staging: Staging) -> Bool {
     and staging.added_crosses == crosses_in(scene, staging.moments)
 }
 
+// What `stage` and `stage_from` both promise of a staging that they return. Each also claims that
+// it's called the closest just if the time never ran out.
+pub spec fn is_a_true_answer(scene: Scene, staging: Staging) -> Bool {
+  keeps_every_rule(scene, staging.moments)
+    and is_measured(scene, staging)
+    and (not staging.is_closest or cannot_be_bettered(scene, staging))
+}
+
+// No staging costs less, by a model that does its duty. If the sketch works, it's the sketch.
+pub spec fn cannot_be_bettered(scene: Scene, staging: Staging) -> Bool {
+  sketch = sketch_of(scene)
+  (not never_clears_a_view(scene.context) or none_costs_less(scene, staging.cost))
+    and (not keeps_every_rule(scene, sketch) or (staging.moments == sketch and staging.cost == 0))
+}
+
 pub type Outcome =
   | staged(Staging)
   // No staging exists. The obstacles name demands that can't all be met, with an example of each.
@@ -54,24 +69,18 @@ pub type Outcome =
 export fn stage(scene: Scene) -> Outcome fails BadScene {
   claim fails == not makes_sense(scene)
   claim if fails bad { is_true_of(scene, bad) }
-  claim if succeeds and result is :staged(staging) { keeps_every_rule(scene, staging.moments) }
+  claim if succeeds and result is :staged(staging) { is_a_true_answer(scene, staging) }
+
+  // A search that was cut short never says that its staging is the closest.
   claim if succeeds and result is :staged(staging) {
-    has_shape_of(scene, staging.moments) and staging.cost == full_cost(scene, staging.moments)
+    staging.is_closest == (SearchTime.has_time_left never returned false)
   }
 
-  claim if succeeds and result is :staged(staging) {
-    staging.added_crosses == crosses_in(scene, staging.moments)
-  }
-
-  // A sketch that works is never searched from. It comes back as it is, if there's time to check
-  // it.
+  // A sketch that works is never searched from. If there's time to check it, it's the closest.
   spec is_sketch_sound = keeps_every_rule(scene, sketch_of(scene))
   claim if is_sketch_sound { find_first_draft never called }
   claim if succeeds and is_sketch_sound and result is not :out_of_time(_) {
-    result is :staged(staging)
-      and staging.moments == sketch_of(scene)
-      and staging.cost == 0
-      and staging.is_closest
+    result is :staged(staging) and staging.is_closest
   }
 
   // An actor who's held never leaves their mark.
@@ -106,18 +115,9 @@ export fn stage(scene: Scene) -> Outcome fails BadScene {
     if result is :impossible(obstacles) { nothing_ruled_out_is_sound(scene, obstacles, other) }
   }
 
-  claim if succeeds and is_model_fair and result is :staged(staging) and staging.is_closest {
-    none_costs_less(scene, staging.cost)
-  }
-
   // Running out of time is never reported as impossibility, and only reported if it happened.
   claim if succeeds and result is :impossible(_) { SearchTime.has_time_left never returned false }
   claim if succeeds and result is :out_of_time(_) { SearchTime.has_time_left returned false }
-
-  // A search that was cut short never says that its staging is the closest.
-  claim if succeeds and result is :staged(staging) {
-    staging.is_closest == (SearchTime.has_time_left never returned false)
-  }
 
   plot = Plot(scene)
 
@@ -144,8 +144,9 @@ export fn stage_from(scene: Scene, start: [List<Placement>]) -> Staging fails Ba
     makes_sense(scene) and is_first_misfit(scene, start, bad.moment)
   }
 
+  claim if succeeds { is_a_true_answer(scene, result) }
   claim if succeeds {
-    keeps_every_rule(scene, result.moments) and is_measured(scene, result)
+    result.is_closest == (SearchTime.has_time_left never returned false)
   }
 
   // The answer never costs more than the start, and only differs from it for a reason.
@@ -154,19 +155,8 @@ export fn stage_from(scene: Scene, start: [List<Placement>]) -> Staging fails Ba
     result.cost < full_cost(scene, start) or result.moments == sketch_of(scene)
   }
 
-  // A sketch that works comes back as it is, if there's time.
+  // A sketch that works is never searched from.
   claim if keeps_every_rule(scene, sketch_of(scene)) { improve never called }
-  claim if succeeds and result.is_closest and keeps_every_rule(scene, sketch_of(scene)) {
-    result.moments == sketch_of(scene)
-  }
-
-  claim if succeeds and never_clears_a_view(scene.context) and result.is_closest {
-    none_costs_less(scene, result.cost)
-  }
-
-  claim if succeeds {
-    result.is_closest == (SearchTime.has_time_left never returned false)
-  }
 
   plot = Plot(scene)
   check_start(scene, start)

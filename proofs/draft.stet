@@ -19,7 +19,7 @@ proof fn costs_add_up(plot: Plot, draft: Draft, staging: [List<Placement>], all:
   require all.size == plot.parts.size and every i, part in all { part == i }
   claim draft.is_staged_as(plot, staging)
   claim has_shape_of(plot.scene, staging)
-    and distance_from_sketch(plot.scene, staging) == draft.chosen.sum(choice => choice.cost)
+    and distance_from_sketch(plot.scene, staging) == draft.exact_distance()
 
   prove places_everyone(plot.scene, staging)
 
@@ -34,5 +34,5 @@ proof fn costs_add_up(plot: Plot, draft: Draft, staging: [List<Placement>], all:
     distance_of(plot, part, plot.place_in(staging, part)) == draft.chosen[i].cost
   }
 
-  prove distance_over(plot, staging, all) == draft.chosen.sum(choice => choice.cost)
+  prove distance_over(plot, staging, all) == draft.exact_distance()
 }
