@@ -18,16 +18,14 @@
 9. A scene or a start with a number that means nothing is refused, and never staged.
 
 ## Other rules
-- Distance from the sketch is the time that each actor would need to walk from the sketched mark to
-  the staged one, plus a price for each eighth of a turn, added up over the scene. Every actor and
-  moment weighs the same.
 - An added cross has one price, however long its walk is, and even if that takes no time.
 - Where two stagings cost the same, the one with fewer added crosses isn't preferred.
 - The model isn't told a bystander's facing, and should answer for their widest outline. So no
   staging is found that works only because someone stands sideways.
 - A mark and a facing are pinned separately.
-- The model's duties aren't checked.
+- Nothing checks whether two actors' paths cross during a walk.
 - Staying on a mark takes no time, and nor does turning. A walk may take all of its `walk_ms`.
+- To make an entrance, pin the actor where they come on.
 - For a cue that's taken in the wings, give the wings a mark and pin the actor there.
 - An actor who neither signs nor awaits a cue keeps the sketched facing. A start may turn them, but
   that only lasts if the start comes back whole.
