@@ -115,7 +115,7 @@ pub fn choices_for(plot: Plot, placements: Map<PartId, Placement>) -> Map<PartId
 }
 
 fn choice_of(plot: Plot, id: PartId, placement: Placement) -> Choice {
-  claim is_choice(plot, id, result) by { distance_has_two_shares(plot, id, placement) }
+  claim is_choice(plot, id, result)
 
   if not allows(plot, id, placement) { panic("the search broke a pin") }
   cost = plot.move_cost(id, placement.mark) + plot.turn_cost(id, placement.facing)

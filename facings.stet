@@ -66,7 +66,6 @@ fn turn_each(plot: Plot, edit board: Board, parts: [PartId], aim: Aim) -> Turnin
   claim if did_fit { plot.fits(board) }
   claim if did_fit and succeeds { is_least_turning(plot, parts, result.cost, result.reason) }
 
-  proof no_turning_is_free(plot, parts)
   id = parts.first() else return Turning { cost: 0 }
   (part, rest) = (plot.parts[id], parts[1..])
 

@@ -2,7 +2,6 @@
 
 import ./nearest { Nearest }
 import ./cramped { Cramped }
-import ./draft { Draft }
 import ./dice {
   Dice, random_crowd, random_held_scene, random_priced_scene, random_scene, random_scenes,
   random_talk, resketched,

@@ -89,8 +89,6 @@ proof fn seen_line_meets(scene: Scene, staging: [List<Placement>], at: Size, lin
   claim every watcher in line.cued {
     meets(scene, staging, :seen_by_actor(at, line.signer, watcher))
   }
-
-  place_is_on_stage(scene, staging, at, line.signer)
 }
 
 // The staging meets every demand but `all_apart`, which the others imply.
@@ -202,7 +200,6 @@ proof fn met_demands_leave_time(scene: Scene, staging: [List<Placement>], at: Si
   require 0 < at < scene.moments.size
   claim walks_fit(scene, at, staging[at - 1], staging[at])
 
-  places_are_in_cast_order(scene, staging, at - 1)
   places_are_in_cast_order(scene, staging, at)
   prove every to in staging[at] {
     if is_placed(staging[at - 1], to.actor) { meets(scene, staging, :in_time(at, to.actor)) }

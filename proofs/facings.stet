@@ -41,10 +41,6 @@ proof fn ranks_are_in_order(plot: Plot, id: PartId, rank: Size, facing: Facing) 
   claim rank_of(plot, id, facing) < rank or turn_of(plot, id, nearest) <= turn_of(plot, id, facing)
 }
 
-proof fn no_turning_is_free(plot: Plot, parts: [PartId]) {
-  claim is_least_turning(plot, parts, 0, Reason {})
-}
-
 pub proof fn no_turning_is_a_true_reason(plot: Plot, parts: [PartId], reason: Reason) {
   claim is_least_turning(plot, parts, none, reason) == reason.is_true(plot)
 }

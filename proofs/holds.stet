@@ -69,11 +69,6 @@ proof fn a_hold_ties(plot: Plot, reason: Reason, earlier: PartId, id: PartId) {
     and hold.from != hold.to
 
   claim ties(plot, reason, earlier, id)
-
-  earlier_is_the_same_actor(plot, id, earlier)
-  prove is_real(plot.scene, reason.obstacles[0].value)
-  unfold reason.is_real(plot.scene)
-  unfold ties(plot, reason, earlier, id)
 }
 
 proof fn long_walks_tie(plot: Plot, reason: Reason, earlier: PartId, id: PartId) {
@@ -102,7 +97,6 @@ pub proof fn a_run_stays_together(plot: Plot, holds: Holds, run: [PartId], at: S
   if at > 0 {
     a_run_stays_together(plot, holds, run, at - 1)
     if holds.reasons[run[at]] is some(why) {
-      prove ties(plot, why.value, run[at - 1], run[at])
       prove every staging: List<List<Placement>> {
         if keeps_every_rule(plot.scene, staging) {
           plot.place_in(staging, run[at - 1]).mark == plot.place_in(staging, run[at]).mark

@@ -165,8 +165,6 @@ proof fn lower_limit_keeps_strikes(plot: Plot, before: Search, after: Search) {
     every spot, reason in slot.strikes {
       rules_out(plot, after.goal(), Culprit { part, spot }, reason)
     }
-  } by {
-    unfold rules_out(plot, before.goal(), Culprit { part, spot }, reason)
   }
 
   prove is_narrower(plot, after.goal(), before.goal())
@@ -282,9 +280,7 @@ proof fn costing_too_much_refutes(plot: Plot, search: Search, all: Reason) {
   claim refutes(plot, search.goal(), all)
 
   goal = search.goal()
-  prove every part, slot in search.slots { slot.is_real(plot.scene) } by {
-    strikes_are_real(plot, goal, part, slot)
-  }
+  prove every part, slot in search.slots { slot.is_real(plot.scene) }
 
   prove every staging: List<List<Placement>> {
     if is_wanted(plot, goal, staging) { not all.is_defied_by(plot, staging) }
