@@ -1,7 +1,7 @@
 // Decides which search runs when, and for how long.
 //
-// No one search suits every scene, so they run in *rounds*, each twice as long as the last. A
-// search carries on from where it paused in the round before. The shares below were tuned by trial.
+// No one search suits every scene, so they run in *rounds*, each twice as long as the last. Most
+// carry on from where they paused in the round before. The shares below were tuned by trial.
 // They change how soon an answer comes, and not what counts as impossible or as closest.
 //
 // `find_first_draft` comes first, unless the director gives a start, and then `refine`.
@@ -25,6 +25,12 @@ import ./time_limit { SearchTime }
 
 // Passages are this many moments longer in each round.
 const passage_growth = 2
+
+// For a first draft, jostling is at its best in a moment that the search can't stage even by
+// itself. It then gets a multiple of the whole search's steps, and otherwise only a fraction of
+// them.
+const hard_moment_boost = 4
+const jostling_penalty = 2
 
 // In a cramped scene, the hold trials are likelier to gain than the search for the nearest. So they
 // get this many times its effort. Other scenes have no such trials, and spend nothing on them.
@@ -148,11 +154,8 @@ fn opening_jostles(plot: Plot) -> Int {
   plot.scene.moments.sum(moment => moment.cast.size * (moment.cast.size - 1) / 2)
 }
 
-// Jostling is at its best in a moment that the search can't stage even by itself, and then gets
-// most of the round. Otherwise it gets less than the search of the whole scene, whose share is
-// given.
 fn jostling_share(passages: Passages, share: Int) -> Int {
-  if passages.have_a_hard_moment() { 4 * share } else { share / 2 }
+  if passages.have_a_hard_moment() { hard_moment_boost * share } else { share / jostling_penalty }
 }
 
 // Returns the cheapest staging that there's time to find, and whether none costs less. Polishing

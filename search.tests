@@ -1,12 +1,12 @@
 // Compares the library with the plain solver, on random scenes.
 
-import ./nearest { Nearest }
 import ./cramped { Cramped }
 import ./dice {
   Dice, random_crowd, random_held_scene, random_priced_scene, random_scene, random_scenes,
   random_talk, resketched,
 }
 import ./model { Bystander, StageModel }
+import ./nearest { Nearest }
 import ./plain
 import ./rules { is_sound }
 import ./scene { Actor, BadScene, Mark, Placement, Scene }

@@ -8,6 +8,8 @@ pub port SearchTime {
   has_time_left(context: u64) -> Bool
 }
 
+// Every search fails with this when the time runs out. It's only caught to make an answer of what
+// has been found so far.
 pub data TimeIsUp {}
 
 // Call this before each step. It fails if there's no time for one.
