@@ -280,7 +280,7 @@ proof fn costing_too_much_refutes(plot: Plot, search: Search, all: Reason) {
   claim refutes(plot, search.goal(), all)
 
   goal = search.goal()
-  prove every part, slot in search.slots { slot.is_real(plot.scene) }
+  prove every _, slot in search.slots { slot.is_real(plot.scene) }
 
   prove every staging: List<List<Placement>> {
     if is_wanted(plot, goal, staging) { not all.is_defied_by(plot, staging) }
